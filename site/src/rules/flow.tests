@@ -1,0 +1,54 @@
+import ./sketch { crossed, on, sketch }
+
+fn moving(chains: [Str], lineup: Str) -> Text {
+  plant = sketch(chains)
+  crossed(plant, flow(plant, on(plant, lineup)))
+}
+
+test "water circulates only when a pump runs and the whole loop is open" {
+  circuit = ["Pool V1 P1 F1 V2 Pool"]
+  expect moving(circuit, "V1 P1 V2") == "F1 P1 V1 V2"
+  expect moving(circuit, each("V1 V2", "V1 P1", "P1 V2")) == ""
+}
+
+test "a one-way valve that's fitted backward stops the flow" {
+  expect moving(["Pool P1 T1", "T1 NRV1 T2", "T2 Pool"], "P1") == "NRV1 P1"
+  expect moving(["Pool P1 T1", "T2 NRV1 T1", "T2 Pool"], "P1") == ""
+}
+
+test "a dead leg is still, and so is a loop that hangs from one tee" {
+  expect moving(["Pool P1 T1 Pool", "T1 D1 V1 Drain"], "P1") == "P1"
+  expect moving(["Pool P1 T1 Pool", "T1 D1 V1 T1"], "P1 V1") == "P1"
+}
+
+test "water takes every branch that's open" {
+  expect moving(["Pool P1 T1 V1 F1 H1 T2 Pool", "T1 V2 T2"], "P1 V1 V2") == "F1 H1 P1 V1 V2"
+}
+
+test "water runs back through a standby pump, unless it has a one-way valve" {
+  expect moving(["Pool T1 P1 T2 Pool", "T1 P2 T2"], "P1") == "P1 P2-"
+  expect moving(["Pool T1 P1 T2 Pool", "T1 P2 NRV1 T2"], "P1") == "P1"
+  expect moving(["Pool T1 P1 T2 Pool", "T1 P2 NRV1 T2"], "P1 P2") == "NRV1 P1 P2"
+}
+
+test "a pool runs to a drain by gravity, through a stopped pump or its own return" {
+  expect moving(["Pool P1 V1 Drain"], "V1") == "P1 V1"
+  expect moving(["T1 H1 Pool", "T1 V1 Drain"], "V1") == "H1- V1"
+}
+
+test "a pump draws nothing from a drain, or from a closed loop" {
+  expect moving(["Drain P1 Pool"], "P1") == ""
+  expect moving(["Drain1 P1 Drain2"], "P1") == ""
+  expect moving(["Pool T1 P1 D1 T1"], "P1") == ""
+}
+
+test "a pump moves water from one pool to another" {
+  expect moving(["Pool1 P1 Pool2"], "P1") == "P1"
+  expect moving(["Pool1 P1 Pool2"], "") == ""
+}
+
+test "two pumps that push against each other move nothing" {
+  expect moving(["Pool1 P1 T1", "Pool2 P2 T1"], "P1 P2") == ""
+}
+
+test "an empty drawing has no flow" { expect moving([], "") == "" }

@@ -1,0 +1,83 @@
+// A lineup is the position of every valve, pump and doser. It decides where water is able to pass.
+import ./part { Kind }
+import ./plant { Link, PartId, Plant, Port, backward, forward, inlet, outlet }
+
+// The valves that are open, and the pumps and dosers that are running.
+pub type Lineup = Set<PartId>
+
+pub fn normal_lineup(plant: Plant) -> Lineup {
+  var lineup = Set<PartId>()
+  for id, part in plant.parts {
+    if part.kind.is_operated() and part.is_normally_on { lineup.add(id) }
+  }
+
+  lineup
+}
+
+pub fn switched(take lineup: Lineup, part: PartId, is_on: Bool) -> Lineup {
+  claim every id: PartId {
+    result.has(id) == if id == part { is_on } else { (old lineup).has(id) }
+  }
+
+  if is_on { lineup.add(part) } else { lineup.swap_remove(part) }
+  lineup
+}
+
+// A stopped pump is no barrier, since water slips past its impeller either way.
+table lets_through(kind: Kind, is_on: Bool, is_forward: Bool) -> Bool {
+  :valve   | false | _     => false
+  :one_way | _     | false => false
+  :pump    | true  | false => false
+  _        | _     | _     => true
+}
+
+// The link is on the drawing, whatever the lineup.
+pub spec fn is_drawn(plant: Plant, link: Link) -> Bool {
+  if link.from.part != link.to.part {
+    return plant.pipes.has(link) or plant.pipes.has(link.reversed())
+  }
+
+  link.from != link.to and plant.parts.get(link.from.part) is some(part) and part.kind.is_inline
+}
+
+pub fn drawn_links(plant: Plant) -> List<Link> {
+  claim every link: Link { result.has(link) == is_drawn(plant, link) }
+
+  inline_parts = plant.parts.keys().filter(id => plant.parts[id].kind.is_inline)
+  through = inline_parts.map(forward) + inline_parts.map(backward)
+  plant.pipes + plant.pipes.map(pipe => pipe.reversed()) + through
+}
+
+fn can_pass(plant: Plant, lineup: Lineup, link: Link) -> Bool {
+  id = link.from.part
+  if not link.crosses(id) { return true }
+  part = plant.parts.get(id) else return false
+  lets_through(part.kind, lineup.has(id), link.from.side == :inlet)
+}
+
+// The brief's first rule, in its own words.
+pub spec fn breaks_a_valve(plant: Plant, lineup: Lineup, link: Link) -> Bool {
+  id = link.from.part
+  (plant.is_a(id, :valve) and not lineup.has(id) and link.crosses(id))
+    or (plant.is_a(id, :one_way) and link == backward(id))
+}
+
+pub spec fn is_open(plant: Plant, lineup: Lineup, link: Link) -> Bool {
+  id = link.from.part
+  fights_a_pump = plant.is_a(id, :pump) and lineup.has(id) and link == backward(id)
+  is_drawn(plant, link) and not breaks_a_valve(plant, lineup, link) and not fights_a_pump
+}
+
+pub fn open_links(plant: Plant, lineup: Lineup) -> List<Link> {
+  claim every link: Link { result.has(link) == is_open(plant, lineup, link) }
+
+  drawn_links(plant).filter(link => can_pass(plant, lineup, link))
+}
+
+// Both ports of every part of this kind.
+pub fn ports_of(plant: Plant, kind: Kind) -> List<Port> {
+  claim every port: Port { result.has(port) == plant.is_a(port.part, kind) }
+
+  ids = plant.parts.keys().filter(id => plant.is_a(id, kind))
+  ids.map(outlet) + ids.map(inlet)
+}

@@ -1,0 +1,53 @@
+// Small plants for tests, written as chains of tags.
+import ./lineup { Lineup }
+import ./part { Cell, Kind, Part }
+import ./plant { Link, PartId, Plant, inlet, outlet }
+
+pub fn id(plant: Plant, tag: Str) -> PartId { plant.find(tag) else panic("no part has this tag") }
+
+pub fn on(plant: Plant, tags: Str) -> Lineup {
+  Set.of(tags.words().list().map(tag => id(plant, tag)))
+}
+
+pub fn tags(plant: Plant, ids: [PartId]) -> Text {
+  ids.map(part => plant.parts[part].tag).sorted().join(" ")
+}
+
+// The parts that these links go through, with a minus after any that's crossed backward.
+pub fn crossed(plant: Plant, links: [Link]) -> Text {
+  through = links.filter(link => link.from.part == link.to.part)
+  through
+    .map(link => plant.parts[link.from.part].tag + if link.from.side == :inlet { "" } else { "-" })
+    .sorted()
+    .join(" ")
+}
+
+fn kind_of(tag: Str) -> Kind {
+  if tag.starts_with("Pool") { return :pool }
+  if tag.starts_with("Drain") { return :drain }
+  Kind.all.first_where(kind => tag.starts_with(kind.prefix)) else panic("no kind has this prefix")
+}
+
+fn add_next(edit plant: Plant, kind: Kind, tag: Str) -> PartId {
+  count = plant.parts.size
+  plant.add(Part { kind, tag, at: Cell { x: 3 + count % 5 * 5, y: 2 + count / 5 * 3 } })
+}
+
+// In a chain such as "Pool V1 P1 Pool", each part's outlet is piped to the next one's inlet.
+pub fn sketch(chains: [Str]) -> Plant {
+  var plant = Plant()
+  for chain in chains {
+    var last: PartId? = none
+    for tag in chain.words() {
+      next = plant.find(tag) else add_next(edit plant, kind_of(tag), tag)
+      if last is some(from) {
+        port = if plant.parts[from].kind.has_outlet() { outlet(from) } else { inlet(from) }
+        plant.join(port, inlet(next))
+      }
+
+      last = next
+    }
+  }
+
+  plant
+}

@@ -1,8 +1,24 @@
 // Where water goes.
 import ./lineup { Lineup, breaks_a_valve, is_drawn, is_open, open_links, ports_of }
-import ./plant { Link, Plant }
+import ./plant { Link, Plant, Port }
 import ./pressure
-import ./search { explore }
+import ./search { explore, leads }
+
+// Some open path leads to this port from a pool.
+pub spec fn has_supply(plant: Plant, lineup: Lineup, port: Port) -> Bool {
+  any path: List<Link> {
+    leads(path, ports_of(plant, :pool), port)
+      and every link in path { is_open(plant, lineup, link) }
+  }
+}
+
+// Some open path leads from this port to a pool or a drain. It's written from its far end.
+pub spec fn has_exit(plant: Plant, lineup: Lineup, port: Port) -> Bool {
+  any path: List<Link> {
+    leads(path, open_ends(plant), port)
+      and every link in path { is_open(plant, lineup, link.reversed()) }
+  }
+}
 
 // The links that water is moving along, each in the direction that it moves.
 pub fn flow(plant: Plant, lineup: Lineup) -> List<Link> {
@@ -12,20 +28,46 @@ pub fn flow(plant: Plant, lineup: Lineup) -> List<Link> {
     is_drawn(plant, link) and not breaks_a_valve(plant, lineup, link)
   }
 
+  // It comes from somewhere, and it has somewhere to go.
+  claim every link in result {
+    has_supply(plant, lineup, link.from) and has_exit(plant, lineup, link.to)
+  }
+
   claim every link in result { is_open(plant, lineup, link) }
 
   open = open_links(plant, lineup)
-  pushed = pressure.pushed_links(plant, lineup, open)
-  through_flow(plant, open.filter(link => pushed.has(link)))
+  proposed = pressure.pushed_links(plant, lineup, open)
+  pushed = open.filter(link => proposed.has(link))
+
+  // Water that only churns round a closed loop doesn't count, since it carries off neither a pump's
+  // heat nor a doser's chemical.
+  with_exit(plant, lineup, with_supply(plant, lineup, pushed))
 }
 
-// Keeps the links that are on the way from a pool to a pool or a drain. Water that only churns
-// round a closed loop carries off neither a pump's heat nor a doser's chemical.
-fn through_flow(plant: Plant, links: [Link]) -> List<Link> {
-  claim every link in result { links.has(link) }
+fn with_supply(plant: Plant, lineup: Lineup, links: [Link]) -> List<Link> {
+  proved require every link in links { is_open(plant, lineup, link) }
+  claim every link in result { links.has(link) and has_supply(plant, lineup, link.from) }
 
-  pools = ports_of(plant, :pool)
-  fed = explore(links, pools)
-  emptied = explore(links.map(link => link.reversed()), pools + ports_of(plant, :drain))
-  links.filter(link => fed.has(link.from) and emptied.has(link.to))
+  downstream = explore(links, ports_of(plant, :pool))
+  prove every _, path in downstream {
+    every link in path { is_open(plant, lineup, link) }
+  }
+
+  prove every port, _ in downstream { has_supply(plant, lineup, port) }
+  links.filter(link => downstream.has(link.from))
 }
+
+fn with_exit(plant: Plant, lineup: Lineup, links: [Link]) -> List<Link> {
+  proved require every link in links { is_open(plant, lineup, link) }
+  claim every link in result { links.has(link) and has_exit(plant, lineup, link.to) }
+
+  upstream = explore(links.map(link => link.reversed()), open_ends(plant))
+  prove every _, path in upstream {
+    every link in path { is_open(plant, lineup, link.reversed()) }
+  }
+
+  prove every port, _ in upstream { has_exit(plant, lineup, port) }
+  links.filter(link => upstream.has(link.to))
+}
+
+fn open_ends(plant: Plant) -> List<Port> { ports_of(plant, :pool) + ports_of(plant, :drain) }

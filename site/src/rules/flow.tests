@@ -1,4 +1,4 @@
-import ./sketch { crossed, on, sketch }
+import ./sketch { Runs, crossed, on, sketch, tangle }
 
 fn moving(chains: [Str], lineup: Str) -> Text {
   plant = sketch(chains)
@@ -52,3 +52,20 @@ test "two pumps that push against each other move nothing" {
 }
 
 test "an empty drawing has no flow" { expect moving([], "") == "" }
+
+test "in any plant, water never goes both ways or into a dead end" (runs: Runs) {
+  (plant, lineup) = tangle(runs)
+  links = flow(plant, lineup)
+  for link in links {
+    expect not links.has(link.reversed())
+    expect plant.is_a(link.from.part, :pool) or links.any(other => other.to == link.from)
+    expect open_ends(plant).has(link.to) or links.any(other => other.from == link.to)
+  }
+}
+
+test "in any plant, water is shown draining just when a pool is open to a drain" (runs: Runs) {
+  (plant, lineup) = tangle(runs)
+  wet = explore(open_links(plant, lineup), ports_of(plant, :pool))
+  expect flow(plant, lineup).any(link => plant.is_a(link.to.part, :drain))
+    == wet.any((port, _) => plant.is_a(port.part, :drain))
+}

@@ -51,3 +51,32 @@ pub fn sketch(chains: [Str]) -> Plant {
 
   plant
 }
+
+const stock: List<Text> = ["Pool", "T1", "T2", "T3", "Drain"]
+
+pub type Joint = Int where 0 <= it < 5
+pub type Fitting = open_valve | closed_valve | one_way | running_pump | stopped_pump | doser
+
+// One part, piped between two of a pool, three tees and a drain.
+pub data Run { from: Joint, fitting: Fitting, to: Joint }
+pub type Runs = List<Run> where it.size <= 14
+
+table prefix(fitting: Fitting) -> Str {
+  :open_valve or :closed_valve   => "V"
+  :one_way                       => "NRV"
+  :running_pump or :stopped_pump => "P"
+  :doser                         => "D"
+}
+
+// A plant and its lineup, from generated values.
+pub fn tangle(runs: [Run]) -> (Plant, Lineup) {
+  var chains = copy stock, switched_on = ""
+  for i, run in runs {
+    tag = "{prefix(run.fitting)}{i}"
+    chains.push("{stock[run.from]} {tag} {stock[run.to]}")
+    if run.fitting is :open_valve | :running_pump | :doser { switched_on += " {tag}" }
+  }
+
+  plant = sketch(chains.map(chain => chain[..]))
+  (plant, on(plant, switched_on))
+}

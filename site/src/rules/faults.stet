@@ -8,7 +8,11 @@ import ./search { explore, leads, misses_nothing, stays_on }
 // and a rinse sends all of it forward.
 pub type Permit = no_draining | backwash(PartId) | rinse(PartId) | any_route
 
-pub type Fault = blocked_pump(PartId) | dosing_without_flow(PartId) | draining(path: List<Link>)
+pub type Fault =
+  | blocked_pump(PartId)
+  | dosing_without_flow(PartId)
+  | draining(path: List<Link>)
+  | removed_part
 
 // Whether water that has come along this link may go on to a drain.
 fn Permit.covers(self, link: Link) -> Bool {

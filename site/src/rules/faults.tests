@@ -12,6 +12,7 @@ fn report(lineup: Str, permit: Permit = :no_draining) -> List<Text> {
     :blocked_pump(pump) => "blocked {plant.parts[pump].tag}"
     :dosing_without_flow(doser) => "dosing {plant.parts[doser].tag}"
     :draining(path) => "draining {crossed(plant, path)}"
+    :removed_part => "removed"
   })
 }
 

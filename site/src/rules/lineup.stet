@@ -6,12 +6,9 @@ import ./plant { Link, PartId, Plant, Port, backward, forward, inlet, outlet }
 pub type Lineup = Set<PartId>
 
 pub fn normal_lineup(plant: Plant) -> Lineup {
-  var lineup = Set<PartId>()
-  for id, part in plant.parts {
-    if part.kind.is_operated() and part.is_normally_on { lineup.add(id) }
-  }
+  claim every id: PartId { result.has(id) == plant.is_normally_on(id) }
 
-  lineup
+  Set.of(plant.parts.keys().filter(id => plant.is_normally_on(id)))
 }
 
 pub fn switched(take lineup: Lineup, part: PartId, is_on: Bool) -> Lineup {

@@ -55,6 +55,10 @@ pub fn Plant.is_operated(self, id: PartId) -> Bool {
   @parts.get(id) is some(part) and part.kind.is_operated()
 }
 
+pub fn Plant.is_normally_on(self, id: PartId) -> Bool {
+  @parts.get(id) is some(part) and part.kind.is_operated() and part.is_normally_on
+}
+
 pub fn Plant.find(self, tag: Str) -> PartId? {
   for id, part in @parts {
     if part.tag.equals_no_case_ascii(tag) { return id }

@@ -1,0 +1,97 @@
+// A procedure is a list of valves, pumps and dosers to switch, and it's checked after every one.
+// Stage 0 is the plant before any step, and stage n is the plant after step n.
+import json { Json }
+import ./faults { Fault, Permit, faults, is_safe, permit_needed }
+import ./lineup { Lineup, switched }
+import ./plant { PartId, Plant }
+
+// `permit` is the draining that's meant to be going on once the step is done.
+pub data Step { key id: Int, part: PartId, is_on: Bool, permit: Permit = :no_draining }
+
+// `start` has the parts that don't begin in their normal positions.
+pub data Procedure {
+  key id: Int,
+  name: Text,
+  start: Map<PartId, Bool> = Map(),
+  steps: List<Step> = [],
+}
+
+pub Procedure is Json
+
+pub data Stage { lineup: Lineup, faults: List<Fault> }
+pub data Review { stages: List<Stage>, passes: Bool }
+
+// A part is as the latest step for it left it.
+spec fn is_on_at(plant: Plant, procedure: Procedure, stage: Int, id: PartId) -> Bool {
+  require 0 <= stage <= procedure.steps.size
+
+  if stage == 0 { return procedure.start.get(id) else plant.is_normally_on(id) }
+  step = procedure.steps[stage - 1]
+  if step.part == id { step.is_on } else { is_on_at(plant, procedure, stage - 1, id) }
+}
+
+pub fn Procedure.lineup_at(self, plant: Plant, stage: Int) -> Lineup {
+  require 0 <= stage <= @steps.size
+  claim every id: PartId { result.has(id) == is_on_at(plant, self, stage, id) }
+
+  ids = plant.parts.keys() + @start.keys()
+  var lineup = Set.of(ids.filter(id => @start.get(id) else plant.is_normally_on(id)))
+  for done in 0..stage {
+    invariant every id: PartId { lineup.has(id) == is_on_at(plant, self, done, id) }
+
+    lineup = switched(lineup, @steps[done].part, @steps[done].is_on)
+  }
+
+  lineup
+}
+
+pub fn Procedure.permit_at(self, stage: Int) -> Permit {
+  if stage == 0 { :no_draining } else { @steps[stage - 1].permit }
+}
+
+fn Procedure.stage(self, plant: Plant, stage: Int) -> Stage {
+  require 0 <= stage <= @steps.size
+  claim result.faults.is_empty()
+    == (is_safe(plant, @lineup_at(plant, stage), @permit_at(stage))
+      and (stage == 0 or plant.is_operated(@steps[stage - 1].part)))
+
+  lineup = @lineup_at(plant, stage)
+  var found = faults(plant, lineup, @permit_at(stage))
+  if stage > 0 and not plant.is_operated(@steps[stage - 1].part) { found.push(:removed_part) }
+  Stage { lineup, faults: found }
+}
+
+pub fn Procedure.review(self, plant: Plant) -> Review {
+  claim result.stages.size == @steps.size + 1
+
+  // It passes just when the plant is safe at the start and after every step.
+  claim result.passes
+    == (is_safe(plant, @lineup_at(plant, 0), :no_draining) and every i, step in @steps {
+      plant.is_operated(step.part) and is_safe(plant, @lineup_at(plant, i + 1), step.permit)
+    })
+
+  stages = List.filled_by(@steps.size + 1, stage => @stage(plant, stage))
+  Review { passes: stages.all(stage => stage.faults.is_empty()), stages }
+}
+
+pub fn Review.first_failure(self) -> Int? {
+  @stages.find_where(stage => not stage.faults.is_empty())
+}
+
+// Adds a step after this stage that switches the part over. A permit to drain carries on to the new
+// step only while the pool is still open to a drain, so it can't excuse some later mistake.
+pub fn Procedure.record(edit self, plant: Plant, stage: Int, part: PartId) {
+  before = @lineup_at(plant, stage)
+  is_on = not before.has(part)
+  is_draining = permit_needed(plant, switched(before, part, is_on)) != :no_draining
+  permit = if is_draining { @permit_at(stage) } else { Permit.no_draining }
+  id = (@steps.map(step => step.id).max() else 0) + 1
+  @steps.insert(stage, Step { id, part, is_on, permit })
+}
+
+// The parts that this lineup has out of their normal positions, and whether each is on.
+pub fn departures(plant: Plant, lineup: Lineup) -> Map<PartId, Bool> {
+  ids = plant.parts.keys()
+    .filter(id => plant.is_operated(id) and lineup.has(id) != plant.is_normally_on(id))
+  Map.of(ids, id => (id, lineup.has(id)))
+}

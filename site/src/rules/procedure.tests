@@ -1,0 +1,55 @@
+import ./sketch { id, on, sketch, tags }
+
+fn loop_with_drain() -> Plant { sketch(["Pool P1 T1 V1 D1 Pool", "T1 V2 Drain"]) }
+
+fn recorded(plant: Plant, clicks: Str) -> Procedure {
+  var procedure = Procedure { id: 1, name: "Test" }
+  for tag in clicks.words() {
+    procedure.record(plant, procedure.steps.size, id(plant, tag))
+  }
+
+  procedure
+}
+
+test "the same steps pass in one order, and fail partway in another" {
+  plant = loop_with_drain()
+  expect recorded(plant, "V1 P1 D1").review(plant).passes
+
+  review = recorded(plant, "D1 P1 V1").review(plant)
+  expect not review.passes and review.first_failure() == 1
+  expect review.stages.map(stage => stage.faults.size) == [0, 1, 2, 0]
+}
+
+test "an unsafe start fails, though the first step mends it" {
+  plant = loop_with_drain()
+  var procedure = Procedure { id: 1, name: "Test", start: departures(plant, on(plant, "P1")) }
+  procedure.record(plant, 0, id(plant, "P1"))
+  expect not procedure.steps[0].is_on
+  expect procedure.review(plant).first_failure() == 0
+}
+
+test "a step that's recorded in the middle switches the part as it was then" {
+  plant = loop_with_drain()
+  var procedure = recorded(plant, "V1 P1 P1")
+  procedure.record(plant, 2, id(plant, "V1"))
+  expect procedure.steps.map(step => step.is_on) == [true, true, false, false]
+  expect procedure.lineup_at(plant, 3) == on(plant, "P1")
+}
+
+test "a permit carries on while the draining does, and no longer" {
+  plant = loop_with_drain()
+  var procedure = recorded(plant, "V2")
+  procedure.steps[0].permit = :any_route
+  for tag in ["V1", "V2", "V2"] {
+    procedure.record(plant, procedure.steps.size, id(plant, tag))
+  }
+
+  expect procedure.review(plant).stages.map(stage => stage.faults.size) == [0, 0, 0, 0, 1]
+}
+
+test "a step for a part that's been removed fails" {
+  var plant = loop_with_drain()
+  procedure = recorded(plant, "V1")
+  plant.remove(id(plant, "V1"))
+  expect procedure.review(plant).stages[1].faults == [:removed_part]
+}

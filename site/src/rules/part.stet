@@ -19,9 +19,6 @@ pub table Kind | label: Str      | prefix: Str | is_inline: Bool | reach: Int | 
 // Whether an operator can open and close it, or start and stop it.
 pub fn Kind.is_operated(self) -> Bool { self is :valve | :pump | :doser }
 
-// Whether water can enter or leave the pipework here.
-pub fn Kind.is_open_end(self) -> Bool { self is :pool | :drain }
-
 // Every part has an inlet, and a tee or a drain has nothing else.
 pub fn Kind.has_outlet(self) -> Bool { self is not :tee | :drain }
 

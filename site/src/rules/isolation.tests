@@ -1,0 +1,38 @@
+import ./sketch { crossed, id, sketch, tags }
+
+fn answer(chains: [Str], tag: Str) -> Text {
+  plant = sketch(chains)
+  match isolate(plant, id(plant, tag)) {
+    :possible(cut) => "close {tags(plant, cut.valves)}"
+    :impossible(path) =>
+      "open to {plant.parts[path[path.size - 1].to.part].tag} by {crossed(plant, path)}"
+  }
+}
+
+test "the nearest valve on every branch is listed" {
+  expect answer(["Pool V1 V2 P1 T1 F1 V3 V4 Pool", "T1 V5 Drain"], "F1") == "close V2 V3 V5"
+}
+
+test "a valve is isolated by its neighbors, and never by itself" {
+  expect answer(["Pool V1 V2 V3 Pool"], "V2") == "close V1 V3"
+  expect answer(["Pool S1 V1 V2 Pool"], "V1") == "open to Pool by S1-"
+}
+
+test "a one-way valve isn't trusted, whichever way it points" {
+  expect answer(["Pool V1 P1 NRV1 Pool"], "P1") == "open to Pool by NRV1"
+  expect answer(["Pool NRV1 P1 V1 Pool"], "P1") == "open to Pool by NRV1-"
+}
+
+test "a path from a drain has to be cut too" {
+  expect answer(["Pool V1 F1 S1 Drain"], "F1") == "open to Drain by S1"
+}
+
+test "a bypass that's wholly inside the cut isn't listed" {
+  expect answer(["Pool V1 T1 H1 T2 V2 Pool", "T1 V3 T2"], "H1") == "close V1 V2"
+}
+
+test "a pool can be isolated from the drain" {
+  expect answer(["Pool V1 T1 V2 Pool", "T1 Drain"], "Pool") == "close V1 V2"
+}
+
+test "a part with no pipes needs no valves" { expect answer(["Pool", "P1"], "P1") == "close " }

@@ -6,7 +6,13 @@ import ./lineup { Lineup, switched }
 import ./plant { PartId, Plant }
 
 // `permit` is the draining that's meant to be going on once the step is done.
-pub data Step { key id: Int, part: PartId, is_on: Bool, permit: Permit = :no_draining }
+pub data Step {
+  key id: Int,
+  part: PartId,
+  is_on: Bool,
+  permit: Permit = :no_draining,
+  note: Text = "",
+}
 
 // `start` has the parts that don't begin in their normal positions.
 pub data Procedure {

@@ -5,10 +5,14 @@ import ./plant { Link, PartId, Plant, Port, backward, forward, inlet, outlet }
 // The valves that are open, and the pumps and dosers that are running.
 pub type Lineup = Set<PartId>
 
-pub fn normal_lineup(plant: Plant) -> Lineup {
-  claim every id: PartId { result.has(id) == plant.is_normally_on(id) }
+// Normal running, apart from these changes.
+pub fn lineup_with(plant: Plant, changes: Map<PartId, Bool>) -> Lineup {
+  claim every id: PartId {
+    result.has(id) == (changes.get(id) else plant.is_normally_on(id))
+  }
 
-  Set.of(plant.parts.keys().filter(id => plant.is_normally_on(id)))
+  ids = plant.parts.keys() + changes.keys()
+  Set.of(ids.filter(id => changes.get(id) else plant.is_normally_on(id)))
 }
 
 pub fn switched(take lineup: Lineup, part: PartId, is_on: Bool) -> Lineup {

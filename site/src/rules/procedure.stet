@@ -2,7 +2,7 @@
 // Stage 0 is the plant before any step, and stage n is the plant after step n.
 import json { Json }
 import ./faults { Fault, Permit, faults, is_safe, permit_needed }
-import ./lineup { Lineup, switched }
+import ./lineup { Lineup, lineup_with, switched }
 import ./plant { PartId, Plant }
 
 // `permit` is the draining that's meant to be going on once the step is done.
@@ -40,8 +40,7 @@ pub fn Procedure.lineup_at(self, plant: Plant, stage: Int) -> Lineup {
   require 0 <= stage <= @steps.size
   claim every id: PartId { result.has(id) == is_on_at(plant, self, stage, id) }
 
-  ids = plant.parts.keys() + @start.keys()
-  var lineup = Set.of(ids.filter(id => @start.get(id) else plant.is_normally_on(id)))
+  var lineup = lineup_with(plant, @start)
   for done in 0..stage {
     invariant every id: PartId { lineup.has(id) == is_on_at(plant, self, done, id) }
 

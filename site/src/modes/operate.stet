@@ -1,0 +1,66 @@
+// Free play, in which nothing is recorded.
+import ../diagram/diagram { Diagram }
+import ../diagram/scene { Scene }
+import ../rules/faults { Permit, faults, permit_needed }
+import ../rules/plant { PartId }
+import ../rules/procedure { Procedure, departures }
+import ../rules/lineup { lineup_with, switched }
+import ../saved
+import ../wording
+import ../workspace { Report, Workspace }
+
+var changes = Map<PartId, Bool>()
+var permit = Permit.no_draining
+
+pub live lineup = lineup_with(saved.plant, @changes)
+live found = faults(saved.plant, @lineup, @permit)
+live needed = permit_needed(saved.plant, @lineup)
+live moved = departures(saved.plant, @lineup)
+
+fn switch(id: PartId) {
+  @changes = departures(saved.plant, switched(@lineup, id, not @lineup.has(id)))
+  if @needed == :no_draining { @permit = :no_draining }
+}
+
+fn reset() {
+  @changes = Map()
+  @permit = :no_draining
+}
+
+pub view Operate() {
+  live scene = Scene.flowing(saved.plant, @lineup, @found)
+
+  <Workspace>
+    view banner() {
+      <Report plant={saved.plant} lineup={@lineup} faults={@found}/>
+    }
+    view drawing() {
+      <Diagram plant={saved.plant} scene={@scene} on.pick={switch(value)}/>
+    }
+    view panel() {
+      <hgroup>
+        <h2>"Try anything"</h2>
+        <p>
+          "Click a valve, a pump or a doser, and see where the water goes. Nothing is recorded, and nothing can break."
+        </p>
+      </hgroup>
+      if @found.any(fault => fault is :draining(_)) {
+        <button on.click={@permit = @needed}>
+          "It's meant: {wording.permit(saved.plant, @needed)}"
+        </button>
+      }
+      <h3>"Changed from normal running"</h3>
+      if @moved.is_empty() { <p class="muted">"Everything is in its normal position."</p> }
+      <ul class="list moved">
+        for id, is_on in @moved {
+          part = saved.plant.parts.get(id) else continue
+          <li>
+            <div>{part.title()}</div>
+            <span class="badge" class.success={is_on}>{wording.position(part.kind, is_on)}</span>
+          </li>
+        }
+      </ul>
+      <button disabled={@moved.is_empty()} on.click={reset()}>"Back to normal running"</button>
+    }
+  </Workspace>
+}

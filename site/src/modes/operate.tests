@@ -1,0 +1,57 @@
+import test_tabs { css, open_tab, wait }
+
+with test_tabs
+
+test "the page opens on a plant that's filtering" {
+  tab = open_tab("/")
+  expect tab.texts(css(".finding")) == ["No faults. Water is going through F1 to Main pool."]
+  expect tab.count(css(".pipe .water-raw")) == 12 and tab.count(css(".pipe .water-filtered")) == 11
+  expect tab.count(css(".pipe")) == 37
+}
+
+test "closing the return stops the water, and alarms the pump and the doser" {
+  tab = open_tab("/")
+  tab.click("V14 Pool return")
+  expect tab.texts(css(".finding")) == [
+    "Blocked pump. P1 is running, and its water has nowhere to go.",
+    "Dosing without flow. D1 is putting chemical into still water.",
+  ]
+  expect tab.count(css(".water")) == 0 and tab.texts(css(".part:has(.alarm) .tag")) == ["P1", "D1"]
+  expect tab.attribute("V14 Pool return", "aria-pressed") == "false"
+
+  tab.press_in("V1 Pool suction", "enter")
+  expect tab.has_text(css(".report"), "P1 is running, and no water can reach it.")
+  expect tab.texts(css(".moved div")) == ["V1 Pool suction", "V14 Pool return"]
+  tab.click("Back to normal running")
+  expect tab.count(css(".fault")) == 0 and tab.count(css(".water")) == 23
+}
+
+test "a backwash is colored from the pool to the drain, and is a fault until it's said to be meant" {
+  tab = open_tab("/")
+  for part in [
+    "D1 Chlorine", "V6 Filter inlet", "V7 Filter outlet", "V8 Backwash waste", "V9 Backwash inlet",
+  ] {
+    tab.click(part)
+  }
+
+  expect tab.texts(css(".finding"))
+    == ["Unintended draining. Main pool is open to Drain through V1, V2, V3, V9 and V8."]
+  expect tab.count(css(".danger-path")) == 16 and tab.count(css(".pipe .water-dirty")) == 4
+
+  // This pipe was drawn down into the filter, and the dirt has to be shown coming up it.
+  expect tab.count(css(`.water-dirty[points="720,380 720,320"]`)) == 1
+
+  tab.click("It's meant: backwashing F1")
+  expect tab.texts(css(".finding")) == ["No faults. Water is going backward through F1 to Drain."]
+  tab.click("V8 Backwash waste")
+  tab.click("V8 Backwash waste")
+  expect tab.has_text(css(".report"), "Unintended draining")
+}
+
+test "a double click switches a valve twice, and doesn't zoom" {
+  tab = open_tab("/")
+  before = tab.bounding_box("V1 Pool suction")
+  tab.double_click("V13 Heater bypass")
+  wait(1s)
+  expect tab.is_disabled("Back to normal running") and tab.bounding_box("V1 Pool suction") == before
+}

@@ -1,0 +1,86 @@
+// The sentences in which the page explains what the rules have found.
+import ./rules/faults { Fault, Permit }
+import ./rules/flow { flow }
+import ./rules/lineup { Lineup, open_links, ports_of }
+import ./rules/part { Kind }
+import ./rules/plant { Link, PartId, Plant, backward, forward, inlet }
+import ./rules/search { explore }
+
+pub fn tag(plant: Plant, id: PartId) -> Text { plant.parts.get(id)?.tag else "a removed part" }
+
+pub fn ends(plant: Plant, link: Link) -> Text {
+  "{tag(plant, link.from.part)} to {tag(plant, link.to.part)}"
+}
+
+// Gives "V1", "V1 and V2" or "V1, V2 and V3".
+pub fn listed(items: [Text]) -> Text {
+  if items.size < 2 { return items.join("") }
+  "{items[..items.size - 1].join(", ")} and {items[items.size - 1]}"
+}
+
+pub fn fault_title(fault: Fault) -> Str {
+  match fault {
+    :blocked_pump(_) => "Blocked pump"
+    :dosing_without_flow(_) => "Dosing without flow"
+    :draining(_) => "Unintended draining"
+    :removed_part => "Missing part"
+  }
+}
+
+pub fn fault_detail(plant: Plant, lineup: Lineup, fault: Fault) -> Text {
+  match fault {
+    :blocked_pump(id) if can_draw(plant, lineup, id) =>
+      "{tag(plant, id)} is running, and its water has nowhere to go."
+    :blocked_pump(id) => "{tag(plant, id)} is running, and no water can reach it."
+    :dosing_without_flow(id) => "{tag(plant, id)} is putting chemical into still water."
+    :draining(path) => open_path(plant, path)
+    :removed_part => "This step's part is no longer on the drawing."
+  }
+}
+
+fn can_draw(plant: Plant, lineup: Lineup, pump: PartId) -> Bool {
+  explore(open_links(plant, lineup), ports_of(plant, :pool)).has(inlet(pump))
+}
+
+fn open_path(plant: Plant, path: [Link]) -> Text {
+  valves = path.filter(link => link.crosses(link.from.part) and plant.is_a(link.from.part, :valve))
+  tags = valves.map(link => tag(plant, link.from.part))
+  way = if tags.is_empty() { "with no valve between them" } else { "through {listed(tags)}" }
+  "{tag(plant, path[0].from.part)} is open to {tag(plant, path[path.size - 1].to.part)} {way}."
+}
+
+pub fn flow_summary(plant: Plant, lineup: Lineup) -> Text {
+  moving = flow(plant, lineup)
+  if moving.is_empty() { return "No water is moving." }
+
+  var filters = List<Text>(), destinations = List<Text>()
+  for id, part in plant.parts {
+    if part.kind == :filter and moving.has(forward(id)) { filters.push("through {part.tag}") }
+    if part.kind == :filter and moving.has(backward(id)) {
+      filters.push("backward through {part.tag}")
+    }
+
+    if part.kind is :pool | :drain and moving.any(link => link.to.part == id) {
+      destinations.push(part.tag)
+    }
+  }
+
+  way = if filters.is_empty() { "unfiltered" } else { listed(filters) }
+  "Water is going {way} to {listed(destinations)}."
+}
+
+pub table position(kind: Kind, is_on: Bool) -> Str {
+  :valve | true  => "open"
+  :valve | false => "closed"
+  _      | true  => "running"
+  _      | false => "stopped"
+}
+
+pub fn permit(plant: Plant, meant: Permit) -> Text {
+  match meant {
+    :no_draining => "no draining"
+    :backwash(filter) => "backwashing {tag(plant, filter)}"
+    :rinse(filter) => "rinsing {tag(plant, filter)}"
+    :any_route => "draining the pool"
+  }
+}

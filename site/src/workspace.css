@@ -1,0 +1,19 @@
+.board { display: flex; flex-direction: column; min-width: 0; min-height: 0; background: var(--sheet); color: var(--ink) }
+
+/* The banner's height is fixed, so that a new fault doesn't move a valve from under the pointer. */
+.banner { flex: none; display: grid; height: 4.75rem; padding: 0.75rem 1rem 0; overflow: auto; background: none }
+.report { display: flex; gap: 0.5rem; align-items: start }
+.finding { display: flex; gap: 0.6rem; align-items: center; margin: 0; padding: 0.55rem 0.9rem; border: 1px solid #3ddc9755; border-radius: var(--radius); background: #3ddc9714; color: var(--ink); line-height: 1.35 }
+.finding :global(svg) { flex: none; color: var(--go) }
+.fault { border-color: var(--stop); background: #ff5d6c2b }
+.fault :global(svg) { color: var(--stop) }
+
+.panel { display: flex; flex-direction: column; gap: 0.9rem; min-height: 0; padding: 1.1rem; overflow-y: auto; border-inline-start: 1px solid var(--border) }
+
+@media screen and (max-width: 860px) {
+  .board { height: calc(61vw + 11rem) }
+  .banner { height: 6.5rem; padding-inline: 0.5rem; font-size: 0.8rem }
+  .report { flex-direction: column; align-items: stretch; gap: 0.25rem }
+  .finding { padding: 0.2rem 0.6rem }
+  .panel { border: 0 }
+}

@@ -28,6 +28,11 @@
 .panel h2 { font-size: 1.15rem; overflow-wrap: anywhere }
 .panel h3 { font-size: 0.9rem }
 .panel .list:empty { display: none }
+.panel > .invitation { margin-top: auto }
+.toolbar { --gap: 0.4rem; flex-wrap: nowrap }
+.picker, .play { flex: 1; min-width: 0 }
+.picker span { overflow: hidden; text-overflow: ellipsis; white-space: nowrap; font-weight: 600 }
+[role=option] .badge { margin-inline-start: auto }
 
 @media (max-width: 860px) {
   .app, .workspace { display: block; height: auto }

@@ -4,6 +4,7 @@ import ./rules/flow { flow }
 import ./rules/lineup { Lineup, open_links, ports_of }
 import ./rules/part { Kind }
 import ./rules/plant { Link, PartId, Plant, backward, forward, inlet }
+import ./rules/procedure { Procedure, Review, departures }
 import ./rules/search { explore }
 
 pub fn tag(plant: Plant, id: PartId) -> Text { plant.parts.get(id)?.tag else "a removed part" }
@@ -83,4 +84,41 @@ pub fn permit(plant: Plant, meant: Permit) -> Text {
     :rinse(filter) => "rinsing {tag(plant, filter)}"
     :any_route => "draining the pool"
   }
+}
+
+table verb(kind: Kind, is_on: Bool) -> Str {
+  :valve | true  => "Open"
+  :valve | false => "Close"
+  _      | true  => "Start"
+  _      | false => "Stop"
+}
+
+pub fn instruction(plant: Plant, id: PartId, is_on: Bool) -> Text {
+  part = plant.parts.get(id) else return "Switch a removed part"
+  "{verb(part.kind, is_on)} {part.title()}"
+}
+
+pub fn verdict(review: Review) -> Text {
+  steps = review.stages.size - 1
+  if review.passes and steps == 0 { return "There are no steps yet." }
+  if review.passes { return "Passes, with no faults at any step." }
+
+  failed =
+    List.filled_by(steps, i => i + 1).filter(stage => not review.stages[stage].faults.is_empty())
+  var places = List<Text>()
+  if review.first_failure() == 0 { places.push("the start") }
+  if not failed.is_empty() {
+    places.push(
+      "{if failed.size == 1 { "step" } else { "steps" }} {listed(failed.map(stage => "{stage}"))}"
+    )
+  }
+
+  "Fails at {places.join(", and at ")}."
+}
+
+pub fn start(plant: Plant, procedure: Procedure) -> Text {
+  changes = departures(plant, procedure.lineup_at(plant, 0))
+  if changes.is_empty() { return "Begin from normal running" }
+  positions = changes.map((id, is_on) => "{tag(plant, id)} {position(plant.parts[id].kind, is_on)}")
+  "Begin with {listed(positions)}"
 }

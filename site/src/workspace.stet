@@ -35,3 +35,9 @@ pub view Report(plant: Plant, lineup: Lineup, faults: [Fault]) {
     }
   </div>
 }
+
+pub view IconButton(label: Str, icon: icons.Drawing, ...button) {
+  <button type="button" class="icon" aria-label={label} data-tip={label} ...>
+    <Icon name={icon}/>
+  </button>
+}

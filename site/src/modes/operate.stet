@@ -1,4 +1,7 @@
 // Free play, in which nothing is recorded.
+import icons { Icon }
+import ../navigation
+import ./player
 import ../diagram/diagram { Diagram }
 import ../diagram/scene { Scene }
 import ../rules/faults { Permit, faults, permit_needed }
@@ -61,6 +64,25 @@ pub view Operate() {
         }
       </ul>
       <button disabled={@moved.is_empty()} on.click={reset()}>"Back to normal running"</button>
+      <Invitation/>
     }
   </Workspace>
+}
+
+view Invitation() {
+  first = saved.procedures.first_where(
+    procedure => not procedure.steps.is_empty() and saved.reviews[procedure.id].passes
+  ) else return
+
+  fn watch(id: Int) {
+    player.choose(id)
+    player.play()
+    navigation.show(:procedures)
+  }
+
+  <section class="card stack invitation">
+    <h3>"New to this plant room?"</h3>
+    <p class="muted">"See “{first.name}” done on the diagram, one valve at a time."</p>
+    <button class="primary" on.click={watch(first.id)}><Icon name={icons.play}/>"Watch it"</button>
+  </section>
 }

@@ -1,0 +1,104 @@
+// Plays a procedure on the diagram, a step at a time.
+import icons { Icon }
+import widgets/menus
+import ../diagram/diagram { Diagram }
+import ../diagram/scene { Scene }
+import ../rules/faults { faults }
+import ../rules/lineup { lineup_with }
+import ../rules/procedure { Procedure, Stage }
+import ../saved
+import ../wording
+import ../workspace { IconButton, Report, Workspace }
+import ./player
+import ./steps { Steps }
+
+live shown = player.review?.stages.get(player.stage) else normal_running()
+
+live scene = Scene {
+  ..Scene.flowing(saved.plant, @shown.lineup, @shown.faults),
+  marked: if player.procedure?.steps.get(player.stage - 1) is some(step) {
+    [step.part]
+  } else {
+    []
+  },
+}
+
+fn normal_running() -> Stage {
+  lineup = lineup_with(saved.plant, Map())
+  Stage { faults: faults(saved.plant, lineup, :no_draining), lineup }
+}
+
+pub view Procedures() {
+  <Workspace>
+    view banner() {
+      <Report plant={saved.plant} lineup={@shown.lineup} faults={@shown.faults}/>
+    }
+    view drawing() { <Diagram plant={saved.plant} scene={@scene}/> }
+    view panel() {
+      <div class="row toolbar"><Picker/></div>
+      if player.procedure is some(procedure) and player.review is some(review) {
+        <p
+          class="alert verdict"
+          class.success={review.passes and player.last_stage > 0}
+          class.danger={not review.passes}
+        >
+          {wording.verdict(review)}
+        </p>
+        <Transport/>
+        <Steps key={procedure.id} procedure={procedure} review={review}/>
+      }
+    }
+  </Workspace>
+}
+
+pub view Picker() {
+  open = player.procedure else return
+
+  <menus.Select class="picker" aria-label="Procedure">
+    view label() { <span>{open.name}</span> }
+    for procedure in saved.procedures {
+      <menus.Option selected={procedure.id == open.id} on.click={player.choose(procedure.id)}>
+        <span>{procedure.name}</span>
+        <Badge procedure={procedure}/>
+      </menus.Option>
+    }
+  </menus.Select>
+}
+
+view Badge(procedure: Procedure) {
+  if saved.reviews.get(procedure.id)?.passes != true {
+    <span class="badge danger">"fails"</span>
+  } else if procedure.steps.is_empty() {
+    <span class="badge">"empty"</span>
+  } else {
+    <span class="badge success">"passes"</span>
+  }
+}
+
+view Transport() {
+  <div class="row toolbar">
+    <IconButton
+      label="Previous step"
+      icon={icons.chevron_left}
+      disabled={player.stage == 0}
+      on.click={player.go_to(player.stage - 1)}
+    />
+    <button
+      class="primary play"
+      disabled={player.last_stage == 0}
+      on.click={if player.is_playing { player.pause() } else { player.play() }}
+    >
+      if player.is_playing {
+        <Icon name={icons.pause}/>"Pause"
+      } else {
+        <Icon name={icons.play}/>"Play"
+      }
+    </button>
+    <IconButton
+      label="Next step"
+      icon={icons.chevron_right}
+      disabled={player.stage == player.last_stage}
+      on.click={player.go_to(player.stage + 1)}
+    />
+  </div>
+}

@@ -1,0 +1,9 @@
+div.steps { flex: 1; min-height: 8rem; margin-inline: -0.5rem; overflow-y: auto }
+.stage { display: flex; align-items: center; gap: 0.6rem; width: 100%; padding: 0.35rem 0.5rem; border-radius: var(--radius); text-align: start; scroll-margin-block: 3rem }
+.stage:hover { background: var(--muted) }
+.stage[aria-current] { background: color-mix(in srgb, var(--primary) 14%, transparent) }
+.count { display: grid; flex: none; place-items: center; width: 1.6rem; height: 1.6rem; border-radius: 50%; background: var(--muted); font-size: 0.78rem; font-weight: 600 }
+[aria-current] .count { background: var(--primary); color: var(--primary-foreground) }
+.words { display: grid; flex: 1; line-height: 1.3; overflow-wrap: anywhere }
+.result { flex: none; color: light-dark(#14804a, var(--go)) }
+.failed .result { color: light-dark(#c62839, var(--stop)) }

@@ -1,0 +1,57 @@
+// The open procedure's steps, each with what was found after it.
+import icons { Icon }
+import ../rules/faults { Fault }
+import ../rules/procedure { Procedure, Review, Step }
+import ../saved
+import ../wording
+import ./player
+
+pub view Steps(procedure: Procedure, review: Review) {
+  task keep_in_view {
+    restart on player.stage
+
+    if Window.matches_media("(min-width: 861px)") {
+      Window.scroll_into_view("stage-{player.stage}")
+    }
+  }
+
+  <div class="steps">
+    <Row stage={0} title={wording.start(saved.plant, procedure)} faults={review.stages[0].faults}/>
+    for i, step in procedure.steps {
+      <StepRow step={step} stage={i + 1} faults={review.stages[i + 1].faults}/>
+    }
+  </div>
+}
+
+view StepRow(step: Step, stage: Int, faults: [Fault]) {
+  <Row
+    stage={stage}
+    title={wording.instruction(saved.plant, step.part, step.is_on)}
+    faults={faults}
+  >
+    if step.permit != :no_draining {
+      <small class="warning">"Meant to be {wording.permit(saved.plant, step.permit)}"</small>
+    }
+    if not step.note.is_empty() { <small class="muted">{step.note}</small> }
+  </Row>
+}
+
+view Row(stage: Int, title: Str, faults: [Fault], children: view()) {
+  <button
+    id="stage-{stage}"
+    class="plain stage"
+    class.failed={not faults.is_empty()}
+    aria-current={if stage == player.stage { "step" } else { none }}
+    on.click={player.go_to(stage)}
+  >
+    <span class="count">
+      if stage == 0 { <Icon name={icons.flag}/> } else { "{stage}" }
+    </span>
+    <span class="words">
+      <span class="instruction">{title}</span>
+      children()
+      for i, fault in faults key i { <small class="danger">{wording.fault_title(fault)}</small> }
+    </span>
+    <Icon class="result" name={if faults.is_empty() { icons.check } else { icons.triangle_alert }}/>
+  </button>
+}

@@ -1,0 +1,8 @@
+pub table Mode | label: Str {
+  operate      | "Operate"
+  procedures   | "Procedures"
+}
+
+pub var mode = Mode.operate
+
+pub fn show(next: Mode) { @mode = next }

@@ -22,6 +22,7 @@
 .top { display: flex; flex-wrap: wrap; align-items: center; gap: 0 2rem; padding: 0.4rem 1rem; border-bottom: 1px solid var(--border) }
 .top h1 { display: flex; align-items: center; gap: 0.5rem; margin: 0; font-size: 1.15rem }
 .top h1 svg { color: var(--primary-text) }
+.tools { margin-inline-start: auto }
 .workspace { display: grid; grid-template: minmax(0, 1fr) / minmax(0, 1fr) 23.5rem; height: 100%; margin: 0; padding: 0 }
 
 .panel > * { flex: none; margin: 0 }

@@ -5,6 +5,8 @@ import widgets/tooltips
 import ./modes/operate { Operate }
 import ./modes/procedures { Procedures }
 import ./navigation { Mode }
+import ./saved
+import ./workspace { IconButton }
 
 view Page() {
   <div class="app">
@@ -19,6 +21,22 @@ view Page() {
       >
         view label(mode) { {mode.label} }
       </tabs.Tabs>
+      <div class="row toolbar tools">
+        <IconButton
+          class="ghost"
+          label="Undo"
+          icon={icons.undo_2}
+          disabled={not saved.can_undo}
+          on.click={saved.undo()}
+        />
+        <IconButton
+          class="ghost"
+          label="Redo"
+          icon={icons.redo_2}
+          disabled={not saved.can_redo}
+          on.click={saved.redo()}
+        />
+      </div>
     </header>
     <main>
       <tabs.Panel id="modes" class="workspace">

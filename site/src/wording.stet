@@ -1,5 +1,5 @@
 // The sentences in which the page explains what the rules have found.
-import ./rules/faults { Fault, Permit }
+import ./rules/faults { Fault, Permit, permit_needed }
 import ./rules/flow { flow }
 import ./rules/lineup { Lineup, open_links, ports_of }
 import ./rules/part { Kind }
@@ -116,9 +116,26 @@ pub fn verdict(review: Review) -> Text {
   "Fails at {places.join(", and at ")}."
 }
 
+pub fn positions(plant: Plant, changes: Map<PartId, Bool>) -> Text {
+  listed(changes.map((id, is_on) => "{tag(plant, id)} {position(plant.parts[id].kind, is_on)}"))
+}
+
 pub fn start(plant: Plant, procedure: Procedure) -> Text {
   changes = departures(plant, procedure.lineup_at(plant, 0))
   if changes.is_empty() { return "Begin from normal running" }
-  positions = changes.map((id, is_on) => "{tag(plant, id)} {position(plant.parts[id].kind, is_on)}")
-  "Begin with {listed(positions)}"
+  "Begin with {positions(plant, changes)}"
+}
+
+// A procedure can pass and still leave something undone, so this says how it ends.
+pub fn ending(plant: Plant, procedure: Procedure) -> Text {
+  lineup = procedure.lineup_at(plant, procedure.steps.size)
+  changes = departures(plant, lineup)
+  warning = if permit_needed(plant, lineup) == :no_draining {
+    ""
+  } else {
+    " The pool is still draining."
+  }
+
+  if changes.is_empty() { return "Ends in normal running.{warning}" }
+  "Ends with {positions(plant, changes)}.{warning}"
 }

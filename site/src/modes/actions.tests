@@ -11,3 +11,18 @@ pub fn choose(tab: BrowserTab, procedure: Str) {
   tab.click("Procedure")
   tab.click(css("[role=option] span", text: procedure))
 }
+
+// The part on the diagram that has this tag.
+pub fn part(tag: Str) -> Text {
+  css(".part[aria-label=\"{tag}\"], .part[aria-label^=\"{tag} \"]")
+}
+
+pub fn click_parts(tab: BrowserTab, tags: Str) {
+  for tag in tags.words() { tab.click(part(tag)) }
+}
+
+pub fn start_recording(tab: BrowserTab, name: Str) {
+  tab.click("New procedure")
+  tab.type("Name", name)
+  tab.click("Start recording")
+}

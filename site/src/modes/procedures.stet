@@ -10,6 +10,7 @@ import ../saved
 import ../wording
 import ../workspace { IconButton, Report, Workspace }
 import ./player
+import ./recorder
 import ./steps { Steps }
 
 live shown = player.review?.stages.get(player.stage) else normal_running()
@@ -33,9 +34,15 @@ pub view Procedures() {
     view banner() {
       <Report plant={saved.plant} lineup={@shown.lineup} faults={@shown.faults}/>
     }
-    view drawing() { <Diagram plant={saved.plant} scene={@scene}/> }
+    view drawing() {
+      <Diagram plant={saved.plant} scene={@scene} on.pick={recorder.record(value)}/>
+    }
     view panel() {
-      <div class="row toolbar"><Picker/></div>
+      <div class="row toolbar">
+        <Picker/>
+        <recorder.NewButton/>
+        if player.procedure is some(procedure) { <recorder.ProcedureMenu procedure={procedure}/> }
+      </div>
       if player.procedure is some(procedure) and player.review is some(review) {
         <p
           class="alert verdict"
@@ -45,7 +52,12 @@ pub view Procedures() {
           {wording.verdict(review)}
         </p>
         <Transport/>
+        if recorder.is_recording {
+          <p class="muted">"Click a valve, a pump or a doser to add step {player.stage + 1}."</p>
+        }
         <Steps key={procedure.id} procedure={procedure} review={review}/>
+      } else {
+        <p class="empty">"There are no procedures yet. Press + to record one."</p>
       }
     }
   </Workspace>
@@ -100,5 +112,12 @@ view Transport() {
       disabled={player.stage == player.last_stage}
       on.click={player.go_to(player.stage + 1)}
     />
+    <button class.danger={recorder.is_recording} on.click={recorder.toggle()}>
+      if recorder.is_recording {
+        <Icon name={icons.square}/>"Finish"
+      } else {
+        <Icon name={icons.circle_dot}/>"Record"
+      }
+    </button>
   </div>
 }

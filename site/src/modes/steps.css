@@ -7,3 +7,4 @@ div.steps { flex: 1; min-height: 8rem; margin-inline: -0.5rem; overflow-y: auto 
 .words { display: grid; flex: 1; line-height: 1.3; overflow-wrap: anywhere }
 .result { flex: none; color: light-dark(#14804a, var(--go)) }
 .failed .result { color: light-dark(#c62839, var(--stop)) }
+.ending { margin: 0.5rem; font-size: 0.85rem }

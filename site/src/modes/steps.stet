@@ -20,6 +20,9 @@ pub view Steps(procedure: Procedure, review: Review) {
     for i, step in procedure.steps {
       <StepRow step={step} stage={i + 1} faults={review.stages[i + 1].faults}/>
     }
+    if not procedure.steps.is_empty() {
+      <p class="muted ending">{wording.ending(saved.plant, procedure)}</p>
+    }
   </div>
 }
 

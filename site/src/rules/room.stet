@@ -8,3 +8,10 @@ pub data Room { plant: Plant, procedures: List<Procedure> }
 pub Room is Json
 
 pub fn Room.empty() -> Room { Room { plant: Plant(), procedures: [] } }
+
+// Gives the procedure an id of its own, and returns that.
+pub fn Room.add(edit self, procedure: Procedure) -> Int {
+  id = (@procedures.map(other => other.id).max() else 0) + 1
+  @procedures.push(Procedure { ..procedure, id })
+  id
+}

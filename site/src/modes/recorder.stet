@@ -1,0 +1,150 @@
+// Making, renaming and deleting procedures, and recording their steps.
+import icons { Icon }
+import widgets/dialog
+import widgets/menus
+import widgets/toasts
+import ../navigation
+import ../rules/plant { PartId }
+import ../rules/procedure { Procedure, departures }
+import ../saved
+import ../wording
+import ../workspace { IconButton }
+import ./operate
+import ./player
+
+// The procedure that's being recorded.
+var recording: Int? = none
+
+pub live is_recording = @recording is not none and @recording == player.procedure?.id
+
+pub fn toggle() {
+  player.pause()
+  @recording = if @is_recording { none } else { player.procedure?.id }
+}
+
+// Nobody should come back to a procedure later, and change it by accident.
+task stop_on_leaving {
+  run while @recording is not none
+    and (navigation.mode != :procedures or player.is_playing or not @is_recording)
+
+  @recording = none
+}
+
+// Changes the procedure that's open.
+pub fn change(make_change: fn(edit Procedure)) {
+  id = player.procedure?.id else return
+  saved.change(room => {
+    if edit room.procedures.first_where(other => other.id == id) is some(open) {
+      make_change(edit open)
+    }
+  })
+}
+
+pub fn record(part: PartId) {
+  if not @is_recording {
+    toasts.show("To add a step, press Record first. To just try things, go to Operate.")
+    return
+  }
+
+  (plant, stage) = (saved.plant, player.stage)
+  change(procedure => procedure.record(plant, min(stage, procedure.steps.size), part))
+  player.go_to(stage + 1)
+}
+
+fn create(name: Str, start: Map<PartId, Bool>) {
+  id = saved.add_procedure(Procedure { id: 0, name, start })
+  player.choose(id)
+  @recording = id
+}
+
+fn duplicate(procedure: Procedure) {
+  player.choose(saved.add_procedure(Procedure { ..procedure, name: "{procedure.name} (copy)" }))
+}
+
+fn delete(procedure: Procedure) {
+  saved.change(room => room.procedures.retain(other => other.id != procedure.id))
+  player.go_to(0)
+  toasts.show("Deleted “{procedure.name}”. Undo brings it back.")
+}
+
+pub view NewButton() {
+  var is_asking = false
+  var starts_as_operated = false
+  live operated = departures(saved.plant, operate.lineup)
+
+  fn ask() {
+    player.pause()
+    @is_asking = true
+    @starts_as_operated = false
+  }
+
+  <IconButton label="New procedure" icon={icons.plus} on.click={ask()}/>
+  if @is_asking {
+    <NameDialog
+      title="New procedure"
+      accept="Start recording"
+      on.name={create(value, if @starts_as_operated { @operated } else { Map() })}
+      on.close={@is_asking = false}
+    >
+      if @operated.is_empty() {
+        <p class="muted">
+          "It begins from normal running. To begin some other way, set the plant up in Operate first."
+        </p>
+      } else {
+        <label>
+          <input type="checkbox" checked={edit @starts_as_operated}/>
+          "Begin as I left it in Operate, with {wording.positions(saved.plant, @operated)}"
+        </label>
+      }
+    </NameDialog>
+  }
+}
+
+pub view ProcedureMenu(procedure: Procedure) {
+  var is_renaming = false
+
+  <menus.Menu class="icon" aria-label="More for this procedure">
+    view label() { <Icon name={icons.ellipsis}/> }
+    <menus.MenuItem on.click={@is_renaming = true}>"Rename…"</menus.MenuItem>
+    <menus.MenuItem on.click={duplicate(procedure)}>"Duplicate"</menus.MenuItem>
+    <menus.MenuItem on.click={delete(procedure)}>"Delete"</menus.MenuItem>
+  </menus.Menu>
+  if @is_renaming {
+    <NameDialog
+      title="Rename the procedure"
+      accept="Rename"
+      first_name={procedure.name}
+      on.name={change(open => open.name = value)}
+      on.close={@is_renaming = false}
+    />
+  }
+}
+
+view NameDialog(
+  title: Str,
+  accept: Str,
+  first_name: Str = "",
+  children: view(),
+  on.name: Text,
+  on.close,
+) {
+  var name: Text = first_name
+
+  fn submit() {
+    if @name.is_blank() { return }
+    on.name(@name.trim())
+    on.close()
+  }
+
+  <dialog.Dialog aria-label={title} on.close={on.close()}>
+    <form on.submit={submit()}>
+      <h2>{title}</h2>
+      <label>"Name" <input autofocus maxlength="80" value={edit @name}/></label>
+      children()
+      <footer>
+        <button type="button" on.click={on.close()}>"Cancel"</button>
+        <button class="primary" disabled={@name.is_blank()}>{accept}</button>
+      </footer>
+    </form>
+  </dialog.Dialog>
+}

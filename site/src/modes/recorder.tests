@@ -1,0 +1,85 @@
+import test_tabs { css, open_tab, role }
+import ./actions { choose, click_parts, open_mode, start_recording }
+
+with test_tabs
+
+test "each click is recorded and checked at once, and is there after a reload" {
+  tab = open_mode("Procedures")
+  start_recording(tab, "Shut down")
+  expect tab.texts(css(".verdict")) == ["There are no steps yet."]
+  click_parts(tab, "D1 V1")
+  expect tab.texts(css(".fault strong")) == ["Blocked pump."]
+  tab.click("Undo")
+  click_parts(tab, "P1 V1")
+
+  tab.reload()
+  tab.click(role(:tab, "Procedures"))
+  choose(tab, "Shut down")
+  expect tab.texts(css(".instruction")) == [
+    "Begin from normal running",
+    "Stop D1 Chlorine",
+    "Stop P1 Duty pump",
+    "Close V1 Pool suction",
+  ]
+  expect tab.texts(css(".verdict")) == ["Passes, with no faults at any step."]
+  expect tab.texts(css(".ending")) == ["Ends with V1 closed, P1 stopped and D1 stopped."]
+}
+
+test "a click changes nothing unless it's recording, which stops on leaving" {
+  tab = open_mode("Procedures")
+  tab.click("Record")
+  tab.click(role(:tab, "Operate"))
+  tab.click(role(:tab, "Procedures"))
+  click_parts(tab, "V13")
+  tab.click("Record")
+  choose(tab, "Backwash in a hurry")
+  choose(tab, "Backwash the filter")
+  click_parts(tab, "V13")
+  expect tab.count(css(".stage")) == 19 and tab.is_disabled("Undo")
+}
+
+test "a procedure can begin from a lineup that was set in Operate" {
+  tab = open_tab("/")
+  click_parts(tab, "P1")
+  tab.click(role(:tab, "Procedures"))
+  tab.click("New procedure")
+  expect tab.is_disabled("Start recording")
+  tab.type("Name", "Restart")
+  tab.click("Begin as I left it in Operate, with P1 stopped")
+  tab.click("Start recording")
+  click_parts(tab, "P1")
+  expect tab.texts(css(".instruction")) == ["Begin with P1 stopped", "Start P1 Duty pump"]
+  expect tab.texts(css(".verdict")) == ["Fails at the start."]
+}
+
+test "procedures are copied, renamed and deleted, down to none" {
+  tab = open_mode("Procedures")
+  for item in ["Duplicate", "Rename…"] {
+    tab.click("More for this procedure")
+    tab.click(item)
+  }
+
+  expect tab.value("Name") == "Backwash the filter (copy)"
+  tab.type("Name", " Sunday backwash ")
+  tab.click("Rename")
+  expect tab.texts(css(".picker")) == ["Sunday backwash"]
+  for _ in 0..4 {
+    tab.click("More for this procedure")
+    tab.click("Delete")
+  }
+
+  expect tab.is_visible("There are no procedures yet. Press + to record one.")
+  tab.click("Undo")
+  expect tab.texts(css(".picker")) == ["Backwash in a hurry"]
+}
+
+test "Undo can't erase what a second tab has recorded" {
+  (first, second) = (open_mode("Procedures"), open_mode("Procedures"))
+  start_recording(first, "Shared")
+  choose(second, "Shared")
+  second.click("Record")
+  click_parts(first, "V4")
+  click_parts(second, "V13")
+  expect first.texts(css(".instruction"))[1..] == ["Open V13 Heater bypass", "Open V4 Standby in"]
+  expect first.is_disabled("Undo")
+}

@@ -7,6 +7,7 @@ import ./rules/procedure { Procedure }
 import ./rules/room { Room }
 
 var history = History<Room>.new(max_steps: 200)
+var last_field: Text? = none
 
 // Undo would erase what another tab has done, so it starts afresh when one saves.
 live store = storage.slot("plant-room", example_room(), on.outside_change: @history.clear())
@@ -19,11 +20,17 @@ pub live can_redo = @history.can_redo()
 // Every procedure is checked against the drawing as it is now, so no verdict is ever stale.
 pub live reviews = Map.of(@procedures, procedure => (procedure.id, procedure.review(@plant)))
 
-// If the change fails, nothing is saved.
-pub fn change<E>(make_change: fn(edit Room) fails E) fails E {
+// If the change fails, nothing is saved. A run of changes that name the same `field` is undone as
+// one.
+pub fn change<E>(make_change: fn(edit Room) fails E, field: Str? = none) fails E {
   @store.read_again()
   var room = copy @store.value
-  @history.change(edit room, make_change)
+  make_change(edit room)
+  if room == @store.value { return }
+
+  is_still_typing = field is not none and field == @last_field and @can_undo and not @can_redo
+  if not is_still_typing { @history.record(@store.value) }
+  @last_field = field
   @store.set(room)
 }
 

@@ -41,3 +41,16 @@ pub view IconButton(label: Str, icon: icons.Drawing, ...button) {
     <Icon name={icon}/>
   </button>
 }
+
+// A field that's saved at each keystroke, so nothing is lost if it's taken away half typed. Until
+// it's left, it shows what was typed and not the tidied `text` that was saved.
+pub view LiveField(text: Str, on.type: Text, ...input) {
+  var draft: Text? = none
+
+  fn hear(typed: Str) {
+    @draft = typed
+    on.type(typed)
+  }
+
+  <input value={@draft else text} on.input={hear(value)} on.blur={@draft = none} .../>
+}

@@ -31,13 +31,13 @@ task stop_on_leaving {
 }
 
 // Changes the procedure that's open.
-pub fn change(make_change: fn(edit Procedure)) {
+pub fn change(make_change: fn(edit Procedure), field: Str? = none) {
   id = player.procedure?.id else return
   saved.change(room => {
     if edit room.procedures.first_where(other => other.id == id) is some(open) {
       make_change(edit open)
     }
-  })
+  }, field: field)
 }
 
 pub fn record(part: PartId) {

@@ -8,3 +8,8 @@ div.steps { flex: 1; min-height: 8rem; margin-inline: -0.5rem; overflow-y: auto 
 .result { flex: none; color: light-dark(#14804a, var(--go)) }
 .failed .result { color: light-dark(#c62839, var(--stop)) }
 .ending { margin: 0.5rem; font-size: 0.85rem }
+
+/* The sortable rows are flat, and the first row is indented past where their handles are. */
+.steps :global(ul) { gap: 0 }
+.steps :global(li) { display: grid; grid-template-columns: 1.75rem minmax(0, 1fr); gap: 0; margin: 0; padding: 0; border: 0; background: var(--background) }
+.steps > .stage { width: calc(100% - 1.75rem); margin-inline-start: 1.75rem }

@@ -1,10 +1,18 @@
 // The open procedure's steps, each with what was found after it.
 import icons { Icon }
+import extra/sortable { Sortable }
 import ../rules/faults { Fault }
 import ../rules/procedure { Procedure, Review, Step }
 import ../saved
 import ../wording
 import ./player
+import ./recorder
+import ./step_editor { StepEditor }
+
+fn reorder(move: sortable.Move<Int>) {
+  recorder.change(procedure => move.apply(edit procedure.steps, step => step.id))
+  player.go_to(move.to.index + 1)
+}
 
 pub view Steps(procedure: Procedure, review: Review) {
   task keep_in_view {
@@ -17,13 +25,31 @@ pub view Steps(procedure: Procedure, review: Review) {
 
   <div class="steps">
     <Row stage={0} title={wording.start(saved.plant, procedure)} faults={review.stages[0].faults}/>
-    for i, step in procedure.steps {
-      <StepRow step={step} stage={i + 1} faults={review.stages[i + 1].faults}/>
-    }
+    <Sortable
+      label="Steps"
+      items={procedure.steps}
+      id={step => step.id}
+      name={step => wording.instruction(saved.plant, step.part, step.is_on)}
+      by_handle_only
+      on.move={reorder(value)}
+    >
+      view row(step) {
+        stage = (procedure.steps.find_where(other => other.id == step.id) else return) + 1
+        <StepRow step={step} stage={stage} faults={review.stages[stage].faults}/>
+      }
+    </Sortable>
     if not procedure.steps.is_empty() {
       <p class="muted ending">{wording.ending(saved.plant, procedure)}</p>
     }
   </div>
+  if procedure.steps.get(player.stage - 1) is some(step) and not player.is_playing {
+    <StepEditor
+      key={step.id}
+      procedure_id={procedure.id}
+      step={step}
+      stage={review.stages[player.stage]}
+    />
+  }
 }
 
 view StepRow(step: Step, stage: Int, faults: [Fault]) {

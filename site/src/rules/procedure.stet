@@ -94,6 +94,17 @@ pub fn Procedure.record(edit self, plant: Plant, stage: Int, part: PartId) {
   @steps.insert(stage, Step { id, part, is_on, permit })
 }
 
+// Says that the draining at this stage is meant, for as long as it goes on in the same way.
+pub fn Procedure.allow_draining(edit self, plant: Plant, stage: Int) {
+  require 1 <= stage <= @steps.size
+
+  permit = permit_needed(plant, @lineup_at(plant, stage))
+  for later in stage..=@steps.size {
+    if permit_needed(plant, @lineup_at(plant, later)) != permit { return }
+    @steps[later - 1].permit = permit
+  }
+}
+
 // The parts that this lineup has out of their normal positions, and whether each is on.
 pub fn departures(plant: Plant, lineup: Lineup) -> Map<PartId, Bool> {
   ids = plant.parts.keys()

@@ -17,9 +17,6 @@ pub live procedures = @store.value.procedures
 pub live can_undo = @history.can_undo()
 pub live can_redo = @history.can_redo()
 
-// Every procedure is checked against the drawing as it is now, so no verdict is ever stale.
-pub live reviews = Map.of(@procedures, procedure => (procedure.id, procedure.review(@plant)))
-
 // If the change fails, nothing is saved. A run of changes that name the same `field` is undone as
 // one.
 pub fn change<E>(make_change: fn(edit Room) fails E, field: Str? = none) fails E {

@@ -71,7 +71,7 @@ pub view Operate() {
 
 view Invitation() {
   first = saved.procedures.first_where(
-    procedure => not procedure.steps.is_empty() and saved.reviews[procedure.id].passes
+    procedure => not procedure.steps.is_empty() and procedure.review(saved.plant).passes
   ) else return
 
   fn watch(id: Int) {

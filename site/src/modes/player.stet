@@ -15,7 +15,9 @@ pub live procedure =
 
 pub live last_stage = @procedure?.steps.size else 0
 pub live stage = min(@wanted_stage, @last_stage)
-pub live review: Review? = if @procedure is some(open) { saved.reviews.get(open.id) } else { none }
+
+// A verdict is never saved, so it's always about the drawing as it is now.
+pub live review = @procedure.map(open => open.review(saved.plant))
 
 pub fn choose(id: Int) {
   @wanted_id = id

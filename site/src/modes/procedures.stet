@@ -78,7 +78,7 @@ pub view Picker() {
 }
 
 view Badge(procedure: Procedure) {
-  if saved.reviews.get(procedure.id)?.passes != true {
+  if not procedure.review(saved.plant).passes {
     <span class="badge danger">"fails"</span>
   } else if procedure.steps.is_empty() {
     <span class="badge">"empty"</span>

@@ -2,6 +2,7 @@ import icons { Icon }
 import widgets/tabs
 import widgets/toasts
 import widgets/tooltips
+import ./modes/isolate { Isolate }
 import ./modes/operate { Operate }
 import ./modes/procedures { Procedures }
 import ./navigation { Mode }
@@ -43,6 +44,7 @@ view Page() {
         match navigation.mode {
           :operate => <Operate/>
           :procedures => <Procedures/>
+          :isolate => <Isolate/>
         }
       </tabs.Panel>
     </main>

@@ -1,6 +1,7 @@
 pub table Mode | label: Str {
   operate      | "Operate"
   procedures   | "Procedures"
+  isolate | "Isolate"
 }
 
 pub var mode = Mode.operate

@@ -9,6 +9,8 @@ import ./rules/search { explore }
 
 pub fn tag(plant: Plant, id: PartId) -> Text { plant.parts.get(id)?.tag else "a removed part" }
 
+pub fn tags(plant: Plant, ids: [PartId]) -> Text { listed(ids.map(id => tag(plant, id))) }
+
 pub fn ends(plant: Plant, link: Link) -> Text {
   "{tag(plant, link.from.part)} to {tag(plant, link.to.part)}"
 }
@@ -45,8 +47,8 @@ fn can_draw(plant: Plant, lineup: Lineup, pump: PartId) -> Bool {
 
 fn open_path(plant: Plant, path: [Link]) -> Text {
   valves = path.filter(link => link.crosses(link.from.part) and plant.is_a(link.from.part, :valve))
-  tags = valves.map(link => tag(plant, link.from.part))
-  way = if tags.is_empty() { "with no valve between them" } else { "through {listed(tags)}" }
+  ids = valves.map(link => link.from.part)
+  way = if ids.is_empty() { "with no valve between them" } else { "through {tags(plant, ids)}" }
   "{tag(plant, path[0].from.part)} is open to {tag(plant, path[path.size - 1].to.part)} {way}."
 }
 
@@ -138,4 +140,8 @@ pub fn ending(plant: Plant, procedure: Procedure) -> Text {
 
   if changes.is_empty() { return "Ends in normal running.{warning}" }
   "Ends with {positions(plant, changes)}.{warning}"
+}
+
+pub fn uncut_path(plant: Plant, path: [Link]) -> Text {
+  "There's no valve to close between it and {tag(plant, path[path.size - 1].to.part)}."
 }

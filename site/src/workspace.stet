@@ -8,32 +8,32 @@ import ./wording
 
 pub view Workspace(banner: view(), drawing: view(), panel: view()) {
   <section class="board" aria-label="Diagram">
-    <div class="banner dark">banner()</div>
+    <div class="banner dark"><div class="report" role="status">banner()</div></div>
     drawing()
     <Legend/>
   </section>
   <aside class="panel">panel()</aside>
 }
 
+pub type Tone = good | fault | hint
+
+// One message in the banner.
+pub view Finding(title: Str, children: view(), tone: Tone = :good) {
+  icon = match tone {
+    :good => icons.circle_check
+    :fault => icons.triangle_alert
+    :hint => icons.mouse_pointer_click
+  }
+
+  <p class="finding {tone.name}"><Icon name={icon}/><span><strong>"{title} "</strong>children()</span></p>
+}
+
 // Says what's wrong with a lineup, or else what the water is doing.
 pub view Report(plant: Plant, lineup: Lineup, faults: [Fault]) {
-  <div class="report" role="status">
-    for i, fault in faults key i {
-      <p class="finding fault">
-        <Icon name={icons.triangle_alert}/>
-        <span>
-          <strong>"{wording.fault_title(fault)}. "</strong>
-          {wording.fault_detail(plant, lineup, fault)}
-        </span>
-      </p>
-    }
-    if faults.is_empty() {
-      <p class="finding">
-        <Icon name={icons.circle_check}/>
-        <span><strong>"No faults. "</strong>{wording.flow_summary(plant, lineup)}</span>
-      </p>
-    }
-  </div>
+  for i, fault in faults key i {
+    <Finding tone={:fault} title="{wording.fault_title(fault)}.">{wording.fault_detail(plant, lineup, fault)}</Finding>
+  }
+  if faults.is_empty() { <Finding title="No faults.">{wording.flow_summary(plant, lineup)}</Finding> }
 }
 
 pub view IconButton(label: Str, icon: icons.Drawing, ...button) {

@@ -9,14 +9,14 @@ import ./symbols { Symbol }
 
 pub const cell_size = 2 * unit
 
-// The plant, with a button for each valve, pump and doser.
-pub view Diagram(plant: Plant, scene: Scene, on.pick: PartId) {
+// The plant, with a button for each valve, pump and doser, or for every part if it `picks_any`.
+pub view Diagram(plant: Plant, scene: Scene, on.pick: PartId, picks_any: Bool = false) {
   live routes = route_pipes(plant)
 
   <Sheet>
     <Pipes plant={plant} routes={@routes} scene={scene}/>
     for id, part in plant.parts {
-      if part.kind.is_operated() {
+      if picks_any or part.kind.is_operated() {
         <PartShape
           id={id}
           part={part}
@@ -24,7 +24,7 @@ pub view Diagram(plant: Plant, scene: Scene, on.pick: PartId) {
           role="button"
           tabindex="0"
           aria-label={part.title()}
-          aria-pressed={scene.lineup.has(id)}
+          aria-pressed={if picks_any { scene.chosen == id } else { scene.lineup.has(id) }}
           // Two quick presses on a valve mustn't zoom the sheet.
           on.pointerdown={event.stop_propagation()}
           on.dblclick={event.stop_propagation()}

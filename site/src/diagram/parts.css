@@ -4,6 +4,7 @@
 .part[role=button]:hover .reach { fill: #ffffff22 }
 .part:focus-visible .reach { fill: #ffffff33; stroke: white; stroke-width: 6 }
 .mark { fill: #ffd75e22; stroke: var(--mark); stroke-width: 2.5 }
+.chosen { fill: #ffffff22; stroke: white; stroke-width: 2.5; stroke-dasharray: 7 4 }
 .alarm { fill: #ff5d6c44; stroke: var(--stop); stroke-width: 3 }
 
 .label { text-anchor: middle; paint-order: stroke; stroke: var(--sheet); stroke-width: 4; stroke-linejoin: round }

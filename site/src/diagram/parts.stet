@@ -14,6 +14,8 @@ pub view PartShape(id: PartId, part: Part, scene: Scene, ...g) {
       <Outline part={part} class="alarm"/>
     } else if scene.marked.has(id) {
       <Outline part={part} class="mark"/>
+    } else if scene.chosen == id {
+      <Outline part={part} class="chosen"/>
     }
     <Symbol kind={part.kind} facing={part.facing} is_on={scene.lineup.has(id)}/>
     if part.kind != :tee { <Label part={part}/> }

@@ -6,6 +6,7 @@ polyline { fill: none; stroke-linejoin: round }
 .water { stroke: var(--water); stroke-width: 9 }
 .bubbles { stroke: white; stroke-width: 3.5; stroke-linecap: round; stroke-dasharray: 3 17; opacity: 0.9; pointer-events: none }
 .glow { stroke-width: 23; stroke-linecap: round }
+.zone { stroke: var(--mark) }
 .danger-path { stroke: var(--stop) }
 
 @media (prefers-reduced-motion: no-preference) {

@@ -7,6 +7,8 @@ pub view Pipes(plant: Plant, routes: [Route], scene: Scene) {
   for route in routes {
     if scene.is_in_danger(route.pipe) {
       <polyline class="glow danger-path" points={svg_points(route.corners)}/>
+    } else if scene.zone.has(route.pipe.from) {
+      <polyline class="glow zone" points={svg_points(route.corners)}/>
     }
   }
   for route in routes {

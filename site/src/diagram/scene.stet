@@ -2,7 +2,7 @@
 import ../rules/faults { Fault }
 import ../rules/flow { flow }
 import ../rules/lineup { Lineup, ports_of }
-import ../rules/plant { Link, PartId, Plant, Port, backward, forward }
+import ../rules/plant { Link, PartId, Plant, Port, backward }
 import ../rules/search { explore }
 
 pub table Water | label: Str {
@@ -11,13 +11,15 @@ pub table Water | label: Str {
   dirty         | "Backwash dirt"
 }
 
-// `alarms` and `danger_path` are drawn in red, and `marked` parts have a ring.
+// `alarms` and `danger_path` are outlined in red, `marked` and `zone` in yellow, and `chosen` in white.
 pub data Scene {
   lineup: Lineup,
   water: Map<Link, Water> = Map(),
   alarms: List<PartId> = [],
   danger_path: List<Link> = [],
   marked: List<PartId> = [],
+  zone: List<Port> = [],
+  chosen: PartId? = none,
 }
 
 pub fn Scene.flowing(plant: Plant, lineup: Lineup, faults: [Fault]) -> Scene {

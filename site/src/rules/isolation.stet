@@ -62,7 +62,7 @@ pub fn isolate(plant: Plant, target: PartId) -> Isolation {
   }
 
   ways_out = links.filter(link => zone.has(link.from) and not zone.has(link.to))
-  valves = ways_out.map(link => link.from.part)
+  valves = ways_out.map(link => link.from.part).sorted()
   prove every path: List<Link> {
     every end: Port {
       if is_drawn_path(plant, path, target, end) and not is_cut(path, valves) { zone.has(end) }

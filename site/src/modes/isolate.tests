@@ -1,0 +1,44 @@
+import test_tabs { css }
+import ./actions { click_parts, open_mode }
+
+with test_tabs
+
+test "the filter needs all five of its valves, even those that are normally closed" {
+  tab = open_mode("Isolate")
+  click_parts(tab, "F1")
+  expect tab.texts(css(".finding strong")) == ["Close V6, V7, V8, V9 and V10."]
+  expect tab.texts(css(".to-stop li div")) == ["D1 Chlorine", "P1 Duty pump"]
+  expect tab.texts(css(".part:has(.mark) .tag")) == ["V6", "V7", "V8", "V9", "V10"]
+  expect tab.count(css(".zone")) == 8 and tab.count(css(".water")) == 0
+}
+
+test "the standby pump can be isolated while the pool keeps filtering" {
+  tab = open_mode("Isolate")
+  click_parts(tab, "P2")
+  expect tab.texts(css(".to-close li div")) == ["V4 Standby in", "V5 Standby out"]
+  expect tab.texts(css(".shut-in li")) == ["NRV2"]
+  expect tab.count(css(".to-stop")) == 0 and tab.count(css(".water")) == 23
+}
+
+test "the page says so when no valves will do, and shows the path" {
+  tab = open_mode("Isolate")
+  click_parts(tab, "V8")
+  expect tab.texts(css(".finding"))
+    == ["No valves can isolate V8 Backwash waste. There's no valve to close between it and Drain."]
+  expect tab.count(css(".danger-path")) == 2 and tab.count(css(".to-close")) == 0
+}
+
+test "an isolation is saved as a procedure that passes" {
+  tab = open_mode("Isolate")
+  click_parts(tab, "S1")
+  tab.click("Save as a procedure")
+  expect tab.texts(css(".picker")) == ["Isolate S1 Strainer"]
+  expect tab.texts(css(".instruction"))[1..] == [
+    "Stop D1 Chlorine",
+    "Stop P1 Duty pump",
+    "Close V1 Pool suction",
+    "Close V2 Duty in",
+    "Close V4 Standby in",
+  ]
+  expect tab.texts(css(".verdict")) == ["Passes, with no faults at any step."]
+}

@@ -2,6 +2,7 @@ import icons { Icon }
 import widgets/tabs
 import widgets/toasts
 import widgets/tooltips
+import ./modes/draw { Draw }
 import ./modes/isolate { Isolate }
 import ./modes/operate { Operate }
 import ./modes/procedures { Procedures }
@@ -45,6 +46,7 @@ view Page() {
           :operate => <Operate/>
           :procedures => <Procedures/>
           :isolate => <Isolate/>
+          :draw => <Draw/>
         }
       </tabs.Panel>
     </main>

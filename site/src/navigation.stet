@@ -1,7 +1,8 @@
 pub table Mode | label: Str {
   operate      | "Operate"
   procedures   | "Procedures"
-  isolate | "Isolate"
+  isolate      | "Isolate"
+  draw         | "Draw"
 }
 
 pub var mode = Mode.operate

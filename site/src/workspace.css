@@ -7,8 +7,8 @@
 .finding :global(svg) { flex: none; color: var(--go) }
 .fault { border-color: var(--stop); background: #ff5d6c2b }
 .fault :global(svg) { color: var(--stop) }
-.hint { border-color: var(--pipe); background: #ffffff0d }
-.hint :global(svg) { color: var(--mark) }
+.hint, .caution { border-color: var(--pipe); background: #ffffff0d }
+.hint :global(svg), .caution :global(svg) { color: var(--mark) }
 
 .panel { display: flex; flex-direction: column; gap: 0.9rem; min-height: 0; padding: 1.1rem; overflow-y: auto; border-inline-start: 1px solid var(--border) }
 

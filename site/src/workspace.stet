@@ -15,25 +15,31 @@ pub view Workspace(banner: view(), drawing: view(), panel: view()) {
   <aside class="panel">panel()</aside>
 }
 
-pub type Tone = good | fault | hint
+pub type Tone = good | caution | fault | hint
 
 // One message in the banner.
 pub view Finding(title: Str, children: view(), tone: Tone = :good) {
   icon = match tone {
     :good => icons.circle_check
-    :fault => icons.triangle_alert
+    :caution | :fault => icons.triangle_alert
     :hint => icons.mouse_pointer_click
   }
 
-  <p class="finding {tone.name}"><Icon name={icon}/><span><strong>"{title} "</strong>children()</span></p>
+  <p class="finding {tone.name}">
+    <Icon name={icon}/><span><strong>"{title} "</strong>children()</span>
+  </p>
 }
 
 // Says what's wrong with a lineup, or else what the water is doing.
 pub view Report(plant: Plant, lineup: Lineup, faults: [Fault]) {
   for i, fault in faults key i {
-    <Finding tone={:fault} title="{wording.fault_title(fault)}.">{wording.fault_detail(plant, lineup, fault)}</Finding>
+    <Finding tone={:fault} title="{wording.fault_title(fault)}.">
+      {wording.fault_detail(plant, lineup, fault)}
+    </Finding>
   }
-  if faults.is_empty() { <Finding title="No faults.">{wording.flow_summary(plant, lineup)}</Finding> }
+  if faults.is_empty() {
+    <Finding title="No faults.">{wording.flow_summary(plant, lineup)}</Finding>
+  }
 }
 
 pub view IconButton(label: Str, icon: icons.Drawing, ...button) {

@@ -11,7 +11,8 @@ pub table Water | label: Str {
   dirty         | "Backwash dirt"
 }
 
-// `alarms` and `danger_path` are outlined in red, `marked` and `zone` in yellow, and `chosen` in white.
+// `alarms` and `danger_path` are outlined in red, `marked` and `zone` in yellow, and `chosen` in
+// white.
 pub data Scene {
   lineup: Lineup,
   water: Map<Link, Water> = Map(),

@@ -26,3 +26,14 @@ pub fn start_recording(tab: BrowserTab, name: Str) {
   tab.type("Name", name)
   tab.click("Start recording")
 }
+
+// Moves the pointer to a cell of the sheet in Draw.
+pub fn point_at_cell(tab: BrowserTab, x: Int, y: Int) {
+  tab.point_at(css("#drafting"), F64(40 * x), F64(40 * y))
+}
+
+pub fn click_cell(tab: BrowserTab, x: Int, y: Int) {
+  point_at_cell(tab, x, y)
+  tab.pointer_down()
+  tab.pointer_up()
+}

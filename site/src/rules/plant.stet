@@ -133,3 +133,7 @@ pub fn Plant.remove_pipe(edit self, pipe: Link) { @pipes.retain(other => other !
 pub fn Plant.is_piped(self, port: Port) -> Bool {
   @pipes.any(pipe => pipe.from == port or pipe.to == port)
 }
+
+pub fn Plant.ports(self, id: PartId) -> List<Port> {
+  [inlet(id), outlet(id)].filter(port => has_port(@parts, port))
+}

@@ -8,7 +8,8 @@ import ./procedure { Procedure, Step }
 pub fn to_stop_first(plant: Plant, valves: [PartId]) -> List<PartId> {
   found = faults(plant, lineup_with(plant, Map.of(valves, id => (id, false))), :no_draining)
   ids = plant.parts.keys()
-  ids.filter(id => found.has(Fault.dosing_without_flow(id))) + ids.filter(id => found.has(Fault.blocked_pump(id)))
+  ids.filter(id => found.has(Fault.dosing_without_flow(id)))
+    + ids.filter(id => found.has(Fault.blocked_pump(id)))
 }
 
 // A valve that's normally closed gets a step too, since someone has to make sure of it.

@@ -1,0 +1,103 @@
+// Where a supervisor draws the pipework.
+import icons { Icon }
+import ../rules/part { Part }
+import ../rules/plant { PartId, Plant, Refusal }
+import ../saved
+import ../wording
+import ../workspace { Finding, LiveField, Workspace }
+import ./drafting
+import ./drafting_sheet { DraftingSheet }
+
+pub view Draw() {
+  <Workspace>
+    view banner() { <Advice/> }
+    view drawing() { <DraftingSheet/> }
+    view panel() {
+      if drafting.selected_part is some(id) {
+        <Inspector key={id} id={id} part={saved.plant.parts[id]}/>
+      } else if drafting.selected_pipe is some(pipe) {
+        <h2>"Pipe from {wording.ends(saved.plant, pipe)}"</h2>
+        <RemoveButton/>
+      } else {
+        <p class="muted">
+          "Click a part or a pipe to change it. The diagram shows normal running, and every procedure is checked against the drawing as it stands."
+        </p>
+      }
+    }
+  </Workspace>
+}
+
+view Advice() {
+  live loose = saved.plant.parts.keys()
+    .filter(id => saved.plant.ports(id).any(port => not saved.plant.is_piped(port)))
+
+  <Finding tone={:hint} title="Drag a part to move it."/>
+  if not @loose.is_empty() {
+    <Finding tone={:caution} title="Not fully piped: {wording.tags(saved.plant, @loose)}.">
+      "An end with no pipe counts as capped."
+    </Finding>
+  }
+}
+
+view Inspector(id: PartId, part: Part) {
+  var problem = ""
+  var tag_before: Text = part.tag
+
+  fn set(field: Str?, make_change: fn(edit Plant) fails Refusal) {
+    saved.change(room => make_change(edit room.plant), field: field) catch refusal {
+      @problem = refusal.message
+    }
+  }
+
+  // A tag that's refused leaves the one that the part had, and not whatever was typed on the way.
+  fn retag(tag: Str) {
+    fallback = copy @tag_before
+    @problem = ""
+    set("tag {id}", plant => plant.set_tag(id, tag))
+    if not @problem.is_empty() { set("tag {id}", plant => plant.set_tag(id, fallback)) }
+  }
+
+  <h2>{part.kind.label}</h2>
+  <div class="naming">
+    <label>
+      "Tag"
+      <LiveField
+        maxlength="16"
+        text={part.tag}
+        on.type={retag(value)}
+        on.focusin={@tag_before = part.tag}
+        on.focusout={@problem = ""}
+      />
+    </label>
+    <label>
+      "What it's for"
+      <LiveField
+        maxlength="24"
+        text={part.name}
+        on.type={set("name {id}", plant => plant.set_name(id, value))}
+      />
+    </label>
+  </div>
+  if not @problem.is_empty() { <p class="danger" role="alert">{@problem}</p> }
+  if part.kind.is_operated() {
+    <label>
+      <input
+        type="checkbox"
+        role="switch"
+        checked={part.is_normally_on}
+        on.change={set(none, plant => plant.set_normally_on(id, checked))}
+      />
+      "Normally {wording.position(part.kind, true)}"
+    </label>
+  }
+  <div class="row toolbar">
+    if part.kind != :tee {
+      <button on.click={drafting.turn()}><Icon name={icons.rotate_cw}/>"Turn"</button>
+    }
+    <RemoveButton/>
+  </div>
+}
+
+view RemoveButton() {
+  <button on.click={drafting.remove()}><Icon name={icons.trash_2}/>"Remove"</button>
+}

@@ -1,0 +1,65 @@
+import test_tabs { BrowserTab, css, role, wait }
+import ./actions { click_cell, click_parts, open_mode, part, point_at_cell }
+
+with test_tabs
+
+fn place_of(tab: BrowserTab, tag: Str) -> Text? { tab.attribute(part(tag), "transform") }
+
+test "a dragged part stops at the last cell that had room, and is undone in one go" {
+  set_time_limit(120s)
+  tab = open_mode("Draw")
+  point_at_cell(tab, 2, 8)
+  tab.pointer_down()
+  for (x, y) in [(5, 7), (6, 8), (6, 11)] { point_at_cell(tab, x, y) }
+  tab.pointer_up()
+  point_at_cell(tab, 9, 7)
+  expect place_of(tab, "S1") == "translate(240 320)"
+  tab.click("Undo")
+  expect place_of(tab, "S1") == "translate(80 320)" and tab.is_disabled("Undo")
+}
+
+test "a part follows the pointer on a sheet that's zoomed in" {
+  set_time_limit(120s)
+  tab = open_mode("Draw")
+  tab.click("Zoom in")
+  wait(1s)
+  point_at_cell(tab, 16, 8)
+  tab.pointer_down()
+  point_at_cell(tab, 13, 7)
+  tab.pointer_up()
+  expect place_of(tab, "V6") == "translate(520 280)"
+}
+
+test "removing a part fails the procedures that use it, until that's undone" {
+  set_time_limit(120s)
+  tab = open_mode("Draw")
+  tab.press_in(part("V10"), "enter")
+  tab.click("Remove")
+  tab.click(role(:tab, "Procedures"))
+  expect tab.texts(css(".verdict")) == ["Fails at steps 11, 13 and 15."]
+  expect tab.texts(css(".failed .danger")) == ["Missing part", "Blocked pump", "Missing part"]
+  tab.click("Undo")
+  expect tab.count(css(".failed")) == 0
+}
+
+test "removing a pipe stops the water, and names the loose ends" {
+  tab = open_mode("Draw")
+  tab.press_in("Pipe from V1 to S1", "enter")
+  tab.click("Remove")
+  expect tab.texts(css(".caution strong")) == ["Not fully piped: V1 and S1."]
+  expect tab.count(css(".water")) == 0
+}
+
+test "a part is renamed, nudged and opened, and keeps its tag if a new one is refused" {
+  set_time_limit(120s)
+  tab = open_mode("Draw")
+  tab.press_in(part("V13"), "left")
+  expect place_of(tab, "V13") == "translate(800 200)"
+  tab.type("Tag", "V")
+  tab.type("Tag", "V2")
+  expect tab.is_visible("Another part has that tag.")
+  tab.type("What it's for", "Summer bypass")
+  expect tab.value("Tag") == "V13" and tab.is_visible("V13 Summer bypass")
+  tab.click("Normally open")
+  expect tab.count(css(".water")) == 25
+}

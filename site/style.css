@@ -31,7 +31,6 @@
 .panel .list:empty { display: none }
 .panel > .invitation { margin-top: auto }
 .toolbar { --gap: 0.4rem; flex-wrap: nowrap }
-.naming { display: grid; grid-template-columns: 1fr 2fr; gap: 0.6rem }
 .step-editor { --gap: 0.4rem; padding-top: 0.75rem; border-top: 1px solid var(--border) }
 .picker, .play, .toolbar input { flex: 1; min-width: 0 }
 .picker span { overflow: hidden; text-overflow: ellipsis; white-space: nowrap; font-weight: 600 }

@@ -1,6 +1,6 @@
 // Lays each pipe out in straight runs, keeping clear of parts and of the pipes before it. A route
 // is only how a pipe looks, and has no bearing on what it joins.
-import ../rules/part { Part, columns, rows }
+import ../rules/part { Facing, Part, columns, rows }
 import ../rules/plant { Link, Plant, Side }
 
 // The size of half a cell in the drawing's own units.
@@ -121,6 +121,13 @@ fn points_along(corners: [Point]) -> List<Point> {
   }
 
   points
+}
+
+// The way that a route is going as it comes to this point, if it does.
+pub fn Route.facing_at(self, point: Point) -> Facing? {
+  points = [@corners[0]] + points_along(@corners)
+  before = try points.get((try points.find(point)) - 1)
+  Facing.all.first_where(facing => heading(before, point) == Point { x: facing.dx, y: facing.dy })
 }
 
 // The corners as an SVG polyline's `points`.

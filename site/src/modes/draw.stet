@@ -1,6 +1,8 @@
 // Where a supervisor draws the pipework.
 import icons { Icon }
-import ../rules/part { Part }
+import ../diagram/routing { unit }
+import ../diagram/symbols { Symbol }
+import ../rules/part { Kind, Part }
 import ../rules/plant { PartId, Plant, Refusal }
 import ../saved
 import ../wording
@@ -9,10 +11,14 @@ import ./drafting
 import ./drafting_sheet { DraftingSheet }
 
 pub view Draw() {
+  // Nothing is still in the hand from the last visit.
+  task start_afresh { drafting.cancel() }
+
   <Workspace>
     view banner() { <Advice/> }
     view drawing() { <DraftingSheet/> }
     view panel() {
+      <Palette/>
       if drafting.selected_part is some(id) {
         <Inspector key={id} id={id} part={saved.plant.parts[id]}/>
       } else if drafting.selected_pipe is some(pipe) {
@@ -27,11 +33,45 @@ pub view Draw() {
   </Workspace>
 }
 
+view Palette() {
+  // A press that comes from the keyboard has no clicks.
+  fn choose(kind: Kind, event: PointerEvent) {
+    if event.click_count == 0 { drafting.place_anywhere(kind) } else { drafting.pick_up(kind) }
+  }
+
+  <h2>"Add a part"</h2>
+  <div class="kinds">
+    for kind in Kind.all {
+      half = max(kind.reach, 1) * unit + 4
+      <button
+        class="plain"
+        aria-pressed={drafting.hand == :placing(kind)}
+        on.click={choose(kind, event)}
+      >
+        <svg viewBox="{-half} {-half} {2 * half} {2 * half}" aria-hidden="true">
+          <Symbol kind={kind}/>
+        </svg>
+        {kind.label}
+      </button>
+    }
+  </div>
+}
+
 view Advice() {
   live loose = saved.plant.parts.keys()
     .filter(id => saved.plant.ports(id).any(port => not saved.plant.is_piped(port)))
 
-  <Finding tone={:hint} title="Drag a part to move it."/>
+  match drafting.hand {
+    :placing(_) => <Finding tone={:hint} title="Click where it goes.">
+      "Put it on a pipe to cut it in."
+    </Finding>
+    :piping(_) => <Finding tone={:hint} title="Click the dot where the pipe ends.">
+      "Click the first again to give up."
+    </Finding>
+    else => <Finding tone={:hint} title="Drag a part to move it.">
+      "To lay a pipe, click the colored dot at each end."
+    </Finding>
+  }
   if not @loose.is_empty() {
     <Finding tone={:caution} title="Not fully piped: {wording.tags(saved.plant, @loose)}.">
       "An end with no pipe counts as capped."

@@ -5,6 +5,7 @@ import widgets/tooltips
 import ./modes/draw { Draw }
 import ./modes/isolate { Isolate }
 import ./modes/operate { Operate }
+import ./modes/practice { Practice }
 import ./modes/procedures { Procedures }
 import ./navigation { Mode }
 import ./saved
@@ -45,6 +46,7 @@ view Page() {
         match navigation.mode {
           :operate => <Operate/>
           :procedures => <Procedures/>
+          :practice => <Practice/>
           :isolate => <Isolate/>
           :draw => <Draw/>
         }

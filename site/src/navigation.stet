@@ -1,6 +1,7 @@
 pub table Mode | label: Str {
   operate      | "Operate"
   procedures   | "Procedures"
+  practice     | "Practice"
   isolate      | "Isolate"
   draw         | "Draw"
 }

@@ -1,0 +1,141 @@
+// A trainee does a procedure from memory, and sees what each wrong click would have done.
+import icons { Icon }
+import ../diagram/diagram { Diagram }
+import ../diagram/scene { Scene }
+import ../rules/drill { Drill }
+import ../rules/faults { Permit, faults }
+import ../rules/lineup { lineup_with, switched }
+import ../rules/plant { PartId }
+import ../saved
+import ../wording
+import ../workspace { Finding, Report, Workspace }
+import ./player
+import ./procedures { Picker }
+
+// `slip` is a wrong click that's still showing.
+data Score { slips: Int = 0, hints: Int = 0, slip: PartId? = none, is_hinting: Bool = false }
+
+var drill: Drill? = none
+var score = Score {}
+
+live reached = @drill?.lineup(saved.plant) else lineup_with(saved.plant, Map())
+
+live lineup = if @score.slip is some(id) {
+  switched(@reached, id, not @reached.has(id))
+} else {
+  @reached
+}
+
+live permit = @drill.map(it => it.procedure.permit_at(it.done)) else Permit.no_draining
+live found = faults(saved.plant, @lineup, @permit)
+live hint = if @score.is_hinting { @drill?.next_step() } else { none }
+
+live scene = Scene {
+  ..Scene.flowing(saved.plant, @lineup, @found),
+  chosen: @score.slip,
+  marked: if @hint is some(step) { [step.part] } else { [] },
+}
+
+task follow_changes {
+  restart on player.procedure, saved.plant
+
+  start_over()
+}
+
+// Nobody should learn a procedure that fails.
+fn start_over() {
+  @score = Score {}
+  @drill = none
+  if player.review?.passes != true { return }
+  fresh = Drill(saved.plant, player.procedure else return)
+  if fresh.next_step() is not none { @drill = fresh }
+}
+
+// Any click takes back the slip that's showing, and a click on that same part does no more.
+fn attempt(id: PartId) {
+  var tried = copy (@drill else return)
+  if tried.next_step() is none or @score.slip.take() == id { return }
+  if tried.attempt(saved.plant, id) {
+    @drill = tried
+    @score.is_hinting = false
+  } else {
+    @score.slip = id
+    @score.slips += 1
+  }
+}
+
+fn give_hint() {
+  @score = Score { ..@score, slip: none, is_hinting: true, hints: @score.hints + 1 }
+}
+
+pub view Practice() {
+  <Workspace>
+    view banner() {
+      if @score.slip is not none and @found.is_empty() {
+        <Finding tone={:caution} title="Not that one.">
+          "It causes no fault, but it isn't next."
+        </Finding>
+      } else {
+        <Report plant={saved.plant} lineup={@lineup} faults={@found}/>
+      }
+    }
+    view drawing() {
+      <Diagram plant={saved.plant} scene={@scene} on.pick={attempt(value)}/>
+    }
+    view panel() {
+      <div class="row toolbar"><Picker/></div>
+      if @drill is some(drill) {
+        <Progress drill={drill}/>
+      } else {
+        <p class="empty">
+          "Choose a procedure that passes and has steps to do. They're recorded and mended in Procedures."
+        </p>
+      }
+    }
+  </Workspace>
+}
+
+view Progress(drill: Drill) {
+  total = drill.procedure.steps.size
+
+  <progress aria-label="Progress" max={total} value={drill.done}></progress>
+  <dl class="score">
+    <div><dt>"Steps"</dt><dd>"{drill.done} of {total}"</dd></div>
+    <div><dt>"Slips"</dt><dd>"{@score.slips}"</dd></div>
+    <div><dt>"Hints"</dt><dd>"{@score.hints}"</dd></div>
+  </dl>
+  <div class="prompt" role="status"><Prompt is_finished={drill.done == total}/></div>
+  <div class="row toolbar">
+    <button disabled={drill.done == total or @score.is_hinting} on.click={give_hint()}>
+      <Icon name={icons.lightbulb}/>"Hint"
+    </button>
+    <button on.click={start_over()}>"Start over"</button>
+    if @score.slip is not none {
+      <button class="primary" on.click={@score.slip = none}>"Take it back"</button>
+    }
+  </div>
+  <ol class="done" reversed>
+    for step in drill.procedure.steps[..drill.done].reversed() {
+      <li>
+        <span>{wording.instruction(saved.plant, step.part, step.is_on)}</span>
+        if not step.note.is_empty() { <small class="muted">{step.note}</small> }
+      </li>
+    }
+  </ol>
+}
+
+view Prompt(is_finished: Bool) {
+  if is_finished and @score.slips + @score.hints == 0 {
+    <p class="alert success">"A clean run, with no slips and no hints."</p>
+  } else if is_finished {
+    <p class="alert success">"Finished. Now try for a run with no slips or hints."</p>
+  } else if @score.slip is some(id) {
+    <p class="alert danger">
+      "“{wording.instruction(saved.plant, id, @lineup.has(id))}” isn't next. The diagram shows what it would do."
+    </p>
+  } else if @hint is some(step) {
+    <p class="alert warning">"{wording.instruction(saved.plant, step.part, step.is_on)}."</p>
+  } else {
+    <p class="alert">"What comes next? Click it on the diagram."</p>
+  }
+}

@@ -1,0 +1,42 @@
+import test_tabs { css, role }
+import ./actions { choose, click_parts, open_mode, part }
+
+with test_tabs
+
+test "a trainee does the whole backwash from memory" {
+  set_time_limit(120s)
+  tab = open_mode("Practice")
+  click_parts(tab, "D1 P1 V7 V6 V8 V9 P1 P1 V9 V8 V10 V6 P1 P1 V10 V7 P1 D1 V1")
+  expect tab.texts(css(".score dd")) == ["18 of 18", "0", "0"]
+  expect tab.is_visible("A clean run, with no slips and no hints.")
+}
+
+test "a slip shows its harm, is counted once, and is taken back" {
+  tab = open_mode("Practice")
+  click_parts(tab, "P1")
+  expect tab.texts(css(".fault strong")) == ["Dosing without flow."]
+  click_parts(tab, "P1")
+  expect tab.count(css(".fault")) == 0
+  click_parts(tab, "V13")
+  expect tab.texts(css(".finding strong")) == ["Not that one."]
+
+  tab.click("Hint")
+  expect tab.texts(css(".prompt")) == ["Stop D1 Chlorine."]
+  expect tab.texts(css(".part:has(.mark) .tag")) == ["D1"]
+  expect tab.attribute(part("V13"), "aria-pressed") == "false"
+  click_parts(tab, "D1")
+  expect tab.texts(css(".score dd")) == ["1 of 18", "2", "1"]
+  tab.click("Start over")
+  expect tab.texts(css(".score dd")) == ["0 of 18", "0", "0"]
+}
+
+test "a drill outlasts a look at the steps, and a failing procedure can't be practiced" {
+  tab = open_mode("Practice")
+  click_parts(tab, "D1 P1")
+  tab.click(role(:tab, "Procedures"))
+  tab.click(role(:tab, "Practice"))
+  expect tab.texts(css(".done span")) == ["Stop P1 Duty pump", "Stop D1 Chlorine"]
+  choose(tab, "Backwash in a hurry")
+  click_parts(tab, "P1")
+  expect tab.count(css(".score")) == 0 and tab.attribute(part("P1"), "aria-pressed") == "true"
+}

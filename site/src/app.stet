@@ -1,4 +1,5 @@
 import icons { Icon }
+import widgets/dialog
 import widgets/tabs
 import widgets/toasts
 import widgets/tooltips
@@ -8,6 +9,7 @@ import ./modes/operate { Operate }
 import ./modes/practice { Practice }
 import ./modes/procedures { Procedures }
 import ./navigation { Mode }
+import ./room_menu { RoomMenu }
 import ./saved
 import ./workspace { IconButton }
 
@@ -39,7 +41,13 @@ view Page() {
           disabled={not saved.can_redo}
           on.click={saved.redo()}
         />
+        <RoomMenu/>
       </div>
+      if saved.is_unreadable {
+        <p class="alert warning unreadable" role="alert">
+          "The plant room that was saved in this browser can't be read, so this is the example."
+        </p>
+      }
     </header>
     <main>
       <tabs.Panel id="modes" class="workspace">
@@ -52,6 +60,7 @@ view Page() {
         }
       </tabs.Panel>
     </main>
+    <dialog.ConfirmDialog/>
     <toasts.ToastList/>
     <tooltips.Tooltips/>
   </div>

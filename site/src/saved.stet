@@ -4,16 +4,22 @@ import storage
 import extra/undo { History }
 import ./rules/example { example_room }
 import ./rules/procedure { Procedure }
-import ./rules/room { Room }
+import ./rules/room { Room, read_room }
 
 var history = History<Room>.new(max_steps: 200)
 var last_field: Text? = none
 
 // Undo would erase what another tab has done, so it starts afresh when one saves.
-live store = storage.slot("plant-room", example_room(), on.outside_change: @history.clear())
+live store = storage.slot(
+  "plant-room",
+  example_room(),
+  from_text: read_room,
+  on.outside_change: @history.clear(),
+)
 
 pub live plant = @store.value.plant
 pub live procedures = @store.value.procedures
+pub live is_unreadable = @store.is_unreadable
 pub live can_undo = @history.can_undo()
 pub live can_redo = @history.can_redo()
 

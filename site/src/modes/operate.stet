@@ -25,7 +25,7 @@ fn switch(id: PartId) {
   if @needed == :no_draining { @permit = :no_draining }
 }
 
-fn reset() {
+pub fn reset() {
   @changes = Map()
   @permit = :no_draining
 }

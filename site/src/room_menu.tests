@@ -1,0 +1,53 @@
+import test_tabs { BrowserTab, css, open_tab, role }
+import ./modes/actions { click_cell, click_parts }
+
+with test_tabs
+
+fn pick(tab: BrowserTab, item: Str) {
+  tab.click(role(:button, "Plant room"))
+  tab.click(item)
+}
+
+test "a room is saved to a file, cleared and opened again, and a wrong file is refused" {
+  set_time_limit(120s)
+  tab = open_tab("/")
+  pick(tab, "Save to a file")
+  tab.add_file("room.json", "application/json", tab.downloads()[0].body)
+  tab.add_file("other.json", "application/json", "[1, 2]".bytes)
+  pick(tab, "Start a blank sheet…")
+  tab.click("Replace")
+  for mode in ["Operate", "Procedures", "Practice", "Isolate", "Draw"] {
+    tab.click(role(:tab, mode))
+    expect tab.count(css(".part")) == 0 and tab.count(css(".finding")) == 1
+  }
+
+  pick(tab, "Open a file…")
+  tab.drop_files(css(".drop-zone"), ["other.json"])
+  expect tab.is_visible("That isn't a plant room that this page saved.")
+  tab.drop_files(css(".drop-zone"), ["room.json"])
+  tab.click("Replace")
+  expect tab.count(css(".part")) == 33 and tab.is_visible("Watch it")
+}
+
+test "a plant that's drawn from nothing circulates" {
+  set_time_limit(120s)
+  tab = open_tab("/")
+  pick(tab, "Start a blank sheet…")
+  tab.click("Replace")
+  for (kind, x, y) in [("Pool", 10, 3), ("Pump", 10, 9)] {
+    tab.click(role(:button, kind))
+    click_cell(tab, x, y)
+  }
+
+  for port in ["Pool 1 inlet", "P1 inlet", "P1 outlet", "Pool 1 outlet"] { tab.click(port) }
+  tab.reload()
+  click_parts(tab, "P1")
+  expect tab.texts(css(".finding")) == ["No faults. Water is going unfiltered to Pool 1."]
+}
+
+test "the page says so if what it saved can't be read" {
+  tab = open_tab("/")
+  expect tab.count(css(".unreadable")) == 0
+  tab.store(:local, "plant-room", "damaged")
+  expect tab.count(css(".unreadable")) == 1 and tab.count(css(".part")) == 33
+}

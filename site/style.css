@@ -35,6 +35,8 @@
 .step-editor { --gap: 0.4rem; padding-top: 0.75rem; border-top: 1px solid var(--border) }
 .picker, .play, .toolbar input { flex: 1; min-width: 0 }
 .picker span { overflow: hidden; text-overflow: ellipsis; white-space: nowrap; font-weight: 600 }
+.help { width: min(40rem, 100vw - 2rem); max-width: none }
+.help .stack { --gap: 0.6rem }
 [role=option] .badge { margin-inline-start: auto }
 
 @media (max-width: 860px) {

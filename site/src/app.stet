@@ -3,6 +3,7 @@ import widgets/dialog
 import widgets/tabs
 import widgets/toasts
 import widgets/tooltips
+import ./keys
 import ./modes/draw { Draw }
 import ./modes/isolate { Isolate }
 import ./modes/operate { Operate }
@@ -14,41 +15,8 @@ import ./saved
 import ./workspace { IconButton }
 
 view Page() {
-  <div class="app">
-    <header class="top">
-      <h1><Icon name={icons.waves_ladder}/>"Valve Lineup"</h1>
-      <tabs.Tabs
-        id="modes"
-        aria-label="Modes"
-        items={Mode.all}
-        selected={navigation.mode}
-        on.select={navigation.show(value)}
-      >
-        view label(mode) { {mode.label} }
-      </tabs.Tabs>
-      <div class="row toolbar tools">
-        <IconButton
-          class="ghost"
-          label="Undo"
-          icon={icons.undo_2}
-          disabled={not saved.can_undo}
-          on.click={saved.undo()}
-        />
-        <IconButton
-          class="ghost"
-          label="Redo"
-          icon={icons.redo_2}
-          disabled={not saved.can_redo}
-          on.click={saved.redo()}
-        />
-        <RoomMenu/>
-      </div>
-      if saved.is_unreadable {
-        <p class="alert warning unreadable" role="alert">
-          "The plant room that was saved in this browser can't be read, so this is the example."
-        </p>
-      }
-    </header>
+  <div class="app" on.keydown={keys.press(event)}>
+    <Header/>
     <main>
       <tabs.Panel id="modes" class="workspace">
         match navigation.mode {
@@ -60,8 +28,52 @@ view Page() {
         }
       </tabs.Panel>
     </main>
+    <keys.Help/>
     <dialog.ConfirmDialog/>
     <toasts.ToastList/>
     <tooltips.Tooltips/>
   </div>
+}
+
+view Header() {
+  <header class="top">
+    <h1><Icon name={icons.waves_ladder}/>"Valve Lineup"</h1>
+    <tabs.Tabs
+      id="modes"
+      aria-label="Modes"
+      items={Mode.all}
+      selected={navigation.mode}
+      on.select={navigation.show(value)}
+    >
+      view label(mode) { {mode.label} }
+    </tabs.Tabs>
+    <div class="row toolbar tools">
+      <IconButton
+        class="ghost"
+        label="Undo"
+        icon={icons.undo_2}
+        disabled={not saved.can_undo}
+        on.click={saved.undo()}
+      />
+      <IconButton
+        class="ghost"
+        label="Redo"
+        icon={icons.redo_2}
+        disabled={not saved.can_redo}
+        on.click={saved.redo()}
+      />
+      <RoomMenu/>
+      <IconButton
+        class="ghost"
+        label="Help"
+        icon={icons.circle_question_mark}
+        on.click={keys.show_help()}
+      />
+    </div>
+    if saved.is_unreadable {
+      <p class="alert warning unreadable" role="alert">
+        "The plant room that was saved in this browser can't be read, so this is the example."
+      </p>
+    }
+  </header>
 }

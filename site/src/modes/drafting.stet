@@ -149,14 +149,16 @@ pub fn nudge(id: PartId, toward: Facing) {
   )
 }
 
-// If there's no room for a quarter turn, the part turns right round, which always fits.
+// Its pipes stay on the same ports, so this changes only how it looks.
 pub fn turn() {
   id = @selected_part else return
   part = copy saved.plant.parts[id]
-  quarter = part.facing.turned()
-  change(plant => plant.move(id, part.at, quarter) catch :no_room {
-    plant.move(id, part.at, quarter.turned())
-  })
+  change(plant => plant.move(id, part.at, part.facing.turned()))
+}
+
+pub fn flip() {
+  id = @selected_part else return
+  change(plant => plant.flip(id))
 }
 
 pub fn remove() {

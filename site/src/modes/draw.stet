@@ -134,6 +134,9 @@ view Inspector(id: PartId, part: Part) {
     if part.kind != :tee {
       <button on.click={drafting.turn()}><Icon name={icons.rotate_cw}/>"Turn"</button>
     }
+    if part.kind.has_outlet() {
+      <button on.click={drafting.flip()}><Icon name={icons.arrow_left_right}/>"Reverse"</button>
+    }
     <RemoveButton/>
   </div>
 }

@@ -103,6 +103,18 @@ pub fn Plant.move(edit self, id: PartId, at: Cell, facing: Facing) {
   @parts[id] = moved
 }
 
+// Fits a part the other way round, between the same pipes.
+pub fn Plant.flip(edit self, id: PartId) {
+  part = @parts.get(id) else fail Refusal.no_such_part
+  if not part.kind.has_outlet() { return }
+  @parts[id] = Part { ..part, facing: part.facing.turned().turned() }
+  @pipes = @pipes.map(pipe => Link { from: pipe.from.flipped(id), to: pipe.to.flipped(id) })
+}
+
+fn Port.flipped(self, id: PartId) -> Port {
+  if self == inlet(id) { outlet(id) } else if self == outlet(id) { inlet(id) } else { self }
+}
+
 pub fn Plant.set_tag(edit self, id: PartId, tag: Str) {
   if tag.is_blank() { fail Refusal.blank_tag }
   if @find(tag.trim()) is some(other) and other != id { fail Refusal.tag_taken }

@@ -1,0 +1,82 @@
+// Keyboard shortcuts, and the help that lists them.
+import widgets/dialog
+import widgets/shortcuts { Command }
+import ./modes/drafting
+import ./modes/player
+import ./navigation
+import ./saved
+
+type Action = undo | redo | help | next_step | previous_step | turn | flip | remove | let_go
+
+const everywhere: List<Command<Action>> = [
+  Command { id: :undo, label: "Undo", keys: "mod+z" },
+  Command { id: :redo, label: "Redo", keys: "mod+shift+z" },
+  Command { id: :help, label: "Help", keys: "?" },
+]
+
+const in_procedures: List<Command<Action>> = [
+  Command { id: :next_step, label: "Procedures: next step", keys: "j" },
+  Command { id: :previous_step, label: "Procedures: previous step", keys: "k" },
+]
+
+const in_draw: List<Command<Action>> = [
+  Command { id: :turn, label: "Draw: turn the part", keys: "r" },
+  Command { id: :flip, label: "Draw: reverse the part", keys: "f" },
+  Command { id: :remove, label: "Draw: remove the part or pipe", keys: "delete" },
+  Command { id: :let_go, label: "Draw: let go", keys: "escape" },
+]
+
+const all_commands = everywhere + in_procedures + in_draw
+
+var listener = shortcuts.Listener()
+var is_helping = false
+
+live commands = match navigation.mode {
+  :procedures => in_procedures + everywhere
+  :draw => in_draw + everywhere
+  else => everywhere
+}
+
+pub fn press(event: KeyEvent) {
+  match @listener.press(event, @commands) else return {
+    :undo => saved.undo()
+    :redo => saved.redo()
+    :help => show_help()
+    :next_step => player.go_to(player.stage + 1)
+    :previous_step => player.go_to(player.stage - 1)
+    :turn => drafting.turn()
+    :flip => drafting.flip()
+    :remove => drafting.remove()
+    :let_go => drafting.select(:nothing)
+  }
+}
+
+pub fn show_help() { @is_helping = true }
+
+pub view Help() {
+  if not @is_helping { return }
+
+  <dialog.Dialog class="help" aria-label="How it works" on.close={@is_helping = false}>
+    <div class="stack">
+      <div class="row">
+        <h2>"What's checked after each click"</h2>
+        <button class="end" on.click={@is_helping = false}>"Close"</button>
+      </div>
+      <p>
+        <strong>"Blocked pump. "</strong>
+        "A pump is running, and no water is getting through it from a pool to a pool or a drain."
+      </p>
+      <p><strong>"Dosing without flow. "</strong>"A doser is running in still water."</p>
+      <p>
+        <strong>"Unintended draining. "</strong>
+        "A pool has an open path to a drain, and nobody has said that it's meant. Pools drain by gravity, even through a stopped pump."
+      </p>
+      <p class="muted">
+        "The page shows where water goes, and not how fast or at what pressure. It knows only what's on the drawing."
+      </p>
+      <h2>"Keys"</h2>
+      <p>"Tab reaches each part, and Enter clicks it. In Draw, the arrow keys move it."</p>
+      <shortcuts.Sheet commands={all_commands}/>
+    </div>
+  </dialog.Dialog>
+}

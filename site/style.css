@@ -39,6 +39,18 @@
 .help .stack { --gap: 0.6rem }
 [role=option] .badge { margin-inline-start: auto }
 
-@media (max-width: 860px) {
+@media (max-width: 860px), print {
   .app, .workspace { display: block; height: auto }
+  .top { column-gap: 0.5rem }
+  .top [role=tablist] { order: 1; flex-basis: 100% }
+}
+
+/* On paper, a procedure or an isolation list is a checklist under a light diagram. */
+@media print {
+  :root { --sheet: white; --metal: white; --pipe: #9aa8b6; --ink: #111; --faint-ink: #444; --mark: #d99a00 }
+  .top, .panel .toolbar, .step-editor, .panel > button, .sheet button { display: none }
+}
+
+@media screen {
+  .paper-only { display: none }
 }

@@ -13,9 +13,14 @@
 .panel { display: flex; flex-direction: column; gap: 0.9rem; min-height: 0; padding: 1.1rem; overflow-y: auto; border-inline-start: 1px solid var(--border) }
 
 @media screen and (max-width: 860px) {
-  .board { height: calc(61vw + 11rem) }
+  .board { height: calc(61vw + 16rem) }
   .banner { height: 6.5rem; padding-inline: 0.5rem; font-size: 0.8rem }
   .report { flex-direction: column; align-items: stretch; gap: 0.25rem }
   .finding { padding: 0.2rem 0.6rem }
   .panel { border: 0 }
+}
+
+@media print {
+  .board { height: 13cm; print-color-adjust: exact }
+  .panel { overflow: visible; border: 0 }
 }

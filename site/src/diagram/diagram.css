@@ -1,5 +1,6 @@
 .sheet { position: relative; min-height: 0; flex: 1; user-select: none; background: none }
 .sheet :global(.zoomable-frame) { background: none; border: 0; border-radius: 0 }
+.sheet svg { margin-inline: auto }
 .dot { fill: var(--pipe); opacity: 0.55 }
 .paper { pointer-events: none }
 

@@ -19,3 +19,7 @@
 }
 
 @keyframes throb { to { opacity: 0.4 } }
+
+@media screen and (max-width: 560px) {
+  .tag { font-size: 23px }
+}

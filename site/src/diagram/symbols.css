@@ -1,12 +1,12 @@
 .symbol { fill: none; stroke-linejoin: round; stroke-linecap: round }
 .body { fill: var(--metal); stroke: var(--ink); stroke-width: 2; transition: fill 0.25s }
 .solid { fill: var(--ink) }
-.on .switched { fill: var(--go); stroke: #d6ffe9 }
+.on .switched { fill: var(--go) }
 .on .glyph { fill: var(--sheet) }
 
 /* A valve's lever lies along the pipe when it's open and across it when it's shut, as a real one does. */
 .lever { fill: var(--stop); stroke: var(--sheet); stroke-width: 1.5; rotate: 90deg; transition: rotate 0.25s, fill 0.25s }
-.on .lever { fill: white; rotate: 0deg }
+.on .lever { fill: var(--ink); rotate: 0deg }
 
 .rotor { stroke: var(--pipe); stroke-width: 2.5; stroke-dasharray: 2 2 }
 .on .rotor { stroke: var(--sheet) }

@@ -44,6 +44,7 @@ pub view Procedures() {
         if player.procedure is some(procedure) { <recorder.ProcedureMenu procedure={procedure}/> }
       </div>
       if player.procedure is some(procedure) and player.review is some(review) {
+        <h2 class="paper-only">{procedure.name}</h2>
         <p
           class="alert verdict"
           class.success={review.passes and player.last_stage > 0}

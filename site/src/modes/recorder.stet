@@ -107,6 +107,7 @@ pub view ProcedureMenu(procedure: Procedure) {
     view label() { <Icon name={icons.ellipsis}/> }
     <menus.MenuItem on.click={@is_renaming = true}>"Rename…"</menus.MenuItem>
     <menus.MenuItem on.click={duplicate(procedure)}>"Duplicate"</menus.MenuItem>
+    <menus.MenuItem on.click={Window.print()}>"Print as a checklist"</menus.MenuItem>
     <menus.MenuItem on.click={delete(procedure)}>"Delete"</menus.MenuItem>
   </menus.Menu>
   if @is_renaming {

@@ -13,3 +13,17 @@ div.steps { flex: 1; min-height: 8rem; margin-inline: -0.5rem; overflow-y: auto 
 .steps :global(ul) { gap: 0 }
 .steps :global(li) { display: grid; grid-template-columns: 1.75rem minmax(0, 1fr); gap: 0; margin: 0; padding: 0; border: 0; background: var(--background) }
 .steps > .stage { width: calc(100% - 1.75rem); margin-inline-start: 1.75rem }
+
+@media screen and (max-width: 860px) {
+  div.steps { flex: none; max-height: 45vh }
+}
+
+/* A box to tick takes the place of the page's own check mark. */
+@media print {
+  div.steps { columns: 2; overflow: visible }
+  .steps :global(ul), .steps :global(li) { display: block }
+  .steps :global(li > button:not(.stage)), .result { display: none }
+  .steps .stage { width: 100%; margin: 0; background: none; break-inside: avoid }
+  .steps .count { background: none; color: inherit }
+  .stage::before { content: ""; width: 1rem; height: 1rem; border: 1px solid }
+}

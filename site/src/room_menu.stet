@@ -7,6 +7,7 @@ import widgets/dialog
 import widgets/menus
 import ./modes/drafting
 import ./modes/operate
+import ./modes/player
 import ./navigation
 import ./rules/example { example_room }
 import ./rules/room { Room, read_room }
@@ -26,6 +27,7 @@ action replace_room(room: Room, question: Text) {
 
   saved.change(it => it = room)
   operate.reset()
+  player.go_to(0)
   drafting.select(:nothing)
   navigation.show(if room.plant.parts.is_empty() { :draw } else { :operate })
 }

@@ -1,5 +1,5 @@
 // The sentences in which the page explains what the rules have found.
-import ./rules/faults { Fault, Permit, permit_needed }
+import ./rules/faults { Fault, Permit, is_draining }
 import ./rules/flow { flow }
 import ./rules/lineup { Lineup, open_links, ports_of }
 import ./rules/part { Kind }
@@ -132,12 +132,7 @@ pub fn start(plant: Plant, procedure: Procedure) -> Text {
 pub fn ending(plant: Plant, procedure: Procedure) -> Text {
   lineup = procedure.lineup_at(plant, procedure.steps.size)
   changes = departures(plant, lineup)
-  warning = if permit_needed(plant, lineup) == :no_draining {
-    ""
-  } else {
-    " The pool is still draining."
-  }
-
+  warning = if is_draining(plant, lineup) { " The pool is still draining." } else { "" }
   if changes.is_empty() { return "Ends in normal running.{warning}" }
   "Ends with {positions(plant, changes)}.{warning}"
 }

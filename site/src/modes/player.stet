@@ -6,15 +6,17 @@ import ../saved
 const time_per_step = 1.6s
 
 var wanted_id = 0
-var wanted_stage = 0
 pub var is_playing = false
+
+// The place is counted from the end, so that it follows a step that's recorded and then undone.
+var steps_left: Int? = none
 
 // What was wanted may have been removed since.
 pub live procedure =
   saved.procedures.get(saved.procedures.find_where(other => other.id == @wanted_id) else 0)
 
 pub live last_stage = @procedure?.steps.size else 0
-pub live stage = min(@wanted_stage, @last_stage)
+pub live stage = max(@last_stage - (@steps_left else @last_stage), 0)
 
 // A verdict is never saved, so it's always about the drawing as it is now.
 pub live review = @procedure.map(open => open.review(saved.plant))
@@ -25,12 +27,12 @@ pub fn choose(id: Int) {
 }
 
 pub fn go_to(next: Int) {
-  @wanted_stage = next.clamp(0, @last_stage)
+  @steps_left = @last_stage - next.clamp(0, @last_stage)
   @is_playing = false
 }
 
 pub fn play() {
-  @wanted_stage = if @stage == @last_stage { 0 } else { @stage }
+  if @stage == @last_stage { go_to(0) }
   @is_playing = true
 }
 
@@ -41,7 +43,7 @@ task advance {
 
   while @stage < @last_stage {
     await sleep(time_per_step)
-    @wanted_stage = @stage + 1
+    @steps_left = max(@last_stage - @stage - 1, 0)
   }
 
   @is_playing = false

@@ -80,6 +80,19 @@ test "Undo can't erase what a second tab has recorded" {
   second.click("Record")
   click_parts(first, "V4")
   click_parts(second, "V13")
-  expect first.texts(css(".instruction"))[1..] == ["Open V13 Heater bypass", "Open V4 Standby in"]
+  expect first.texts(css(".instruction"))[1..] == ["Open V4 Standby in", "Open V13 Heater bypass"]
   expect first.is_disabled("Undo")
+}
+
+test "after Undo, the next click takes the place of the step that was undone" {
+  set_time_limit(120s)
+  tab = open_mode("Procedures")
+  choose(tab, "Change to the standby pump")
+  tab.click("Next step")
+  tab.click("Record")
+  click_parts(tab, "V1")
+  tab.click("Undo")
+  click_parts(tab, "V13")
+  expect tab.texts(css(".instruction"))[1..4]
+    == ["Open V4 Standby in", "Open V13 Heater bypass", "Open V5 Standby out"]
 }

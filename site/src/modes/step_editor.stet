@@ -22,7 +22,6 @@ fn allow_draining() {
 }
 
 fn remove(id: Int) {
-  player.go_to(player.stage - 1)
   recorder.change(procedure => procedure.steps.retain(step => step.id != id))
 }
 

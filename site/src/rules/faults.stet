@@ -110,6 +110,10 @@ fn path_to_drain(plant: Plant, links: [Link]) -> List<Link>? {
   none
 }
 
+pub fn is_draining(plant: Plant, lineup: Lineup) -> Bool {
+  path_to_drain(plant, open_links(plant, lineup)) is not none
+}
+
 // The narrowest permit that covers whatever this lineup drains.
 pub fn permit_needed(plant: Plant, lineup: Lineup) -> Permit {
   filters = plant.parts.keys().filter(id => plant.is_a(id, :filter))

@@ -1,7 +1,7 @@
 // A procedure is a list of valves, pumps and dosers to switch, and it's checked after every one.
 // Stage 0 is the plant before any step, and stage n is the plant after step n.
 import json { Json }
-import ./faults { Fault, Permit, faults, is_safe, permit_needed }
+import ./faults { Fault, Permit, faults, is_draining, is_safe, permit_needed }
 import ./lineup { Lineup, lineup_with, switched }
 import ./plant { PartId, Plant }
 
@@ -88,8 +88,9 @@ pub fn Review.first_failure(self) -> Int? {
 pub fn Procedure.record(edit self, plant: Plant, stage: Int, part: PartId) {
   before = @lineup_at(plant, stage)
   is_on = not before.has(part)
-  is_draining = permit_needed(plant, switched(before, part, is_on)) != :no_draining
-  permit = if is_draining { @permit_at(stage) } else { Permit.no_draining }
+  is_still_draining =
+    is_draining(plant, before) and is_draining(plant, switched(before, part, is_on))
+  permit = if is_still_draining { @permit_at(stage) } else { Permit.no_draining }
   id = (@steps.map(step => step.id).max() else 0) + 1
   @steps.insert(stage, Step { id, part, is_on, permit })
 }

@@ -53,3 +53,11 @@ test "a step for a part that's been removed fails" {
   plant.remove(id(plant, "V1"))
   expect procedure.review(plant).stages[1].faults == [:removed_part]
 }
+
+test "a permit that's left over on a dry step isn't passed on" {
+  plant = loop_with_drain()
+  var procedure = recorded(plant, "V1")
+  procedure.steps[0].permit = :any_route
+  procedure.record(plant, 1, id(plant, "V2"))
+  expect procedure.review(plant).first_failure() == 2
+}

@@ -24,10 +24,17 @@ fn Permit.covers(self, link: Link) -> Bool {
   }
 }
 
+// The claims say this in their own words, so that a slip above can't hide in both.
+spec fn is_meant(permit: Permit, link: Link) -> Bool {
+  id = link.from.part
+  purpose = if link.from.side == :outlet { Permit.backwash(id) } else { Permit.rinse(id) }
+  permit == :any_route or (link.crosses(id) and link.from != link.to and permit == purpose)
+}
+
 // An open path from a pool to a drain, which the permit doesn't cover.
 pub spec fn is_leak(plant: Plant, lineup: Lineup, permit: Permit, path: [Link]) -> Bool {
   reaches_drain(plant, path)
-    and every link in path { is_open(plant, lineup, link) and not permit.covers(link) }
+    and every link in path { is_open(plant, lineup, link) and not is_meant(permit, link) }
 }
 
 spec fn reaches_drain(plant: Plant, path: [Link]) -> Bool {

@@ -24,6 +24,13 @@ spec fn is_drawn_path(plant: Plant, path: [Link], target: PartId, end: Port) -> 
   leads(path, [inlet(target), outlet(target)], end) and every link in path { is_drawn(plant, link) }
 }
 
+// The claims have their own words for a source and a valve, so a slip above can't hide in both.
+spec fn is_pool_or_drain(plant: Plant, id: PartId) -> Bool {
+  plant.parts.get(id)?.kind is some(:pool | :drain)
+}
+
+spec fn is_valve(plant: Plant, id: PartId) -> Bool { plant.parts.get(id)?.kind is some(:valve) }
+
 spec fn is_cut(path: [Link], valves: [PartId]) -> Bool {
   any link in path { link.crosses(link.from.part) and valves.has(link.from.part) }
 }
@@ -33,7 +40,9 @@ pub fn isolate(plant: Plant, target: PartId) -> Isolation {
   claim if result is :possible(cut) {
     every path: List<Link> {
       every end: Port {
-        if is_drawn_path(plant, path, target, end) and is_source(plant, target, end) {
+        if is_drawn_path(plant, path, target, end)
+            and end.part != target
+            and is_pool_or_drain(plant, end.part) {
           is_cut(path, cut.valves)
         }
       }
@@ -41,22 +50,24 @@ pub fn isolate(plant: Plant, target: PartId) -> Isolation {
   }
 
   claim if result is :possible(cut) {
-    every id in cut.valves { plant.is_a(id, :valve) and id != target }
+    every id in cut.valves { is_valve(plant, id) and id != target }
   }
 
   // Otherwise no list could, since there's such a path with no valve on it.
   claim if result is :impossible(path) {
     path.last() is some(last)
       and is_drawn_path(plant, path, target, last.to)
-      and is_source(plant, target, last.to)
-      and every link in path { not can_close(plant, target, link) }
+      and last.to.part != target
+      and is_pool_or_drain(plant, last.to.part)
+      and every link in path {
+        link.from.part == target
+          or not (link.crosses(link.from.part) and is_valve(plant, link.from.part))
+      }
   }
 
   links = drawn_links(plant)
-  zone = explore(links.filter(link => not can_close(plant, target, link)), [
-    inlet(target),
-    outlet(target),
-  ])
+  unvalved = links.filter(link => not can_close(plant, target, link))
+  zone = explore(unvalved, [inlet(target), outlet(target)])
   for port, path in zone {
     if is_source(plant, target, port) { return :impossible(path) }
   }

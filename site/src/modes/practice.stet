@@ -15,9 +15,10 @@ import ./procedures { Picker }
 // `slip` is a wrong click that's still showing.
 data Score { slips: Int = 0, hints: Int = 0, slip: PartId? = none, is_hinting: Bool = false }
 
-var drill: Drill? = none
+var under_way: Drill? = none
 var score = Score {}
 
+live drill = if @under_way is none { fresh_drill() } else { @under_way }
 live reached = @drill?.lineup(saved.plant) else lineup_with(saved.plant, Map())
 
 live lineup = if @score.slip is some(id) {
@@ -42,13 +43,16 @@ task follow_changes {
   start_over()
 }
 
-// Nobody should learn a procedure that fails.
 fn start_over() {
   @score = Score {}
-  @drill = none
-  if player.review?.passes != true { return }
-  fresh = Drill(saved.plant, player.procedure else return)
-  if fresh.next_step() is not none { @drill = fresh }
+  @under_way = none
+}
+
+// Nobody should learn a procedure that fails.
+fn fresh_drill() -> Drill? {
+  if player.review?.passes != true { return none }
+  fresh = Drill(saved.plant, try player.procedure)
+  if fresh.next_step() is none { none } else { fresh }
 }
 
 // Any click takes back the slip that's showing, and a click on that same part does no more.
@@ -56,7 +60,7 @@ fn attempt(id: PartId) {
   var tried = copy (@drill else return)
   if tried.next_step() is none or @score.slip.take() == id { return }
   if tried.attempt(saved.plant, id) {
-    @drill = tried
+    @under_way = tried
     @score.is_hinting = false
   } else {
     @score.slip = id

@@ -40,3 +40,13 @@ test "a drill outlasts a look at the steps, and a failing procedure can't be pra
   click_parts(tab, "P1")
   expect tab.count(css(".score")) == 0 and tab.attribute(part("P1"), "aria-pressed") == "true"
 }
+
+test "a drill starts over when the drawing changes" {
+  set_time_limit(120s)
+  tab = open_mode("Practice")
+  click_parts(tab, "D1")
+  tab.click(role(:tab, "Draw"))
+  tab.press_in(part("V13"), "left")
+  tab.click(role(:tab, "Practice"))
+  expect tab.texts(css(".score dd")) == ["0 of 18", "0", "0"]
+}

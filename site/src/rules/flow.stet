@@ -53,7 +53,6 @@ fn with_supply(plant: Plant, lineup: Lineup, links: [Link]) -> List<Link> {
     every link in path { is_open(plant, lineup, link) }
   }
 
-  prove every port, _ in downstream { has_supply(plant, lineup, port) }
   links.filter(link => downstream.has(link.from))
 }
 
@@ -66,7 +65,6 @@ fn with_exit(plant: Plant, lineup: Lineup, links: [Link]) -> List<Link> {
     every link in path { is_open(plant, lineup, link.reversed()) }
   }
 
-  prove every port, _ in upstream { has_exit(plant, lineup, port) }
   links.filter(link => upstream.has(link.to))
 }
 

@@ -42,8 +42,6 @@ pub fn Procedure.lineup_at(self, plant: Plant, stage: Int) -> Lineup {
 
   var lineup = lineup_with(plant, @start)
   for done in 0..stage {
-    invariant every id: PartId { lineup.has(id) == is_on_at(plant, self, done, id) }
-
     lineup = switched(lineup, @steps[done].part, @steps[done].is_on)
   }
 

@@ -9,6 +9,8 @@ test "the filter needs all five of its valves, even those that are normally clos
   expect tab.texts(css(".finding strong")) == ["Close V6, V7, V8, V9 and V10."]
   expect tab.texts(css(".to-stop li div")) == ["D1 Chlorine", "P1 Duty pump"]
   expect tab.texts(css(".part:has(.mark) .tag")) == ["V6", "V7", "V8", "V9", "V10"]
+  expect tab.texts(css(".to-close small"))[1..3] == ["normally open", "normally closed"]
+  expect tab.texts(css(".part:has(.on) .tag")).join(" ") == "V1 V2 V3 V11 V12 V14"
   expect tab.count(css(".zone")) == 8 and tab.count(css(".water")) == 0
 }
 

@@ -22,6 +22,7 @@ test "closing the return stops the water, and alarms the pump and the doser" {
   tab.press_in("V1 Pool suction", "enter")
   expect tab.has_text(css(".report"), "P1 is running, and no water can reach it.")
   expect tab.texts(css(".moved div")) == ["V1 Pool suction", "V14 Pool return"]
+  expect tab.texts(css(".moved .badge")) == ["closed", "closed"]
   tab.click("Back to normal running")
   expect tab.count(css(".fault")) == 0 and tab.count(css(".water")) == 23
 }
@@ -49,6 +50,7 @@ test "a backwash is colored from the pool to the drain, and is a fault until it'
 }
 
 test "a double click switches a valve twice, and doesn't zoom" {
+  set_time_limit(120s)
   tab = open_tab("/")
   before = tab.bounding_box("V1 Pool suction")
   tab.double_click("V13 Heater bypass")

@@ -13,6 +13,9 @@ test "the backwash plays by itself, can be paused, and stops at its end" {
   expect tab.texts(css("[aria-current] .count")) == ["7"]
   expect tab.texts(css(".finding")) == ["No faults. Water is going backward through F1 to Drain."]
   expect tab.texts(css(".part:has(.mark) .tag")) == ["P1"]
+  expect tab.texts(css(".part:has(.on) .tag")).join(" ") == "V1 V2 P1 V3 V8 V9 V11 V12 V14"
+  expect tab.texts(css("#stage-6 small, #stage-12 small"))
+    == ["Meant to be backwashing F1", "Meant to be rinsing F1"]
 
   tab.click("Play")
   wait(30s)

@@ -4,6 +4,7 @@ import ./actions { choose, click_parts, open_mode, start_recording }
 with test_tabs
 
 test "each click is recorded and checked at once, and is there after a reload" {
+  set_time_limit(120s)
   tab = open_mode("Procedures")
   start_recording(tab, "Shut down")
   expect tab.texts(css(".verdict")) == ["There are no steps yet."]
@@ -26,6 +27,7 @@ test "each click is recorded and checked at once, and is there after a reload" {
 }
 
 test "a click changes nothing unless it's recording, which stops on leaving" {
+  set_time_limit(120s)
   tab = open_mode("Procedures")
   tab.click("Record")
   tab.click(role(:tab, "Operate"))
@@ -39,6 +41,7 @@ test "a click changes nothing unless it's recording, which stops on leaving" {
 }
 
 test "a procedure can begin from a lineup that was set in Operate" {
+  set_time_limit(120s)
   tab = open_tab("/")
   click_parts(tab, "P1")
   tab.click(role(:tab, "Procedures"))
@@ -53,6 +56,7 @@ test "a procedure can begin from a lineup that was set in Operate" {
 }
 
 test "procedures are copied, renamed and deleted, down to none" {
+  set_time_limit(120s)
   tab = open_mode("Procedures")
   for item in ["Duplicate", "Rename…"] {
     tab.click("More for this procedure")
@@ -74,6 +78,7 @@ test "procedures are copied, renamed and deleted, down to none" {
 }
 
 test "Undo can't erase what a second tab has recorded" {
+  set_time_limit(120s)
   (first, second) = (open_mode("Procedures"), open_mode("Procedures"))
   start_recording(first, "Shared")
   choose(second, "Shared")

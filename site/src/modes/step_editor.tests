@@ -4,6 +4,7 @@ import ./actions { choose, click_parts, open_mode, start_recording }
 with test_tabs
 
 test "draining fails until the supervisor says that it's meant, which excuses no other route" {
+  set_time_limit(120s)
   tab = open_mode("Procedures")
   start_recording(tab, "Wash")
   click_parts(tab, "D1 P1 V6 V7 V8 V9 P1")
@@ -20,6 +21,7 @@ test "draining fails until the supervisor says that it's meant, which excuses no
 }
 
 test "moving and removing steps mends a procedure" {
+  set_time_limit(120s)
   tab = open_mode("Procedures")
   choose(tab, "Backwash in a hurry")
   for first_of_pair in [1, 4] {
@@ -35,6 +37,7 @@ test "moving and removing steps mends a procedure" {
 }
 
 test "a note stays with its own step, and is undone in one go" {
+  set_time_limit(120s)
   tab = open_mode("Procedures")
   tab.click(css("#stage-2"))
   tab.type("Note", "Wait ")

@@ -69,3 +69,7 @@ test "in any plant, water is shown draining just when a pool is open to a drain"
   expect flow(plant, lineup).any(link => plant.is_a(link.to.part, :drain))
     == wet.any((port, _) => plant.is_a(port.part, :drain))
 }
+
+test "a one-way valve that's held shut keeps a pump's pressure from the pipes behind it" {
+  expect moving(["Pool P1 T1 Pool", "T2 NRV1 T1", "Pool D1 T2 Drain"], "P1") == "D1 P1"
+}

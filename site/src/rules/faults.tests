@@ -25,6 +25,12 @@ test "a closed valve blocks the pump, and leaves the doser without flow" {
   expect report("V1 V2 D1") == ["dosing D1"]
 }
 
+test "a pump and a doser in a loop that hangs from one tee are both faults" {
+  plant = sketch(["Pool P1 T1 Pool", "T1 P2 D1 T1"])
+  expect faults(plant, on(plant, "P1 P2 D1"), :no_draining)
+    == [:blocked_pump(id(plant, "P2")), :dosing_without_flow(id(plant, "D1"))]
+}
+
 test "a backwash is a fault unless it's meant" {
   filter = id(manifold(), "F1")
   expect report("P1 V3 V4") == ["draining F1- P1 V3 V4"]

@@ -1,8 +1,9 @@
 // Where water goes.
-import ./lineup { Lineup, breaks_a_valve, is_drawn, is_open, open_links, ports_of }
+import ./lineup { Lineup, breaks_a_valve, is_drawn, is_open, open_ends, open_links, ports_of }
+import ./loops { in_hanging_loops }
 import ./plant { Link, Plant, Port }
 import ./pressure
-import ./search { explore, leads }
+import ./search { explore, leads, turned_round }
 
 // Some open path leads to this port from a pool.
 pub spec fn has_supply(plant: Plant, lineup: Lineup, port: Port) -> Bool {
@@ -41,7 +42,9 @@ pub fn flow(plant: Plant, lineup: Lineup) -> List<Link> {
 
   // Water that only churns round a closed loop doesn't count, since it carries off neither a pump's
   // heat nor a doser's chemical.
+  churning = in_hanging_loops(plant, pushed)
   with_exit(plant, lineup, with_supply(plant, lineup, pushed))
+    .filter(link => not churning.has(link.from) and not churning.has(link.to))
 }
 
 fn with_supply(plant: Plant, lineup: Lineup, links: [Link]) -> List<Link> {
@@ -60,12 +63,10 @@ fn with_exit(plant: Plant, lineup: Lineup, links: [Link]) -> List<Link> {
   proved require every link in links { is_open(plant, lineup, link) }
   claim every link in result { links.has(link) and has_exit(plant, lineup, link.to) }
 
-  upstream = explore(links.map(link => link.reversed()), open_ends(plant))
+  upstream = explore(turned_round(links), open_ends(plant))
   prove every _, path in upstream {
     every link in path { is_open(plant, lineup, link.reversed()) }
   }
 
   links.filter(link => upstream.has(link.to))
 }
-
-fn open_ends(plant: Plant) -> List<Port> { ports_of(plant, :pool) + ports_of(plant, :drain) }

@@ -21,6 +21,24 @@ test "a dead leg is still, and so is a loop that hangs from one tee" {
   expect moving(["Pool P1 T1 Pool", "T1 D1 V1 T1"], "P1 V1") == "P1"
 }
 
+test "a pumped loop that hangs from one joint isn't flow, though a stream runs past it" {
+  expect moving(["Pool P1 T1 Pool", "T1 P2 D1 T1"], "P1 P2 D1") == "P1"
+  expect moving(["Pool P1 T1 Pool", "T1 P2 T2 D1 T1", "T2 P3 D2 T2"], "P1 P2 P3") == "P1"
+  expect moving(["Pool P1 T1 V1 T2 Pool", "T1 P2 T1", "T2 P3 T2"], "P1 P2 P3 V1") == "P1 V1"
+  expect moving(["Pool V1 T1 Drain", "T1 P1 D1 T1"], "V1 P1") == "V1"
+  expect moving(["Pool V1 Drain", "Drain P1 D1 Drain"], "V1 P1") == "V1"
+}
+
+test "a side stream between two tees is flow, whichever way it's pumped" {
+  main = "Pool P1 T1 V1 T2 Pool"
+  expect moving([main, "T2 P2 D1 T1"], "P1 P2 V1") == "D1 P1 P2 V1"
+  expect moving([main, "T1 P2 D1 H1 S1 T2"], "P1 P2 V1") == "D1 H1 P1 P2 S1 V1"
+}
+
+test "streams that cross at one tee all flow" {
+  expect moving(["Pool P1 T1 V1 Pool", "Pool P2 T1 D1 Pool"], "P1 P2 V1") == "D1 P1 P2 V1"
+}
+
 test "water takes every branch that's open" {
   expect moving(["Pool P1 T1 V1 F1 H1 T2 Pool", "T1 V2 T2"], "P1 V1 V2") == "F1 H1 P1 V1 V2"
 }

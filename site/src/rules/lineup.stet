@@ -82,3 +82,12 @@ pub fn ports_of(plant: Plant, kind: Kind) -> List<Port> {
   ids = plant.parts.keys().filter(id => plant.is_a(id, kind))
   ids.map(outlet) + ids.map(inlet)
 }
+
+// Where water can leave the pipework.
+pub fn open_ends(plant: Plant) -> List<Port> {
+  claim every port: Port {
+    result.has(port) == (plant.is_a(port.part, :pool) or plant.is_a(port.part, :drain))
+  }
+
+  ports_of(plant, :pool) + ports_of(plant, :drain)
+}

@@ -70,3 +70,10 @@ pub proof fn misses_nothing(paths: Paths, links: [Link], starts: [Port], path: [
     prove every i in 0..path.size { paths.has(path[i].to) }
   }
 }
+
+// For searching upstream.
+pub fn turned_round(links: [Link]) -> List<Link> {
+  claim every link: Link { result.has(link) == links.has(link.reversed()) }
+
+  links.map(link => link.reversed())
+}

@@ -1,4 +1,9 @@
-import ./sketch { Runs, crossed, on, sketch, tangle }
+import random
+import ./exact_flow { Leg, is_short_circuited, moving_legs, on_routes, open_legs }
+import ./plant { backward, forward }
+import ./sketch {
+  Joint, Run, Runs, crossed, every_run, full_sheet, on, part_of_run, sketch, tangle,
+}
 
 fn moving(chains: [Str], lineup: Str) -> Text {
   plant = sketch(chains)
@@ -90,4 +95,75 @@ test "in any plant, water is shown draining just when a pool is open to a drain"
 
 test "a one-way valve that's held shut keeps a pump's pressure from the pipes behind it" {
   expect moving(["Pool P1 T1 Pool", "T2 NRV1 T1", "Pool D1 T2 Drain"], "P1") == "D1 P1"
+}
+
+// What `flow` finds in a generated plant, in the model's terms.
+fn flowing_legs(runs: [Run]) -> List<Leg> {
+  (plant, lineup) = tangle(runs)
+  links = flow(plant, lineup)
+  var legs = List<Leg>()
+  for run in 0..runs.size {
+    if links.has(forward(part_of_run(run))) { legs.push(Leg { run, is_forward: true }) }
+    if links.has(backward(part_of_run(run))) { legs.push(Leg { run, is_forward: false }) }
+  }
+
+  legs
+}
+
+test "in any plant, the flow through each part is the exact model's" (runs: Runs) {
+  expect flowing_legs(runs) == moving_legs(runs)
+}
+
+// Generated lists lean toward a few short and similar runs, so these are drawn evenly.
+test "in crowded plants, the flow through each part is the exact model's" (seed: Int) {
+  set_time_limit(120s)
+  var rng = random.new(seed)
+  choices = every_run()
+  for size in 3..=14 {
+    runs = List.filled_by(size, _ => choices[rng.below(choices.size)])
+    expect (runs, flowing_legs(runs)) == (runs, moving_legs(runs))
+  }
+}
+
+test "a lone pump moves water if it has an open way from a pool, and back or to a drain" (
+  from: Joint,
+  to: Joint,
+  others: Runs,
+) {
+  pump = Leg { run: 0, is_forward: true }
+  runs =
+    [Run { from, fitting: :running_pump, to }] + others.filter(run => run.fitting != :running_pump)
+  expect flowing_legs(runs) == moving_legs(runs)
+  if on_routes(runs, open_legs(runs)).has(pump) and not is_short_circuited(runs, 0) {
+    expect flowing_legs(runs).has(pump)
+  }
+}
+
+// This is why the test above leaves a short circuit to the model.
+test "a pump that's short-circuited can hold its own supply shut, and then only churns" {
+  plant = ["Pool NRV1 T1 P2 T2 P1 T3 D1 Drain P3 Pool", "T3 NRV2 T1", "T3 NRV3 T1", "T2 V1 Drain"]
+  expect moving(plant, "P1 V1") == "P3-"
+  expect moving(plant[..1], "P1") == "D1 NRV1 P1 P2 P3"
+}
+
+test "in any plant, no water moves in a dead leg or a closed loop" (runs: Runs) {
+  routed = on_routes(runs, open_legs(runs).flat_map(leg => [leg, Leg { ..leg, is_forward: false }]))
+  expect flowing_legs(runs).all(leg => routed.any(other => other.run == leg.run))
+}
+
+test "a pump with an open way is held still by two in series, and not by one beside it" {
+  expect moving(["Pool P1 T1 F1 H1 S1 D1 V1 Pool", "Pool P2 T1"], "P1 P2 V1")
+    == "D1 F1 H1 P1 P2 S1 V1"
+  expect moving(["Pool P1 T1 F1 H1 S1 D1 V1 Pool", "Pool P2 P3 T1"], "P1 P2 P3 V1")
+    == "D1 F1 H1 P2 P3 S1 V1"
+}
+
+test "a pump drives water round a full sheet of parts, unless any one valve is closed" {
+  plant = full_sheet()
+  all_on = Set.of(plant.parts.keys())
+  expect flow(plant, all_on).count(link => link.from.part == link.to.part) == plant.parts.size - 1
+
+  closed = plant.find(each("V1", "V17", "V33"))
+  expect closed is not none
+  expect flow(plant, Set.of(plant.parts.keys().filter(id => id != closed))).is_empty()
 }

@@ -80,3 +80,34 @@ pub fn tangle(runs: [Run]) -> (Plant, Lineup) {
   plant = sketch(chains.map(chain => chain[..]))
   (plant, on(plant, switched_on))
 }
+
+// The id that `tangle` gives to the part in this run.
+pub fn part_of_run(position: Int) -> PartId { stock.size + position }
+
+pub fn every_run() -> List<Run> {
+  var runs = List<Run>()
+  for from in 0..stock.size {
+    for to in 0..stock.size {
+      for fitting in Fitting.all { runs.push(Run { from, fitting, to }) }
+    }
+  }
+
+  runs
+}
+
+// A pool, a pump and 99 more parts in one circuit, which is about all that the sheet holds.
+pub fn full_sheet() -> Plant {
+  var plant = Plant()
+  pool = plant.add(Part { kind: :pool, tag: "Pool", at: Cell { x: 25, y: 16 } })
+  var last = pool
+  for i in 0..100 {
+    kind = if i == 0 { Kind.pump } else { [Kind.valve, :one_way, :doser][i % 3] }
+    at = Cell { x: 1 + i % 14 * 2, y: 1 + i / 14 * 2 }
+    next = plant.add(Part { kind, tag: plant.free_tag(kind), at })
+    plant.join(outlet(last), inlet(next))
+    last = next
+  }
+
+  plant.join(outlet(last), inlet(pool))
+  plant
+}

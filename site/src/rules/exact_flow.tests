@@ -9,7 +9,10 @@ const drain = 4
 const pool_inlet = 5
 const places = 6
 
-fn end_of(run: Run) -> Int { if run.to == 0 { pool_inlet } else { run.to } }
+fn end_of(run: Run) -> Int {
+  if run.to == 0 { pool_inlet } else { run.to }
+}
+
 fn is_pool(place: Int) -> Bool { place == pool_outlet or place == pool_inlet }
 
 // A way along the run that's at this position in the list.
@@ -33,7 +36,8 @@ pub fn open_legs(runs: [Run]) -> List<Leg> {
 
 fn is_one_way(run: Run) -> Bool { run.fitting is :one_way | :running_pump }
 
-// The legs that are on some route from the pool, back to it or to the drain, with no tee in it twice.
+// The legs that are on some route from the pool, back to it or to the drain, with no tee in it
+// twice.
 pub fn on_routes(runs: [Run], legs: [Leg]) -> Set<Leg> {
   Set.of([pool_outlet, pool_inlet].flat_map(start => routes_on(runs, legs, [start], [])))
 }
@@ -97,7 +101,9 @@ fn pushed_legs(runs: [Run]) -> List<Leg> {
 // Each place's head is its entry in `scaled`, divided by `scale`.
 data Heads { scaled: List<i128>, scale: i128 }
 
-fn boost(run: Run) -> i128 { if run.fitting == :running_pump { 1 } else { 0 } }
+fn boost(run: Run) -> i128 {
+  if run.fitting == :running_pump { 1 } else { 0 }
+}
 
 fn Heads.push(self, run: Run) -> i128 {
   @scaled[run.from] - @scaled[end_of(run)] + boost(run) * @scale
@@ -145,7 +151,10 @@ fn determinant(rows: [List<i128>], used: Int = 0) -> i128 {
   var total: i128 = 0, sign: i128 = 1
   for column, entry in top {
     if (used >> column) & 1 == 1 { continue }
-    if entry != 0 { total += sign * entry * determinant(rows[1..], used: used | (1 << column)) }
+    if entry != 0 {
+      total += sign * entry * determinant(rows[1..], used: used | (1 << column))
+    }
+
     sign = -sign
   }
 

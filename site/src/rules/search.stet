@@ -71,9 +71,27 @@ pub proof fn misses_nothing(paths: Paths, links: [Link], starts: [Port], path: [
   }
 }
 
+// Some path along these links leads to the port.
+pub spec fn reaches(links: [Link], starts: [Port], end: Port) -> Bool {
+  any path: List<Link> { leads(path, starts, end) and stays_on(path, links) }
+}
+
 // For searching upstream.
 pub fn turned_round(links: [Link]) -> List<Link> {
   claim every link: Link { result.has(link) == links.has(link.reversed()) }
 
   links.map(link => link.reversed())
+}
+
+// If a search can step back along the rest of a path, and has its end, then it has this part of it.
+pub proof fn spreads_back(path: [Link], paths: Paths, at: Int) {
+  require 0 <= at < path.size and is_chain(path) and paths.has(path[path.size - 1].to)
+  require every i in at..path.size {
+    if paths.has(path[i].to) { paths.has(path[i].from) }
+  }
+
+  claim paths.has(path[at].to)
+  decreases path.size - at
+
+  if at + 1 < path.size { spreads_back(path, paths, at + 1) }
 }

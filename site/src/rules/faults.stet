@@ -1,5 +1,5 @@
 // What can be wrong with one lineup.
-import ./flow { flow, has_exit, has_supply }
+import ./flow { flow, has_exit, has_supply, is_driven, is_in_a_dead_end }
 import ./lineup { Lineup, is_open, open_links, ports_of }
 import ./plant { Link, PartId, Plant, backward, forward, inlet, outlet }
 import ./search { explore, leads, misses_nothing, stays_on }
@@ -59,12 +59,57 @@ spec fn is_on_an_open_path(plant: Plant, lineup: Lineup, id: PartId) -> Bool {
     or (has_supply(plant, lineup, outlet(id)) and has_exit(plant, lineup, inlet(id)))
 }
 
+spec fn runs_dry(lineup: Lineup, moving: [Link], id: PartId) -> Bool {
+  lineup.has(id) and not moving.any(link => link.crosses(id))
+}
+
+spec fn is_blamed(found: [Fault], id: PartId) -> Bool {
+  found.has(:blocked_pump(id)) or found.has(:dosing_without_flow(id))
+}
+
 pub fn faults(plant: Plant, lineup: Lineup, permit: Permit) -> List<Fault> {
   claim result.is_empty() == is_safe(plant, lineup, permit)
+
+  // Each fault names the right part or path, and none is left out.
+  claim every id: PartId {
+    result.has(:blocked_pump(id))
+      == (plant.is_a(id, :pump) and runs_dry(lineup, flow(plant, lineup), id))
+  }
+
+  claim every id: PartId {
+    result.has(:dosing_without_flow(id))
+      == (plant.is_a(id, :doser) and runs_dry(lineup, flow(plant, lineup), id))
+  }
+
+  claim every fault in result {
+    fault != :removed_part and if fault is :draining(path) { is_leak(plant, lineup, permit, path) }
+  }
+
+  claim every path: List<Link> {
+    if is_leak(plant, lineup, permit, path) { result.any(fault => fault is :draining(_)) }
+  }
 
   // Whatever the pressure model says, a pump or a doser is never passed while it's running shut in.
   claim every id: PartId {
     if result.is_empty() and is_running(plant, lineup, id) { is_on_an_open_path(plant, lineup, id) }
+  }
+
+  // Nor is one that's running in a dead leg or a closed loop.
+  claim every id: PartId {
+    if is_running(plant, lineup, id)
+        and (is_in_a_dead_end(plant, lineup, inlet(id))
+          or is_in_a_dead_end(plant, lineup, outlet(id))) {
+      is_blamed(result, id)
+    }
+  }
+
+  // But one that's on a route along which water is driven is never blamed.
+  claim every path: List<Link> {
+    every link in path {
+      if is_driven(plant, lineup, path) and link.crosses(link.from.part) {
+        not is_blamed(result, link.from.part)
+      }
+    }
   }
 
   moving = flow(plant, lineup)
@@ -76,6 +121,16 @@ pub fn faults(plant: Plant, lineup: Lineup, permit: Permit) -> List<Fault> {
 fn starved(plant: Plant, lineup: Lineup, moving: [Link]) -> List<Fault> {
   claim result.is_empty() == every id: PartId {
     if is_running(plant, lineup, id) { moving.any(link => link.crosses(id)) }
+  }
+
+  claim every fault in result { fault is :blocked_pump(_) | :dosing_without_flow(_) }
+  claim every id: PartId {
+    result.has(:blocked_pump(id)) == (plant.is_a(id, :pump) and runs_dry(lineup, moving, id))
+  }
+
+  claim every id: PartId {
+    result.has(:dosing_without_flow(id))
+      == (plant.is_a(id, :doser) and runs_dry(lineup, moving, id))
   }
 
   dry = plant.parts.keys().filter(id => lineup.has(id) and not moving.any(link => link.crosses(id)))
@@ -118,14 +173,43 @@ fn path_to_drain(plant: Plant, links: [Link]) -> List<Link>? {
 }
 
 pub fn is_draining(plant: Plant, lineup: Lineup) -> Bool {
+  claim result == any path: List<Link> { is_leak(plant, lineup, :no_draining, path) }
+
   path_to_drain(plant, open_links(plant, lineup)) is not none
+}
+
+spec fn covers_all(plant: Plant, lineup: Lineup, permit: Permit) -> Bool {
+  every path: List<Link> { not is_leak(plant, lineup, permit, path) }
+}
+
+fn is_enough(plant: Plant, lineup: Lineup, permit: Permit) -> Bool {
+  claim result == covers_all(plant, lineup, permit)
+
+  find_leak(plant, lineup, permit, []) is none
 }
 
 // The narrowest permit that covers whatever this lineup drains.
 pub fn permit_needed(plant: Plant, lineup: Lineup) -> Permit {
+  claim covers_all(plant, lineup, result)
+
+  // "It's meant" never allows more than it has to.
+  claim (result == :no_draining) == covers_all(plant, lineup, :no_draining)
+  claim if result is :backwash(id) | :rinse(id) { plant.is_a(id, :filter) }
+  claim every id: PartId {
+    if result == :any_route and plant.is_a(id, :filter) {
+      not covers_all(plant, lineup, :backwash(id)) and not covers_all(plant, lineup, :rinse(id))
+    }
+  }
+
   filters = plant.parts.keys().filter(id => plant.is_a(id, :filter))
   narrow = [Permit.no_draining]
     + filters.map(id => Permit.backwash(id))
     + filters.map(id => Permit.rinse(id))
-  narrow.first_where(permit => find_leak(plant, lineup, permit, []) is none) else :any_route
+  prove every id: PartId {
+    if plant.is_a(id, :filter) {
+      filters.has(id) and narrow.has(:backwash(id)) and narrow.has(:rinse(id))
+    }
+  }
+
+  narrow.first_where(permit => is_enough(plant, lineup, permit)) else :any_route
 }

@@ -43,3 +43,30 @@ test "a procedure that ends well still fails for its middle steps" {
   tab.click("Procedure")
   expect tab.texts(css("[role=option] .badge")) == ["passes", "passes", "fails"]
 }
+
+test "each step of the hurried backwash shows its own picture and warnings" {
+  set_time_limit(120s)
+  tab = open_mode("Procedures")
+  choose(tab, "Backwash in a hurry")
+  always_open: List<Text> = ["V1", "V2", "V3", "V11", "V12", "V14"]
+
+  // What else is drawn on, and then the alarms and warnings.
+  for stage, (switched_on, alarms, warnings) in [
+    ("P1 V6 V7 D1", "", ""),
+    ("V6 V7 D1", "D1", "Dosing without flow"),
+    ("V6 V7", "", ""),
+    ("V6", "", ""),
+    ("V6 V8", "", "Unintended draining"),
+    ("V8", "", ""),
+    ("P1 V8", "P1", "Blocked pump"),
+    ("P1 V8 V9", "", ""),
+  ] {
+    tab.click(css("#stage-{stage}"))
+    drawn_on = tab.texts(css(".part:has(.on) .tag"))
+    expect drawn_on.filter(tag => not always_open.has(tag)).join(" ") == switched_on
+    expect always_open.all(tag => drawn_on.has(tag))
+    expect tab.texts(css(".part:has(.alarm) .tag")).join(" ") == alarms
+    expect tab.texts(css("#stage-{stage} .danger")).join(" ") == warnings
+    expect (tab.count(css(".pipe .water")) > 0) == (stage is 0 | 4 | 7)
+  }
+}

@@ -28,7 +28,7 @@ pub data Stage { lineup: Lineup, faults: List<Fault> }
 pub data Review { stages: List<Stage>, passes: Bool }
 
 // A part is as the latest step for it left it.
-spec fn is_on_at(plant: Plant, procedure: Procedure, stage: Int, id: PartId) -> Bool {
+pub spec fn is_on_at(plant: Plant, procedure: Procedure, stage: Int, id: PartId) -> Bool {
   require 0 <= stage <= procedure.steps.size
 
   if stage == 0 { return procedure.start.get(id) else plant.is_normally_on(id) }
@@ -52,11 +52,23 @@ pub fn Procedure.permit_at(self, stage: Int) -> Permit {
   if stage == 0 { :no_draining } else { @steps[stage - 1].permit }
 }
 
+// `found` has the faults of this lineup, and one more if the step's part has gone.
+spec fn are_faults_after(plant: Plant, step: Step, lineup: Lineup, found: [Fault]) -> Bool {
+  own = faults(plant, lineup, step.permit)
+  if plant.is_operated(step.part) { found == own } else { found == own + [Fault.removed_part] }
+}
+
 fn Procedure.stage(self, plant: Plant, stage: Int) -> Stage {
   require 0 <= stage <= @steps.size
   claim result.faults.is_empty()
     == (is_safe(plant, @lineup_at(plant, stage), @permit_at(stage))
       and (stage == 0 or plant.is_operated(@steps[stage - 1].part)))
+  claim identical(result.lineup, @lineup_at(plant, stage))
+  claim if stage == 0 {
+    result.faults == faults(plant, result.lineup, :no_draining)
+  } else {
+    are_faults_after(plant, @steps[stage - 1], result.lineup, result.faults)
+  }
 
   lineup = @lineup_at(plant, stage)
   var found = faults(plant, lineup, @permit_at(stage))
@@ -72,6 +84,33 @@ pub fn Procedure.review(self, plant: Plant) -> Review {
     == (is_safe(plant, @lineup_at(plant, 0), :no_draining) and every i, step in @steps {
       plant.is_operated(step.part) and is_safe(plant, @lineup_at(plant, i + 1), step.permit)
     })
+
+  // Each stage's picture is the plant as the steps so far have left it.
+  claim every i, stage in result.stages {
+    every id: PartId { stage.lineup.has(id) == is_on_at(plant, self, i, id) }
+  }
+
+  // Its warnings are the faults of that same picture, under that step's own permit.
+  claim result.stages[0].faults == faults(plant, result.stages[0].lineup, :no_draining)
+  claim every i, step in @steps {
+    are_faults_after(plant, step, result.stages[i + 1].lineup, result.stages[i + 1].faults)
+  }
+
+  // A trainee never sees a tick beside an unsafe picture, or a picture that the step wouldn't give.
+  claim every i, step in @steps {
+    if result.stages[i + 1].faults.is_empty() {
+      is_safe(plant, result.stages[i + 1].lineup, step.permit)
+    }
+  }
+
+  claim every i, step in @steps {
+    every id: PartId {
+      result.stages[i + 1].lineup.has(id)
+        == if id == step.part { step.is_on } else { result.stages[i].lineup.has(id) }
+    }
+  }
+
+  claim result.passes == every stage in result.stages { stage.faults.is_empty() }
 
   stages = List.filled_by(@steps.size + 1, stage => @stage(plant, stage))
   Review { passes: stages.all(stage => stage.faults.is_empty()), stages }

@@ -18,9 +18,8 @@ pub view Pipes(plant: Plant, routes: [Route], scene: Scene) {
 
 view Pipe(plant: Plant, route: Route, scene: Scene) {
   // The line is drawn the way that the water goes, so that its bubbles move that way.
-  is_backward = scene.water.has(route.pipe.reversed())
-  link = if is_backward { route.pipe.reversed() } else { route.pipe }
-  points = svg_points(if is_backward { route.corners.reversed() } else { route.corners })
+  link = scene.downstream(route.pipe)
+  points = svg_points(if link == route.pipe { route.corners } else { route.corners.reversed() })
 
   <g class="pipe">
     <polyline class="gap" points={points}/>

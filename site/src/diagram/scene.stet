@@ -1,7 +1,7 @@
 // What the diagram shows at one moment, on top of the drawing itself.
 import ../rules/faults { Fault }
 import ../rules/flow { flow }
-import ../rules/lineup { Lineup, ports_of }
+import ../rules/lineup { Lineup, breaks_a_valve, is_drawn, ports_of }
 import ../rules/plant { Link, PartId, Plant, Port, backward }
 import ../rules/search { explore }
 
@@ -24,6 +24,25 @@ pub data Scene {
 }
 
 pub fn Scene.flowing(plant: Plant, lineup: Lineup, faults: [Fault]) -> Scene {
+  claim identical(result.lineup, lineup)
+
+  // The colored water keeps to the drawing. It never crosses a valve that's shown closed, or goes
+  // backward through a one-way valve.
+  claim every link, _ in result.water {
+    is_drawn(plant, link) and not breaks_a_valve(plant, result.lineup, link)
+  }
+
+  // All the moving water is colored, the way that it's going, and nothing else is.
+  claim every link: Link { result.water.has(link) == flow(plant, lineup).has(link) }
+
+  // The red outlines are on the parts and the path that the faults name.
+  claim every id: PartId {
+    result.alarms.has(id) == (faults.has(:blocked_pump(id)) or faults.has(:dosing_without_flow(id)))
+  }
+
+  claim faults.has(:draining(result.danger_path))
+    or (result.danger_path.is_empty() and every fault in faults { fault is not :draining(_) })
+
   var scene = Scene { lineup, water: colored(plant, flow(plant, lineup)) }
   for fault in faults {
     match fault {
@@ -38,6 +57,8 @@ pub fn Scene.flowing(plant: Plant, lineup: Lineup, faults: [Fault]) -> Scene {
 
 // Water takes its color from the last filter that it left. Where streams mix, the dirtier shows.
 fn colored(plant: Plant, moving: [Link]) -> Map<Link, Water> {
+  claim every link: Link { result.has(link) == moving.has(link) }
+
   in_filters =
     moving.filter(link => link.crosses(link.from.part) and plant.is_a(link.from.part, :filter))
   elsewhere =
@@ -54,9 +75,12 @@ table mixed(has_dirt: Bool, has_raw: Bool) -> Water {
   false | false => :filtered
 }
 
-// The water that's moving along this link, whichever way it goes.
-pub fn Scene.water_in(self, link: Link) -> Water? {
-  if @water.get(link) is some(water) { water } else { @water.get(link.reversed()) }
+// The pipe, turned round if its water goes against the way that it was laid.
+pub fn Scene.downstream(self, pipe: Link) -> Link {
+  claim result == pipe or result == pipe.reversed()
+  claim @water.has(result) == (@water.has(pipe) or @water.has(pipe.reversed()))
+
+  if @water.has(pipe.reversed()) { pipe.reversed() } else { pipe }
 }
 
 pub fn Scene.is_in_danger(self, link: Link) -> Bool {

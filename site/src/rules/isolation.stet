@@ -35,6 +35,23 @@ spec fn is_cut(path: [Link], valves: [PartId]) -> Bool {
   any link in path { link.crosses(link.from.part) and valves.has(link.from.part) }
 }
 
+// Some drawn path joins the port to the part, and none of these valves cuts it.
+pub spec fn is_shut_in(plant: Plant, target: PartId, valves: [PartId], port: Port) -> Bool {
+  any path: List<Link> {
+    is_drawn_path(plant, path, target, port) and not is_cut(path, valves)
+  }
+}
+
+// Some drawn path joins the port to the part, with no other valve on the way.
+spec fn is_next_to(plant: Plant, target: PartId, port: Port) -> Bool {
+  any path: List<Link> {
+    is_drawn_path(plant, path, target, port) and every link in path {
+      link.from.part == target
+        or not (link.crosses(link.from.part) and is_valve(plant, link.from.part))
+    }
+  }
+}
+
 pub fn isolate(plant: Plant, target: PartId) -> Isolation {
   // The list cuts every drawn path between the part and a pool or a drain.
   claim if result is :possible(cut) {
@@ -51,6 +68,19 @@ pub fn isolate(plant: Plant, target: PartId) -> Isolation {
 
   claim if result is :possible(cut) {
     every id in cut.valves { is_valve(plant, id) and id != target }
+  }
+
+  claim if result is :possible(cut) {
+    every port: Port {
+      cut.zone.has(port) == is_shut_in(plant, target, cut.valves, port)
+    }
+  }
+
+  // They're the nearest valves.
+  claim if result is :possible(cut) {
+    every id in cut.valves {
+      is_next_to(plant, target, inlet(id)) or is_next_to(plant, target, outlet(id))
+    }
   }
 
   // Otherwise no list could, since there's such a path with no valve on it.
@@ -82,6 +112,11 @@ pub fn isolate(plant: Plant, target: PartId) -> Isolation {
     stays_inside(plant, target, zone, valves, path, end)
   }
 
+  prove every port, path in zone {
+    is_drawn_path(plant, path, target, port) and not is_cut(path, valves)
+  }
+
+  prove every port, _ in zone { is_next_to(plant, target, port) }
   :possible(Cut { valves, zone: zone.keys() })
 }
 

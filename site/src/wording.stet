@@ -130,7 +130,7 @@ pub fn start(plant: Plant, procedure: Procedure) -> Text {
 
 // A procedure can pass and still leave something undone, so this says how it ends.
 pub fn ending(plant: Plant, procedure: Procedure) -> Text {
-  lineup = procedure.lineup_at(plant, procedure.steps.size)
+  lineup = procedure.ending(plant)
   changes = departures(plant, lineup)
   warning = if is_draining(plant, lineup) { " The pool is still draining." } else { "" }
   if changes.is_empty() { return "Ends in normal running.{warning}" }

@@ -29,8 +29,7 @@ fn running_normally() -> Scene {
 }
 
 fn isolated(cut: Cut) -> Scene {
-  procedure = shutdown(saved.plant, "", cut.valves)
-  lineup = procedure.lineup_at(saved.plant, procedure.steps.size)
+  lineup = shutdown(saved.plant, "", cut).ending(saved.plant)
   Scene {
     ..Scene.flowing(saved.plant, lineup, []),
     marked: cut.valves,
@@ -40,7 +39,7 @@ fn isolated(cut: Cut) -> Scene {
 }
 
 fn save_as_procedure(cut: Cut) {
-  player.choose(saved.add_procedure(shutdown(saved.plant, "Isolate {@title}", cut.valves)))
+  player.choose(saved.add_procedure(shutdown(saved.plant, "Isolate {@title}", cut)))
   navigation.show(:procedures)
 }
 
@@ -86,7 +85,7 @@ view Answer() {
 }
 
 view Instructions(cut: Cut) {
-  live machines = to_stop_first(saved.plant, cut.valves)
+  live machines = to_stop_first(saved.plant, cut)
   live neighbors = saved.plant.parts.keys().filter(
     id => id != @target
       and cut.zone.has(inlet(id))

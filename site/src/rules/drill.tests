@@ -1,4 +1,5 @@
 import ./example { example_room }
+import ./isolation { Cut }
 import ./shutdown { shutdown }
 import ./sketch { id }
 
@@ -27,5 +28,6 @@ test "nothing jumps ahead of a pump or a doser, and other parts are refused" {
 
 test "a valve that's closed already isn't asked for" {
   plant = example_room().plant
-  expect Drill(plant, shutdown(plant, "Test", [id(plant, "V4")])).next_step() is none
+  cut = Cut { valves: [id(plant, "V4")], zone: [] }
+  expect Drill(plant, shutdown(plant, "Test", cut)).next_step() is none
 }

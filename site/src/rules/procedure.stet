@@ -48,6 +48,8 @@ pub fn Procedure.lineup_at(self, plant: Plant, stage: Int) -> Lineup {
   lineup
 }
 
+pub fn Procedure.ending(self, plant: Plant) -> Lineup { @lineup_at(plant, @steps.size) }
+
 pub fn Procedure.permit_at(self, stage: Int) -> Permit {
   if stage == 0 { :no_draining } else { @steps[stage - 1].permit }
 }

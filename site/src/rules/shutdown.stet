@@ -1,20 +1,89 @@
-// Turns a list of valves to close into a procedure that starts from normal running.
-import ./faults { Fault, faults }
+// Turns an isolation into a procedure that starts from normal running.
+import ./faults { Fault, faults, is_running }
+import ./isolation { Cut, is_shut_in, isolate }
 import ./lineup { lineup_with }
-import ./plant { PartId, Plant }
-import ./procedure { Procedure, Step }
+import ./plant { PartId, Plant, Port }
+import ./procedure { Procedure, Step, is_on_at }
 
-// The dosers, and then the pumps, that would be left running without flow.
-pub fn to_stop_first(plant: Plant, valves: [PartId]) -> List<PartId> {
-  found = faults(plant, lineup_with(plant, Map.of(valves, id => (id, false))), :no_draining)
-  ids = plant.parts.keys()
-  ids.filter(id => found.has(Fault.dosing_without_flow(id)))
-    + ids.filter(id => found.has(Fault.blocked_pump(id)))
+// The dosers, and then the pumps, that would be left running without flow or shut in with the part.
+// When the part is a pool, one that's shut in with it can still have flow.
+pub fn to_stop_first(plant: Plant, cut: Cut) -> List<PartId> {
+  claim every id in result { runs_normally(plant, id) }
+  claim every port in cut.zone {
+    if runs_normally(plant, port.part) { result.has(port.part) }
+  }
+
+  claim every i in 1..result.size { rank(plant, result[i - 1]) <= rank(plant, result[i]) }
+
+  found = faults(plant, lineup_with(plant, Map.of(cut.valves, id => (id, false))), :no_draining)
+  ids = plant.parts.keys().filter(id => {
+    is_starved = found.has(Fault.dosing_without_flow(id)) or found.has(Fault.blocked_pump(id))
+    plant.is_normally_on(id) and (is_starved or cut.zone.any(port => port.part == id))
+  })
+
+  ids.filter(id => plant.is_a(id, :doser)) + ids.filter(id => plant.is_a(id, :pump))
+}
+
+spec fn runs_normally(plant: Plant, id: PartId) -> Bool {
+  plant.parts.get(id) is some(part) and part.kind is :pump | :doser and part.is_normally_on
+}
+
+spec fn rank(plant: Plant, id: PartId) -> Int {
+  if plant.is_a(id, :doser) { 0 } else if plant.is_a(id, :pump) { 1 } else { 2 }
 }
 
 // A valve that's normally closed gets a step too, since someone has to make sure of it.
-pub fn shutdown(plant: Plant, name: Str, valves: [PartId]) -> Procedure {
-  parts = to_stop_first(plant, valves) + valves
+pub fn shutdown(plant: Plant, name: Str, cut: Cut) -> Procedure {
+  // It ends with every listed valve closed, and no pump or doser running in the zone.
+  claim every id in cut.valves { not is_on_at(plant, result, result.steps.size, id) }
+  claim every port in cut.zone {
+    if plant.is_a(port.part, :pump) or plant.is_a(port.part, :doser) {
+      not is_on_at(plant, result, result.steps.size, port.part)
+    }
+  }
+
+  // It opens and starts nothing, closes no other valve, and excuses no draining.
+  claim result.start.is_empty()
+  claim every step in result.steps {
+    not step.is_on
+      and step.permit == :no_draining
+      and (cut.valves.has(step.part) or runs_normally(plant, step.part))
+  }
+
+  // Dosing stops first, then the pumps, and only then is a valve closed.
+  claim if every id in cut.valves { plant.is_a(id, :valve) } {
+    every i in 1..result.steps.size {
+      rank(plant, result.steps[i - 1].part) <= rank(plant, result.steps[i].part)
+    }
+  }
+
+  parts = to_stop_first(plant, cut) + cut.valves
   steps = List.filled_by(parts.size, i => Step { id: i + 1, part: parts[i], is_on: false })
-  Procedure { id: 0, name, steps }
+  procedure = Procedure { id: 0, name, steps }
+  prove every i, id in parts { not is_on_at(plant, procedure, parts.size, id) } by {
+    stays_off(plant, procedure, i, parts.size)
+  }
+
+  procedure
+}
+
+proof fn stays_off(plant: Plant, procedure: Procedure, position: Int, stage: Int) {
+  require 0 <= position < stage <= procedure.steps.size
+  require every step in procedure.steps { not step.is_on }
+  claim not is_on_at(plant, procedure, stage, procedure.steps[position].part)
+
+  if position < stage - 1 { stays_off(plant, procedure, position, stage - 1) }
+}
+
+// What a fitter relies on. Once the procedure is done, every listed valve is closed, and no pump or
+// doser that's still running has a drawn path to the part that gets round them.
+pub proof fn leaves_it_safe_to_open(plant: Plant, target: PartId, cut: Cut, name: Str) {
+  require isolate(plant, target) == :possible(cut)
+  claim if shutdown(plant, name, cut) returns procedure {
+    if procedure.ending(plant) returns ending {
+      (every id in cut.valves { not ending.has(id) }) and every port: Port {
+        if is_shut_in(plant, target, cut.valves, port) { not is_running(plant, ending, port.part) }
+      }
+    }
+  }
 }

@@ -1,7 +1,9 @@
+import random
 import ./example { example_room }
 import ./isolation { Cut }
+import ./procedure { departures }
 import ./shutdown { shutdown }
-import ./sketch { id }
+import ./sketch { id, on, sketch }
 
 // The clicks that the example's backwash refuses.
 fn refused(clicks: Str) -> List<Text> {
@@ -30,4 +32,92 @@ test "a valve that's closed already isn't asked for" {
   plant = example_room().plant
   cut = Cut { valves: [id(plant, "V4")], zone: [] }
   expect Drill(plant, shutdown(plant, "Test", cut)).next_step() is none
+}
+
+fn recorded(plant: Plant, start: Lineup, clicks: [PartId]) -> Procedure {
+  var procedure = Procedure { id: 1, name: "Test", start: departures(plant, start) }
+  for part in clicks { procedure.record(plant, procedure.steps.size, part) }
+  procedure
+}
+
+test "a valve can come first if the rest then pass in some order, though not the recorded one" {
+  plant = sketch(["Pool P1 T1 V1 Pool", "T1 V2 Pool", "T1 V3 Pool"])
+  (v1, v2, v3) = (id(plant, "V1"), id(plant, "V2"), id(plant, "V3"))
+  var drill = Drill(plant, recorded(plant, on(plant, "P1 V1 V2"), [v1, v3, v2]))
+  expect drill.attempt(plant, v2)
+  expect drill.next_step()?.part == v3
+  expect not drill.attempt(plant, v1)
+  expect drill.attempt(plant, v3)
+  expect drill.attempt(plant, v1)
+  expect drill.lineup(plant) == on(plant, "P1 V3")
+}
+
+// Three ways back to the pool, and two valves in a row before the drain.
+fn manifold() -> Plant {
+  sketch(["Pool P1 T1 V1 Pool", "T1 V2 Pool", "T1 V3 Pool", "T1 V4 V5 Drain"])
+}
+
+fn orders(parts: [PartId]) -> List<List<PartId>> {
+  if parts.is_empty() { return [[]] }
+  var all = List<List<PartId>>()
+  for i, first in parts {
+    for rest in orders(parts[..i] + parts[i + 1..]) { all.push([first] + rest) }
+  }
+
+  all
+}
+
+// The model: an order is right if the pump keeps its places among the valves, and it would pass if
+// it were recorded afresh, with the same permits.
+fn is_right(plant: Plant, original: Procedure, order: [PartId]) -> Bool {
+  parts = original.steps.map(step => step.part)
+  var again = recorded(plant, original.lineup_at(plant, 0), order)
+  for i, step in original.steps {
+    again.steps[i].permit = step.permit
+    keeps_place = order[i] == step.part and order[..i].sorted() == parts[..i].sorted()
+    if step.part == id(plant, "P1") and not keeps_place { return false }
+  }
+
+  again.review(plant).passes
+}
+
+test "a click is accepted just when some right order begins with it" (seed: Int) {
+  set_time_limit(120s)
+  var rng = random.new(seed)
+  plant = manifold()
+  controls = plant.parts.keys().filter(part => plant.is_operated(part))
+  var start = Set<PartId>(), clicks = controls + [controls[rng.below(controls.size)]]
+  for part in controls {
+    if rng.below(3) > 0 and part != id(plant, "V5") { start.add(part) }
+  }
+
+  rng.shuffle(edit clicks)
+  var original = recorded(plant, start, clicks[..4])
+  for stage in 1..=4 { original.allow_draining(plant, stage) }
+  if not original.review(plant).passes { return }
+
+  var drill = Drill(plant, original)
+  var right = orders(clicks[..4]).filter(order => is_right(plant, original, order))
+  for done in 0..4 {
+    for part in controls {
+      var trial = copy drill
+      expect trial.attempt(plant, part) == right.any(order => order[done] == part)
+    }
+
+    chosen = right[rng.below(right.size)][done]
+    expect drill.attempt(plant, chosen)
+    right.retain(order => order[done] == chosen)
+    expect right.has(drill.procedure.steps.map(step => step.part))
+  }
+
+  expect drill.next_step() is none and drill.lineup(plant) == original.ending(plant)
+}
+
+// Every order ends with the pump blocked, and there are half a million safe lineups on the way.
+test "the search for an order gives up in good time, however long the run" {
+  spare = List.filled_by(20, i => "V{i + 1}")
+  plant = sketch(["Pool P1 V21 Pool"] + spare.map(tag => tag[..]))
+  clicks = (spare + ["V21"]).map(tag => id(plant, tag))
+  var drill = Drill(plant, recorded(plant, on(plant, "P1 V21"), clicks))
+  expect not drill.attempt(plant, clicks[1])
 }

@@ -2,7 +2,9 @@
 import ./faults { faults }
 import ./lineup { Lineup }
 import ./plant { PartId, Plant }
-import ./procedure { Procedure, Step }
+import ./procedure { Procedure, Step, is_on_at }
+
+part proofs/drill
 
 // How many lineups one click may try. That's all there are in a run of eight valves, and each
 // further valve would double the wait.
@@ -10,18 +12,67 @@ const most_tries = 128
 
 // The first `done` steps are in the order that the trainee did them.
 pub type Drill { pub readonly procedure: Procedure, pub readonly done: Int = 0 }
+  claim 0 <= @done <= @procedure.steps.size
+
+spec fn agree_at(plant: Plant, was: Procedure, now: Procedure, stage: Int) -> Bool {
+  0 <= stage <= min(was.steps.size, now.steps.size) and every id: PartId {
+    is_on_at(plant, now, stage, id) == is_on_at(plant, was, stage, id)
+  }
+}
+
+// Only valves have moved, and none of the first `done` steps. So each pump and doser is switched in
+// the same lineup as it was, each stage has the same permit, and it ends in the same lineup.
+spec fn is_reordering(plant: Plant, was: Procedure, now: Procedure, done: Int) -> Bool {
+  identical(now.start, was.start)
+    and now.steps.size == was.steps.size
+    and is_permutation(switches(now.steps), switches(was.steps))
+    and agree_at(plant, was, now, was.steps.size)
+    and every i in 0..was.steps.size {
+      now.steps[i].permit == was.steps[i].permit
+        and (i >= done or now.steps[i] == was.steps[i])
+        and if plant.is_a(was.steps[i].part, :valve) {
+          plant.is_a(now.steps[i].part, :valve)
+        } else {
+          now.steps[i] == was.steps[i] and agree_at(plant, was, now, i)
+        }
+    }
+}
+
+spec fn switches(steps: [Step]) -> [(PartId, Bool)] { steps.map(step => (step.part, step.is_on)) }
 
 // A step that only confirms a position is left out, since there'd be nothing to click.
 pub fn Drill.new(plant: Plant, procedure: Procedure) -> Drill {
-  var steps = List<Step>()
-  for i, step in procedure.steps {
-    if procedure.lineup_at(plant, i).has(step.part) != step.is_on { steps.push(step) }
+  claim result.done == 0 and identical(result.procedure.start, procedure.start)
+  claim every step in result.procedure.steps { procedure.steps.has(step) }
+
+  // It still ends as the recorded procedure does.
+  claim every id: PartId {
+    is_on_at(plant, result.procedure, result.procedure.steps.size, id)
+      == is_on_at(plant, procedure, procedure.steps.size, id)
   }
 
-  Drill { procedure: Procedure { ..procedure, steps } }
+  var kept = Procedure { ..procedure, steps: [] }
+  for i, step in procedure.steps {
+    invariant identical(kept.start, procedure.start)
+    invariant every it in kept.steps { procedure.steps.has(it) }
+    invariant every id: PartId {
+      is_on_at(plant, kept, kept.steps.size, id) == is_on_at(plant, procedure, i, id)
+    }
+
+    if procedure.lineup_at(plant, i).has(step.part) == step.is_on { continue }
+    spec before = kept
+    kept.steps.push(step)
+    proof later_steps_are_ignored(plant, before, kept, before.steps.size)
+  }
+
+  Drill { procedure: kept }
 }
 
-pub fn Drill.lineup(self, plant: Plant) -> Lineup { @procedure.lineup_at(plant, @done) }
+pub fn Drill.lineup(self, plant: Plant) -> Lineup {
+  claim every id: PartId { result.has(id) == is_on_at(plant, @procedure, @done, id) }
+
+  @procedure.lineup_at(plant, @done)
+}
 
 pub fn Drill.next_step(self) -> Step? { @procedure.steps.get(@done) }
 
@@ -29,6 +80,15 @@ pub fn Drill.next_step(self) -> Step? { @procedure.steps.get(@done) }
 // that still passes, but pumps and dosers keep their places.
 pub fn Drill.attempt(edit self, plant: Plant, part: PartId) -> Bool {
   claim if result { @done == old @done + 1 } else { identical(self, old self) }
+  claim if result { @procedure.steps[old @done].part == part }
+  claim if result { is_reordering(plant, old @procedure, @procedure, old @done) }
+
+  // Nobody is taught an order that fails, or that leaves the plant some other way.
+  claim if result { @procedure.review(plant).passes }
+  claim agree_at(plant, old @procedure, @procedure, @procedure.steps.size)
+
+  // Nor is anyone left stuck, since the step that a hint gives is always accepted.
+  claim if (old self).next_step()?.part == part and (old @procedure).review(plant).passes { result }
 
   reordered = with_next(plant, @procedure, @done, part) else return false
   @procedure = passing_order(plant, reordered, @done + 1) else return false
@@ -39,25 +99,60 @@ pub fn Drill.attempt(edit self, plant: Plant, part: PartId) -> Bool {
 // The procedure with this part's next step coming straight after the first `done`. It's none if
 // there's no such step, or it would have to change places with anything but a valve.
 fn with_next(plant: Plant, procedure: Procedure, done: Int, part: PartId) -> Procedure? {
+  require 0 <= done <= procedure.steps.size
+  claim if result is some(next) {
+    done < next.steps.size
+      and next.steps[done].part == part
+      and is_reordering(plant, procedure, next, done)
+  }
+
+  claim if procedure.steps.get(done)?.part == part {
+    result is some(next) and identical(next, procedure)
+  }
+
   remaining = procedure.steps[done..]
   ahead = try remaining.find_where(step => step.part == part)
   if ahead == 0 { return procedure }
   if not remaining[..ahead + 1].all(step => plant.is_a(step.part, :valve)) { return none }
-  brought_forward(procedure, done + ahead, done)
+  next = brought_forward(procedure, done + ahead, done)
+  prove every i in done..done + ahead {
+    procedure.steps[i] == remaining[i - done] and procedure.steps[i].part != part
+  }
+
+  prove every i in done..=done + ahead {
+    procedure.steps[i] == remaining[..ahead + 1][i - done]
+      and plant.is_a(procedure.steps[i].part, :valve)
+  }
+
+  proof moving_a_valve_reorders(plant, procedure, next, done + ahead, done)
+  next
 }
 
 // The permits stay where they were, since they describe stages and not valves.
 fn brought_forward(procedure: Procedure, from: Int, to: Int) -> Procedure {
-  var steps = copy procedure.steps
-  moved = steps.remove(from)
-  steps.insert(to, moved)
-  for i in to..=from { steps[i].permit = procedure.steps[i].permit }
+  require 0 <= to <= from < procedure.steps.size
+  claim is_moved(procedure, result, from, to)
+  claim is_permutation(switches(result.steps), switches(procedure.steps))
+
+  var order = copy procedure.steps
+  moved = order.remove(from)
+  order.insert(to, moved)
+  steps = List.filled_by(order.size, i => Step { ..order[i], permit: procedure.steps[i].permit })
+  prove is_permutation(order, procedure.steps)
+  prove switches(steps) == switches(order)
   Procedure { ..procedure, steps }
 }
 
 // An order that passes, and has the same first `done` steps. Doing one valve early can mean that
 // the rest have to change their order too.
 fn passing_order(plant: Plant, procedure: Procedure, done: Int) -> Procedure? {
+  require 0 <= done <= procedure.steps.size
+  claim if result is some(found) {
+    found.review(plant).passes and is_reordering(plant, procedure, found, done)
+  }
+
+  claim if procedure.review(plant).passes { result is not none }
+
   if procedure.review(plant).passes { return procedure }
   var tried = Set<List<PartId>>()
   found = try finish_run(plant, procedure, done, edit tried)
@@ -71,6 +166,9 @@ fn finish_run(
   done: Int,
   edit tried: Set<List<PartId>>,
 ) -> Procedure? {
+  require 0 <= done <= procedure.steps.size
+  claim if result is some(found) { is_reordering(plant, procedure, found, done) }
+
   switched = procedure.steps[..done].map(step => step.part).sorted()
   if tried.has(switched) or tried.size == most_tries { return none }
   tried.add(switched)

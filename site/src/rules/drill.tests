@@ -1,6 +1,6 @@
 import random
 import ./example { example_room }
-import ./isolation { Cut }
+import ./isolation { Cut, isolate }
 import ./procedure { departures }
 import ./shutdown { shutdown }
 import ./sketch { id, on, sketch }
@@ -32,6 +32,21 @@ test "a valve that's closed already isn't asked for" {
   plant = example_room().plant
   cut = Cut { valves: [id(plant, "V4")], zone: [] }
   expect Drill(plant, shutdown(plant, "Test", cut)).next_step() is none
+}
+
+test "every isolation of the example can be practiced to its end by following the hints" {
+  plant = example_room().plant
+  for target, _ in plant.parts {
+    :possible(cut) = isolate(plant, target) else continue
+    procedure = shutdown(plant, "Test", cut)
+    var drill = Drill(plant, procedure)
+    for part in procedure.steps.map(step => step.part).filter(it => plant.is_normally_on(it)) {
+      expect drill.next_step()?.part == part
+      expect drill.attempt(plant, part)
+    }
+
+    expect drill.next_step() is none and drill.lineup(plant) == procedure.ending(plant)
+  }
 }
 
 fn recorded(plant: Plant, start: Lineup, clicks: [PartId]) -> Procedure {

@@ -45,6 +45,20 @@ test "a plant that's drawn from nothing circulates" {
   expect tab.texts(css(".finding")) == ["No faults. Water is going unfiltered to Pool 1."]
 }
 
+test "a room that was edited so that its ids can't be trusted is refused by the page" {
+  tab = open_tab("/")
+  text = json.encode(example_room())
+  tab.store(:local, "plant-room", text)
+  expect tab.count(css(".unreadable")) == 0
+
+  (from, to) = each(
+    (`"id":1,"part":31`, `"id":1,"part":33`),
+    (`"next_id":33`, `"next_id":9223372036854775807`),
+  )
+  tab.store(:local, "plant-room", text.replace(from, to))
+  expect tab.count(css(".unreadable")) == 1
+}
+
 test "the page says so if what it saved can't be read" {
   tab = open_tab("/")
   expect tab.count(css(".unreadable")) == 0

@@ -25,15 +25,30 @@ pub table Refusal | message: Str {
   joined          | "Those two are joined already."
   blank_tag       | "Every part needs a tag."
   tag_taken       | "Another part has that tag."
+  out_of_ids      | "This drawing can't take any more parts."
 }
+
+// Past this, a number in a JSON file doesn't survive most programs that read it.
+const id_limit = (1 << 53) - 1
 
 pub type Plant {
   pub readonly parts: Map<PartId, Part> = Map(),
   pub readonly pipes: List<Link> = [],
   next_id: PartId = 0,
 }
-  // An id is never used again, so a recorded step can't come to mean some other part.
   claim every id, _ in @parts { id < @next_id }
+  // An id is never used again, and its part never changes its kind. A room's steps name only ids
+  // that have been issued (room.stet), so a recorded step can't come to mean some other part.
+  claim every method {
+    every id: PartId {
+      if (old self).has_issued(id) {
+        @has_issued(id) and (not @parts.has(id) or (old self).is_a(id, @parts[id].kind))
+      }
+    }
+  }
+  claim every method {
+    if (old self).is_within_id_limit() { @is_within_id_limit() }
+  }
   // No pipe has a loose end.
   claim every pipe in @pipes {
     has_port(@parts, pipe.from) and has_port(@parts, pipe.to) and pipe.from.part != pipe.to.part
@@ -46,6 +61,11 @@ fn has_port(parts: Map<PartId, Part>, port: Port) -> Bool {
 }
 
 pub fn Plant.new() -> Plant { Plant {} }
+
+// The part may have been removed since.
+pub fn Plant.has_issued(self, id: PartId) -> Bool { 0 <= id < @next_id }
+
+pub fn Plant.is_within_id_limit(self) -> Bool { 0 <= @next_id <= id_limit }
 
 pub fn Plant.is_a(self, id: PartId, kind: Kind) -> Bool {
   @parts.get(id) is some(part) and part.kind == kind
@@ -81,9 +101,13 @@ pub fn Plant.has_room_for(self, part: Part, moving: PartId? = none) -> Bool {
 
 pub fn Plant.add(edit self, take part: Part) -> PartId {
   claim if succeeds { not (old @parts).has(result) }
+  claim if succeeds {
+    not (old self).has_issued(result) and @parts.get(result) == old part
+  }
 
   if not @has_room_for(part) { fail Refusal.no_room }
   if @find(part.tag) is not none { fail Refusal.tag_taken }
+  if @next_id >= id_limit { fail Refusal.out_of_ids }
   id = @next_id
   @next_id += 1
   @parts[id] = part

@@ -1,7 +1,7 @@
 // Everything that a supervisor makes, which is what gets saved.
 import json { Json }
-import ./plant { Plant }
-import ./procedure { Procedure }
+import ./plant { PartId, Plant }
+import ./procedure { Procedure, Step }
 
 pub data Room { plant: Plant, procedures: List<Procedure> }
 
@@ -18,17 +18,56 @@ pub fn Room.add(edit self, procedure: Procedure) -> Int {
 
 // Reads a room that was saved. It's none if the page couldn't have made it.
 pub fn read_room(text: Str) -> Room? {
+  // No procedure names an id that some new part could still be given.
+  claim if result is some(room) {
+    every procedure in room.procedures {
+      every id: PartId {
+        if names(procedure, id) { room.plant.has_issued(id) }
+      }
+    }
+  }
+
+  claim if result is some(room) { room.plant.is_within_id_limit() }
+
   room = try json.try_decode<Room>(text)
-  is_sound = is_tidy(room.plant)
-    and are_distinct(room.procedures.map(procedure => procedure.id))
-    and room.procedures.all(procedure => are_distinct(procedure.steps.map(step => step.id)))
-  if is_sound { room } else { none }
+  if room.is_sound() { room } else { none }
+}
+
+spec fn names(procedure: Procedure, id: PartId) -> Bool {
+  procedure.start.has(id) or any step in procedure.steps {
+    step.part == id or step.permit == :backwash(id) or step.permit == :rinse(id)
+  }
+}
+
+pub fn Room.is_sound(self) -> Bool {
+  is_tidy(@plant)
+    and are_distinct(@procedures.map(procedure => procedure.id))
+    and @procedures.all(procedure => suits(@plant, procedure))
+}
+
+fn suits(plant: Plant, procedure: Procedure) -> Bool {
+  are_distinct(procedure.steps.map(step => step.id))
+    and procedure.start.all((id, _) => plant.is_operated(id) or was_removed(plant, id))
+    and procedure.steps.all(step => could_be_recorded(plant, step))
+}
+
+fn could_be_recorded(plant: Plant, step: Step) -> Bool {
+  (plant.is_operated(step.part) or was_removed(plant, step.part)) and match step.permit {
+    :backwash(id) | :rinse(id) => plant.is_a(id, :filter) or was_removed(plant, id)
+    :no_draining | :any_route => true
+  }
+}
+
+fn was_removed(plant: Plant, id: PartId) -> Bool {
+  plant.has_issued(id) and not plant.parts.has(id)
 }
 
 fn is_tidy(plant: Plant) -> Bool {
-  are_distinct(plant.pipes + plant.pipes.map(pipe => pipe.reversed()))
+  plant.is_within_id_limit()
+    and are_distinct(plant.pipes + plant.pipes.map(pipe => pipe.reversed()))
     and plant.parts.all(
-      (id, part) => plant.has_room_for(part, moving: id)
+      (id, part) => plant.has_issued(id)
+        and plant.has_room_for(part, moving: id)
         and not part.tag.is_blank()
         and plant.find(part.tag) == id
     )

@@ -1,4 +1,7 @@
 import ./example { example_room }
+import ./part { Cell, Part }
+import ./plant { Refusal }
+import ./sketch { id }
 
 test "a saved room is refused if it's been made ambiguous" {
   text = json.encode(example_room())
@@ -8,4 +11,52 @@ test "a saved room is refused if it's been made ambiguous" {
   expect read_room(text.replace(`"id":2,"name"`, `"id":1,"name"`)) is none
   expect read_room(text.replace(`"id":18,`, `"id":17,`)) is none
   expect read_room(text.replace(`"part":32,"side"`, `"part":99,"side"`)) is none
+}
+
+// Reads the saved example, after a change by hand to the first place that has this text.
+fn read_edited(from: Str, to: Str) -> Room? {
+  text = json.encode(example_room())
+  (before, some(after)) = text.cut_text(from) else panic("the example doesn't have this text")
+  read_room("{before}{to}{after}")
+}
+
+fn add_valve(edit room: Room, x: Int) -> PartId {
+  room.plant.add(Part { kind: :valve, tag: room.plant.free_tag(:valve), at: Cell { x, y: 6 } })
+}
+
+// The example's ids run from 0 to 32. The filter is 16, the doser is 31, and 3 is a tee.
+test "a step or a start has to name a part that can be switched" {
+  wrong = each("33", "9223372036854775807", "-1", "3")
+  expect read_edited(`"id":1,"part":31`, `"id":1,"part":` + wrong) is none
+  expect read_edited(`"id":1,"part":31`, `"id":1,"part":32`) is not none
+  expect read_edited(`"start":[]`, `"start":[[` + wrong + `,true]]`) is none
+  expect read_edited(`"start":[]`, `"start":[[32,true]]`) is not none
+}
+
+test "a permit has to name a filter" {
+  purpose = each(`"backwash":`, `"rinse":`)
+  expect read_edited(purpose + "16", purpose + each("33", "32")) is none
+}
+
+test "a room whose procedures name removed parts still reads, and no new part takes their place" {
+  var room = example_room()
+  room.procedures[0].start[id(room.plant, "D1")] = false
+  for tag in ["D1", "F1", "V14"] { room.plant.remove(id(room.plant, tag)) }
+  var again = read_room(json.encode(room)) else panic("it was refused")
+  expect again == room
+  expect add_valve(edit again, 6) == 33
+}
+
+test "a room whose ids have run past the limit is refused" {
+  next_id = each("9223372036854775807", "9223372036854775806", "9007199254740992", "32")
+  expect read_edited(`"next_id":33`, `"next_id":` + next_id) is none
+  expect read_room(`{"plant":{"next_id":-1},"procedures":[]}`) is none
+  expect read_room(`{"plant":{"next_id":0},"procedures":[]}`) == Room.empty()
+}
+
+test "a room that has used its last id refuses another part, and still reads back" {
+  var room = read_edited(`"next_id":33`, `"next_id":9007199254740990`) else panic("it was refused")
+  expect add_valve(edit room, 6) == 9007199254740990
+  expect add_valve(edit room, 8) fails Refusal.out_of_ids
+  expect read_room(json.encode(room)) == room
 }

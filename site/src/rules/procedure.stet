@@ -125,13 +125,30 @@ pub fn Review.first_failure(self) -> Int? {
 // Adds a step after this stage that switches the part over. A permit to drain carries on to the new
 // step only while the pool is still open to a drain, so it can't excuse some later mistake.
 pub fn Procedure.record(edit self, plant: Plant, stage: Int, part: PartId) {
+  require 0 <= stage <= @steps.size
+  claim @steps == old @steps[..stage] + [@steps[stage]] + old @steps[stage..]
+  claim @steps[stage].part == part and @steps[stage].is_on != is_on_at(plant, old self, stage, part)
+  claim every step in old @steps { step.id != @steps[stage].id }
+
+  // A click never excuses draining by itself.
+  claim @steps[stage].permit == :no_draining or @steps[stage].permit == (old self).permit_at(stage)
+
   before = @lineup_at(plant, stage)
   is_on = not before.has(part)
   is_still_draining =
     is_draining(plant, before) and is_draining(plant, switched(before, part, is_on))
   permit = if is_still_draining { @permit_at(stage) } else { Permit.no_draining }
-  id = (@steps.map(step => step.id).max() else 0) + 1
+  id = unused_id(@steps.map(step => step.id))
   @steps.insert(stage, Step { id, part, is_on, permit })
+}
+
+// An id for a new step or procedure. One more than the largest won't do, since a file can have any.
+pub fn unused_id(ids: [Int]) -> Int {
+  claim not ids.has(result)
+
+  var id = ids.size + 1
+  while ids.has(id) { id += 1 }
+  id
 }
 
 // Says that the draining at this stage is meant, for as long as it goes on in the same way.

@@ -1,7 +1,7 @@
 // Everything that a supervisor makes, which is what gets saved.
 import json { Json }
 import ./plant { PartId, Plant }
-import ./procedure { Procedure, Step }
+import ./procedure { Procedure, Step, unused_id }
 
 pub data Room { plant: Plant, procedures: List<Procedure> }
 
@@ -11,7 +11,9 @@ pub fn Room.empty() -> Room { Room { plant: Plant(), procedures: [] } }
 
 // Gives the procedure an id of its own, and returns that.
 pub fn Room.add(edit self, procedure: Procedure) -> Int {
-  id = (@procedures.map(other => other.id).max() else 0) + 1
+  claim every other in old @procedures { other.id != result }
+
+  id = unused_id(@procedures.map(other => other.id))
   @procedures.push(Procedure { ..procedure, id })
   id
 }

@@ -60,3 +60,16 @@ test "a room that has used its last id refuses another part, and still reads bac
   expect add_valve(edit room, 8) fails Refusal.out_of_ids
   expect read_room(json.encode(room)) == room
 }
+
+test "steps and procedures can still be added after one that has the largest id" {
+  var room = example_room()
+  room.procedures[0].id = Int.max_value()
+  room.procedures[1].id = 4
+  room.procedures[0].steps[0].id = Int.max_value()
+  expect read_room(json.encode(room)) == room
+
+  plant = copy room.plant
+  room.procedures[0].record(plant, 0, id(plant, "V13"))
+  expect room.add(Procedure { id: 0, name: "Another" }) == 5
+  expect read_room(json.encode(room)) == room
+}

@@ -31,6 +31,9 @@ pub fn change<E>(make_change: fn(edit Room) fails E, field: Str? = none) fails E
   make_change(edit room)
   if room == @store.value { return }
 
+  // Saving a room that can't be read back would lose all of it at the next reload.
+  if not room.is_sound() { panic("this change would damage the plant room") }
+
   is_still_typing = field is not none and field == @last_field and @can_undo and not @can_redo
   if not is_still_typing { @history.record(@store.value) }
   @last_field = field

@@ -1,6 +1,6 @@
 import ./example { example_room }
-import ./part { Cell, Part }
-import ./plant { Refusal }
+import ./part { Cell, Facing, Kind, Part }
+import ./plant { Refusal, inlet, outlet }
 import ./sketch { id }
 
 test "a saved room is refused if it's been made ambiguous" {
@@ -71,5 +71,48 @@ test "steps and procedures can still be added after one that has the largest id"
   plant = copy room.plant
   room.procedures[0].record(plant, 0, id(plant, "V13"))
   expect room.add(Procedure { id: 0, name: "Another" }) == 5
+  expect read_room(json.encode(room)) == room
+}
+
+// A position among the parts that are on the drawing, which wraps round.
+type Pick = u8
+type Tag = v1 | p1 | blank | spare
+
+type Change =
+  | add(Kind, Cell)
+  | remove(Pick)
+  | move(Pick, Cell, Facing)
+  | flip(Pick)
+  | join(Pick, Pick)
+  | retag(Pick, Tag)
+  | record(Pick)
+
+type Changes = List<Change> where it.size <= 12
+
+fn make(edit room: Room, change: Change) {
+  plant = copy room.plant
+  match change {
+    :add(kind, at) => _ = room.plant.add(Part { kind, tag: plant.free_tag(kind), at })
+    :remove(part) => room.plant.remove(picked(plant, part))
+    :move(part, at, facing) => room.plant.move(picked(plant, part), at, facing)
+    :flip(part) => room.plant.flip(picked(plant, part))
+    :join(from, to) => room.plant.join(outlet(picked(plant, from)), inlet(picked(plant, to)))
+    :retag(part, tag) =>
+      room.plant.set_tag(picked(plant, part), if tag == :blank { " " } else { tag.name })
+    :record(part) => if plant.is_operated(picked(plant, part)) {
+      room.procedures[0].record(plant, 0, picked(plant, part))
+      room.procedures[0].allow_draining(plant, 1)
+    }
+  }
+}
+
+fn picked(plant: Plant, pick: Pick) -> PartId { plant.parts.keys()[Int(pick) % plant.parts.size] }
+
+test "whatever is drawn and recorded reads back" (changes: Changes) {
+  var room = example_room()
+  for change in changes {
+    make(edit room, change) catch _ { continue }
+  }
+
   expect read_room(json.encode(room)) == room
 }

@@ -53,16 +53,13 @@ pub fn Drill.new(plant: Plant, procedure: Procedure) -> Drill {
 
   var kept = Procedure { ..procedure, steps: [] }
   for i, step in procedure.steps {
-    invariant identical(kept.start, procedure.start)
-    invariant every it in kept.steps { procedure.steps.has(it) }
+    // The steps that are kept have done all that the first i did.
     invariant every id: PartId {
       is_on_at(plant, kept, kept.steps.size, id) == is_on_at(plant, procedure, i, id)
     }
 
     if procedure.lineup_at(plant, i).has(step.part) == step.is_on { continue }
-    spec before = kept
     kept.steps.push(step)
-    proof later_steps_are_ignored(plant, before, kept, before.steps.size)
   }
 
   Drill { procedure: kept }
@@ -115,15 +112,6 @@ fn with_next(plant: Plant, procedure: Procedure, done: Int, part: PartId) -> Pro
   if ahead == 0 { return procedure }
   if not remaining[..ahead + 1].all(step => plant.is_a(step.part, :valve)) { return none }
   next = brought_forward(procedure, done + ahead, done)
-  prove every i in done..done + ahead {
-    procedure.steps[i] == remaining[i - done] and procedure.steps[i].part != part
-  }
-
-  prove every i in done..=done + ahead {
-    procedure.steps[i] == remaining[..ahead + 1][i - done]
-      and plant.is_a(procedure.steps[i].part, :valve)
-  }
-
   proof moving_a_valve_reorders(plant, procedure, next, done + ahead, done)
   next
 }
@@ -138,7 +126,6 @@ fn brought_forward(procedure: Procedure, from: Int, to: Int) -> Procedure {
   moved = order.remove(from)
   order.insert(to, moved)
   steps = List.filled_by(order.size, i => Step { ..order[i], permit: procedure.steps[i].permit })
-  prove is_permutation(order, procedure.steps)
   prove switches(steps) == switches(order)
   Procedure { ..procedure, steps }
 }

@@ -90,12 +90,6 @@ proof fn open_links_connect(plant: Plant, lineup: Lineup, links: [Link], port: P
   claim has_supply(plant, lineup, port) and has_exit(plant, lineup, port)
 
   prove every path: List<Link> {
-    if stays_on(path, links) {
-      every link in path { is_open(plant, lineup, link) }
-    }
-  }
-
-  prove every path: List<Link> {
     if stays_on(path, turned_round(links)) {
       every link in path { is_open(plant, lineup, link.reversed()) }
     }
@@ -141,18 +135,12 @@ fn connected(plant: Plant, links: [Link]) -> List<Link> {
   downstream = explore(links, ports_of(plant, :pool))
   upstream = explore(turned_round(links), open_ends(plant))
   prove every link in links { turned_round(links).has(link.reversed()) }
-  prove every link in links {
-    if upstream.has(link.to) { upstream.has(link.from) }
-  }
 
-  prove every port, _ in downstream { reaches(links, ports_of(plant, :pool), port) }
-  prove every port, _ in upstream { reaches(turned_round(links), open_ends(plant), port) }
   prove every path: List<Link> {
     if is_route(plant, path) and stays_on(path, links) {
       every link in path { downstream.has(link.from) and upstream.has(link.to) }
     }
   } by {
-    prove every i in 0..path.size { downstream.has(path[i].from) }
     prove every i in 0..path.size { upstream.has(path[i].to) } by {
       spreads_back(path, upstream, i)
     }

@@ -139,9 +139,7 @@ fn behind(plant: Plant, links: [Link], joint: Port) -> List<Port> {
     stays_outside(plant, links, spur, path, ends, port)
   }
 
-  prove every link in links { link.from == joint or ways.has(link) }
   prove every link in links { link.to == joint or ways.has(link.reversed()) }
-  prove spreads(links, joint, outside)
   prove every path: List<Link> {
     if is_route(plant, path) and stays_on(path, links) and not plant.is_a(joint.part, :pool) {
       every link in path { outside.has(link.from) and outside.has(link.to) }

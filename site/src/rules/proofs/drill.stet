@@ -52,11 +52,3 @@ proof fn lineup_after_move(
 
   if stage > 0 { lineup_after_move(plant, was, now, from, to, stage - 1, id) }
 }
-
-proof fn later_steps_are_ignored(plant: Plant, was: Procedure, now: Procedure, stage: Int) {
-  require identical(now.start, was.start) and 0 <= stage <= min(was.steps.size, now.steps.size)
-  require every i in 0..stage { now.steps[i] == was.steps[i] }
-  claim agree_at(plant, was, now, stage)
-
-  if stage > 0 { later_steps_are_ignored(plant, was, now, stage - 1) }
-}

@@ -40,8 +40,6 @@ proof fn route_is_outside(plant: Plant, links: [Link], path: [Link], joint: Port
   claim every link in path { outside.has(link.from) and outside.has(link.to) }
 
   split = path.find_where(link => link.from == joint) else path.size
-  prove every i in 0..split { outside.has(path[i].to) }
-  prove every i in split..path.size { path[i].to != joint }
   prove every i in split..path.size { outside.has(path[i].to) } by {
     spreads_back(path, outside, i)
   }

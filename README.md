@@ -20,25 +20,39 @@ The Plant room menu saves everything to a file, opens one, or starts a blank she
 
 ## The rules
 
-These are proved for every drawing and lineup, in site/src/rules. The proofs are about calls that return, and don't rule out a panic or a hang.
+### Proved
 
-- **Water never crosses a closed valve, or goes backward through a one-way valve.** It keeps to what's drawn, and wherever it moves it has an open path from a pool, and one on to a pool or a drain. (flow.stet)
-- **A lineup has no faults just when** every running pump and doser has water moving through it, and every open path from a pool to a drain is one that's meant. (faults.stet)
-- **A procedure passes just when** there are no faults at its start or after any of its steps, and every step's part is still on the drawing. (procedure.stet)
-- **An isolation list cuts every drawn path between the part and any pool or drain,** and has only valves, never the part itself. When the answer is that none can, there is such a path with no other valve on it. (isolation.stet)
-- Every pipe joins two parts that exist, and a new part never takes the id of one that's on the drawing. (plant.stet)
+These hold for every drawing and lineup. The proofs are about calls that return, and don't rule out a panic or a hang. They take each kind of part to be as part.stet describes it, and they stop at the values that the views are given.
 
-These are only tested.
+- **Water never crosses a closed valve, or goes backward through a one-way valve.** It keeps to what's drawn, and wherever it moves it has an open path from a pool, and one on to a pool or a drain. The water that the diagram is given to color is exactly that water. (flow.stet, scene.stet)
+- **No water moves in a dead leg or a closed loop,** which is any open pipework that's joined to the pools and drains through one joint at most. A pump or a doser that's running in one, or with no open path in or out, is always a fault. (loops.stet, flow.stet, faults.stet)
+- **If the pressure model pushes water along a whole open route** from a pool to a pool or a drain, all of that route flows, and no pump or doser on it is a fault. That the model pushes any water at all is only tested. (flow.stet, faults.stet)
+- **A lineup's faults are exactly** the running pumps and dosers with no water moving through them, and draining if a pool has an open path to a drain that isn't meant. The path that's shown is such a path. "It's meant" offers "draining the pool" only if no single backwash or rinse would do. (faults.stet)
+- **A procedure passes just when** there are no faults at its start or after any of its steps, and every step's part is still on the drawing. Each step's picture is the lineup that the steps so far have left, and its tick or warnings are for that lineup and that step's own permit. (procedure.stet)
+- **An isolation list cuts every drawn path between the part and any other pool or drain,** and has only the nearest valves, never the part itself. When the answer is that none can, there is such a path with no other valve on it. (isolation.stet)
+- **An isolation's procedure ends with every listed valve closed,** and no pump or doser running that's shut in with the part. It stops dosers, then pumps, and then closes valves. It opens and starts nothing. It isn't proved to pass, so it gets a verdict like any other. (shutdown.stet)
+- **Practice accepts a click only as part of an order that passes, and that ends in the recorded lineup.** Only valves change places. If the order so far passes, the step that a hint gives is accepted. (drill.stet)
+- **No edit to the drawing uses a part's id again,** or changes its kind, and every pipe joins two parts that exist. A saved room is read only if its procedures name no id that a new part could be given. (plant.stet, room.stet)
 
-- **Which of the open pipes water really moves along, and which way.** A simple pressure model decides that (pressure.stet), and so it decides whether a pump is blocked or a doser is in a dead leg. It's tested on cases worked out by hand, and on generated plants. Whatever it says, it's proved that a pump or a doser can't pass while it's running with no open path in, or none out.
-- That an isolation list has the nearest valves, and what has to be stopped first.
-- Which fault is named, the water's colors, the routes of pipes, recording, practice, saving, Undo, and all that the page draws and says.
+### Checked as the page runs
+
+Each change to the plant room is tested as a saved room is when it's read, and isn't saved if it fails. That's what keeps a newly recorded step from naming an id that was never issued. (saved.stet)
+
+### Only tested
+
+- **Which of the open pipes water is pushed along, and which way.** A simple pressure model decides that (pressure.stet), so it has the last word on a pump or a doser that isn't in a dead leg. On generated plants of up to 19 parts, the flow is compared with an exact model of the same physics (exact_flow.tests), and a lone pump with an open way and no short circuit has to move water. Larger plants have only a few cases worked by hand.
+- That Practice accepts every other order of valves that passes, and that leaving out the steps that only confirm a position leaves a procedure passing. In a run of more than eight valves, its search may give up and refuse an unusual order that would have passed.
+- Which pumps and dosers outside an isolation have to be stopped, and that no others are.
+- That a sound room reads back as it was saved, and that very large ids cause no panic.
+- Which steps "It's meant" applies to, which color the water gets, the routes of pipes, reordering steps, Undo, and all that the page draws and says, including which lineup each tab shows.
 
 ## Where the brief was silent
 
 - The plant room is below its pools, so any open path to a drain counts as draining, even through a stopped pump. All pools are at one level.
 - Draining is unintended unless the step says otherwise. "Backwashing F1" allows only paths that go backward through F1, and "rinsing F1" only those that go forward. "Draining the pool" allows any, and is what it takes to wash two filters at once. A procedure can't start while draining. It can end that way, and then says so.
-- Water that only goes round a closed loop isn't flow, and an end with no pipe is capped.
+- Water that only goes round a closed loop isn't flow, even if the loop hangs from a tee or a drain that a stream runs through. A side stream between two tees is flow, and so is a loop with both ends on one dot of a pool. An end with no pipe is capped.
+- A pump with an open way can still be blocked, if other pumps hold it back or all of its water comes straight back to it.
+- A saved room is refused if the page couldn't have made it, as when a step names a part that never existed, or its ids have run past 2^53.
 - Isolation trusts neither one-way valves nor stopped pumps, and cuts paths from drains as well as pools. So the last valve before a drain can't be isolated.
 - There are no flow rates, pressures or times. It's a training aid, and is only as right as its drawing.
 

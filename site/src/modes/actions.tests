@@ -1,10 +1,18 @@
 // Things that a person does in several of the page tests.
+import json
 import test_tabs { BrowserTab, css, open_tab, role }
+import ../rules/plant { Plant }
+import ../rules/room { Room }
 
 pub fn open_mode(label: Str) -> BrowserTab {
   tab = open_tab("/")
   tab.click(role(:tab, label))
   tab
+}
+
+// Saves a room with this drawing, as another tab would.
+pub fn store_plant(tab: BrowserTab, plant: Plant) {
+  tab.store(:local, "plant-room", json.encode(Room { plant, procedures: [] }))
 }
 
 pub fn choose(tab: BrowserTab, procedure: Str) {

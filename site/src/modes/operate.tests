@@ -1,4 +1,6 @@
 import test_tabs { css, open_tab, wait }
+import ../rules/sketch { sketch }
+import ./actions { click_parts, store_plant }
 
 with test_tabs
 
@@ -56,4 +58,16 @@ test "a double click switches a valve twice, and doesn't zoom" {
   tab.double_click("V13 Heater bypass")
   wait(1s)
   expect tab.is_disabled("Back to normal running") and tab.bounding_box("V1 Pool suction") == before
+}
+
+test "a second pool that starts to drain is a fault, though the first was meant to" {
+  tab = open_tab("/")
+  store_plant(tab, sketch(["Pool1 V1 Drain", "Pool2 V2 Drain"]))
+  click_parts(tab, "V1")
+  tab.click("It's meant: draining the pool")
+  click_parts(tab, "V2")
+  expect tab.texts(css(".finding strong")) == ["Unintended draining."]
+  tab.click("It's meant: draining the pool")
+  click_parts(tab, "V1")
+  expect tab.texts(css(".finding strong")) == ["No faults."]
 }

@@ -61,3 +61,17 @@ test "a permit that's left over on a dry step isn't passed on" {
   procedure.record(plant, 1, id(plant, "V2"))
   expect procedure.review(plant).first_failure() == 2
 }
+
+test "saying that one pool is meant to drain doesn't excuse a click that drains another" {
+  plant = sketch(["Pool1 V1 Drain", "Pool2 V2 Drain"])
+  var said_first = recorded(plant, "V1")
+  said_first.allow_draining(plant, 1)
+  said_first.record(plant, 1, id(plant, "V2"))
+  expect said_first.review(plant).first_failure() == 2
+
+  var said_after = recorded(plant, "V1 V2 V2 V1")
+  said_after.allow_draining(plant, 1)
+  expect said_after.review(plant).first_failure() == 2
+  said_after.allow_draining(plant, 2)
+  expect said_after.review(plant).passes
+}

@@ -43,6 +43,19 @@ spec fn reaches_drain(plant: Plant, path: [Link]) -> Bool {
     and leads(path, ports_of(plant, :pool), link.to)
 }
 
+// Some open path leads from this pool to a drain.
+spec fn can_drain(plant: Plant, lineup: Lineup, pool: PartId) -> Bool {
+  any path: List<Link> {
+    is_leak(plant, lineup, :no_draining, path) and path[0].from.part == pool
+  }
+}
+
+pub spec fn drains_no_other_pool(plant: Plant, before: Lineup, after: Lineup) -> Bool {
+  every pool: PartId {
+    if can_drain(plant, after, pool) { can_drain(plant, before, pool) }
+  }
+}
+
 pub spec fn is_running(plant: Plant, lineup: Lineup, id: PartId) -> Bool {
   (plant.is_a(id, :pump) or plant.is_a(id, :doser)) and lineup.has(id)
 }

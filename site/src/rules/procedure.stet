@@ -1,7 +1,7 @@
 // A procedure is a list of valves, pumps and dosers to switch, and it's checked after every one.
 // Stage 0 is the plant before any step, and stage n is the plant after step n.
 import json { Json }
-import ./faults { Fault, Permit, faults, is_draining, is_safe, permit_needed }
+import ./faults { Fault, Permit, drains_no_other_pool, faults, is_draining, is_safe, permit_needed }
 import ./lineup { Lineup, lineup_with, switched }
 import ./plant { PartId, Plant }
 
@@ -132,6 +132,10 @@ pub fn Procedure.record(edit self, plant: Plant, stage: Int, part: PartId) {
 
   // A click never excuses draining by itself.
   claim @steps[stage].permit == :no_draining or @steps[stage].permit == (old self).permit_at(stage)
+  claim if @steps[stage].permit != :no_draining {
+    before = (old self).lineup_at(plant, stage)
+    drains_no_other_pool(plant, before, switched(before, part, @steps[stage].is_on))
+  }
 
   before = @lineup_at(plant, stage)
   is_on = not before.has(part)
@@ -154,6 +158,20 @@ pub fn unused_id(ids: [Int]) -> Int {
 // Says that the draining at this stage is meant, for as long as it goes on in the same way.
 pub fn Procedure.allow_draining(edit self, plant: Plant, stage: Int) {
   require 1 <= stage <= @steps.size
+  claim @steps.size == old @steps.size and identical(@start, old @start)
+  claim every i, step in old @steps { @steps[i] == Step { ..step, permit: @steps[i].permit } }
+
+  // It excuses no earlier step, and none at which some other pool is draining.
+  claim every i, step in old @steps {
+    if @steps[i].permit != step.permit {
+      i + 1 >= stage
+        and drains_no_other_pool(
+          plant,
+          (old self).lineup_at(plant, stage),
+          (old self).lineup_at(plant, i + 1),
+        )
+    }
+  }
 
   permit = permit_needed(plant, @lineup_at(plant, stage))
   for later in stage..=@steps.size {

@@ -4,7 +4,7 @@ import ../navigation
 import ./player
 import ../diagram/diagram { Diagram }
 import ../diagram/scene { Scene }
-import ../rules/faults { Permit, faults, permit_needed }
+import ../rules/faults { Permit, faults, is_still_draining, permit_needed }
 import ../rules/plant { PartId }
 import ../rules/procedure { Procedure, departures }
 import ../rules/lineup { lineup_with, switched }
@@ -21,8 +21,9 @@ live needed = permit_needed(saved.plant, @lineup)
 live moved = departures(saved.plant, @lineup)
 
 fn switch(id: PartId) {
-  @changes = departures(saved.plant, switched(@lineup, id, not @lineup.has(id)))
-  if @needed == :no_draining { @permit = :no_draining }
+  next = switched(@lineup, id, not @lineup.has(id))
+  if not is_still_draining(saved.plant, @lineup, next) { @permit = :no_draining }
+  @changes = departures(saved.plant, next)
 }
 
 pub fn reset() {

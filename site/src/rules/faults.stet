@@ -1,7 +1,7 @@
 // What can be wrong with one lineup.
 import ./flow { flow, has_exit, has_supply, is_driven, is_in_a_dead_end }
 import ./lineup { Lineup, is_open, open_links, ports_of }
-import ./plant { Link, PartId, Plant, backward, forward, inlet, outlet }
+import ./plant { Link, PartId, Plant, Port, backward, forward, inlet, outlet }
 import ./search { explore, leads, misses_nothing, stays_on }
 
 // How water is meant to be reaching a drain. A backwash sends all of it backward through a filter,
@@ -160,24 +160,30 @@ fn find_leak(plant: Plant, lineup: Lineup, permit: Permit, moving: [Link]) -> Li
   }
 
   uncovered = open_links(plant, lineup).filter(link => not permit.covers(link))
-  shortest = try path_to_drain(plant, uncovered)
-  path_to_drain(plant, uncovered.filter(link => moving.has(link))) else shortest
+  pools = ports_of(plant, :pool)
+  shortest = try path_to_drain(plant, uncovered, pools)
+  path_to_drain(plant, uncovered.filter(link => moving.has(link)), pools) else shortest
 }
 
-fn path_to_drain(plant: Plant, links: [Link]) -> List<Link>? {
-  claim if result is some(path) { reaches_drain(plant, path) and stays_on(path, links) }
-  claim if result is none {
-    every path: List<Link> { not (reaches_drain(plant, path) and stays_on(path, links)) }
+fn path_to_drain(plant: Plant, links: [Link], pools: [Port]) -> List<Link>? {
+  proved require every port in pools { plant.is_a(port.part, :pool) }
+  claim if result is some(path) {
+    reaches_drain(plant, path) and stays_on(path, links) and pools.has(path[0].from)
   }
 
-  pools = ports_of(plant, :pool)
+  claim if result is none {
+    every path: List<Link> {
+      not (reaches_drain(plant, path) and stays_on(path, links) and pools.has(path[0].from))
+    }
+  }
+
   paths = explore(links, pools)
   for port, path in paths {
     if plant.is_a(port.part, :drain) { return path }
   }
 
   prove every path: List<Link> {
-    if reaches_drain(plant, path) { not stays_on(path, links) }
+    if reaches_drain(plant, path) and pools.has(path[0].from) { not stays_on(path, links) }
   } by {
     misses_nothing(paths, links, pools, path, path[path.size - 1].to)
   }
@@ -188,7 +194,30 @@ fn path_to_drain(plant: Plant, links: [Link]) -> List<Link>? {
 pub fn is_draining(plant: Plant, lineup: Lineup) -> Bool {
   claim result == any path: List<Link> { is_leak(plant, lineup, :no_draining, path) }
 
-  path_to_drain(plant, open_links(plant, lineup)) is not none
+  path_to_drain(plant, open_links(plant, lineup), ports_of(plant, :pool)) is not none
+}
+
+fn is_pool_draining(plant: Plant, lineup: Lineup, pool: PartId) -> Bool {
+  claim result == can_drain(plant, lineup, pool)
+
+  ports = ports_of(plant, :pool).filter(port => port.part == pool)
+  path_to_drain(plant, open_links(plant, lineup), ports) is not none
+}
+
+// Whether a permit that was given for one lineup carries on to a later one. It doesn't say which
+// pool it's for, so it has to be given again once another pool is draining.
+pub fn is_still_draining(plant: Plant, before: Lineup, after: Lineup) -> Bool {
+  claim result == (is_draining(plant, after) and drains_no_other_pool(plant, before, after))
+
+  pools = plant.parts.keys().filter(id => plant.is_a(id, :pool))
+  prove every id: PartId {
+    if can_drain(plant, after, id) { pools.has(id) }
+  }
+
+  is_draining(plant, after)
+    and pools.all(
+      id => is_pool_draining(plant, before, id) or not is_pool_draining(plant, after, id)
+    )
 }
 
 spec fn covers_all(plant: Plant, lineup: Lineup, permit: Permit) -> Bool {

@@ -1,7 +1,9 @@
 // A procedure is a list of valves, pumps and dosers to switch, and it's checked after every one.
 // Stage 0 is the plant before any step, and stage n is the plant after step n.
 import json { Json }
-import ./faults { Fault, Permit, drains_no_other_pool, faults, is_draining, is_safe, permit_needed }
+import ./faults {
+  Fault, Permit, drains_no_other_pool, faults, is_safe, is_still_draining, permit_needed,
+}
 import ./lineup { Lineup, lineup_with, switched }
 import ./plant { PartId, Plant }
 
@@ -123,7 +125,7 @@ pub fn Review.first_failure(self) -> Int? {
 }
 
 // Adds a step after this stage that switches the part over. A permit to drain carries on to the new
-// step only while the pool is still open to a drain, so it can't excuse some later mistake.
+// step only while the same pools are open to a drain, so it can't excuse some later mistake.
 pub fn Procedure.record(edit self, plant: Plant, stage: Int, part: PartId) {
   require 0 <= stage <= @steps.size
   claim @steps == old @steps[..stage] + [@steps[stage]] + old @steps[stage..]
@@ -139,9 +141,8 @@ pub fn Procedure.record(edit self, plant: Plant, stage: Int, part: PartId) {
 
   before = @lineup_at(plant, stage)
   is_on = not before.has(part)
-  is_still_draining =
-    is_draining(plant, before) and is_draining(plant, switched(before, part, is_on))
-  permit = if is_still_draining { @permit_at(stage) } else { Permit.no_draining }
+  carries_on = is_still_draining(plant, before, switched(before, part, is_on))
+  permit = if carries_on { @permit_at(stage) } else { Permit.no_draining }
   id = unused_id(@steps.map(step => step.id))
   @steps.insert(stage, Step { id, part, is_on, permit })
 }
@@ -173,9 +174,15 @@ pub fn Procedure.allow_draining(edit self, plant: Plant, stage: Int) {
     }
   }
 
-  permit = permit_needed(plant, @lineup_at(plant, stage))
+  recorded = copy self
+  meant = recorded.lineup_at(plant, stage)
+  permit = permit_needed(plant, meant)
   for later in stage..=@steps.size {
-    if permit_needed(plant, @lineup_at(plant, later)) != permit { return }
+    lineup = recorded.lineup_at(plant, later)
+    if permit_needed(plant, lineup) != permit or not is_still_draining(plant, meant, lineup) {
+      return
+    }
+
     @steps[later - 1].permit = permit
   }
 }

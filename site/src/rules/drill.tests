@@ -1,6 +1,7 @@
 import random
 import ./example { example_room }
 import ./isolation { Cut, isolate }
+import ./lineup { lineup_with }
 import ./procedure { departures }
 import ./shutdown { shutdown }
 import ./sketch { id, on, sketch }
@@ -65,6 +66,25 @@ test "a valve can come first if the rest then pass in some order, though not the
   expect drill.attempt(plant, v3)
   expect drill.attempt(plant, v1)
   expect drill.lineup(plant) == on(plant, "P1 V3")
+}
+
+test "valves that are closed for a job aren't reopened before all of them are closed" {
+  plant = example_room().plant
+  clicks = "D1 P1 V1 V2 V2 V1 P1 D1".words().list().map(tag => id(plant, tag))
+  var drill = Drill(plant, recorded(plant, lineup_with(plant, Map()), clicks))
+  for tag in ["D1", "P1", "V1"] { expect drill.attempt(plant, id(plant, tag)) }
+  expect not drill.attempt(plant, id(plant, "V1"))
+  for tag in ["V2", "V1", "V2", "P1", "D1"] { expect drill.attempt(plant, id(plant, tag)) }
+}
+
+test "a second pool can't be opened to the drain while the first is being emptied" {
+  plant = sketch(["Pool1 T1 V1 P1 Drain", "Pool2 V2 T1", "T1 V3 T2"])
+  clicks = "V1 P1 P1 V3 V1 V2".words().list().map(tag => id(plant, tag))
+  var procedure = recorded(plant, Set(), clicks)
+  procedure.allow_draining(plant, 1)
+  var drill = Drill(plant, procedure)
+  for part in clicks[..3] { expect drill.attempt(plant, part) }
+  expect not drill.attempt(plant, id(plant, "V2"))
 }
 
 // Three ways back to the pool, and two valves in a row before the drain.

@@ -84,7 +84,14 @@ pub fn Drill.attempt(edit self, plant: Plant, part: PartId) -> Bool {
   claim if result { @procedure.review(plant).passes }
   claim agree_at(plant, old @procedure, @procedure, @procedure.steps.size)
 
-  // Nor is anyone left stuck, since the step that a hint gives is always accepted.
+  // A permit to drain is only ever used for the lineup that it was given for.
+  claim every stage in 0..=@procedure.steps.size {
+    if @procedure.permit_at(stage) != :no_draining {
+      agree_at(plant, old @procedure, @procedure, stage)
+    }
+  }
+
+  // Nobody is left stuck, since the step that a hint gives is always accepted.
   claim if (old self).next_step()?.part == part and (old @procedure).review(plant).passes { result }
 
   reordered = with_next(plant, @procedure, @done, part) else return false

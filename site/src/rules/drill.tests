@@ -87,6 +87,39 @@ test "a second pool can't be opened to the drain while the first is being emptie
   expect not drill.attempt(plant, id(plant, "V2"))
 }
 
+// No pump runs and nothing drains, so every order passes.
+test "valves that are switched there and back go in any order, but all there before any back" (
+  seed: Int,
+) {
+  var rng = random.new(seed)
+  plant = sketch(["Pool V1 V2 V3 V4 Pool"])
+  valves = plant.parts.keys().filter(part => plant.is_a(part, :valve))[..1 + rng.below(4)].list()
+  var start = Set<PartId>(), clicks = List<PartId>()
+  for valve in valves {
+    if rng.below(2) == 0 { start.add(valve) }
+  }
+
+  rounds = 2 + rng.below(3)
+  for _ in 0..rounds {
+    var round = copy valves
+    rng.shuffle(edit round)
+    clicks += round
+  }
+
+  var drill = Drill(plant, recorded(plant, start, clicks))
+  for _ in 0..rounds {
+    var left = copy valves
+    while not left.is_empty() {
+      for valve in valves {
+        var trial = copy drill
+        expect trial.attempt(plant, valve) == left.has(valve)
+      }
+
+      expect drill.attempt(plant, left.remove(rng.below(left.size)))
+    }
+  }
+}
+
 // Three ways back to the pool, and two valves in a row before the drain.
 fn manifold() -> Plant {
   sketch(["Pool P1 T1 V1 Pool", "T1 V2 Pool", "T1 V3 Pool", "T1 V4 V5 Drain"])

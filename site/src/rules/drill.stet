@@ -20,13 +20,16 @@ spec fn agree_at(plant: Plant, was: Procedure, now: Procedure, stage: Int) -> Bo
   }
 }
 
-// Only valves have moved, and none of the first `done` steps. So each pump and doser is switched in
-// the same lineup as it was, each stage has the same permit, and it ends in the same lineup.
-spec fn is_reordering(plant: Plant, was: Procedure, now: Procedure, done: Int) -> Bool {
+// Only valves have moved, and only between the stages `done` and `end`. So each pump and doser is
+// switched in the same lineup as it was, each stage has the same permit, and from `end` on it has
+// the same lineups.
+spec fn is_reordering(plant: Plant, was: Procedure, now: Procedure, done: Int, end: Int) -> Bool {
   identical(now.start, was.start)
     and now.steps.size == was.steps.size
     and is_permutation(switches(now.steps), switches(was.steps))
-    and agree_at(plant, was, now, was.steps.size)
+    and (every stage in 0..=was.steps.size {
+      done < stage < end or agree_at(plant, was, now, stage)
+    })
     and every i in 0..was.steps.size {
       now.steps[i].permit == was.steps[i].permit
         and (i >= done or now.steps[i] == was.steps[i])
@@ -73,12 +76,20 @@ pub fn Drill.lineup(self, plant: Plant) -> Lineup {
 
 pub fn Drill.next_step(self) -> Step? { @procedure.steps.get(@done) }
 
-// Returns whether the part was a right one to switch. A run of valves can be done in any order
-// that still passes, but pumps and dosers keep their places.
+// Returns whether the part was a right one to switch. Up to the next checkpoint, a run of valves
+// can be done in any order that still passes, but pumps and dosers keep their places.
 pub fn Drill.attempt(edit self, plant: Plant, part: PartId) -> Bool {
   claim if result { @done == old @done + 1 } else { identical(self, old self) }
   claim if result { @procedure.steps[old @done].part == part }
-  claim if result { is_reordering(plant, old @procedure, @procedure, old @done) }
+  claim if result {
+    is_reordering(plant, old @procedure, @procedure, old @done, @procedure.steps.size)
+  }
+
+  claim every stage in 1..@procedure.steps.size {
+    if is_checkpoint(plant, old @procedure, stage) {
+      agree_at(plant, old @procedure, @procedure, stage)
+    }
+  }
 
   // Nobody is taught an order that fails, or that leaves the plant some other way.
   claim if result { @procedure.review(plant).passes }
@@ -94,32 +105,63 @@ pub fn Drill.attempt(edit self, plant: Plant, part: PartId) -> Bool {
   // Nobody is left stuck, since the step that a hint gives is always accepted.
   claim if (old self).next_step()?.part == part and (old @procedure).review(plant).passes { result }
 
-  reordered = with_next(plant, @procedure, @done, part) else return false
-  @procedure = passing_order(plant, reordered, @done + 1) else return false
+  if @next_step() is none { return false }
+  end = next_checkpoint(plant, @procedure, @done)
+  reordered = with_next(plant, @procedure, @done, end, part) else return false
+  @procedure = passing_order(plant, reordered, @done + 1, end) else return false
   @done += 1
   true
 }
 
-// The procedure with this part's next step coming straight after the first `done`. It's none if
-// there's no such step, or it would have to change places with anything but a valve.
-fn with_next(plant: Plant, procedure: Procedure, done: Int, part: PartId) -> Procedure? {
-  require 0 <= done <= procedure.steps.size
-  claim if result is some(next) {
-    done < next.steps.size
-      and next.steps[done].part == part
-      and is_reordering(plant, procedure, next, done)
+// A stage that the trainee has to reach just as it was recorded. Either it's meant to drain, or the
+// valves turn there from going out to coming back, as when they were shut for a job to be done.
+fn is_checkpoint(plant: Plant, procedure: Procedure, stage: Int) -> Bool {
+  require 1 <= stage < procedure.steps.size
+
+  procedure.permit_at(stage) != :no_draining
+    or goes_back(plant, procedure.steps, stage - 1) != goes_back(plant, procedure.steps, stage)
+}
+
+// Whether this step puts its valve back as it was when the run of valves began.
+fn goes_back(plant: Plant, steps: [Step], position: Int) -> Bool {
+  require 0 <= position < steps.size
+
+  earlier = steps[..position]
+  start = (earlier.find_last_where(step => not plant.is_a(step.part, :valve)) else -1) + 1
+  earlier[start..].count(step => step.part == steps[position].part) % 2 == 1
+}
+
+// It's the last stage if there are no more.
+fn next_checkpoint(plant: Plant, procedure: Procedure, done: Int) -> Int {
+  require 0 <= done < procedure.steps.size
+  claim done < result <= procedure.steps.size
+  claim every stage in done + 1..result { not is_checkpoint(plant, procedure, stage) }
+
+  for stage in done + 1..procedure.steps.size {
+    if is_checkpoint(plant, procedure, stage) { return stage }
   }
 
-  claim if procedure.steps.get(done)?.part == part {
+  procedure.steps.size
+}
+
+// The procedure with this part's next step coming straight after the first `done`. It's none if
+// there's no such step before `end`, or it would have to change places with anything but a valve.
+fn with_next(plant: Plant, procedure: Procedure, done: Int, end: Int, part: PartId) -> Procedure? {
+  require 0 <= done < end <= procedure.steps.size
+  claim if result is some(next) {
+    is_reordering(plant, procedure, next, done, end) and next.steps[done].part == part
+  }
+
+  claim if procedure.steps[done].part == part {
     result is some(next) and identical(next, procedure)
   }
 
-  remaining = procedure.steps[done..]
+  remaining = procedure.steps[done..end]
   ahead = try remaining.find_where(step => step.part == part)
   if ahead == 0 { return procedure }
   if not remaining[..ahead + 1].all(step => plant.is_a(step.part, :valve)) { return none }
   next = brought_forward(procedure, done + ahead, done)
-  proof moving_a_valve_reorders(plant, procedure, next, done + ahead, done)
+  proof moving_a_valve_reorders(plant, procedure, next, done + ahead, done, end)
   next
 }
 
@@ -139,17 +181,17 @@ fn brought_forward(procedure: Procedure, from: Int, to: Int) -> Procedure {
 
 // An order that passes, and has the same first `done` steps. Doing one valve early can mean that
 // the rest have to change their order too.
-fn passing_order(plant: Plant, procedure: Procedure, done: Int) -> Procedure? {
-  require 0 <= done <= procedure.steps.size
+fn passing_order(plant: Plant, procedure: Procedure, done: Int, end: Int) -> Procedure? {
+  require 0 <= done <= end <= procedure.steps.size
   claim if result is some(found) {
-    found.review(plant).passes and is_reordering(plant, procedure, found, done)
+    found.review(plant).passes and is_reordering(plant, procedure, found, done, end)
   }
 
   claim if procedure.review(plant).passes { result is not none }
 
   if procedure.review(plant).passes { return procedure }
   var tried = Set<List<PartId>>()
-  found = try finish_run(plant, procedure, done, edit tried)
+  found = try finish_run(plant, procedure, done, end, edit tried)
   if found.review(plant).passes { found } else { none }
 }
 
@@ -158,10 +200,11 @@ fn finish_run(
   plant: Plant,
   procedure: Procedure,
   done: Int,
+  end: Int,
   edit tried: Set<List<PartId>>,
 ) -> Procedure? {
-  require 0 <= done <= procedure.steps.size
-  claim if result is some(found) { is_reordering(plant, procedure, found, done) }
+  require 0 <= done <= end <= procedure.steps.size
+  claim if result is some(found) { is_reordering(plant, procedure, found, done, end) }
 
   switched = procedure.steps[..done].map(step => step.part).sorted()
   if tried.has(switched) or tried.size == most_tries { return none }
@@ -170,12 +213,12 @@ fn finish_run(
     return none
   }
 
-  remaining = procedure.steps[done..]
+  remaining = procedure.steps[done..end]
   valves = remaining.find_where(step => not plant.is_a(step.part, :valve)) else remaining.size
   if valves == 0 { return procedure }
   for step in remaining[..valves] {
-    next = with_next(plant, procedure, done, step.part) else continue
-    if finish_run(plant, next, done + 1, edit tried) is some(found) { return found }
+    next = with_next(plant, procedure, done, end, step.part) else continue
+    if finish_run(plant, next, done + 1, end, edit tried) is some(found) { return found }
   }
 
   none

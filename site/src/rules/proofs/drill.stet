@@ -11,12 +11,19 @@ spec fn is_moved(was: Procedure, now: Procedure, from: Int, to: Int) -> Bool {
     }
 }
 
-proof fn moving_a_valve_reorders(plant: Plant, was: Procedure, now: Procedure, from: Int, to: Int) {
-  require is_moved(was, now, from, to)
+proof fn moving_a_valve_reorders(
+  plant: Plant,
+  was: Procedure,
+  now: Procedure,
+  from: Int,
+  to: Int,
+  end: Int,
+) {
+  require is_moved(was, now, from, to) and from < end
   require every i in to..from { was.steps[i].part != was.steps[from].part }
   require every i in to..=from { plant.is_a(was.steps[i].part, :valve) }
   require is_permutation(switches(now.steps), switches(was.steps))
-  claim is_reordering(plant, was, now, to)
+  claim is_reordering(plant, was, now, to, end)
 
   prove every stage in 0..=was.steps.size {
     every id: PartId {

@@ -1,5 +1,5 @@
-import test_tabs { css }
-import ./actions { click_parts, open_mode }
+import test_tabs { css, role }
+import ./actions { choose, click_parts, open_mode }
 
 with test_tabs
 
@@ -43,4 +43,21 @@ test "an isolation is saved as a procedure that passes" {
     "Close V4 Standby in",
   ]
   expect tab.texts(css(".verdict")) == ["Passes, with no faults at any step."]
+}
+
+test "a saved isolation says so once a new pipe gets round its valves" {
+  set_time_limit(120s)
+  tab = open_mode("Isolate")
+  click_parts(tab, "H1")
+  tab.click("Save as a procedure")
+  tab.click(role(:tab, "Draw"))
+  for port in ["H1 inlet", "T8 inlet"] { tab.press_in(port, "enter") }
+  tab.reload()
+  tab.click(role(:tab, "Procedures"))
+  choose(tab, "Isolate H1 Heater")
+  expect tab.texts(css(".verdict.danger")) == [
+    "Don't rely on this to isolate H1. Its steps no longer cut every drawn path, so make a new list in Isolate.",
+  ]
+  tab.click("Procedure")
+  expect tab.texts(css("[role=option] .badge")).last() == "out of date"
 }

@@ -1,4 +1,9 @@
+import json
 import test_tabs { css, role }
+import ../rules/lineup { drawn_links, open_ends }
+import ../rules/room { Room }
+import ../rules/search { explore }
+import ../rules/sketch { id, sketch }
 import ./actions { choose, click_parts, open_mode }
 
 with test_tabs
@@ -60,4 +65,25 @@ test "a saved isolation says so once a new pipe gets round its valves" {
   ]
   tab.click("Procedure")
   expect tab.texts(css("[role=option] .badge")).last() == "out of date"
+}
+
+test "whatever pipe is added, a saved isolation looks good just when its own valves still cut it" {
+  set_time_limit(120s)
+  drawn = sketch(["Pool V1 V2 H1 V3 V4 Pool", "V5 Drain"])
+  repaired = id(drawn, each("H1", "V2"))
+  :possible(cut) = isolate(drawn, repaired) else panic("it can be isolated")
+  ports = drawn.parts.keys().flat_map(part => drawn.ports(part))
+  tab = open_mode("Procedures")
+  for i, from in ports {
+    for to in ports[..i] {
+      var room = Room { plant: drawn, procedures: [shutdown(drawn, "Repair", cut)] }
+      room.plant.join(from, to) catch _ { continue }
+      if not room.procedures[0].review(room.plant).passes { continue }
+      ways =
+        drawn_links(room.plant).filter(link => not cut.valves.any(valve => link.crosses(valve)))
+      is_wet = explore(ways, open_ends(drawn)).any((port, _) => port.part == repaired)
+      tab.store(:local, "plant-room", json.encode(room))
+      expect tab.count(css(".verdict.success")) == if is_wet { 0 } else { 1 }
+    }
+  }
 }

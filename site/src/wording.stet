@@ -118,6 +118,16 @@ pub fn verdict(review: Review) -> Text {
   "Fails at {places.join(", and at ")}."
 }
 
+pub fn out_of_date(plant: Plant, target: PartId) -> Text {
+  why = if plant.parts.has(target) {
+    "Its steps no longer cut every drawn path"
+  } else {
+    "The part is no longer on the drawing"
+  }
+
+  "Don't rely on this to isolate {plant.parts.get(target)?.tag else "anything"}. {why}, so make a new list in Isolate."
+}
+
 pub fn positions(plant: Plant, changes: Map<PartId, Bool>) -> Text {
   listed(changes.map((id, is_on) => "{tag(plant, id)} {position(plant.parts[id].kind, is_on)}"))
 }

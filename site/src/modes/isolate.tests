@@ -65,6 +65,14 @@ test "a saved isolation says so once a new pipe gets round its valves" {
   ]
   tab.click("Procedure")
   expect tab.texts(css("[role=option] .badge")).last() == "out of date"
+  tab.press("escape")
+  tab.click(role(:tab, "Practice"))
+  expect tab.count(css(".score")) == 0
+  tab.click(role(:tab, "Draw"))
+  tab.press_in("Pipe from H1 to T8", "enter")
+  tab.click("Remove")
+  tab.click(role(:tab, "Practice"))
+  expect tab.count(css(".score")) == 1
 }
 
 test "whatever pipe is added, a saved isolation looks good just when its own valves still cut it" {

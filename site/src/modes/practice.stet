@@ -6,6 +6,7 @@ import ../rules/drill { Drill }
 import ../rules/faults { Permit, faults }
 import ../rules/lineup { lineup_with, switched }
 import ../rules/plant { PartId }
+import ../rules/shutdown { is_out_of_date }
 import ../saved
 import ../wording
 import ../workspace { Finding, Report, Workspace }
@@ -48,10 +49,11 @@ fn start_over() {
   @under_way = none
 }
 
-// Nobody should learn a procedure that fails.
+// Nobody should learn a procedure that fails, or an isolation that no longer isolates.
 fn fresh_drill() -> Drill? {
-  if player.review?.passes != true { return none }
-  fresh = Drill(saved.plant, try player.procedure)
+  procedure = try player.procedure
+  if player.review?.passes != true or is_out_of_date(saved.plant, procedure) { return none }
+  fresh = Drill(saved.plant, procedure)
   if fresh.next_step() is none { none } else { fresh }
 }
 

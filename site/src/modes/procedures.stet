@@ -5,7 +5,8 @@ import ../diagram/diagram { Diagram }
 import ../diagram/scene { Scene }
 import ../rules/faults { faults }
 import ../rules/lineup { lineup_with }
-import ../rules/procedure { Procedure, Stage }
+import ../rules/procedure { Procedure, Review, Stage }
+import ../rules/shutdown { is_out_of_date }
 import ../saved
 import ../wording
 import ../workspace { IconButton, Report, Workspace }
@@ -45,13 +46,7 @@ pub view Procedures() {
       </div>
       if player.procedure is some(procedure) and player.review is some(review) {
         <h2 class="paper-only">{procedure.name}</h2>
-        <p
-          class="alert verdict"
-          class.success={review.passes and player.last_stage > 0}
-          class.danger={not review.passes}
-        >
-          {wording.verdict(review)}
-        </p>
+        <Verdict procedure={procedure} review={review}/>
         <Transport/>
         if recorder.is_recording {
           <p class="muted">"Click a valve, a pump or a doser to add step {player.stage + 1}."</p>
@@ -62,6 +57,20 @@ pub view Procedures() {
       }
     }
   </Workspace>
+}
+
+view Verdict(procedure: Procedure, review: Review) {
+  if procedure.isolates is some(target) and is_out_of_date(saved.plant, procedure) {
+    <p class="alert verdict danger">{wording.out_of_date(saved.plant, target)}</p>
+    if review.passes { return }
+  }
+  <p
+    class="alert verdict"
+    class.success={review.passes and not procedure.steps.is_empty()}
+    class.danger={not review.passes}
+  >
+    {wording.verdict(review)}
+  </p>
 }
 
 pub view Picker() {
@@ -81,6 +90,8 @@ pub view Picker() {
 view Badge(procedure: Procedure) {
   if not procedure.review(saved.plant).passes {
     <span class="badge danger">"fails"</span>
+  } else if is_out_of_date(saved.plant, procedure) {
+    <span class="badge danger">"out of date"</span>
   } else if procedure.steps.is_empty() {
     <span class="badge">"empty"</span>
   } else {

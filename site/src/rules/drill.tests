@@ -31,7 +31,7 @@ test "nothing jumps ahead of a pump or a doser, and other parts are refused" {
 
 test "a valve that's closed already isn't asked for" {
   plant = example_room().plant
-  cut = Cut { valves: [id(plant, "V4")], zone: [] }
+  cut = Cut { target: id(plant, "P2"), valves: [id(plant, "V4")], zone: [] }
   expect Drill(plant, shutdown(plant, "Test", cut)).next_step() is none
 }
 

@@ -4,8 +4,8 @@ import ./lineup { drawn_links, is_drawn }
 import ./plant { Link, PartId, Plant, Port, inlet, outlet }
 import ./search { Paths, explore, leads }
 
-// `zone` has the ports that are shut in with the part once `valves` are closed.
-pub data Cut { valves: List<PartId>, zone: List<Port> }
+// `zone` has the ports that are shut in with `target` once `valves` are closed.
+pub data Cut { target: PartId, valves: List<PartId>, zone: List<Port> }
 
 // If it's impossible, `path` shows why.
 pub type Isolation = possible(Cut) | impossible(path: List<Link>)
@@ -52,18 +52,43 @@ spec fn is_next_to(plant: Plant, target: PartId, port: Port) -> Bool {
   }
 }
 
-pub fn isolate(plant: Plant, target: PartId) -> Isolation {
-  // The list cuts every drawn path between the part and a pool or a drain.
-  claim if result is :possible(cut) {
-    every path: List<Link> {
-      every end: Port {
-        if is_drawn_path(plant, path, target, end)
-            and end.part != target
-            and is_pool_or_drain(plant, end.part) {
-          is_cut(path, cut.valves)
-        }
+// These valves cut every drawn path between the part and any other pool or drain.
+pub spec fn cuts_every_path(plant: Plant, target: PartId, valves: [PartId]) -> Bool {
+  every path: List<Link> {
+    every end: Port {
+      if is_drawn_path(plant, path, target, end)
+          and end.part != target
+          and is_pool_or_drain(plant, end.part) {
+        is_cut(path, valves)
       }
     }
+  }
+}
+
+// Checks a list that was made earlier against the drawing as it is now.
+pub fn is_isolated_by(plant: Plant, target: PartId, valves: [PartId]) -> Bool {
+  claim result == cuts_every_path(plant, target, valves)
+
+  uncut = drawn_links(plant).filter(link => not (link.crosses(link.from.part) and valves.has(link.from.part)))
+  zone = explore(uncut, [inlet(target), outlet(target)])
+  prove every path: List<Link> {
+    every end: Port {
+      if is_drawn_path(plant, path, target, end) and not is_cut(path, valves) { zone.has(end) }
+    }
+  } by {
+    stays_inside(plant, target, zone, valves, path, end)
+  }
+
+  prove every port, path in zone {
+    is_drawn_path(plant, path, target, port) and not is_cut(path, valves)
+  }
+
+  not zone.any((port, _) => is_source(plant, target, port))
+}
+
+pub fn isolate(plant: Plant, target: PartId) -> Isolation {
+  claim if result is :possible(cut) {
+    cut.target == target and cuts_every_path(plant, target, cut.valves)
   }
 
   claim if result is :possible(cut) {
@@ -117,7 +142,7 @@ pub fn isolate(plant: Plant, target: PartId) -> Isolation {
   }
 
   prove every port, _ in zone { is_next_to(plant, target, port) }
-  :possible(Cut { valves, zone: zone.keys() })
+  :possible(Cut { target, valves, zone: zone.keys() })
 }
 
 // If every way out of a zone is through one of these valves, a path that avoids them stays in it.

@@ -16,12 +16,14 @@ pub data Step {
   note: Text = "",
 }
 
-// `start` has the parts that don't begin in their normal positions.
+// `start` has the parts that don't begin in their normal positions. `isolates` is the part that
+// it was made for, if it was saved from an isolation list.
 pub data Procedure {
   key id: Int,
   name: Text,
   start: Map<PartId, Bool> = Map(),
   steps: List<Step> = [],
+  isolates: PartId? = none,
 }
 
 pub Procedure is Json

@@ -36,7 +36,7 @@ pub fn read_room(text: Str) -> Room? {
 }
 
 spec fn names(procedure: Procedure, id: PartId) -> Bool {
-  procedure.start.has(id) or any step in procedure.steps {
+  procedure.start.has(id) or procedure.isolates == id or any step in procedure.steps {
     step.part == id or step.permit == :backwash(id) or step.permit == :rinse(id)
   }
 }
@@ -50,6 +50,7 @@ pub fn Room.is_sound(self) -> Bool {
 fn suits(plant: Plant, procedure: Procedure) -> Bool {
   are_distinct(procedure.steps.map(step => step.id))
     and procedure.start.all((id, _) => plant.is_operated(id) or was_removed(plant, id))
+    and (procedure.isolates.map(id => plant.has_issued(id)) else true)
     and procedure.steps.all(step => could_be_recorded(plant, step))
 }
 

@@ -33,6 +33,14 @@ test "a step or a start has to name a part that can be switched" {
   expect read_edited(`"start":[]`, `"start":[[32,true]]`) is not none
 }
 
+test "an isolation has to name a part that has been drawn" {
+  var room = example_room()
+  room.procedures[0].isolates = 32
+  expect read_room(json.encode(room)) == room
+  room.procedures[0].isolates = each(33, -1)
+  expect read_room(json.encode(room)) is none
+}
+
 test "a permit has to name a filter" {
   purpose = each(`"backwash":`, `"rinse":`)
   expect read_edited(purpose + "16", purpose + each("33", "32")) is none

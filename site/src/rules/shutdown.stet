@@ -1,6 +1,6 @@
 // Turns an isolation into a procedure that starts from normal running.
 import ./faults { Fault, faults, is_running }
-import ./isolation { Cut, is_shut_in, isolate }
+import ./isolation { Cut, cuts_every_path, is_isolated_by, is_shut_in, isolate }
 import ./lineup { lineup_with }
 import ./plant { PartId, Plant, Port }
 import ./procedure { Procedure, Step, is_on_at }
@@ -43,7 +43,7 @@ pub fn shutdown(plant: Plant, name: Str, cut: Cut) -> Procedure {
   }
 
   // It opens and starts nothing, closes no other valve, and excuses no draining.
-  claim result.start.is_empty()
+  claim result.start.is_empty() and result.isolates == cut.target
   claim every step in result.steps {
     not step.is_on
       and step.permit == :no_draining
@@ -59,7 +59,7 @@ pub fn shutdown(plant: Plant, name: Str, cut: Cut) -> Procedure {
 
   parts = to_stop_first(plant, cut) + cut.valves
   steps = List.filled_by(parts.size, i => Step { id: i + 1, part: parts[i], is_on: false })
-  procedure = Procedure { id: 0, name, steps }
+  procedure = Procedure { id: 0, name, steps, isolates: cut.target }
   prove every i, id in parts { not is_on_at(plant, procedure, parts.size, id) } by {
     stays_off(plant, procedure, i, parts.size)
   }
@@ -73,6 +73,42 @@ proof fn stays_off(plant: Plant, procedure: Procedure, position: Int, stage: Int
   claim not is_on_at(plant, procedure, stage, procedure.steps[position].part)
 
   if position < stage - 1 { stays_off(plant, procedure, position, stage - 1) }
+}
+
+// The valves that a step has closed, and no later one has opened by this stage. One that's only
+// normally closed doesn't count, since nobody is told to make sure of it.
+fn closed_by(plant: Plant, procedure: Procedure, stage: Int) -> List<PartId> {
+  require 0 <= stage <= procedure.steps.size
+  claim every id: PartId {
+    result.has(id)
+      == (plant.is_a(id, :valve)
+        and not is_on_at(plant, procedure, stage, id)
+        and any step in procedure.steps[..stage] { step.part == id })
+  }
+
+  lineup = procedure.lineup_at(plant, stage)
+  procedure.steps[..stage]
+    .map(step => step.part)
+    .filter(id => plant.is_a(id, :valve) and not lineup.has(id))
+}
+
+// Whether a procedure that was saved from an isolation list has stopped isolating its part, because
+// the drawing or the steps have changed. Any stage will do, since later steps may reopen the
+// valves.
+pub fn is_out_of_date(plant: Plant, procedure: Procedure) -> Bool {
+  claim result
+    == (procedure.isolates is some(target)
+      and not (plant.parts.has(target) and any stage in 0..=procedure.steps.size {
+        cuts_every_path(plant, target, closed_by(plant, procedure, stage))
+      }))
+
+  target = procedure.isolates else return false
+  if not plant.parts.has(target) { return true }
+  for stage in 0..=procedure.steps.size {
+    if is_isolated_by(plant, target, closed_by(plant, procedure, stage)) { return false }
+  }
+
+  true
 }
 
 // What a fitter relies on. Once the procedure is done, every listed valve is closed, and no pump or

@@ -23,10 +23,27 @@ test "every isolation of the example makes a procedure that passes" {
   var impossible = List<Text>()
   for target, part in plant.parts {
     match isolate(plant, target) {
-      :possible(cut) => expect shutdown(plant, "Test", cut).review(plant).passes
+      :possible(cut) => {
+        procedure = shutdown(plant, "Test", cut)
+        expect procedure.review(plant).passes and not is_out_of_date(plant, procedure)
+      }
       :impossible(_) => impossible.push(part.tag)
     }
   }
 
   expect impossible == ["V1", "V8", "V10", "T7", "V14"]
+}
+
+test "an isolation may go on to reopen its valves, but has to close them all, and keep its part" {
+  var plant = sketch(["Pool V1 H1 V2 Pool"])
+  :possible(cut) = isolate(plant, id(plant, "H1")) else panic("it can be isolated")
+  var procedure = shutdown(plant, "Test", cut)
+  procedure.record(plant, 2, id(plant, "V1"))
+  expect not is_out_of_date(plant, procedure)
+  expect is_out_of_date(plant, Procedure { ..procedure, steps: procedure.steps[1..] })
+
+  procedure.record(plant, 1, id(plant, "V1"))
+  expect is_out_of_date(plant, procedure)
+  plant.remove(cut.target)
+  expect is_out_of_date(plant, shutdown(plant, "Test", cut))
 }

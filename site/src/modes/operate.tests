@@ -1,6 +1,6 @@
-import test_tabs { css, open_tab, wait }
+import test_tabs { css, open_tab, role, wait }
 import ../rules/sketch { sketch }
-import ./actions { click_parts, store_plant }
+import ./actions { click_parts, open_mode, store_plant }
 
 with test_tabs
 
@@ -70,4 +70,17 @@ test "a second pool that starts to drain is a fault, though the first was meant 
   tab.click("It's meant: draining the pool")
   click_parts(tab, "V1")
   expect tab.texts(css(".finding strong")) == ["No faults."]
+}
+
+test "a part that's added after an Undo doesn't start with the undone part's switch" {
+  set_time_limit(120s)
+  tab = open_mode("Draw")
+  tab.press_in(role(:button, "Pump"), "enter")
+  tab.click(role(:tab, "Operate"))
+  click_parts(tab, "P3")
+  tab.click("Undo")
+  tab.click(role(:tab, "Draw"))
+  tab.press_in(role(:button, each("Doser", "Pump")), "enter")
+  tab.click(role(:tab, "Operate"))
+  expect tab.texts(css(".finding strong")) == ["No faults."] and tab.count(css(".moved li")) == 0
 }

@@ -101,3 +101,15 @@ test "after Undo, the next click takes the place of the step that was undone" {
   expect tab.texts(css(".instruction"))[1..4]
     == ["Open V4 Standby in", "Open V13 Heater bypass", "Open V5 Standby out"]
 }
+
+test "a rename doesn't land on another procedure when a second tab deletes its own" {
+  set_time_limit(120s)
+  (first, second) = (open_mode("Procedures"), open_mode("Procedures"))
+  for (tab, item) in [(first, "Rename…"), (second, "Delete")] {
+    tab.click("More for this procedure")
+    tab.click(item)
+    expect first.count(role(:dialog)) == if item == "Delete" { 0 } else { 1 }
+  }
+
+  expect first.texts(css(".picker")) == ["Change to the standby pump"]
+}

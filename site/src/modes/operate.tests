@@ -1,6 +1,8 @@
-import test_tabs { css, open_tab, role, wait }
+import json
+import test_tabs { BrowserTab, css, open_tab, role, wait }
+import ../rules/room { Room }
 import ../rules/sketch { sketch }
-import ./actions { click_parts, open_mode, store_plant }
+import ./actions { click_parts, open_mode, part, store_plant }
 
 with test_tabs
 
@@ -83,4 +85,57 @@ test "a part that's added after an Undo doesn't start with the undone part's swi
   tab.press_in(role(:button, each("Doser", "Pump")), "enter")
   tab.click(role(:tab, "Operate"))
   expect tab.texts(css(".finding strong")) == ["No faults."] and tab.count(css(".moved li")) == 0
+}
+
+// The ways in which one drawing takes the place of another, whose ids mean other parts.
+type Swap = undo | redo | file | second_tab
+
+test "no switch, permit or choice carries over to a different drawing, however it comes" {
+  set_time_limit(120s)
+  swap = each(Swap.all)
+  used = sketch(["Pool V1 Drain", "Pool S1 Drain"])
+  other = sketch(["Pool2 P1 Drain2", "Pool2 H1 Drain2"])
+  tab = open_tab("/")
+  store_plant(tab, if swap == :undo { other } else { used })
+  if swap != :second_tab {
+    text = json.encode(Room { plant: if swap == :undo { used } else { other }, procedures: [] })
+    tab.add_file("room.json", "application/json", text.bytes)
+  }
+
+  if swap is :undo | :redo { open_room_file(tab) }
+  if swap == :redo { tab.click("Undo") }
+  click_parts(tab, "V1")
+  tab.click("It's meant: draining the pool")
+  tab.click(role(:tab, "Isolate"))
+  click_parts(tab, "V1")
+  match swap {
+    :undo => tab.click("Undo")
+    :redo => tab.click("Redo")
+    :file => open_room_file(tab)
+    :second_tab => store_plant(tab, other)
+  }
+
+  tab.click(role(:tab, "Isolate"))
+  expect tab.texts(css(".finding strong")) == ["Which part needs repair?"]
+  tab.click(role(:tab, "Operate"))
+  expect tab.texts(css(".finding strong")) == ["Unintended draining."]
+  expect tab.count(css(".moved li")) == 0
+}
+
+fn open_room_file(tab: BrowserTab) {
+  tab.click(role(:button, "Plant room"))
+  tab.click("Open a file…")
+  tab.type(css("input[type=file]"), "room.json")
+  tab.click("Replace")
+}
+
+test "a switch outlasts a change to some other part" {
+  set_time_limit(120s)
+  tab = open_tab("/")
+  click_parts(tab, "V4")
+  tab.click(role(:tab, "Draw"))
+  tab.press_in(part("V13"), "left")
+  tab.click("Undo")
+  tab.click(role(:tab, "Operate"))
+  expect tab.texts(css(".moved div")) == ["V4 Standby in"]
 }

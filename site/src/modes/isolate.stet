@@ -5,6 +5,7 @@ import ../diagram/scene { Scene }
 import ../navigation
 import ../rules/isolation { Cut, isolate }
 import ../rules/lineup { lineup_with }
+import ../rules/part { Part }
 import ../rules/plant { PartId, inlet }
 import ../rules/shutdown { shutdown, to_stop_first }
 import ../saved
@@ -12,9 +13,15 @@ import ../wording
 import ../workspace { Finding, Workspace }
 import ./player
 
-var picked: PartId? = none
+// An id alone won't do, since after an Undo, or in another room, it can mean some other part.
+var picked: (PartId, Part)? = none
 
-live target = if @picked is some(id) and saved.plant.parts.has(id) { @picked } else { none }
+live target: PartId? = if @picked is some((id, part)) and saved.plant.parts.get(id) == part {
+  id
+} else {
+  none
+}
+
 live answer = @target.map(id => isolate(saved.plant, id))
 live title = @target.map(id => saved.plant.parts[id].title()) else ""
 
@@ -47,7 +54,12 @@ pub view Isolate() {
   <Workspace>
     view banner() { <Answer/> }
     view drawing() {
-      <Diagram plant={saved.plant} scene={@scene} picks_any on.pick={@picked = value}/>
+      <Diagram
+        plant={saved.plant}
+        scene={@scene}
+        picks_any
+        on.pick={@picked = (value, saved.plant.parts[value])}
+      />
     }
     view panel() {
       <h2>

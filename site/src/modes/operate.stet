@@ -15,10 +15,23 @@ import ../workspace { Report, Workspace }
 var changes = Map<PartId, Bool>()
 var permit = Permit.no_draining
 
+// The drawing that those are about.
+var drawing = saved.plant
+
 pub live lineup = lineup_with(saved.plant, @changes)
 live found = faults(saved.plant, @lineup, @permit)
 live needed = permit_needed(saved.plant, @lineup)
 live moved = departures(saved.plant, @lineup)
+
+// After an Undo, or in another room, an id can mean some other part. So a switch is kept only for
+// as long as its part stays just as it was.
+task follow_changes {
+  restart on saved.plant
+
+  (was, now) = (replace(edit @drawing, saved.plant), saved.plant)
+  @changes.retain((id, _) => was.parts.get(id) == now.parts.get(id))
+  @permit = :no_draining
+}
 
 fn switch(id: PartId) {
   next = switched(@lineup, id, not @lineup.has(id))

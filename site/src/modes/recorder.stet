@@ -101,22 +101,23 @@ pub view NewButton() {
 }
 
 pub view ProcedureMenu(procedure: Procedure) {
-  var is_renaming = false
+  // Another tab may delete this procedure, and then some other one is open.
+  var renaming: Int? = none
 
   <menus.Menu class="icon" aria-label="More for this procedure">
     view label() { <Icon name={icons.ellipsis}/> }
-    <menus.MenuItem on.click={@is_renaming = true}>"Rename…"</menus.MenuItem>
+    <menus.MenuItem on.click={@renaming = procedure.id}>"Rename…"</menus.MenuItem>
     <menus.MenuItem on.click={duplicate(procedure)}>"Duplicate"</menus.MenuItem>
     <menus.MenuItem on.click={Window.print()}>"Print as a checklist"</menus.MenuItem>
     <menus.MenuItem on.click={delete(procedure)}>"Delete"</menus.MenuItem>
   </menus.Menu>
-  if @is_renaming {
+  if @renaming == procedure.id {
     <NameDialog
       title="Rename the procedure"
       accept="Rename"
       first_name={procedure.name}
       on.name={change(open => open.name = value)}
-      on.close={@is_renaming = false}
+      on.close={@renaming = none}
     />
   }
 }

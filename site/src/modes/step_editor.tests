@@ -50,3 +50,14 @@ test "a note stays with its own step, and is undone in one go" {
   tab.click("Redo")
   expect tab.texts(css("#stage-2 small")) == ["Wait for it to stop."]
 }
+
+test "a note that's typed over on a later visit comes back with Undo" {
+  set_time_limit(120s)
+  tab = open_mode("Procedures")
+  tab.click(css("#stage-2"))
+  tab.type("Note", "Wait for it to stop.")
+  for button in ["Next step", "Previous step"] { tab.click(button) }
+  tab.type("Note", "x")
+  tab.click("Undo")
+  expect tab.texts(css("#stage-2 small")) == ["Wait for it to stop."]
+}

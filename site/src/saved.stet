@@ -24,7 +24,7 @@ pub live can_undo = @history.can_undo()
 pub live can_redo = @history.can_redo()
 
 // If the change fails, nothing is saved. A run of changes that name the same `field` is undone as
-// one.
+// one, up to the next `start_typing`.
 pub fn change<E>(make_change: fn(edit Room) fails E, field: Str? = none) fails E {
   @store.read_again()
   var room = copy @store.value
@@ -39,6 +39,8 @@ pub fn change<E>(make_change: fn(edit Room) fails E, field: Str? = none) fails E
   @last_field = field
   @store.set(room)
 }
+
+pub fn start_typing() { @last_field = none }
 
 // Returns the new procedure's id.
 pub fn add_procedure(procedure: Procedure) -> Int {

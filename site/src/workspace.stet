@@ -4,6 +4,7 @@ import ./diagram/diagram { Legend }
 import ./rules/faults { Fault }
 import ./rules/lineup { Lineup }
 import ./rules/plant { Plant }
+import ./saved
 import ./wording
 
 pub view Workspace(banner: view(), drawing: view(), panel: view()) {
@@ -49,11 +50,13 @@ pub view IconButton(label: Str, icon: icons.Drawing, ...button) {
 }
 
 // A field that's saved at each keystroke, so nothing is lost if it's taken away half typed. Until
-// it's left, it shows what was typed and not the tidied `text` that was saved.
+// it's left, it shows what was typed and not the tidied `text` that was saved. Each visit is
+// one step for Undo.
 pub view LiveField(text: Str, on.type: Text, ...input) {
   var draft: Text? = none
 
   fn hear(typed: Str) {
+    if @draft is none { saved.start_typing() }
     @draft = typed
     on.type(typed)
   }

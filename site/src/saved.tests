@@ -1,3 +1,4 @@
+import json
 import test_tabs { BrowserTab, css, role }
 import ./modes/actions { open_mode, part }
 
@@ -33,4 +34,16 @@ test "Undo goes back through whatever each visit to a field left in it" {
   }
 
   expect tab.is_disabled("Undo")
+}
+
+test "Undo and Redo don't erase a second tab's save that this one hasn't heard of" {
+  set_time_limit(120s)
+  button = each("Undo", "Redo")
+  tab = open_mode("Draw")
+  tab.press_in(part("V13"), "left")
+  if button == "Redo" { tab.click("Undo") }
+  theirs = json.encode(Room.empty())
+  tab.store(:local, "plant-room", theirs, is_heard: false)
+  tab.click(button)
+  expect tab.stored(:local, "plant-room") == theirs and tab.count(css(".part")) == 0
 }

@@ -50,11 +50,13 @@ pub fn add_procedure(procedure: Procedure) -> Int {
 }
 
 pub fn undo() {
+  @store.read_again()
   var room = copy @store.value
   if @history.undo(edit room) { @store.set(room) }
 }
 
 pub fn redo() {
+  @store.read_again()
   var room = copy @store.value
   if @history.redo(edit room) { @store.set(room) }
 }

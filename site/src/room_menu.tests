@@ -65,3 +65,13 @@ test "the page says so if what it saved can't be read" {
   tab.store(:local, "plant-room", "damaged")
   expect tab.count(css(".unreadable")) == 1 and tab.count(css(".part")) == 33
 }
+
+test "a room that can't be read can be saved to a file just as it is" {
+  tab = open_tab("/")
+  text = json.encode(example_room())
+  damaged =
+    each(text[..text.size - 1], text.replace(`"heater"`, `"boiler"`), text.replace(`"V2"`, `"V1"`))
+  tab.store(:local, "plant-room", damaged)
+  tab.click("Save it to a file")
+  expect tab.downloads().map(file => file.text()) == [damaged]
+}

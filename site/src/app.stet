@@ -10,7 +10,7 @@ import ./modes/operate { Operate }
 import ./modes/practice { Practice }
 import ./modes/procedures { Procedures }
 import ./navigation { Mode }
-import ./room_menu { RoomMenu }
+import ./room_menu { RoomMenu, UnreadableNotice }
 import ./saved
 import ./workspace { IconButton }
 
@@ -70,10 +70,6 @@ view Header() {
         on.click={keys.show_help()}
       />
     </div>
-    if saved.is_unreadable {
-      <p class="alert warning unreadable" role="alert">
-        "The plant room that was saved in this browser can't be read, so this is the example."
-      </p>
-    }
+    <UnreadableNotice/>
   </header>
 }

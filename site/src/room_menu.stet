@@ -50,6 +50,20 @@ fn download() {
   Files.download(File([json.encode(room)], "plant-room.json"))
 }
 
+fn download_unreadable() {
+  text = saved.stored_text() else return
+  Files.download(File([text], "unreadable-plant-room.json"))
+}
+
+pub view UnreadableNotice() {
+  if not saved.is_unreadable { return }
+
+  <p class="alert warning unreadable" role="alert">
+    "The plant room that was saved in this browser can't be read, so this is the example. Any change will take its place. "
+    <button on.click={download_unreadable()}>"Save it to a file"</button>
+  </p>
+}
+
 fn ask_for_file() {
   @problem = ""
   @is_opening = true

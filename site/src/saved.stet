@@ -6,12 +6,14 @@ import ./rules/example { example_room }
 import ./rules/procedure { Procedure }
 import ./rules/room { Room, read_room }
 
+const storage_key = "plant-room"
+
 var history = History<Room>.new(max_steps: 200)
 var last_field: Text? = none
 
 // Undo would erase what another tab has done, so it starts afresh when one saves.
 live store = storage.slot(
-  "plant-room",
+  storage_key,
   example_room(),
   from_text: read_room,
   on.outside_change: @history.clear(),
@@ -22,6 +24,9 @@ pub live procedures = @store.value.procedures
 pub live is_unreadable = @store.is_unreadable
 pub live can_undo = @history.can_undo()
 pub live can_redo = @history.can_redo()
+
+// What's in the browser, even if it can't be read as a room.
+pub fn stored_text() -> Text? { Storage.get(:local, storage_key) }
 
 // If the change fails, nothing is saved. A run of changes that name the same `field` is undone as
 // one, up to the next `start_typing`.

@@ -63,3 +63,12 @@ test "a part is renamed, nudged and opened, and keeps its tag if a new one is re
   tab.click("Normally open")
   expect tab.count(css(".water")) == 25
 }
+
+test "the arrow keys take a new valve out of the corner, past the pool" {
+  set_time_limit(120s)
+  tab = open_mode("Draw")
+  tab.press_in(role(:button, "Valve"), "enter")
+  expect place_of(tab, "V15") == "translate(40 40)"
+  for _ in 0..3 { tab.press_in(part("V15"), "right") }
+  expect place_of(tab, "V15") == "translate(600 40)"
+}

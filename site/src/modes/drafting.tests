@@ -1,4 +1,5 @@
 import test_tabs { css, role }
+import ../rules/example { example_room }
 import ./actions { click_cell, click_parts, open_mode, part }
 
 with test_tabs
@@ -62,4 +63,28 @@ test "a part can be added and piped with the keyboard alone" {
   tab.press_in("P3 inlet", "enter")
   tab.press_in("T1 inlet", "enter")
   expect tab.count("Pipe from P3 to T1") == 1
+}
+
+test "an arrow key stops at every cell in its line that has room, whatever is in between" {
+  set_time_limit(120s)
+  plant = example_room().plant
+  tag = each("S1", "F1", "T5")
+  moving = plant.find(tag) else panic("it's in the example")
+  var at = plant.parts[moving].at
+  tab = open_mode("Draw")
+  for (key, toward) in [("up", Facing.north), ("right", :east), ("down", :south), ("left", :west)] {
+    var tried = copy at
+    loop {
+      next = Cell.nearest(tried.x + toward.dx, tried.y + toward.dy)
+      if next == tried { break }
+      tried = next
+      if not plant.has_room_for(Part { ..plant.parts[moving], at: next }, moving: moving) {
+        continue
+      }
+
+      at = next
+      tab.press_in(part(tag), key)
+      expect tab.attribute(part(tag), "transform") == "translate({40 * at.x} {40 * at.y})"
+    }
+  }
 }

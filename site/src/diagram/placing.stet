@@ -30,6 +30,20 @@ pub fn free_cell(plant: Plant, routes: [Route], kind: Kind) -> Cell? {
   none
 }
 
+// The nearest cell that way which has room for the part. It steps over other parts, as a drag can.
+pub fn next_cell(plant: Plant, id: PartId, toward: Facing) -> Cell? {
+  part = try plant.parts.get(id)
+  var x = part.at.x + toward.dx, y = part.at.y + toward.dy
+  while 0 < x < columns and 0 < y < rows {
+    at = Cell { x, y }
+    if plant.has_room_for(Part { ..part, at }, moving: id) { return at }
+    x += toward.dx
+    y += toward.dy
+  }
+
+  none
+}
+
 pub fn Placement.apply(self, edit plant: Plant) -> PartId {
   id = plant.add(@part)
   if @pipe is some(pipe) {

@@ -1,7 +1,7 @@
 // What's selected or held in the drawing editor, and the changes that it makes.
 import widgets/toasts
 import ../diagram/diagram { cell_size }
-import ../diagram/placing { free_cell, placement }
+import ../diagram/placing { free_cell, next_cell, placement }
 import ../diagram/routing { route_pipes }
 import ../rules/part { Cell, Facing, Kind, Part }
 import ../rules/plant { Link, PartId, Plant, Port, Refusal }
@@ -145,7 +145,7 @@ pub fn nudge(id: PartId, toward: Facing) {
   part = copy (saved.plant.parts.get(id) else return)
   select(:part(id))
   change(
-    plant => plant.move(id, Cell.nearest(part.at.x + toward.dx, part.at.y + toward.dy), part.facing)
+    plant => plant.move(id, next_cell(plant, id, toward) else fail Refusal.no_room, part.facing)
   )
 }
 

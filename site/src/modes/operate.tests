@@ -139,3 +139,13 @@ test "a switch outlasts a change to some other part" {
   tab.click(role(:tab, "Operate"))
   expect tab.texts(css(".moved div")) == ["V4 Standby in"]
 }
+
+test "the banner says which water goes where, when a backwash has the return open" {
+  tab = open_tab("/")
+  click_parts(tab, "V9")
+  expect tab.texts(css(".finding")) == ["No faults. Water is going partly through F1 to Main pool."]
+  click_parts(tab, "V6 V8")
+  tab.click("It's meant: backwashing F1")
+  expect tab.texts(css(".finding"))
+    == ["No faults. Water is going unfiltered to Main pool, and backward through F1 to Drain."]
+}

@@ -1,0 +1,23 @@
+import ./diagram/scene { Scene }
+import ./rules/example { example_room }
+import ./rules/lineup { lineup_with }
+import ./rules/sketch { id }
+
+test "however the filter's valves are set, the summary agrees with the color of what arrives" {
+  plant = example_room().plant
+  var changes = Map<PartId, Bool>()
+  for tag in ["P1", "V6", "V7", "V8", "V9", "V10"] { changes[id(plant, tag)] = each(true, false) }
+  lineup = lineup_with(plant, changes)
+  clauses = flow_summary(plant, lineup).split_text(", and ").list().map(clause => "{clause}")
+  for link, water in Scene.flowing(plant, lineup, []).water {
+    end = plant.parts[link.to.part]
+    if end.kind is not :pool | :drain { continue }
+    clause = clauses.first_where(it => it.contains(end.tag)) else ""
+    is_all_filtered = clause.contains("through F1")
+      and not clause.contains("backward")
+      and not clause.contains("partly")
+    expect clause.contains(end.tag)
+    expect clause.contains("backward through F1") == (water == :dirty)
+    expect is_all_filtered == (water == :filtered)
+  }
+}

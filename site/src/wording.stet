@@ -5,7 +5,7 @@ import ./rules/lineup { Lineup, open_links, ports_of }
 import ./rules/part { Kind }
 import ./rules/plant { Link, PartId, Plant, backward, forward, inlet }
 import ./rules/procedure { Procedure, Review, departures }
-import ./rules/search { explore }
+import ./rules/search { explore, turned_round }
 
 pub fn tag(plant: Plant, id: PartId) -> Text { plant.parts.get(id)?.tag else "a removed part" }
 
@@ -56,20 +56,36 @@ pub fn flow_summary(plant: Plant, lineup: Lineup) -> Text {
   moving = flow(plant, lineup)
   if moving.is_empty() { return "No water is moving." }
 
-  var filters = List<Text>(), destinations = List<Text>()
+  // Places that water reaches in the same way share a clause.
+  var places = Map<Text, List<Text>>()
   for id, part in plant.parts {
-    if part.kind == :filter and moving.has(forward(id)) { filters.push("through {part.tag}") }
-    if part.kind == :filter and moving.has(backward(id)) {
-      filters.push("backward through {part.tag}")
-    }
-
     if part.kind is :pool | :drain and moving.any(link => link.to.part == id) {
-      destinations.push(part.tag)
+      places.get_or_insert(way_to(plant, moving, id), []).push(part.tag)
     }
   }
 
-  way = if filters.is_empty() { "unfiltered" } else { listed(filters) }
-  "Water is going {way} to {listed(destinations)}."
+  "Water is going {places.map((way, ends) => "{way} to {listed(ends)}").join(", and ")}."
+}
+
+// The filters that water has come through since it left a pool, on its way to this pool or drain.
+fn way_to(plant: Plant, moving: [Link], end: PartId) -> Text {
+  onward = moving.filter(link => not plant.is_a(link.from.part, :pool))
+  upstream = explore(turned_round(onward), plant.ports(end))
+  var filters = List<Text>()
+  for id, part in plant.parts {
+    if part.kind != :filter { continue }
+    for (link, way) in [(forward(id), "through"), (backward(id), "backward through")] {
+      if moving.has(link) and upstream.has(link.to) { filters.push("{way} {part.tag}") }
+    }
+  }
+
+  if filters.is_empty() { return "unfiltered" }
+
+  round_filters =
+    moving.filter(link => not (link.crosses(link.to.part) and plant.is_a(link.to.part, :filter)))
+  unfiltered = explore(round_filters, ports_of(plant, :pool))
+  is_bypassed = moving.any(link => link.to.part == end and unfiltered.has(link.from))
+  if is_bypassed { "partly {listed(filters)}" } else { listed(filters) }
 }
 
 pub table position(kind: Kind, is_on: Bool) -> Str {

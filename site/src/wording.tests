@@ -1,7 +1,7 @@
 import ./diagram/scene { Scene }
 import ./rules/example { example_room }
 import ./rules/lineup { lineup_with }
-import ./rules/sketch { id }
+import ./rules/sketch { id, on, sketch }
 
 test "however the filter's valves are set, the summary agrees with the color of what arrives" {
   plant = example_room().plant
@@ -20,4 +20,12 @@ test "however the filter's valves are set, the summary agrees with the color of 
     expect clause.contains("backward through F1") == (water == :dirty)
     expect is_all_filtered == (water == :filtered)
   }
+}
+
+test "each pool is told of its own filter, and those that share one share a clause" {
+  apart = sketch(["Pool1 P1 F1 Pool1", "Pool2 P2 F2 Pool2"])
+  expect flow_summary(apart, on(apart, "P1 P2"))
+    == "Water is going through F1 to Pool1, and through F2 to Pool2."
+  shared = sketch(["Pool1 P1 F1 T1 Pool1", "T1 Pool2"])
+  expect flow_summary(shared, on(shared, "P1")) == "Water is going through F1 to Pool1 and Pool2."
 }

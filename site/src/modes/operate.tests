@@ -149,3 +149,15 @@ test "the banner says which water goes where, when a backwash has the return ope
   expect tab.texts(css(".finding"))
     == ["No faults. Water is going unfiltered to Main pool, and backward through F1 to Drain."]
 }
+
+test "the warnings for three pumps and three dosers don't cover the diagram" {
+  set_time_limit(120s)
+  tab = open_tab("/")
+  tab.resize(1366, 650)
+  store_plant(tab, sketch(["Pool P1 P2 P3 D1 D2 D3 V1 Pool"]))
+  click_parts(tab, "P1 P2 P3 D1 D2 D3")
+  parts = tab.bounding_boxes(css(".part"))
+  warnings = tab.bounding_boxes(css(".fault"))
+  expect not warnings.is_empty()
+  expect warnings.all(warning => not parts.any(other => other.overlaps(warning)))
+}

@@ -161,3 +161,26 @@ test "the warnings for three pumps and three dosers don't cover the diagram" {
   expect not warnings.is_empty()
   expect warnings.all(warning => not parts.any(other => other.overlaps(warning)))
 }
+
+test "however many parts have a fault, each is named once, and there's one warning of each sort" {
+  set_time_limit(120s)
+  count = each(1, 2, 5)
+  (fed, starved, dosers) = (numbered("P1", count), numbered("P2", count), numbered("D1", count))
+  tab = open_tab("/")
+  store_plant(tab, sketch([
+    "Pool {fed.join(" ")} V1 {starved.join(" ")} {dosers.join(" ")} V2 Pool",
+  ]))
+  click_parts(tab, (fed + starved + dosers).join(" "))
+  warnings = tab.texts(css(".fault"))
+  expect warnings.size == 3
+  for i, (named, problem) in [
+    (fed, "nowhere to go"),
+    (starved, "no water can reach"),
+    (dosers, "still water"),
+  ] {
+    expect warnings[i].contains(problem)
+    expect (fed + starved + dosers).filter(tag => warnings[i].contains(tag)) == named
+  }
+}
+
+fn numbered(prefix: Str, count: Int) -> List<Text> { List.filled_by(count, i => "{prefix}{i}") }

@@ -30,14 +30,36 @@ pub fn fault_title(fault: Fault) -> Str {
   }
 }
 
-pub fn fault_detail(plant: Plant, lineup: Lineup, fault: Fault) -> Text {
-  match fault {
-    :blocked_pump(id) if can_draw(plant, lineup, id) =>
-      "{tag(plant, id)} is running, and its water has nowhere to go."
-    :blocked_pump(id) => "{tag(plant, id)} is running, and no water can reach it."
-    :dosing_without_flow(id) => "{tag(plant, id)} is putting chemical into still water."
+pub data Warning { title: Text, detail: Text }
+
+// Parts that have the same fault share a warning, so that there are never enough to hide the diagram.
+pub fn warnings(plant: Plant, lineup: Lineup, faults: [Fault]) -> List<Warning> {
+  var groups = Map<(Text, Bool), List<Fault>>()
+  for fault in faults {
+    is_fed = fault is :blocked_pump(id) and can_draw(plant, lineup, id)
+    groups.get_or_insert((fault_title(fault), is_fed), []).push(fault)
+  }
+
+  groups.map((sort, alike) => Warning { title: sort.0, detail: fault_detail(plant, alike, sort.1) })
+}
+
+fn fault_detail(plant: Plant, alike: [Fault], is_fed: Bool) -> Text {
+  ids = alike.filter_map(faulty_part)
+  (are, their, them) = if ids.size > 1 { ("are", "their", "them") } else { ("is", "its", "it") }
+  they_are = "{tags(plant, ids)} {are}"
+  match alike[0] {
+    :blocked_pump(_) if is_fed => "{they_are} running, and {their} water has nowhere to go."
+    :blocked_pump(_) => "{they_are} running, and no water can reach {them}."
+    :dosing_without_flow(_) => "{they_are} putting chemical into still water."
     :draining(path) => open_path(plant, path)
     :removed_part => "This step's part is no longer on the drawing."
+  }
+}
+
+fn faulty_part(fault: Fault) -> PartId? {
+  match fault {
+    :blocked_pump(id) | :dosing_without_flow(id) => id
+    :draining(_) | :removed_part => none
   }
 }
 

@@ -33,10 +33,8 @@ pub view Finding(title: Str, children: view(), tone: Tone = :good) {
 
 // Says what's wrong with a lineup, or else what the water is doing.
 pub view Report(plant: Plant, lineup: Lineup, faults: [Fault]) {
-  for i, fault in faults key i {
-    <Finding tone={:fault} title="{wording.fault_title(fault)}.">
-      {wording.fault_detail(plant, lineup, fault)}
-    </Finding>
+  for i, warning in wording.warnings(plant, lineup, faults) key i {
+    <Finding tone={:fault} title="{warning.title}.">{warning.detail}</Finding>
   }
   if faults.is_empty() {
     <Finding title="No faults.">{wording.flow_summary(plant, lineup)}</Finding>

@@ -32,7 +32,8 @@ pub fn fault_title(fault: Fault) -> Str {
 
 pub data Warning { title: Text, detail: Text }
 
-// Parts that have the same fault share a warning, so that there are never enough to hide the diagram.
+// Parts that have the same fault share a warning, so that there are never enough to hide the
+// diagram.
 pub fn warnings(plant: Plant, lineup: Lineup, faults: [Fault]) -> List<Warning> {
   var groups = Map<(Text, Bool), List<Fault>>()
   for fault in faults {

@@ -69,7 +69,8 @@ pub spec fn cuts_every_path(plant: Plant, target: PartId, valves: [PartId]) -> B
 pub fn is_isolated_by(plant: Plant, target: PartId, valves: [PartId]) -> Bool {
   claim result == cuts_every_path(plant, target, valves)
 
-  uncut = drawn_links(plant).filter(link => not (link.crosses(link.from.part) and valves.has(link.from.part)))
+  uncut = drawn_links(plant)
+    .filter(link => not (link.crosses(link.from.part) and valves.has(link.from.part)))
   zone = explore(uncut, [inlet(target), outlet(target)])
   prove every path: List<Link> {
     every end: Port {

@@ -191,6 +191,15 @@ pub fn Procedure.allow_draining(edit self, plant: Plant, stage: Int) {
 
 // The parts that this lineup has out of their normal positions, and whether each is on.
 pub fn departures(plant: Plant, lineup: Lineup) -> Map<PartId, Bool> {
+  // So `lineup_with` gives back every valve, pump and doser as it was in this lineup.
+  claim every id: PartId {
+    if plant.is_operated(id) {
+      (result.get(id) else plant.is_normally_on(id)) == lineup.has(id)
+    }
+  }
+
+  claim every id, is_on in result { plant.is_operated(id) and is_on != plant.is_normally_on(id) }
+
   ids = plant.parts.keys()
     .filter(id => plant.is_operated(id) and lineup.has(id) != plant.is_normally_on(id))
   Map.of(ids, id => (id, lineup.has(id)))

@@ -8,15 +8,25 @@ It's written in Stet, whose pages are experimental, and it has been tried only i
     stet test           # some of the page tests need Chromium
     stet prove
 
+## Questions for the owner
+
+The brief doesn't settle these, and each can let something harmful pass.
+
+1. **Should "draining the pool" name its valves?** It allows any path to any drain, and is what it takes to wash two filters at once. So opening a valve straight to the drain during such a wash passes. Nor does a saved step say which pool it meant, so a later change to the drawing or to an earlier step can drain another pool there and still pass. The alternative is to save the valves and pools that were meant, and fail any others.
+2. **Should a backwash with the return open, or dirt reaching a pool, be a fault?** Neither is one of the brief's three. The example backwashes with V7 open and has no faults, though unfiltered water goes to the pool. The banner and the colors show it.
+3. **Should an isolation list the pumps that are normally stopped?** It starts from normal running, so isolating the standby pump P2 lists nothing to stop, even if P2 is running today. The alternative is a step to make sure of each, as there is for a valve that's normally closed.
+4. **Should a procedure that ends with the pool draining pass?** It does, and says so under its last step.
+5. **Can water pass through a drain?** Pipes that meet at a drain are joined, as at a tee, so a pump can push water past it and on to a pool. That's draining, but once it's meant, a doser beyond the drain has flow. The alternative is an air gap.
+
 ## Using it
 
-- **Operate.** Click valves, pumps and dosers. Moving water is colored, and any fault is named at once.
+- **Operate.** Click valves, pumps and dosers. Moving water is colored, and any fault is named at once. A part goes back to its normal position if it's changed in Draw.
 - **Procedures.** Play one, or press Record and click its steps in order. Steps can be reordered, given notes and printed as a checklist. If a step is supposed to drain, press "It's meant".
-- **Practice.** Do a procedure from memory. A wrong click shows what it would have done. Valves that follow one another can be done in any order that still passes.
-- **Isolate.** Click a part to see what to stop and which valves to close, and save that as a procedure.
-- **Draw.** Add parts, drag them, and join their dots with pipes. A part that's put on a pipe is cut into it. Pipes that only cross aren't joined.
+- **Practice.** Do a procedure from memory. A wrong click shows what it would have done. Valves that follow one another can be done in any order that still passes. But the plant has to be just as it was recorded at each step that's meant to drain, and wherever a run of valves turns from going out to coming back, as when two are closed for a job and then reopened.
+- **Isolate.** Click a part to see what to stop and which valves to close, and save that as a procedure. If the drawing or its steps change so that it no longer isolates the part, it's marked out of date, and can't be practiced.
+- **Draw.** Add parts, drag them, and join their dots with pipes. A part that's put on a pipe is cut into it. Pipes that only cross aren't joined. An arrow key moves a part to the next cell that has room.
 
-The Plant room menu saves everything to a file, opens one, or starts a blank sheet. Press ? for the keys.
+The Plant room menu saves everything to a file, opens one, or starts a blank sheet. Undo takes back the last change to the drawing or the procedures, whichever tab is showing, and lasts until a reload or a save in another browser tab. Press ? for the keys.
 
 ## The rules
 
@@ -28,11 +38,13 @@ These hold for every drawing and lineup. The proofs are about calls that return,
 - **No water moves in a dead leg or a closed loop,** which is any open pipework that's joined to the pools and drains through one joint at most. A pump or a doser that's running in one, or with no open path in or out, is always a fault. (loops.stet, flow.stet, faults.stet)
 - **If the pressure model pushes water along a whole open route** from a pool to a pool or a drain, all of that route flows, and no pump or doser on it is a fault. That the model pushes any water at all is only tested. (flow.stet, faults.stet)
 - **A lineup's faults are exactly** the running pumps and dosers with no water moving through them, and draining if a pool has an open path to a drain that isn't meant. The path that's shown is such a path. "It's meant" offers "draining the pool" only if no single backwash or rinse would do. (faults.stet)
+- **Neither a recorded click nor "It's meant" spreads a permit to another pool.** A new step keeps the permit of the one before only if no other pool can now drain. "It's meant" changes only permits, from its own step on, and none where a pool can drain that couldn't at that step. (faults.stet, procedure.stet)
 - **A procedure passes just when** there are no faults at its start or after any of its steps, and every step's part is still on the drawing. Each step's picture is the lineup that the steps so far have left, and its tick or warnings are for that lineup and that step's own permit. (procedure.stet)
 - **An isolation list cuts every drawn path between the part and any other pool or drain,** and has only the nearest valves, never the part itself. When the answer is that none can, there is such a path with no other valve on it. (isolation.stet)
-- **An isolation's procedure ends with every listed valve closed,** and no pump or doser running that's shut in with the part. It stops dosers, then pumps, and then closes valves. It opens and starts nothing. It isn't proved to pass, so it gets a verdict like any other. (shutdown.stet)
-- **Practice accepts a click only as part of an order that passes, and that ends in the recorded lineup.** Only valves change places. If the order so far passes, the step that a hint gives is accepted. (drill.stet)
-- **No edit to the drawing uses a part's id again,** or changes its kind, and every pipe joins two parts that exist. A saved room is read only if its procedures name no id that a new part could be given. (plant.stet, room.stet)
+- **An isolation's procedure, done from normal running, ends with every listed valve closed,** and no pump or doser running that's shut in with the part. It stops dosers, then pumps, and then closes valves. It opens and starts nothing. It isn't proved to pass, so it gets a verdict like any other. (shutdown.stet)
+- **A saved isolation is out of date just when** its part has gone, or there's no step after which the valves that its own steps have closed cut every drawn path to the part. This covers only a procedure that records its part, which one that was written by hand or by an older build doesn't. (shutdown.stet)
+- **Practice accepts a click only as part of an order that passes, and that ends in the recorded lineup.** Only valves change places, and each step that's meant to drain has its recorded lineup. If the order so far passes, the step that a hint gives is accepted. (drill.stet)
+- **No edit to the drawing uses a part's id again,** or changes its kind, and every pipe joins two parts that exist. Undo, a file and another tab aren't edits, and can bring an id back. A saved room is read only if its procedures name no id that a new part could be given. (plant.stet, room.stet)
 
 ### Checked as the page runs
 
@@ -40,19 +52,20 @@ Each change to the plant room is tested as a saved room is when it's read, and i
 
 ### Only tested
 
-- **Which of the open pipes water is pushed along, and which way.** A simple pressure model decides that (pressure.stet), so it has the last word on a pump or a doser that isn't in a dead leg. On generated plants of up to 19 parts, the flow is compared with an exact model of the same physics (exact_flow.tests), and a lone pump with an open way and no short circuit has to move water. Larger plants have only a few cases worked by hand.
-- That Practice accepts every other order of valves that passes, and that leaving out the steps that only confirm a position leaves a procedure passing. In a run of more than eight valves, its search may give up and refuse an unusual order that would have passed.
+- **Which of the open pipes water is pushed along, and which way.** A simple pressure model decides that (pressure.stet), so it has the last word on a pump or a doser that isn't in a dead leg. On generated plants of up to 19 parts, the flow is compared with an exact model of the same physics (exact_flow.tests), and a lone pump with an open way and no short circuit has to move water. Larger plants have only a few cases worked by hand. A very small flow counts as none, so the far end of a manifold with about 20 branches side by side, or 14 that run to a drain, is shown still, and a doser there is a fault.
+- Where a run of valves turns round in Practice, that it accepts every other order that passes, and that leaving out the steps that only confirm a position leaves a procedure passing. In a run of more than eight valves, its search may give up and refuse an unusual order that would have passed.
 - Which pumps and dosers outside an isolation have to be stopped, and that no others are.
 - That a sound room reads back as it was saved, and that very large ids cause no panic.
-- Which steps "It's meant" applies to, which color the water gets, the routes of pipes, reordering steps, Undo, and all that the page draws and says, including which lineup each tab shows.
+- That Operate drops a permit when another pool drains, and that Operate and Isolate let go of a part whose id has come to mean another.
+- That "It's meant" reaches all the steps that it should, which color the water gets, the routes of pipes, reordering steps, Undo, and all that the page draws and says, including which lineup each tab shows.
 
 ## Where the brief was silent
 
 - The plant room is below its pools, so any open path to a drain counts as draining, even through a stopped pump. All pools are at one level.
-- Draining is unintended unless the step says otherwise. "Backwashing F1" allows only paths that go backward through F1, and "rinsing F1" only those that go forward. "Draining the pool" allows any, and is what it takes to wash two filters at once. A procedure can't start while draining. It can end that way, and then says so.
+- Draining is unintended unless the step says otherwise. "Backwashing F1" allows only paths that go backward through F1, and "rinsing F1" only those that go forward. "Draining the pool" allows any. A permit carries on from click to click until the draining stops, or another pool starts to drain. A procedure can't start while draining.
 - Water that only goes round a closed loop isn't flow, even if the loop hangs from a tee or a drain that a stream runs through. A side stream between two tees is flow, and so is a loop with both ends on one dot of a pool. An end with no pipe is capped.
 - A pump with an open way can still be blocked, if other pumps hold it back or all of its water comes straight back to it.
-- A saved room is refused if the page couldn't have made it, as when a step names a part that never existed, or its ids have run past 2^53.
+- A saved room is refused if its parts overlap or share a tag, a step names a part that never existed, or its ids have run past 2^53. The page then shows the example, and offers to save the refused room to a file until the first change replaces it.
 - Isolation trusts neither one-way valves nor stopped pumps, and cuts paths from drains as well as pools. So the last valve before a drain can't be isolated.
 - There are no flow rates, pressures or times. It's a training aid, and is only as right as its drawing.
 

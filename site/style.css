@@ -23,7 +23,7 @@
 .top h1 { display: flex; align-items: center; gap: 0.5rem; margin: 0; font-size: 1.15rem }
 .top h1 svg { color: var(--primary-text) }
 .tools { margin-inline-start: auto }
-.unreadable { flex-basis: 100%; margin: 0.4rem 0 0 }
+.unreadable { flex-basis: 100%; align-items: center; margin: 0.4rem 0 0 }
 .workspace { display: grid; grid-template: minmax(0, 1fr) / minmax(0, 1fr) 23.5rem; height: 100%; margin: 0; padding: 0 }
 
 .panel > * { flex: none; margin: 0 }

@@ -59,7 +59,7 @@ pub view UnreadableNotice() {
   if not saved.is_unreadable { return }
 
   <p class="alert warning unreadable" role="alert">
-    "The plant room that was saved in this browser can't be read, so this is the example. Any change will take its place. "
+    "The plant room that was saved in this browser can't be read, so you're seeing the example. Your first change will replace the unreadable room."
     <button on.click={download_unreadable()}>"Save it to a file"</button>
   </p>
 }

@@ -8,15 +8,13 @@ It's written in Stet, whose pages are experimental, and it has been tried only i
     stet test           # some of the page tests need Chromium
     stet prove
 
-## Questions for the owner
+## The owner's rules
 
-The brief doesn't settle these, and each can let something harmful pass.
-
-1. **Should "draining the pool" name its valves?** It allows any path to any drain, and is what it takes to wash two filters at once. So opening a valve straight to the drain during such a wash passes. Nor does a saved step say which pool it meant, so a later change to the drawing or to an earlier step can drain another pool there and still pass. The alternative is to save the valves and pools that were meant, and fail any others.
-2. **Should a backwash with the return open, or dirt reaching a pool, be a fault?** Neither is one of the brief's three. The example backwashes with V7 open and has no faults, though unfiltered water goes to the pool. The banner and the colors show it.
-3. **Should an isolation list the pumps that are normally stopped?** It starts from normal running, so isolating the standby pump P2 lists nothing to stop, even if P2 is running today. The alternative is a step to make sure of each, as there is for a valve that's normally closed.
-4. **Should a procedure that ends with the pool draining pass?** It does, and says so under its last step.
-5. **Can water pass through a drain?** Pipes that meet at a drain are joined, as at a tee, so a pump can push water past it and on to a pool. That's draining, but once it's meant, a doser beyond the drain has flow. The alternative is an air gap.
+1. **A mark excuses only the draining that it was given for.** "It's meant" gives a mark, which remembers the pools that could drain then. "Draining the pool" also remembers which valves were open. An open path to a drain from any other pool is unintended draining. Under "draining the pool", so is one through any other valve, unless that valve opens only onto a dead end. The warning shows that path, and "It's meant" gives a new mark. This holds in Operate too, and after any change to the drawing or the steps. A mark in an older saved room takes its own step's pools and valves as the room is opened, and keeps them.
+2. **An isolation lists normally stopped pumps and dosers too,** if one is the part, or is shut in with it, or couldn't safely be running. For that last test, the page closes the listed valves, stops the normally running machines that it lists, opens the machine's own isolating valves apart from the listed ones, and starts it. Any fault lists it. Isolations that were already saved keep their steps.
+3. **Dirty water to the pool is a fault, which no mark excuses.** A filter is being washed while water moves backward through it, or moves through it under a mark of rinsing it. It's a fault if moving water reaches a pool and the last filter on its way is being washed. It's also one if a running pump sends water to a filter that's being washed, and to a pool through no filter. A way ends at the first pool that it reaches.
+4. **A procedure that ends with a pool draining doesn't pass,** under any mark. Its steps keep their ticks. The verdict names the pool, unless it has a failing step to report. While it's being recorded, it's shown as unfinished.
+5. **Pipes that meet at a drain are joined,** as at a tee. For an air gap, draw two drains.
 
 ## Using it
 

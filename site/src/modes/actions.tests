@@ -45,3 +45,22 @@ pub fn click_cell(tab: BrowserTab, x: Int, y: Int) {
   tab.pointer_down()
   tab.pointer_up()
 }
+
+// Adds a part in Draw, wherever there's room.
+pub fn add_part(tab: BrowserTab, kind: Str, tag: Str) {
+  tab.press_in(role(:button, kind), "enter")
+  tab.type("Tag", tag)
+}
+
+pub fn lay_pipe(tab: BrowserTab, from: Str, to: Str) {
+  for port in [from, to] { tab.press_in(port, "enter") }
+}
+
+// Pipes a new pool into the example's suction, through a new valve that's normally open.
+pub fn add_pool(tab: BrowserTab, pool: Str, valve: Str) {
+  tab.click(role(:tab, "Draw"))
+  add_part(tab, "Pool", pool)
+  add_part(tab, "Valve", valve)
+  lay_pipe(tab, "{pool} outlet", "{valve} inlet")
+  lay_pipe(tab, "{valve} outlet", "T1 inlet")
+}

@@ -1,5 +1,5 @@
-import test_tabs { css }
-import ./actions { choose, click_parts, open_mode, start_recording }
+import test_tabs { BrowserTab, css, role }
+import ./actions { add_pool, choose, click_parts, open_mode, start_recording }
 
 with test_tabs
 
@@ -60,4 +60,57 @@ test "a note that's typed over on a later visit comes back with Undo" {
   tab.type("Note", "x")
   tab.click("Undo")
   expect tab.texts(css("#stage-2 small")) == ["Wait for it to stop."]
+}
+
+test "draining the pool by one valve doesn't excuse another, in a recording or in Operate" {
+  set_time_limit(120s)
+  mode = each("Procedures", "Operate")
+  tab = open_mode(mode)
+  if mode == "Procedures" { start_recording(tab, "Lower the pool") }
+  click_parts(tab, "D1 P1 V8")
+  tab.click("It's meant: draining the pool")
+  for tag in ["V4", "V4"] {
+    click_parts(tab, tag)
+    expect tab.texts(css(".finding strong")) == ["No faults."]
+  }
+
+  click_parts(tab, "V10")
+  expect tab.texts(css(".finding"))
+    == ["Unintended draining. Main pool is open to Drain through V14, V12, V11, V7 and V10."]
+  if mode == "Procedures" { expect tab.texts(css(".verdict")) == ["Fails at step 6."] }
+  tab.click("It's meant: draining the pool")
+  for tag in ["V10", "V8", "P1", "D1"] {
+    expect tab.texts(css(".finding strong")) == ["No faults."]
+    click_parts(tab, tag)
+  }
+
+  expect tab.texts(css(".finding strong")) == ["No faults."]
+  if mode == "Procedures" {
+    expect tab.texts(css(".verdict")) == ["Passes, with no faults at any step."]
+  }
+}
+
+fn expect_the_backwash_to_drain(tab: BrowserTab, pool: Str) {
+  tab.click(role(:tab, "Procedures"))
+  expect tab.texts(css(".verdict")) == ["Fails at steps 6, 7, 8, 12, 13 and 14."]
+  for stage in [6, 7, 8, 12, 13, 14] {
+    tab.click(css("#stage-{stage}"))
+    expect tab.texts(css(".finding strong")) == ["Unintended draining."]
+    expect tab.has_text(css(".finding"), "{pool} is open to Drain")
+  }
+}
+
+test "a spa that's piped in later isn't meant to drain in the backwash, until that's said" {
+  set_time_limit(120s)
+  tab = open_mode("Draw")
+  add_pool(tab, "Spa", "V15")
+  expect_the_backwash_to_drain(tab, "Spa")
+  tab.reload()
+  expect_the_backwash_to_drain(tab, "Spa")
+  for (stage, purpose) in [(6, "backwashing"), (12, "rinsing")] {
+    tab.click(css("#stage-{stage}"))
+    tab.click("It's meant: {purpose} F1")
+  }
+
+  expect tab.texts(css(".verdict")) == ["Passes, with no faults at any step."]
 }

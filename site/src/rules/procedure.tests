@@ -1,4 +1,7 @@
-import ./sketch { id, on, sketch, tags }
+import random { Rng }
+import ./lineup { open_links, ports_of }
+import ./plant { Link }
+import ./sketch { all_paths, controls, id, on, random_plant, sketch, tags }
 
 fn loop_with_drain() -> Plant { sketch(["Pool P1 T1 V1 D1 Pool", "T1 V2 Drain"]) }
 
@@ -74,4 +77,49 @@ test "saying that one pool is meant to drain doesn't excuse a click that drains 
   expect said_after.review(plant).first_failure() == 2
   said_after.allow_draining(plant, 2)
   expect said_after.review(plant).passes
+}
+
+fn paths_to_drains(plant: Plant, lineup: Lineup) -> List<List<Link>> {
+  all_paths(open_links(plant, lineup), ports_of(plant, :pool))
+    .filter(path => plant.is_a(path[path.size - 1].to.part, :drain))
+}
+
+// Records a click anywhere, removes or moves a step, lays a pipe, or changes a normal position.
+fn meddle(edit rng: Rng, edit plant: Plant, edit procedure: Procedure) {
+  switches = controls(plant)
+  ports = plant.parts.keys().flat_map(part => plant.ports(part))
+  (part, last) = (switches[rng.below(switches.size)], procedure.steps.size)
+  match rng.below(7) {
+    0 => procedure.record(plant, rng.below(last + 1), part)
+    1 => if last > 1 { _ = procedure.steps.remove(rng.below(last)) }
+    2 => procedure.steps.swap(rng.below(last), rng.below(last))
+    3 => plant.join(ports[rng.below(ports.size)], ports[rng.below(ports.size)]) catch _ { return }
+    4 => plant.set_normally_on(part, not plant.is_normally_on(part))
+    else => procedure.record(plant, last, part)
+  }
+}
+
+test "whatever changes after a mark is given, no other pool or valve drains unnoticed" (seed: Int) {
+  set_time_limit(120s)
+  var rng = random.new(seed)
+  var plant = random_plant(edit rng, ["V", "V", "V", "V", "NRV", "P", "F"])
+  var procedure = Procedure { id: 1, name: "Test" }
+  procedure.record(plant, 0, controls(plant).first() else return)
+  procedure.allow_draining(plant, 1)
+  was_open = procedure.ending(plant)
+  could_drain = paths_to_drains(plant, was_open).map(path => path[0].from.part)
+  is_draining_the_pool = procedure.steps[0].permit == :any_route
+  for _ in 0..6 {
+    meddle(edit rng, edit plant, edit procedure)
+    for stage in procedure.review(plant).stages {
+      for path in paths_to_drains(plant, stage.lineup) {
+        valves =
+          path.filter(link => link.crosses(link.to.part) and plant.is_a(link.to.part, :valve))
+        if not could_drain.has(path[0].from.part)
+            or (is_draining_the_pool and valves.any(link => not was_open.has(link.to.part))) {
+          expect stage.faults.any(fault => fault is :draining(_))
+        }
+      }
+    }
+  }
 }

@@ -1,7 +1,8 @@
 // Small plants for tests, written as chains of tags.
+import random { Rng }
 import ./lineup { Lineup }
 import ./part { Cell, Kind, Part }
-import ./plant { Link, PartId, Plant, inlet, outlet }
+import ./plant { Link, PartId, Plant, Port, inlet, outlet }
 
 pub fn id(plant: Plant, tag: Str) -> PartId { plant.find(tag) else panic("no part has this tag") }
 
@@ -110,4 +111,39 @@ pub fn full_sheet() -> Plant {
 
   plant.join(outlet(last), inlet(pool))
   plant
+}
+
+// Two pools, three tees and a drain, with up to nine parts of these sorts piped between them. Each
+// valve, pump and doser is normally on or off by chance.
+pub fn random_plant(edit rng: Rng, prefixes: [Str]) -> Plant {
+  joints: List<Text> = ["Pool1", "Pool2", "T1", "T2", "T3", "Drain"]
+  var chains = copy joints
+  for i in 0..4 + rng.below(6) {
+    (from, to) = (rng.below(joints.size), rng.below(joints.size))
+    chains.push("{joints[from]} {prefixes[rng.below(prefixes.size)]}{i} {joints[to]}")
+  }
+
+  var plant = sketch(chains.map(chain => chain[..]))
+  for part in controls(plant) { plant.set_normally_on(part, rng.chance(0.6)) }
+  plant
+}
+
+pub fn controls(plant: Plant) -> List<PartId> {
+  plant.parts.keys().filter(part => plant.is_operated(part))
+}
+
+// Every path along these links, from any of these ports, that never comes to the same port twice.
+pub fn all_paths(links: [Link], starts: [Port]) -> List<List<Link>> {
+  var found = links.filter(link => starts.has(link.from)).map(link => [link].list()), done = 0
+  while done < found.size {
+    path = copy found[done]
+    done += 1
+    for next in links {
+      if next.from == path[path.size - 1].to and path.all(link => link.from != next.to) {
+        found.push(path + [next])
+      }
+    }
+  }
+
+  found
 }

@@ -36,8 +36,9 @@ These hold for every drawing and lineup. The proofs are about calls that return,
 - **No water moves in a dead leg or a closed loop,** which is any open pipework that's joined to the pools and drains through one joint at most. A pump or a doser that's running in one, or with no open path in or out, is always a fault. (loops.stet, flow.stet, faults.stet)
 - **If the pressure model pushes water along a whole open route** from a pool to a pool or a drain, all of that route flows, and no pump or doser on it is a fault. That the model pushes any water at all is only tested. (flow.stet, faults.stet)
 - **A lineup's faults are exactly** the running pumps and dosers with no water moving through them, and draining if a pool has an open path to a drain that isn't meant. The path that's shown is such a path. "It's meant" offers "draining the pool" only if no single backwash or rinse would do. (faults.stet)
-- **Neither a recorded click nor "It's meant" spreads a permit to another pool.** A new step keeps the permit of the one before only if no other pool can now drain. "It's meant" changes only permits, from its own step on, and none where a pool can drain that couldn't at that step. (faults.stet, procedure.stet)
-- **A procedure passes just when** there are no faults at its start or after any of its steps, and every step's part is still on the drawing. Each step's picture is the lineup that the steps so far have left, and its tick or warnings are for that lineup and that step's own permit. (procedure.stet)
+- **A mark never excuses a pool that it wasn't given for, and "draining the pool" never excuses another valve,** however the drawing and the lineup have changed since. A mark has exactly the pools that could drain when it was given, and "draining the pool" has exactly the valves that were open. Another valve is a fault if it's on any open path to a drain that doesn't come back on itself. It isn't one if water has to pass the same joint on its way to the valve and on its way from there to a drain. (faults.stet, detours.stet)
+- **A recorded click never makes a mark.** A new step has the mark of the one before, or none. "It's meant" mends its own step's draining and spoils no other's. It changes only marks, from its own step on, and gives only the mark for its own step's lineup. (procedure.stet)
+- **A procedure passes just when** there are no faults at its start or after any of its steps, and every step's part is still on the drawing. Each step's picture is the lineup that the steps so far have left, and its tick or warnings are for that lineup and that step's own mark. (procedure.stet)
 - **An isolation list cuts every drawn path between the part and any other pool or drain,** and has only the nearest valves, never the part itself. When the answer is that none can, there is such a path with no other valve on it. (isolation.stet)
 - **An isolation's procedure, done from normal running, ends with every listed valve closed,** and no pump or doser running that's shut in with the part. It stops dosers, then pumps, and then closes valves. It opens and starts nothing. It isn't proved to pass, so it gets a verdict like any other. (shutdown.stet)
 - **A saved isolation is out of date just when** its part has gone, or there's no step after which the valves that its own steps have closed cut every drawn path to the part. This covers only a procedure that records its part, which one that was written by hand or by an older build doesn't. (shutdown.stet)
@@ -54,13 +55,15 @@ Each change to the plant room is tested as a saved room is when it's read, and i
 - Where a run of valves turns round in Practice, that it accepts every other order that passes, and that leaving out the steps that only confirm a position leaves a procedure passing. In a run of more than eight valves, its search may give up and refuse an unusual order that would have passed.
 - Which pumps and dosers outside an isolation have to be stopped, and that no others are.
 - That a sound room reads back as it was saved, and that very large ids cause no panic.
-- That Operate drops a permit when another pool drains, and that Operate and Isolate let go of a part whose id has come to mean another.
+- That an older room's marks take their own steps' pools and valves.
+- That Operate keeps and drops its mark as a recording does, and that Operate and Isolate let go of a part whose id has come to mean another.
 - That "It's meant" reaches all the steps that it should, which color the water gets, the routes of pipes, reordering steps, Undo, and all that the page draws and says, including which lineup each tab shows.
 
 ## Where the brief was silent
 
 - The plant room is below its pools, so any open path to a drain counts as draining, even through a stopped pump. All pools are at one level.
-- Draining is unintended unless the step says otherwise. "Backwashing F1" allows only paths that go backward through F1, and "rinsing F1" only those that go forward. "Draining the pool" allows any. A permit carries on from click to click until the draining stops, or another pool starts to drain. A procedure can't start while draining.
+- Draining is unintended unless the step says otherwise. "Backwashing F1" allows only paths that go backward through F1, and "rinsing F1" only those that go forward. "Draining the pool" allows any path by its own valves. A mark carries on from click to click until its own pools stop draining. So a click that drains another pool is a fault, and taking that click back mends it. A procedure can't start while draining.
+- For a mark, a valve opens onto a dead end if water can get from it to a drain only by going back through a joint that it had to pass on its way there. That includes a closed loop, and a branch that a one-way valve shuts off. Among several one-way valves, the page may also count a path that crosses itself.
 - Water that only goes round a closed loop isn't flow, even if the loop hangs from a tee or a drain that a stream runs through. A side stream between two tees is flow, and so is a loop with both ends on one dot of a pool. An end with no pipe is capped.
 - A pump with an open way can still be blocked, if other pumps hold it back or all of its water comes straight back to it.
 - A saved room is refused if its parts overlap or share a tag, a step names a part that never existed, or its ids have run past 2^53. The page then shows the example, and offers to save the refused room to a file until the first change replaces it.

@@ -4,7 +4,7 @@ import ../navigation
 import ./player
 import ../diagram/diagram { Diagram }
 import ../diagram/scene { Scene }
-import ../rules/faults { Permit, faults, is_still_draining, permit_needed }
+import ../rules/faults { Mark, faults, mark_needed }
 import ../rules/plant { PartId }
 import ../rules/procedure { Procedure, departures }
 import ../rules/lineup { lineup_with, switched }
@@ -13,14 +13,14 @@ import ../wording
 import ../workspace { Report, Workspace }
 
 var changes = Map<PartId, Bool>()
-var permit = Permit.no_draining
+var mark = Mark {}
 
 // The drawing that those are about.
 var drawing = saved.plant
 
 pub live lineup = lineup_with(saved.plant, @changes)
-live found = faults(saved.plant, @lineup, @permit)
-live needed = permit_needed(saved.plant, @lineup)
+live found = faults(saved.plant, @lineup, @mark)
+live needed = mark_needed(saved.plant, @lineup)
 live moved = departures(saved.plant, @lineup)
 
 // After an Undo, or in another room, an id can mean some other part. So a switch is kept only for
@@ -30,18 +30,18 @@ task follow_changes {
 
   (was, now) = (replace(edit @drawing, saved.plant), saved.plant)
   @changes.retain((id, _) => was.parts.get(id) == now.parts.get(id))
-  @permit = :no_draining
+  @mark = Mark {}
 }
 
 fn switch(id: PartId) {
   next = switched(@lineup, id, not @lineup.has(id))
-  if not is_still_draining(saved.plant, @lineup, next) { @permit = :no_draining }
+  if not @mark.carries_on(saved.plant, @lineup, next) { @mark = Mark {} }
   @changes = departures(saved.plant, next)
 }
 
 pub fn reset() {
   @changes = Map()
-  @permit = :no_draining
+  @mark = Mark {}
 }
 
 pub view Operate() {
@@ -62,8 +62,8 @@ pub view Operate() {
         </p>
       </hgroup>
       if @found.any(fault => fault is :draining(_)) {
-        <button on.click={@permit = @needed}>
-          "It's meant: {wording.permit(saved.plant, @needed)}"
+        <button on.click={@mark = @needed}>
+          "It's meant: {wording.permit(saved.plant, @needed.permit)}"
         </button>
       }
       <h3>"Changed from normal running"</h3>

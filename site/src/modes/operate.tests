@@ -68,7 +68,7 @@ test "a second pool that starts to drain is a fault, though the first was meant 
   click_parts(tab, "V1")
   tab.click("It's meant: draining the pool")
   click_parts(tab, "V2")
-  expect tab.texts(css(".finding strong")) == ["Unintended draining."]
+  expect tab.texts(css(".finding")) == ["Unintended draining. Pool2 is open to Drain through V2."]
   tab.click("It's meant: draining the pool")
   click_parts(tab, "V1")
   expect tab.texts(css(".finding strong")) == ["No faults."]

@@ -3,7 +3,7 @@ import icons { Icon }
 import ../diagram/diagram { Diagram }
 import ../diagram/scene { Scene }
 import ../rules/drill { Drill }
-import ../rules/faults { Permit, faults }
+import ../rules/faults { Mark, faults }
 import ../rules/lineup { lineup_with, switched }
 import ../rules/plant { PartId }
 import ../rules/shutdown { is_out_of_date }
@@ -28,8 +28,8 @@ live lineup = if @score.slip is some(id) {
   @reached
 }
 
-live permit = @drill.map(it => it.procedure.permit_at(it.done)) else Permit.no_draining
-live found = faults(saved.plant, @lineup, @permit)
+live mark = @drill.map(it => it.procedure.mark_at(it.done)) else Mark {}
+live found = faults(saved.plant, @lineup, @mark)
 live hint = if @score.is_hinting { @drill?.next_step() } else { none }
 
 live scene = Scene {

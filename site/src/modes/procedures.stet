@@ -3,7 +3,7 @@ import icons { Icon }
 import widgets/menus
 import ../diagram/diagram { Diagram }
 import ../diagram/scene { Scene }
-import ../rules/faults { faults }
+import ../rules/faults { Mark, faults }
 import ../rules/lineup { lineup_with }
 import ../rules/procedure { Procedure, Review, Stage }
 import ../rules/shutdown { is_out_of_date }
@@ -27,7 +27,7 @@ live scene = Scene {
 
 fn normal_running() -> Stage {
   lineup = lineup_with(saved.plant, Map())
-  Stage { faults: faults(saved.plant, lineup, :no_draining), lineup }
+  Stage { faults: faults(saved.plant, lineup, Mark {}), lineup }
 }
 
 pub view Procedures() {

@@ -1,6 +1,6 @@
 // The controls for the step that's showing.
 import icons
-import ../rules/faults { permit_needed }
+import ../rules/faults { Mark, permit_needed }
 import ../rules/procedure { Stage, Step }
 import ../saved
 import ../wording
@@ -32,7 +32,7 @@ pub view StepEditor(procedure_id: Int, step: Step, stage: Stage) {
         "It's meant: {wording.permit(saved.plant, permit_needed(saved.plant, stage.lineup))}"
       </button>
     } else if step.permit != :no_draining {
-      <button on.click={change_step(step.id, it => it.permit = :no_draining)}>
+      <button on.click={change_step(step.id, it => it = it.with_mark(Mark {}))}>
         "Don't allow draining at this step"
       </button>
     }

@@ -1,4 +1,6 @@
+import json
 import test_tabs { BrowserTab, css, role }
+import ../rules/room { Room }
 import ./actions { add_pool, choose, click_parts, open_mode, start_recording }
 
 with test_tabs
@@ -113,4 +115,24 @@ test "a spa that's piped in later isn't meant to drain in the backwash, until th
   }
 
   expect tab.texts(css(".verdict")) == ["Passes, with no faults at any step."]
+}
+
+test "an older room's backwash is meant for the pools that it had when it was opened" {
+  set_time_limit(120s)
+  tab = open_mode("Draw")
+  add_pool(tab, "Spa", "V15")
+  var older = json.decode<Room>(tab.stored(:local, "plant-room") else "")
+  for edit procedure in older.procedures {
+    for edit step in procedure.steps { step.scope = none }
+  }
+
+  expect not json.encode(older).contains("scope")
+  tab.store(:local, "plant-room", json.encode(older))
+  tab.reload()
+  tab.click(role(:tab, "Procedures"))
+  expect tab.texts(css(".verdict")) == ["Passes, with no faults at any step."]
+  add_pool(tab, "Splash", "V16")
+  expect_the_backwash_to_drain(tab, "Splash")
+  tab.reload()
+  expect_the_backwash_to_drain(tab, "Splash")
 }

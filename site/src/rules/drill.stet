@@ -21,7 +21,7 @@ spec fn agree_at(plant: Plant, was: Procedure, now: Procedure, stage: Int) -> Bo
 }
 
 // Only valves have moved, and only between the stages `done` and `end`. So each pump and doser is
-// switched in the same lineup as it was, each stage has the same permit, and from `end` on it has
+// switched in the same lineup as it was, each stage has the same mark, and from `end` on it has
 // the same lineups.
 spec fn is_reordering(plant: Plant, was: Procedure, now: Procedure, done: Int, end: Int) -> Bool {
   identical(now.start, was.start)
@@ -31,7 +31,7 @@ spec fn is_reordering(plant: Plant, was: Procedure, now: Procedure, done: Int, e
       done < stage < end or agree_at(plant, was, now, stage)
     })
     and every i in 0..was.steps.size {
-      now.steps[i].permit == was.steps[i].permit
+      now.steps[i].mark() == was.steps[i].mark()
         and (i >= done or now.steps[i] == was.steps[i])
         and if plant.is_a(was.steps[i].part, :valve) {
           plant.is_a(now.steps[i].part, :valve)
@@ -97,7 +97,7 @@ pub fn Drill.attempt(edit self, plant: Plant, part: PartId) -> Bool {
 
   // A permit to drain is only ever used for the lineup that it was given for.
   claim every stage in 0..=@procedure.steps.size {
-    if @procedure.permit_at(stage) != :no_draining {
+    if @procedure.mark_at(stage).permit != :no_draining {
       agree_at(plant, old @procedure, @procedure, stage)
     }
   }
@@ -118,7 +118,7 @@ pub fn Drill.attempt(edit self, plant: Plant, part: PartId) -> Bool {
 fn is_checkpoint(plant: Plant, procedure: Procedure, stage: Int) -> Bool {
   require 1 <= stage < procedure.steps.size
 
-  procedure.permit_at(stage) != :no_draining
+  procedure.mark_at(stage).permit != :no_draining
     or goes_back(plant, procedure.steps, stage - 1) != goes_back(plant, procedure.steps, stage)
 }
 
@@ -165,7 +165,7 @@ fn with_next(plant: Plant, procedure: Procedure, done: Int, end: Int, part: Part
   next
 }
 
-// The permits stay where they were, since they describe stages and not valves.
+// The marks stay where they were, since they describe stages and not valves.
 fn brought_forward(procedure: Procedure, from: Int, to: Int) -> Procedure {
   require 0 <= to <= from < procedure.steps.size
   claim is_moved(procedure, result, from, to)
@@ -174,7 +174,12 @@ fn brought_forward(procedure: Procedure, from: Int, to: Int) -> Procedure {
   var order = copy procedure.steps
   moved = order.remove(from)
   order.insert(to, moved)
-  steps = List.filled_by(order.size, i => Step { ..order[i], permit: procedure.steps[i].permit })
+  steps = List.filled_by(order.size, i => Step {
+    ..order[i],
+    permit: procedure.steps[i].permit,
+    scope: procedure.steps[i].scope,
+  })
+
   prove switches(steps) == switches(order)
   Procedure { ..procedure, steps }
 }
@@ -209,7 +214,7 @@ fn finish_run(
   switched = procedure.steps[..done].map(step => step.part).sorted()
   if tried.has(switched) or tried.size == most_tries { return none }
   tried.add(switched)
-  if not faults(plant, procedure.lineup_at(plant, done), procedure.permit_at(done)).is_empty() {
+  if not faults(plant, procedure.lineup_at(plant, done), procedure.mark_at(done)).is_empty() {
     return none
   }
 

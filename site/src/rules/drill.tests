@@ -148,16 +148,17 @@ fn returns_home(plant: Plant, procedure: Procedure) -> List<Bool> {
 
 // The model: an order is right if the pump keeps its places among the valves, it has the recorded
 // lineup wherever that drains or turns round, and it would pass if it were recorded afresh, with
-// the same permits.
+// the same marks.
 fn is_right(plant: Plant, original: Procedure, order: [PartId]) -> Bool {
   parts = original.steps.map(step => step.part)
   homing = returns_home(plant, original)
   var again = recorded(plant, original.lineup_at(plant, 0), order)
   for i, step in original.steps {
-    again.steps[i].permit = step.permit
+    again.steps[i] = again.steps[i].with_mark(step.mark())
     keeps_place = order[i] == step.part and order[..i].sorted() == parts[..i].sorted()
     if step.part == id(plant, "P1") and not keeps_place { return false }
-    has_to_match = original.permit_at(i) != :no_draining or (i > 0 and homing[i - 1] != homing[i])
+    has_to_match =
+      original.mark_at(i).permit != :no_draining or (i > 0 and homing[i - 1] != homing[i])
     if has_to_match and again.lineup_at(plant, i) != original.lineup_at(plant, i) { return false }
   }
 

@@ -56,7 +56,8 @@ const runs: List<List<Fitted>> = [
 
 pub fn example_room() -> Room {
   plant = example_plant() catch _ { panic("the example can't be drawn") }
-  Room { plant, procedures: [backwash(), changeover(), hurried_backwash()] }
+  procedures = [backwash(), changeover(), hurried_backwash()].map(it => it.with_scopes(plant))
+  Room { plant, procedures }
 }
 
 // Parts are numbered from zero as they're added, which is in the table's order.

@@ -15,7 +15,7 @@ test "the example's backwash filters, washes, rinses and filters again" {
 test "only the hurried backwash fails" {
   room = example_room()
   expect room.procedures.map(each_one => each_one.review(room.plant).passes) == [true, true, false]
-  expect hurried_backwash().review(room.plant).stages.map(stage => stage.faults.size)
+  expect room.procedures[2].review(room.plant).stages.map(stage => stage.faults.size)
     == [0, 1, 0, 0, 1, 0, 1, 0]
 }
 

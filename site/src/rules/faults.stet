@@ -1,4 +1,7 @@
 // What can be wrong with one lineup.
+import ./detours {
+  detour, has_no_dead_end, is_on_the_way, never_comes_back, plainest_detour, reaches_drain,
+}
 import ./flow { flow, has_exit, has_supply, is_driven, is_in_a_dead_end }
 import ./lineup { Lineup, is_open, open_links, ports_of }
 import ./plant { Link, PartId, Plant, Port, backward, forward, inlet, outlet }
@@ -7,6 +10,12 @@ import ./search { explore, leads, misses_nothing, stays_on }
 // How water is meant to be reaching a drain. A backwash sends all of it backward through a filter,
 // and a rinse sends all of it forward.
 pub type Permit = no_draining | backwash(PartId) | rinse(PartId) | any_route
+
+// What a permit was given for: the pools that could drain and, for any route, the open valves.
+pub data Scope { pools: List<PartId> = [], valves: List<PartId> = [] }
+
+// What "It's meant" gives. `Mark {}` excuses nothing.
+pub data Mark { permit: Permit = :no_draining, scope: Scope = Scope {} }
 
 pub type Fault =
   | blocked_pump(PartId)
@@ -31,29 +40,39 @@ spec fn is_meant(permit: Permit, link: Link) -> Bool {
   permit == :any_route or (link.crosses(id) and link.from != link.to and permit == purpose)
 }
 
-// An open path from a pool to a drain, which the permit doesn't cover.
-pub spec fn is_leak(plant: Plant, lineup: Lineup, permit: Permit, path: [Link]) -> Bool {
-  reaches_drain(plant, path)
-    and every link in path { is_open(plant, lineup, link) and not is_meant(permit, link) }
+// An open path from a pool to a drain.
+pub spec fn drains(plant: Plant, lineup: Lineup, path: [Link]) -> Bool {
+  reaches_drain(plant, path) and every link in path { is_open(plant, lineup, link) }
 }
 
-spec fn reaches_drain(plant: Plant, path: [Link]) -> Bool {
-  path.last() is some(link)
-    and plant.is_a(link.to.part, :drain)
-    and leads(path, ports_of(plant, :pool), link.to)
+pub spec fn can_drain(plant: Plant, lineup: Lineup, pool: PartId) -> Bool {
+  any path: List<Link> { drains(plant, lineup, path) and path[0].from.part == pool }
 }
 
-// Some open path leads from this pool to a drain.
-spec fn can_drain(plant: Plant, lineup: Lineup, pool: PartId) -> Bool {
-  any path: List<Link> {
-    is_leak(plant, lineup, :no_draining, path) and path[0].from.part == pool
-  }
+spec fn is_off_route(plant: Plant, lineup: Lineup, permit: Permit, path: [Link]) -> Bool {
+  drains(plant, lineup, path) and every link in path { not is_meant(permit, link) }
 }
 
-pub spec fn drains_no_other_pool(plant: Plant, before: Lineup, after: Lineup) -> Bool {
-  every pool: PartId {
-    if can_drain(plant, after, pool) { can_drain(plant, before, pool) }
-  }
+// The link goes through a valve that isn't one of these, and that opens onto more than a dead end.
+spec fn is_another_valve(plant: Plant, lineup: Lineup, valves: [PartId], link: Link) -> Bool {
+  id = link.from.part
+  link.crosses(id)
+    and plant.is_a(id, :valve)
+    and not valves.has(id)
+    and is_on_the_way(plant, open_links(plant, lineup), link)
+}
+
+// An open path from a pool to a drain, which the mark doesn't excuse.
+pub spec fn is_leak(plant: Plant, lineup: Lineup, mark: Mark, path: [Link]) -> Bool {
+  drains(plant, lineup, path)
+    and (not mark.scope.pools.has(path[0].from.part)
+      or is_off_route(plant, lineup, mark.permit, path)
+      or (mark.permit == :any_route
+        and any link in path { is_another_valve(plant, lineup, mark.scope.valves, link) }))
+}
+
+pub spec fn has_no_leak(plant: Plant, lineup: Lineup, mark: Mark) -> Bool {
+  every path: List<Link> { not is_leak(plant, lineup, mark, path) }
 }
 
 pub spec fn is_running(plant: Plant, lineup: Lineup, id: PartId) -> Bool {
@@ -61,10 +80,10 @@ pub spec fn is_running(plant: Plant, lineup: Lineup, id: PartId) -> Bool {
 }
 
 // Every pump and doser that's running has water moving through it, and nothing leaks.
-pub spec fn is_safe(plant: Plant, lineup: Lineup, permit: Permit) -> Bool {
+pub spec fn is_safe(plant: Plant, lineup: Lineup, mark: Mark) -> Bool {
   (every id: PartId {
     if is_running(plant, lineup, id) { flow(plant, lineup).any(link => link.crosses(id)) }
-  }) and (every path: List<Link> { not is_leak(plant, lineup, permit, path) })
+  }) and has_no_leak(plant, lineup, mark)
 }
 
 spec fn is_on_an_open_path(plant: Plant, lineup: Lineup, id: PartId) -> Bool {
@@ -80,8 +99,8 @@ spec fn is_blamed(found: [Fault], id: PartId) -> Bool {
   found.has(:blocked_pump(id)) or found.has(:dosing_without_flow(id))
 }
 
-pub fn faults(plant: Plant, lineup: Lineup, permit: Permit) -> List<Fault> {
-  claim result.is_empty() == is_safe(plant, lineup, permit)
+pub fn faults(plant: Plant, lineup: Lineup, mark: Mark) -> List<Fault> {
+  claim result.is_empty() == is_safe(plant, lineup, mark)
 
   // Each fault names the right part or path, and none is left out.
   claim every id: PartId {
@@ -95,11 +114,11 @@ pub fn faults(plant: Plant, lineup: Lineup, permit: Permit) -> List<Fault> {
   }
 
   claim every fault in result {
-    fault != :removed_part and if fault is :draining(path) { is_leak(plant, lineup, permit, path) }
+    fault != :removed_part and if fault is :draining(path) { is_leak(plant, lineup, mark, path) }
   }
 
   claim every path: List<Link> {
-    if is_leak(plant, lineup, permit, path) { result.any(fault => fault is :draining(_)) }
+    if is_leak(plant, lineup, mark, path) { result.any(fault => fault is :draining(_)) }
   }
 
   // Whatever the pressure model says, a pump or a doser is never passed while it's running shut in.
@@ -127,7 +146,7 @@ pub fn faults(plant: Plant, lineup: Lineup, permit: Permit) -> List<Fault> {
 
   moving = flow(plant, lineup)
   var found = starved(plant, lineup, moving)
-  if find_leak(plant, lineup, permit, moving) is some(path) { found.push(:draining(path)) }
+  if find_leak(plant, lineup, mark, moving) is some(path) { found.push(:draining(path)) }
   found
 }
 
@@ -153,28 +172,65 @@ fn starved(plant: Plant, lineup: Lineup, moving: [Link]) -> List<Fault> {
 
 // Any open path counts, since a pool will siphon along it once the pumps stop. But if water is
 // moving along one, that's the one to show.
-fn find_leak(plant: Plant, lineup: Lineup, permit: Permit, moving: [Link]) -> List<Link>? {
-  claim if result is some(path) { is_leak(plant, lineup, permit, path) }
-  claim if result is none {
-    every path: List<Link> { not is_leak(plant, lineup, permit, path) }
+fn find_leak(plant: Plant, lineup: Lineup, mark: Mark, moving: [Link]) -> List<Link>? {
+  claim if result is some(path) { is_leak(plant, lineup, mark, path) }
+  claim if result is none { has_no_leak(plant, lineup, mark) }
+
+  open = open_links(plant, lineup)
+  pools = ports_of(plant, :pool)
+  other_pools = pools.filter(port => not mark.scope.pools.has(port.part))
+  if path_to_show(plant, open, other_pools, moving) is some(path) { return path }
+  if mark.permit == :any_route {
+    return by_another_valve(plant, lineup, mark.scope.valves, moving)
   }
 
-  uncovered = open_links(plant, lineup).filter(link => not permit.covers(link))
-  pools = ports_of(plant, :pool)
-  shortest = try path_to_drain(plant, uncovered, pools)
-  path_to_drain(plant, uncovered.filter(link => moving.has(link)), pools) else shortest
+  meant_pools = pools.filter(port => mark.scope.pools.has(port.part))
+  path_to_show(plant, open.filter(link => not mark.permit.covers(link)), meant_pools, moving)
+}
+
+spec fn drains_along(plant: Plant, links: [Link], pools: [Port], path: [Link]) -> Bool {
+  reaches_drain(plant, path) and stays_on(path, links) and pools.has(path[0].from)
+}
+
+fn path_to_show(plant: Plant, links: [Link], pools: [Port], moving: [Link]) -> List<Link>? {
+  proved require every port in pools { plant.is_a(port.part, :pool) }
+  claim if result is some(path) { drains_along(plant, links, pools, path) }
+  claim if result is none {
+    every path: List<Link> { not drains_along(plant, links, pools, path) }
+  }
+
+  shortest = try path_to_drain(plant, links, pools)
+  path_to_drain(plant, links.filter(link => moving.has(link)), pools) else shortest
+}
+
+fn by_another_valve(plant: Plant, lineup: Lineup, valves: [PartId], moving: [Link]) -> List<Link>? {
+  claim if result is some(path) {
+    drains(plant, lineup, path)
+      and any link in path { is_another_valve(plant, lineup, valves, link) }
+  }
+
+  claim if result is none {
+    every link: Link { not is_another_valve(plant, lineup, valves, link) }
+  }
+
+  open = open_links(plant, lineup)
+  others = open.filter(link => {
+    id = link.from.part
+    link.crosses(id)
+      and plant.is_a(id, :valve)
+      and not valves.has(id)
+      and detour(plant, open, link) is not none
+  })
+
+  plainest = try plainest_detour(plant, open, others)
+  plainest_detour(plant, open.filter(link => moving.has(link)), others) else plainest
 }
 
 fn path_to_drain(plant: Plant, links: [Link], pools: [Port]) -> List<Link>? {
   proved require every port in pools { plant.is_a(port.part, :pool) }
-  claim if result is some(path) {
-    reaches_drain(plant, path) and stays_on(path, links) and pools.has(path[0].from)
-  }
-
+  claim if result is some(path) { drains_along(plant, links, pools, path) }
   claim if result is none {
-    every path: List<Link> {
-      not (reaches_drain(plant, path) and stays_on(path, links) and pools.has(path[0].from))
-    }
+    every path: List<Link> { not drains_along(plant, links, pools, path) }
   }
 
   paths = explore(links, pools)
@@ -192,7 +248,7 @@ fn path_to_drain(plant: Plant, links: [Link], pools: [Port]) -> List<Link>? {
 }
 
 pub fn is_draining(plant: Plant, lineup: Lineup) -> Bool {
-  claim result == any path: List<Link> { is_leak(plant, lineup, :no_draining, path) }
+  claim result == any path: List<Link> { drains(plant, lineup, path) }
 
   path_to_drain(plant, open_links(plant, lineup), ports_of(plant, :pool)) is not none
 }
@@ -204,30 +260,49 @@ fn is_pool_draining(plant: Plant, lineup: Lineup, pool: PartId) -> Bool {
   path_to_drain(plant, open_links(plant, lineup), ports) is not none
 }
 
-// Whether a permit that was given for one lineup carries on to a later one. It doesn't say which
-// pool it's for, so it has to be given again once another pool is draining.
-pub fn is_still_draining(plant: Plant, before: Lineup, after: Lineup) -> Bool {
-  claim result == (is_draining(plant, after) and drains_no_other_pool(plant, before, after))
+pub fn draining_pools(plant: Plant, lineup: Lineup) -> List<PartId> {
+  claim every id: PartId { result.has(id) == can_drain(plant, lineup, id) }
 
-  pools = plant.parts.keys().filter(id => plant.is_a(id, :pool))
-  prove every id: PartId {
-    if can_drain(plant, after, id) { pools.has(id) }
+  plant.parts.keys().filter(id => plant.is_a(id, :pool) and is_pool_draining(plant, lineup, id))
+}
+
+// The permit, given for the plant just as it is in this lineup.
+pub fn Permit.given_at(self, plant: Plant, lineup: Lineup) -> Mark {
+  claim result.permit == self
+  claim every id: PartId { result.scope.pools.has(id) == can_drain(plant, lineup, id) }
+  claim every id: PartId {
+    result.scope.valves.has(id)
+      == (self == :any_route and plant.is_a(id, :valve) and lineup.has(id))
   }
 
-  is_draining(plant, after)
-    and pools.all(
-      id => is_pool_draining(plant, before, id) or not is_pool_draining(plant, after, id)
-    )
+  valves = plant.parts.keys()
+    .filter(id => self == :any_route and plant.is_a(id, :valve) and lineup.has(id))
+  Mark { permit: self, scope: Scope { pools: draining_pools(plant, lineup), valves } }
+}
+
+// A mark lasts from one lineup to the next for as long as one of its own pools goes on draining.
+pub fn Mark.carries_on(self, plant: Plant, before: Lineup, after: Lineup) -> Bool {
+  claim result
+    == any id in @scope.pools { can_drain(plant, before, id) and can_drain(plant, after, id) }
+
+  @scope.pools.any(id => is_pool_draining(plant, before, id) and is_pool_draining(plant, after, id))
+}
+
+pub fn Mark.excuses_all(self, plant: Plant, lineup: Lineup) -> Bool {
+  claim result == has_no_leak(plant, lineup, self)
+
+  find_leak(plant, lineup, self, []) is none
 }
 
 spec fn covers_all(plant: Plant, lineup: Lineup, permit: Permit) -> Bool {
-  every path: List<Link> { not is_leak(plant, lineup, permit, path) }
+  every path: List<Link> { not is_off_route(plant, lineup, permit, path) }
 }
 
 fn is_enough(plant: Plant, lineup: Lineup, permit: Permit) -> Bool {
   claim result == covers_all(plant, lineup, permit)
 
-  find_leak(plant, lineup, permit, []) is none
+  uncovered = open_links(plant, lineup).filter(link => not permit.covers(link))
+  path_to_drain(plant, uncovered, ports_of(plant, :pool)) is none
 }
 
 // The narrowest permit that covers whatever this lineup drains.
@@ -254,4 +329,50 @@ pub fn permit_needed(plant: Plant, lineup: Lineup) -> Permit {
   }
 
   narrow.first_where(permit => is_enough(plant, lineup, permit)) else :any_route
+}
+
+// The mark that "It's meant" gives in this lineup.
+pub fn mark_needed(plant: Plant, lineup: Lineup) -> Mark {
+  claim has_no_leak(plant, lineup, result)
+
+  permit_needed(plant, lineup).given_at(plant, lineup)
+}
+
+spec fn keeps_to(plant: Plant, open_valves: Lineup, path: [Link]) -> Bool {
+  every link in path {
+    id = link.from.part
+    if link.crosses(id) and plant.is_a(id, :valve) { open_valves.has(id) }
+  }
+}
+
+// What a supervisor relies on, however the drawing and the lineup have changed since a mark was
+// given. If there's no fault, a pool that can drain could drain then, and under "draining the pool"
+// each valve on its way was open then.
+pub proof fn excuses_only_what_was_meant(
+  was: Plant,
+  marked: Lineup,
+  permit: Permit,
+  now: Plant,
+  lineup: Lineup,
+) {
+  claim if permit.given_at(was, marked) returns mark {
+    if faults(now, lineup, mark) returns found {
+      every path: List<Link> {
+        if found.is_empty() and drains(now, lineup, path) {
+          can_drain(was, marked, path[0].from.part)
+            and if permit == :any_route and never_comes_back(path) { keeps_to(now, marked, path) }
+        }
+      }
+    }
+  }
+
+  prove every path: List<Link> {
+    every at in 0..path.size {
+      if drains(now, lineup, path) and never_comes_back(path) {
+        is_on_the_way(now, open_links(now, lineup), path[at])
+      }
+    }
+  } by {
+    has_no_dead_end(now, open_links(now, lineup), path, at)
+  }
 }

@@ -2,18 +2,28 @@
 // Stage 0 is the plant before any step, and stage n is the plant after step n.
 import json { Json }
 import ./faults {
-  Fault, Permit, drains_no_other_pool, faults, is_safe, is_still_draining, permit_needed,
+  Fault, Mark, Permit, Scope, faults, has_no_leak, is_safe, mark_needed, permit_needed,
 }
 import ./lineup { Lineup, lineup_with, switched }
 import ./plant { PartId, Plant }
 
-// `permit` is the draining that's meant to be going on once the step is done.
+// `permit` and `scope` are the step's mark: the draining that's meant to be going on once it's
+// done. An older page saved a permit without its scope.
 pub data Step {
   key id: Int,
   part: PartId,
   is_on: Bool,
   permit: Permit = :no_draining,
   note: Text = "",
+  scope: Scope? = none,
+}
+
+pub fn Step.mark(self) -> Mark { Mark { permit: @permit, scope: @scope else Scope {} } }
+
+pub fn Step.with_mark(self, mark: Mark) -> Step {
+  claim result.mark() == mark
+
+  Step { ..self, permit: mark.permit, scope: if mark == Mark {} { none } else { mark.scope } }
 }
 
 // `start` has the parts that don't begin in their normal positions. `isolates` is the part that
@@ -54,30 +64,30 @@ pub fn Procedure.lineup_at(self, plant: Plant, stage: Int) -> Lineup {
 
 pub fn Procedure.ending(self, plant: Plant) -> Lineup { @lineup_at(plant, @steps.size) }
 
-pub fn Procedure.permit_at(self, stage: Int) -> Permit {
-  if stage == 0 { :no_draining } else { @steps[stage - 1].permit }
+pub fn Procedure.mark_at(self, stage: Int) -> Mark {
+  if stage == 0 { Mark {} } else { @steps[stage - 1].mark() }
 }
 
 // `found` has the faults of this lineup, and one more if the step's part has gone.
 spec fn are_faults_after(plant: Plant, step: Step, lineup: Lineup, found: [Fault]) -> Bool {
-  own = faults(plant, lineup, step.permit)
+  own = faults(plant, lineup, step.mark())
   if plant.is_operated(step.part) { found == own } else { found == own + [Fault.removed_part] }
 }
 
 fn Procedure.stage(self, plant: Plant, stage: Int) -> Stage {
   require 0 <= stage <= @steps.size
   claim result.faults.is_empty()
-    == (is_safe(plant, @lineup_at(plant, stage), @permit_at(stage))
+    == (is_safe(plant, @lineup_at(plant, stage), @mark_at(stage))
       and (stage == 0 or plant.is_operated(@steps[stage - 1].part)))
   claim identical(result.lineup, @lineup_at(plant, stage))
   claim if stage == 0 {
-    result.faults == faults(plant, result.lineup, :no_draining)
+    result.faults == faults(plant, result.lineup, Mark {})
   } else {
     are_faults_after(plant, @steps[stage - 1], result.lineup, result.faults)
   }
 
   lineup = @lineup_at(plant, stage)
-  var found = faults(plant, lineup, @permit_at(stage))
+  var found = faults(plant, lineup, @mark_at(stage))
   if stage > 0 and not plant.is_operated(@steps[stage - 1].part) { found.push(:removed_part) }
   Stage { lineup, faults: found }
 }
@@ -87,8 +97,8 @@ pub fn Procedure.review(self, plant: Plant) -> Review {
 
   // It passes just when the plant is safe at the start and after every step.
   claim result.passes
-    == (is_safe(plant, @lineup_at(plant, 0), :no_draining) and every i, step in @steps {
-      plant.is_operated(step.part) and is_safe(plant, @lineup_at(plant, i + 1), step.permit)
+    == (is_safe(plant, @lineup_at(plant, 0), Mark {}) and every i, step in @steps {
+      plant.is_operated(step.part) and is_safe(plant, @lineup_at(plant, i + 1), step.mark())
     })
 
   // Each stage's picture is the plant as the steps so far have left it.
@@ -96,8 +106,8 @@ pub fn Procedure.review(self, plant: Plant) -> Review {
     every id: PartId { stage.lineup.has(id) == is_on_at(plant, self, i, id) }
   }
 
-  // Its warnings are the faults of that same picture, under that step's own permit.
-  claim result.stages[0].faults == faults(plant, result.stages[0].lineup, :no_draining)
+  // Its warnings are the faults of that same picture, under that step's own mark.
+  claim result.stages[0].faults == faults(plant, result.stages[0].lineup, Mark {})
   claim every i, step in @steps {
     are_faults_after(plant, step, result.stages[i + 1].lineup, result.stages[i + 1].faults)
   }
@@ -105,7 +115,7 @@ pub fn Procedure.review(self, plant: Plant) -> Review {
   // A trainee never sees a tick beside an unsafe picture, or a picture that the step wouldn't give.
   claim every i, step in @steps {
     if result.stages[i + 1].faults.is_empty() {
-      is_safe(plant, result.stages[i + 1].lineup, step.permit)
+      is_safe(plant, result.stages[i + 1].lineup, step.mark())
     }
   }
 
@@ -126,8 +136,8 @@ pub fn Review.first_failure(self) -> Int? {
   @stages.find_where(stage => not stage.faults.is_empty())
 }
 
-// Adds a step after this stage that switches the part over. A permit to drain carries on to the new
-// step only while the same pools are open to a drain, so it can't excuse some later mistake.
+// Adds a step after this stage that switches the part over. A mark carries on to the new step only
+// while its draining does, so it can't excuse some later mistake.
 pub fn Procedure.record(edit self, plant: Plant, stage: Int, part: PartId) {
   require 0 <= stage <= @steps.size
   claim @steps == old @steps[..stage] + [@steps[stage]] + old @steps[stage..]
@@ -135,18 +145,14 @@ pub fn Procedure.record(edit self, plant: Plant, stage: Int, part: PartId) {
   claim every step in old @steps { step.id != @steps[stage].id }
 
   // A click never excuses draining by itself.
-  claim @steps[stage].permit == :no_draining or @steps[stage].permit == (old self).permit_at(stage)
-  claim if @steps[stage].permit != :no_draining {
-    before = (old self).lineup_at(plant, stage)
-    drains_no_other_pool(plant, before, switched(before, part, @steps[stage].is_on))
-  }
+  claim @steps[stage].mark() == Mark {} or @steps[stage].mark() == (old self).mark_at(stage)
 
   before = @lineup_at(plant, stage)
   is_on = not before.has(part)
-  carries_on = is_still_draining(plant, before, switched(before, part, is_on))
-  permit = if carries_on { @permit_at(stage) } else { Permit.no_draining }
-  id = unused_id(@steps.map(step => step.id))
-  @steps.insert(stage, Step { id, part, is_on, permit })
+  mark = @mark_at(stage)
+  carries_on = mark.carries_on(plant, before, switched(before, part, is_on))
+  step = Step { id: unused_id(@steps.map(other => other.id)), part, is_on }
+  @steps.insert(stage, if carries_on { step.with_mark(mark) } else { step })
 }
 
 // An id for a new step or procedure. One more than the largest won't do, since a file can have any.
@@ -162,31 +168,64 @@ pub fn unused_id(ids: [Int]) -> Int {
 pub fn Procedure.allow_draining(edit self, plant: Plant, stage: Int) {
   require 1 <= stage <= @steps.size
   claim @steps.size == old @steps.size and identical(@start, old @start)
-  claim every i, step in old @steps { @steps[i] == Step { ..step, permit: @steps[i].permit } }
-
-  // It excuses no earlier step, and none at which some other pool is draining.
   claim every i, step in old @steps {
-    if @steps[i].permit != step.permit {
-      i + 1 >= stage
-        and drains_no_other_pool(
-          plant,
-          (old self).lineup_at(plant, stage),
-          (old self).lineup_at(plant, i + 1),
-        )
+    @steps[i] == Step { ..step, permit: @steps[i].permit, scope: @steps[i].scope }
+  }
+
+  // It changes no earlier step, and the only mark that it gives is the one for this stage.
+  claim every i, step in old @steps {
+    @steps[i] == step
+      or (i + 1 >= stage
+        and @steps[i].mark() == mark_needed(plant, (old self).lineup_at(plant, stage)))
+  }
+
+  // It mends this step's draining, and spoils no other's.
+  claim every i, step in old @steps {
+    if i + 1 == stage or has_no_leak(plant, (old self).lineup_at(plant, i + 1), step.mark()) {
+      has_no_leak(plant, (old self).lineup_at(plant, i + 1), @steps[i].mark())
     }
   }
 
   recorded = copy self
   meant = recorded.lineup_at(plant, stage)
-  permit = permit_needed(plant, meant)
+  mark = mark_needed(plant, meant)
   for later in stage..=@steps.size {
+    invariant @steps.size == recorded.steps.size
+    invariant every i, was in recorded.steps {
+      if (i + 1 == stage and later > stage)
+          or has_no_leak(plant, recorded.lineup_at(plant, i + 1), was.mark()) {
+        has_no_leak(plant, recorded.lineup_at(plant, i + 1), @steps[i].mark())
+      }
+    }
+
     lineup = recorded.lineup_at(plant, later)
-    if permit_needed(plant, lineup) != permit or not is_still_draining(plant, meant, lineup) {
+    if permit_needed(plant, lineup) != mark.permit or not mark.carries_on(plant, meant, lineup) {
       return
     }
 
-    @steps[later - 1].permit = permit
+    // A step that drains more than this one still takes the mark, so its warning shows what's new.
+    step = recorded.steps[later - 1]
+    if mark.excuses_all(plant, lineup) or not step.mark().excuses_all(plant, lineup) {
+      @steps[later - 1] = step.with_mark(mark)
+    }
   }
+}
+
+// Gives each permit that has no scope the pools and valves of its own step.
+pub fn Procedure.with_scopes(self, plant: Plant) -> Procedure {
+  // A mark that has its scope keeps it.
+  claim result.steps.size == @steps.size
+  claim every i, step in @steps {
+    if step.scope is not none { result.steps[i] == step }
+  }
+
+  steps = List.filled_by(@steps.size, i => {
+    step = @steps[i]
+    if step.permit == :no_draining or step.scope is not none { return step }
+    step.with_mark(step.permit.given_at(plant, @lineup_at(plant, i + 1)))
+  })
+
+  Procedure { ..self, steps }
 }
 
 // The parts that this lineup has out of their normal positions, and whether each is on.

@@ -1,7 +1,5 @@
 import random { Rng }
-import ./lineup { open_links, ports_of }
-import ./plant { Link }
-import ./sketch { all_paths, controls, id, on, random_plant, sketch, tags }
+import ./sketch { controls, id, on, paths_to_drains, random_plant, sketch, tags, valves_on }
 
 fn loop_with_drain() -> Plant { sketch(["Pool P1 T1 V1 D1 Pool", "T1 V2 Drain"]) }
 
@@ -41,13 +39,13 @@ test "a step that's recorded in the middle switches the part as it was then" {
 
 test "a permit carries on while the draining does, and no longer" {
   plant = loop_with_drain()
-  var procedure = recorded(plant, "V2")
-  procedure.steps[0].permit = :any_route
+  var procedure = recorded(plant, "V1 V2")
+  procedure.allow_draining(plant, 2)
   for tag in ["V1", "V2", "V2"] {
     procedure.record(plant, procedure.steps.size, id(plant, tag))
   }
 
-  expect procedure.review(plant).stages.map(stage => stage.faults.size) == [0, 0, 0, 0, 1]
+  expect procedure.review(plant).stages.map(stage => stage.faults.size) == [0, 0, 0, 0, 0, 1]
 }
 
 test "a step for a part that's been removed fails" {
@@ -60,7 +58,7 @@ test "a step for a part that's been removed fails" {
 test "a permit that's left over on a dry step isn't passed on" {
   plant = loop_with_drain()
   var procedure = recorded(plant, "V1")
-  procedure.steps[0].permit = :any_route
+  procedure.steps[0] = procedure.steps[0].with_mark(mark_needed(plant, on(plant, "V1 V2")))
   procedure.record(plant, 1, id(plant, "V2"))
   expect procedure.review(plant).first_failure() == 2
 }
@@ -77,11 +75,6 @@ test "saying that one pool is meant to drain doesn't excuse a click that drains 
   expect said_after.review(plant).first_failure() == 2
   said_after.allow_draining(plant, 2)
   expect said_after.review(plant).passes
-}
-
-fn paths_to_drains(plant: Plant, lineup: Lineup) -> List<List<Link>> {
-  all_paths(open_links(plant, lineup), ports_of(plant, :pool))
-    .filter(path => plant.is_a(path[path.size - 1].to.part, :drain))
 }
 
 // Records a click anywhere, removes or moves a step, lays a pipe, or changes a normal position.
@@ -113,13 +106,40 @@ test "whatever changes after a mark is given, no other pool or valve drains unno
     meddle(edit rng, edit plant, edit procedure)
     for stage in procedure.review(plant).stages {
       for path in paths_to_drains(plant, stage.lineup) {
-        valves =
-          path.filter(link => link.crosses(link.to.part) and plant.is_a(link.to.part, :valve))
         if not could_drain.has(path[0].from.part)
-            or (is_draining_the_pool and valves.any(link => not was_open.has(link.to.part))) {
+            or (is_draining_the_pool and valves_on(plant, path).any(it => not was_open.has(it))) {
           expect stage.faults.any(fault => fault is :draining(_))
         }
       }
     }
   }
+}
+
+fn failing_stages(plant: Plant, procedure: Procedure) -> List<Int> {
+  stages = procedure.review(plant).stages
+  List.filled_by(stages.size, i => i).filter(i => not stages[i].faults.is_empty())
+}
+
+test "a mark that's given afterward shows what's new at a later step, and spoils no later mark" {
+  plant = sketch(["Pool V1 Drain", "Pool V2 S1 Drain"])
+  var procedure = recorded(plant, "V1 V2 V2 V1")
+  procedure.allow_draining(plant, 1)
+  expect failing_stages(plant, procedure) == [2]
+  expect procedure.review(plant).stages[2].faults[0] is :draining(path)
+    and valves_on(plant, path) == [id(plant, "V2")]
+  for stage in [2, 1] {
+    procedure.allow_draining(plant, stage)
+    expect failing_stages(plant, procedure) == []
+  }
+}
+
+test "a mark ends when its own pool stops draining, though another hasn't" {
+  plant = sketch(["Pool1 V1 Drain", "Pool2 V2 Drain"])
+  var procedure = recorded(plant, "V1")
+  procedure.allow_draining(plant, 1)
+  for tag in ["V2", "V1", "V1", "V2"] {
+    procedure.record(plant, procedure.steps.size, id(plant, tag))
+  }
+
+  expect failing_stages(plant, procedure) == [2, 3, 4, 5]
 }

@@ -31,13 +31,18 @@ pub fn read_room(text: Str) -> Room? {
 
   claim if result is some(room) { room.plant.is_within_id_limit() }
 
-  room = try json.try_decode<Room>(text)
+  var room = try json.try_decode<Room>(text)
+  room.procedures = room.procedures.map(procedure => procedure.with_scopes(room.plant))
   if room.is_sound() { room } else { none }
 }
 
 spec fn names(procedure: Procedure, id: PartId) -> Bool {
   procedure.start.has(id) or procedure.isolates == id or any step in procedure.steps {
-    step.part == id or step.permit == :backwash(id) or step.permit == :rinse(id)
+    step.part == id
+      or step.permit == :backwash(id)
+      or step.permit == :rinse(id)
+      or step.mark().scope.pools.has(id)
+      or step.mark().scope.valves.has(id)
   }
 }
 
@@ -55,10 +60,14 @@ fn suits(plant: Plant, procedure: Procedure) -> Bool {
 }
 
 fn could_be_recorded(plant: Plant, step: Step) -> Bool {
-  (plant.is_operated(step.part) or was_removed(plant, step.part)) and match step.permit {
-    :backwash(id) | :rinse(id) => plant.is_a(id, :filter) or was_removed(plant, id)
-    :no_draining | :any_route => true
-  }
+  scope = step.mark().scope
+  (plant.is_operated(step.part) or was_removed(plant, step.part))
+    and scope.pools.all(id => plant.is_a(id, :pool) or was_removed(plant, id))
+    and scope.valves.all(id => plant.is_a(id, :valve) or was_removed(plant, id))
+    and match step.permit {
+      :backwash(id) | :rinse(id) => plant.is_a(id, :filter) or was_removed(plant, id)
+      :no_draining | :any_route => true
+    }
 }
 
 fn was_removed(plant: Plant, id: PartId) -> Bool {

@@ -1,4 +1,5 @@
 import ./example { example_room }
+import ./faults { Scope }
 import ./part { Cell, Facing, Kind, Part }
 import ./plant { Refusal, inlet, outlet }
 import ./sketch { id }
@@ -46,10 +47,52 @@ test "a permit has to name a filter" {
   expect read_edited(purpose + "16", purpose + each("33", "32")) is none
 }
 
+test "a mark has to name pools and valves" {
+  for wrong in ["33", "-1", "3"] {
+    expect read_edited(`"pools":[0]`, `"pools":[0,` + wrong + "]") is none
+    expect read_edited(`"valves":[]`, `"valves":[` + wrong + "]") is none
+  }
+
+  expect read_edited(`"valves":[]`, `"valves":[1]`) is not none
+}
+
+// A pool drains by V1 or V2, and the steps open both and then close them.
+const older_room = `{"plant":{"parts":[`
+  + `[0,{"kind":"pool","tag":"Pool","at":{"x":3,"y":2}}],`
+  + `[1,{"kind":"valve","tag":"V1","at":{"x":8,"y":2}}],`
+  + `[2,{"kind":"valve","tag":"V2","at":{"x":8,"y":4}}],`
+  + `[3,{"kind":"drain","tag":"Drain","at":{"x":12,"y":2}}]],"pipes":[`
+  + `{"from":{"part":0,"side":"outlet"},"to":{"part":1,"side":"inlet"}},`
+  + `{"from":{"part":0,"side":"outlet"},"to":{"part":2,"side":"inlet"}},`
+  + `{"from":{"part":1,"side":"outlet"},"to":{"part":3,"side":"inlet"}},`
+  + `{"from":{"part":2,"side":"outlet"},"to":{"part":3,"side":"inlet"}}],"next_id":4},`
+  + `"procedures":[{"id":1,"name":"Empty it","start":[],"steps":[`
+  + `{"id":1,"part":1,"is_on":true,"permit":"any_route","note":""},`
+  + `{"id":2,"part":2,"is_on":true,"permit":"any_route","note":""},`
+  + `{"id":3,"part":1,"is_on":false,"permit":"any_route","note":""},`
+  + `{"id":4,"part":2,"is_on":false,"permit":"any_route","note":""}]}]}`
+
+test "each mark in an older room takes its own step's pools and valves, and keeps them" {
+  var room = read_room(older_room) else panic("it was refused")
+  expect room.procedures[0].review(room.plant).passes
+  expect room.procedures[0].steps.map(step => step.scope) == [
+    Scope { pools: [0], valves: [1] },
+    Scope { pools: [0], valves: [1, 2] },
+    Scope { pools: [0], valves: [2] },
+    Scope {},
+  ]
+
+  room.plant.set_normally_on(2, true)
+  _ = room.procedures[0].steps.remove(2)
+  expect read_room(json.encode(room)) == room
+  expect room.procedures[0].review(room.plant).stages.map(stage => stage.faults.size)
+    == [1, 1, 0, 1]
+}
+
 test "a room whose procedures name removed parts still reads, and no new part takes their place" {
   var room = example_room()
   room.procedures[0].start[id(room.plant, "D1")] = false
-  for tag in ["D1", "F1", "V14"] { room.plant.remove(id(room.plant, tag)) }
+  for tag in ["D1", "F1", "V14", "Main pool"] { room.plant.remove(id(room.plant, tag)) }
   var again = read_room(json.encode(room)) else panic("it was refused")
   expect again == room
   expect add_valve(edit again, 6) == 33

@@ -76,6 +76,45 @@ pub spec fn reaches(links: [Link], starts: [Port], end: Port) -> Bool {
   any path: List<Link> { leads(path, starts, end) and stays_on(path, links) }
 }
 
+// The path goes along these links from a start to an end, and touches none of the avoided ports.
+pub spec fn joins(
+  links: [Link],
+  starts: [Port],
+  ends: [Port],
+  avoided: [Port],
+  path: [Link],
+) -> Bool {
+  stays_on(path, links)
+    and (every link in path { not avoided.has(link.from) })
+    and any end in ends { leads(path, starts, end) and not avoided.has(end) }
+}
+
+pub spec fn can_join(links: [Link], starts: [Port], ends: [Port], avoided: [Port]) -> Bool {
+  any path: List<Link> { joins(links, starts, ends, avoided, path) }
+}
+
+// The shortest such path.
+pub fn path_between(links: [Link], starts: [Port], ends: [Port], avoided: [Port]) -> List<Link>? {
+  claim (result is not none) == can_join(links, starts, ends, avoided)
+  claim if result is some(path) { joins(links, starts, ends, avoided, path) }
+
+  allowed = links.filter(link => not avoided.has(link.from))
+  paths = explore(allowed, starts)
+  for port, path in paths {
+    if ends.has(port) and not avoided.has(port) { return path }
+  }
+
+  prove every path: List<Link> {
+    every end in ends {
+      if leads(path, starts, end) and stays_on(path, allowed) { paths.has(end) }
+    }
+  } by {
+    misses_nothing(paths, allowed, starts, path, end)
+  }
+
+  none
+}
+
 // For searching upstream.
 pub fn turned_round(links: [Link]) -> List<Link> {
   claim every link: Link { result.has(link) == links.has(link.reversed()) }

@@ -1,5 +1,5 @@
 // Turns an isolation into a procedure that starts from normal running.
-import ./faults { Fault, faults, is_running }
+import ./faults { Fault, Mark, faults, is_running }
 import ./isolation { Cut, cuts_every_path, is_isolated_by, is_shut_in, isolate }
 import ./lineup { lineup_with }
 import ./plant { PartId, Plant, Port }
@@ -15,7 +15,7 @@ pub fn to_stop_first(plant: Plant, cut: Cut) -> List<PartId> {
 
   claim every i in 1..result.size { rank(plant, result[i - 1]) <= rank(plant, result[i]) }
 
-  found = faults(plant, lineup_with(plant, Map.of(cut.valves, id => (id, false))), :no_draining)
+  found = faults(plant, lineup_with(plant, Map.of(cut.valves, id => (id, false))), Mark {})
   ids = plant.parts.keys().filter(id => {
     is_starved = found.has(Fault.dosing_without_flow(id)) or found.has(Fault.blocked_pump(id))
     plant.is_normally_on(id) and (is_starved or cut.zone.any(port => port.part == id))

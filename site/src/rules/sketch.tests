@@ -1,6 +1,6 @@
 // Small plants for tests, written as chains of tags.
 import random { Rng }
-import ./lineup { Lineup }
+import ./lineup { Lineup, open_links, ports_of }
 import ./part { Cell, Kind, Part }
 import ./plant { Link, PartId, Plant, Port, inlet, outlet }
 
@@ -146,4 +146,15 @@ pub fn all_paths(links: [Link], starts: [Port]) -> List<List<Link>> {
   }
 
   found
+}
+
+pub fn paths_to_drains(plant: Plant, lineup: Lineup) -> List<List<Link>> {
+  all_paths(open_links(plant, lineup), ports_of(plant, :pool))
+    .filter(path => plant.is_a(path[path.size - 1].to.part, :drain))
+}
+
+pub fn valves_on(plant: Plant, path: [Link]) -> List<PartId> {
+  path
+    .filter(link => link.crosses(link.to.part) and plant.is_a(link.to.part, :valve))
+    .map(link => link.to.part)
 }

@@ -1,13 +1,14 @@
 part of drill
 
-// The step at `from` is now at `to`, those between have moved down, and the permits have stayed.
+// The step at `from` is now at `to`, those between have moved down, and the marks have stayed.
 spec fn is_moved(was: Procedure, now: Procedure, from: Int, to: Int) -> Bool {
   0 <= to <= from < was.steps.size
     and identical(now.start, was.start)
     and now.steps.size == was.steps.size
     and every i in 0..was.steps.size {
       source = if i == to { from } else if to < i <= from { i - 1 } else { i }
-      now.steps[i] == Step { ..was.steps[source], permit: was.steps[i].permit }
+      now.steps[i]
+        == Step { ..was.steps[source], permit: was.steps[i].permit, scope: was.steps[i].scope }
     }
 }
 

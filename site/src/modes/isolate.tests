@@ -95,3 +95,29 @@ test "whatever pipe is added, a saved isolation looks good just when its own val
     }
   }
 }
+
+test "the standby pump is to be stopped too, unless it could safely be running" {
+  set_time_limit(120s)
+  (repaired, to_stop, to_close) = each(
+    ("P2", "P2", "V4 V5"),
+    ("F1", "D1 P1 P2", "V6 V7 V8 V9 V10"),
+    ("H1", "D1 P1 P2", "V11 V12"),
+    ("P1", "D1 P1", "V2 V3"),
+  )
+  tab = open_mode("Isolate")
+  click_parts(tab, repaired)
+  expect words_at(tab.texts(css(".to-stop li div")), 0) == to_stop
+  expect words_at(tab.texts(css(".to-close li div")), 0) == to_close
+  for i, tag in to_stop.words().list() {
+    expect tab.texts(css(".to-stop small"))[i]
+      == if tag == "P2" { "normally stopped" } else { "normally running" }
+  }
+
+  tab.click("Save as a procedure")
+  expect words_at(tab.texts(css(".instruction"))[1..], 1) == "{to_stop} {to_close}"
+  expect tab.texts(css(".verdict")) == ["Passes, with no faults at any step."]
+}
+
+fn words_at(lines: [Text], position: Int) -> Text {
+  lines.map(line => "{line.words().list()[position]}").join(" ")
+}

@@ -28,6 +28,10 @@ spec fn runs_normally(plant: Plant, id: PartId) -> Bool {
   plant.parts.get(id) is some(part) and part.kind is :pump | :doser and part.is_normally_on
 }
 
+spec fn is_machine(plant: Plant, id: PartId) -> Bool {
+  plant.is_a(id, :pump) or plant.is_a(id, :doser)
+}
+
 spec fn rank(plant: Plant, id: PartId) -> Int {
   if plant.is_a(id, :doser) { 0 } else if plant.is_a(id, :pump) { 1 } else { 2 }
 }
@@ -119,6 +123,20 @@ pub proof fn leaves_it_safe_to_open(plant: Plant, target: PartId, cut: Cut, name
     if procedure.ending(plant) returns ending {
       (every id in cut.valves { not ending.has(id) }) and every port: Port {
         if is_shut_in(plant, target, cut.valves, port) { not is_running(plant, ending, port.part) }
+      }
+    }
+  }
+}
+
+// The plant may not be running normally on the day. So whatever a pump or a doser normally does, if
+// it has such a path then it's on the list, and has a step that stops it.
+pub proof fn names_every_machine(plant: Plant, target: PartId, cut: Cut, name: Str) {
+  require isolate(plant, target) == :possible(cut)
+  claim if shutdown(plant, name, cut) returns procedure {
+    every port: Port {
+      if is_shut_in(plant, target, cut.valves, port) and is_machine(plant, port.part) {
+        to_stop_first(plant, cut).has(port.part)
+          and any step in procedure.steps { step.part == port.part and not step.is_on }
       }
     }
   }

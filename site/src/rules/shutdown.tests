@@ -1,5 +1,7 @@
+import random
 import ./example { example_room }
-import ./sketch { id, on, sketch }
+import ./lineup { switched }
+import ./sketch { controls, id, on, random_plant, sketch }
 
 fn switched_off(chains: [Str], normally_on: Str, target: Str) -> Text {
   var plant = sketch(chains)
@@ -46,4 +48,32 @@ test "an isolation may go on to reopen its valves, but has to close them all, an
   expect is_out_of_date(plant, procedure)
   plant.remove(cut.target)
   expect is_out_of_date(plant, shutdown(plant, "Test", cut))
+}
+
+// The model. The list is followed as if only the normally running machines were on it, and then a
+// stopped one is put into service.
+fn has_to_be_listed(plant: Plant, cut: Cut, machine: PartId) -> Bool {
+  if machine == cut.target or cut.zone.any(port => port.part == machine) { return true }
+  var lineup = shutdown(plant, "Test", cut).ending(plant)
+  if isolate(plant, machine) is :possible(own) {
+    for valve in own.valves { lineup = switched(lineup, valve, not cut.valves.has(valve)) }
+  }
+
+  not faults(plant, switched(lineup, machine, true), Mark {}).is_empty()
+}
+
+test "a stopped machine is listed just when it's shut in, or couldn't safely be running" (
+  seed: Int,
+) {
+  set_time_limit(120s)
+  var rng = random.new(seed)
+  plant = random_plant(edit rng, ["V", "V", "V", "P", "P", "D", "F"])
+  for target, _ in plant.parts {
+    :possible(cut) = isolate(plant, target) else continue
+    listed = to_stop_first(plant, cut)
+    for machine in controls(plant) {
+      if plant.is_a(machine, :valve) or plant.is_normally_on(machine) { continue }
+      expect listed.has(machine) == has_to_be_listed(plant, cut, machine)
+    }
+  }
 }

@@ -40,6 +40,7 @@ These hold for every drawing and lineup. The proofs are about calls that return,
 - **A recorded click never makes a mark.** A new step has the mark of the one before, or none. "It's meant" mends its own step's draining and spoils no other's. It changes only marks, from its own step on, and gives only the mark for its own step's lineup. (procedure.stet)
 - **A procedure passes just when** there are no faults at its start or after any of its steps, and every step's part is still on the drawing. Each step's picture is the lineup that the steps so far have left, and its tick or warnings are for that lineup and that step's own mark. (procedure.stet)
 - **An isolation list cuts every drawn path between the part and any other pool or drain,** and has only the nearest valves, never the part itself. When the answer is that none can, there is such a path with no other valve on it. (isolation.stet)
+- **An isolation list names every pump and doser that's shut in with the part,** normally running or not, and its procedure has a step that stops each. (shutdown.stet)
 - **An isolation's procedure, done from normal running, ends with every listed valve closed,** and no pump or doser running that's shut in with the part. It stops dosers, then pumps, and then closes valves. It opens and starts nothing. It isn't proved to pass, so it gets a verdict like any other. (shutdown.stet)
 - **A saved isolation is out of date just when** its part has gone, or there's no step after which the valves that its own steps have closed cut every drawn path to the part. This covers only a procedure that records its part, which one that was written by hand or by an older build doesn't. (shutdown.stet)
 - **Practice accepts a click only as part of an order that passes, and that ends in the recorded lineup.** Only valves change places, and each step that's meant to drain has its recorded lineup. If the order so far passes, the step that a hint gives is accepted. (drill.stet)
@@ -53,7 +54,7 @@ Each change to the plant room is tested as a saved room is when it's read, and i
 
 - **Which of the open pipes water is pushed along, and which way.** A simple pressure model decides that (pressure.stet), so it has the last word on a pump or a doser that isn't in a dead leg. On generated plants of up to 19 parts, the flow is compared with an exact model of the same physics (exact_flow.tests), and a lone pump with an open way and no short circuit has to move water. Larger plants have only a few cases worked by hand. A very small flow counts as none, so the far end of a manifold with about 20 branches side by side, or 14 that run to a drain, is shown still, and a doser there is a fault.
 - Where a run of valves turns round in Practice, that it accepts every other order that passes, and that leaving out the steps that only confirm a position leaves a procedure passing. In a run of more than eight valves, its search may give up and refuse an unusual order that would have passed.
-- Which pumps and dosers outside an isolation have to be stopped, and that no others are.
+- Which pumps and dosers outside an isolation have to be stopped, including the normally stopped ones that couldn't safely be running, and that no others are.
 - That a sound room reads back as it was saved, and that very large ids cause no panic.
 - That an older room's marks take their own steps' pools and valves.
 - That Operate keeps and drops its mark as a recording does, and that Operate and Isolate let go of a part whose id has come to mean another.

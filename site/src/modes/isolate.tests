@@ -12,7 +12,7 @@ test "the filter needs all five of its valves, even those that are normally clos
   tab = open_mode("Isolate")
   click_parts(tab, "F1")
   expect tab.texts(css(".finding strong")) == ["Close V6, V7, V8, V9 and V10."]
-  expect tab.texts(css(".to-stop li div")) == ["D1 Chlorine", "P1 Duty pump"]
+  expect tab.texts(css(".to-stop li div")) == ["D1 Chlorine", "P1 Duty pump", "P2 Standby pump"]
   expect tab.texts(css(".part:has(.mark) .tag")) == ["V6", "V7", "V8", "V9", "V10"]
   expect tab.texts(css(".to-close small"))[1..3] == ["normally open", "normally closed"]
   expect tab.texts(css(".part:has(.on) .tag")).join(" ") == "V1 V2 V3 V11 V12 V14"
@@ -24,7 +24,8 @@ test "the standby pump can be isolated while the pool keeps filtering" {
   click_parts(tab, "P2")
   expect tab.texts(css(".to-close li div")) == ["V4 Standby in", "V5 Standby out"]
   expect tab.texts(css(".shut-in li")) == ["NRV2"]
-  expect tab.count(css(".to-stop")) == 0 and tab.count(css(".water")) == 23
+  expect tab.texts(css(".to-stop li div")) == ["P2 Standby pump"]
+  expect tab.count(css(".water")) == 23
 }
 
 test "the page says so when no valves will do, and shows the path" {
@@ -43,6 +44,7 @@ test "an isolation is saved as a procedure that passes" {
   expect tab.texts(css(".instruction"))[1..] == [
     "Stop D1 Chlorine",
     "Stop P1 Duty pump",
+    "Stop P2 Standby pump",
     "Close V1 Pool suction",
     "Close V2 Duty in",
     "Close V4 Standby in",

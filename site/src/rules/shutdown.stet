@@ -1,31 +1,50 @@
 // Turns an isolation into a procedure that starts from normal running.
 import ./faults { Fault, Mark, faults, is_running }
 import ./isolation { Cut, cuts_every_path, is_isolated_by, is_shut_in, isolate }
-import ./lineup { lineup_with }
+import ./lineup { Lineup, lineup_with, switched }
 import ./plant { PartId, Plant, Port }
 import ./procedure { Procedure, Step, is_on_at }
 
-// The dosers, and then the pumps, that would be left running without flow or shut in with the part.
-// When the part is a pool, one that's shut in with it can still have flow.
+// The dosers, and then the pumps, that are shut in with the part, or would be left running without
+// flow. When the part is a pool, one that's shut in with it can still have flow. One that's
+// normally stopped may be running today, so it's listed too unless that would be safe.
 pub fn to_stop_first(plant: Plant, cut: Cut) -> List<PartId> {
-  claim every id in result { runs_normally(plant, id) }
+  claim every id in result { is_machine(plant, id) }
   claim every port in cut.zone {
-    if runs_normally(plant, port.part) { result.has(port.part) }
+    if is_machine(plant, port.part) { result.has(port.part) }
   }
 
   claim every i in 1..result.size { rank(plant, result[i - 1]) <= rank(plant, result[i]) }
 
+  machines = plant.parts.keys().filter(id => plant.is_a(id, :doser) or plant.is_a(id, :pump))
+  shut_in = machines.filter(id => cut.zone.any(port => port.part == id))
   found = faults(plant, lineup_with(plant, Map.of(cut.valves, id => (id, false))), Mark {})
-  ids = plant.parts.keys().filter(id => {
+  running = machines.filter(id => {
     is_starved = found.has(Fault.dosing_without_flow(id)) or found.has(Fault.blocked_pump(id))
-    plant.is_normally_on(id) and (is_starved or cut.zone.any(port => port.part == id))
+    plant.is_normally_on(id) and (is_starved or shut_in.has(id))
   })
+
+  isolated = lineup_with(plant, Map.of(running + cut.valves, id => (id, false)))
+  unsafe_spares = machines.filter(
+    id => not plant.is_normally_on(id) and not could_be_running(plant, cut, isolated, id)
+  )
+
+  ids = machines.filter(id => shut_in.has(id) or running.has(id) or unsafe_spares.has(id))
+  prove every port in cut.zone {
+    if is_machine(plant, port.part) { shut_in.has(port.part) and ids.has(port.part) }
+  }
 
   ids.filter(id => plant.is_a(id, :doser)) + ids.filter(id => plant.is_a(id, :pump))
 }
 
-spec fn runs_normally(plant: Plant, id: PartId) -> Bool {
-  plant.parts.get(id) is some(part) and part.kind is :pump | :doser and part.is_normally_on
+// Whether there's no fault once this stopped machine is put into service, as far as the cut allows.
+fn could_be_running(plant: Plant, cut: Cut, isolated: Lineup, machine: PartId) -> Bool {
+  var lineup = switched(isolated, machine, true)
+  if isolate(plant, machine) is :possible(own) {
+    for valve in own.valves.filter(id => not cut.valves.has(id)) { lineup.add(valve) }
+  }
+
+  faults(plant, lineup, Mark {}).is_empty()
 }
 
 spec fn is_machine(plant: Plant, id: PartId) -> Bool {
@@ -36,7 +55,7 @@ spec fn rank(plant: Plant, id: PartId) -> Int {
   if plant.is_a(id, :doser) { 0 } else if plant.is_a(id, :pump) { 1 } else { 2 }
 }
 
-// A valve that's normally closed gets a step too, since someone has to make sure of it.
+// A part that's normally off gets a step too, since someone has to make sure of it.
 pub fn shutdown(plant: Plant, name: Str, cut: Cut) -> Procedure {
   // It ends with every listed valve closed, and no pump or doser running in the zone.
   claim every id in cut.valves { not is_on_at(plant, result, result.steps.size, id) }
@@ -51,7 +70,7 @@ pub fn shutdown(plant: Plant, name: Str, cut: Cut) -> Procedure {
   claim every step in result.steps {
     not step.is_on
       and step.permit == :no_draining
-      and (cut.valves.has(step.part) or runs_normally(plant, step.part))
+      and (cut.valves.has(step.part) or is_machine(plant, step.part))
   }
 
   // Dosing stops first, then the pumps, and only then is a valve closed.

@@ -1,6 +1,5 @@
 import random
 import ./example { example_room }
-import ./lineup { switched }
 import ./sketch { controls, id, on, random_plant, sketch }
 
 fn switched_off(chains: [Str], normally_on: Str, target: Str) -> Text {
@@ -18,6 +17,11 @@ test "a pump outside the cut is stopped only if it would lose its flow" {
   bypassed = ["Pool P1 T1 V1 H1 V2 T2 D1 Pool", "T1 V3 T2"]
   expect switched_off(bypassed, "P1 V1 V2 D1", "H1") == "D1 P1 V1 V2"
   expect switched_off(bypassed, "P1 V1 V2 V3 D1", "H1") == "V1 V2"
+}
+
+test "a stopped doser is listed before the pumps, and a machine needs no valves of its own" {
+  expect switched_off(["Pool P1 P2 D1 V1 H1 V2 Pool"], "P1 V1 V2", "H1") == "D1 P1 P2 V1 V2"
+  expect switched_off(["Pool P1 V1 H1 V2 Pool", "Pool P2 Pool"], "P1 V1 V2", "H1") == "P1 V1 V2"
 }
 
 test "every isolation of the example makes a procedure that passes" {

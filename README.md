@@ -35,7 +35,7 @@ These hold for every drawing and lineup. The proofs are about calls that return,
 - **Water never crosses a closed valve, or goes backward through a one-way valve.** It keeps to what's drawn, and wherever it moves it has an open path from a pool, and one on to a pool or a drain. The water that the diagram is given to color is exactly that water. (flow.stet, scene.stet)
 - **No water moves in a dead leg or a closed loop,** which is any open pipework that's joined to the pools and drains through one joint at most. A pump or a doser that's running in one, or with no open path in or out, is always a fault. (loops.stet, flow.stet, faults.stet)
 - **If the pressure model pushes water along a whole open route** from a pool to a pool or a drain, all of that route flows, and no pump or doser on it is a fault. That the model pushes any water at all is only tested. (flow.stet, faults.stet)
-- **A lineup's faults are exactly** the running pumps and dosers with no water moving through them, and draining if a pool has an open path to a drain that isn't meant. The path that's shown is such a path. "It's meant" offers "draining the pool" only if no single backwash or rinse would do. (faults.stet)
+- **A lineup's faults are exactly** the running pumps and dosers with no water moving through them, draining if a pool has an open path to a drain that its mark doesn't excuse, and dirty water if the moving water meets rule 3. The path that's shown is such a path, and the filter that's named is being washed. "It's meant" offers "draining the pool" only if no single backwash or rinse would do. (faults.stet, washing.stet)
 - **A mark never excuses a pool that it wasn't given for, and "draining the pool" never excuses another valve,** however the drawing and the lineup have changed since. A mark has exactly the pools that could drain when it was given, and "draining the pool" has exactly the valves that were open. Another valve is a fault if it's on any open path to a drain that doesn't come back on itself. It isn't one if water has to pass the same joint on its way to the valve and on its way from there to a drain. (faults.stet, detours.stet)
 - **A recorded click never makes a mark.** A new step has the mark of the one before, or none. "It's meant" mends its own step's draining and spoils no other's. It changes only marks, from its own step on, and gives only the mark for its own step's lineup. (procedure.stet)
 - **A procedure passes just when** there are no faults at its start or after any of its steps, and every step's part is still on the drawing. Each step's picture is the lineup that the steps so far have left, and its tick or warnings are for that lineup and that step's own mark. (procedure.stet)
@@ -52,7 +52,7 @@ Each change to the plant room is tested as a saved room is when it's read, and i
 
 ### Only tested
 
-- **Which of the open pipes water is pushed along, and which way.** A simple pressure model decides that (pressure.stet), so it has the last word on a pump or a doser that isn't in a dead leg. On generated plants of up to 19 parts, the flow is compared with an exact model of the same physics (exact_flow.tests), and a lone pump with an open way and no short circuit has to move water. Larger plants have only a few cases worked by hand. A very small flow counts as none, so the far end of a manifold with about 20 branches side by side, or 14 that run to a drain, is shown still, and a doser there is a fault.
+- **Which of the open pipes water is pushed along, and which way.** A simple pressure model decides that (pressure.stet), so it has the last word on dirty water, and on a pump or a doser that isn't in a dead leg. On generated plants of up to 19 parts, the flow is compared with an exact model of the same physics (exact_flow.tests), and a lone pump with an open way and no short circuit has to move water. Larger plants have only a few cases worked by hand. A very small flow counts as none, so the far end of a manifold with about 20 branches side by side, or 14 that run to a drain, is shown still, and a doser there is a fault.
 - Where a run of valves turns round in Practice, that it accepts every other order that passes, and that leaving out the steps that only confirm a position leaves a procedure passing. In a run of more than eight valves, its search may give up and refuse an unusual order that would have passed.
 - Which pumps and dosers outside an isolation have to be stopped, including the normally stopped ones that couldn't safely be running, and that no others are.
 - That a sound room reads back as it was saved, and that very large ids cause no panic.
@@ -66,6 +66,7 @@ Each change to the plant room is tested as a saved room is when it's read, and i
 - Draining is unintended unless the step says otherwise. "Backwashing F1" allows only paths that go backward through F1, and "rinsing F1" only those that go forward. "Draining the pool" allows any path by its own valves. A mark carries on from click to click until its own pools stop draining. So a click that drains another pool is a fault, and taking that click back mends it. A procedure can't start while draining.
 - For a mark, a valve opens onto a dead end if water can get from it to a drain only by going back through a joint that it had to pass on its way there. That includes a closed loop, and a branch that a one-way valve shuts off. Among several one-way valves, the page may also count a path that crosses itself.
 - Water that only goes round a closed loop isn't flow, even if the loop hangs from a tee or a drain that a stream runs through. A side stream between two tees is flow, and so is a loop with both ends on one dot of a pool. An end with no pipe is capped.
+- There's one warning of draining and one of dirty water at a time, however many paths there are. The outline of dirty water runs to the pool from the filter, or else from the pump.
 - A pump with an open way can still be blocked, if other pumps hold it back or all of its water comes straight back to it.
 - A saved room is refused if its parts overlap or share a tag, a step names a part that never existed, or its ids have run past 2^53. The page then shows the example, and offers to save the refused room to a file until the first change replaces it.
 - Isolation trusts neither one-way valves nor stopped pumps, and cuts paths from drains as well as pools. So the last valve before a drain can't be isolated.

@@ -71,6 +71,10 @@ pub view Help() {
         <strong>"Unintended draining. "</strong>
         "A pool has an open path to a drain, and nobody has said that it's meant. Saying so covers only the pools that could drain then, and “draining the pool” covers only the valves that were open. Pools drain by gravity, even through a stopped pump."
       </p>
+      <p>
+        <strong>"Dirty water to the pool. "</strong>
+        "A filter is being washed, and its water reaches a pool, or the pump that feeds it also sends unfiltered water to one. A filter is being washed while water goes backward through it, or forward when it's meant to be rinsing. Saying that it's meant never excuses this."
+      </p>
       <p class="muted">
         "The page shows where water goes, and not how fast or at what pressure. It knows only what's on the drawing."
       </p>

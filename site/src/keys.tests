@@ -39,4 +39,5 @@ test "keys step through a procedure, and open the help" {
   expect tab.texts(css("[aria-current] .count")) == ["2"]
   tab.press("?")
   expect tab.is_visible("What's checked after each click")
+  expect tab.has_text(role(:dialog), "Dirty water to the pool.")
 }

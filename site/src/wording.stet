@@ -6,6 +6,7 @@ import ./rules/part { Kind }
 import ./rules/plant { Link, PartId, Plant, backward, forward, inlet }
 import ./rules/procedure { Procedure, Review, departures }
 import ./rules/search { explore, turned_round }
+import ./rules/washing { Dirt }
 
 pub fn tag(plant: Plant, id: PartId) -> Text { plant.parts.get(id)?.tag else "a removed part" }
 
@@ -26,6 +27,7 @@ pub fn fault_title(fault: Fault) -> Str {
     :blocked_pump(_) => "Blocked pump"
     :dosing_without_flow(_) => "Dosing without flow"
     :draining(_) => "Unintended draining"
+    :dirty_water(_) => "Dirty water to the pool"
     :removed_part => "Missing part"
   }
 }
@@ -53,6 +55,7 @@ fn fault_detail(plant: Plant, alike: [Fault], is_fed: Bool) -> Text {
     :blocked_pump(_) => "{they_are} running, and no water can reach {them}."
     :dosing_without_flow(_) => "{they_are} putting chemical into still water."
     :draining(path) => open_path(plant, path)
+    :dirty_water(dirt) => dirty_way(plant, dirt)
     :removed_part => "This step's part is no longer on the drawing."
   }
 }
@@ -60,7 +63,7 @@ fn fault_detail(plant: Plant, alike: [Fault], is_fed: Bool) -> Text {
 fn faulty_part(fault: Fault) -> PartId? {
   match fault {
     :blocked_pump(id) | :dosing_without_flow(id) => id
-    :draining(_) | :removed_part => none
+    :draining(_) | :dirty_water(_) | :removed_part => none
   }
 }
 
@@ -73,6 +76,13 @@ fn open_path(plant: Plant, path: [Link]) -> Text {
   ids = valves.map(link => link.from.part)
   way = if ids.is_empty() { "with no valve between them" } else { "through {tags(plant, ids)}" }
   "{tag(plant, path[0].from.part)} is open to {tag(plant, path[path.size - 1].to.part)} {way}."
+}
+
+fn dirty_way(plant: Plant, dirt: Dirt) -> Text {
+  (source, filter) = (dirt.way[0].from.part, tag(plant, dirt.filter))
+  pool = tag(plant, dirt.way[dirt.way.size - 1].to.part)
+  if source == dirt.filter { return "{filter} is being washed into {pool}." }
+  "{tag(plant, source)} is sending unfiltered water to {pool} while {filter} is being washed."
 }
 
 pub fn flow_summary(plant: Plant, lineup: Lineup) -> Text {

@@ -29,3 +29,10 @@ test "each pool is told of its own filter, and those that share one share a clau
   shared = sketch(["Pool1 P1 F1 T1 Pool1", "T1 Pool2"])
   expect flow_summary(shared, on(shared, "P1")) == "Water is going through F1 to Pool1 and Pool2."
 }
+
+test "the summary says which water goes where, when a backwash has the return open" {
+  plant = example_room().plant
+  changes = Map.of(["V6", "V8", "V9"], tag => (id(plant, tag), tag != "V6"))
+  expect flow_summary(plant, lineup_with(plant, changes))
+    == "Water is going unfiltered to Main pool, and backward through F1 to Drain."
+}

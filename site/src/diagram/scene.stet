@@ -35,19 +35,24 @@ pub fn Scene.flowing(plant: Plant, lineup: Lineup, faults: [Fault]) -> Scene {
   // All the moving water is colored, the way that it's going, and nothing else is.
   claim every link: Link { result.water.has(link) == flow(plant, lineup).has(link) }
 
-  // The red outlines are on the parts and the path that the faults name.
+  // The red outlines are on the parts and the paths that the faults name.
   claim every id: PartId {
     result.alarms.has(id) == (faults.has(:blocked_pump(id)) or faults.has(:dosing_without_flow(id)))
   }
 
-  claim faults.has(:draining(result.danger_path))
-    or (result.danger_path.is_empty() and every fault in faults { fault is not :draining(_) })
+  claim every link: Link {
+    result.danger_path.has(link) == any fault in faults {
+      (fault is :draining(path) and path.has(link))
+        or (fault is :dirty_water(dirt) and dirt.way.has(link))
+    }
+  }
 
   var scene = Scene { lineup, water: colored(plant, flow(plant, lineup)) }
   for fault in faults {
     match fault {
       :blocked_pump(id) | :dosing_without_flow(id) => scene.alarms.push(id)
-      :draining(path) => scene.danger_path = path
+      :draining(path) => scene.danger_path += path
+      :dirty_water(dirt) => scene.danger_path += dirt.way
       :removed_part => {}
     }
   }

@@ -2,7 +2,7 @@ import json
 import test_tabs { BrowserTab, css, open_tab, role, wait }
 import ../rules/room { Room }
 import ../rules/sketch { sketch }
-import ./actions { click_parts, open_mode, part, store_plant }
+import ./actions { click_parts, lay_pipe, open_mode, part, store_plant }
 
 with test_tabs
 
@@ -140,14 +140,52 @@ test "a switch outlasts a change to some other part" {
   expect tab.texts(css(".moved div")) == ["V4 Standby in"]
 }
 
-test "the banner says which water goes where, when a backwash has the return open" {
+test "the banner says when only some of the water is filtered" {
   tab = open_tab("/")
   click_parts(tab, "V9")
   expect tab.texts(css(".finding")) == ["No faults. Water is going partly through F1 to Main pool."]
-  click_parts(tab, "V6 V8")
+}
+
+test "a backwash with the filter's outlet open is a fault, which can't be meant" {
+  set_time_limit(120s)
+  tab = open_tab("/")
+  click_parts(tab, "D1 P1 V6 V8")
   tab.click("It's meant: backwashing F1")
+  click_parts(tab, "V9")
+  expect tab.texts(css(".finding strong")) == ["No faults."]
+  click_parts(tab, "P1")
+  expect tab.texts(css(".finding")) == [
+    "Dirty water to the pool. P1 is sending unfiltered water to Main pool while F1 is being washed.",
+  ]
+  expect not tab.screen().contains("It's meant")
+
+  // These are the pipes from P1 to the pool, by V9, V7 and the heater.
+  expect tab.count(css(".danger-path")) == 16
+  click_parts(tab, "V7")
+  expect tab.texts(css(".finding strong")) == ["No faults."] and tab.count(css(".danger-path")) == 0
+}
+
+test "a backwash whose waste is piped to the pool is a fault" {
+  set_time_limit(120s)
+  tab = open_mode("Draw")
+  tab.press_in("Pipe from V8 to T7", "enter")
+  tab.click("Remove")
+  lay_pipe(tab, "V8 outlet", "Main pool inlet")
+  tab.click(role(:tab, "Operate"))
+  click_parts(tab, "D1 P1 V6 V7 V8 V9")
+  expect tab.texts(css(".finding strong")) == ["No faults."]
+  click_parts(tab, "P1")
   expect tab.texts(css(".finding"))
-    == ["No faults. Water is going unfiltered to Main pool, and backward through F1 to Drain."]
+    == ["Dirty water to the pool. F1 is being washed into Main pool."]
+  expect tab.count(css(".danger-path")) == 3
+}
+
+test "draining and dirty water are both outlined" {
+  tab = open_tab("/")
+  store_plant(tab, sketch(["Pool1 S1 Drain", "Pool2 P1 T1", "Pool2 F1 T1"]))
+  click_parts(tab, "P1")
+  expect tab.texts(css(".finding strong")) == ["Unintended draining.", "Dirty water to the pool."]
+  expect tab.count(css(".danger-path")) == 3
 }
 
 test "the warnings for three pumps and three dosers don't cover the diagram" {

@@ -1,5 +1,5 @@
-import test_tabs { css, open_tab, wait }
-import ./actions { choose, open_mode }
+import test_tabs { css, open_tab, role, wait }
+import ./actions { add_part, choose, click_parts, lay_pipe, open_mode }
 
 with test_tabs
 
@@ -69,4 +69,35 @@ test "each step of the hurried backwash shows its own picture and warnings" {
     expect tab.texts(css("#stage-{stage} .danger")).join(" ") == warnings
     expect (tab.count(css(".pipe .water")) > 0) == (stage is 0 | 4 | 7)
   }
+}
+
+test "the backwash passes while a second filter goes on filtering" {
+  set_time_limit(120s)
+  tab = open_mode("Draw")
+  for (kind, tag) in [("Filter", "F2"), ("Valve", "V15"), ("Valve", "V16")] {
+    add_part(tab, kind, tag)
+  }
+
+  lay_pipe(tab, "T3 inlet", "V15 inlet")
+  lay_pipe(tab, "V15 outlet", "F2 inlet")
+  lay_pipe(tab, "F2 outlet", "V16 inlet")
+  lay_pipe(tab, "V16 outlet", "T8 inlet")
+  tab.click(role(:tab, "Procedures"))
+  expect tab.texts(css(".verdict")) == ["Passes, with no faults at any step."]
+  tab.click(css("#stage-7"))
+  expect tab.texts(css(".finding"))
+    == ["No faults. Water is going through F2 to Main pool, and backward through F1 to Drain."]
+}
+
+test "dirty water fails a step, and shows as a slip in Practice" {
+  set_time_limit(120s)
+  tab = open_mode("Practice")
+  click_parts(tab, "D1 P1 V6 V7 V8 V9 P1 V7")
+  expect tab.texts(css(".fault strong")) == ["Dirty water to the pool."]
+
+  tab.click(role(:tab, "Procedures"))
+  tab.click(css("#stage-4"))
+  tab.click("Remove this step")
+  expect tab.texts(css("#stage-6 .danger")) == ["Dirty water to the pool"]
+  expect tab.count(css(".verdict.danger")) == 1
 }

@@ -6,6 +6,7 @@ import ./flow { flow, has_exit, has_supply, is_driven, is_in_a_dead_end }
 import ./lineup { Lineup, is_open, open_links, ports_of }
 import ./plant { Link, PartId, Plant, Port, backward, forward, inlet, outlet }
 import ./search { explore, leads, misses_nothing, stays_on }
+import ./washing { Dirt, find_dirt, is_clean, is_dirty }
 
 // How water is meant to be reaching a drain. A backwash sends all of it backward through a filter,
 // and a rinse sends all of it forward.
@@ -21,6 +22,7 @@ pub type Fault =
   | blocked_pump(PartId)
   | dosing_without_flow(PartId)
   | draining(path: List<Link>)
+  | dirty_water(Dirt)
   | removed_part
 
 // Whether water that has come along this link may go on to a drain.
@@ -79,11 +81,14 @@ pub spec fn is_running(plant: Plant, lineup: Lineup, id: PartId) -> Bool {
   (plant.is_a(id, :pump) or plant.is_a(id, :doser)) and lineup.has(id)
 }
 
-// Every pump and doser that's running has water moving through it, and nothing leaks.
+// Every pump and doser that's running has water moving through it, nothing leaks, and no dirty
+// water reaches a pool.
 pub spec fn is_safe(plant: Plant, lineup: Lineup, mark: Mark) -> Bool {
   (every id: PartId {
     if is_running(plant, lineup, id) { flow(plant, lineup).any(link => link.crosses(id)) }
-  }) and has_no_leak(plant, lineup, mark)
+  })
+    and has_no_leak(plant, lineup, mark)
+    and is_clean(plant, lineup, mark.permit, flow(plant, lineup))
 }
 
 spec fn is_on_an_open_path(plant: Plant, lineup: Lineup, id: PartId) -> Bool {
@@ -121,6 +126,15 @@ pub fn faults(plant: Plant, lineup: Lineup, mark: Mark) -> List<Fault> {
     if is_leak(plant, lineup, mark, path) { result.any(fault => fault is :draining(_)) }
   }
 
+  claim every fault in result {
+    if fault is :dirty_water(dirt) {
+      is_dirty(plant, lineup, mark.permit, flow(plant, lineup), dirt.filter, dirt.way)
+    }
+  }
+
+  claim is_clean(plant, lineup, mark.permit, flow(plant, lineup))
+    or result.any(fault => fault is :dirty_water(_))
+
   // Whatever the pressure model says, a pump or a doser is never passed while it's running shut in.
   claim every id: PartId {
     if result.is_empty() and is_running(plant, lineup, id) { is_on_an_open_path(plant, lineup, id) }
@@ -147,6 +161,7 @@ pub fn faults(plant: Plant, lineup: Lineup, mark: Mark) -> List<Fault> {
   moving = flow(plant, lineup)
   var found = starved(plant, lineup, moving)
   if find_leak(plant, lineup, mark, moving) is some(path) { found.push(:draining(path)) }
+  if find_dirt(plant, lineup, mark.permit, moving) is some(dirt) { found.push(:dirty_water(dirt)) }
   found
 }
 

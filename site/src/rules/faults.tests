@@ -15,6 +15,7 @@ fn report(lineup: Str, permit: Permit = :no_draining) -> List<Text> {
       :blocked_pump(pump) => "blocked {plant.parts[pump].tag}"
       :dosing_without_flow(doser) => "dosing {plant.parts[doser].tag}"
       :draining(path) => "draining {crossed(plant, path)}"
+      :dirty_water(dirt) => "dirty {crossed(plant, dirt.way)}"
       :removed_part => "removed"
     })
 }
@@ -48,7 +49,8 @@ test "a permit to backwash doesn't cover water that goes round the filter" {
 }
 
 test "a return that's left open in a rinse is caught, though the pump is holding it back" {
-  expect report("P1 V1 V2 V5", :rinse(id(manifold(), "F1"))) == ["draining D1- V2- V5"]
+  expect report("P1 V1 V2 V5", :rinse(id(manifold(), "F1")))
+    == ["draining D1- V2- V5", "dirty D1 F1 V2"]
 }
 
 test "the permit that's offered is the narrowest that will do" {

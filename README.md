@@ -38,7 +38,7 @@ These hold for every drawing and lineup. The proofs are about calls that return,
 - **A lineup's faults are exactly** the running pumps and dosers with no water moving through them, draining if a pool has an open path to a drain that its mark doesn't excuse, and dirty water if the moving water meets rule 3. The path that's shown is such a path, and the filter that's named is being washed. "It's meant" offers "draining the pool" only if no single backwash or rinse would do. (faults.stet, washing.stet)
 - **A mark never excuses a pool that it wasn't given for, and "draining the pool" never excuses another valve,** however the drawing and the lineup have changed since. A mark has exactly the pools that could drain when it was given, and "draining the pool" has exactly the valves that were open. Another valve is a fault if it's on any open path to a drain that doesn't come back on itself. It isn't one if water has to pass the same joint on its way to the valve and on its way from there to a drain. (faults.stet, detours.stet)
 - **A recorded click never makes a mark.** A new step has the mark of the one before, or none. "It's meant" mends its own step's draining and spoils no other's. It changes only marks, from its own step on, and gives only the mark for its own step's lineup. (procedure.stet)
-- **A procedure passes just when** there are no faults at its start or after any of its steps, and every step's part is still on the drawing. Each step's picture is the lineup that the steps so far have left, and its tick or warnings are for that lineup and that step's own mark. (procedure.stet)
+- **A procedure passes just when** there are no faults at its start or after any of its steps, every step's part is still on the drawing, and it ends with no pool open to a drain. Each step's picture is the lineup that the steps so far have left, and its tick or warnings are for that lineup and that step's own mark. (procedure.stet)
 - **An isolation list cuts every drawn path between the part and any other pool or drain,** and has only the nearest valves, never the part itself. When the answer is that none can, there is such a path with no other valve on it. (isolation.stet)
 - **An isolation list names every pump and doser that's shut in with the part,** normally running or not, and its procedure has a step that stops each. (shutdown.stet)
 - **An isolation's procedure, done from normal running, ends with every listed valve closed,** and no pump or doser running that's shut in with the part. It stops dosers, then pumps, and then closes valves. It opens and starts nothing. It isn't proved to pass, so it gets a verdict like any other. (shutdown.stet)

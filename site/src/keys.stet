@@ -75,6 +75,7 @@ pub view Help() {
         <strong>"Dirty water to the pool. "</strong>
         "A filter is being washed, and its water reaches a pool, or the pump that feeds it also sends unfiltered water to one. A filter is being washed while water goes backward through it, or forward when it's meant to be rinsing. Saying that it's meant never excuses this."
       </p>
+      <p>"A procedure passes if it has no fault at any step, and ends with no pool draining."</p>
       <p class="muted">
         "The page shows where water goes, and not how fast or at what pressure. It knows only what's on the drawing."
       </p>

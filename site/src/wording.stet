@@ -149,10 +149,11 @@ pub fn instruction(plant: Plant, id: PartId, is_on: Bool) -> Text {
   "{verb(part.kind, is_on)} {part.title()}"
 }
 
-pub fn verdict(review: Review) -> Text {
+pub fn verdict(plant: Plant, review: Review) -> Text {
   steps = review.stages.size - 1
   if review.passes and steps == 0 { return "There are no steps yet." }
   if review.passes { return "Passes, with no faults at any step." }
+  if review.stops_short() { return "Fails, because it {still_draining(plant, review)}." }
 
   failed =
     List.filled_by(steps, i => i + 1).filter(stage => not review.stages[stage].faults.is_empty())
@@ -165,6 +166,14 @@ pub fn verdict(review: Review) -> Text {
   }
 
   "Fails at {places.join(", and at ")}."
+}
+
+pub fn unfinished(plant: Plant, review: Review) -> Text {
+  "Unfinished. So far it {still_draining(plant, review)}."
+}
+
+fn still_draining(plant: Plant, review: Review) -> Text {
+  "ends with {tags(plant, review.left_draining)} still draining"
 }
 
 pub fn out_of_date(plant: Plant, target: PartId) -> Text {
@@ -187,7 +196,7 @@ pub fn start(plant: Plant, procedure: Procedure) -> Text {
   "Begin with {positions(plant, changes)}"
 }
 
-// A procedure can pass and still leave something undone, so this says how it ends.
+// A procedure can pass and still leave a part out of its normal position, so this says how it ends.
 pub fn ending(plant: Plant, procedure: Procedure) -> Text {
   lineup = procedure.ending(plant)
   changes = departures(plant, lineup)

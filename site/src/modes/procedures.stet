@@ -59,17 +59,26 @@ pub view Procedures() {
   </Workspace>
 }
 
+// A recording has to pass through its draining steps, so it hasn't failed yet.
+fn is_unfinished(procedure: Procedure, review: Review) -> Bool {
+  review.stops_short() and recorder.is_recording and player.procedure?.id == procedure.id
+}
+
 view Verdict(procedure: Procedure, review: Review) {
   if procedure.isolates is some(target) and is_out_of_date(saved.plant, procedure) {
     <p class="alert verdict danger">{wording.out_of_date(saved.plant, target)}</p>
     if review.passes { return }
+  }
+  if is_unfinished(procedure, review) {
+    <p class="alert verdict">{wording.unfinished(saved.plant, review)}</p>
+    return
   }
   <p
     class="alert verdict"
     class.success={review.passes and not procedure.steps.is_empty()}
     class.danger={not review.passes}
   >
-    {wording.verdict(review)}
+    {wording.verdict(saved.plant, review)}
   </p>
 }
 
@@ -88,7 +97,11 @@ pub view Picker() {
 }
 
 view Badge(procedure: Procedure) {
-  if not procedure.review(saved.plant).passes {
+  review = procedure.review(saved.plant)
+
+  if is_unfinished(procedure, review) {
+    <span class="badge">"unfinished"</span>
+  } else if not review.passes {
     <span class="badge danger">"fails"</span>
   } else if is_out_of_date(saved.plant, procedure) {
     <span class="badge danger">"out of date"</span>

@@ -1,4 +1,4 @@
-import test_tabs { css, open_tab, role }
+import test_tabs { BrowserTab, css, open_tab, role }
 import ./actions { choose, click_parts, open_mode, start_recording }
 
 with test_tabs
@@ -112,4 +112,39 @@ test "a rename doesn't land on another procedure when a second tab deletes its o
   }
 
   expect first.texts(css(".picker")) == ["Change to the standby pump"]
+}
+
+fn last_badge(tab: BrowserTab) -> Text? {
+  tab.click("Procedure")
+  badge = tab.texts(css("[role=option] .badge")).last()
+  tab.press("escape")
+  badge
+}
+
+test "a recording that leaves the pool draining is unfinished, and then fails until it's mended" {
+  set_time_limit(120s)
+  tab = open_mode("Procedures")
+  start_recording(tab, "Wash")
+  click_parts(tab, "D1 P1 V6 V7 V8 V9")
+  expect tab.texts(css(".verdict.danger")) == ["Fails at step 6."]
+  tab.click("It's meant: backwashing F1")
+  click_parts(tab, "P1")
+  expect tab.texts(css(".verdict")) == ["Unfinished. So far it ends with Main pool still draining."]
+  expect tab.count(css(".verdict.danger, .verdict.success")) == 0
+  expect last_badge(tab) == "unfinished"
+
+  tab.click("Finish")
+  expect tab.texts(css(".verdict.danger"))
+    == ["Fails, because it ends with Main pool still draining."]
+  expect tab.count(css(".stage")) == 8 and tab.count(css(".failed")) == 0
+  expect last_badge(tab) == "fails"
+  tab.click(role(:tab, "Practice"))
+  expect tab.count(css(".score")) == 0
+
+  tab.click(role(:tab, "Procedures"))
+  tab.click("Record")
+  click_parts(tab, "P1 V9")
+  expect tab.texts(css(".verdict.success")) == ["Passes, with no faults at any step."]
+  tab.click(role(:tab, "Practice"))
+  expect tab.count(css(".score")) == 1
 }

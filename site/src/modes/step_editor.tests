@@ -13,7 +13,7 @@ test "draining fails until the supervisor says that it's meant, which excuses no
   expect tab.texts(css(".verdict")) == ["Fails at steps 6 and 7."]
   tab.click("Previous step")
   tab.click("It's meant: backwashing F1")
-  expect tab.texts(css(".verdict")) == ["Passes, with no faults at any step."]
+  expect tab.texts(css(".verdict")) == ["Unfinished. So far it ends with Main pool still draining."]
   expect tab.has_text(css(".ending"), "The pool is still draining.")
 
   tab.click("Don't allow draining at this step")
@@ -22,7 +22,7 @@ test "draining fails until the supervisor says that it's meant, which excuses no
   expect tab.texts(css(".verdict")) == ["Fails at steps 6 and 8."]
 }
 
-test "moving and removing steps mends a procedure" {
+test "moving and removing steps mends a procedure's faults" {
   set_time_limit(120s)
   tab = open_mode("Procedures")
   choose(tab, "Backwash in a hurry")
@@ -34,7 +34,7 @@ test "moving and removing steps mends a procedure" {
   expect tab.texts(css(".verdict")) == ["Fails at step 6."]
   tab.click(css("#stage-6"))
   tab.click("Remove this step")
-  expect tab.texts(css(".verdict")) == ["Passes, with no faults at any step."]
+  expect tab.texts(css(".verdict")) == ["Fails, because it ends with Main pool still draining."]
   expect tab.texts(css("[aria-current] .instruction")) == ["Open V8 Backwash waste"]
 }
 

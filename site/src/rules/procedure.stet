@@ -2,7 +2,8 @@
 // Stage 0 is the plant before any step, and stage n is the plant after step n.
 import json { Json }
 import ./faults {
-  Fault, Mark, Permit, Scope, faults, has_no_leak, is_safe, mark_needed, permit_needed,
+  Fault, Mark, Permit, Scope, can_drain, draining_pools, faults, has_no_leak, is_safe, mark_needed,
+  permit_needed,
 }
 import ./lineup { Lineup, lineup_with, switched }
 import ./plant { PartId, Plant }
@@ -39,7 +40,9 @@ pub data Procedure {
 pub Procedure is Json
 
 pub data Stage { lineup: Lineup, faults: List<Fault> }
-pub data Review { stages: List<Stage>, passes: Bool }
+
+// `left_draining` has the pools that are open to a drain at the last stage.
+pub data Review { stages: List<Stage>, left_draining: List<PartId>, passes: Bool }
 
 // A part is as the latest step for it left it.
 pub spec fn is_on_at(plant: Plant, procedure: Procedure, stage: Int, id: PartId) -> Bool {
@@ -95,11 +98,18 @@ fn Procedure.stage(self, plant: Plant, stage: Int) -> Stage {
 pub fn Procedure.review(self, plant: Plant) -> Review {
   claim result.stages.size == @steps.size + 1
 
-  // It passes just when the plant is safe at the start and after every step.
+  // It passes just when the plant is safe at the start and after every step, and it ends with no
+  // pool open to a drain.
   claim result.passes
-    == (is_safe(plant, @lineup_at(plant, 0), Mark {}) and every i, step in @steps {
-      plant.is_operated(step.part) and is_safe(plant, @lineup_at(plant, i + 1), step.mark())
-    })
+    == (is_safe(plant, @lineup_at(plant, 0), Mark {})
+      and every i, step in @steps {
+        plant.is_operated(step.part) and is_safe(plant, @lineup_at(plant, i + 1), step.mark())
+      }
+      and every pool: PartId { not can_drain(plant, @lineup_at(plant, @steps.size), pool) })
+
+  claim every pool: PartId {
+    result.left_draining.has(pool) == can_drain(plant, @lineup_at(plant, @steps.size), pool)
+  }
 
   // Each stage's picture is the plant as the steps so far have left it.
   claim every i, stage in result.stages {
@@ -126,15 +136,23 @@ pub fn Procedure.review(self, plant: Plant) -> Review {
     }
   }
 
-  claim result.passes == every stage in result.stages { stage.faults.is_empty() }
+  claim result.passes
+    == (result.left_draining.is_empty()
+      and every stage in result.stages { stage.faults.is_empty() })
 
   stages = List.filled_by(@steps.size + 1, stage => @stage(plant, stage))
-  Review { passes: stages.all(stage => stage.faults.is_empty()), stages }
+  left_draining = draining_pools(plant, @ending(plant))
+  prove left_draining.is_empty() or can_drain(plant, @ending(plant), left_draining[0])
+  passes = left_draining.is_empty() and stages.all(stage => stage.faults.is_empty())
+  Review { stages, left_draining, passes }
 }
 
 pub fn Review.first_failure(self) -> Int? {
   @stages.find_where(stage => not stage.faults.is_empty())
 }
+
+// All that's wrong is that it ends with a pool draining.
+pub fn Review.stops_short(self) -> Bool { not @passes and @first_failure() is none }
 
 // Adds a step after this stage that switches the part over. A mark carries on to the new step only
 // while its draining does, so it can't excuse some later mistake.

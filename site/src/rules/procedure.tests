@@ -143,3 +143,13 @@ test "a mark ends when its own pool stops draining, though another hasn't" {
 
   expect failing_stages(plant, procedure) == [2, 3, 4, 5]
 }
+
+test "a procedure fails for just the pools that it leaves draining, though every step is meant" {
+  plant = sketch(["Pool1 V1 Drain", "Pool2 V2 Drain"])
+  (clicks, left) = each(("V1 V2", "Pool1 Pool2"), ("V1 V2 V1", "Pool2"), ("V1 V2 V1 V2", ""))
+  var procedure = recorded(plant, clicks)
+  for stage in [1, 2] { procedure.allow_draining(plant, stage) }
+  review = procedure.review(plant)
+  expect review.first_failure() is none and tags(plant, review.left_draining) == left
+  expect review.passes == left.is_empty()
+}

@@ -39,8 +39,11 @@ pub fn detour(plant: Plant, links: [Link], link: Link) -> List<Link>? {
 
   if not links.has(link) { return none }
   (pools, drains) = (ports_of(plant, :pool), ports_of(plant, :drain))
-  supply = try path_between(links, pools, [link.from], [])
-  exit = try path_between(links, [link.to], drains, [])
+
+  // In most dead ends, the only way out is straight back along the link.
+  exit = try path_between(links, [link.to], drains, [link.from])
+  supply = try path_between(links, pools, [link.from], [link.to])
+  prove joins(links, pools, [link.from], [], supply) and joins(links, [link.to], drains, [], exit)
   before = supply.map(it => it.from) + [link.from]
   after = [link.to] + exit.map(it => it.to)
   is_dead_end = after.any(

@@ -229,7 +229,7 @@ fn by_another_valve(plant: Plant, lineup: Lineup, valves: [PartId], moving: [Lin
   }
 
   open = open_links(plant, lineup)
-  others = open.filter(link => {
+  found = try open.first_where(link => {
     id = link.from.part
     link.crosses(id)
       and plant.is_a(id, :valve)
@@ -237,8 +237,10 @@ fn by_another_valve(plant: Plant, lineup: Lineup, valves: [PartId], moving: [Lin
       and detour(plant, open, link) is not none
   })
 
-  plainest = try plainest_detour(plant, open, others)
-  plainest_detour(plant, open.filter(link => moving.has(link)), others) else plainest
+  // One valve is enough to show, whichever way through it is the plainer.
+  ways = [found, found.reversed()].filter(link => detour(plant, open, link) is not none)
+  plainest = try plainest_detour(plant, open, ways)
+  plainest_detour(plant, open.filter(link => moving.has(link)), ways) else plainest
 }
 
 fn path_to_drain(plant: Plant, links: [Link], pools: [Port]) -> List<Link>? {

@@ -14,6 +14,9 @@
 .report:has(.finding:nth-of-type(3)) { flex-direction: column; gap: 0.2rem; font-size: 0.8rem }
 .report:has(.finding:nth-of-type(3)) .finding { padding-block: 0.15rem }
 
+/* And four or more don't fit in a column. */
+.report:has(.finding:nth-of-type(4)) { flex-flow: row wrap }
+
 .panel { display: flex; flex-direction: column; gap: 0.9rem; min-height: 0; padding: 1.1rem; overflow-y: auto; border-inline-start: 1px solid var(--border) }
 
 @media screen and (max-width: 860px) {

@@ -222,3 +222,15 @@ test "however many parts have a fault, each is named once, and there's one warni
 }
 
 fn numbered(prefix: Str, count: Int) -> List<Text> { List.filled_by(count, i => "{prefix}{i}") }
+
+test "a warning of every sort at once doesn't cover the diagram" {
+  set_time_limit(120s)
+  tab = open_tab("/")
+  tab.resize(1366, 650)
+  store_plant(tab, sketch(["Pool1 P1 V1 P2 D1", "Pool1 Drain", "Pool2 P3 T1", "Pool2 F1 T1"]))
+  click_parts(tab, "P1 P2 P3 D1")
+  parts = tab.bounding_boxes(css(".part"))
+  shown = tab.bounding_boxes(css(".fault"))
+  expect shown.size == 5
+  expect shown.all(warning => not parts.any(other => other.overlaps(warning)))
+}

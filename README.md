@@ -58,18 +58,18 @@ Each change to the plant room is tested as a saved room is when it's read, and i
 - That a sound room reads back as it was saved, and that very large ids cause no panic.
 - That an older room's marks take their own steps' pools and valves.
 - That Operate keeps and drops its mark as a recording does, and that Operate and Isolate let go of a part whose id has come to mean another.
-- That "It's meant" reaches all the steps that it should, which color the water gets, the routes of pipes, reordering steps, Undo, and all that the page draws and says, including which lineup each tab shows.
+- That "It's meant" reaches all the steps that it should, which of several paths a warning shows, which color the water gets, the routes of pipes, reordering steps, Undo, and all that the page draws and says, including which lineup each tab shows.
 
 ## Where the brief was silent
 
 - The plant room is below its pools, so any open path to a drain counts as draining, even through a stopped pump. All pools are at one level.
-- Draining is unintended unless the step says otherwise. "Backwashing F1" allows only paths that go backward through F1, and "rinsing F1" only those that go forward. "Draining the pool" allows any path by its own valves. A mark carries on from click to click until its own pools stop draining. So a click that drains another pool is a fault, and taking that click back mends it. A procedure can't start while draining.
-- For a mark, a valve opens onto a dead end if water can get from it to a drain only by going back through a joint that it had to pass on its way there. That includes a closed loop, and a branch that a one-way valve shuts off. Among several one-way valves, the page may also count a path that crosses itself.
+- Draining is unintended unless the step says otherwise. "Backwashing F1" allows only paths that go backward through F1, and "rinsing F1" only those that go forward. "Draining the pool" allows any path by its own valves. A mark carries on from click to click until its own pools stop draining. So a click that drains another pool is a fault, and taking that click back mends it. In Operate, any change to the drawing ends the mark. A procedure can't start while draining.
+- For a mark, a valve opens onto a dead end if water can get from it to a drain only by going back through a joint that it had to pass on its way there. That includes a closed loop, and a branch that a one-way valve shuts off. Among several one-way valves or running pumps, the page may also count a path that crosses itself.
 - Water that only goes round a closed loop isn't flow, even if the loop hangs from a tee or a drain that a stream runs through. A side stream between two tees is flow, and so is a loop with both ends on one dot of a pool. An end with no pipe is capped.
 - There's one warning of draining and one of dirty water at a time, however many paths there are. The outline of dirty water runs to the pool from the filter, or else from the pump.
 - A pump with an open way can still be blocked, if other pumps hold it back or all of its water comes straight back to it.
 - A saved room is refused if its parts overlap or share a tag, a step names a part that never existed, or its ids have run past 2^53. The page then shows the example, and offers to save the refused room to a file until the first change replaces it.
-- Isolation trusts neither one-way valves nor stopped pumps, and cuts paths from drains as well as pools. So the last valve before a drain can't be isolated.
+- Isolation trusts neither one-way valves nor stopped pumps, and cuts paths from drains as well as pools. So the last valve before a drain can't be isolated. A normally running machine is listed only if it's shut in or would lose its flow. A fault that's there anyway lists every normally stopped one, since any fault does.
 - There are no flow rates, pressures or times. It's a training aid, and is only as right as its drawing.
 
 ## The code

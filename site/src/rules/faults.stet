@@ -352,6 +352,10 @@ pub fn permit_needed(plant: Plant, lineup: Lineup) -> Permit {
 pub fn mark_needed(plant: Plant, lineup: Lineup) -> Mark {
   claim has_no_leak(plant, lineup, result)
 
+  // It's for no pool that can't drain now, and no valve that isn't open.
+  claim every id in result.scope.pools { can_drain(plant, lineup, id) }
+  claim every id in result.scope.valves { lineup.has(id) }
+
   permit_needed(plant, lineup).given_at(plant, lineup)
 }
 

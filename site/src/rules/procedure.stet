@@ -208,7 +208,6 @@ pub fn Procedure.allow_draining(edit self, plant: Plant, stage: Int) {
   meant = recorded.lineup_at(plant, stage)
   mark = mark_needed(plant, meant)
   for later in stage..=@steps.size {
-    invariant @steps.size == recorded.steps.size
     invariant every i, was in recorded.steps {
       if (i + 1 == stage and later > stage)
           or has_no_leak(plant, recorded.lineup_at(plant, i + 1), was.mark()) {

@@ -15,6 +15,9 @@ It's written in Stet, whose pages are experimental, and it has been tried only i
 3. **Dirty water to the pool is a fault, which no mark excuses.** A filter is being washed while water moves backward through it, or moves through it under a mark of rinsing it. It's a fault if moving water reaches a pool and the last filter on its way is being washed. It's also one if a running pump sends water to a filter that's being washed, and to a pool through no filter. A way ends at the first pool that it reaches.
 4. **A procedure that ends with a pool draining doesn't pass,** under any mark. Its steps keep their ticks. The verdict names the pool, unless it has a failing step to report. While it's being recorded, it's shown as unfinished.
 5. **Pipes that meet at a drain are joined,** as at a tee. For an air gap, draw two drains.
+6. **A work step passes only while its part is isolated.** It switches nothing, and is otherwise like any step. It has the fault "Not isolated", which no mark excuses, unless the valves that are closed then cut every drawn path between the part and any other pool or drain, and no pump or doser that they shut in with it is running. A normally closed valve counts, and the part itself doesn't. A passing work step lists what to lock off: the closed valves at the edge of the shut-in pipework, and the pumps and dosers within it. In Practice, "Do the work" is accepted only when a work step is next, and no step changes places across one.
+7. **A repair plan isolates its part, and ends in normal running.** Its steps are a changeover, then Isolate's list as if the changeover were normal running, the work, and each earlier step that changed anything undone, last first. A changeover opens normally closed valves and then starts normally stopped pumps, and never switches the part, a listed valve or a doser.
+8. **A plan keeps the pools running** if it passes, each normally filtered pool but the part is filtered after every step, and no step has one pool's water reaching another unless normal running has. A pool is filtered while water that leaves it goes forward through a filter and comes back, without passing another pool. The plan has the changeover with the fewest switches that does this, from none up to four. If there's none, it has no changeover, and the page names the pools that go unfiltered. If the search gives up, the page says that, and not that there's no way.
 
 ## Using it
 
@@ -70,6 +73,7 @@ Each change to the plant room is tested as a saved room is when it's read, and i
 - A pump with an open way can still be blocked, if other pumps hold it back or all of its water comes straight back to it.
 - A saved room is refused if its parts overlap or share a tag, a step names a part that never existed, or its ids have run past 2^53. The page then shows the example, and offers to save the refused room to a file until the first change replaces it.
 - Isolation trusts neither one-way valves nor stopped pumps, and cuts paths from drains as well as pools. So the last valve before a drain can't be isolated. A normally running machine is listed only if it's shut in or would lose its flow. A fault that's there anyway lists every normally stopped one, since any fault does.
+- **Ties between changeovers** of the same size go to the one with the part that was drawn first, then the next, and so on. Its valves, and then its pumps, are switched in the order that they were drawn. If that order wouldn't keep the pools running, it's the first one that would.
 - There are no flow rates, pressures or times. It's a training aid, and is only as right as its drawing.
 
 ## The code

@@ -11,25 +11,25 @@ pub data Cut { target: PartId, valves: List<PartId>, zone: List<Port> }
 pub type Isolation = possible(Cut) | impossible(path: List<Link>)
 
 // Water could come from here. A drain counts, since drains back up.
-fn is_source(plant: Plant, target: PartId, port: Port) -> Bool {
+pub fn is_source(plant: Plant, target: PartId, port: Port) -> Bool {
   port.part != target and (plant.is_a(port.part, :pool) or plant.is_a(port.part, :drain))
 }
 
 // A valve can't isolate itself.
-fn can_close(plant: Plant, target: PartId, link: Link) -> Bool {
+pub fn can_close(plant: Plant, target: PartId, link: Link) -> Bool {
   link.crosses(link.from.part) and link.from.part != target and plant.is_a(link.from.part, :valve)
 }
 
-spec fn is_drawn_path(plant: Plant, path: [Link], target: PartId, end: Port) -> Bool {
+pub spec fn is_drawn_path(plant: Plant, path: [Link], target: PartId, end: Port) -> Bool {
   leads(path, [inlet(target), outlet(target)], end) and every link in path { is_drawn(plant, link) }
 }
 
 // The claims have their own words for a source and a valve, so a slip above can't hide in both.
-spec fn is_pool_or_drain(plant: Plant, id: PartId) -> Bool {
+pub spec fn is_pool_or_drain(plant: Plant, id: PartId) -> Bool {
   plant.parts.get(id)?.kind is some(:pool | :drain)
 }
 
-spec fn is_valve(plant: Plant, id: PartId) -> Bool { plant.parts.get(id)?.kind is some(:valve) }
+pub spec fn is_valve(plant: Plant, id: PartId) -> Bool { plant.parts.get(id)?.kind is some(:valve) }
 
 spec fn is_cut(path: [Link], valves: [PartId]) -> Bool {
   any link in path { link.crosses(link.from.part) and valves.has(link.from.part) }

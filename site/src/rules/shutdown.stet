@@ -47,7 +47,7 @@ fn could_be_running(plant: Plant, cut: Cut, isolated: Lineup, machine: PartId) -
   faults(plant, lineup, Mark {}).is_empty()
 }
 
-spec fn is_machine(plant: Plant, id: PartId) -> Bool {
+pub spec fn is_machine(plant: Plant, id: PartId) -> Bool {
   plant.is_a(id, :pump) or plant.is_a(id, :doser)
 }
 

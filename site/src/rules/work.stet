@@ -1,0 +1,107 @@
+// Whether a part is safe to work on in some lineup, by the same rules as an isolation list.
+import ./faults { is_running }
+import ./isolation { can_close, is_drawn_path, is_pool_or_drain, is_source, is_valve }
+import ./lineup { Lineup, drawn_links }
+import ./plant { Link, PartId, Plant, Port, inlet, outlet }
+import ./search { Paths, explore, misses_nothing }
+import ./shutdown { is_machine }
+
+// Why a part isn't isolated. The path leads from the part to a pool or a drain.
+pub type Hazard = uncut(path: List<Link>) | running(machines: List<PartId>)
+
+// A drawn path from the part to this port, which crosses no closed valve but the part itself.
+pub spec fn is_uncut(
+  plant: Plant,
+  lineup: Lineup,
+  target: PartId,
+  path: [Link],
+  end: Port,
+) -> Bool {
+  is_drawn_path(plant, path, target, end) and every link in path {
+    id = link.from.part
+    id == target or lineup.has(id) or not (link.crosses(id) and is_valve(plant, id))
+  }
+}
+
+pub spec fn is_joined(plant: Plant, lineup: Lineup, target: PartId, port: Port) -> Bool {
+  any path: List<Link> { is_uncut(plant, lineup, target, path, port) }
+}
+
+spec fn is_cut_off(plant: Plant, lineup: Lineup, target: PartId) -> Bool {
+  every port: Port {
+    if port.part != target and is_pool_or_drain(plant, port.part) {
+      not is_joined(plant, lineup, target, port)
+    }
+  }
+}
+
+spec fn is_shut_in_with(plant: Plant, lineup: Lineup, target: PartId, id: PartId) -> Bool {
+  is_joined(plant, lineup, target, inlet(id)) or is_joined(plant, lineup, target, outlet(id))
+}
+
+// The closed valves cut every drawn path to the part, and nothing that they shut in is running.
+pub spec fn is_isolated(plant: Plant, lineup: Lineup, target: PartId) -> Bool {
+  is_cut_off(plant, lineup, target) and every id: PartId {
+    if is_shut_in_with(plant, lineup, target, id) { not is_running(plant, lineup, id) }
+  }
+}
+
+pub fn find_hazard(plant: Plant, lineup: Lineup, target: PartId) -> Hazard? {
+  claim (result is none) == is_isolated(plant, lineup, target)
+  claim if result is some(:uncut(path)) {
+    path.last() is some(last)
+      and is_uncut(plant, lineup, target, path, last.to)
+      and last.to.part != target
+      and is_pool_or_drain(plant, last.to.part)
+  }
+
+  // Machines are named only if there's no path to show, and then all of them are.
+  claim if result is some(:running(machines)) {
+    is_cut_off(plant, lineup, target) and every id: PartId {
+      machines.has(id)
+        == (is_shut_in_with(plant, lineup, target, id) and is_running(plant, lineup, id))
+    }
+  }
+
+  zone = zone_of(plant, lineup, target)
+  for port, path in zone {
+    if is_source(plant, target, port) { return :uncut(path) }
+  }
+
+  running = machines_in(plant, zone).filter(id => lineup.has(id))
+  if running.is_empty() { none } else { :running(running) }
+}
+
+// The closed valves at the edge of the part's pipework, and then the pumps and dosers within it.
+pub fn to_lock_off(plant: Plant, lineup: Lineup, target: PartId) -> List<PartId> {
+  claim every id: PartId {
+    result.has(id)
+      == if is_valve(plant, id) {
+        not lineup.has(id)
+          and is_joined(plant, lineup, target, inlet(id))
+            != is_joined(plant, lineup, target, outlet(id))
+      } else {
+        is_machine(plant, id) and is_shut_in_with(plant, lineup, target, id)
+      }
+  }
+
+  zone = zone_of(plant, lineup, target)
+  valves = plant.parts.keys().filter(id => plant.is_a(id, :valve) and not lineup.has(id))
+  valves.filter(id => zone.has(inlet(id)) != zone.has(outlet(id))) + machines_in(plant, zone)
+}
+
+fn zone_of(plant: Plant, lineup: Lineup, target: PartId) -> Paths {
+  claim every port, path in result { is_uncut(plant, lineup, target, path, port) }
+  claim every port: Port { result.has(port) == is_joined(plant, lineup, target, port) }
+
+  uncut = drawn_links(plant)
+    .filter(link => lineup.has(link.from.part) or not can_close(plant, target, link))
+  explore(uncut, [inlet(target), outlet(target)])
+}
+
+fn machines_in(plant: Plant, zone: Paths) -> List<PartId> {
+  plant.parts.keys().filter(
+    id => (plant.is_a(id, :pump) or plant.is_a(id, :doser))
+      and (zone.has(inlet(id)) or zone.has(outlet(id)))
+  )
+}

@@ -4,7 +4,7 @@ import ./rules/flow { flow }
 import ./rules/lineup { Lineup, open_links, ports_of }
 import ./rules/part { Kind }
 import ./rules/plant { Link, PartId, Plant, backward, forward, inlet }
-import ./rules/procedure { Procedure, Review, departures }
+import ./rules/procedure { Procedure, Review, Step, departures }
 import ./rules/search { explore, turned_round }
 import ./rules/washing { Dirt }
 
@@ -29,6 +29,7 @@ pub fn fault_title(fault: Fault) -> Str {
     :draining(_) => "Unintended draining"
     :dirty_water(_) => "Dirty water to the pool"
     :removed_part => "Missing part"
+    :not_isolated(_) => "Not isolated"
   }
 }
 
@@ -57,13 +58,19 @@ fn fault_detail(plant: Plant, alike: [Fault], is_fed: Bool) -> Text {
     :draining(path) => open_path(plant, path)
     :dirty_water(dirt) => dirty_way(plant, dirt)
     :removed_part => "This step's part is no longer on the drawing."
+    :not_isolated(:uncut(path)) => open_path(plant, path)
+    :not_isolated(:running(machines)) => still_running(plant, machines)
   }
+}
+
+fn still_running(plant: Plant, machines: [PartId]) -> Text {
+  "{tags(plant, machines)} {if machines.size > 1 { "are" } else { "is" }} still running."
 }
 
 fn faulty_part(fault: Fault) -> PartId? {
   match fault {
     :blocked_pump(id) | :dosing_without_flow(id) => id
-    :draining(_) | :dirty_water(_) | :removed_part => none
+    :draining(_) | :dirty_water(_) | :removed_part | :not_isolated(_) => none
   }
 }
 
@@ -147,6 +154,11 @@ table verb(kind: Kind, is_on: Bool) -> Str {
 pub fn instruction(plant: Plant, id: PartId, is_on: Bool) -> Text {
   part = plant.parts.get(id) else return "Switch a removed part"
   "{verb(part.kind, is_on)} {part.title()}"
+}
+
+pub fn step_title(plant: Plant, step: Step) -> Text {
+  if not step.is_work { return instruction(plant, step.part, step.is_on) }
+  "Work on {plant.parts.get(step.part)?.title() else "a removed part"}"
 }
 
 pub fn verdict(plant: Plant, review: Review) -> Text {

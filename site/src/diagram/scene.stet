@@ -37,12 +37,15 @@ pub fn Scene.flowing(plant: Plant, lineup: Lineup, faults: [Fault]) -> Scene {
 
   // The red outlines are on the parts and the paths that the faults name.
   claim every id: PartId {
-    result.alarms.has(id) == (faults.has(:blocked_pump(id)) or faults.has(:dosing_without_flow(id)))
+    result.alarms.has(id)
+      == (faults.has(:blocked_pump(id))
+        or faults.has(:dosing_without_flow(id))
+        or any fault in faults { fault is :not_isolated(:running(ids)) and ids.has(id) })
   }
 
   claim every link: Link {
     result.danger_path.has(link) == any fault in faults {
-      (fault is :draining(path) and path.has(link))
+      (fault is :draining(path) | :not_isolated(:uncut(path)) and path.has(link))
         or (fault is :dirty_water(dirt) and dirt.way.has(link))
     }
   }
@@ -51,7 +54,8 @@ pub fn Scene.flowing(plant: Plant, lineup: Lineup, faults: [Fault]) -> Scene {
   for fault in faults {
     match fault {
       :blocked_pump(id) | :dosing_without_flow(id) => scene.alarms.push(id)
-      :draining(path) => scene.danger_path += path
+      :not_isolated(:running(machines)) => scene.alarms += machines
+      :draining(path) | :not_isolated(:uncut(path)) => scene.danger_path += path
       :dirty_water(dirt) => scene.danger_path += dirt.way
       :removed_part => {}
     }

@@ -29,7 +29,7 @@ pub view Steps(procedure: Procedure, review: Review) {
       label="Steps"
       items={procedure.steps}
       id={step => step.id}
-      name={step => wording.instruction(saved.plant, step.part, step.is_on)}
+      name={step => wording.step_title(saved.plant, step)}
       by_handle_only
       on.move={reorder(value)}
     >
@@ -53,11 +53,7 @@ pub view Steps(procedure: Procedure, review: Review) {
 }
 
 view StepRow(step: Step, stage: Int, faults: [Fault]) {
-  <Row
-    stage={stage}
-    title={wording.instruction(saved.plant, step.part, step.is_on)}
-    faults={faults}
-  >
+  <Row stage={stage} title={wording.step_title(saved.plant, step)} faults={faults}>
     if step.permit != :no_draining {
       <small class="warning">"Meant to be {wording.permit(saved.plant, step.permit)}"</small>
     }

@@ -7,6 +7,7 @@ import ./lineup { Lineup, is_open, open_links, ports_of }
 import ./plant { Link, PartId, Plant, Port, backward, forward, inlet, outlet }
 import ./search { explore, leads, misses_nothing, stays_on }
 import ./washing { Dirt, find_dirt, is_clean, is_dirty }
+import ./work { Hazard }
 
 // How water is meant to be reaching a drain. A backwash sends all of it backward through a filter,
 // and a rinse sends all of it forward.
@@ -18,12 +19,14 @@ pub data Scope { pools: List<PartId> = [], valves: List<PartId> = [] }
 // What "It's meant" gives. `Mark {}` excuses nothing.
 pub data Mark { permit: Permit = :no_draining, scope: Scope = Scope {} }
 
+// Only a step can have the last two.
 pub type Fault =
   | blocked_pump(PartId)
   | dosing_without_flow(PartId)
   | draining(path: List<Link>)
   | dirty_water(Dirt)
   | removed_part
+  | not_isolated(Hazard)
 
 // Whether water that has come along this link may go on to a drain.
 fn Permit.covers(self, link: Link) -> Bool {
@@ -119,7 +122,8 @@ pub fn faults(plant: Plant, lineup: Lineup, mark: Mark) -> List<Fault> {
   }
 
   claim every fault in result {
-    fault != :removed_part and if fault is :draining(path) { is_leak(plant, lineup, mark, path) }
+    fault is not :removed_part | :not_isolated(_)
+      and if fault is :draining(path) { is_leak(plant, lineup, mark, path) }
   }
 
   claim every path: List<Link> {

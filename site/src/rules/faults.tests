@@ -17,6 +17,7 @@ fn report(lineup: Str, permit: Permit = :no_draining) -> List<Text> {
       :draining(path) => "draining {crossed(plant, path)}"
       :dirty_water(dirt) => "dirty {crossed(plant, dirt.way)}"
       :removed_part => "removed"
+      :not_isolated(_) => "not isolated"
     })
 }
 

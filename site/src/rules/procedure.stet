@@ -1,5 +1,5 @@
-// A procedure is a list of valves, pumps and dosers to switch, and it's checked after every one.
-// Stage 0 is the plant before any step, and stage n is the plant after step n.
+// A procedure is a list of valves, pumps and dosers to switch, and of parts to work on, and it's
+// checked after every step. Stage 0 is the plant before any, and stage n is the plant after step n.
 import json { Json }
 import ./faults {
   Fault, Mark, Permit, Scope, can_drain, draining_pools, faults, has_no_leak, is_safe, mark_needed,
@@ -7,9 +7,11 @@ import ./faults {
 }
 import ./lineup { Lineup, lineup_with, switched }
 import ./plant { PartId, Plant }
+import ./work { find_hazard, is_isolated }
 
 // `permit` and `scope` are the step's mark: the draining that's meant to be going on once it's
-// done. An older page saved a permit without its scope.
+// done. An older page saved a permit without its scope. A work step switches nothing, so its
+// `is_on` has no meaning.
 pub data Step {
   key id: Int,
   part: PartId,
@@ -17,6 +19,16 @@ pub data Step {
   permit: Permit = :no_draining,
   note: Text = "",
   scope: Scope? = none,
+  is_work: Bool = false,
+}
+
+pub fn Step.work(id: Int, part: PartId) -> Step { Step { id, part, is_on: false, is_work: true } }
+
+pub fn Step.switches(self, part: PartId) -> Bool { not @is_work and @part == part }
+
+// Any part can be worked on, but only some can be switched.
+pub fn Step.has_its_part(self, plant: Plant) -> Bool {
+  if @is_work { plant.parts.has(@part) } else { plant.is_operated(@part) }
 }
 
 pub fn Step.mark(self) -> Mark { Mark { permit: @permit, scope: @scope else Scope {} } }
@@ -44,13 +56,17 @@ pub data Stage { lineup: Lineup, faults: List<Fault> }
 // `left_draining` has the pools that are open to a drain at the last stage.
 pub data Review { stages: List<Stage>, left_draining: List<PartId>, passes: Bool }
 
-// A part is as the latest step for it left it.
+// A part is as the latest step that switched it left it.
 pub spec fn is_on_at(plant: Plant, procedure: Procedure, stage: Int, id: PartId) -> Bool {
   require 0 <= stage <= procedure.steps.size
 
   if stage == 0 { return procedure.start.get(id) else plant.is_normally_on(id) }
   step = procedure.steps[stage - 1]
-  if step.part == id { step.is_on } else { is_on_at(plant, procedure, stage - 1, id) }
+  if step.part == id and not step.is_work {
+    step.is_on
+  } else {
+    is_on_at(plant, procedure, stage - 1, id)
+  }
 }
 
 pub fn Procedure.lineup_at(self, plant: Plant, stage: Int) -> Lineup {
@@ -58,8 +74,8 @@ pub fn Procedure.lineup_at(self, plant: Plant, stage: Int) -> Lineup {
   claim every id: PartId { result.has(id) == is_on_at(plant, self, stage, id) }
 
   var lineup = lineup_with(plant, @start)
-  for done in 0..stage {
-    lineup = switched(lineup, @steps[done].part, @steps[done].is_on)
+  for step in @steps[..stage] {
+    if not step.is_work { lineup = switched(lineup, step.part, step.is_on) }
   }
 
   lineup
@@ -71,17 +87,34 @@ pub fn Procedure.mark_at(self, stage: Int) -> Mark {
   if stage == 0 { Mark {} } else { @steps[stage - 1].mark() }
 }
 
-// `found` has the faults of this lineup, and one more if the step's part has gone.
+// `found` has the faults of this lineup, and one more if the step's part has gone, or is worked on
+// and isn't isolated.
 spec fn are_faults_after(plant: Plant, step: Step, lineup: Lineup, found: [Fault]) -> Bool {
   own = faults(plant, lineup, step.mark())
-  if plant.is_operated(step.part) { found == own } else { found == own + [Fault.removed_part] }
+  if not step.has_its_part(plant) { return found == own + [Fault.removed_part] }
+  if step.is_work and find_hazard(plant, lineup, step.part) is some(hazard) {
+    return found == own + [Fault.not_isolated(hazard)]
+  }
+
+  found == own
+}
+
+spec fn can_be_done(plant: Plant, step: Step, lineup: Lineup) -> Bool {
+  if not step.is_work { return plant.is_operated(step.part) }
+  plant.parts.has(step.part) and is_isolated(plant, lineup, step.part)
+}
+
+fn Step.own_fault(self, plant: Plant, lineup: Lineup) -> Fault? {
+  if not @has_its_part(plant) { return :removed_part }
+  if not @is_work { return none }
+  :not_isolated(try find_hazard(plant, lineup, @part))
 }
 
 fn Procedure.stage(self, plant: Plant, stage: Int) -> Stage {
   require 0 <= stage <= @steps.size
   claim result.faults.is_empty()
     == (is_safe(plant, @lineup_at(plant, stage), @mark_at(stage))
-      and (stage == 0 or plant.is_operated(@steps[stage - 1].part)))
+      and (stage == 0 or can_be_done(plant, @steps[stage - 1], @lineup_at(plant, stage))))
   claim identical(result.lineup, @lineup_at(plant, stage))
   claim if stage == 0 {
     result.faults == faults(plant, result.lineup, Mark {})
@@ -91,19 +124,20 @@ fn Procedure.stage(self, plant: Plant, stage: Int) -> Stage {
 
   lineup = @lineup_at(plant, stage)
   var found = faults(plant, lineup, @mark_at(stage))
-  if stage > 0 and not plant.is_operated(@steps[stage - 1].part) { found.push(:removed_part) }
+  if stage > 0 and @steps[stage - 1].own_fault(plant, lineup) is some(fault) { found.push(fault) }
   Stage { lineup, faults: found }
 }
 
 pub fn Procedure.review(self, plant: Plant) -> Review {
   claim result.stages.size == @steps.size + 1
 
-  // It passes just when the plant is safe at the start and after every step, and it ends with no
-  // pool open to a drain.
+  // It passes just when the plant is safe at the start and after every step, each part that's
+  // worked on is isolated then, and it ends with no pool open to a drain.
   claim result.passes
     == (is_safe(plant, @lineup_at(plant, 0), Mark {})
       and every i, step in @steps {
-        plant.is_operated(step.part) and is_safe(plant, @lineup_at(plant, i + 1), step.mark())
+        can_be_done(plant, step, @lineup_at(plant, i + 1))
+          and is_safe(plant, @lineup_at(plant, i + 1), step.mark())
       }
       and every pool: PartId { not can_drain(plant, @lineup_at(plant, @steps.size), pool) })
 
@@ -129,10 +163,17 @@ pub fn Procedure.review(self, plant: Plant) -> Review {
     }
   }
 
+  // Nor does a fitter see one beside work on a part that isn't isolated, whatever its mark.
+  claim every i, step in @steps {
+    if step.is_work and result.stages[i + 1].faults.is_empty() {
+      is_isolated(plant, result.stages[i + 1].lineup, step.part)
+    }
+  }
+
   claim every i, step in @steps {
     every id: PartId {
       result.stages[i + 1].lineup.has(id)
-        == if id == step.part { step.is_on } else { result.stages[i].lineup.has(id) }
+        == if step.switches(id) { step.is_on } else { result.stages[i].lineup.has(id) }
     }
   }
 
@@ -154,22 +195,24 @@ pub fn Review.first_failure(self) -> Int? {
 // All that's wrong is that it ends with a pool draining.
 pub fn Review.stops_short(self) -> Bool { not @passes and @first_failure() is none }
 
-// Adds a step after this stage that switches the part over. A mark carries on to the new step only
-// while its draining does, so it can't excuse some later mistake.
-pub fn Procedure.record(edit self, plant: Plant, stage: Int, part: PartId) {
+// Adds a step after this stage that switches the part over, or else works on it. A mark carries on
+// to the new step only while its draining does, so it can't excuse some later mistake.
+pub fn Procedure.record(edit self, plant: Plant, stage: Int, part: PartId, is_work: Bool = false) {
   require 0 <= stage <= @steps.size
   claim @steps == old @steps[..stage] + [@steps[stage]] + old @steps[stage..]
-  claim @steps[stage].part == part and @steps[stage].is_on != is_on_at(plant, old self, stage, part)
+  claim @steps[stage].part == part and @steps[stage].is_work == is_work
+  claim is_work or @steps[stage].is_on != is_on_at(plant, old self, stage, part)
   claim every step in old @steps { step.id != @steps[stage].id }
 
   // A click never excuses draining by itself.
   claim @steps[stage].mark() == Mark {} or @steps[stage].mark() == (old self).mark_at(stage)
 
   before = @lineup_at(plant, stage)
-  is_on = not before.has(part)
+  id = unused_id(@steps.map(other => other.id))
+  step = if is_work { Step.work(id, part) } else { Step { id, part, is_on: not before.has(part) } }
+  after = if is_work { copy before } else { switched(before, part, step.is_on) }
   mark = @mark_at(stage)
-  carries_on = mark.carries_on(plant, before, switched(before, part, is_on))
-  step = Step { id: unused_id(@steps.map(other => other.id)), part, is_on }
+  carries_on = mark.carries_on(plant, before, after)
   @steps.insert(stage, if carries_on { step.with_mark(mark) } else { step })
 }
 

@@ -1,5 +1,8 @@
 import random { Rng }
-import ./sketch { controls, id, on, paths_to_drains, random_plant, sketch, tags, valves_on }
+import ./example { example_room }
+import ./sketch {
+  controls, id, on, paths_to_drains, random_plant, scripted, sketch, tags, valves_on,
+}
 
 fn loop_with_drain() -> Plant { sketch(["Pool P1 T1 V1 D1 Pool", "T1 V2 Drain"]) }
 
@@ -152,4 +155,50 @@ test "a procedure fails for just the pools that it leaves draining, though every
   review = procedure.review(plant)
   expect review.first_failure() is none and tags(plant, review.left_draining) == left
   expect review.passes == left.is_empty()
+}
+
+test "a work step switches nothing, and fails until its part is isolated" {
+  plant = example_room().plant
+  (clicks, failing) = each(
+    ("D1 P1 V2 *S1 V2 P1 D1", "4"),
+    ("D1 P1 V2 V1 *S1 V1 V2 P1 D1", ""),
+    ("D1 P1 V3 V1 *S1 V1 V3 P1 D1", ""),
+    ("D1 P1 V3 V1 V1 V3 P1 D1 *S1", "9"),
+    ("D1 P1 V1 V2 *V2", "5"),
+    ("D1 P1 V1 V3 *V2", ""),
+  )
+  procedure = scripted(plant, clicks)
+  expect failing_stages(plant, procedure).map(stage => "{stage}").join(" ") == failing
+  expect procedure.review(plant).passes == failing.is_empty()
+  work = procedure.steps.find_where(step => step.is_work) else panic("it has one")
+  expect procedure.lineup_at(plant, work + 1) == procedure.lineup_at(plant, work)
+}
+
+test "a work step has its lineup's faults too, and fails if its part has gone" {
+  var plant = example_room().plant
+  p1 = id(plant, "P1")
+  expect scripted(plant, "V4 V5 P2 V2 V3 *P1").review(plant).stages[4..].map(stage => stage.faults)
+    == [
+      [:blocked_pump(p1)],
+      [:blocked_pump(p1)],
+      [:blocked_pump(p1), :not_isolated(:running([p1]))],
+    ]
+
+  procedure = scripted(plant, "*NRV2")
+  expect procedure.review(plant).passes
+  plant.remove(id(plant, "NRV2"))
+  expect procedure.review(plant).stages[1].faults == [:removed_part]
+}
+
+test "a work step carries a mark on, which excuses its draining and nothing else" {
+  plant = sketch(["Pool V1 S1 Drain", "Pool V2 H1 V3 Pool"])
+  var procedure = scripted(plant, "V1")
+  procedure.allow_draining(plant, 1)
+  for tag in ["H1", "S1"] {
+    procedure.record(plant, procedure.steps.size, id(plant, tag), is_work: true)
+  }
+
+  procedure.allow_draining(plant, 3)
+  expect failing_stages(plant, procedure) == [3]
+  expect procedure.review(plant).stages[3].faults is [:not_isolated(:uncut(_))]
 }

@@ -61,7 +61,7 @@ fn suits(plant: Plant, procedure: Procedure) -> Bool {
 
 fn could_be_recorded(plant: Plant, step: Step) -> Bool {
   scope = step.mark().scope
-  (plant.is_operated(step.part) or was_removed(plant, step.part))
+  (step.has_its_part(plant) or was_removed(plant, step.part))
     and scope.pools.all(id => plant.is_a(id, :pool) or was_removed(plant, id))
     and scope.valves.all(id => plant.is_a(id, :valve) or was_removed(plant, id))
     and match step.permit {

@@ -34,6 +34,16 @@ test "a step or a start has to name a part that can be switched" {
   expect read_edited(`"start":[]`, `"start":[[32,true]]`) is not none
 }
 
+test "a work step can name any part that has been drawn" {
+  var room = example_room()
+  room.procedures[0].steps[0] = Step.work(1, 3)
+  expect read_room(json.encode(room)) == room
+  room.plant.remove(3)
+  expect read_room(json.encode(room)) == room
+  room.procedures[0].steps[0].part = each(33, -1)
+  expect read_room(json.encode(room)) is none
+}
+
 test "an isolation has to name a part that has been drawn" {
   var room = example_room()
   room.procedures[0].isolates = 32

@@ -69,6 +69,7 @@ pub fn shutdown(plant: Plant, name: Str, cut: Cut) -> Procedure {
   claim result.start.is_empty() and result.isolates == cut.target
   claim every step in result.steps {
     not step.is_on
+      and not step.is_work
       and step.permit == :no_draining
       and (cut.valves.has(step.part) or is_machine(plant, step.part))
   }
@@ -92,7 +93,7 @@ pub fn shutdown(plant: Plant, name: Str, cut: Cut) -> Procedure {
 
 proof fn stays_off(plant: Plant, procedure: Procedure, position: Int, stage: Int) {
   require 0 <= position < stage <= procedure.steps.size
-  require every step in procedure.steps { not step.is_on }
+  require every step in procedure.steps { not step.is_on and not step.is_work }
   claim not is_on_at(plant, procedure, stage, procedure.steps[position].part)
 
   if position < stage - 1 { stays_off(plant, procedure, position, stage - 1) }
@@ -106,11 +107,12 @@ fn closed_by(plant: Plant, procedure: Procedure, stage: Int) -> List<PartId> {
     result.has(id)
       == (plant.is_a(id, :valve)
         and not is_on_at(plant, procedure, stage, id)
-        and any step in procedure.steps[..stage] { step.part == id })
+        and any step in procedure.steps[..stage] { step.switches(id) })
   }
 
   lineup = procedure.lineup_at(plant, stage)
   procedure.steps[..stage]
+    .filter(step => not step.is_work)
     .map(step => step.part)
     .filter(id => plant.is_a(id, :valve) and not lineup.has(id))
 }
@@ -155,7 +157,7 @@ pub proof fn names_every_machine(plant: Plant, target: PartId, cut: Cut, name: S
     every port: Port {
       if is_shut_in(plant, target, cut.valves, port) and is_machine(plant, port.part) {
         to_stop_first(plant, cut).has(port.part)
-          and any step in procedure.steps { step.part == port.part and not step.is_on }
+          and any step in procedure.steps { step.switches(port.part) and not step.is_on }
       }
     }
   }

@@ -81,3 +81,11 @@ test "a stopped machine is listed just when it's shut in, or couldn't safely be 
     }
   }
 }
+
+test "working on a normally closed valve doesn't count as making sure that it's closed" {
+  plant = sketch(["Pool V1 H1 V2 Pool"])
+  :possible(cut) = isolate(plant, id(plant, "H1")) else panic("it can be isolated")
+  var procedure = shutdown(plant, "Test", cut)
+  procedure.steps[0] = Step.work(1, id(plant, "V1"))
+  expect is_out_of_date(plant, procedure)
+}

@@ -3,6 +3,7 @@ import random { Rng }
 import ./lineup { Lineup, open_links, ports_of }
 import ./part { Cell, Kind, Part }
 import ./plant { Link, PartId, Plant, Port, inlet, outlet }
+import ./procedure { Procedure }
 
 pub fn id(plant: Plant, tag: Str) -> PartId { plant.find(tag) else panic("no part has this tag") }
 
@@ -12,6 +13,17 @@ pub fn on(plant: Plant, tags: Str) -> Lineup {
 
 pub fn tags(plant: Plant, ids: [PartId]) -> Text {
   ids.map(part => plant.parts[part].tag).sorted().join(" ")
+}
+
+// Records these clicks from normal running. A tag with a star before it is a work step.
+pub fn scripted(plant: Plant, clicks: Str) -> Procedure {
+  var procedure = Procedure { id: 1, name: "Test" }
+  for click in clicks.words() {
+    part = id(plant, click.strip_prefix("*") else click)
+    procedure.record(plant, procedure.steps.size, part, is_work: click.starts_with("*"))
+  }
+
+  procedure
 }
 
 // The parts that these links go through, with a minus after any that's crossed backward.

@@ -3,6 +3,7 @@ import ./faults { faults }
 import ./lineup { Lineup }
 import ./plant { PartId, Plant }
 import ./procedure { Procedure, Step, is_on_at }
+import ./work { is_isolated }
 
 part proofs/drill
 
@@ -21,8 +22,8 @@ spec fn agree_at(plant: Plant, was: Procedure, now: Procedure, stage: Int) -> Bo
 }
 
 // Only valves have moved, and only between the stages `done` and `end`. So each pump and doser is
-// switched in the same lineup as it was, each stage has the same mark, and from `end` on it has
-// the same lineups.
+// switched, and each part is worked on, in the same lineup as it was. Each stage has the same mark,
+// and from `end` on it has the same lineups.
 spec fn is_reordering(plant: Plant, was: Procedure, now: Procedure, done: Int, end: Int) -> Bool {
   identical(now.start, was.start)
     and now.steps.size == was.steps.size
@@ -33,8 +34,8 @@ spec fn is_reordering(plant: Plant, was: Procedure, now: Procedure, done: Int, e
     and every i in 0..was.steps.size {
       now.steps[i].mark() == was.steps[i].mark()
         and (i >= done or now.steps[i] == was.steps[i])
-        and if plant.is_a(was.steps[i].part, :valve) {
-          plant.is_a(now.steps[i].part, :valve)
+        and if turns_a_valve(plant, was.steps[i]) {
+          turns_a_valve(plant, now.steps[i])
         } else {
           now.steps[i] == was.steps[i] and agree_at(plant, was, now, i)
         }
@@ -43,10 +44,15 @@ spec fn is_reordering(plant: Plant, was: Procedure, now: Procedure, done: Int, e
 
 spec fn switches(steps: [Step]) -> [(PartId, Bool)] { steps.map(step => (step.part, step.is_on)) }
 
+fn turns_a_valve(plant: Plant, step: Step) -> Bool {
+  not step.is_work and plant.is_a(step.part, :valve)
+}
+
 // A step that only confirms a position is left out, since there'd be nothing to click.
 pub fn Drill.new(plant: Plant, procedure: Procedure) -> Drill {
   claim result.done == 0 and identical(result.procedure.start, procedure.start)
   claim every step in result.procedure.steps { procedure.steps.has(step) }
+  claim every step in procedure.steps { not step.is_work or result.procedure.steps.has(step) }
 
   // It still ends as the recorded procedure does.
   claim every id: PartId {
@@ -61,7 +67,7 @@ pub fn Drill.new(plant: Plant, procedure: Procedure) -> Drill {
       is_on_at(plant, kept, kept.steps.size, id) == is_on_at(plant, procedure, i, id)
     }
 
-    if procedure.lineup_at(plant, i).has(step.part) == step.is_on { continue }
+    if not step.is_work and procedure.lineup_at(plant, i).has(step.part) == step.is_on { continue }
     kept.steps.push(step)
   }
 
@@ -77,10 +83,10 @@ pub fn Drill.lineup(self, plant: Plant) -> Lineup {
 pub fn Drill.next_step(self) -> Step? { @procedure.steps.get(@done) }
 
 // Returns whether the part was a right one to switch. Up to the next checkpoint, a run of valves
-// can be done in any order that still passes, but pumps and dosers keep their places.
+// can be done in any order that still passes, but pumps, dosers and work keep their places.
 pub fn Drill.attempt(edit self, plant: Plant, part: PartId) -> Bool {
   claim if result { @done == old @done + 1 } else { identical(self, old self) }
-  claim if result { @procedure.steps[old @done].part == part }
+  claim if result { @procedure.steps[old @done].switches(part) }
   claim if result {
     is_reordering(plant, old @procedure, @procedure, old @done, @procedure.steps.size)
   }
@@ -103,7 +109,11 @@ pub fn Drill.attempt(edit self, plant: Plant, part: PartId) -> Bool {
   }
 
   // Nobody is left stuck, since the step that a hint gives is always accepted.
-  claim if (old self).next_step()?.part == part and (old @procedure).review(plant).passes { result }
+  claim if (old self).next_step() is some(step)
+      and step.switches(part)
+      and (old @procedure).review(plant).passes {
+    result
+  }
 
   if @next_step() is none { return false }
   end = next_checkpoint(plant, @procedure, @done)
@@ -111,6 +121,28 @@ pub fn Drill.attempt(edit self, plant: Plant, part: PartId) -> Bool {
   @procedure = passing_order(plant, reordered, @done + 1, end) else return false
   @done += 1
   true
+}
+
+// Returns whether it was the right time to do the work.
+pub fn Drill.attempt_work(edit self, plant: Plant) -> Bool {
+  claim result
+    == ((old self).next_step()?.is_work == true and (old @procedure).review(plant).passes)
+  claim identical(@procedure, old @procedure) and @done == old @done + if result { 1 } else { 0 }
+
+  // Nobody is taught to open up a part that isn't isolated.
+  claim if result {
+    is_isolated(plant, @procedure.lineup_at(plant, @done), @procedure.steps[old @done].part)
+  }
+
+  if @next_step()?.is_work != true or not @procedure.review(plant).passes { return false }
+  @done += 1
+  true
+}
+
+// The part that would be opened up now. It's the next work step's, or the last if all are done.
+pub fn Drill.part_to_work_on(self) -> PartId? {
+  if @procedure.steps[@done..].first_where(step => step.is_work) is some(next) { return next.part }
+  @procedure.steps.last_where(step => step.is_work)?.part
 }
 
 // A stage that the trainee has to reach just as it was recorded. Either it's meant to drain, or the
@@ -126,8 +158,9 @@ fn is_checkpoint(plant: Plant, procedure: Procedure, stage: Int) -> Bool {
 fn goes_back(plant: Plant, steps: [Step], position: Int) -> Bool {
   require 0 <= position < steps.size
 
+  if steps[position].is_work { return false }
   earlier = steps[..position]
-  start = (earlier.find_last_where(step => not plant.is_a(step.part, :valve)) else -1) + 1
+  start = (earlier.find_last_where(step => not turns_a_valve(plant, step)) else -1) + 1
   earlier[start..].count(step => step.part == steps[position].part) % 2 == 1
 }
 
@@ -149,17 +182,17 @@ fn next_checkpoint(plant: Plant, procedure: Procedure, done: Int) -> Int {
 fn with_next(plant: Plant, procedure: Procedure, done: Int, end: Int, part: PartId) -> Procedure? {
   require 0 <= done < end <= procedure.steps.size
   claim if result is some(next) {
-    is_reordering(plant, procedure, next, done, end) and next.steps[done].part == part
+    is_reordering(plant, procedure, next, done, end) and next.steps[done].switches(part)
   }
 
-  claim if procedure.steps[done].part == part {
+  claim if procedure.steps[done].switches(part) {
     result is some(next) and identical(next, procedure)
   }
 
   remaining = procedure.steps[done..end]
-  ahead = try remaining.find_where(step => step.part == part)
+  ahead = try remaining.find_where(step => step.switches(part))
   if ahead == 0 { return procedure }
-  if not remaining[..ahead + 1].all(step => plant.is_a(step.part, :valve)) { return none }
+  if not remaining[..ahead + 1].all(step => turns_a_valve(plant, step)) { return none }
   next = brought_forward(procedure, done + ahead, done)
   proof moving_a_valve_reorders(plant, procedure, next, done + ahead, done, end)
   next
@@ -219,7 +252,7 @@ fn finish_run(
   }
 
   remaining = procedure.steps[done..end]
-  valves = remaining.find_where(step => not plant.is_a(step.part, :valve)) else remaining.size
+  valves = remaining.find_where(step => not turns_a_valve(plant, step)) else remaining.size
   if valves == 0 { return procedure }
   for step in remaining[..valves] {
     next = with_next(plant, procedure, done, end, step.part) else continue

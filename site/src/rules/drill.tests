@@ -4,7 +4,7 @@ import ./isolation { Cut, isolate }
 import ./lineup { lineup_with }
 import ./procedure { departures }
 import ./shutdown { shutdown }
-import ./sketch { id, on, sketch }
+import ./sketch { id, on, scripted, sketch }
 
 // The clicks that the example's backwash refuses.
 fn refused(clicks: Str) -> List<Text> {
@@ -204,4 +204,46 @@ test "the search for an order gives up in good time, however long the run" {
   clicks = (spare + ["V21"]).map(tag => id(plant, tag))
   var drill = Drill(plant, recorded(plant, on(plant, "P1 V21"), clicks))
   expect not drill.attempt(plant, clicks[1])
+}
+
+// The clicks that are refused, where a star is "Do the work".
+fn slips(plant: Plant, recording: Str, clicks: Str) -> Text {
+  var drill = Drill(plant, scripted(plant, recording)), wrong = List<Text>()
+  for click in clicks.words() {
+    is_accepted = if click == "*" {
+      drill.attempt_work(plant)
+    } else {
+      drill.attempt(plant, id(plant, click))
+    }
+
+    if not is_accepted { wrong.push(click) }
+  }
+
+  expect drill.next_step() is none
+  wrong.join(" ")
+}
+
+test "the work waits for the steps before it, and the steps after it wait for the work" {
+  plant = example_room().plant
+  expect slips(plant, "V13 V11 V12 *H1 V12 V11 V13", "V13 V12 * V11 V12 * V11 * V12 V13")
+    == "* V12 *"
+
+  // Neither of these valves has any bearing on the work.
+  expect slips(plant, "V13 *P2 V9", "V9 * V13 V9 * V9") == "V9 * V9"
+}
+
+test "working on a valve isn't turning it, and no other valve passes that step" {
+  plant = sketch(["Pool V1 V2 V3 Pool", "V4"])
+  expect slips(plant, "*V2 V4 V2", "V2 V4 * V2 V4") == "V2 V4"
+  expect slips(plant, "V2 V4 *V2 V2", "V4 V2 V2 * V2") == "V2"
+}
+
+test "the part to work on is the next one, and then the last" {
+  plant = sketch(["Pool V1 H1 V2 S1 V3 Pool"])
+  expect Drill(plant, scripted(plant, "V1")).part_to_work_on() is none
+  var drill = Drill(plant, scripted(plant, "*H1 *S1 V1"))
+  for (tag, is_accepted) in [("H1", true), ("S1", true), ("S1", false)] {
+    expect drill.part_to_work_on() == id(plant, tag)
+    expect drill.attempt_work(plant) == is_accepted
+  }
 }

@@ -22,7 +22,7 @@ proof fn moving_a_valve_reorders(
 ) {
   require is_moved(was, now, from, to) and from < end
   require every i in to..from { was.steps[i].part != was.steps[from].part }
-  require every i in to..=from { plant.is_a(was.steps[i].part, :valve) }
+  require every i in to..=from { turns_a_valve(plant, was.steps[i]) }
   require is_permutation(switches(now.steps), switches(was.steps))
   claim is_reordering(plant, was, now, to, end)
 
@@ -48,6 +48,7 @@ proof fn lineup_after_move(
   id: PartId,
 ) {
   require is_moved(was, now, from, to) and 0 <= stage <= was.steps.size
+  require not was.steps[from].is_work
   require every i in to..from { was.steps[i].part != was.steps[from].part }
   claim is_on_at(plant, now, stage, id)
     == if stage <= to or stage > from {

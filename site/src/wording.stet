@@ -161,6 +161,10 @@ pub fn step_title(plant: Plant, step: Step) -> Text {
   "Work on {plant.parts.get(step.part)?.title() else "a removed part"}"
 }
 
+pub fn lock_off(plant: Plant, ids: [PartId]) -> Text {
+  if ids.is_empty() { "There's nothing to lock off." } else { "Lock off {tags(plant, ids)}." }
+}
+
 pub fn verdict(plant: Plant, review: Review) -> Text {
   steps = review.stages.size - 1
   if review.passes and steps == 0 { return "There are no steps yet." }

@@ -29,6 +29,11 @@ pub fn click_parts(tab: BrowserTab, tags: Str) {
   for tag in tags.words() { tab.click(part(tag)) }
 }
 
+pub fn record_work(tab: BrowserTab, tag: Str) {
+  tab.click("Add a work step")
+  tab.click(part(tag))
+}
+
 pub fn start_recording(tab: BrowserTab, name: Str) {
   tab.click("New procedure")
   tab.type("Name", name)

@@ -36,7 +36,7 @@ pub view Procedures() {
       <Report plant={saved.plant} lineup={@shown.lineup} faults={@shown.faults}/>
     }
     view drawing() {
-      <Diagram plant={saved.plant} scene={@scene} on.pick={recorder.record(value)}/>
+      <Diagram plant={saved.plant} scene={@scene} picks_any={recorder.is_picking_work} on.pick={recorder.record(value)}/>
     }
     view panel() {
       <div class="row toolbar">
@@ -48,9 +48,7 @@ pub view Procedures() {
         <h2 class="paper-only">{procedure.name}</h2>
         <Verdict procedure={procedure} review={review}/>
         <Transport/>
-        if recorder.is_recording {
-          <p class="muted">"Click a valve, a pump or a doser to add step {player.stage + 1}."</p>
-        }
+        <recorder.NextStep/>
         <Steps key={procedure.id} procedure={procedure} review={review}/>
       } else {
         <p class="empty">"There are no procedures yet. Press + to record one."</p>

@@ -17,8 +17,12 @@ var recording: Int? = none
 
 pub live is_recording = @recording is not none and @recording == player.procedure?.id
 
+// The next part that's clicked is to be worked on, and not switched.
+pub var is_picking_work = false
+
 pub fn toggle() {
   player.pause()
+  @is_picking_work = false
   @recording = if @is_recording { none } else { player.procedure?.id }
 }
 
@@ -28,6 +32,7 @@ task stop_on_leaving {
     and (navigation.mode != :procedures or player.is_playing or not @is_recording)
 
   @recording = none
+  @is_picking_work = false
 }
 
 // Changes the procedure that's open.
@@ -46,8 +51,11 @@ pub fn record(part: PartId) {
     return
   }
 
-  (plant, stage) = (saved.plant, player.stage)
-  change(procedure => procedure.record(plant, min(stage, procedure.steps.size), part))
+  (plant, stage, is_work) = (saved.plant, player.stage, @is_picking_work)
+  change(
+    procedure => procedure.record(plant, min(stage, procedure.steps.size), part, is_work: is_work)
+  )
+  @is_picking_work = false
   player.go_to(stage + 1)
 }
 
@@ -55,6 +63,7 @@ fn create(name: Str, start: Map<PartId, Bool>) {
   id = saved.add_procedure(Procedure { id: 0, name, start })
   player.choose(id)
   @recording = id
+  @is_picking_work = false
 }
 
 fn duplicate(procedure: Procedure) {
@@ -65,6 +74,21 @@ fn delete(procedure: Procedure) {
   saved.change(room => room.procedures.retain(other => other.id != procedure.id))
   player.go_to(0)
   toasts.show("Deleted “{procedure.name}”. Undo brings it back.")
+}
+
+pub view NextStep() {
+  if not @is_recording { return }
+
+  <p class="muted next-step">
+    if @is_picking_work {
+      "Click the part to work on at step {player.stage + 1}."
+    } else {
+      "Click a valve, a pump or a doser to add step {player.stage + 1}."
+    }
+  </p>
+  <button aria-pressed={@is_picking_work} on.click={@is_picking_work = not @is_picking_work}>
+    <Icon name={icons.wrench}/>"Add a work step"
+  </button>
 }
 
 pub view NewButton() {

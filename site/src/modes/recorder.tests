@@ -1,5 +1,5 @@
 import test_tabs { BrowserTab, css, open_tab, role }
-import ./actions { choose, click_parts, open_mode, start_recording }
+import ./actions { choose, click_parts, open_mode, part, record_work, start_recording }
 
 with test_tabs
 
@@ -147,4 +147,87 @@ test "a recording that leaves the pool draining is unfinished, and then fails un
   expect tab.texts(css(".verdict.success")) == ["Passes, with no faults at any step."]
   tab.click(role(:tab, "Practice"))
   expect tab.count(css(".score")) == 1
+}
+
+test "cleaning the strainer fails with the pool suction open, and says what to lock off once it's shut" {
+  set_time_limit(120s)
+  tab = open_mode("Procedures")
+  start_recording(tab, "Clean the strainer")
+  click_parts(tab, "D1 P1 V2")
+  record_work(tab, "S1")
+  expect tab.texts(css(".finding")) == ["Not isolated. S1 is open to Main pool through V1."]
+  expect tab.count(css(".danger-path")) == 2
+  click_parts(tab, "V2 P1 D1")
+  expect tab.texts(css(".verdict")) == ["Fails at step 4."]
+  expect tab.texts(css("#stage-4 .instruction, #stage-4 small"))
+    == ["Work on S1 Strainer", "Not isolated"]
+
+  for stage in [3, 5] {
+    tab.click(css("#stage-{stage}"))
+    click_parts(tab, "V1")
+  }
+
+  expect tab.texts(css(".verdict")) == ["Passes, with no faults at any step."]
+  expect tab.texts(css("#stage-5 small")) == ["Lock off V1, V2 and V4."]
+  tab.set_printing(true)
+  expect tab.is_visible("Lock off V1, V2 and V4.") and not tab.is_visible("Add a work step")
+}
+
+test "a pump that's shut in is locked off too, and a work step that's moved is checked where it lands" {
+  set_time_limit(120s)
+  tab = open_mode("Procedures")
+  start_recording(tab, "Clean the strainer")
+  click_parts(tab, "D1 P1 V3 V1")
+  record_work(tab, "S1")
+  tab.type("Note", "Rinse the basket.")
+  click_parts(tab, "V1 V3 P1 D1")
+  expect tab.texts(css(".verdict")) == ["Passes, with no faults at any step."]
+  expect tab.texts(css("#stage-5 small")) == ["Lock off V1, V3, V4 and P1.", "Rinse the basket."]
+
+  tab.focus(css(".steps li:has(#stage-5) button:not(.stage)"))
+  for key in ["space", "down", "down", "down", "down", "space"] { tab.press(key) }
+  expect tab.texts(css(".verdict")) == ["Fails at step 9."] and tab.count(css(".lock-off")) == 0
+  tab.click("Remove this step")
+  expect tab.texts(css(".verdict")) == ["Passes, with no faults at any step."]
+}
+
+test "working on a pump that's still running names it" {
+  set_time_limit(120s)
+  tab = open_mode("Procedures")
+  start_recording(tab, "Mend the pump")
+  click_parts(tab, "V4 V5 P2 V2 V3")
+  record_work(tab, "P1")
+  expect tab.texts(css(".verdict")) == ["Fails at steps 4, 5 and 6."]
+  expect tab.texts(css(".failed .danger"))
+    == ["Blocked pump", "Blocked pump", "Blocked pump", "Not isolated"]
+  expect tab.texts(css(".finding"))[1] == "Not isolated. P1 is still running."
+  expect tab.texts(css(".part:has(.alarm) .tag")) == ["P1"] and tab.count(css(".danger-path")) == 0
+}
+
+test "a valve doesn't isolate itself" {
+  set_time_limit(120s)
+  (closed, verdict) =
+    each(("V2", "Fails at step 5."), ("V3", "Passes, with no faults at any step."))
+  tab = open_mode("Procedures")
+  start_recording(tab, "Mend the valve")
+  click_parts(tab, "D1 P1 V1 {closed}")
+  record_work(tab, "V2")
+  expect tab.texts(css(".verdict")) == [verdict]
+  expect tab.texts(css(".failed .danger")).join("")
+    == if closed == "V2" { "Not isolated" } else { "" }
+}
+
+test "a work step that's been asked for is forgotten when recording stops" {
+  set_time_limit(120s)
+  tab = open_mode("Procedures")
+  start_recording(tab, "Test")
+  tab.click("Add a work step")
+  expect tab.count(part("S1")) == 1
+  for button in [role(:tab, "Operate"), role(:tab, "Procedures"), role(:button, "Record")] {
+    tab.click(button)
+  }
+
+  expect tab.count(part("S1")) == 0
+  click_parts(tab, "V13")
+  expect tab.texts(css(".instruction"))[1..] == ["Open V13 Heater bypass"]
 }

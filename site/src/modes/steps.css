@@ -5,6 +5,7 @@ div.steps { flex: 1; min-height: 8rem; margin-inline: -0.5rem; overflow-y: auto 
 .count { display: grid; flex: none; place-items: center; width: 1.6rem; height: 1.6rem; border-radius: 50%; background: var(--muted); font-size: 0.78rem; font-weight: 600 }
 [aria-current] .count { background: var(--primary); color: var(--primary-foreground) }
 .words { display: grid; flex: 1; line-height: 1.3; overflow-wrap: anywhere }
+.lock-off { font-weight: 600 }
 .result { flex: none; color: light-dark(#14804a, var(--go)) }
 .failed .result { color: light-dark(#c62839, var(--stop)) }
 .ending { margin: 0.5rem; font-size: 0.85rem }

@@ -2,7 +2,8 @@
 import icons { Icon }
 import extra/sortable { Sortable }
 import ../rules/faults { Fault }
-import ../rules/procedure { Procedure, Review, Step }
+import ../rules/procedure { Procedure, Review, Stage, Step }
+import ../rules/work { to_lock_off }
 import ../saved
 import ../wording
 import ./player
@@ -35,7 +36,7 @@ pub view Steps(procedure: Procedure, review: Review) {
     >
       view row(step) {
         stage = (procedure.steps.find_where(other => other.id == step.id) else return) + 1
-        <StepRow step={step} stage={stage} faults={review.stages[stage].faults}/>
+        <StepRow step={step} stage={stage} after={review.stages[stage]}/>
       }
     </Sortable>
     if not procedure.steps.is_empty() {
@@ -52,13 +53,22 @@ pub view Steps(procedure: Procedure, review: Review) {
   }
 }
 
-view StepRow(step: Step, stage: Int, faults: [Fault]) {
-  <Row stage={stage} title={wording.step_title(saved.plant, step)} faults={faults}>
+view StepRow(step: Step, stage: Int, after: Stage) {
+  <Row stage={stage} title={wording.step_title(saved.plant, step)} faults={after.faults}>
+    <LockOff step={step} after={after}/>
     if step.permit != :no_draining {
       <small class="warning">"Meant to be {wording.permit(saved.plant, step.permit)}"</small>
     }
     if not step.note.is_empty() { <small class="muted">{step.note}</small> }
   </Row>
+}
+
+pub view LockOff(step: Step, after: Stage) {
+  if not step.is_work or not after.faults.is_empty() { return }
+
+  <small class="lock-off">
+    {wording.lock_off(saved.plant, to_lock_off(saved.plant, after.lineup, step.part))}
+  </small>
 }
 
 view Row(stage: Int, title: Str, faults: [Fault], children: view()) {

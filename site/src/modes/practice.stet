@@ -3,18 +3,21 @@ import icons { Icon }
 import ../diagram/diagram { Diagram }
 import ../diagram/scene { Scene }
 import ../rules/drill { Drill }
-import ../rules/faults { Mark, faults }
+import ../rules/faults { Fault, Mark, faults }
 import ../rules/lineup { lineup_with, switched }
 import ../rules/plant { PartId }
 import ../rules/shutdown { is_out_of_date }
+import ../rules/work { find_hazard }
 import ../saved
 import ../wording
 import ../workspace { Finding, Report, Workspace }
 import ./player
 import ./procedures { Picker }
 
+type Slip = switch(PartId) | work(PartId)
+
 // `slip` is a wrong click that's still showing.
-data Score { slips: Int = 0, hints: Int = 0, slip: PartId? = none, is_hinting: Bool = false }
+data Score { slips: Int = 0, hints: Int = 0, slip: Slip? = none, is_hinting: Bool = false }
 
 var under_way: Drill? = none
 var score = Score {}
@@ -22,19 +25,28 @@ var score = Score {}
 live drill = if @under_way is none { fresh_drill() } else { @under_way }
 live reached = @drill?.lineup(saved.plant) else lineup_with(saved.plant, Map())
 
-live lineup = if @score.slip is some(id) {
+live lineup = if @score.slip is some(:switch(id)) {
   switched(@reached, id, not @reached.has(id))
 } else {
   @reached
 }
 
 live mark = @drill.map(it => it.procedure.mark_at(it.done)) else Mark {}
+
+live hazard = if @score.slip is some(:work(id)) {
+  find_hazard(saved.plant, @lineup, id)
+} else {
+  none
+}
+
 live found = faults(saved.plant, @lineup, @mark)
+  + if @hazard is some(hazard) { [Fault.not_isolated(hazard)] } else { [] }
+
 live hint = if @score.is_hinting { @drill?.next_step() } else { none }
 
 live scene = Scene {
   ..Scene.flowing(saved.plant, @lineup, @found),
-  chosen: @score.slip,
+  chosen: if @score.slip is some(:switch(id) | :work(id)) { id } else { none },
   marked: if @hint is some(step) { [step.part] } else { [] },
 }
 
@@ -60,15 +72,21 @@ fn fresh_drill() -> Drill? {
 // Any click takes back the slip that's showing, and a click on that same part does no more.
 fn attempt(id: PartId) {
   var tried = copy (@drill else return)
-  if tried.next_step() is none or @score.slip.take() == id { return }
-  if tried.attempt(saved.plant, id) {
-    @under_way = tried
-    @score.is_hinting = false
-  } else {
-    @score.slip = id
-    @score.slips += 1
-  }
+  if tried.next_step() is none or @score.slip.take() == Slip.switch(id) { return }
+  if tried.attempt(saved.plant, id) { go_on(tried) } else { slip_up(:switch(id)) }
 }
+
+fn attempt_work(id: PartId) {
+  var tried = copy (@drill else return)
+  if tried.attempt_work(saved.plant) { go_on(tried) } else { slip_up(:work(id)) }
+}
+
+fn go_on(advanced: Drill) {
+  @under_way = advanced
+  @score = Score { ..@score, slip: none, is_hinting: false }
+}
+
+fn slip_up(slip: Slip) { @score = Score { ..@score, slip, slips: @score.slips + 1 } }
 
 fn give_hint() {
   @score = Score { ..@score, slip: none, is_hinting: true, hints: @score.hints + 1 }
@@ -111,6 +129,11 @@ view Progress(drill: Drill) {
     <div><dt>"Hints"</dt><dd>"{@score.hints}"</dd></div>
   </dl>
   <div class="prompt" role="status"><Prompt is_finished={drill.done == total}/></div>
+  if drill.part_to_work_on() is some(id) {
+    <button disabled={drill.done == total} on.click={attempt_work(id)}>
+      <Icon name={icons.wrench}/>"Do the work"
+    </button>
+  }
   <div class="row toolbar">
     <button disabled={drill.done == total or @score.is_hinting} on.click={give_hint()}>
       <Icon name={icons.lightbulb}/>"Hint"
@@ -123,7 +146,7 @@ view Progress(drill: Drill) {
   <ol class="done" reversed>
     for step in drill.procedure.steps[..drill.done].reversed() {
       <li>
-        <span>{wording.instruction(saved.plant, step.part, step.is_on)}</span>
+        <span>{wording.step_title(saved.plant, step)}</span>
         if not step.note.is_empty() { <small class="muted">{step.note}</small> }
       </li>
     }
@@ -135,12 +158,14 @@ view Prompt(is_finished: Bool) {
     <p class="alert success">"A clean run, with no slips and no hints."</p>
   } else if is_finished {
     <p class="alert success">"Finished. Now try for a run with no slips or hints."</p>
-  } else if @score.slip is some(id) {
+  } else if @score.slip is some(:work(id)) {
+    <p class="alert danger">"Work on {wording.tag(saved.plant, id)} isn't next."</p>
+  } else if @score.slip is some(:switch(id)) {
     <p class="alert danger">
       "“{wording.instruction(saved.plant, id, @lineup.has(id))}” isn't next. The diagram shows what it would do."
     </p>
   } else if @hint is some(step) {
-    <p class="alert warning">"{wording.instruction(saved.plant, step.part, step.is_on)}."</p>
+    <p class="alert warning">"{wording.step_title(saved.plant, step)}."</p>
   } else {
     <p class="alert">"What comes next? Click it on the diagram."</p>
   }

@@ -1,4 +1,8 @@
-import test_tabs { css, role }
+import json
+import test_tabs { BrowserTab, css, role }
+import ../rules/example { example_room }
+import ../rules/room { Room }
+import ../rules/sketch { scripted }
 import ./actions { choose, click_parts, open_mode, part }
 
 with test_tabs
@@ -49,4 +53,50 @@ test "a drill starts over when the drawing changes" {
   tab.press_in(part("V13"), "left")
   tab.click(role(:tab, "Practice"))
   expect tab.texts(css(".score dd")) == ["0 of 18", "0", "0"]
+}
+
+fn practice(clicks: Str) -> BrowserTab {
+  tab = open_mode("Practice")
+  expect tab.count(css(".score")) == 1 and not tab.is_visible("Do the work")
+  plant = example_room().plant
+  tab.store(:local, "plant-room", json.encode(Room {
+    plant,
+    procedures: [scripted(plant, clicks)],
+  }))
+
+  tab
+}
+
+test "doing the work early is a slip, and so is going on without it" {
+  set_time_limit(120s)
+  tab = practice("V13 V11 V12 *H1 V12 V11 V13")
+  click_parts(tab, "V13 V12")
+  tab.click("Do the work")
+  expect tab.texts(css(".score dd")) == ["2 of 7", "1", "0"]
+  expect tab.texts(css(".finding"))
+    == ["Not isolated. H1 is open to Main pool through V11, V13 and V14."]
+  expect tab.count(css(".danger-path")) == 7
+
+  click_parts(tab, "V11 V12")
+  expect tab.texts(css(".score dd")) == ["3 of 7", "2", "0"]
+  tab.click("Do the work")
+  expect tab.texts(css(".done span"))[0] == "Work on H1 Heater"
+  expect tab.attribute(part("V12"), "aria-pressed") == "false"
+  click_parts(tab, "V11 V12 V13")
+  expect tab.texts(css(".score dd")) == ["7 of 7", "2", "0"] and tab.is_disabled("Do the work")
+}
+
+test "work that's out of turn is a slip even if it's safe, and a hint names the work" {
+  set_time_limit(120s)
+  tab = practice("V13 *P2 V4 V4")
+  tab.click("Do the work")
+  expect tab.texts(css(".finding strong")) == ["Not that one."]
+  click_parts(tab, "V13")
+  tab.click("Hint")
+  expect tab.texts(css(".prompt")) == ["Work on P2 Standby pump."]
+  tab.click("Do the work")
+  click_parts(tab, "V4")
+  tab.click("Do the work")
+  expect tab.texts(css(".finding strong")) == ["Not isolated."]
+  expect tab.texts(css(".score dd")) == ["3 of 4", "2", "1"]
 }

@@ -7,6 +7,8 @@ import ./search { Paths, explore, leads }
 // `zone` has the ports that are shut in with `target` once `valves` are closed.
 pub data Cut { target: PartId, valves: List<PartId>, zone: List<Port> }
 
+pub fn Cut.has_in_zone(self, id: PartId) -> Bool { @zone.any(port => port.part == id) }
+
 // If it's impossible, `path` shows why.
 pub type Isolation = possible(Cut) | impossible(path: List<Link>)
 

@@ -15,6 +15,11 @@ pub fn lineup_with(plant: Plant, changes: Map<PartId, Bool>) -> Lineup {
   Set.of(ids.filter(id => changes.get(id) else plant.is_normally_on(id)))
 }
 
+// Normal running, once some parts have been switched on, and then some off.
+pub fn lineup_after(plant: Plant, put_on: [PartId], put_off: [PartId]) -> Lineup {
+  lineup_with(plant, Map.of(put_on + put_off, id => (id, not put_off.has(id))))
+}
+
 pub fn switched(take lineup: Lineup, part: PartId, is_on: Bool) -> Lineup {
   claim every id: PartId {
     result.has(id) == if id == part { is_on } else { (old lineup).has(id) }

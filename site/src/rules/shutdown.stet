@@ -1,14 +1,15 @@
 // Turns an isolation into a procedure that starts from normal running.
 import ./faults { Fault, Mark, faults, is_running }
 import ./isolation { Cut, cuts_every_path, is_isolated_by, is_shut_in, isolate }
-import ./lineup { Lineup, lineup_with, switched }
+import ./lineup { Lineup, lineup_after, switched }
 import ./plant { PartId, Plant, Port }
 import ./procedure { Procedure, Step, is_on_at }
 
 // The dosers, and then the pumps, that are shut in with the part, or would be left running without
 // flow. When the part is a pool, one that's shut in with it can still have flow. One that's
-// normally stopped may be running today, so it's listed too unless that would be safe.
-pub fn to_stop_first(plant: Plant, cut: Cut) -> List<PartId> {
+// normally stopped may be running today, so it's listed too unless that would be safe. The
+// parts in `changeover` count as normally open or running.
+pub fn to_stop_first(plant: Plant, cut: Cut, changeover: [PartId] = []) -> List<PartId> {
   claim every id in result { is_machine(plant, id) }
   claim every port in cut.zone {
     if is_machine(plant, port.part) { result.has(port.part) }
@@ -17,16 +18,13 @@ pub fn to_stop_first(plant: Plant, cut: Cut) -> List<PartId> {
   claim every i in 1..result.size { rank(plant, result[i - 1]) <= rank(plant, result[i]) }
 
   machines = plant.parts.keys().filter(id => plant.is_a(id, :doser) or plant.is_a(id, :pump))
-  shut_in = machines.filter(id => cut.zone.any(port => port.part == id))
-  found = faults(plant, lineup_with(plant, Map.of(cut.valves, id => (id, false))), Mark {})
-  running = machines.filter(id => {
-    is_starved = found.has(Fault.dosing_without_flow(id)) or found.has(Fault.blocked_pump(id))
-    plant.is_normally_on(id) and (is_starved or shut_in.has(id))
-  })
-
-  isolated = lineup_with(plant, Map.of(running + cut.valves, id => (id, false)))
+  shut_in = machines.filter(id => cut.has_in_zone(id))
+  running = running_to_stop(plant, cut, changeover)
+  isolated = lineup_after(plant, changeover, running + cut.valves)
   unsafe_spares = machines.filter(
-    id => not plant.is_normally_on(id) and not could_be_running(plant, cut, isolated, id)
+    id => not plant.is_normally_on(id)
+      and not changeover.has(id)
+      and not could_be_running(plant, cut, isolated, id)
   )
 
   ids = machines.filter(id => shut_in.has(id) or running.has(id) or unsafe_spares.has(id))
@@ -34,6 +32,20 @@ pub fn to_stop_first(plant: Plant, cut: Cut) -> List<PartId> {
     if is_machine(plant, port.part) { shut_in.has(port.part) and ids.has(port.part) }
   }
 
+  dosers_then_pumps(plant, ids)
+}
+
+// The machines on that list that are running, so that stopping them changes something.
+pub fn running_to_stop(plant: Plant, cut: Cut, changeover: [PartId]) -> List<PartId> {
+  lineup = lineup_after(plant, changeover, cut.valves)
+  found = faults(plant, lineup, Mark {})
+  dosers_then_pumps(plant, plant.parts.keys()).filter(id => {
+    is_starved = found.has(Fault.dosing_without_flow(id)) or found.has(Fault.blocked_pump(id))
+    lineup.has(id) and (is_starved or cut.has_in_zone(id))
+  })
+}
+
+fn dosers_then_pumps(plant: Plant, ids: [PartId]) -> List<PartId> {
   ids.filter(id => plant.is_a(id, :doser)) + ids.filter(id => plant.is_a(id, :pump))
 }
 

@@ -1,0 +1,40 @@
+// A repair from start to finish: the changeover, the isolation, the work and the way back.
+import ./circulation { circulation, is_filtered, sends_water }
+import ./flow { flow }
+import ./isolation { Cut, isolate }
+import ./plant { PartId, Plant }
+import ./procedure { Procedure, Review, Step, is_on_at }
+import ./shutdown { to_stop_first }
+import ./work { is_isolated }
+
+// `unfiltered` has the pools that lose their filtering at some step, and `mixes` is whether some
+// step sends one pool's water to another that doesn't normally get it.
+pub data Plan { procedure: Procedure, review: Review, unfiltered: List<PartId>, mixes: Bool }
+
+pub fn Plan.keeps_running(self) -> Bool { @review.passes and @unfiltered.is_empty() and not @mixes }
+
+fn plan_with(plant: Plant, name: Str, cut: Cut, changeover: [PartId]) -> Plan {
+  procedure = repair(plant, name, cut, changeover)
+  review = procedure.review(plant)
+  stages = review.stages.map(stage => circulation(plant, flow(plant, stage.lineup)))
+  normal = stages[0]
+  unfiltered =
+    normal.filtered.filter(pool => stages.any(it => it.unfiltered(normal, cut.target).has(pool)))
+  Plan { procedure, review, unfiltered, mixes: stages.any(it => it.mixes_more(normal)) }
+}
+
+fn repair(plant: Plant, name: Str, cut: Cut, changeover: [PartId]) -> Procedure {
+  parts = changeover + to_stop_first(plant, cut, changeover: changeover) + cut.valves
+  steps =
+    List.filled_by(parts.size, i => Step { id: i + 1, part: parts[i], is_on: i < changeover.size })
+
+  way_out = Procedure { id: 0, name, steps }
+  var whole = copy way_out
+  whole.steps.push(Step.work(parts.size + 1, cut.target))
+  for i, step in reverse way_out.steps {
+    if way_out.lineup_at(plant, i).has(step.part) == step.is_on { continue }
+    whole.steps.push(Step { id: whole.steps.size + 1, part: step.part, is_on: not step.is_on })
+  }
+
+  whole
+}

@@ -1,4 +1,5 @@
 // A repair from start to finish: the changeover, the isolation, the work and the way back.
+import ./changeover { find_changeover, usual_effort }
 import ./circulation { circulation, is_filtered, sends_water }
 import ./flow { flow }
 import ./isolation { Cut, isolate }
@@ -8,10 +9,27 @@ import ./shutdown { to_stop_first }
 import ./work { is_isolated }
 
 // `unfiltered` has the pools that lose their filtering at some step, and `mixes` is whether some
-// step sends one pool's water to another that doesn't normally get it.
-pub data Plan { procedure: Procedure, review: Review, unfiltered: List<PartId>, mixes: Bool }
+// step sends one pool's water to another that doesn't normally get it. If the search `gave_up`,
+// there may be a changeover that it didn't find.
+pub data Plan {
+  procedure: Procedure,
+  review: Review,
+  unfiltered: List<PartId>,
+  mixes: Bool,
+  gave_up: Bool = false,
+}
 
 pub fn Plan.keeps_running(self) -> Bool { @review.passes and @unfiltered.is_empty() and not @mixes }
+
+pub fn plan_repair(plant: Plant, name: Str, cut: Cut, most_effort: Int = usual_effort) -> Plan {
+  search = find_changeover(plant, cut, most_effort)
+  :found(changeover) = search
+    else return Plan { ..plan_with(plant, name, cut, []), gave_up: search == :gave_up }
+
+  plan = plan_with(plant, name, cut, changeover)
+  if not plan.keeps_running() { panic("the changeover doesn't keep the pools running") }
+  plan
+}
 
 fn plan_with(plant: Plant, name: Str, cut: Cut, changeover: [PartId]) -> Plan {
   procedure = repair(plant, name, cut, changeover)

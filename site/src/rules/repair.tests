@@ -1,5 +1,6 @@
+import random { Rng }
 import ./example { example_room }
-import ./sketch { id, tags }
+import ./sketch { controls, extended, id, tags }
 
 fn cut_for(plant: Plant, tag: Str) -> Cut {
   :possible(cut) = isolate(plant, id(plant, tag)) else panic("it can be isolated")
@@ -41,4 +42,132 @@ test "a plan that fails doesn't keep the pools running, though they stay filtere
   plant = example_room().plant
   plan = plan_with(plant, "Test", cut_for(plant, "P2"), [id(plant, "V10")])
   expect not plan.review.passes and plan.unfiltered.is_empty() and not plan.keeps_running()
+}
+
+fn planned(plant: Plant, tag: Str) -> Text {
+  plan = plan_repair(plant, "Test", cut_for(plant, tag))
+  expect plan.review.passes and not plan.gave_up
+  outcome = if plan.keeps_running() { "running" } else { "not {tags(plant, plan.unfiltered)}" }
+  "{script(plant, plan)}: {outcome}"
+}
+
+fn drawn(chains: [Str], normally_on: Str) -> Plant {
+  extended(Plant(), chains, normally_on: normally_on)
+}
+
+test "the heater is bypassed, and the standby pump takes over from the duty pump" {
+  plant = example_room().plant
+  expect planned(plant, "H1") == "+V13 -V11 -V12 *H1 +V12 +V11 -V13: running"
+  expect planned(plant, "P1") == "+V4 +V5 +P2 -P1 -V2 -V3 *P1 +V3 +V2 +P1 -P2 -V5 -V4: running"
+  expect planned(plant, "P2") == "-P2 -V4 -V5 *P2: running"
+}
+
+test "a way round the filter is no use, unless it has a filter of its own" {
+  plant = example_room().plant
+  stopped = "-D1 -P1 -P2 -V6 -V7 -V8 -V9 -V10 *F1 +V7 +V6 +P1 +D1: not Main pool"
+  expect planned(plant, "F1") == stopped
+  expect planned(extended(plant, ["T3 V15 T8"]), "F1") == stopped
+  expect planned(extended(plant, ["T3 V15 F2 V16 T8"]), "F1")
+    == "+V15 +V16 -V6 -V7 -V8 -V9 -V10 *F1 +V7 +V6 -V16 -V15: running"
+}
+
+test "a spa isn't kept running on the main pool's pump, since that would mix them" {
+  spa = ["PoolSpa V15 P3 V16 F2 PoolSpa", "PoolSpa V17 T1", "T3 V18 F2"]
+  plant = extended(example_room().plant, spa, normally_on: "V15 P3 V16")
+  expect planned(plant, "P3") == "-P3 -V15 -V16 *P3 +V16 +V15 +P3: not PoolSpa"
+}
+
+test "pools that normally share their water may go on sharing it" {
+  shared = ["Pool1 P1 F1 T1 V1 H1 V2 T2 Pool1", "T1 V3 T2 Pool2"]
+  expect planned(drawn(shared, "P1 V1 V2"), "H1") == "+V3 -V1 -V2 *H1 +V2 +V1 -V3: running"
+}
+
+test "the shortest changeover wins, then the one drawn first, and five switches are too many" {
+  (bypasses, begins) = each(
+    ("T1 V3 V4 T2, T1 V5 T2", "+V5 -V1"),
+    ("T1 V4 T2, T1 V3 T2", "+V4 -V1"),
+    ("T1 V3 V4 V5 V6 T2", "+V3 +V4 +V5 +V6 -V1"),
+    ("T1 V3 V4 V5 V6 V7 T2", "-P1 -V1"),
+  )
+  chains = ["Pool P1 F1 T1 V1 H1 V2 T2 Pool"] + bypasses.split(',').list()
+  expect planned(drawn(chains, "P1 V1 V2"), "H1").starts_with(begins)
+}
+
+test "valves are opened before a pump that was drawn first" {
+  plant = drawn(["P2", "Pool V1 P1 V2 F1 Pool", "Pool V3 P2 V4 F1"], "V1 P1 V2")
+  expect planned(plant, "P1").starts_with("+V3 +V4 +P2 -P1")
+}
+
+test "a search that gives up says so, and leaves the plan with no changeover" {
+  plant = example_room().plant
+  plan = plan_repair(plant, "Test", cut_for(plant, "H1"), most_effort: 0)
+  expect plan.gave_up and not plan.keeps_running() and script(plant, plan).starts_with("-D1")
+  expect plan_repair(plant, "Test", cut_for(plant, "P2"), most_effort: 0).keeps_running()
+}
+
+const branches: List<Text> = ["V#", "V#", "V#", "P# V#", "P#", "V# F#", "V# NRV#", "V# D#"]
+
+// One or two working circuits, with branches between their joints that are mostly shut off.
+fn random_room(edit rng: Rng) -> Plant {
+  var chains: List<Text> = ["Pool1 T1 V1 P1 V2 T2 F1 T3 V3 D1 V4 T4 Pool1"]
+  var joints: List<Text> = ["T1", "T2", "T2", "T3", "T3", "T4", "Pool1", "Drain"]
+  var normally_on = "V1 P1 V2 V3 D1 V4"
+  if rng.chance(0.4) {
+    chains.push("Pool2 T5 P2 T6 F2 Pool2")
+    joints += ["T5", "T6", "Pool2"]
+    normally_on += " P2"
+  }
+
+  for i in 11..13 + rng.below(3) {
+    (from, to) = (joints[rng.below(joints.size)], joints[rng.below(joints.size)])
+    if rng.chance(0.4) {
+      chains.push(["T1 V# P# T2", "T3 V# T4", "T1 V# T2"][rng.below(3)].replace("#", "{i}"))
+    } else {
+      branch = branches[rng.below(branches.size)]
+      chains.push("{from} {branch.replace("#", "{i}")} {to}")
+      if branch.contains("V#") and rng.chance(0.2) { normally_on += " V{i}" }
+    }
+  }
+
+  drawn(chains.map(chain => chain[..]), normally_on)
+}
+
+// Every list of this many of the parts that has no valve after a pump.
+fn changeovers(plant: Plant, parts: [PartId], size: Int) -> List<List<PartId>> {
+  if size == 0 { return [[]] }
+  var found = List<List<PartId>>()
+  for start in changeovers(plant, parts, size - 1) {
+    for next in parts {
+      is_late = plant.is_a(next, :valve) and start.any(part => plant.is_a(part, :pump))
+      if not start.has(next) and not is_late { found.push(start + [next]) }
+    }
+  }
+
+  found
+}
+
+// The model lays out the whole plan for every changeover that the ticket allows.
+fn best_plan(plant: Plant, cut: Cut) -> Plan {
+  parts = controls(plant).filter(
+    part => not (plant.is_normally_on(part) or plant.is_a(part, :doser))
+      and not (cut.valves + [cut.target]).has(part)
+  )
+
+  for size in 0..=4 {
+    for changeover in changeovers(plant, parts, size).sorted_by(it => (it.sorted(), it.list())) {
+      plan = plan_with(plant, "Test", cut, changeover)
+      if plan.keeps_running() { return plan }
+    }
+  }
+
+  plan_with(plant, "Test", cut, [])
+}
+
+test "the search finds the plan that trying every changeover does" (seed: Int) {
+  set_time_limit(120s)
+  var rng = random.new(seed)
+  plant = random_room(edit rng)
+  target = id(plant, ["P1", "D1", "P1", "D1", "F1", "V2", "Pool1"][rng.below(7)])
+  :possible(cut) = isolate(plant, target) else return
+  expect plan_repair(plant, "Test", cut) == best_plan(plant, cut)
 }

@@ -1,7 +1,7 @@
 // Small plants for tests, written as chains of tags.
 import random { Rng }
 import ./lineup { Lineup, open_links, ports_of }
-import ./part { Cell, Kind, Part }
+import ./part { Cell, Kind, Part, columns, rows }
 import ./plant { Link, PartId, Plant, Port, inlet, outlet }
 import ./procedure { Procedure }
 
@@ -41,6 +41,36 @@ fn kind_of(tag: Str) -> Kind {
   Kind.all.first_where(kind => tag.starts_with(kind.prefix)) else panic("no kind has this prefix")
 }
 
+// Puts a part wherever there's room, for a plant that's too full to sketch.
+fn add_anywhere(edit plant: Plant, tag: Str) -> PartId {
+  for y in 1..rows {
+    for x in 1..columns {
+      return plant.add(Part { kind: kind_of(tag), tag, at: Cell { x, y } }) catch _ { continue }
+    }
+  }
+
+  panic("the sheet is full")
+}
+
+// The plant with more chains, as in `sketch`, and with these of its parts normally on.
+pub fn extended(take plant: Plant, chains: [Str], normally_on: Str = "") -> Plant {
+  for chain in chains {
+    parts = chain.words().list().map(tag => plant.find(tag) else add_anywhere(edit plant, tag))
+    pipe_up(edit plant, parts)
+  }
+
+  for part in on(plant, normally_on) { plant.set_normally_on(part, true) }
+  plant
+}
+
+fn pipe_up(edit plant: Plant, parts: [PartId]) {
+  for i in 1..parts.size {
+    from = parts[i - 1]
+    port = if plant.parts[from].kind.has_outlet() { outlet(from) } else { inlet(from) }
+    plant.join(port, inlet(parts[i]))
+  }
+}
+
 fn add_next(edit plant: Plant, kind: Kind, tag: Str) -> PartId {
   count = plant.parts.size
   plant.add(Part { kind, tag, at: Cell { x: 3 + count % 5 * 5, y: 2 + count / 5 * 3 } })
@@ -50,16 +80,8 @@ fn add_next(edit plant: Plant, kind: Kind, tag: Str) -> PartId {
 pub fn sketch(chains: [Str]) -> Plant {
   var plant = Plant()
   for chain in chains {
-    var last: PartId? = none
-    for tag in chain.words() {
-      next = plant.find(tag) else add_next(edit plant, kind_of(tag), tag)
-      if last is some(from) {
-        port = if plant.parts[from].kind.has_outlet() { outlet(from) } else { inlet(from) }
-        plant.join(port, inlet(next))
-      }
-
-      last = next
-    }
+    parts = chain.words().list().map(tag => plant.find(tag) else add_next(edit plant, kind_of(tag), tag))
+    pipe_up(edit plant, parts)
   }
 
   plant

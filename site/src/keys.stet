@@ -76,6 +76,19 @@ pub view Help() {
         "A filter is being washed, and its water reaches a pool, or the pump that feeds it also sends unfiltered water to one. A filter is being washed while water goes backward through it, or forward when it's meant to be rinsing. Saying that it's meant never excuses this."
       </p>
       <p>"A procedure passes if it has no fault at any step, and ends with no pool draining."</p>
+      <h2>"Repairs"</h2>
+      <p>
+        <strong>"Work steps. "</strong>
+        "While recording, press “Add a work step” and click any part. The step switches nothing. If it passes, it lists what to lock off. In Practice, press “Do the work” when it's next."
+      </p>
+      <p>
+        <strong>"Not isolated. "</strong>
+        "At a work step, the closed valves leave a drawn path between the part and another pool or a drain, or a pump or a doser that they shut in with it is running. A valve can't isolate itself, and saying that it's meant never excuses this."
+      </p>
+      <p>
+        <strong>"Plans. "</strong>
+        "In Isolate, “Plan the repair” lays out any changeover to a bypass or a standby, the isolation, the work and the way back to normal running. It uses the fewest switches, up to four, that keep the pools running: the plan passes, each normally filtered pool but the part stays filtered, and no pool's water reaches another unless it normally does. If it finds none, it names the pools that go unfiltered."
+      </p>
       <p class="muted">
         "The page shows where water goes, and not how fast or at what pressure. It knows only what's on the drawing."
       </p>

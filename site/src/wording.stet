@@ -5,6 +5,7 @@ import ./rules/lineup { Lineup, open_links, ports_of }
 import ./rules/part { Kind }
 import ./rules/plant { Link, PartId, Plant, backward, forward, inlet }
 import ./rules/procedure { Procedure, Review, Step, departures }
+import ./rules/repair { Plan }
 import ./rules/search { explore, turned_round }
 import ./rules/washing { Dirt }
 
@@ -223,4 +224,24 @@ pub fn ending(plant: Plant, procedure: Procedure) -> Text {
 
 pub fn uncut_path(plant: Plant, path: [Link]) -> Text {
   "There's no valve to close between it and {tag(plant, path[path.size - 1].to.part)}."
+}
+
+// What a plan does to the pools.
+pub fn plan_outcome(plant: Plant, plan: Plan) -> Text {
+  if plan.keeps_running() { return "This plan keeps the pools running." }
+  var sentences: List<Text> = [
+    if plan.gave_up {
+      "The search for a changeover gave up, so this plan has none. There may still be one that keeps the pools running."
+    } else {
+      "No changeover of up to four switches keeps the pools running."
+    },
+  ]
+
+  if not plan.unfiltered.is_empty() {
+    go = if plan.unfiltered.size > 1 { "go" } else { "goes" }
+    sentences.push("{tags(plant, plan.unfiltered)} {go} unfiltered.")
+  }
+
+  if plan.mixes { sentences.push("One pool's water reaches another.") }
+  sentences.join(" ")
 }

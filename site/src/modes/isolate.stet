@@ -11,6 +11,7 @@ import ../rules/shutdown { shutdown, to_stop_first }
 import ../saved
 import ../wording
 import ../workspace { Finding, Workspace }
+import ./plan { PlanButton }
 import ./player
 
 // An id alone won't do, since after an Undo, or in another room, it can mean some other part.
@@ -113,6 +114,7 @@ view Instructions(cut: Cut) {
       <Icon name={icons.list_checks}/>"Save as a procedure"
     </button>
   }
+  <PlanButton key={cut.target} cut={cut} name="Repair {@title}"/>
 }
 
 view PartList(heading: Str, ids: [PartId], ...section) {

@@ -1,0 +1,117 @@
+import test_tabs { BrowserTab, css, role }
+import ../rules/example { example_room }
+import ../rules/sketch { extended }
+import ./actions { choose, click_parts, lay_pipe, open_mode, store_plant }
+
+with test_tabs
+
+const passes = "Passes, with no faults at any step."
+
+fn plan_for(tab: BrowserTab, tag: Str) {
+  click_parts(tab, tag)
+  tab.click("Plan the repair")
+}
+
+// The steps without their parts' names, as in "Open V13, Work on H1".
+fn steps_shown(tab: BrowserTab) -> Text {
+  tab.texts(css("li .instruction"))
+    .map(line => line.words().list()[..if line.starts_with("Work") { 3 } else { 2 }].join(" "))
+    .join(", ")
+}
+
+test "the heater's plan uses its bypass, and passes when it's saved and after a reload" {
+  set_time_limit(120s)
+  steps = "Open V13, Close V11, Close V12, Work on H1, Open V12, Open V11, Close V13"
+  tab = open_mode("Isolate")
+  plan_for(tab, "H1")
+  expect steps_shown(tab) == steps and tab.texts(css(".lock-off")) == ["Lock off V11 and V12."]
+  expect tab.texts(css(".plan .success")) == ["This plan keeps the pools running.", passes]
+  tab.click("Close")
+  expect tab.texts(css(".to-stop li div")) == ["D1 Chlorine", "P1 Duty pump", "P2 Standby pump"]
+
+  for button in ["Plan the repair", "Save the plan"] { tab.click(button) }
+  expect tab.texts(css(".picker")) == ["Repair H1 Heater"]
+    and tab.texts(css(".verdict")) == [passes]
+  tab.reload()
+  tab.click(role(:tab, "Procedures"))
+  choose(tab, "Repair H1 Heater")
+  expect steps_shown(tab) == steps and tab.texts(css(".verdict")) == [passes]
+  expect tab.texts(css("#stage-4 small")) == ["Lock off V11 and V12."]
+  expect tab.texts(css("#stage-0 .instruction, .ending"))
+    == ["Begin from normal running", "Ends in normal running."]
+}
+
+test "either pump is repaired while the other runs, and the waste valve has no plan" {
+  set_time_limit(120s)
+  tab = open_mode("Isolate")
+  plan_for(tab, "P1")
+  expect steps_shown(tab)
+    == "Open V4, Open V5, Start P2, Stop P1, Close V2, Close V3, Work on P1, Open V3, Open V2, Start P1, Stop P2, Close V5, Close V4"
+  expect tab.texts(css(".outcome, .lock-off"))
+    == ["This plan keeps the pools running.", "Lock off V2, V3 and P1."]
+  tab.click("Close")
+  plan_for(tab, "P2")
+  expect steps_shown(tab) == "Stop P2, Close V4, Close V5, Work on P2"
+  expect tab.texts(css(".outcome")) == ["This plan keeps the pools running."]
+  tab.click("Close")
+  click_parts(tab, "V8")
+  expect not tab.is_visible("Plan the repair")
+}
+
+test "the filter's plan names the pool that goes unfiltered, until a second filter is drawn" {
+  set_time_limit(120s)
+  tab = open_mode("Isolate")
+  plan_for(tab, "F1")
+  expect tab.texts(css(".outcome.warning, .verdict")) == [
+    "No changeover of up to four switches keeps the pools running. Main pool goes unfiltered.",
+    passes,
+  ]
+  store_plant(tab, extended(example_room().plant, ["T3 V15 F2 V16 T8"]))
+  expect tab.texts(css(".outcome")) == ["This plan keeps the pools running."]
+  expect steps_shown(tab).starts_with("Open V15, Open V16, Close V6,")
+}
+
+test "only the spa is said to go unfiltered while its pump is repaired" {
+  set_time_limit(120s)
+  tab = open_mode("Isolate")
+  spa = ["PoolSpa V15 P3 V16 F2 PoolSpa", "PoolSpa V17 T1", "T3 V18 F2"]
+  var plant = extended(example_room().plant, spa, normally_on: "V15 P3 V16")
+  plant.set_tag(plant.find("PoolSpa") else panic("it was drawn"), "Spa")
+  store_plant(tab, plant)
+  plan_for(tab, "P3")
+  expect tab.texts(css(".outcome"))
+    == ["No changeover of up to four switches keeps the pools running. Spa goes unfiltered."]
+}
+
+test "a plan for a plant that's normally at fault fails like any procedure" {
+  set_time_limit(120s)
+  tab = open_mode("Isolate")
+  store_plant(tab, extended(example_room().plant, ["D2"], normally_on: "D2"))
+  plan_for(tab, "P2")
+  expect tab.texts(css(".verdict.danger")) == ["Fails at the start, and at step 6."]
+  expect tab.texts(css(".plan-steps .danger")) == ["Dosing without flow"]
+  expect tab.texts(css(".outcome"))
+    == ["No changeover of up to four switches keeps the pools running."]
+}
+
+test "a saved plan fails at its work step once a pipe gets round its valves, until that's undone" {
+  set_time_limit(120s)
+  tab = open_mode("Isolate")
+  plan_for(tab, "H1")
+  tab.click("Save the plan")
+  tab.click(role(:tab, "Draw"))
+  lay_pipe(tab, "T8 inlet", "H1 inlet")
+  tab.click(role(:tab, "Procedures"))
+  expect tab.texts(css(".verdict")) == ["Fails at step 4."] and tab.count(css(".lock-off")) == 0
+  tab.click(css("#stage-4"))
+  expect tab.texts(css(".finding"))
+    == ["Not isolated. H1 is open to Main pool through V13 and V14."]
+  expect tab.count(css(".danger-path")) == 6
+  tab.click(role(:tab, "Practice"))
+  expect tab.count(css(".score")) == 0
+
+  tab.click("Undo")
+  expect tab.texts(css(".score dd")) == ["0 of 7", "0", "0"]
+  tab.click(role(:tab, "Procedures"))
+  expect tab.texts(css(".verdict")) == [passes]
+}

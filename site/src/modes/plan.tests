@@ -2,6 +2,7 @@ import test_tabs { BrowserTab, css, role }
 import ../rules/example { example_room }
 import ../rules/sketch { extended }
 import ./actions { choose, click_parts, lay_pipe, open_mode, store_plant }
+import ../rules/changeover { crowded }
 
 with test_tabs
 
@@ -114,4 +115,15 @@ test "a saved plan fails at its work step once a pipe gets round its valves, unt
   expect tab.texts(css(".score dd")) == ["0 of 7", "0", "0"]
   tab.click(role(:tab, "Procedures"))
   expect tab.texts(css(".verdict")) == [passes]
+}
+
+test "on a full sheet, a search that gives up says so, and not that there's no way" {
+  set_time_limit(120s)
+  tab = open_mode("Isolate")
+  store_plant(tab, crowded(:spa_and_bypasses))
+  plan_for(tab, "P3")
+  expect tab.texts(css(".outcome, .verdict")) == [
+    "The search for a changeover gave up, so this plan has none. There may still be one that keeps the pools running. PoolSpa goes unfiltered.",
+    passes,
+  ]
 }

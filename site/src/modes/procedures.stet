@@ -36,7 +36,12 @@ pub view Procedures() {
       <Report plant={saved.plant} lineup={@shown.lineup} faults={@shown.faults}/>
     }
     view drawing() {
-      <Diagram plant={saved.plant} scene={@scene} picks_any={recorder.is_picking_work} on.pick={recorder.record(value)}/>
+      <Diagram
+        plant={saved.plant}
+        scene={@scene}
+        picks_any={recorder.is_picking_work}
+        on.pick={recorder.record(value)}
+      />
     }
     view panel() {
       <div class="row toolbar">

@@ -5,27 +5,33 @@ import ./circulation { Circulation, circulation }
 import ./faults { Mark, faults }
 import ./flow { flow }
 import ./isolation { Cut }
-import ./lineup { Lineup, lineup_after }
-import ./plant { PartId, Plant }
+import ./lineup { Lineup, lineup_after, open_links, ports_of }
+import ./plant { Link, PartId, Plant, forward, inlet, outlet }
+import ./prospects { Prospects }
+import ./search { explore, turned_round }
 import ./shutdown { running_to_stop }
 
 const most_switches = 4
 
 // The search's effort is counted and not timed, so that a drawing gets the same plan everywhere.
-pub const usual_effort = 2_000_000
+// This much takes about half a second in a browser.
+pub const usual_effort = 5_000_000
 
 pub type Changeover = found(switches: List<PartId>) | no_way | gave_up
 
 // `verdicts` has each lineup that's been tried, and whether it keeps the pools running.
-type Trials {
+type Search {
   plant: Plant,
   cut: Cut,
   normal: Circulation,
+  prospects: Prospects,
+  choices: List<PartId>,
+  most_effort: Int,
   verdicts: Map<List<PartId>, Bool> = Map(),
   effort: Int = 0,
 }
 
-pub fn can_be_switched(plant: Plant, cut: Cut, id: PartId) -> Bool {
+fn can_be_switched(plant: Plant, cut: Cut, id: PartId) -> Bool {
   (plant.is_a(id, :valve) or plant.is_a(id, :pump))
     and not plant.is_normally_on(id)
     and id != cut.target
@@ -34,31 +40,40 @@ pub fn can_be_switched(plant: Plant, cut: Cut, id: PartId) -> Bool {
 
 pub fn find_changeover(plant: Plant, cut: Cut, most_effort: Int) -> Changeover {
   normal = circulation(plant, flow(plant, lineup_after(plant, [], [])))
-  var trials = Trials { plant, cut, normal }
-  if not trials.is_fine([], []) { return :no_way }
+  var prospects = Prospects(plant, cut, normal.filtered.filter(pool => pool != cut.target))
+  switches = plant.parts.keys().filter(id => can_be_switched(plant, cut, id)).sorted()
+  choices = prospects.worth_trying(switches)
+  var search = Search { plant, cut, normal, prospects, choices, most_effort }
+  if not search.is_fine([], []) { return :no_way }
+  for size in 0..=most_switches {
+    answer = search.complete([], size, 0)
+    if answer != :no_way { return answer }
+  }
 
-  choices = plant.parts.keys().filter(id => can_be_switched(plant, cut, id))
-  var sets: List<List<PartId>> = [[]]
-  while not sets.is_empty() {
-    var larger = Set<List<PartId>>()
-    for set in sets {
-      if not set.is_empty() and trials.effort > most_effort { return :gave_up }
-      if trials.working_order(set) is some(order) { return :found(order) }
-      if set.size == most_switches { continue }
-      for id in choices.filter(id => not set.has(id)) { larger.add((set + [id]).sorted()) }
-    }
+  :no_way
+}
 
-    // Ids go up as parts are drawn, so this settles ties.
-    sets = larger.keys().sorted()
+// Tries each way of adding `spare` switches to the set, from the choices at `first` and after. They
+// come in the order that they were drawn, which settles ties.
+fn Search.complete(edit self, set: [PartId], spare: Int, first: Int) -> Changeover {
+  if not @prospects.can_complete(set, spare) { return :no_way }
+  if not set.is_empty() and @effort + @prospects.effort > @most_effort { return :gave_up }
+  if spare == 0 {
+    if not @prospects.might_do(set, @choices) { return :no_way }
+    return :found(@working_order(set) else return :no_way)
+  }
+
+  for i in first..@choices.size {
+    answer = @complete(set + [@choices[i]], spare - 1, i + 1)
+    if answer != :no_way { return answer }
   }
 
   :no_way
 }
 
 // The way back goes through the same lineups as the way out, so it needs no trial of its own.
-fn Trials.working_order(edit self, set: [PartId]) -> List<PartId>? {
+fn Search.working_order(edit self, set: [PartId]) -> List<PartId>? {
   if not @is_fine(set, []) { return none }
-  @effort += 2 * effort_of_a_flow(@plant)
   isolation = running_to_stop(@plant, @cut, set) + @cut.valves
   for done in reverse 1..=isolation.size {
     if not @is_fine(set, isolation[..done]) { return none }
@@ -67,7 +82,7 @@ fn Trials.working_order(edit self, set: [PartId]) -> List<PartId>? {
   @finish_order([], set)
 }
 
-fn Trials.finish_order(edit self, done: [PartId], left: [PartId]) -> List<PartId>? {
+fn Search.finish_order(edit self, done: [PartId], left: [PartId]) -> List<PartId>? {
   if not @is_fine(done, []) { return none }
   if left.is_empty() { return done.list() }
   has_valves = left.any(id => @plant.is_a(id, :valve))
@@ -79,7 +94,7 @@ fn Trials.finish_order(edit self, done: [PartId], left: [PartId]) -> List<PartId
   none
 }
 
-fn Trials.is_fine(edit self, put_on: [PartId], put_off: [PartId]) -> Bool {
+fn Search.is_fine(edit self, put_on: [PartId], put_off: [PartId]) -> Bool {
   lineup = lineup_after(@plant, put_on, put_off)
   key = lineup.keys().sorted()
   if @verdicts.get(key) is some(verdict) { return verdict }
@@ -88,12 +103,29 @@ fn Trials.is_fine(edit self, put_on: [PartId], put_off: [PartId]) -> Bool {
   verdict
 }
 
-fn Trials.try_out(edit self, lineup: Lineup) -> Bool {
-  @effort += effort_of_a_flow(@plant)
-  now = circulation(@plant, flow(@plant, lineup))
+fn Search.try_out(edit self, lineup: Lineup) -> Bool {
+  moving = flow(@plant, lineup)
+  effort = effort_of_a_flow(@plant, lineup, moving)
+  @effort += effort
+  now = circulation(@plant, moving)
   if now.mixes_more(@normal) or not now.unfiltered(@normal, @cut.target).is_empty() { return false }
-  @effort += 2 * effort_of_a_flow(@plant)
+
+  // Its faults take the flow again, and so does the list of what to stop if this is a changeover.
+  @effort += 2 * effort
   faults(@plant, lineup, Mark {}).is_empty()
 }
 
-fn effort_of_a_flow(plant: Plant) -> Int { plant.pipes.size * plant.pipes.size }
+// The pressure model starts again for each one-way valve that it finds to be holding water back.
+fn effort_of_a_flow(plant: Plant, lineup: Lineup, moving: [Link]) -> Int {
+  (open, pools) = (open_links(plant, lineup), ports_of(plant, :pool))
+  (fed, let_out) = (explore(open, pools), explore(turned_round(open), pools))
+  holding = plant.parts.keys().count(
+    id => plant.is_a(id, :one_way)
+      and fed.has(inlet(id))
+      and let_out.has(outlet(id))
+      and not moving.has(forward(id))
+  )
+
+  size = plant.parts.size + plant.pipes.size
+  (1 + holding) * size * size / 3
+}

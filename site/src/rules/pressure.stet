@@ -107,10 +107,9 @@ fn Circuit.balances(self, plant: Plant) -> List<Balance> {
 fn solve(take balances: List<Balance>) -> List<F64> {
   count = balances.size
   for i in 0..count {
-    gone = copy balances[i]
-    total = gone.total_after(i)
-    for j in i + 1..count {
-      if gone.to_ports[j] > 0.0 { balances[j].absorb(gone, gone.to_ports[j] / total) }
+    gone = balances[i].outlook(i)
+    for at, (j, conductance) in gone.neighbors {
+      balances[j].absorb(gone, at + 1, conductance / gone.total)
     }
   }
 
@@ -130,8 +129,21 @@ fn solve(take balances: List<Balance>) -> List<F64> {
 
 fn Balance.total_after(self, position: Int) -> F64 { @to_ground + @to_ports[position + 1..].sum() }
 
-fn Balance.absorb(edit self, other: Balance, share: F64) {
-  for i, conductance in other.to_ports { @to_ports[i] += share * conductance }
+// A port's balance, with just the later ports that it's linked to.
+data Outlook { neighbors: List<(Int, F64)>, total: F64, to_ground: F64, supply: F64 }
+
+fn Balance.outlook(self, position: Int) -> Outlook {
+  var neighbors = List<(Int, F64)>()
+  for j in position + 1..@to_ports.size {
+    if @to_ports[j] > 0.0 { neighbors.push((j, @to_ports[j])) }
+  }
+
+  Outlook { neighbors, total: @total_after(position), to_ground: @to_ground, supply: @supply }
+}
+
+// The neighbors before `first` come before this port too, so its links to them are never read.
+fn Balance.absorb(edit self, other: Outlook, first: Int, share: F64) {
+  for (i, conductance) in other.neighbors[first..] { @to_ports[i] += share * conductance }
   @to_ground += share * other.to_ground
   @supply += share * other.supply
 }

@@ -3,6 +3,7 @@ import ./changeover { find_changeover, usual_effort }
 import ./circulation { circulation, is_filtered, sends_water }
 import ./flow { flow }
 import ./isolation { Cut, isolate }
+import ./lineup { Lineup }
 import ./plant { PartId, Plant }
 import ./procedure { Procedure, Review, Step, is_on_at }
 import ./shutdown { to_stop_first }
@@ -34,7 +35,10 @@ pub fn plan_repair(plant: Plant, name: Str, cut: Cut, most_effort: Int = usual_e
 fn plan_with(plant: Plant, name: Str, cut: Cut, changeover: [PartId]) -> Plan {
   procedure = repair(plant, name, cut, changeover)
   review = procedure.review(plant)
-  stages = review.stages.map(stage => circulation(plant, flow(plant, stage.lineup)))
+
+  // The way back has the same lineups as the way out, so half of them needn't be worked out again.
+  lineups = distinct(review.stages.map(stage => stage.lineup))
+  stages = lineups.map(lineup => circulation(plant, flow(plant, lineup)))
   normal = stages[0]
   unfiltered =
     normal.filtered.filter(pool => stages.any(it => it.unfiltered(normal, cut.target).has(pool)))
@@ -55,4 +59,13 @@ fn repair(plant: Plant, name: Str, cut: Cut, changeover: [PartId]) -> Procedure 
   }
 
   whole
+}
+
+fn distinct(lineups: [Lineup]) -> List<Lineup> {
+  var found = List<Lineup>()
+  for lineup in lineups {
+    if not found.has(lineup) { found.push(lineup) }
+  }
+
+  found
 }

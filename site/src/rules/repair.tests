@@ -1,5 +1,6 @@
 import random { Rng }
 import ./example { example_room }
+import ./plant { outlet }
 import ./sketch { controls, extended, id, tags }
 
 fn cut_for(plant: Plant, tag: Str) -> Cut {
@@ -96,6 +97,16 @@ test "the shortest changeover wins, then the one drawn first, and five switches 
 test "valves are opened before a pump that was drawn first" {
   plant = drawn(["P2", "Pool V1 P1 V2 F1 Pool", "Pool V3 P2 V4 F1"], "V1 P1 V2")
   expect planned(plant, "P1").starts_with("+V3 +V4 +P2 -P1")
+}
+
+// Water that slips back through P2 leaves D1 in a balanced bridge, unless V6 has tipped it first.
+test "the valves are opened in another order if the drawn one would fail" {
+  var plant = drawn(
+    ["Pool T1 V1 P1 V2 T2 F1 T3 V3 D1 V4 T4 Pool", "T1 V5 P2 T2", "T3 V6 T4"],
+    "V1 P1 V2 V3 D1 V4",
+  )
+  plant.join(outlet(id(plant, "V2")), outlet(id(plant, "V3")))
+  expect planned(plant, "P1").starts_with("+V6 +V5 +P2 -P1")
 }
 
 test "a search that gives up says so, and leaves the plan with no changeover" {

@@ -80,7 +80,8 @@ fn add_next(edit plant: Plant, kind: Kind, tag: Str) -> PartId {
 pub fn sketch(chains: [Str]) -> Plant {
   var plant = Plant()
   for chain in chains {
-    parts = chain.words().list().map(tag => plant.find(tag) else add_next(edit plant, kind_of(tag), tag))
+    parts =
+      chain.words().list().map(tag => plant.find(tag) else add_next(edit plant, kind_of(tag), tag))
     pipe_up(edit plant, parts)
   }
 

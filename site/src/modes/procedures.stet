@@ -3,7 +3,8 @@ import icons { Icon }
 import widgets/menus
 import ../diagram/diagram { Diagram }
 import ../diagram/scene { Scene }
-import ../rules/faults { Mark, faults }
+import ../rules/faults { Mark, faults_given }
+import ../rules/flow { flow }
 import ../rules/lineup { lineup_with }
 import ../rules/procedure { Procedure, Review, Stage }
 import ../rules/shutdown { is_out_of_date }
@@ -27,7 +28,8 @@ live scene = Scene {
 
 fn normal_running() -> Stage {
   lineup = lineup_with(saved.plant, Map())
-  Stage { faults: faults(saved.plant, lineup, Mark {}), lineup }
+  moving = flow(saved.plant, lineup)
+  Stage { faults: faults_given(saved.plant, lineup, Mark {}, moving), lineup, moving }
 }
 
 pub view Procedures() {

@@ -2,7 +2,7 @@
 //
 // The search isn't proved. It only proposes a changeover, and repair.stet judges the whole plan.
 import ./circulation { Circulation, circulation }
-import ./faults { Mark, faults }
+import ./faults { Mark, faults_given }
 import ./flow { flow }
 import ./isolation { Cut }
 import ./lineup { Lineup, lineup_after, open_links, ports_of }
@@ -108,11 +108,14 @@ fn Search.try_out(edit self, lineup: Lineup) -> Bool {
   effort = effort_of_a_flow(@plant, lineup, moving)
   @effort += effort
   now = circulation(@plant, moving)
-  if now.mixes_more(@normal) or not now.unfiltered(@normal, @cut.target).is_empty() { return false }
+  if now.mixes_more(@normal) { return false }
+  if @normal.filtered.any(pool => pool != @cut.target and not now.filtered.has(pool)) {
+    return false
+  }
 
-  // Its faults take the flow again, and so does the list of what to stop if this is a changeover.
-  @effort += 2 * effort
-  faults(@plant, lineup, Mark {}).is_empty()
+  // If this is a whole changeover, its list of what to stop takes another flow.
+  @effort += effort
+  faults_given(@plant, lineup, Mark {}, moving).is_empty()
 }
 
 // The pressure model starts again for each one-way valve that it finds to be holding water back.

@@ -1,6 +1,6 @@
 // Which pools are being filtered, and which are sending water to another.
 import ./plant { Link, PartId, Plant, Port, forward, inlet, outlet }
-import ./search { Paths, explore, leads, stays_on }
+import ./search { Paths, explore, leads, misses_nothing, stays_on }
 
 // In each pair of `mixing`, the first pool's water reaches the second.
 pub data Circulation { filtered: List<PartId>, mixing: List<(PartId, PartId)> }
@@ -52,35 +52,72 @@ pub fn circulation(plant: Plant, moving: [Link]) -> Circulation {
   }
 
   pools = plant.parts.keys().filter(id => plant.is_a(id, :pool))
-  filters = plant.parts.keys().filter(id => plant.is_a(id, :filter) and moving.has(forward(id)))
   var found = Circulation { filtered: [], mixing: [] }
-  for pool in pools {
-    reached = downstream(plant, moving, pool, [inlet(pool), outlet(pool)])
-    comes_back = filters.any(
-      id => reached.has(inlet(id)) and enters(downstream(plant, moving, pool, [outlet(id)]), pool)
-    )
+  for done, pool in pools {
+    invariant every id: PartId {
+      found.filtered.has(id) == (pools[..done].has(id) and is_filtered(plant, moving, id))
+    }
 
-    if comes_back { found.filtered.push(pool) }
-    found.mixing += pools.filter(id => id != pool and enters(reached, id)).map(id => (pool, id))
+    invariant every id: PartId {
+      every other: PartId {
+        found.mixing.has((id, other))
+          == (pools[..done].has(id) and sends_water(plant, moving, id, other))
+      }
+    }
+
+    reached = downstream(plant, moving, pool, [inlet(pool), outlet(pool)])
+    if comes_back_filtered(plant, moving, pool, reached) { found.filtered.push(pool) }
+    others = pools.filter(id => id != pool and enters(reached, id))
+    prove every id: PartId { others.has(id) == sends_water(plant, moving, pool, id) }
+    found.mixing += others.map(id => (pool, id))
   }
 
   found
+}
+
+fn comes_back_filtered(plant: Plant, moving: [Link], pool: PartId, reached: Paths) -> Bool {
+  proved require plant.is_a(pool, :pool) and every end: Port {
+    reached.has(end) == gets_to(plant, moving, pool, [inlet(pool), outlet(pool)], end)
+  }
+
+  claim result == is_filtered(plant, moving, pool)
+
+  plant.parts.keys().any(
+    id => plant.is_a(id, :filter)
+      and reached.has(inlet(id))
+      and moving.has(forward(id))
+      and enters(downstream(plant, moving, pool, [outlet(id)]), pool)
+  )
 }
 
 fn downstream(plant: Plant, moving: [Link], pool: PartId, starts: [Port]) -> Paths {
   claim every end: Port { result.has(end) == gets_to(plant, moving, pool, starts, end) }
 
   onward = moving.filter(link => link.from.part == pool or not plant.is_a(link.from.part, :pool))
-  explore(onward, starts)
+  reached = explore(onward, starts)
+  prove every end, path in reached {
+    leads(path, starts, end) and carries(plant, moving, pool, path)
+  }
+
+  prove every end: Port {
+    every path: List<Link> {
+      if leads(path, starts, end) and carries(plant, moving, pool, path) { reached.has(end) }
+    }
+  } by {
+    misses_nothing(reached, onward, starts, path, end)
+  }
+
+  reached
 }
 
 fn enters(reached: Paths, id: PartId) -> Bool { reached.has(inlet(id)) or reached.has(outlet(id)) }
 
-// The pools, apart from the part under repair, that are normally filtered and aren't now.
-pub fn Circulation.unfiltered(self, normal: Circulation, target: PartId) -> List<PartId> {
-  normal.filtered.filter(pool => pool != target and not @filtered.has(pool))
-}
-
 pub fn Circulation.mixes_more(self, normal: Circulation) -> Bool {
-  @mixing.any(pair => not normal.mixing.has(pair))
+  claim result == any pool: PartId {
+    any other: PartId {
+      @mixing.has((pool, other)) and not normal.mixing.has((pool, other))
+    }
+  }
+
+  @mixing.any(((pool, other)) => not normal.mixing.has((pool, other)))
 }

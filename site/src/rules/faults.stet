@@ -162,7 +162,11 @@ pub fn faults(plant: Plant, lineup: Lineup, mark: Mark) -> List<Fault> {
     }
   }
 
-  moving = flow(plant, lineup)
+  faults_given(plant, lineup, mark, flow(plant, lineup))
+}
+
+// For a caller that has worked out the flow already, which is most of the cost.
+pub fn faults_given(plant: Plant, lineup: Lineup, mark: Mark, moving: [Link]) -> List<Fault> {
   var found = starved(plant, lineup, moving)
   if find_leak(plant, lineup, mark, moving) is some(path) { found.push(:draining(path)) }
   if find_dirt(plant, lineup, mark.permit, moving) is some(dirt) { found.push(:dirty_water(dirt)) }

@@ -7,8 +7,6 @@ import ./search { Paths, explore, leads }
 // `zone` has the ports that are shut in with `target` once `valves` are closed.
 pub data Cut { target: PartId, valves: List<PartId>, zone: List<Port> }
 
-pub fn Cut.has_in_zone(self, id: PartId) -> Bool { @zone.any(port => port.part == id) }
-
 // If it's impossible, `path` shows why.
 pub type Isolation = possible(Cut) | impossible(path: List<Link>)
 
@@ -33,7 +31,7 @@ pub spec fn is_pool_or_drain(plant: Plant, id: PartId) -> Bool {
 
 pub spec fn is_valve(plant: Plant, id: PartId) -> Bool { plant.parts.get(id)?.kind is some(:valve) }
 
-spec fn is_cut(path: [Link], valves: [PartId]) -> Bool {
+pub spec fn is_cut(path: [Link], valves: [PartId]) -> Bool {
   any link in path { link.crosses(link.from.part) and valves.has(link.from.part) }
 }
 

@@ -2,11 +2,12 @@
 // checked after every step. Stage 0 is the plant before any, and stage n is the plant after step n.
 import json { Json }
 import ./faults {
-  Fault, Mark, Permit, Scope, can_drain, draining_pools, faults, has_no_leak, is_safe, mark_needed,
-  permit_needed,
+  Fault, Mark, Permit, Scope, can_drain, draining_pools, faults, faults_given, has_no_leak, is_safe,
+  mark_needed, permit_needed,
 }
+import ./flow { flow }
 import ./lineup { Lineup, lineup_with, switched }
-import ./plant { PartId, Plant }
+import ./plant { Link, PartId, Plant }
 import ./work { find_hazard, is_isolated }
 
 // `permit` and `scope` are the step's mark: the draining that's meant to be going on once it's
@@ -51,7 +52,7 @@ pub data Procedure {
 
 pub Procedure is Json
 
-pub data Stage { lineup: Lineup, faults: List<Fault> }
+pub data Stage { lineup: Lineup, moving: List<Link>, faults: List<Fault> }
 
 // `left_draining` has the pools that are open to a drain at the last stage.
 pub data Review { stages: List<Stage>, left_draining: List<PartId>, passes: Bool }
@@ -116,6 +117,7 @@ fn Procedure.stage(self, plant: Plant, stage: Int) -> Stage {
     == (is_safe(plant, @lineup_at(plant, stage), @mark_at(stage))
       and (stage == 0 or can_be_done(plant, @steps[stage - 1], @lineup_at(plant, stage))))
   claim identical(result.lineup, @lineup_at(plant, stage))
+  claim result.moving == flow(plant, result.lineup)
   claim if stage == 0 {
     result.faults == faults(plant, result.lineup, Mark {})
   } else {
@@ -123,9 +125,11 @@ fn Procedure.stage(self, plant: Plant, stage: Int) -> Stage {
   }
 
   lineup = @lineup_at(plant, stage)
-  var found = faults(plant, lineup, @mark_at(stage))
+  moving = flow(plant, lineup)
+  var found = faults_given(plant, lineup, @mark_at(stage), moving)
+  prove found == faults(plant, lineup, @mark_at(stage))
   if stage > 0 and @steps[stage - 1].own_fault(plant, lineup) is some(fault) { found.push(fault) }
-  Stage { lineup, faults: found }
+  Stage { lineup, moving, faults: found }
 }
 
 pub fn Procedure.review(self, plant: Plant) -> Review {
@@ -149,6 +153,8 @@ pub fn Procedure.review(self, plant: Plant) -> Review {
   claim every i, stage in result.stages {
     every id: PartId { stage.lineup.has(id) == is_on_at(plant, self, i, id) }
   }
+
+  claim every stage in result.stages { stage.moving == flow(plant, stage.lineup) }
 
   // Its warnings are the faults of that same picture, under that step's own mark.
   claim result.stages[0].faults == faults(plant, result.stages[0].lineup, Mark {})

@@ -3,11 +3,10 @@ import ./changeover { find_changeover, usual_effort }
 import ./circulation { circulation, is_filtered, sends_water }
 import ./flow { flow }
 import ./isolation { Cut, isolate }
-import ./lineup { Lineup }
 import ./plant { PartId, Plant }
-import ./procedure { Procedure, Review, Step, is_on_at }
-import ./shutdown { to_stop_first }
-import ./work { is_isolated }
+import ./procedure { Procedure, Review, Stage, Step, is_on_at }
+import ./shutdown { is_machine, stays_off, to_stop_first }
+import ./work { a_cut_isolates, is_isolated }
 
 // `unfiltered` has the pools that lose their filtering at some step, and `mixes` is whether some
 // step sends one pool's water to another that doesn't normally get it. If the search `gave_up`,
@@ -22,7 +21,62 @@ pub data Plan {
 
 pub fn Plan.keeps_running(self) -> Bool { @review.passes and @unfiltered.is_empty() and not @mixes }
 
+// It goes from normal running back to normal running, excuses no draining, and works on the part
+// only while the cut is made.
+spec fn is_a_repair(plant: Plant, cut: Cut, procedure: Procedure) -> Bool {
+  procedure.start.is_empty()
+    and (every id: PartId {
+      is_on_at(plant, procedure, procedure.steps.size, id) == plant.is_normally_on(id)
+    })
+    and (any step in procedure.steps { step.is_work })
+    and every i, step in procedure.steps {
+      step.permit == :no_draining
+        and if step.is_work {
+          step.part == cut.target and is_made(plant, cut, procedure, i + 1)
+        }
+    }
+}
+
+// At this stage, the cut's valves are closed and the machines in its zone are stopped.
+spec fn is_made(plant: Plant, cut: Cut, procedure: Procedure, stage: Int) -> Bool {
+  require 0 <= stage <= procedure.steps.size
+
+  (every id in cut.valves { not is_on_at(plant, procedure, stage, id) })
+    and every port in cut.zone {
+      if is_machine(plant, port.part) { not is_on_at(plant, procedure, stage, port.part) }
+    }
+}
+
+// The first stage is normal running.
+spec fn loses_filtering(plant: Plant, target: PartId, stages: [Stage], pool: PartId) -> Bool {
+  pool != target
+    and is_filtered(plant, stages[0].moving, pool)
+    and any stage in stages { not is_filtered(plant, stage.moving, pool) }
+}
+
+spec fn mixes_anew(plant: Plant, normal: Stage, stage: Stage) -> Bool {
+  any pool: PartId {
+    any other: PartId {
+      sends_water(plant, stage.moving, pool, other)
+        and not sends_water(plant, normal.moving, pool, other)
+    }
+  }
+}
+
+// What it says of the pools is true of the water at its own stages.
+spec fn is_judged(plant: Plant, target: PartId, plan: Plan) -> Bool {
+  stages = plan.review.stages
+  identical(plan.review, plan.procedure.review(plant))
+    and (every pool: PartId {
+      plan.unfiltered.has(pool) == loses_filtering(plant, target, stages, pool)
+    })
+    and plan.mixes == any stage in stages { mixes_anew(plant, stages[0], stage) }
+}
+
 pub fn plan_repair(plant: Plant, name: Str, cut: Cut, most_effort: Int = usual_effort) -> Plan {
+  claim is_a_repair(plant, cut, result.procedure)
+  claim is_judged(plant, cut.target, result)
+
   search = find_changeover(plant, cut, most_effort)
   :found(changeover) = search
     else return Plan { ..plan_with(plant, name, cut, []), gave_up: search == :gave_up }
@@ -33,27 +87,81 @@ pub fn plan_repair(plant: Plant, name: Str, cut: Cut, most_effort: Int = usual_e
 }
 
 fn plan_with(plant: Plant, name: Str, cut: Cut, changeover: [PartId]) -> Plan {
+  claim is_a_repair(plant, cut, result.procedure)
+  claim is_judged(plant, cut.target, result)
+
   procedure = repair(plant, name, cut, changeover)
   review = procedure.review(plant)
+  (unfiltered, mixes) = upsets(plant, cut.target, review.stages)
+  Plan { procedure, review, unfiltered, mixes }
+}
 
-  // The way back has the same lineups as the way out, so half of them needn't be worked out again.
-  lineups = distinct(review.stages.map(stage => stage.lineup))
-  stages = lineups.map(lineup => circulation(plant, flow(plant, lineup)))
-  normal = stages[0]
+fn upsets(plant: Plant, target: PartId, stages: [Stage]) -> (List<PartId>, Bool) {
+  proved require stages.size > 0
+  claim every pool: PartId {
+    result.0.has(pool) == loses_filtering(plant, target, stages, pool)
+  }
+
+  claim result.1 == any stage in stages { mixes_anew(plant, stages[0], stage) }
+
+  found = stages.map(stage => circulation(plant, stage.moving))
+  normal = found[0]
+  prove every i, stage in stages {
+    every pool: PartId {
+      found[i].filtered.has(pool) == is_filtered(plant, stage.moving, pool)
+    }
+  }
+
+  prove every i, stage in stages {
+    every pool: PartId {
+      every other: PartId {
+        found[i].mixing.has((pool, other)) == sends_water(plant, stage.moving, pool, other)
+      }
+    }
+  }
+
+  prove every i, stage in stages {
+    found[i].mixes_more(normal) == mixes_anew(plant, stages[0], stage)
+  }
+
   unfiltered =
-    normal.filtered.filter(pool => stages.any(it => it.unfiltered(normal, cut.target).has(pool)))
-  Plan { procedure, review, unfiltered, mixes: stages.any(it => it.mixes_more(normal)) }
+    normal.filtered.filter(pool => pool != target and found.any(it => not it.filtered.has(pool)))
+  (unfiltered, found.any(it => it.mixes_more(normal)))
 }
 
 fn repair(plant: Plant, name: Str, cut: Cut, changeover: [PartId]) -> Procedure {
+  claim is_a_repair(plant, cut, result)
+
   parts = changeover + to_stop_first(plant, cut, changeover: changeover) + cut.valves
   steps =
     List.filled_by(parts.size, i => Step { id: i + 1, part: parts[i], is_on: i < changeover.size })
 
   way_out = Procedure { id: 0, name, steps }
+  prove every i in changeover.size..parts.size {
+    not is_on_at(plant, way_out, parts.size, parts[i])
+  } by {
+    stays_off(plant, way_out, i, parts.size)
+  }
+
+  prove is_made(plant, cut, way_out, parts.size)
   var whole = copy way_out
   whole.steps.push(Step.work(parts.size + 1, cut.target))
   for i, step in reverse way_out.steps {
+    invariant whole.steps.size > parts.size and whole.start.is_empty()
+    invariant every at, it in whole.steps {
+      it.is_work == (at == parts.size) and it.permit == :no_draining
+    }
+
+    invariant whole.steps[parts.size].part == cut.target
+    invariant every id: PartId {
+      is_on_at(plant, whole, parts.size + 1, id) == is_on_at(plant, way_out, parts.size, id)
+    }
+
+    // The steps from i on have been undone.
+    invariant every id: PartId {
+      is_on_at(plant, whole, whole.steps.size, id) == is_on_at(plant, way_out, i, id)
+    }
+
     if way_out.lineup_at(plant, i).has(step.part) == step.is_on { continue }
     whole.steps.push(Step { id: whole.steps.size + 1, part: step.part, is_on: not step.is_on })
   }
@@ -61,11 +169,45 @@ fn repair(plant: Plant, name: Str, cut: Cut, changeover: [PartId]) -> Procedure 
   whole
 }
 
-fn distinct(lineups: [Lineup]) -> List<Lineup> {
-  var found = List<Lineup>()
-  for lineup in lineups {
-    if not found.has(lineup) { found.push(lineup) }
+// What a fitter relies on, whether or not the plan passes. The part is isolated at the work step,
+// and the plant ends in normal running.
+pub proof fn isolates_and_restores(plant: Plant, target: PartId, cut: Cut, name: Str, effort: Int) {
+  require isolate(plant, target) == :possible(cut)
+  claim if plan_repair(plant, name, cut, most_effort: effort) returns plan {
+    steps = plan.procedure.steps
+    (any step in steps { step.is_work })
+      and (every i, step in steps {
+        if step.is_work {
+          step.part == target and is_isolated(plant, plan.review.stages[i + 1].lineup, target)
+        }
+      })
+      and every id: PartId {
+        plan.review.stages[steps.size].lineup.has(id) == plant.is_normally_on(id)
+      }
   }
 
-  found
+  if plan_repair(plant, name, cut, most_effort: effort) returns plan {
+    prove every i, step in plan.procedure.steps {
+      if step.is_work { is_isolated(plant, plan.review.stages[i + 1].lineup, target) }
+    } by {
+      a_cut_isolates(plant, target, cut, plan.review.stages[i + 1].lineup)
+    }
+  }
+}
+
+// What a manager relies on, who's told that the pools can stay open.
+pub proof fn keeps_its_word(plant: Plant, cut: Cut, name: Str, effort: Int) {
+  claim if plan_repair(plant, name, cut, most_effort: effort) returns plan {
+    stages = plan.review.stages
+    if plan.keeps_running() {
+      plan.procedure.review(plant).passes
+        and (every id: PartId { stages[0].lineup.has(id) == plant.is_normally_on(id) })
+        and (every stage in stages { not mixes_anew(plant, stages[0], stage) })
+        and every pool: PartId {
+          if pool != cut.target and is_filtered(plant, flow(plant, stages[0].lineup), pool) {
+            every stage in stages { is_filtered(plant, flow(plant, stage.lineup), pool) }
+          }
+        }
+    }
+  }
 }

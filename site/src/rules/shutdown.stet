@@ -18,7 +18,11 @@ pub fn to_stop_first(plant: Plant, cut: Cut, changeover: [PartId] = []) -> List<
   claim every i in 1..result.size { rank(plant, result[i - 1]) <= rank(plant, result[i]) }
 
   machines = plant.parts.keys().filter(id => plant.is_a(id, :doser) or plant.is_a(id, :pump))
-  shut_in = machines.filter(id => cut.has_in_zone(id))
+  shut_in = machines.filter(id => cut.zone.any(port => port.part == id))
+  prove every port in cut.zone {
+    if is_machine(plant, port.part) { machines.has(port.part) and shut_in.has(port.part) }
+  }
+
   running = running_to_stop(plant, cut, changeover)
   isolated = lineup_after(plant, changeover, running + cut.valves)
   unsafe_spares = machines.filter(
@@ -29,7 +33,7 @@ pub fn to_stop_first(plant: Plant, cut: Cut, changeover: [PartId] = []) -> List<
 
   ids = machines.filter(id => shut_in.has(id) or running.has(id) or unsafe_spares.has(id))
   prove every port in cut.zone {
-    if is_machine(plant, port.part) { shut_in.has(port.part) and ids.has(port.part) }
+    if is_machine(plant, port.part) { ids.has(port.part) }
   }
 
   dosers_then_pumps(plant, ids)
@@ -41,7 +45,7 @@ pub fn running_to_stop(plant: Plant, cut: Cut, changeover: [PartId]) -> List<Par
   found = faults(plant, lineup, Mark {})
   dosers_then_pumps(plant, plant.parts.keys()).filter(id => {
     is_starved = found.has(Fault.dosing_without_flow(id)) or found.has(Fault.blocked_pump(id))
-    lineup.has(id) and (is_starved or cut.has_in_zone(id))
+    lineup.has(id) and (is_starved or cut.zone.any(port => port.part == id))
   })
 }
 
@@ -103,9 +107,12 @@ pub fn shutdown(plant: Plant, name: Str, cut: Cut) -> Procedure {
   procedure
 }
 
-proof fn stays_off(plant: Plant, procedure: Procedure, position: Int, stage: Int) {
+pub proof fn stays_off(plant: Plant, procedure: Procedure, position: Int, stage: Int) {
   require 0 <= position < stage <= procedure.steps.size
-  require every step in procedure.steps { not step.is_on and not step.is_work }
+  require every i in position..stage {
+    not procedure.steps[i].is_on and not procedure.steps[i].is_work
+  }
+
   claim not is_on_at(plant, procedure, stage, procedure.steps[position].part)
 
   if position < stage - 1 { stays_off(plant, procedure, position, stage - 1) }

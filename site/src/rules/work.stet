@@ -1,6 +1,8 @@
 // Whether a part is safe to work on in some lineup, by the same rules as an isolation list.
 import ./faults { is_running }
-import ./isolation { can_close, is_drawn_path, is_pool_or_drain, is_source, is_valve }
+import ./isolation {
+  Cut, can_close, is_cut, is_drawn_path, is_pool_or_drain, is_source, is_valve, isolate,
+}
 import ./lineup { Lineup, drawn_links }
 import ./plant { Link, PartId, Plant, Port, inlet, outlet }
 import ./search { Paths, explore, misses_nothing }
@@ -96,12 +98,41 @@ fn zone_of(plant: Plant, lineup: Lineup, target: PartId) -> Paths {
 
   uncut = drawn_links(plant)
     .filter(link => lineup.has(link.from.part) or not can_close(plant, target, link))
-  explore(uncut, [inlet(target), outlet(target)])
+  zone = explore(uncut, [inlet(target), outlet(target)])
+  prove every end: Port {
+    every path: List<Link> {
+      if is_uncut(plant, lineup, target, path, end) { zone.has(end) }
+    }
+  } by {
+    misses_nothing(zone, uncut, [inlet(target), outlet(target)], path, end)
+  }
+
+  zone
 }
 
 fn machines_in(plant: Plant, zone: Paths) -> List<PartId> {
+  claim every id: PartId {
+    result.has(id) == (is_machine(plant, id) and (zone.has(inlet(id)) or zone.has(outlet(id))))
+  }
+
   plant.parts.keys().filter(
     id => (plant.is_a(id, :pump) or plant.is_a(id, :doser))
       and (zone.has(inlet(id)) or zone.has(outlet(id)))
   )
+}
+
+// Once an isolation list has been followed, the part is isolated, however the rest is set.
+pub proof fn a_cut_isolates(plant: Plant, target: PartId, cut: Cut, lineup: Lineup) {
+  require isolate(plant, target) == :possible(cut)
+  require every id in cut.valves { not lineup.has(id) }
+  require every port in cut.zone { not is_running(plant, lineup, port.part) }
+  claim is_isolated(plant, lineup, target)
+
+  prove every port: Port {
+    every path: List<Link> {
+      if is_uncut(plant, lineup, target, path, port) {
+        not is_cut(path, cut.valves) and cut.zone.has(port)
+      }
+    }
+  }
 }

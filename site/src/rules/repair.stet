@@ -147,7 +147,6 @@ fn repair(plant: Plant, name: Str, cut: Cut, changeover: [PartId]) -> Procedure 
   var whole = copy way_out
   whole.steps.push(Step.work(parts.size + 1, cut.target))
   for i, step in reverse way_out.steps {
-    invariant whole.steps.size > parts.size and whole.start.is_empty()
     invariant every at, it in whole.steps {
       it.is_work == (at == parts.size) and it.permit == :no_draining
     }

@@ -27,6 +27,7 @@
 .workspace { display: grid; grid-template: minmax(0, 1fr) / minmax(0, 1fr) 23.5rem; height: 100%; margin: 0; padding: 0 }
 
 .panel > * { flex: none; margin: 0 }
+.panel > dialog { margin: auto }
 .panel h2 { font-size: 1.15rem; overflow-wrap: anywhere }
 .panel h3 { font-size: 0.9rem }
 .panel .list:empty { display: none }

@@ -29,7 +29,10 @@ view PlanDialog(cut: Cut, name: Str, on.close) {
 
   <dialog.Dialog class="plan" aria-label={name} on.close={on.close()}>
     <div class="stack">
-      <h2>{name}</h2>
+      <div class="row">
+        <h2>{name}</h2>
+        <button class="end" on.click={on.close()}>"Close"</button>
+      </div>
       <p class="alert outcome {if @plan.keeps_running() { "success" } else { "warning" }}">
         {wording.plan_outcome(saved.plant, @plan)}
       </p>
@@ -48,12 +51,9 @@ view PlanDialog(cut: Cut, name: Str, on.close) {
           </li>
         }
       </ol>
-      <footer>
-        <button on.click={on.close()}>"Close"</button>
-        <button class="primary" on.click={save()}>
-          <Icon name={icons.list_checks}/>"Save the plan"
-        </button>
-      </footer>
+      <button class="primary" on.click={save()}>
+        <Icon name={icons.list_checks}/>"Save the plan"
+      </button>
     </div>
   </dialog.Dialog>
 }

@@ -79,14 +79,18 @@ fn delete(procedure: Procedure) {
 pub view NextStep() {
   if not @is_recording { return }
 
-  <p class="muted next-step">
+  <p class="muted">
     if @is_picking_work {
       "Click the part to work on at step {player.stage + 1}."
     } else {
       "Click a valve, a pump or a doser to add step {player.stage + 1}."
     }
   </p>
-  <button aria-pressed={@is_picking_work} on.click={@is_picking_work = not @is_picking_work}>
+  <button
+    class.primary={@is_picking_work}
+    aria-pressed={@is_picking_work}
+    on.click={@is_picking_work = not @is_picking_work}
+  >
     <Icon name={icons.wrench}/>"Add a work step"
   </button>
 }

@@ -22,9 +22,9 @@ It's written in Stet, whose pages are experimental, and it has been tried only i
 ## Using it
 
 - **Operate.** Click valves, pumps and dosers. Moving water is colored, and any fault is named at once. A part goes back to its normal position if it's changed in Draw.
-- **Procedures.** Play one, or press Record and click its steps in order. Steps can be reordered, given notes and printed as a checklist. If a step is supposed to drain, press "It's meant".
-- **Practice.** Do a procedure from memory. A wrong click shows what it would have done. Valves that follow one another can be done in any order that still passes. But the plant has to be just as it was recorded at each step that's meant to drain, and wherever a run of valves turns from going out to coming back, as when two are closed for a job and then reopened.
-- **Isolate.** Click a part to see what to stop and which valves to close, and save that as a procedure. If the drawing or its steps change so that it no longer isolates the part, it's marked out of date, and can't be practiced.
+- **Procedures.** Play one, or press Record and click its steps in order. Steps can be reordered, given notes and printed as a checklist. If a step is supposed to drain, press "It's meant". To record the job itself, press "Add a work step" and click any part.
+- **Practice.** Do a procedure from memory. A wrong click shows what it would have done. Valves that follow one another can be done in any order that still passes. But the plant has to be just as it was recorded at each step that's meant to drain, and wherever a run of valves turns from going out to coming back, as when two are closed for a job and then reopened. At a work step, press "Do the work".
+- **Isolate.** Click a part to see what to stop and which valves to close, and save that as a procedure. If the drawing or its steps change so that it no longer isolates the part, it's marked out of date, and can't be practiced. "Plan the repair" lays out the whole job, with any changeover and the way back, and that can be saved as an ordinary procedure.
 - **Draw.** Add parts, drag them, and join their dots with pipes. A part that's put on a pipe is cut into it. Pipes that only cross aren't joined. An arrow key moves a part to the next cell that has room.
 
 The Plant room menu saves everything to a file, opens one, or starts a blank sheet. Undo takes back the last change to the drawing or the procedures, whichever tab is showing, and lasts until a reload or a save in another browser tab. Press ? for the keys.
@@ -41,23 +41,30 @@ These hold for every drawing and lineup. The proofs are about calls that return,
 - **A lineup's faults are exactly** the running pumps and dosers with no water moving through them, draining if a pool has an open path to a drain that its mark doesn't excuse, and dirty water if the moving water meets rule 3. The path that's shown is such a path, and the filter that's named is being washed. "It's meant" offers "draining the pool" only if no single backwash or rinse would do. (faults.stet, washing.stet)
 - **A mark never excuses a pool that it wasn't given for, and "draining the pool" never excuses another valve,** however the drawing and the lineup have changed since. A mark has exactly the pools that could drain when it was given, and "draining the pool" has exactly the valves that were open. Another valve is a fault if it's on any open path to a drain that doesn't come back on itself. It isn't one if water has to pass the same joint on its way to the valve and on its way from there to a drain. (faults.stet, detours.stet)
 - **A recorded click never makes a mark.** A new step has the mark of the one before, or none. "It's meant" mends its own step's draining and spoils no other's. It changes only marks, from its own step on, and gives only the mark for its own step's lineup. (procedure.stet)
-- **A procedure passes just when** there are no faults at its start or after any of its steps, every step's part is still on the drawing, and it ends with no pool open to a drain. Each step's picture is the lineup that the steps so far have left, and its tick or warnings are for that lineup and that step's own mark. (procedure.stet)
+- **A procedure passes just when** there are no faults at its start or after any of its steps, every step's part is still on the drawing, every work step's part is isolated then, and it ends with no pool open to a drain. Each step's picture is the lineup that the steps so far have left, and its tick or warnings are for that lineup and that step's own mark. (procedure.stet)
 - **An isolation list cuts every drawn path between the part and any other pool or drain,** and has only the nearest valves, never the part itself. When the answer is that none can, there is such a path with no other valve on it. (isolation.stet)
 - **An isolation list names every pump and doser that's shut in with the part,** normally running or not, and its procedure has a step that stops each. (shutdown.stet)
 - **An isolation's procedure, done from normal running, ends with every listed valve closed,** and no pump or doser running that's shut in with the part. It stops dosers, then pumps, and then closes valves. It opens and starts nothing. It isn't proved to pass, so it gets a verdict like any other. (shutdown.stet)
 - **A saved isolation is out of date just when** its part has gone, or there's no step after which the valves that its own steps have closed cut every drawn path to the part. This covers only a procedure that records its part, which one that was written by hand or by an older build doesn't. (shutdown.stet)
-- **Practice accepts a click only as part of an order that passes, and that ends in the recorded lineup.** Only valves change places, and each step that's meant to drain has its recorded lineup. If the order so far passes, the step that a hint gives is accepted. (drill.stet)
+- **A work step never passes while a drawn path to its part is uncut, or a machine that's shut in with it is running,** whatever its mark, and it's "Not isolated" only then. It switches nothing. Its warning has such a path, or else exactly those machines. The list to lock off has exactly the closed valves with one end in the shut-in pipework, and the pumps and dosers in it. (work.stet, procedure.stet)
+- **Every plan has a work step, has its part isolated there, and starts and ends in normal running.** It isn't proved to pass, so it gets a verdict like any other. (repair.stet)
+- **A plan that's said to keep the pools running passes, keeps every normally filtered pool but the part filtered throughout,** and sends no pool's water to another that doesn't normally get it. The pools that a plan names as unfiltered are exactly those that lose their filtering at some step. All of this is given the flow, whose direction comes from the pressure model. Finding the changeover is only tested. (repair.stet, circulation.stet)
+- **Practice accepts a click only as part of an order that passes, and that ends in the recorded lineup.** Only valves change places, work is done in its recorded place and lineup, and each step that's meant to drain has its recorded lineup. If the order so far passes, the step that a hint gives is accepted. "Do the work" is accepted only when a work step is next, and its part is isolated. (drill.stet)
 - **No edit to the drawing uses a part's id again,** or changes its kind, and every pipe joins two parts that exist. Undo, a file and another tab aren't edits, and can bring an id back. A saved room is read only if its procedures name no id that a new part could be given. (plant.stet, room.stet)
 
 ### Checked as the page runs
 
 Each change to the plant room is tested as a saved room is when it's read, and isn't saved if it fails. That's what keeps a newly recorded step from naming an id that was never issued. (saved.stet)
 
+A changeover that the search proposes is judged as a whole plan, and isn't shown unless it keeps the pools running. (repair.stet)
+
 ### Only tested
 
 - **Which of the open pipes water is pushed along, and which way.** A simple pressure model decides that (pressure.stet), so it has the last word on dirty water, and on a pump or a doser that isn't in a dead leg. On generated plants of up to 19 parts, the flow is compared with an exact model of the same physics (exact_flow.tests), and a lone pump with an open way and no short circuit has to move water. Larger plants have only a few cases worked by hand. A very small flow counts as none, so the far end of a manifold with about 20 branches side by side, or 14 that run to a drain, is shown still, and a doser there is a fault.
 - Where a run of valves turns round in Practice, that it accepts every other order that passes, and that leaving out the steps that only confirm a position leaves a procedure passing. In a run of more than eight valves, its search may give up and refuse an unusual order that would have passed.
 - Which pumps and dosers outside an isolation have to be stopped, including the normally stopped ones that couldn't safely be running, and that no others are.
+- **That a plan has the best changeover, or that there's none when the page says so,** which parts a changeover switches, and the order of a plan's steps. On generated plants of up to about 30 parts, the search is compared with trying every changeover in every order (repair.tests). Nine plants of about 100 parts have answers worked by hand (changeover.tests), and a plan for each took under a second in Chromium.
+- That no valve changes places across a work step in Practice, beyond the work's having its recorded lineup.
 - That a sound room reads back as it was saved, and that very large ids cause no panic.
 - That an older room's marks take their own steps' pools and valves.
 - That Operate keeps and drops its mark as a recording does, and that Operate and Isolate let go of a part whose id has come to mean another.
@@ -74,6 +81,10 @@ Each change to the plant room is tested as a saved room is when it's read, and i
 - A saved room is refused if its parts overlap or share a tag, a step names a part that never existed, or its ids have run past 2^53. The page then shows the example, and offers to save the refused room to a file until the first change replaces it.
 - Isolation trusts neither one-way valves nor stopped pumps, and cuts paths from drains as well as pools. So the last valve before a drain can't be isolated. A normally running machine is listed only if it's shut in or would lose its flow. A fault that's there anyway lists every normally stopped one, since any fault does.
 - **Ties between changeovers** of the same size go to the one with the part that was drawn first, then the next, and so on. Its valves, and then its pumps, are switched in the order that they were drawn. If that order wouldn't keep the pools running, it's the first one that would.
+- The search for a changeover stops after a fixed amount of work, so a drawing gets the same plan on any device. It gives up when many changeovers look possible from the pipework and then fail, such as a cross-connection that mixes two pools, in a circuit with some 15 or more other bypasses.
+- One pool's water reaches another if it's moving there, and a way ends at the first pool that it reaches. A plan may do that only from and to the same pools as normal running. If the part is the only filtered pool, a plan that passes keeps the pools running, though it stops the plant. If normal running has a fault, no plan does.
+- A saved plan doesn't remember that it kept the pools running. After a change to the drawing it's checked like any procedure, so plan it again to see that.
+- In Practice, each press of "Do the work" that's out of turn is a slip. Its warning is about the next work step's part, or the last one's if the work is done.
 - There are no flow rates, pressures or times. It's a training aid, and is only as right as its drawing.
 
 ## The code

@@ -64,7 +64,7 @@ A changeover that the search proposes is judged as a whole plan, and isn't shown
 - Where a run of valves turns round in Practice, that it accepts every other order that passes, and that leaving out the steps that only confirm a position leaves a procedure passing. In a run of more than eight valves, its search may give up and refuse an unusual order that would have passed.
 - Which pumps and dosers outside an isolation have to be stopped, including the normally stopped ones that couldn't safely be running, and that no others are.
 - **That a plan has the best changeover, or that there's none when the page says so,** which parts a changeover switches, and the order of a plan's steps. On generated plants of up to about 30 parts, the search is compared with trying every changeover in every order (repair.tests). Nine plants of about 100 parts have answers worked by hand (changeover.tests), and a plan for each took under a second in Chromium.
-- That no valve changes places across a work step in Practice, beyond the work's having its recorded lineup.
+- That no step changes places across a work step in Practice, and that its locks alone keep a work step's part isolated.
 - That a sound room reads back as it was saved, and that very large ids cause no panic.
 - That an older room's marks take their own steps' pools and valves.
 - That Operate keeps and drops its mark as a recording does, and that Operate and Isolate let go of a part whose id has come to mean another.

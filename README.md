@@ -16,8 +16,10 @@ It's written in Stet, whose pages are experimental, and it has been tried only i
 4. **A procedure that ends with a pool draining doesn't pass,** under any mark. Its steps keep their ticks. The verdict names the pool, unless it has a failing step to report. While it's being recorded, it's shown as unfinished.
 5. **Pipes that meet at a drain are joined,** as at a tee. For an air gap, draw two drains.
 6. **A work step passes only while its part is isolated.** It switches nothing, and is otherwise like any step. It has the fault "Not isolated", which no mark excuses, unless the valves that are closed then cut every drawn path between the part and any other pool or drain, and no pump or doser that they shut in with it is running. A normally closed valve counts, and the part itself doesn't. A passing work step lists what to lock off: the closed valves at the edge of the shut-in pipework, and the pumps and dosers within it. In Practice, "Do the work" is accepted only when a work step is next, and no step changes places across one.
-7. **A repair plan isolates its part, and ends in normal running.** Its steps are a changeover, then Isolate's list as if the changeover were normal running, the work, and each earlier step that changed anything undone, last first. A changeover opens normally closed valves and then starts normally stopped pumps, and never switches the part, a listed valve or a doser.
-8. **A plan keeps the pools running** if it passes, each normally filtered pool but the part is filtered after every step, and no step has one pool's water reaching another unless normal running has. A pool is filtered while water that leaves it goes forward through a filter and comes back, without passing another pool. The plan has the changeover with the fewest switches that does this, from none up to four. If there's none, it has no changeover, and the page names the pools that go unfiltered. If the search gives up, the page says that, and not that there's no way.
+7. **A repair plan isolates its part, and ends in normal running.** Its steps are a changeover, then Isolate's list as if the changeover were normal running, the work, and each earlier step that changed anything undone, last first. A changeover opens normally closed valves and then starts normally stopped pumps, and never switches the part, a listed valve, a seized valve or a doser.
+8. **A plan keeps the pools running** if it passes, each normally filtered pool but the part is filtered after every step, and no step has one pool's water reaching another unless normal running has. A pool is filtered while water that leaves it goes forward through a filter and comes back, without passing another pool. The plan has the changeover with the fewest switches that does this, from none up to four. If there's none, it has no changeover, and the page names the pools that go unfiltered. If the search gives up, the page says that, and not that there's no way. The page doesn't say that a plan keeps the pools running when no pool but the part is normally filtered.
+9. **A seized valve is stuck in its normal position,** in every tab and at every step. A click on it switches and records nothing, and the page says that it's seized. In Practice that click is a slip. A step or a start that asks for its other position has the fault "Seized valve", which no mark excuses, and the valve stays put. A step that asks for the position it's stuck in is fine, and saved steps aren't rewritten. It can be worked on like any part, which doesn't clear the flag.
+10. **No list or plan that Isolate offers asks anyone to turn a seized valve.** One that's seized open is left off the list, which goes on to the valves beyond it, or else the page says that none can isolate the part. One that's seized shut stays on the list, shown as "seized shut", since it still needs a lock.
 
 ## Using it
 
@@ -82,7 +84,7 @@ A changeover that the search proposes is judged as a whole plan, and isn't shown
 - Isolation trusts neither one-way valves nor stopped pumps, and cuts paths from drains as well as pools. So the last valve before a drain can't be isolated. A normally running machine is listed only if it's shut in or would lose its flow. A fault that's there anyway lists every normally stopped one, since any fault does.
 - **Ties between changeovers** of the same size go to the one with the part that was drawn first, then the next, and so on. Its valves, and then its pumps, are switched in the order that they were drawn. If that order wouldn't keep the pools running, it's the first one that would.
 - The search for a changeover stops after a fixed amount of work, so a drawing gets the same plan on any device. It gives up when many changeovers look possible from the pipework and then fail, such as a cross-connection that mixes two pools, in a circuit with some 15 or more other bypasses.
-- One pool's water reaches another if it's moving there, and a way ends at the first pool that it reaches. A plan may do that only from and to the same pools as normal running. If the part is the only filtered pool, a plan that passes keeps the pools running, though it stops the plant. If normal running has a fault, no plan does.
+- One pool's water reaches another if it's moving there, and a way ends at the first pool that it reaches. A plan may do that only from and to the same pools as normal running. If normal running has a fault, no plan keeps the pools running.
 - A saved plan doesn't remember that it kept the pools running. After a change to the drawing it's checked like any procedure, so plan it again to see that.
 - In Practice, each press of "Do the work" that's out of turn is a slip. Its warning is about the next work step's part, or the last one's if the work is done.
 - There are no flow rates, pressures or times. It's a training aid, and is only as right as its drawing.

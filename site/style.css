@@ -12,6 +12,7 @@
   --go: #3ddc97;
   --stop: #ff5d6c;
   --mark: #ffd75e;
+  --seized: #ffa45e;
 }
 
 .water-raw { --water: #2f8cff }
@@ -48,7 +49,7 @@
 
 /* On paper, a procedure or an isolation list is a checklist under a light diagram. */
 @media print {
-  :root { --sheet: white; --metal: white; --pipe: #9aa8b6; --ink: #111; --faint-ink: #444; --mark: #d99a00 }
+  :root { --sheet: white; --metal: white; --pipe: #9aa8b6; --ink: #111; --faint-ink: #444; --mark: #d99a00; --seized: #a84a00 }
   .top, .panel .toolbar, .step-editor, .panel > button, .sheet button { display: none }
 }
 

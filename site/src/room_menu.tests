@@ -1,5 +1,5 @@
 import test_tabs { BrowserTab, css, open_tab, role }
-import ./modes/actions { click_cell, click_parts }
+import ./modes/actions { click_cell, click_parts, toggle_seized }
 
 with test_tabs
 
@@ -27,6 +27,20 @@ test "a room is saved to a file, cleared and opened again, and a wrong file is r
   tab.drop_files(css(".drop-zone"), ["room.json"])
   tab.click("Replace")
   expect tab.count(css(".part")) == 33 and tab.is_visible("Watch it")
+}
+
+test "a seized valve is still seized in a room that's opened from a file" {
+  set_time_limit(120s)
+  tab = open_tab("/")
+  toggle_seized(tab, "V13")
+  pick(tab, "Save to a file")
+  tab.add_file("room.json", "application/json", tab.downloads()[0].body)
+  tab.click("Undo")
+  expect tab.count(css(".seized")) == 0
+  pick(tab, "Open a file…")
+  tab.drop_files(css(".drop-zone"), ["room.json"])
+  tab.click("Replace")
+  expect tab.texts(css(".part:has(.seized) .tag")) == ["V13"]
 }
 
 test "a plant that's drawn from nothing circulates" {

@@ -1,7 +1,7 @@
 import extra/zoomable { Zoomable }
 import ../rules/part { columns, rows }
 import ../rules/plant { PartId, Plant }
-import ./parts { PartShape }
+import ./parts { PartShape, spoken_name }
 import ./pipes { Pipes }
 import ./routing { route_pipes, unit }
 import ./scene { Scene, Water }
@@ -23,7 +23,7 @@ pub view Diagram(plant: Plant, scene: Scene, on.pick: PartId, picks_any: Bool = 
           scene={scene}
           role="button"
           tabindex="0"
-          aria-label={part.title()}
+          aria-label={spoken_name(part)}
           aria-pressed={if picks_any { scene.chosen == id } else { scene.lineup.has(id) }}
           // Two quick presses on a valve mustn't zoom the sheet.
           on.pointerdown={event.stop_propagation()}

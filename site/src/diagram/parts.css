@@ -11,6 +11,8 @@
 .beside { text-anchor: start }
 .before { text-anchor: end }
 .tag { fill: var(--ink); font-size: 16px; font-weight: 700 }
+.seized { fill: var(--seized); font-size: 14px; font-weight: 700 }
+.seized-sign { fill: var(--seized); stroke: var(--sheet); stroke-width: 2.5; stroke-linecap: round }
 .name { fill: var(--faint-ink); font-size: 12.5px }
 .inside { stroke: none; --ink: white; --faint-ink: white }
 

@@ -4,6 +4,11 @@ import ./routing { middle_of, unit }
 import ./scene { Scene }
 import ./symbols { Symbol }
 
+// What a screen reader calls a part on the diagram.
+pub fn spoken_name(part: Part) -> Text {
+  if part.is_seized { "{part.title()} (seized)" } else { part.title() }
+}
+
 // A part with its label, and any ring that the scene gives it.
 pub view PartShape(id: PartId, part: Part, scene: Scene, ...g) {
   middle = middle_of(part)
@@ -18,7 +23,16 @@ pub view PartShape(id: PartId, part: Part, scene: Scene, ...g) {
       <Outline part={part} class="chosen"/>
     }
     <Symbol kind={part.kind} facing={part.facing} is_on={scene.lineup.has(id)}/>
+    if part.is_seized { <SeizedSign/> }
     if part.kind != :tee { <Label part={part}/> }
+  </g>
+}
+
+// It's at a corner, where it hides neither the lever nor a pipe.
+view SeizedSign() {
+  <g class="seized-sign" transform="translate(-19 -19)">
+    <circle r="9"/>
+    <path d="M-4 -4 L4 4 M4 -4 L-4 4"/>
   </g>
 }
 
@@ -33,7 +47,10 @@ view Label(part: Part) {
   (x, y) = label_offset(part)
 
   <g class="label" class.beside={x > 0} class.before={x < 0} class.inside={part.kind == :pool}>
-    <text class="tag" x={x} y={y}>{part.tag}</text>
+    <text x={x} y={y}>
+      <tspan class="tag">{part.tag}</tspan>
+      if part.is_seized { <tspan class="seized">" seized"</tspan> }
+    </text>
     if not part.name.is_empty() { <text class="name" x={x} y={y + 16}>{part.name}</text> }
   </g>
 }

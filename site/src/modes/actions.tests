@@ -69,3 +69,11 @@ pub fn add_pool(tab: BrowserTab, pool: Str, valve: Str) {
   lay_pipe(tab, "{pool} outlet", "{valve} inlet")
   lay_pipe(tab, "{valve} outlet", "T1 inlet")
 }
+
+// Flips a valve's "Seized" switch in Draw, and goes on to another tab.
+pub fn toggle_seized(tab: BrowserTab, tag: Str, then: Str = "Draw") {
+  tab.click(role(:tab, "Draw"))
+  tab.press_in(part(tag), "enter")
+  tab.click("Seized")
+  tab.click(role(:tab, then))
+}

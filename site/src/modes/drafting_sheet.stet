@@ -1,7 +1,7 @@
 // The diagram as it's edited.
 import page
 import ../diagram/diagram { Sheet, cell_size }
-import ../diagram/parts { PartShape }
+import ../diagram/parts { PartShape, spoken_name }
 import ../diagram/pipes { Pipes }
 import ../diagram/routing { Route, port_point, svg_points, unit }
 import ../diagram/scene { Scene }
@@ -145,7 +145,7 @@ view MovablePart(id: PartId, part: Part) {
     class="movable"
     role="button"
     tabindex="0"
-    aria-label={part.title()}
+    aria-label={spoken_name(part)}
     aria-pressed={drafting.selected_part == id}
     on.pointerdown={grab(event)}
     on.pointermove={}

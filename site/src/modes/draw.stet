@@ -130,6 +130,17 @@ view Inspector(id: PartId, part: Part) {
       "Normally {wording.position(part.kind, true)}"
     </label>
   }
+  if part.kind == :valve {
+    <label>
+      <input
+        type="checkbox"
+        role="switch"
+        checked={part.is_seized}
+        on.change={set(none, plant => plant.set_seized(id, checked))}
+      />
+      "Seized"
+    </label>
+  }
   <div class="row toolbar">
     if part.kind != :tee {
       <button on.click={drafting.turn()}><Icon name={icons.rotate_cw}/>"Turn"</button>

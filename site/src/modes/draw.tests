@@ -1,5 +1,7 @@
 import test_tabs { BrowserTab, css, role, wait }
-import ./actions { click_cell, click_parts, open_mode, part, point_at_cell }
+import ./actions {
+  add_part, click_cell, click_parts, open_mode, part, point_at_cell, toggle_seized,
+}
 
 with test_tabs
 
@@ -71,4 +73,43 @@ test "the arrow keys take a new valve out of the corner, past the pool" {
   expect place_of(tab, "V15") == "translate(40 40)"
   for _ in 0..3 { tab.press_in(part("V15"), "right") }
   expect place_of(tab, "V15") == "translate(600 40)"
+}
+
+// The valves that have the sign, the word and the spoken name of a seized one.
+fn marked_seized(tab: BrowserTab) -> List<Text> {
+  signed = tab.texts(css(".part:has(.seized-sign) .tag"))
+  expect tab.texts(css(".part:has(.seized) .tag")) == signed
+  expect tab.texts(css(`.part[aria-label$="(seized)"] .tag`)) == signed
+  signed
+}
+
+test "a seized valve is marked in every tab, until that's undone, and is still after a reload" {
+  set_time_limit(120s)
+  tab = open_mode("Draw")
+  toggle_seized(tab, "V13")
+  for mode in ["Operate", "Procedures", "Practice", "Isolate", "Draw"] {
+    tab.click(role(:tab, mode))
+    expect marked_seized(tab) == ["V13"]
+    expect tab.attribute(part("V13"), "aria-label") == "V13 Heater bypass (seized)"
+  }
+
+  tab.click("Undo")
+  expect marked_seized(tab) == [] and not tab.is_checked("Seized")
+  tab.click("Redo")
+  expect marked_seized(tab) == ["V13"] and tab.is_checked("Seized")
+  tab.reload()
+  expect marked_seized(tab) == ["V13"]
+}
+
+test "only a valve can be flagged as seized, and a new one isn't" {
+  set_time_limit(120s)
+  tab = open_mode("Draw")
+  for tag in ["P1", "NRV1", "D1"] {
+    tab.press_in(part(tag), "enter")
+    expect not tab.is_visible("Seized")
+  }
+
+  toggle_seized(tab, "V13")
+  add_part(tab, "Valve", "V15")
+  expect not tab.is_checked("Seized") and marked_seized(tab) == ["V13"]
 }

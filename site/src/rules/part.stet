@@ -43,7 +43,8 @@ pub fn Cell.nearest(x: Int, y: Int) -> Cell {
 }
 
 // `tag` is what's stamped on the part, such as V6, and `name` says what it's for. A part that's
-// "on" is an open valve, or a pump or a doser that's running.
+// "on" is an open valve, or a pump or a doser that's running. A valve that's seized is stuck in its
+// normal position.
 pub data Part {
   kind: Kind,
   tag: Text,
@@ -51,6 +52,7 @@ pub data Part {
   at: Cell,
   facing: Facing = :east,
   is_normally_on: Bool = false,
+  is_seized: Bool = false,
 }
 
 pub Part is Json

@@ -79,6 +79,10 @@ pub fn Plant.is_normally_on(self, id: PartId) -> Bool {
   @parts.get(id) is some(part) and part.kind.is_operated() and part.is_normally_on
 }
 
+pub fn Plant.is_seized(self, id: PartId) -> Bool {
+  @parts.get(id) is some(part) and part.kind == :valve and part.is_seized
+}
+
 pub fn Plant.find(self, tag: Str) -> PartId? {
   for id, part in @parts {
     if part.tag.equals_no_case_ascii(tag) { return id }
@@ -154,6 +158,12 @@ pub fn Plant.set_name(edit self, id: PartId, name: Str) {
 pub fn Plant.set_normally_on(edit self, id: PartId, is_on: Bool) {
   edit part = @parts.get(id) else fail Refusal.no_such_part
   part.is_normally_on = is_on
+}
+
+// Only a valve can seize.
+pub fn Plant.set_seized(edit self, id: PartId, is_seized: Bool) {
+  edit part = @parts.get(id) else fail Refusal.no_such_part
+  if part.kind == :valve { part.is_seized = is_seized }
 }
 
 pub fn Plant.join(edit self, from: Port, to: Port) {

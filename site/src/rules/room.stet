@@ -80,6 +80,7 @@ fn is_tidy(plant: Plant) -> Bool {
     and plant.parts.all(
       (id, part) => plant.has_issued(id)
         and plant.has_room_for(part, moving: id)
+        and (part.kind == :valve or not part.is_seized)
         and not part.tag.is_blank()
         and plant.find(part.tag) == id
     )

@@ -99,6 +99,14 @@ test "each mark in an older room takes its own step's pools and valves, and keep
     == [1, 1, 0, 1]
 }
 
+test "no valve in an older room is seized, and a room is refused if anything else is" {
+  older = read_room(older_room) else panic("it was refused")
+  expect older.plant.parts.all((_, part) => not part.is_seized)
+  flagged = read_room(older_room.replace(`"tag":"V2"`, `"tag":"V2","is_seized":true`))
+  expect flagged?.plant.is_seized(2) == true
+  expect read_room(older_room.replace(`"tag":"Pool"`, `"tag":"Pool","is_seized":true`)) is none
+}
+
 test "a room whose procedures name removed parts still reads, and no new part takes their place" {
   var room = example_room()
   room.procedures[0].start[id(room.plant, "D1")] = false
@@ -146,6 +154,7 @@ type Change =
   | flip(Pick)
   | join(Pick, Pick)
   | retag(Pick, Tag)
+  | seize(Pick)
   | record(Pick)
 
 type Changes = List<Change> where it.size <= 12
@@ -160,6 +169,7 @@ fn make(edit room: Room, change: Change) {
     :join(from, to) => room.plant.join(outlet(picked(plant, from)), inlet(picked(plant, to)))
     :retag(part, tag) =>
       room.plant.set_tag(picked(plant, part), if tag == :blank { " " } else { tag.name })
+    :seize(part) => room.plant.set_seized(picked(plant, part), true)
     :record(part) => if plant.is_operated(picked(plant, part)) {
       room.procedures[0].record(plant, 0, picked(plant, part))
       room.procedures[0].allow_draining(plant, 1)

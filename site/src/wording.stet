@@ -136,6 +136,15 @@ pub table position(kind: Kind, is_on: Bool) -> Str {
   _      | false => "stopped"
 }
 
+pub fn stuck_position(is_open: Bool) -> Str {
+  if is_open { "seized open" } else { "seized shut" }
+}
+
+pub fn seized(plant: Plant, valves: [PartId]) -> Text {
+  each_one = valves.map(id => "{tag(plant, id)} is {stuck_position(plant.is_normally_on(id))}")
+  "{listed(each_one)}. Don't force {if valves.size > 1 { "them" } else { "it" }}."
+}
+
 pub fn permit(plant: Plant, meant: Permit) -> Text {
   match meant {
     :no_draining => "no draining"

@@ -1,5 +1,6 @@
 // Free play, in which nothing is recorded.
 import icons { Icon }
+import widgets/toasts
 import ../navigation
 import ./player
 import ../diagram/diagram { Diagram }
@@ -34,7 +35,12 @@ task follow_changes {
 }
 
 fn switch(id: PartId) {
-  next = switched(@lineup, id, not @lineup.has(id))
+  if saved.plant.is_seized(id) {
+    toasts.show(wording.seized(saved.plant, [id]), kind: :warning)
+    return
+  }
+
+  next = switched(saved.plant, @lineup, id, not @lineup.has(id))
   if not @mark.carries_on(saved.plant, @lineup, next) { @mark = Mark {} }
   @changes = departures(saved.plant, next)
 }

@@ -2,7 +2,7 @@ import json
 import test_tabs { BrowserTab, css, open_tab, role, wait }
 import ../rules/room { Room }
 import ../rules/sketch { sketch }
-import ./actions { click_parts, lay_pipe, open_mode, part, store_plant }
+import ./actions { click_parts, lay_pipe, open_mode, part, store_plant, toggle_seized }
 
 with test_tabs
 
@@ -233,4 +233,21 @@ test "a warning of every sort at once doesn't cover the diagram" {
   shown = tab.bounding_boxes(css(".fault"))
   expect shown.size == 5
   expect shown.all(warning => not parts.any(other => other.overlaps(warning)))
+}
+
+test "a valve goes back to its normal position when it seizes, and a click only says so" {
+  set_time_limit(120s)
+  tab = open_tab("/")
+  click_parts(tab, "V13 V4")
+  toggle_seized(tab, "V13", then: "Operate")
+  expect tab.attribute(part("V13"), "aria-pressed") == "false"
+  click_parts(tab, "V13")
+  expect tab.is_visible("V13 is seized shut. Don't force it.")
+  expect tab.attribute(part("V13"), "aria-pressed") == "false"
+  expect tab.texts(css(".moved div")) == ["V4 Standby in"]
+
+  tab.click("Undo")
+  expect tab.attribute(part("V13"), "aria-pressed") == "false"
+  click_parts(tab, "V13")
+  expect tab.attribute(part("V13"), "aria-pressed") == "true"
 }

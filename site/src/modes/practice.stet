@@ -26,7 +26,7 @@ live drill = if @under_way is none { fresh_drill() } else { @under_way }
 live reached = @drill?.lineup(saved.plant) else lineup_with(saved.plant, Map())
 
 live lineup = if @score.slip is some(:switch(id)) {
-  switched(@reached, id, not @reached.has(id))
+  switched(saved.plant, @reached, id, not @reached.has(id))
 } else {
   @reached
 }

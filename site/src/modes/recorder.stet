@@ -51,6 +51,11 @@ pub fn record(part: PartId) {
     return
   }
 
+  if saved.plant.is_seized(part) and not @is_picking_work {
+    toasts.show(wording.seized(saved.plant, [part]), kind: :warning)
+    return
+  }
+
   (plant, stage, is_work) = (saved.plant, player.stage, @is_picking_work)
   change(
     procedure => procedure.record(plant, min(stage, procedure.steps.size), part, is_work: is_work)

@@ -1,5 +1,7 @@
 import test_tabs { BrowserTab, css, open_tab, role }
-import ./actions { choose, click_parts, open_mode, part, record_work, start_recording }
+import ./actions {
+  choose, click_parts, open_mode, part, record_work, start_recording, toggle_seized,
+}
 
 with test_tabs
 
@@ -230,4 +232,23 @@ test "a work step that's been asked for is forgotten when recording stops" {
   expect tab.count(part("S1")) == 0
   click_parts(tab, "V13")
   expect tab.texts(css(".instruction"))[1..] == ["Open V13 Heater bypass"]
+}
+
+test "a click on a seized valve records no switch, but it can be worked on, and stays seized" {
+  set_time_limit(120s)
+  tab = open_tab("/")
+  toggle_seized(tab, "V2", then: "Procedures")
+  start_recording(tab, "Replace V2")
+  click_parts(tab, "D1 P1 V1 V3")
+  tab.click("Previous step")
+  click_parts(tab, "V2")
+  expect tab.is_visible("V2 is seized open. Don't force it.")
+  expect tab.count(css(".stage")) == 5 and tab.texts(css("[aria-current] .count")) == ["3"]
+
+  tab.click("Next step")
+  record_work(tab, "V2")
+  expect tab.texts(css("#stage-5 .words > *"))
+    == ["Work on V2 Duty in", "Lock off V1, V3, V4 and P1."]
+  expect tab.texts(css(".verdict")) == ["Passes, with no faults at any step."]
+  expect tab.texts(css(".part:has(.seized):has(.on) .tag")) == ["V2"]
 }

@@ -106,7 +106,7 @@ test "a mark excuses just the paths that a search of them all says it does" (see
   var lineup = copy marked
   for _ in 0..8 {
     valve = rng.choice(controls(plant)) else return
-    lineup = switched(lineup, valve, not lineup.has(valve))
+    lineup = switched(plant, lineup, valve, not lineup.has(valve))
     leaks = paths_to_drains(plant, lineup).filter(path => {
       is_meant_way = match mark.permit {
         :no_draining => false

@@ -5,14 +5,22 @@ import ./plant { Link, PartId, Plant, Port, backward, forward, inlet, outlet }
 // The valves that are open, and the pumps and dosers that are running.
 pub type Lineup = Set<PartId>
 
-// Normal running, apart from these changes.
+// Normal running, apart from these changes. None of them moves a seized valve.
 pub fn lineup_with(plant: Plant, changes: Map<PartId, Bool>) -> Lineup {
   claim every id: PartId {
-    result.has(id) == (changes.get(id) else plant.is_normally_on(id))
+    result.has(id)
+      == if plant.is_seized(id) {
+        plant.is_normally_on(id)
+      } else {
+        changes.get(id) else plant.is_normally_on(id)
+      }
   }
 
   ids = plant.parts.keys() + changes.keys()
-  Set.of(ids.filter(id => changes.get(id) else plant.is_normally_on(id)))
+  Set.of(ids.filter(id => {
+    if plant.is_seized(id) { return plant.is_normally_on(id) }
+    changes.get(id) else plant.is_normally_on(id)
+  }))
 }
 
 // Normal running, once some parts have been switched on, and then some off.
@@ -20,11 +28,14 @@ pub fn lineup_after(plant: Plant, put_on: [PartId], put_off: [PartId]) -> Lineup
   lineup_with(plant, Map.of(put_on + put_off, id => (id, not put_off.has(id))))
 }
 
-pub fn switched(take lineup: Lineup, part: PartId, is_on: Bool) -> Lineup {
+// A seized valve stays put.
+pub fn switched(plant: Plant, take lineup: Lineup, part: PartId, is_on: Bool) -> Lineup {
   claim every id: PartId {
-    result.has(id) == if id == part { is_on } else { (old lineup).has(id) }
+    result.has(id)
+      == if id == part and not plant.is_seized(id) { is_on } else { (old lineup).has(id) }
   }
 
+  if plant.is_seized(part) { return lineup }
   if is_on { lineup.add(part) } else { lineup.swap_remove(part) }
   lineup
 }

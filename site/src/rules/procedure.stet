@@ -57,10 +57,11 @@ pub data Stage { lineup: Lineup, moving: List<Link>, faults: List<Fault> }
 // `left_draining` has the pools that are open to a drain at the last stage.
 pub data Review { stages: List<Stage>, left_draining: List<PartId>, passes: Bool }
 
-// A part is as the latest step that switched it left it.
+// A part is as the latest step that switched it left it, unless it's a seized valve.
 pub spec fn is_on_at(plant: Plant, procedure: Procedure, stage: Int, id: PartId) -> Bool {
   require 0 <= stage <= procedure.steps.size
 
+  if plant.is_seized(id) { return plant.is_normally_on(id) }
   if stage == 0 { return procedure.start.get(id) else plant.is_normally_on(id) }
   step = procedure.steps[stage - 1]
   if step.part == id and not step.is_work {
@@ -76,7 +77,7 @@ pub fn Procedure.lineup_at(self, plant: Plant, stage: Int) -> Lineup {
 
   var lineup = lineup_with(plant, @start)
   for step in @steps[..stage] {
-    if not step.is_work { lineup = switched(lineup, step.part, step.is_on) }
+    if not step.is_work { lineup = switched(plant, lineup, step.part, step.is_on) }
   }
 
   lineup
@@ -154,6 +155,12 @@ pub fn Procedure.review(self, plant: Plant) -> Review {
     every id: PartId { stage.lineup.has(id) == is_on_at(plant, self, i, id) }
   }
 
+  claim every stage in result.stages {
+    every id: PartId {
+      if plant.is_seized(id) { stage.lineup.has(id) == plant.is_normally_on(id) }
+    }
+  }
+
   claim every stage in result.stages { stage.moving == flow(plant, stage.lineup) }
 
   // Its warnings are the faults of that same picture, under that step's own mark.
@@ -179,7 +186,11 @@ pub fn Procedure.review(self, plant: Plant) -> Review {
   claim every i, step in @steps {
     every id: PartId {
       result.stages[i + 1].lineup.has(id)
-        == if step.switches(id) { step.is_on } else { result.stages[i].lineup.has(id) }
+        == if step.switches(id) and not plant.is_seized(id) {
+          step.is_on
+        } else {
+          result.stages[i].lineup.has(id)
+        }
     }
   }
 
@@ -216,7 +227,7 @@ pub fn Procedure.record(edit self, plant: Plant, stage: Int, part: PartId, is_wo
   before = @lineup_at(plant, stage)
   id = unused_id(@steps.map(other => other.id))
   step = if is_work { Step.work(id, part) } else { Step { id, part, is_on: not before.has(part) } }
-  after = if is_work { copy before } else { switched(before, part, step.is_on) }
+  after = if is_work { copy before } else { switched(plant, before, part, step.is_on) }
   mark = @mark_at(stage)
   carries_on = mark.carries_on(plant, before, after)
   @steps.insert(stage, if carries_on { step.with_mark(mark) } else { step })
@@ -296,7 +307,7 @@ pub fn Procedure.with_scopes(self, plant: Plant) -> Procedure {
 
 // The parts that this lineup has out of their normal positions, and whether each is on.
 pub fn departures(plant: Plant, lineup: Lineup) -> Map<PartId, Bool> {
-  // So `lineup_with` gives back every valve, pump and doser as it was in this lineup.
+  // So `lineup_with` gives back every valve, pump and doser that can move as it was in this lineup.
   claim every id: PartId {
     if plant.is_operated(id) {
       (result.get(id) else plant.is_normally_on(id)) == lineup.has(id)

@@ -53,11 +53,14 @@ fn dosers_then_pumps(plant: Plant, ids: [PartId]) -> List<PartId> {
   ids.filter(id => plant.is_a(id, :doser)) + ids.filter(id => plant.is_a(id, :pump))
 }
 
-// Whether there's no fault once this stopped machine is put into service, as far as the cut allows.
+// Whether there's no fault once this stopped machine is put into service, as far as the cut and
+// any seized valves allow.
 fn could_be_running(plant: Plant, cut: Cut, isolated: Lineup, machine: PartId) -> Bool {
-  var lineup = switched(isolated, machine, true)
+  var lineup = switched(plant, isolated, machine, true)
   if isolate(plant, machine) is :possible(own) {
-    for valve in own.valves.filter(id => not cut.valves.has(id)) { lineup.add(valve) }
+    for valve in own.valves.filter(id => not cut.valves.has(id)) {
+      lineup = switched(plant, lineup, valve, true)
+    }
   }
 
   faults(plant, lineup, Mark {}).is_empty()

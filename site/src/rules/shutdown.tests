@@ -60,10 +60,12 @@ fn has_to_be_listed(plant: Plant, cut: Cut, machine: PartId) -> Bool {
   if machine == cut.target or cut.zone.any(port => port.part == machine) { return true }
   var lineup = shutdown(plant, "Test", cut).ending(plant)
   if isolate(plant, machine) is :possible(own) {
-    for valve in own.valves { lineup = switched(lineup, valve, not cut.valves.has(valve)) }
+    for valve in own.valves {
+      lineup = switched(plant, lineup, valve, not cut.valves.has(valve))
+    }
   }
 
-  not faults(plant, switched(lineup, machine, true), Mark {}).is_empty()
+  not faults(plant, switched(plant, lineup, machine, true), Mark {}).is_empty()
 }
 
 test "a stopped machine is listed just when it's shut in, or couldn't safely be running" (

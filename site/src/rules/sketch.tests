@@ -63,6 +63,11 @@ pub fn extended(take plant: Plant, chains: [Str], normally_on: Str = "") -> Plan
   plant
 }
 
+pub fn with_seized(take plant: Plant, valves: Str) -> Plant {
+  for valve in on(plant, valves) { plant.set_seized(valve, true) }
+  plant
+}
+
 fn pipe_up(edit plant: Plant, parts: [PartId]) {
   for i in 1..parts.size {
     from = parts[i - 1]

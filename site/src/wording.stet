@@ -31,6 +31,7 @@ pub fn fault_title(fault: Fault) -> Str {
     :dirty_water(_) => "Dirty water to the pool"
     :removed_part => "Missing part"
     :not_isolated(_) => "Not isolated"
+    :seized_valve(_) => "Seized valve"
   }
 }
 
@@ -61,6 +62,7 @@ fn fault_detail(plant: Plant, alike: [Fault], is_fed: Bool) -> Text {
     :removed_part => "This step's part is no longer on the drawing."
     :not_isolated(:uncut(path)) => open_path(plant, path)
     :not_isolated(:running(machines)) => still_running(plant, machines)
+    :seized_valve(_) => seized(plant, ids)
   }
 }
 
@@ -70,7 +72,7 @@ fn still_running(plant: Plant, machines: [PartId]) -> Text {
 
 fn faulty_part(fault: Fault) -> PartId? {
   match fault {
-    :blocked_pump(id) | :dosing_without_flow(id) => id
+    :blocked_pump(id) | :dosing_without_flow(id) | :seized_valve(id) => id
     :draining(_) | :dirty_water(_) | :removed_part | :not_isolated(_) => none
   }
 }
@@ -216,8 +218,10 @@ pub fn positions(plant: Plant, changes: Map<PartId, Bool>) -> Text {
   listed(changes.map((id, is_on) => "{tag(plant, id)} {position(plant.parts[id].kind, is_on)}"))
 }
 
+// Like a step's title, it says what's asked for, even of a valve that has seized since.
 pub fn start(plant: Plant, procedure: Procedure) -> Text {
-  changes = departures(plant, procedure.lineup_at(plant, 0))
+  asked = plant.parts.keys().filter(id => procedure.start.get(id) else plant.is_normally_on(id))
+  changes = departures(plant, Set.of(asked))
   if changes.is_empty() { return "Begin from normal running" }
   "Begin with {positions(plant, changes)}"
 }

@@ -40,6 +40,7 @@ pub fn Scene.flowing(plant: Plant, lineup: Lineup, faults: [Fault]) -> Scene {
     result.alarms.has(id)
       == (faults.has(:blocked_pump(id))
         or faults.has(:dosing_without_flow(id))
+        or faults.has(:seized_valve(id))
         or any fault in faults { fault is :not_isolated(:running(ids)) and ids.has(id) })
   }
 
@@ -53,7 +54,7 @@ pub fn Scene.flowing(plant: Plant, lineup: Lineup, faults: [Fault]) -> Scene {
   var scene = Scene { lineup, water: colored(plant, flow(plant, lineup)) }
   for fault in faults {
     match fault {
-      :blocked_pump(id) | :dosing_without_flow(id) => scene.alarms.push(id)
+      :blocked_pump(id) | :dosing_without_flow(id) | :seized_valve(id) => scene.alarms.push(id)
       :not_isolated(:running(machines)) => scene.alarms += machines
       :draining(path) | :not_isolated(:uncut(path)) => scene.danger_path += path
       :dirty_water(dirt) => scene.danger_path += dirt.way

@@ -1,5 +1,5 @@
 import test_tabs { css, open_tab, role, wait }
-import ./actions { add_part, choose, click_parts, lay_pipe, open_mode }
+import ./actions { add_part, choose, click_parts, lay_pipe, open_mode, part, toggle_seized }
 
 with test_tabs
 
@@ -100,4 +100,38 @@ test "dirty water fails a step, and shows as a slip in Practice" {
   tab.click("Remove this step")
   expect tab.texts(css("#stage-6 .danger")) == ["Dirty water to the pool"]
   expect tab.count(css(".verdict.danger")) == 1
+}
+
+test "the backwash fails where it would open a seized valve, and passes again once that's freed" {
+  set_time_limit(120s)
+  tab = open_mode("Procedures")
+  steps = tab.texts(css("li .instruction"))
+  toggle_seized(tab, "V9", then: "Procedures")
+  expect tab.texts(css(".verdict")) == ["Fails at steps 6 and 7."]
+  expect tab.texts(css("#stage-6 small")) == ["Meant to be backwashing F1", "Seized valve"]
+  expect tab.texts(css(".failed .count")) == ["6", "7"]
+  tab.click(css("#stage-6"))
+  expect tab.texts(css(".finding")) == ["Seized valve. V9 is seized shut. Don't force it."]
+  expect tab.texts(css(".part:has(.alarm):not(:has(.on)) .tag")) == ["V9"]
+  tab.click(css("#stage-7"))
+  expect tab.texts(css(".finding"))
+    == ["Blocked pump. P1 is running, and its water has nowhere to go."]
+  tab.click(role(:tab, "Practice"))
+  expect tab.count(css(".score")) == 0
+
+  toggle_seized(tab, "V9", then: "Procedures")
+  expect tab.texts(css(".verdict")) == ["Passes, with no faults at any step."]
+  expect tab.texts(css("li .instruction")) == steps and steps.size == 18
+}
+
+test "a valve that's seized open fails only the step that would close it, and is still shown open" {
+  set_time_limit(120s)
+  tab = open_tab("/")
+  toggle_seized(tab, "V2", then: "Procedures")
+  expect tab.texts(css(".verdict")) == ["Passes, with no faults at any step."]
+  choose(tab, "Change to the standby pump")
+  expect tab.texts(css(".verdict")) == ["Fails at step 6."]
+  tab.click(css("#stage-6"))
+  expect tab.texts(css(".finding")) == ["Seized valve. V2 is seized open. Don't force it."]
+  expect tab.attribute(part("V2"), "aria-pressed") == "true"
 }

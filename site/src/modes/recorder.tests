@@ -252,3 +252,24 @@ test "a click on a seized valve records no switch, but it can be worked on, and 
   expect tab.texts(css(".verdict")) == ["Passes, with no faults at any step."]
   expect tab.texts(css(".part:has(.seized):has(.on) .tag")) == ["V2"]
 }
+
+test "a procedure fails at its start once a valve that it begins with open has seized shut" {
+  set_time_limit(120s)
+  tab = open_tab("/")
+  click_parts(tab, "V13")
+  tab.click(role(:tab, "Procedures"))
+  tab.click("New procedure")
+  tab.type("Name", "Bypassed")
+  tab.click("Begin as I left it in Operate, with V13 open")
+  tab.click("Start recording")
+  click_parts(tab, "D1")
+  expect tab.texts(css(".verdict")) == ["Passes, with no faults at any step."]
+
+  toggle_seized(tab, "V13", then: "Procedures")
+  expect tab.texts(css(".verdict")) == ["Fails at the start."]
+  expect tab.texts(css("#stage-0 .words > *")) == ["Begin with V13 open", "Seized valve"]
+  for stage in [0, 1] {
+    tab.click(css("#stage-{stage}"))
+    expect tab.attribute(part("V13"), "aria-pressed") == "false"
+  }
+}

@@ -19,7 +19,7 @@ pub data Scope { pools: List<PartId> = [], valves: List<PartId> = [] }
 // What "It's meant" gives. `Mark {}` excuses nothing.
 pub data Mark { permit: Permit = :no_draining, scope: Scope = Scope {} }
 
-// Only a step can have the last two.
+// The last three are faults of what's being done, and not of a lineup.
 pub type Fault =
   | blocked_pump(PartId)
   | dosing_without_flow(PartId)
@@ -27,6 +27,7 @@ pub type Fault =
   | dirty_water(Dirt)
   | removed_part
   | not_isolated(Hazard)
+  | seized_valve(PartId)
 
 // Whether water that has come along this link may go on to a drain.
 fn Permit.covers(self, link: Link) -> Bool {
@@ -122,7 +123,7 @@ pub fn faults(plant: Plant, lineup: Lineup, mark: Mark) -> List<Fault> {
   }
 
   claim every fault in result {
-    fault is not :removed_part | :not_isolated(_)
+    fault is not :removed_part | :not_isolated(_) | :seized_valve(_)
       and if fault is :draining(path) { is_leak(plant, lineup, mark, path) }
   }
 

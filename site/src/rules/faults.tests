@@ -18,6 +18,7 @@ fn report(lineup: Str, permit: Permit = :no_draining) -> List<Text> {
       :dirty_water(dirt) => "dirty {crossed(plant, dirt.way)}"
       :removed_part => "removed"
       :not_isolated(_) => "not isolated"
+      :seized_valve(_) => "seized"
     })
 }
 

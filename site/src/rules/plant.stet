@@ -83,6 +83,11 @@ pub fn Plant.is_seized(self, id: PartId) -> Bool {
   @parts.get(id) is some(part) and part.kind == :valve and part.is_seized
 }
 
+// Whether it's a seized valve, and this is its other position.
+pub fn Plant.would_force(self, id: PartId, is_on: Bool) -> Bool {
+  @is_seized(id) and is_on != @is_normally_on(id)
+}
+
 pub fn Plant.find(self, tag: Str) -> PartId? {
   for id, part in @parts {
     if part.tag.equals_no_case_ascii(tag) { return id }

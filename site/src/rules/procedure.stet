@@ -89,11 +89,21 @@ pub fn Procedure.mark_at(self, stage: Int) -> Mark {
   if stage == 0 { Mark {} } else { @steps[stage - 1].mark() }
 }
 
-// `found` has the faults of this lineup, and one more if the step's part has gone, or is worked on
-// and isn't isolated.
+// The claims have their own words for this, so that a slip in `would_force` can't hide in both.
+pub spec fn turns_a_seized_valve(plant: Plant, step: Step) -> Bool {
+  not step.is_work and plant.is_seized(step.part) and step.is_on != plant.is_normally_on(step.part)
+}
+
+spec fn starts_by_turning(plant: Plant, procedure: Procedure, id: PartId) -> Bool {
+  plant.is_seized(id) and procedure.start.get(id) == some(not plant.is_normally_on(id))
+}
+
+// `found` has the faults of this lineup, and one more if the step's part has gone, is worked on and
+// isn't isolated, or is a seized valve that it would turn.
 spec fn are_faults_after(plant: Plant, step: Step, lineup: Lineup, found: [Fault]) -> Bool {
   own = faults(plant, lineup, step.mark())
   if not step.has_its_part(plant) { return found == own + [Fault.removed_part] }
+  if turns_a_seized_valve(plant, step) { return found == own + [Fault.seized_valve(step.part)] }
   if step.is_work and find_hazard(plant, lineup, step.part) is some(hazard) {
     return found == own + [Fault.not_isolated(hazard)]
   }
@@ -102,25 +112,46 @@ spec fn are_faults_after(plant: Plant, step: Step, lineup: Lineup, found: [Fault
 }
 
 spec fn can_be_done(plant: Plant, step: Step, lineup: Lineup) -> Bool {
-  if not step.is_work { return plant.is_operated(step.part) }
+  if not step.is_work {
+    return plant.is_operated(step.part) and not turns_a_seized_valve(plant, step)
+  }
+
   plant.parts.has(step.part) and is_isolated(plant, lineup, step.part)
 }
 
 fn Step.own_fault(self, plant: Plant, lineup: Lineup) -> Fault? {
   if not @has_its_part(plant) { return :removed_part }
-  if not @is_work { return none }
-  :not_isolated(try find_hazard(plant, lineup, @part))
+  if @is_work { return :not_isolated(try find_hazard(plant, lineup, @part)) }
+  if plant.would_force(@part, @is_on) { :seized_valve(@part) } else { none }
+}
+
+// A fault for each seized valve that it starts with in the other position.
+fn Procedure.start_faults(self, plant: Plant) -> List<Fault> {
+  claim every fault: Fault {
+    result.has(fault) == (fault is :seized_valve(id) and starts_by_turning(plant, self, id))
+  }
+
+  claim result.is_empty() == every id: PartId { not starts_by_turning(plant, self, id) }
+
+  plant.parts.keys()
+    .filter(id => @start.get(id) is some(is_on) and plant.would_force(id, is_on))
+    .map(id => Fault.seized_valve(id))
 }
 
 fn Procedure.stage(self, plant: Plant, stage: Int) -> Stage {
   require 0 <= stage <= @steps.size
   claim result.faults.is_empty()
     == (is_safe(plant, @lineup_at(plant, stage), @mark_at(stage))
-      and (stage == 0 or can_be_done(plant, @steps[stage - 1], @lineup_at(plant, stage))))
+      and if stage == 0 {
+        every id: PartId { not starts_by_turning(plant, self, id) }
+      } else {
+        can_be_done(plant, @steps[stage - 1], @lineup_at(plant, stage))
+      })
+
   claim identical(result.lineup, @lineup_at(plant, stage))
   claim result.moving == flow(plant, result.lineup)
   claim if stage == 0 {
-    result.faults == faults(plant, result.lineup, Mark {})
+    result.faults == faults(plant, result.lineup, Mark {}) + @start_faults(plant)
   } else {
     are_faults_after(plant, @steps[stage - 1], result.lineup, result.faults)
   }
@@ -129,6 +160,7 @@ fn Procedure.stage(self, plant: Plant, stage: Int) -> Stage {
   moving = flow(plant, lineup)
   var found = faults_given(plant, lineup, @mark_at(stage), moving)
   prove found == faults(plant, lineup, @mark_at(stage))
+  if stage == 0 { found += @start_faults(plant) }
   if stage > 0 and @steps[stage - 1].own_fault(plant, lineup) is some(fault) { found.push(fault) }
   Stage { lineup, moving, faults: found }
 }
@@ -137,9 +169,11 @@ pub fn Procedure.review(self, plant: Plant) -> Review {
   claim result.stages.size == @steps.size + 1
 
   // It passes just when the plant is safe at the start and after every step, each part that's
-  // worked on is isolated then, and it ends with no pool open to a drain.
+  // worked on is isolated then, no seized valve is turned, and it ends with no pool open to a
+  // drain.
   claim result.passes
     == (is_safe(plant, @lineup_at(plant, 0), Mark {})
+      and (every id: PartId { not starts_by_turning(plant, self, id) })
       and every i, step in @steps {
         can_be_done(plant, step, @lineup_at(plant, i + 1))
           and is_safe(plant, @lineup_at(plant, i + 1), step.mark())
@@ -164,7 +198,8 @@ pub fn Procedure.review(self, plant: Plant) -> Review {
   claim every stage in result.stages { stage.moving == flow(plant, stage.lineup) }
 
   // Its warnings are the faults of that same picture, under that step's own mark.
-  claim result.stages[0].faults == faults(plant, result.stages[0].lineup, Mark {})
+  claim result.stages[0].faults
+    == faults(plant, result.stages[0].lineup, Mark {}) + @start_faults(plant)
   claim every i, step in @steps {
     are_faults_after(plant, step, result.stages[i + 1].lineup, result.stages[i + 1].faults)
   }
@@ -181,6 +216,14 @@ pub fn Procedure.review(self, plant: Plant) -> Review {
     if step.is_work and result.stages[i + 1].faults.is_empty() {
       is_isolated(plant, result.stages[i + 1].lineup, step.part)
     }
+  }
+
+  // Nobody who follows one that passes has to force a handle: each part goes where it's asked to.
+  claim if result.passes {
+    (every id, is_on in @start { result.stages[0].lineup.has(id) == is_on })
+      and every i, step in @steps {
+        step.is_work or result.stages[i + 1].lineup.has(step.part) == step.is_on
+      }
   }
 
   claim every i, step in @steps {

@@ -1,7 +1,7 @@
 import random { Rng }
 import ./example { example_room }
 import ./sketch {
-  controls, id, on, paths_to_drains, random_plant, scripted, sketch, tags, valves_on,
+  controls, id, on, paths_to_drains, random_plant, scripted, sketch, tags, valves_on, with_seized,
 }
 
 fn loop_with_drain() -> Plant { sketch(["Pool P1 T1 V1 D1 Pool", "T1 V2 Drain"]) }
@@ -80,17 +80,19 @@ test "saying that one pool is meant to drain doesn't excuse a click that drains 
   expect said_after.review(plant).passes
 }
 
-// Records a click anywhere, removes or moves a step, lays a pipe, or changes a normal position.
+// Records a click anywhere, removes or moves a step, lays a pipe, changes a normal position, or
+// seizes or frees a valve.
 fn meddle(edit rng: Rng, edit plant: Plant, edit procedure: Procedure) {
   switches = controls(plant)
   ports = plant.parts.keys().flat_map(part => plant.ports(part))
   (part, last) = (switches[rng.below(switches.size)], procedure.steps.size)
-  match rng.below(7) {
+  match rng.below(8) {
     0 => procedure.record(plant, rng.below(last + 1), part)
     1 => if last > 1 { _ = procedure.steps.remove(rng.below(last)) }
     2 => procedure.steps.swap(rng.below(last), rng.below(last))
     3 => plant.join(ports[rng.below(ports.size)], ports[rng.below(ports.size)]) catch _ { return }
     4 => plant.set_normally_on(part, not plant.is_normally_on(part))
+    5 => plant.set_seized(part, not plant.is_seized(part))
     else => procedure.record(plant, last, part)
   }
 }
@@ -201,4 +203,28 @@ test "a work step carries a mark on, which excuses its draining and nothing else
   procedure.allow_draining(plant, 3)
   expect failing_stages(plant, procedure) == [3]
   expect procedure.review(plant).stages[3].faults is [:not_isolated(:uncut(_))]
+}
+
+test "no mark excuses turning a seized valve, and asking for the position it's stuck in is fine" {
+  drawn = sketch(["Pool V1 Drain", "Pool V2 S1 Drain"])
+  var procedure = recorded(drawn, "V1 V2 V2 V1")
+  for stage in [1, 2] { procedure.allow_draining(drawn, stage) }
+  expect procedure.review(drawn).passes
+  plant = with_seized(drawn, "V2")
+  for stage in [1, 2] { procedure.allow_draining(plant, stage) }
+  stages = procedure.review(plant).stages
+  expect stages.map(stage => stage.faults) == [[], [], [:seized_valve(id(plant, "V2"))], [], []]
+  expect stages.map(stage => tags(plant, stage.lineup.keys())) == ["", "V1", "V1", "V1", ""]
+}
+
+test "a start has a fault for each seized valve that it has in the other position" {
+  var plant = example_room().plant
+  start = Map.of(["V13", "V11", "V4", "V5"], tag => (id(plant, tag), tag != "V11"))
+  plant.set_normally_on(id(plant, "V4"), true)
+  plant = with_seized(plant, "V13 V11 V4 V1")
+  review = Procedure { id: 1, name: "Test", start }.review(plant)
+  expect review.stages[0].faults
+    == [:seized_valve(id(plant, "V11")), :seized_valve(id(plant, "V13"))]
+  expect not review.passes
+  expect review.stages[0].lineup == on(plant, "V1 V2 P1 V3 V4 V5 V6 V7 V11 V12 D1 V14")
 }

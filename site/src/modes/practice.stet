@@ -14,7 +14,7 @@ import ../workspace { Finding, Report, Workspace }
 import ./player
 import ./procedures { Picker }
 
-type Slip = switch(PartId) | work(PartId)
+type Slip = switch(PartId) | work(PartId) | force(PartId)
 
 // `slip` is a wrong click that's still showing.
 data Score { slips: Int = 0, hints: Int = 0, slip: Slip? = none, is_hinting: Bool = false }
@@ -33,14 +33,14 @@ live lineup = if @score.slip is some(:switch(id)) {
 
 live mark = @drill.map(it => it.procedure.mark_at(it.done)) else Mark {}
 
-live hazard = if @score.slip is some(:work(id)) {
-  find_hazard(saved.plant, @lineup, id)
-} else {
-  none
+live slip_fault: Fault? = match @score.slip {
+  some(:work(id)) => find_hazard(saved.plant, @lineup, id).map(hazard => Fault.not_isolated(hazard))
+  some(:force(id)) => Fault.seized_valve(id)
+  some(:switch(_)) | none => none
 }
 
 live found = faults(saved.plant, @lineup, @mark)
-  + if @hazard is some(hazard) { [Fault.not_isolated(hazard)] } else { [] }
+  + if @slip_fault is some(fault) { [fault] } else { [] }
 
 live hint = if @score.is_hinting { @drill?.next_step() } else { none }
 
@@ -69,11 +69,18 @@ fn fresh_drill() -> Drill? {
   if fresh.next_step() is none { none } else { fresh }
 }
 
-// Any click takes back the slip that's showing, and a click on that same part does no more.
+// Any click takes back the slip that's showing, and a click on that same part does no more. But a
+// seized valve hasn't moved, so each click on it is another slip.
 fn attempt(id: PartId) {
   var tried = copy (@drill else return)
   if tried.next_step() is none or @score.slip.take() == Slip.switch(id) { return }
-  if tried.attempt(saved.plant, id) { go_on(tried) } else { slip_up(:switch(id)) }
+  if saved.plant.is_seized(id) {
+    slip_up(:force(id))
+  } else if tried.attempt(saved.plant, id) {
+    go_on(tried)
+  } else {
+    slip_up(:switch(id))
+  }
 }
 
 fn attempt_work(id: PartId) {
@@ -160,6 +167,8 @@ view Prompt(is_finished: Bool) {
     <p class="alert success">"Finished. Now try for a run with no slips or hints."</p>
   } else if @score.slip is some(:work(id)) {
     <p class="alert danger">"Work on {wording.tag(saved.plant, id)} isn't next."</p>
+  } else if @score.slip is some(:force(id)) {
+    <p class="alert danger">{wording.seized(saved.plant, [id])}</p>
   } else if @score.slip is some(:switch(id)) {
     <p class="alert danger">
       "“{wording.instruction(saved.plant, id, @lineup.has(id))}” isn't next. The diagram shows what it would do."

@@ -3,7 +3,7 @@ import test_tabs { BrowserTab, css, role }
 import ../rules/example { example_room }
 import ../rules/room { Room }
 import ../rules/sketch { scripted }
-import ./actions { choose, click_parts, open_mode, part }
+import ./actions { choose, click_parts, open_mode, part, toggle_seized }
 
 with test_tabs
 
@@ -99,4 +99,17 @@ test "work that's out of turn is a slip even if it's safe, and a hint names the 
   tab.click("Do the work")
   expect tab.texts(css(".finding strong")) == ["Not isolated."]
   expect tab.texts(css(".score dd")) == ["3 of 4", "2", "1"]
+}
+
+test "each click on a seized valve is a slip that says so, and the valve stays put" {
+  set_time_limit(120s)
+  tab = open_mode("Practice")
+  toggle_seized(tab, "V2", then: "Practice")
+  click_parts(tab, "D1 V2")
+  expect tab.texts(css(".finding, .prompt"))
+    == ["Seized valve. V2 is seized open. Don't force it.", "V2 is seized open. Don't force it."]
+  expect tab.texts(css(".score dd")) == ["1 of 18", "1", "0"]
+  expect tab.attribute(part("V2"), "aria-pressed") == "true"
+  click_parts(tab, "V2 P1")
+  expect tab.texts(css(".score dd")) == ["2 of 18", "2", "0"] and tab.count(css(".fault")) == 0
 }

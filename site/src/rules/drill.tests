@@ -4,7 +4,7 @@ import ./isolation { Cut, isolate }
 import ./lineup { lineup_with }
 import ./procedure { departures }
 import ./shutdown { shutdown }
-import ./sketch { id, on, scripted, sketch }
+import ./sketch { id, on, scripted, sketch, with_seized }
 
 // The clicks that the example's backwash refuses.
 fn refused(clicks: Str) -> List<Text> {
@@ -246,4 +246,16 @@ test "the part to work on is the next one, and then the last" {
     expect drill.part_to_work_on() == id(plant, tag)
     expect drill.attempt_work(plant) == is_accepted
   }
+}
+
+test "a step that leaves a seized valve as it is isn't asked for, but work on it is" {
+  drawn = sketch(["Pool V1 V2 V3 Pool"])
+  var procedure = scripted(drawn, "V2 V2 *V2 V1")
+  _ = procedure.steps.remove(0)
+  plant = with_seized(drawn, "V2")
+  var drill = Drill(plant, procedure)
+  expect not drill.attempt(plant, id(plant, "V2"))
+  expect drill.attempt_work(plant)
+  expect drill.attempt(plant, id(plant, "V1"))
+  expect drill.next_step() is none
 }

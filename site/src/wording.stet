@@ -81,9 +81,13 @@ fn can_draw(plant: Plant, lineup: Lineup, pump: PartId) -> Bool {
   explore(open_links(plant, lineup), ports_of(plant, :pool)).has(inlet(pump))
 }
 
-fn open_path(plant: Plant, path: [Link]) -> Text {
+fn valves_along(plant: Plant, path: [Link]) -> List<PartId> {
   valves = path.filter(link => link.crosses(link.from.part) and plant.is_a(link.from.part, :valve))
-  ids = valves.map(link => link.from.part)
+  valves.map(link => link.from.part)
+}
+
+fn open_path(plant: Plant, path: [Link]) -> Text {
+  ids = valves_along(plant, path)
   way = if ids.is_empty() { "with no valve between them" } else { "through {tags(plant, ids)}" }
   "{tag(plant, path[0].from.part)} is open to {tag(plant, path[path.size - 1].to.part)} {way}."
 }
@@ -235,8 +239,11 @@ pub fn ending(plant: Plant, procedure: Procedure) -> Text {
   "Ends with {positions(plant, changes)}.{warning}"
 }
 
+// Any valve on such a path is seized open.
 pub fn uncut_path(plant: Plant, path: [Link]) -> Text {
-  "There's no valve to close between it and {tag(plant, path[path.size - 1].to.part)}."
+  no_valve = "There's no valve to close between it and {tag(plant, path[path.size - 1].to.part)}."
+  stuck = valves_along(plant, path)
+  if stuck.is_empty() { no_valve } else { "{no_valve} {seized(plant, stuck)}" }
 }
 
 // What a plan does to the pools.

@@ -127,7 +127,9 @@ view PartList(heading: Str, ids: [PartId], ...section) {
         part = saved.plant.parts.get(id) else continue
         <li>
           <div>{part.title()}</div>
-          if part.kind.is_operated() {
+          if part.is_seized {
+            <small class="warning">{wording.stuck_position(part.is_normally_on)}</small>
+          } else if part.kind.is_operated() {
             <small class="muted">
               "normally {wording.position(part.kind, part.is_normally_on)}"
             </small>

@@ -4,7 +4,7 @@ import ../rules/lineup { drawn_links, open_ends }
 import ../rules/room { Room }
 import ../rules/search { explore }
 import ../rules/sketch { id, sketch }
-import ./actions { choose, click_parts, open_mode }
+import ./actions { choose, click_parts, open_mode, toggle_seized }
 
 with test_tabs
 
@@ -122,4 +122,41 @@ test "the standby pump is to be stopped too, unless it could safely be running" 
 
 fn words_at(lines: [Text], position: Int) -> Text {
   lines.map(line => "{line.words().list()[position]}").join(" ")
+}
+
+test "a valve that's seized shut is still on the list, which passes when it's saved" {
+  set_time_limit(120s)
+  tab = open_mode("Isolate")
+  toggle_seized(tab, "V9", then: "Isolate")
+  click_parts(tab, "F1")
+  expect words_at(tab.texts(css(".to-close li div")), 0) == "V6 V7 V8 V9 V10"
+  expect tab.texts(css(".to-close small"))
+    == ["normally open", "normally open", "normally closed", "seized shut", "normally closed"]
+  tab.click("Save as a procedure")
+  expect tab.texts(css(".verdict")) == ["Passes, with no faults at any step."]
+}
+
+test "a valve that's seized open is on no list, and its own list is as before" {
+  set_time_limit(120s)
+  tab = open_mode("Isolate")
+  toggle_seized(tab, "V2", then: "Isolate")
+  for repaired in ["V2", "P1"] {
+    click_parts(tab, repaired)
+    expect words_at(tab.texts(css(".to-stop li div")), 0) == "D1 P1 P2"
+    expect words_at(tab.texts(css(".to-close li div")), 0) == "V1 V3 V4"
+    expect tab.texts(css(".part:has(.seized):has(.on) .tag")) == ["V2"]
+  }
+
+  expect tab.texts(css(".shut-in li:has(small) > *")) == ["V2 Duty in", "seized open"]
+}
+
+test "the page says that none can isolate a part, and why, if the last valve is seized open" {
+  set_time_limit(120s)
+  tab = open_mode("Isolate")
+  toggle_seized(tab, "V1", then: "Isolate")
+  click_parts(tab, "S1")
+  expect tab.texts(css(".finding")) == [
+    "No valves can isolate S1 Strainer. There's no valve to close between it and Main pool. V1 is seized open. Don't force it.",
+  ]
+  expect tab.count(css(".to-close")) == 0 and not tab.is_visible("Plan the repair")
 }

@@ -1,5 +1,6 @@
 // Which valves to close so that a part can be opened up for repair. Only a valve that someone can
-// close is trusted to hold, so the search goes both ways through one-way valves and pumps.
+// close is trusted to hold, so the search goes both ways through one-way valves and pumps, and
+// through a valve that's seized open.
 import ./lineup { drawn_links, is_drawn }
 import ./plant { Link, PartId, Plant, Port, inlet, outlet }
 import ./search { Paths, explore, leads }
@@ -16,8 +17,12 @@ pub fn is_source(plant: Plant, target: PartId, port: Port) -> Bool {
 }
 
 // A valve can't isolate itself.
-pub fn can_close(plant: Plant, target: PartId, link: Link) -> Bool {
+pub fn crosses_another_valve(plant: Plant, target: PartId, link: Link) -> Bool {
   link.crosses(link.from.part) and link.from.part != target and plant.is_a(link.from.part, :valve)
+}
+
+fn can_close(plant: Plant, target: PartId, link: Link) -> Bool {
+  crosses_another_valve(plant, target, link) and not plant.would_force(link.from.part, false)
 }
 
 pub spec fn is_drawn_path(plant: Plant, path: [Link], target: PartId, end: Port) -> Bool {
@@ -31,6 +36,11 @@ pub spec fn is_pool_or_drain(plant: Plant, id: PartId) -> Bool {
 
 pub spec fn is_valve(plant: Plant, id: PartId) -> Bool { plant.parts.get(id)?.kind is some(:valve) }
 
+// It's a valve, and isn't seized open.
+pub spec fn can_be_shut(plant: Plant, id: PartId) -> Bool {
+  is_valve(plant, id) and not (plant.parts[id].is_seized and plant.parts[id].is_normally_on)
+}
+
 pub spec fn is_cut(path: [Link], valves: [PartId]) -> Bool {
   any link in path { link.crosses(link.from.part) and valves.has(link.from.part) }
 }
@@ -42,12 +52,12 @@ pub spec fn is_shut_in(plant: Plant, target: PartId, valves: [PartId], port: Por
   }
 }
 
-// Some drawn path joins the port to the part, with no other valve on the way.
+// Some drawn path joins the port to the part, with no other valve on the way that can be shut.
 spec fn is_next_to(plant: Plant, target: PartId, port: Port) -> Bool {
   any path: List<Link> {
     is_drawn_path(plant, path, target, port) and every link in path {
       link.from.part == target
-        or not (link.crosses(link.from.part) and is_valve(plant, link.from.part))
+        or not (link.crosses(link.from.part) and can_be_shut(plant, link.from.part))
     }
   }
 }
@@ -93,7 +103,7 @@ pub fn isolate(plant: Plant, target: PartId) -> Isolation {
   }
 
   claim if result is :possible(cut) {
-    every id in cut.valves { is_valve(plant, id) and id != target }
+    every id in cut.valves { can_be_shut(plant, id) and id != target }
   }
 
   claim if result is :possible(cut) {
@@ -109,7 +119,7 @@ pub fn isolate(plant: Plant, target: PartId) -> Isolation {
     }
   }
 
-  // Otherwise no list could, since there's such a path with no valve on it.
+  // Otherwise no list could, since there's such a path with no valve on it that can be shut.
   claim if result is :impossible(path) {
     path.last() is some(last)
       and is_drawn_path(plant, path, target, last.to)
@@ -117,7 +127,7 @@ pub fn isolate(plant: Plant, target: PartId) -> Isolation {
       and is_pool_or_drain(plant, last.to.part)
       and every link in path {
         link.from.part == target
-          or not (link.crosses(link.from.part) and is_valve(plant, link.from.part))
+          or not (link.crosses(link.from.part) and can_be_shut(plant, link.from.part))
       }
   }
 

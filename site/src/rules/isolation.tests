@@ -1,7 +1,8 @@
-import ./sketch { crossed, id, sketch, tags }
+import ./sketch { crossed, extended, id, sketch, tags, with_seized }
 
-fn answer(chains: [Str], tag: Str) -> Text {
-  plant = sketch(chains)
+fn answer(chains: [Str], tag: Str, seized_open: Str = "", seized_shut: Str = "") -> Text {
+  drawn = extended(sketch(chains), [], normally_on: seized_open)
+  plant = with_seized(drawn, "{seized_open} {seized_shut}")
   match isolate(plant, id(plant, tag)) {
     :possible(cut) => "close {tags(plant, cut.valves)}"
     :impossible(path) =>
@@ -36,3 +37,11 @@ test "a pool can be isolated from the drain" {
 }
 
 test "a part with no pipes needs no valves" { expect answer(["Pool", "P1"], "P1") == "close " }
+
+test "the list goes on past a valve that's seized open, and keeps one that's seized shut" {
+  branched = ["Pool V1 T1 V2 H1 V3 V4 Pool", "T1 V5 Drain"]
+  expect answer(branched, "H1", seized_open: "V2") == "close V1 V3 V5"
+  expect answer(branched, "H1", seized_shut: "V2") == "close V2 V3"
+  expect answer(branched, "H1", seized_open: "V2 V3", seized_shut: "V5") == "close V1 V4 V5"
+  expect answer(branched, "H1", seized_open: "V2 V5") == "open to Drain by V2- V5"
+}

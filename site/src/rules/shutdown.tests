@@ -1,6 +1,6 @@
 import random
 import ./example { example_room }
-import ./sketch { controls, id, on, random_plant, sketch }
+import ./sketch { controls, id, on, random_plant, sketch, with_seized, with_some_seized }
 
 fn switched_off(chains: [Str], normally_on: Str, target: Str) -> Text {
   var plant = sketch(chains)
@@ -60,7 +60,7 @@ fn has_to_be_listed(plant: Plant, cut: Cut, machine: PartId) -> Bool {
   if machine == cut.target or cut.zone.any(port => port.part == machine) { return true }
   var lineup = shutdown(plant, "Test", cut).ending(plant)
   if isolate(plant, machine) is :possible(own) {
-    for valve in own.valves {
+    for valve in own.valves.filter(it => not plant.parts[it].is_seized) {
       lineup = switched(plant, lineup, valve, not cut.valves.has(valve))
     }
   }
@@ -73,13 +73,15 @@ test "a stopped machine is listed just when it's shut in, or couldn't safely be 
 ) {
   set_time_limit(120s)
   var rng = random.new(seed)
-  plant = random_plant(edit rng, ["V", "V", "V", "P", "P", "D", "F"])
-  for target, _ in plant.parts {
-    :possible(cut) = isolate(plant, target) else continue
-    listed = to_stop_first(plant, cut)
-    for machine in controls(plant) {
-      if plant.is_a(machine, :valve) or plant.is_normally_on(machine) { continue }
-      expect listed.has(machine) == has_to_be_listed(plant, cut, machine)
+  drawn = random_plant(edit rng, ["V", "V", "V", "P", "P", "D", "F"])
+  for plant in [copy drawn, with_some_seized(edit rng, drawn)] {
+    for target, _ in plant.parts {
+      :possible(cut) = isolate(plant, target) else continue
+      listed = to_stop_first(plant, cut)
+      for machine in controls(plant) {
+        if plant.is_a(machine, :valve) or plant.is_normally_on(machine) { continue }
+        expect listed.has(machine) == has_to_be_listed(plant, cut, machine)
+      }
     }
   }
 }
@@ -90,4 +92,20 @@ test "working on a normally closed valve doesn't count as making sure that it's 
   var procedure = shutdown(plant, "Test", cut)
   procedure.steps[0] = Step.work(1, id(plant, "V1"))
   expect is_out_of_date(plant, procedure)
+}
+
+test "a standby pump couldn't safely be running behind a valve that's seized shut" {
+  plant = with_seized(example_room().plant, "V5")
+  :possible(cut) = isolate(plant, id(plant, "P1")) else panic("it can be isolated")
+  expect to_stop_first(plant, cut).map(part => plant.parts[part].tag) == ["D1", "P1", "P2"]
+}
+
+test "a saved isolation fails and is out of date once one of its valves has seized open" {
+  drawn = example_room().plant
+  :possible(cut) = isolate(drawn, id(drawn, "F1")) else panic("it can be isolated")
+  procedure = shutdown(drawn, "Test", cut)
+  (valve, still_isolates) = each(("V6", false), ("V9", true))
+  plant = with_seized(drawn, valve)
+  expect procedure.review(plant).passes == still_isolates
+  expect is_out_of_date(plant, procedure) != still_isolates
 }

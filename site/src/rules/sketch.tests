@@ -68,6 +68,11 @@ pub fn with_seized(take plant: Plant, valves: Str) -> Plant {
   plant
 }
 
+pub fn with_some_seized(edit rng: Rng, take plant: Plant) -> Plant {
+  for part in controls(plant) { plant.set_seized(part, rng.chance(0.25)) }
+  plant
+}
+
 fn pipe_up(edit plant: Plant, parts: [PartId]) {
   for i in 1..parts.size {
     from = parts[i - 1]

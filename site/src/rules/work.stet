@@ -1,7 +1,7 @@
 // Whether a part is safe to work on in some lineup, by the same rules as an isolation list.
 import ./faults { is_running }
 import ./isolation {
-  Cut, can_close, is_cut, is_drawn_path, is_pool_or_drain, is_source, is_valve, isolate,
+  Cut, crosses_another_valve, is_cut, is_drawn_path, is_pool_or_drain, is_source, is_valve, isolate,
 }
 import ./lineup { Lineup, drawn_links }
 import ./plant { Link, PartId, Plant, Port, inlet, outlet }
@@ -97,7 +97,7 @@ fn zone_of(plant: Plant, lineup: Lineup, target: PartId) -> Paths {
   claim every port: Port { result.has(port) == is_joined(plant, lineup, target, port) }
 
   uncut = drawn_links(plant)
-    .filter(link => lineup.has(link.from.part) or not can_close(plant, target, link))
+    .filter(link => lineup.has(link.from.part) or not crosses_another_valve(plant, target, link))
   zone = explore(uncut, [inlet(target), outlet(target)])
   prove every end: Port {
     every path: List<Link> {

@@ -1,7 +1,9 @@
 import test_tabs { BrowserTab, css, role }
 import ../rules/example { example_room }
 import ../rules/sketch { extended }
-import ./actions { choose, click_parts, lay_pipe, open_mode, store_plant }
+import ./actions {
+  add_part, choose, click_parts, lay_pipe, open_mode, part, store_plant, toggle_seized,
+}
 import ../rules/changeover { crowded }
 
 with test_tabs
@@ -126,4 +128,50 @@ test "on a full sheet, a search that gives up says so, and not that there's no w
     "The search for a changeover gave up, so this plan has none. There may still be one that keeps the pools running. PoolSpa goes unfiltered.",
     passes,
   ]
+}
+
+test "a seized valve's own plan passes, and leaves it seized and open" {
+  set_time_limit(120s)
+  tab = open_mode("Isolate")
+  toggle_seized(tab, "V2", then: "Isolate")
+  plan_for(tab, "V2")
+  expect steps_shown(tab)
+    == "Stop D1, Stop P1, Stop P2, Close V1, Close V3, Close V4, Work on V2, Open V3, Open V1, Start P1, Start D1"
+  tab.click("Save the plan")
+  expect tab.texts(css(".verdict")) == [passes]
+  tab.click(css("#stage-11"))
+  expect tab.texts(css(".part:has(.seized):has(.on) .tag")) == ["V2"]
+}
+
+test "the heater's plan stops the plant if its bypass is seized, until another is drawn" {
+  set_time_limit(120s)
+  tab = open_mode("Isolate")
+  toggle_seized(tab, "V13", then: "Isolate")
+  plan_for(tab, "H1")
+  expect steps_shown(tab)
+    == "Stop D1, Stop P1, Stop P2, Close V11, Close V12, Work on H1, Open V12, Open V11, Start P1, Start D1"
+  expect tab.texts(css(".outcome, .verdict")) == [
+    "No changeover of up to four switches keeps the pools running. Main pool goes unfiltered.",
+    passes,
+  ]
+
+  tab.click("Close")
+  tab.click(role(:tab, "Draw"))
+  add_part(tab, "Valve", "V15")
+  tab.click("Normally open")
+  lay_pipe(tab, "T8 inlet", "V15 inlet")
+  lay_pipe(tab, "V15 outlet", "T9 inlet")
+  tab.click(role(:tab, "Isolate"))
+  plan_for(tab, "H1")
+  expect steps_shown(tab)
+    == "Open V15, Close V11, Close V12, Work on H1, Open V12, Open V11, Close V15"
+  expect tab.texts(css(".outcome, .verdict")) == ["This plan keeps the pools running.", passes]
+}
+
+test "a valve that's seized shut is locked off with the rest" {
+  set_time_limit(120s)
+  tab = open_mode("Isolate")
+  toggle_seized(tab, "V9", then: "Isolate")
+  plan_for(tab, "F1")
+  expect tab.texts(css(".verdict, .lock-off")) == [passes, "Lock off V6, V7, V8, V9 and V10."]
 }

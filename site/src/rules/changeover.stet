@@ -34,6 +34,7 @@ type Search {
 fn can_be_switched(plant: Plant, cut: Cut, id: PartId) -> Bool {
   (plant.is_a(id, :valve) or plant.is_a(id, :pump))
     and not plant.is_normally_on(id)
+    and not plant.is_seized(id)
     and id != cut.target
     and not cut.valves.has(id)
 }

@@ -1,7 +1,7 @@
 import random { Rng }
 import ./example { example_room }
 import ./plant { outlet }
-import ./sketch { controls, extended, id, tags }
+import ./sketch { controls, extended, id, tags, with_seized, with_some_seized }
 
 fn cut_for(plant: Plant, tag: Str) -> Cut {
   :possible(cut) = isolate(plant, id(plant, tag)) else panic("it can be isolated")
@@ -70,6 +70,14 @@ test "a way round the filter is no use, unless it has a filter of its own" {
   expect planned(extended(plant, ["T3 V15 T8"]), "F1") == stopped
   expect planned(extended(plant, ["T3 V15 F2 V16 T8"]), "F1")
     == "+V15 +V16 -V6 -V7 -V8 -V9 -V10 *F1 +V7 +V6 -V16 -V15: running"
+}
+
+test "a changeover opens no seized valve, and can use one that's seized open" {
+  plant = example_room().plant
+  expect planned(with_seized(plant, "V5"), "P1")
+    == "-D1 -P1 -P2 -V2 -V3 *P1 +V3 +V2 +P1 +D1: not Main pool"
+  expect planned(with_seized(extended(plant, [], normally_on: "V5"), "V5"), "P1")
+    == "+V4 +P2 -P1 -V2 -V3 *P1 +V3 +V2 +P1 -P2 -V4: running"
 }
 
 test "a spa isn't kept running on the main pool's pump, since that would mix them" {
@@ -162,6 +170,7 @@ fn best_plan(plant: Plant, cut: Cut) -> Plan {
   parts = controls(plant).filter(
     part => not (plant.is_normally_on(part) or plant.is_a(part, :doser))
       and not (cut.valves + [cut.target]).has(part)
+      and not plant.parts[part].is_seized
   )
 
   for size in 0..=4 {
@@ -180,5 +189,14 @@ test "the search finds the plan that trying every changeover does" (seed: Int) {
   plant = random_room(edit rng)
   target = id(plant, ["P1", "D1", "P1", "D1", "F1", "V2", "Pool1"][rng.below(7)])
   :possible(cut) = isolate(plant, target) else return
+  expect plan_repair(plant, "Test", cut) == best_plan(plant, cut)
+}
+
+test "it does so when some valves are seized too" (seed: Int) {
+  set_time_limit(120s)
+  var rng = random.new(seed)
+  sound = random_room(edit rng)
+  plant = with_some_seized(edit rng, sound)
+  :possible(cut) = isolate(plant, id(plant, ["P1", "D1", "F1"][rng.below(3)])) else return
   expect plan_repair(plant, "Test", cut) == best_plan(plant, cut)
 }

@@ -246,8 +246,9 @@ pub fn uncut_path(plant: Plant, path: [Link]) -> Text {
   if stuck.is_empty() { no_valve } else { "{no_valve} {seized(plant, stuck)}" }
 }
 
-// What a plan does to the pools.
-pub fn plan_outcome(plant: Plant, plan: Plan) -> Text {
+// What a plan does to the pools. It's none if it passes and had no pool to keep running.
+pub fn plan_outcome(plant: Plant, plan: Plan) -> Text? {
+  if plan.keeps_running() and plan.to_keep.is_empty() { return none }
   if plan.keeps_running() { return "This plan keeps the pools running." }
   var sentences: List<Text> = [
     if plan.gave_up {

@@ -33,9 +33,11 @@ view PlanDialog(cut: Cut, name: Str, on.close) {
         <h2>{name}</h2>
         <button class="end" on.click={on.close()}>"Close"</button>
       </div>
-      <p class="alert outcome {if @plan.keeps_running() { "success" } else { "warning" }}">
-        {wording.plan_outcome(saved.plant, @plan)}
-      </p>
+      if wording.plan_outcome(saved.plant, @plan) is some(outcome) {
+        <p class="alert outcome {if @plan.keeps_running() { "success" } else { "warning" }}">
+          {outcome}
+        </p>
+      }
       <p class="alert verdict {if @plan.review.passes { "success" } else { "danger" }}">
         {wording.verdict(saved.plant, @plan.review)}
       </p>

@@ -86,6 +86,20 @@ test "only the spa is said to go unfiltered while its pump is repaired" {
     == ["No changeover of up to four switches keeps the pools running. Spa goes unfiltered."]
 }
 
+test "a plan isn't said to keep the pools running unless some other pool is normally filtered" {
+  set_time_limit(120s)
+  tab = open_mode("Isolate")
+  plan_for(tab, "Main")
+  expect steps_shown(tab)
+    == "Stop D1, Stop P1, Stop P2, Close V1, Close V14, Work on Main, Open V14, Open V1, Start P1, Start D1"
+  expect tab.texts(css(".plan .alert")) == [passes]
+
+  store_plant(tab, extended(example_room().plant, ["PoolSpa P3 PoolSpa"], normally_on: "P3"))
+  expect tab.texts(css(".plan .alert")) == [passes]
+  store_plant(tab, extended(example_room().plant, ["PoolSpa P3 F2 PoolSpa"], normally_on: "P3"))
+  expect tab.texts(css(".plan .alert")) == ["This plan keeps the pools running.", passes]
+}
+
 test "a plan for a plant that's normally at fault fails like any procedure" {
   set_time_limit(120s)
   tab = open_mode("Isolate")

@@ -8,12 +8,13 @@ import ./procedure { Procedure, Review, Stage, Step, is_on_at }
 import ./shutdown { is_machine, stays_off, to_stop_first }
 import ./work { a_cut_isolates, is_isolated }
 
-// `unfiltered` has the pools that lose their filtering at some step, and `mixes` is whether some
-// step sends one pool's water to another that doesn't normally get it. If the search `gave_up`,
-// there may be a changeover that it didn't find.
+// `to_keep` has the normally filtered pools but the part, and `unfiltered` has those that lose
+// their filtering at some step. `mixes` is whether some step sends one pool's water to another that
+// doesn't normally get it. If the search `gave_up`, there may be a changeover that it didn't find.
 pub data Plan {
   procedure: Procedure,
   review: Review,
+  to_keep: List<PartId>,
   unfiltered: List<PartId>,
   mixes: Bool,
   gave_up: Bool = false,
@@ -68,6 +69,9 @@ spec fn is_judged(plant: Plant, target: PartId, plan: Plan) -> Bool {
   stages = plan.review.stages
   identical(plan.review, plan.procedure.review(plant))
     and (every pool: PartId {
+      plan.to_keep.has(pool) == (pool != target and is_filtered(plant, stages[0].moving, pool))
+    })
+    and (every pool: PartId {
       plan.unfiltered.has(pool) == loses_filtering(plant, target, stages, pool)
     })
     and plan.mixes == any stage in stages { mixes_anew(plant, stages[0], stage) }
@@ -92,8 +96,9 @@ fn plan_with(plant: Plant, name: Str, cut: Cut, changeover: [PartId]) -> Plan {
 
   procedure = repair(plant, name, cut, changeover)
   review = procedure.review(plant)
+  to_keep = circulation(plant, review.stages[0].moving).filtered.filter(pool => pool != cut.target)
   (unfiltered, mixes) = upsets(plant, cut.target, review.stages)
-  Plan { procedure, review, unfiltered, mixes }
+  Plan { procedure, review, to_keep, unfiltered, mixes }
 }
 
 fn upsets(plant: Plant, target: PartId, stages: [Stage]) -> (List<PartId>, Bool) {

@@ -89,6 +89,19 @@ pub view Help() {
         <strong>"Plans. "</strong>
         "In Isolate, “Plan the repair” lays out any changeover to a bypass or a standby, the isolation, the work and the way back to normal running. It uses the fewest switches, up to four, that keep the pools running: the plan passes, each normally filtered pool but the part stays filtered, and no pool's water reaches another unless it normally does. If it finds none, it names the pools that go unfiltered."
       </p>
+      <h2>"Seized valves"</h2>
+      <p>
+        <strong>"The flag. "</strong>
+        "In Draw, click a valve and turn on “Seized”. It's then stuck in its normal position, and marked with a cross in every tab. Clicking it switches nothing, and in Practice that's a slip. It can be worked on like any part, so turn the flag off yourself once it's mended."
+      </p>
+      <p>
+        <strong>"Seized valve. "</strong>
+        "A step, or a procedure's start, asks for a seized valve's other position. The valve stays put, and saying that it's meant never excuses this."
+      </p>
+      <p>
+        <strong>"Isolating. "</strong>
+        "Nobody can close a valve that's seized open, so the list goes on to the valves beyond it. One that's seized shut stays on the list, since it still needs a lock. A changeover never opens one."
+      </p>
       <p class="muted">
         "The page shows where water goes, and not how fast or at what pressure. It knows only what's on the drawing."
       </p>

@@ -1,6 +1,7 @@
 // Looks for the fewest switches that keep the pools running through a repair.
 //
-// The search isn't proved. It only proposes a changeover, and repair.stet judges the whole plan.
+// All that's proved of the search is which parts it may switch. It only proposes a changeover, and
+// repair.stet judges the whole plan.
 import ./circulation { Circulation, circulation }
 import ./faults { Mark, faults_given }
 import ./flow { flow }
@@ -40,6 +41,10 @@ fn can_be_switched(plant: Plant, cut: Cut, id: PartId) -> Bool {
 }
 
 pub fn find_changeover(plant: Plant, cut: Cut, most_effort: Int) -> Changeover {
+  claim if result is :found(found) {
+    every id in found { can_be_switched(plant, cut, id) and not plant.is_seized(id) }
+  }
+
   normal = circulation(plant, flow(plant, lineup_after(plant, [], [])))
   var prospects = Prospects(plant, cut, normal.filtered.filter(pool => pool != cut.target))
   switches = plant.parts.keys().filter(id => can_be_switched(plant, cut, id)).sorted()
@@ -57,6 +62,11 @@ pub fn find_changeover(plant: Plant, cut: Cut, most_effort: Int) -> Changeover {
 // Tries each way of adding `spare` switches to the set, from the choices at `first` and after. They
 // come in the order that they were drawn, which settles ties.
 fn Search.complete(edit self, set: [PartId], spare: Int, first: Int) -> Changeover {
+  claim @choices == old @choices
+  claim if result is :found(found) {
+    every id in found { set.has(id) or @choices.has(id) }
+  }
+
   if not @prospects.can_complete(set, spare) { return :no_way }
   if not set.is_empty() and @effort + @prospects.effort > @most_effort { return :gave_up }
   if spare == 0 {
@@ -84,6 +94,11 @@ fn Search.working_order(edit self, set: [PartId]) -> List<PartId>? {
 }
 
 fn Search.finish_order(edit self, done: [PartId], left: [PartId]) -> List<PartId>? {
+  claim @choices == old @choices
+  claim if result is some(order) {
+    every id in order { done.has(id) or left.has(id) }
+  }
+
   if not @is_fine(done, []) { return none }
   if left.is_empty() { return done.list() }
   has_valves = left.any(id => @plant.is_a(id, :valve))

@@ -39,6 +39,8 @@ fn parts_of(plant: Plant, kind: Kind) -> List<PartId> {
 
 // Leaves out the switches that drain a pool, are in some other circuit, or could carry no water.
 pub fn Prospects.worth_trying(edit self, switches: [PartId]) -> List<PartId> {
+  claim every id in result { switches.has(id) }
+
   waste = waste_valves(@plant)
   in_pools = parts_of(@plant, :pool).flat_map(id => [forward(id), forward(id).reversed()])
   links = drawn_links(@plant).filter(link => not waste.any(id => link.crosses(id))) + in_pools

@@ -4,7 +4,7 @@ import ./circulation { circulation, is_filtered, sends_water }
 import ./flow { flow }
 import ./isolation { Cut, isolate }
 import ./plant { PartId, Plant }
-import ./procedure { Procedure, Review, Stage, Step, is_on_at }
+import ./procedure { Procedure, Review, Stage, Step, is_on_at, turns_a_seized_valve }
 import ./shutdown { is_machine, stays_off, to_stop_first }
 import ./work { a_cut_isolates, is_isolated }
 
@@ -38,14 +38,23 @@ spec fn is_a_repair(plant: Plant, cut: Cut, procedure: Procedure) -> Bool {
     }
 }
 
-// At this stage, the cut's valves are closed and the machines in its zone are stopped.
+// At this stage, the cut's valves are closed and the machines in its zone are stopped. A cut from
+// `isolate` has no valve that's seized open.
 spec fn is_made(plant: Plant, cut: Cut, procedure: Procedure, stage: Int) -> Bool {
   require 0 <= stage <= procedure.steps.size
 
-  (every id in cut.valves { not is_on_at(plant, procedure, stage, id) })
+  (every id in cut.valves {
+    is_on_at(plant, procedure, stage, id) == plant.would_force(id, false)
+  })
     and every port in cut.zone {
       if is_machine(plant, port.part) { not is_on_at(plant, procedure, stage, port.part) }
     }
+}
+
+// It turns a seized valve only if the cut says to close it.
+spec fn forces_no_more(plant: Plant, cut: Cut, procedure: Procedure) -> Bool {
+  (any id in cut.valves { plant.would_force(id, false) })
+    or every step in procedure.steps { not turns_a_seized_valve(plant, step) }
 }
 
 // The first stage is normal running.
@@ -80,6 +89,7 @@ spec fn is_judged(plant: Plant, target: PartId, plan: Plan) -> Bool {
 pub fn plan_repair(plant: Plant, name: Str, cut: Cut, most_effort: Int = usual_effort) -> Plan {
   claim is_a_repair(plant, cut, result.procedure)
   claim is_judged(plant, cut.target, result)
+  claim forces_no_more(plant, cut, result.procedure)
 
   search = find_changeover(plant, cut, most_effort)
   :found(changeover) = search
@@ -93,6 +103,7 @@ pub fn plan_repair(plant: Plant, name: Str, cut: Cut, most_effort: Int = usual_e
 fn plan_with(plant: Plant, name: Str, cut: Cut, changeover: [PartId]) -> Plan {
   claim is_a_repair(plant, cut, result.procedure)
   claim is_judged(plant, cut.target, result)
+  claim changeover.any(id => plant.is_seized(id)) or forces_no_more(plant, cut, result.procedure)
 
   procedure = repair(plant, name, cut, changeover)
   review = procedure.review(plant)
@@ -136,6 +147,7 @@ fn upsets(plant: Plant, target: PartId, stages: [Stage]) -> (List<PartId>, Bool)
 
 fn repair(plant: Plant, name: Str, cut: Cut, changeover: [PartId]) -> Procedure {
   claim is_a_repair(plant, cut, result)
+  claim changeover.any(id => plant.is_seized(id)) or forces_no_more(plant, cut, result)
 
   parts = changeover + to_stop_first(plant, cut, changeover: changeover) + cut.valves
   steps =
@@ -143,7 +155,7 @@ fn repair(plant: Plant, name: Str, cut: Cut, changeover: [PartId]) -> Procedure 
 
   way_out = Procedure { id: 0, name, steps }
   prove every i in changeover.size..parts.size {
-    not is_on_at(plant, way_out, parts.size, parts[i])
+    is_on_at(plant, way_out, parts.size, parts[i]) == plant.would_force(parts[i], false)
   } by {
     stays_off(plant, way_out, i, parts.size)
   }
@@ -157,6 +169,7 @@ fn repair(plant: Plant, name: Str, cut: Cut, changeover: [PartId]) -> Procedure 
     }
 
     invariant whole.steps[parts.size].part == cut.target
+    invariant changeover.any(id => plant.is_seized(id)) or forces_no_more(plant, cut, whole)
     invariant every id: PartId {
       is_on_at(plant, whole, parts.size + 1, id) == is_on_at(plant, way_out, parts.size, id)
     }
@@ -191,11 +204,27 @@ pub proof fn isolates_and_restores(plant: Plant, target: PartId, cut: Cut, name:
   }
 
   if plan_repair(plant, name, cut, most_effort: effort) returns plan {
+    prove every id in cut.valves { not plant.would_force(id, false) }
+    prove every i, step in plan.procedure.steps {
+      if step.is_work {
+        every id in cut.valves { not plan.review.stages[i + 1].lineup.has(id) }
+      }
+    }
+
     prove every i, step in plan.procedure.steps {
       if step.is_work { is_isolated(plant, plan.review.stages[i + 1].lineup, target) }
     } by {
       a_cut_isolates(plant, target, cut, plan.review.stages[i + 1].lineup)
     }
+  }
+}
+
+// A forced handle snaps, so no step of a plan asks for that, on the way out or the way back.
+pub proof fn a_plan_forces_nothing(plant: Plant, target: PartId, cut: Cut, name: Str, effort: Int) {
+  require isolate(plant, target) == :possible(cut)
+  claim if plan_repair(plant, name, cut, most_effort: effort) returns plan {
+    plan.procedure.start.is_empty()
+      and every step in plan.procedure.steps { not turns_a_seized_valve(plant, step) }
   }
 }
 

@@ -3,7 +3,7 @@ import ./faults { Fault, Mark, faults, is_running }
 import ./isolation { Cut, cuts_every_path, is_isolated_by, is_shut_in, isolate }
 import ./lineup { Lineup, lineup_after, switched }
 import ./plant { PartId, Plant, Port }
-import ./procedure { Procedure, Step, is_on_at }
+import ./procedure { Procedure, Step, is_on_at, turns_a_seized_valve }
 
 // The dosers, and then the pumps, that are shut in with the part, or would be left running without
 // flow. When the part is a pool, one that's shut in with it can still have flow. One that's
@@ -76,8 +76,12 @@ spec fn rank(plant: Plant, id: PartId) -> Int {
 
 // A part that's normally off gets a step too, since someone has to make sure of it.
 pub fn shutdown(plant: Plant, name: Str, cut: Cut) -> Procedure {
-  // It ends with every listed valve closed, and no pump or doser running in the zone.
-  claim every id in cut.valves { not is_on_at(plant, result, result.steps.size, id) }
+  // It ends with every listed valve closed, and no pump or doser running in the zone. A cut from
+  // `isolate` has no valve that's seized open.
+  claim every id in cut.valves {
+    is_on_at(plant, result, result.steps.size, id) == plant.would_force(id, false)
+  }
+
   claim every port in cut.zone {
     if plant.is_a(port.part, :pump) or plant.is_a(port.part, :doser) {
       not is_on_at(plant, result, result.steps.size, port.part)
@@ -103,7 +107,9 @@ pub fn shutdown(plant: Plant, name: Str, cut: Cut) -> Procedure {
   parts = to_stop_first(plant, cut) + cut.valves
   steps = List.filled_by(parts.size, i => Step { id: i + 1, part: parts[i], is_on: false })
   procedure = Procedure { id: 0, name, steps, isolates: cut.target }
-  prove every i, id in parts { not is_on_at(plant, procedure, parts.size, id) } by {
+  prove every i, id in parts {
+    is_on_at(plant, procedure, parts.size, id) == plant.would_force(id, false)
+  } by {
     stays_off(plant, procedure, i, parts.size)
   }
 
@@ -116,7 +122,8 @@ pub proof fn stays_off(plant: Plant, procedure: Procedure, position: Int, stage:
     not procedure.steps[i].is_on and not procedure.steps[i].is_work
   }
 
-  claim not is_on_at(plant, procedure, stage, procedure.steps[position].part)
+  claim is_on_at(plant, procedure, stage, procedure.steps[position].part)
+    == plant.would_force(procedure.steps[position].part, false)
 
   if position < stage - 1 { stays_off(plant, procedure, position, stage - 1) }
 }
@@ -182,5 +189,13 @@ pub proof fn names_every_machine(plant: Plant, target: PartId, cut: Cut, name: S
           and any step in procedure.steps { step.switches(port.part) and not step.is_on }
       }
     }
+  }
+}
+
+// A forced handle snaps, so no step of a list asks for that.
+pub proof fn a_list_forces_nothing(plant: Plant, target: PartId, cut: Cut, name: Str) {
+  require isolate(plant, target) == :possible(cut)
+  claim if shutdown(plant, name, cut) returns procedure {
+    every step in procedure.steps { not turns_a_seized_valve(plant, step) }
   }
 }

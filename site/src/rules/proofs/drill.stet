@@ -51,7 +51,7 @@ proof fn lineup_after_move(
   require not was.steps[from].is_work
   require every i in to..from { was.steps[i].part != was.steps[from].part }
   claim is_on_at(plant, now, stage, id)
-    == if stage <= to or stage > from {
+    == if stage <= to or stage > from or plant.is_seized(id) {
       is_on_at(plant, was, stage, id)
     } else if id == was.steps[from].part {
       was.steps[from].is_on

@@ -77,6 +77,12 @@ spec fn mixes_anew(plant: Plant, normal: Stage, stage: Stage) -> Bool {
 spec fn is_judged(plant: Plant, target: PartId, plan: Plan) -> Bool {
   stages = plan.review.stages
   identical(plan.review, plan.procedure.review(plant))
+    and stages.size == plan.procedure.steps.size + 1
+    and (every i, stage in stages {
+      every id: PartId {
+        stage.lineup.has(id) == is_on_at(plant, plan.procedure, i, id)
+      }
+    })
     and (every pool: PartId {
       plan.to_keep.has(pool) == (pool != target and is_filtered(plant, stages[0].moving, pool))
     })
@@ -207,7 +213,10 @@ pub proof fn isolates_and_restores(plant: Plant, target: PartId, cut: Cut, name:
     prove every id in cut.valves { not plant.would_force(id, false) }
     prove every i, step in plan.procedure.steps {
       if step.is_work {
-        every id in cut.valves { not plan.review.stages[i + 1].lineup.has(id) }
+        lineup = plan.review.stages[i + 1].lineup
+        (every id in cut.valves { not lineup.has(id) }) and every port in cut.zone {
+          not (is_machine(plant, port.part) and lineup.has(port.part))
+        }
       }
     }
 

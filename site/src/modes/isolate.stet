@@ -128,7 +128,9 @@ view PartList(heading: Str, ids: [PartId], ...section) {
         <li>
           <div>{part.title()}</div>
           if part.is_seized {
-            <small class="warning">{wording.stuck_position(part.is_normally_on)}</small>
+            <small>
+              <strong class="warning">{wording.stuck_position(part.is_normally_on)}</strong>
+            </small>
           } else if part.kind.is_operated() {
             <small class="muted">
               "normally {wording.position(part.kind, part.is_normally_on)}"

@@ -27,7 +27,7 @@ It's written in Stet, whose pages are experimental, and it has been tried only i
 - **Procedures.** Play one, or press Record and click its steps in order. Steps can be reordered, given notes and printed as a checklist. If a step is supposed to drain, press "It's meant". To record the job itself, press "Add a work step" and click any part.
 - **Practice.** Do a procedure from memory. A wrong click shows what it would have done. Valves that follow one another can be done in any order that still passes. But the plant has to be just as it was recorded at each step that's meant to drain, and wherever a run of valves turns from going out to coming back, as when two are closed for a job and then reopened. At a work step, press "Do the work".
 - **Isolate.** Click a part to see what to stop and which valves to close, and save that as a procedure. If the drawing or its steps change so that it no longer isolates the part, it's marked out of date, and can't be practiced. "Plan the repair" lays out the whole job, with any changeover and the way back, and that can be saved as an ordinary procedure.
-- **Draw.** Add parts, drag them, and join their dots with pipes. A part that's put on a pipe is cut into it. Pipes that only cross aren't joined. An arrow key moves a part to the next cell that has room.
+- **Draw.** Add parts, drag them, and join their dots with pipes. A part that's put on a pipe is cut into it. Pipes that only cross aren't joined. An arrow key moves a part to the next cell that has room. A valve's "Seized" switch marks it in every tab, with a cross and the word.
 
 The Plant room menu saves everything to a file, opens one, or starts a blank sheet. Undo takes back the last change to the drawing or the procedures, whichever tab is showing, and lasts until a reload or a save in another browser tab. Press ? for the keys.
 
@@ -43,8 +43,10 @@ These hold for every drawing and lineup. The proofs are about calls that return,
 - **A lineup's faults are exactly** the running pumps and dosers with no water moving through them, draining if a pool has an open path to a drain that its mark doesn't excuse, and dirty water if the moving water meets rule 3. The path that's shown is such a path, and the filter that's named is being washed. "It's meant" offers "draining the pool" only if no single backwash or rinse would do. (faults.stet, washing.stet)
 - **A mark never excuses a pool that it wasn't given for, and "draining the pool" never excuses another valve,** however the drawing and the lineup have changed since. A mark has exactly the pools that could drain when it was given, and "draining the pool" has exactly the valves that were open. Another valve is a fault if it's on any open path to a drain that doesn't come back on itself. It isn't one if water has to pass the same joint on its way to the valve and on its way from there to a drain. (faults.stet, detours.stet)
 - **A recorded click never makes a mark.** A new step has the mark of the one before, or none. "It's meant" mends its own step's draining and spoils no other's. It changes only marks, from its own step on, and gives only the mark for its own step's lineup. (procedure.stet)
-- **A procedure passes just when** there are no faults at its start or after any of its steps, every step's part is still on the drawing, every work step's part is isolated then, and it ends with no pool open to a drain. Each step's picture is the lineup that the steps so far have left, and its tick or warnings are for that lineup and that step's own mark. (procedure.stet)
-- **An isolation list cuts every drawn path between the part and any other pool or drain,** and has only the nearest valves, never the part itself. When the answer is that none can, there is such a path with no other valve on it. (isolation.stet)
+- **A procedure passes just when** there are no faults at its start or after any of its steps, every step's part is still on the drawing, every work step's part is isolated then, neither its start nor a step asks for a seized valve's other position, and it ends with no pool open to a drain. Each step's picture is the lineup that the steps so far have left, and its tick or warnings are for that lineup and that step's own mark. (procedure.stet)
+- **A seized valve is in its normal position in every picture of a procedure,** and no switch or change to normal running moves it. A step or a start has the fault "Seized valve" just when it asks for the other position, whatever its mark. In a procedure that passes, every part goes where it's asked to. That each tab draws such a lineup is only tested. (lineup.stet, procedure.stet)
+- **No isolation list has a valve that's seized open, and no step of its procedure or of a plan asks for a seized valve's other position.** (isolation.stet, shutdown.stet, changeover.stet, repair.stet)
+- **An isolation list cuts every drawn path between the part and any other pool or drain,** and has only the nearest valves that aren't seized open, never the part itself. When the answer is that none can, there is such a path on which every other valve, if any, is seized open. (isolation.stet)
 - **An isolation list names every pump and doser that's shut in with the part,** normally running or not, and its procedure has a step that stops each. (shutdown.stet)
 - **An isolation's procedure, done from normal running, ends with every listed valve closed,** and no pump or doser running that's shut in with the part. It stops dosers, then pumps, and then closes valves. It opens and starts nothing. It isn't proved to pass, so it gets a verdict like any other. (shutdown.stet)
 - **A saved isolation is out of date just when** its part has gone, or there's no step after which the valves that its own steps have closed cut every drawn path to the part. This covers only a procedure that records its part, which one that was written by hand or by an older build doesn't. (shutdown.stet)
@@ -65,10 +67,11 @@ A changeover that the search proposes is judged as a whole plan, and isn't shown
 - **Which of the open pipes water is pushed along, and which way.** A simple pressure model decides that (pressure.stet), so it has the last word on dirty water, and on a pump or a doser that isn't in a dead leg. On generated plants of up to 19 parts, the flow is compared with an exact model of the same physics (exact_flow.tests), and a lone pump with an open way and no short circuit has to move water. Larger plants have only a few cases worked by hand. A very small flow counts as none, so the far end of a manifold with about 20 branches side by side, or 14 that run to a drain, is shown still, and a doser there is a fault.
 - Where a run of valves turns round in Practice, that it accepts every other order that passes, and that leaving out the steps that only confirm a position leaves a procedure passing. In a run of more than eight valves, its search may give up and refuse an unusual order that would have passed.
 - Which pumps and dosers outside an isolation have to be stopped, including the normally stopped ones that couldn't safely be running, and that no others are.
-- **That a plan has the best changeover, or that there's none when the page says so,** which parts a changeover switches, and the order of a plan's steps. On generated plants of up to about 30 parts, the search is compared with trying every changeover in every order (repair.tests). Nine plants of about 100 parts have answers worked by hand (changeover.tests), and a plan for each took under a second in Chromium.
+- **That a plan has the best changeover, or that there's none when the page says so,** which of the parts that aren't seized a changeover switches, and the order of a plan's steps. On generated plants of up to about 30 parts, with and without seized valves, the search is compared with trying every changeover in every order (repair.tests). Nine plants of about 100 parts have answers worked by hand (changeover.tests), and a plan for each took under a second in Chromium.
 - That no step changes places across a work step in Practice, and that its locks alone keep a work step's part isolated.
+- That a click on a seized valve records no step and is a slip in Practice, and that a plan with no other pool to keep running isn't said to keep any.
 - That a sound room reads back as it was saved, and that very large ids cause no panic.
-- That an older room's marks take their own steps' pools and valves.
+- That an older room's marks take their own steps' pools and valves, and that none of its valves is seized.
 - That Operate keeps and drops its mark as a recording does, and that Operate and Isolate let go of a part whose id has come to mean another.
 - That "It's meant" reaches all the steps that it should, which of several paths a warning shows, which color the water gets, the routes of pipes, reordering steps, Undo, and all that the page draws and says, including which lineup each tab shows.
 
@@ -80,13 +83,16 @@ A changeover that the search proposes is judged as a whole plan, and isn't shown
 - Water that only goes round a closed loop isn't flow, even if the loop hangs from a tee or a drain that a stream runs through. A side stream between two tees is flow, and so is a loop with both ends on one dot of a pool. An end with no pipe is capped.
 - There's one warning of draining and one of dirty water at a time, however many paths there are. The outline of dirty water runs to the pool from the filter, or else from the pump.
 - A pump with an open way can still be blocked, if other pumps hold it back or all of its water comes straight back to it.
-- A saved room is refused if its parts overlap or share a tag, a step names a part that never existed, or its ids have run past 2^53. The page then shows the example, and offers to save the refused room to a file until the first change replaces it.
+- A saved room is refused if its parts overlap or share a tag, a step names a part that never existed, anything but a valve is seized, or its ids have run past 2^53. The page then shows the example, and offers to save the refused room to a file until the first change replaces it.
 - Isolation trusts neither one-way valves nor stopped pumps, and cuts paths from drains as well as pools. So the last valve before a drain can't be isolated. A normally running machine is listed only if it's shut in or would lose its flow. A fault that's there anyway lists every normally stopped one, since any fault does.
 - **Ties between changeovers** of the same size go to the one with the part that was drawn first, then the next, and so on. Its valves, and then its pumps, are switched in the order that they were drawn. If that order wouldn't keep the pools running, it's the first one that would.
 - The search for a changeover stops after a fixed amount of work, so a drawing gets the same plan on any device. It gives up when many changeovers look possible from the pipework and then fail, such as a cross-connection that mixes two pools, in a circuit with some 15 or more other bypasses.
 - One pool's water reaches another if it's moving there, and a way ends at the first pool that it reaches. A plan may do that only from and to the same pools as normal running. If normal running has a fault, no plan keeps the pools running.
 - A saved plan doesn't remember that it kept the pools running. After a change to the drawing it's checked like any procedure, so plan it again to see that.
 - In Practice, each press of "Do the work" that's out of turn is a slip. Its warning is about the next work step's part, or the last one's if the work is done.
+- Each click on a seized valve in Practice is a slip, even straight after another. Changing a seized valve's normal position in Draw changes where it's stuck.
+- A valve that's seized open is named under "Shut in along with it", or as the reason that nothing can isolate the part. A saved isolation that closes it fails, and is out of date unless its other valves still cut every path.
+- For rule 2, a machine's own isolating valves are those on its own list, which goes past any that's seized open. One that's seized shut isn't opened, so a standby pump behind it is listed.
 - There are no flow rates, pressures or times. It's a training aid, and is only as right as its drawing.
 
 ## The code

@@ -26,7 +26,7 @@ It's written in Stet, whose pages are experimental, and it has been tried only i
 - **Operate.** Click valves, pumps and dosers. Moving water is colored, and any fault is named at once. A part goes back to its normal position if it's changed in Draw.
 - **Procedures.** Play one, or press Record and click its steps in order. Steps can be reordered, given notes and printed as a checklist. If a step is supposed to drain, press "It's meant". To record the job itself, press "Add a work step" and click any part.
 - **Practice.** Do a procedure from memory. A wrong click shows what it would have done. Valves that follow one another can be done in any order that still passes. But the plant has to be just as it was recorded at each step that's meant to drain, and wherever a run of valves turns from going out to coming back, as when two are closed for a job and then reopened. At a work step, press "Do the work".
-- **Isolate.** Click a part to see what to stop and which valves to close, and save that as a procedure. If the drawing or its steps change so that it no longer isolates the part, it's marked out of date, and can't be practiced. "Plan the repair" lays out the whole job, with any changeover and the way back, and that can be saved as an ordinary procedure.
+- **Isolate.** Click a part to see what to stop and which valves to close, and save that as a procedure. If the drawing or its steps change so that its valves no longer cut every path to the part, it's marked out of date, and can't be practiced. "Plan the repair" lays out the whole job, with any changeover and the way back, and that can be saved as an ordinary procedure.
 - **Draw.** Add parts, drag them, and join their dots with pipes. A part that's put on a pipe is cut into it. Pipes that only cross aren't joined. An arrow key moves a part to the next cell that has room. A valve's "Seized" switch marks it in every tab, with a cross and the word.
 
 The Plant room menu saves everything to a file, opens one, or starts a blank sheet. Undo takes back the last change to the drawing or the procedures, whichever tab is showing, and lasts until a reload or a save in another browser tab. Press ? for the keys.
@@ -35,26 +35,55 @@ The Plant room menu saves everything to a file, opens one, or starts a blank she
 
 ### Proved
 
-These hold for every drawing and lineup. The proofs are about calls that return, and don't rule out a panic or a hang. They take each kind of part to be as part.stet describes it, and they stop at the values that the views are given.
+These hold for every drawing and every lineup, which is the position of all the valves, pumps and dosers. They share four limits:
 
-- **Water never crosses a closed valve, or goes backward through a one-way valve.** It keeps to what's drawn, and wherever it moves it has an open path from a pool, and one on to a pool or a drain. The water that the diagram is given to color is exactly that water. (flow.stet, scene.stet)
-- **No water moves in a dead leg or a closed loop,** which is any open pipework that's joined to the pools and drains through one joint at most. A pump or a doser that's running in one, or with no open path in or out, is always a fault. (loops.stet, flow.stet, faults.stet)
-- **If the pressure model pushes water along a whole open route** from a pool to a pool or a drain, all of that route flows, and no pump or doser on it is a fault. That the model pushes any water at all is only tested. (flow.stet, faults.stet)
-- **A lineup's faults are exactly** the running pumps and dosers with no water moving through them, draining if a pool has an open path to a drain that its mark doesn't excuse, and dirty water if the moving water meets rule 3. The path that's shown is such a path, and the filter that's named is being washed. "It's meant" offers "draining the pool" only if no single backwash or rinse would do. (faults.stet, washing.stet)
-- **A mark never excuses a pool that it wasn't given for, and "draining the pool" never excuses another valve,** however the drawing and the lineup have changed since. A mark has exactly the pools that could drain when it was given, and "draining the pool" has exactly the valves that were open. Another valve is a fault if it's on any open path to a drain that doesn't come back on itself. It isn't one if water has to pass the same joint on its way to the valve and on its way from there to a drain. (faults.stet, detours.stet)
-- **A recorded click never makes a mark.** A new step has the mark of the one before, or none. "It's meant" mends its own step's draining and spoils no other's. It changes only marks, from its own step on, and gives only the mark for its own step's lineup. (procedure.stet)
-- **A procedure passes just when** there are no faults at its start or after any of its steps, every step's part is still on the drawing, every work step's part is isolated then, neither its start nor a step asks for a seized valve's other position, and it ends with no pool open to a drain. Each step's picture is the lineup that the steps so far have left, and its tick or warnings are for that lineup and that step's own mark. (procedure.stet)
-- **A seized valve is in its normal position in every picture of a procedure,** and no switch or change to normal running moves it. A step or a start has the fault "Seized valve" just when it asks for the other position, whatever its mark. In a procedure that passes, every part goes where it's asked to. That each tab draws such a lineup is only tested. (lineup.stet, procedure.stet)
-- **No isolation list has a valve that's seized open, and no step of its procedure or of a plan asks for a seized valve's other position.** (isolation.stet, shutdown.stet, changeover.stet, repair.stet)
-- **An isolation list cuts every drawn path between the part and any other pool or drain,** and has only the nearest valves that aren't seized open, never the part itself. When the answer is that none can, there is such a path on which every other valve, if any, is seized open. (isolation.stet)
-- **An isolation list names every pump and doser that's shut in with the part,** normally running or not, and its procedure has a step that stops each. (shutdown.stet)
-- **An isolation's procedure, done from normal running, ends with every listed valve closed,** and no pump or doser running that's shut in with the part. It stops dosers, then pumps, and then closes valves. It opens and starts nothing. It isn't proved to pass, so it gets a verdict like any other. (shutdown.stet)
-- **A saved isolation is out of date just when** its part has gone, or there's no step after which the valves that its own steps have closed cut every drawn path to the part. This covers only a procedure that records its part, which one that was written by hand or by an older build doesn't. (shutdown.stet)
-- **A work step never passes while a drawn path to its part is uncut, or a machine that's shut in with it is running,** whatever its mark, and it's "Not isolated" only then. It switches nothing. Its warning has such a path, or else exactly those machines. The list to lock off has exactly the closed valves with one end in the shut-in pipework, and the pumps and dosers in it. (work.stet, procedure.stet)
-- **Every plan has a work step, has its part isolated there, and starts and ends in normal running.** It isn't proved to pass, so it gets a verdict like any other. (repair.stet)
-- **A plan that's said to keep the pools running passes, keeps every normally filtered pool but the part filtered throughout,** and sends no pool's water to another that doesn't normally get it. The pools that a plan names as unfiltered are exactly those that lose their filtering at some step. All of this is given the flow, whose direction comes from the pressure model. Finding the changeover is only tested. (repair.stet, circulation.stet)
-- **Practice accepts a click only as part of an order that passes, and that ends in the recorded lineup.** Only valves change places, work is done in its recorded place and lineup, and each step that's meant to drain has its recorded lineup. If the order so far passes, the step that a hint gives is accepted. "Do the work" is accepted only when a work step is next, and its part is isolated. (drill.stet)
-- **No edit to the drawing uses a part's id again,** or changes its kind, and every pipe joins two parts that exist. Undo, a file and another tab aren't edits, and can bring an id back. A saved room is read only if its procedures name no id that a new part could be given. (plant.stet, room.stet)
+- They're about the answers that the page works out. That it draws and words them rightly is only tested, and the proofs don't rule out a panic or a hang.
+- They take each kind of part to be as part.stet describes it.
+- **Where water is pushed isn't proved.** A pressure model decides that, and blocked pumps, dosing without flow, dirty water and "keeps the pools running" all rest on it. It's known to be wrong when two circuits share a pool, where it can miss dosing without flow (REVIEWS.md, bug 1).
+- **A path never goes in at one dot of a pool and out at the other.** So a pool that empties through another pool may not count as draining (REVIEWS.md, bug 2).
+
+**Water**
+
+- **Water never crosses a closed valve, or goes backward through a one-way valve.** It keeps to what's drawn. Wherever it moves, it has an open path from a pool, and one on to a pool or a drain. The diagram is given exactly that water to color. (flow.stet, scene.stet)
+- **No water moves in a dead leg or a closed loop.** That's any open pipework that's joined to the pools and drains by one joint at most, other than a pool's dot. A pump or a doser that's running in one, or with no open path in or out, is always a fault. (loops.stet, flow.stet, faults.stet)
+- **If the pressure model pushes water along a whole open route** from a pool to a pool or a drain, all of that route flows, and no pump or doser on it is blamed. (flow.stet, faults.stet)
+
+**Faults and marks**
+
+- **A lineup has just these faults:** a running pump or doser with no water moving through it, an open path from a pool to a drain that the mark doesn't excuse, and dirty water as in rule 3. The warning is given such a path, or a filter that's being washed. (faults.stet, washing.stet)
+- **A mark excuses only the pools that could drain when it was given,** however the drawing and the lineup have changed since. "Draining the pool" also excuses only the valves that were open then. Any other valve on an open path to a drain is a fault, unless it opens only onto a dead end. (faults.stet, detours.stet)
+- **A recorded click never makes a mark.** A new step has the mark of the one before, or none. (procedure.stet)
+- **"It's meant" clears its own step's draining fault, and gives no other step one.** It changes only marks, from its own step on, and gives them all the mark for its own step's lineup. It offers "draining the pool" only if no single backwash or rinse would do. This says nothing of dirty water: replacing a mark of rinsing can clear that warning too. (procedure.stet, faults.stet)
+
+**Procedures**
+
+- **A procedure passes just when** neither its start nor any step has a fault, and it ends with no pool open to a drain. Besides a lineup's faults, those are a part that has left the drawing, work on a part that isn't isolated, and asking for a seized valve's other position. (procedure.stet)
+- **Each step's picture is the lineup that the steps so far have left.** Its tick or warnings are for that lineup and that step's own mark. (procedure.stet)
+- **A seized valve is in its normal position in every picture of a procedure,** whatever the start and the steps ask for. They have the fault "Seized valve" just when they ask for its other position, under any mark. In a procedure that passes, every part goes where it's asked to. (lineup.stet, procedure.stet)
+- **A work step is "Not isolated" just when a drawn path to its part is uncut, or a pump or a doser that's shut in with it is running,** under any mark. Its warning is given such a path, or else exactly those machines. It switches nothing. Its list to lock off has exactly the closed valves at the edge of the shut-in pipework, and the pumps and dosers within it. (work.stet, procedure.stet)
+
+**Isolations and plans**
+
+- **An isolation list cuts every drawn path between the part and any other pool or drain.** It has only the nearest valves that aren't seized open, and never the part itself. When the answer is that none can, there is such a path with no other valve that can be closed. (isolation.stet)
+- **The list names every pump and doser that's shut in with the part,** normally running or not. (shutdown.stet)
+- **A list that's saved as a procedure stops all of those, and ends with every listed valve closed.** It stops dosers, then pumps, and then closes valves. It opens and starts nothing. (shutdown.stet)
+- **No step of a new list or plan asks for a seized valve's other position.** (isolation.stet, shutdown.stet, changeover.stet, repair.stet)
+- **A saved isolation is out of date just when** its part has gone, or its steps never close enough valves at once to cut every drawn path to the part. Pumps and dosers don't count, so it stays in date if a new one is drawn that it doesn't stop. One that was recorded by hand, or saved by an older build, is never out of date. (shutdown.stet)
+- **Every plan has a work step, has its part isolated there, and starts and ends in normal running.** (repair.stet)
+- **A plan that's said to keep the pools running passes, and keeps every normally filtered pool but the part filtered throughout.** It sends no pool's water to another that doesn't normally get it. The pools that a plan names as unfiltered are exactly those, apart from the part, that lose their filtering at some step. (repair.stet, circulation.stet)
+
+Following a list, or any other plan, can still cause a fault on the way. A plan shows its verdict, but a list gets one only when it's saved as a procedure.
+
+**Practice**
+
+- **A click is accepted only as part of an order that passes, and that ends in the recorded lineup.** If the order so far passes, the step that a hint gives is accepted. (drill.stet)
+- **Only valves change places.** Work, and each step that's meant to drain, is done in the same lineup whatever the order. "Do the work" is accepted only when a work step is next, and its part is isolated. (drill.stet)
+
+Practice first leaves out the steps that only confirm a position, and these rules are about the steps that are left. Those are proved to start and end as recorded, and to include every work step. That all the other steps are kept, in their order, is only tested.
+
+**The drawing**
+
+- **No edit to the drawing gives a new part an old part's id,** which is how a step names its part. No edit changes a part's kind, and every pipe joins two parts that exist. Undo, opening a file and a save in another browser tab aren't edits, and can bring an id back. A saved room is read only if its procedures name no id that a new part could be given. (plant.stet, room.stet)
 
 ### Checked as the page runs
 
@@ -64,7 +93,7 @@ A changeover that the search proposes is judged as a whole plan, and isn't shown
 
 ### Only tested
 
-- **Which of the open pipes water is pushed along, and which way.** A simple pressure model decides that (pressure.stet), so it has the last word on dirty water, and on a pump or a doser that isn't in a dead leg. On generated plants of up to 19 parts, the flow is compared with an exact model of the same physics (exact_flow.tests), and a lone pump with an open way and no short circuit has to move water. Larger plants have only a few cases worked by hand. A very small flow counts as none, so the far end of a manifold with about 20 branches side by side, or 14 that run to a drain, is shown still, and a doser there is a fault.
+- **Whether water is pushed at all, along which of the open pipes, and which way.** A simple pressure model decides that (pressure.stet), so it has the last word on dirty water, and on a pump or a doser that isn't in a dead leg. On generated plants of up to 19 parts, the flow is compared with an exact model of the same physics (exact_flow.tests), and a lone pump with an open way and no short circuit has to move water. Larger plants have only a few cases worked by hand. A very small flow counts as none, so the far end of a manifold with about 20 branches side by side, or 14 that run to a drain, is shown still, and a doser there is a fault.
 - Where a run of valves turns round in Practice, that it accepts every other order that passes, and that leaving out the steps that only confirm a position leaves a procedure passing. In a run of more than eight valves, its search may give up and refuse an unusual order that would have passed.
 - Which pumps and dosers outside an isolation have to be stopped, including the normally stopped ones that couldn't safely be running, and that no others are.
 - **That a plan has the best changeover, or that there's none when the page says so,** which of the parts that aren't seized a changeover switches, and the order of a plan's steps. On generated plants of up to about 30 parts, with and without seized valves, the search is compared with trying every changeover in every order (repair.tests). Nine plants of about 100 parts have answers worked by hand (changeover.tests), and a plan for each took under a second in Chromium.

@@ -53,7 +53,7 @@ These hold for every drawing and every lineup, which is the position of all the 
 - **A lineup has just these faults:** a running pump or doser with no water moving through it, an open path from a pool to a drain that the mark doesn't excuse, and dirty water as in rule 3. The warning is given such a path, or a filter that's being washed. (faults.stet, washing.stet)
 - **A mark excuses only the pools that could drain when it was given,** however the drawing and the lineup have changed since. "Draining the pool" also excuses only the valves that were open then. Any other valve on an open path to a drain is a fault, unless it opens only onto a dead end. (faults.stet, detours.stet)
 - **A recorded click never makes a mark.** A new step has the mark of the one before, or none. (procedure.stet)
-- **"It's meant" clears its own step's draining fault, and gives no other step one.** It changes only marks, from its own step on, and gives them all the mark for its own step's lineup. It offers "draining the pool" only if no single backwash or rinse would do. This says nothing of dirty water: replacing a mark of rinsing can clear that warning too. (procedure.stet, faults.stet)
+- **"It's meant" clears its own step's draining fault, and gives no other step one.** It changes only marks, from its own step on, and the only mark that it gives is the one for its own step's lineup. It offers "draining the pool" only if no single backwash or rinse would do. This says nothing of dirty water: replacing a mark of rinsing can clear that warning too. (procedure.stet, faults.stet)
 
 **Procedures**
 
@@ -72,7 +72,7 @@ These hold for every drawing and every lineup, which is the position of all the 
 - **Every plan has a work step, has its part isolated there, and starts and ends in normal running.** (repair.stet)
 - **A plan that's said to keep the pools running passes, and keeps every normally filtered pool but the part filtered throughout.** It sends no pool's water to another that doesn't normally get it. The pools that a plan names as unfiltered are exactly those, apart from the part, that lose their filtering at some step. (repair.stet, circulation.stet)
 
-Following a list, or any other plan, can still cause a fault on the way. A plan shows its verdict, but a list gets one only when it's saved as a procedure.
+A list can still cause a fault on the way, and so can a plan that isn't said to keep the pools running. A plan shows its verdict, but a list gets one only when it's saved as a procedure.
 
 **Practice**
 

@@ -45,3 +45,47 @@ Each of these follows README.md or the claims, and could still hurt someone.
 4. **Should Practice ask for the steps that confirm a position?** Save the list for F1, which has eight steps. Clicking D1, P1, V6 and V7 is "A clean run", so a trainee never learns to make sure of P2, V8, V9 and V10.
 5. **Should a step say that its valve is seized shut?** Flag V9. The plan for F1 has "Close V9 Backwash inlet" and "Lock off V6, V7, V8, V9 and V10", and never says that V9 is seized. Someone who follows it may try the handle.
 6. **Is a false alarm on a long manifold acceptable?** A doser on the last of 20 branches side by side gets "Dosing without flow". With 18 it doesn't.
+
+## 2027-01-08, at e7910aa
+
+This review looked where the one above didn't: what the diagram draws and where a click lands, filters in series, a balance tank, printing, touch and keys. I drove the page in Chromium, from tests that aren't committed. I found three more bugs. Bugs and questions are numbered on from those above, which are all still open.
+
+These held up: a 72-step checklist printed to PDF in dark mode, drawing by touch at a phone's size, keys pressed behind a dialog or a menu, odd text through a reload, removing a step and recording it again, undoing two replaced rooms, a second tab that deletes what's being recorded, and recording while storage is full. On 797 generated plants with no fault in normal running, none of 3,479 isolation lists ended with a pump or a doser running dry.
+
+### Bug 3. With two filters in series, a rinse is put down to the wrong filter
+
+"It's meant" offers to rinse whichever filter was drawn first, and there's no way to name the other. So dirty water is missed, or reported when there's none.
+
+**a. A missed fault.** In the example, cut a filter F2 into the pipe from V7 to T8, and a one-way valve into the pipe from T9 to D1. Give F2 a rinse valve: a normally closed V15, piped between T8 and T7. Record "open V15", press "It's meant", and record "close V15". The pump runs and the pool's return stays open throughout.
+
+- Right: "It's meant: rinsing F2", and then "Dirty water to the pool", by rule 3. V15 is at F2's outlet, and F2 is the last filter on the way to the pool. Without F2, opening the same V15 and pressing "It's meant" does give that fault, for F1.
+- Seen: the only button is "It's meant: rinsing F1". The page then says "No faults. Water is going through F1 and through F2 to Main pool and Drain", and the procedure passes. Its step reads "Meant to be rinsing F1".
+
+**b. A false alarm.** On a blank sheet, draw F1 before F2, and pipe Pool, V1, P1, F1, T1, V2, F2, T2, V3, T3, NRV1, Pool. Add a bypass T1, V4, T3, and a rinse line T2, V5, Drain. All but V5 are normally open or running. In Operate, close V3, open V5 and press "It's meant".
+
+- Right: no faults. F2's water goes only to the drain, and the pool gets F1's through the bypass.
+- Seen: "It's meant: rinsing F1", and then "Dirty water to the pool. F1 is being washed into Pool."
+- The same pipework with F2 drawn first gives "rinsing F2" and "No faults". Going on to close V4 and open V3 is then rightly "Dirty water", where with F1 drawn first it's "No faults".
+
+### Bug 4. The diagram shows water running through a closed valve
+
+In the example, lay one pipe from T5 to T9, and go to Operate.
+
+- Right: the pipe is drawn clear of the parts that it doesn't join. SPEC.md says that water never crosses a closed valve, and the picture is what a trainee learns from.
+- Seen: the pipe is drawn along V9's own pipe, in at one end of V9 and out at the other. So colored, moving water runs straight through V9, which is shown closed, under "No faults". The pipe seems to start at V9, so Isolate's list for F1, which rightly has V12, V13 and V14, doesn't match the picture either.
+- A pipe from T6 to V13's outlet likewise carries water across the closed V8. Of the 1,480 single pipes that can be added to the example, 49 are drawn through the middle of a part that they don't join. Many of those parts are tees or the drain, where it looks like a joint. Draw gives no warning, and a route can't be moved by hand.
+
+The flow that's worked out is right, and only the picture is wrong.
+
+### Bug 5. A click on one valve switches its neighbor
+
+In Draw, put a valve V15 on an empty part of the sheet, and then V16 two cells to its left. Turn both upright, as on a manifold, and type "Shallow end return" under "What it's for" for V16. In Operate, click the lower half of V15's symbol.
+
+- Right: V15 closes, since that's the valve that was clicked.
+- Seen: V16 closes, and V15 stays open. V16's name is written across V15, and a click anywhere on that line of text goes to V16, starting just below V15's middle.
+
+### For the owner to decide
+
+7. **Should a pool that's filtered by way of a balance tank count as filtered?** A tank can only be drawn as a pool. In the example, replace the pipe from Main pool to V1 with Main pool, Tank, V1. Operate says "Water is going through F1 to Main pool", but by rule 8 neither pool is filtered. So the plan for P1 never starts P2, and the plan for H1 never opens V13. Each stops the whole plant and says "Passes", with no word that a pool goes unfiltered.
+8. **Should a supervisor be able to say "draining the pool" when a rinse would also fit?** In bug 3a without F2, V15 could be a valve for dumping some filtered water while the plant runs. The only mark on offer is "rinsing F1", which makes it dirty water, so that job can't be recorded as passing.
+9. **Should a procedure fail when a part in its start is removed?** Record "Stop D1" from a start with V13 open, and remove V13. The procedure still passes, and now reads "Begin from normal running". A step that names a removed part fails with "Missing part". So replacing a valve silently drops it from the start of a checklist.

@@ -1,8 +1,10 @@
 import json
 import test_tabs { BrowserTab, css, open_tab, role, wait }
 import ../rules/room { Room }
-import ../rules/sketch { sketch }
-import ./actions { click_parts, lay_pipe, open_mode, part, store_plant, toggle_seized }
+import ../rules/sketch { example_with, sketch }
+import ./actions {
+  click_parts, lay_pipe, open_mode, part, start_recording, store_plant, toggle_seized,
+}
 
 with test_tabs
 
@@ -250,4 +252,21 @@ test "a valve goes back to its normal position when it seizes, and a click only 
   expect tab.attribute(part("V13"), "aria-pressed") == "false"
   click_parts(tab, "V13")
   expect tab.attribute(part("V13"), "aria-pressed") == "true"
+}
+
+test "a doser whose own pump has stopped is a fault, though its pool has another circuit running" {
+  set_time_limit(120s)
+  (pump, doser, wet_pipes) = each(("P3", "D2", 23), ("P1", "D1", 3))
+  tab = open_tab("/")
+  store_plant(tab, example_with(["Main P3 D2 Main"], normally_on: "P3 D2"))
+  expect tab.texts(css(".finding strong")) == ["No faults."] and tab.count(css(".water")) == 26
+  click_parts(tab, pump)
+  expect tab.texts(css(".finding"))
+    == ["Dosing without flow. {doser} is putting chemical into still water."]
+  expect tab.count(css(".water")) == wet_pipes
+
+  tab.click(role(:tab, "Procedures"))
+  start_recording(tab, "Stop the pump")
+  click_parts(tab, pump)
+  expect tab.texts(css(".verdict")) == ["Fails at step 1."]
 }

@@ -1,6 +1,7 @@
 import test_tabs { BrowserTab, css, role }
 import ../rules/example { example_room }
-import ../rules/sketch { extended }
+import ../rules/plant { Plant }
+import ../rules/sketch { example_with, extended }
 import ./actions {
   add_part, choose, click_parts, lay_pipe, open_mode, part, store_plant, toggle_seized,
 }
@@ -188,4 +189,33 @@ test "a valve that's seized shut is locked off with the rest" {
   toggle_seized(tab, "V9", then: "Isolate")
   plan_for(tab, "F1")
   expect tab.texts(css(".verdict, .lock-off")) == [passes, "Lock off V6, V7, V8, V9 and V10."]
+}
+
+test "a water feature's pump can't stand in for the duty pump" {
+  set_time_limit(120s)
+  tab = open_mode("Draw")
+  store_plant(tab, example_with(["P3"], normally_on: "P3"))
+  lay_pipe(tab, "Main pool inlet", "P3 inlet")
+  lay_pipe(tab, "P3 outlet", "Main pool outlet")
+  tab.click(role(:tab, "Isolate"))
+  plan_for(tab, "P1")
+  expect steps_shown(tab)
+    == "Open V4, Open V5, Start P2, Stop P1, Close V2, Close V3, Work on P1, Open V3, Open V2, Start P1, Stop P2, Close V5, Close V4"
+  expect tab.texts(css(".plan .alert")) == ["This plan keeps the pools running.", passes]
+}
+
+test "one of a pool's two filter circuits can be stopped and repaired while the other runs" {
+  set_time_limit(120s)
+  circuits = ["Pool V1 P1 V2 F1 D1 Pool", "Pool V3 P2 V4 F2 D2 Pool"]
+  tab = open_mode("Operate")
+  store_plant(tab, extended(Plant(), circuits, normally_on: "V1 P1 V2 D1 V3 P2 V4 D2"))
+  click_parts(tab, "D2 P2")
+  expect tab.texts(css(".finding")) == ["No faults. Water is going through F1 to Pool."]
+  expect tab.count(css(".water")) == 6
+
+  tab.click(role(:tab, "Isolate"))
+  plan_for(tab, "P2")
+  expect steps_shown(tab)
+    == "Stop D2, Stop P2, Close V3, Close V4, Work on P2, Open V4, Open V3, Start P2, Start D2"
+  expect tab.texts(css(".plan .alert")) == ["This plan keeps the pools running.", passes]
 }

@@ -1,5 +1,6 @@
 // Small plants for tests, written as chains of tags.
 import random { Rng }
+import ./example { example_room }
 import ./lineup { Lineup, open_links, ports_of }
 import ./part { Cell, Kind, Part, columns, rows }
 import ./plant { Link, PartId, Plant, Port, inlet, outlet }
@@ -60,6 +61,16 @@ pub fn extended(take plant: Plant, chains: [Str], normally_on: Str = "") -> Plan
   }
 
   for part in on(plant, normally_on) { plant.set_normally_on(part, true) }
+  plant
+}
+
+// The example's plant with more chains, in which its "Main pool" is written "Main".
+pub fn example_with(chains: [Str], normally_on: Str = "") -> Plant {
+  var plant = example_room().plant
+  pool = id(plant, "Main pool")
+  plant.set_tag(pool, "Main")
+  plant = extended(plant, chains, normally_on: normally_on)
+  plant.set_tag(pool, "Main pool")
   plant
 }
 

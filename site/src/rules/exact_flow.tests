@@ -3,23 +3,16 @@
 // the one-way parts could be shut, and finds routes by listing them all.
 import ./sketch { Run }
 
-// Places 1 to 3 are the tees. A run leaves the pool by its outlet, and comes back to its inlet.
-const pool_outlet = 0
+// Places 1 to 3 are the tees. The pool is one place, since it's open water.
+const pool = 0
 const drain = 4
-const pool_inlet = 5
-const places = 6
-
-fn end_of(run: Run) -> Int {
-  if run.to == 0 { pool_inlet } else { run.to }
-}
-
-fn is_pool(place: Int) -> Bool { place == pool_outlet or place == pool_inlet }
+const places = 5
 
 // A way along the run that's at this position in the list.
 pub data Leg { run: Int, is_forward: Bool }
 
 fn Leg.ends(self, runs: [Run]) -> (Int, Int) {
-  (start, end) = (Int(runs[@run].from), end_of(runs[@run]))
+  (start, end) = (Int(runs[@run].from), Int(runs[@run].to))
   if @is_forward { (start, end) } else { (end, start) }
 }
 
@@ -38,16 +31,14 @@ fn is_one_way(run: Run) -> Bool { run.fitting is :one_way | :running_pump }
 
 // The legs that are on some route from the pool, back to it or to the drain, with no tee in it
 // twice.
-pub fn on_routes(runs: [Run], legs: [Leg]) -> Set<Leg> {
-  Set.of([pool_outlet, pool_inlet].flat_map(start => routes_on(runs, legs, [start], [])))
-}
+pub fn on_routes(runs: [Run], legs: [Leg]) -> Set<Leg> { Set.of(routes_on(runs, legs, [pool], [])) }
 
 fn routes_on(runs: [Run], legs: [Leg], visited: [Int], route: [Leg]) -> List<Leg> {
   var found = List<Leg>()
   for leg in legs {
     (from, to) = leg.ends(runs)
     if visited.last() != from or route.any(done => done.run == leg.run) { continue }
-    if is_pool(to) or to == drain {
+    if to == pool or to == drain {
       found += route + [leg]
     } else if not visited.has(to) {
       found += routes_on(runs, legs, visited + [to], route + [leg])
@@ -59,15 +50,15 @@ fn routes_on(runs: [Run], legs: [Leg], visited: [Int], route: [Leg]) -> List<Leg
 
 // Whether water can get from the end of this run back to its start, without going by the pool.
 pub fn is_short_circuited(runs: [Run], run: Int) -> Bool {
-  ways = open_legs(runs).map(leg => leg.ends(runs)).filter(way => not is_pool(way.0))
-  var reached = Set.of([end_of(runs[run])])
+  ways = open_legs(runs).map(leg => leg.ends(runs)).filter(way => way.0 != pool)
+  var reached = Set.of([Int(runs[run].to)])
   for _ in 0..places {
     for (from, to) in ways {
       if reached.has(from) { reached.add(to) }
     }
   }
 
-  reached.has(runs[run].from) and not is_pool(runs[run].from)
+  reached.has(runs[run].from) and runs[run].from != pool
 }
 
 // The legs that water is pushed along, apart from those in closed loops.
@@ -106,25 +97,29 @@ fn boost(run: Run) -> i128 {
 }
 
 fn Heads.push(self, run: Run) -> i128 {
-  @scaled[run.from] - @scaled[end_of(run)] + boost(run) * @scale
+  @scaled[run.from] - @scaled[run.to] + boost(run) * @scale
 }
 
-// What flows into each place equals what flows out, and Cramer's rule solves that. A run is three
-// links, so a pool conducts three times as well, and the drain a millionth as well as a pool.
+// In sixtieths of a link's. A run is three links long, and one more for each end that's in the pool.
+fn conductance(run: Run) -> i128 { [i128(20), 15, 12][[run.from, run.to].count(end => end == pool)] }
+
+// What flows into each place equals what flows out, and Cramer's rule solves that. No flow changes
+// the pool's head, which is zero. The drain conducts a millionth as well as a link.
 fn heads_with(runs: [Run]) -> Heads {
   var matrix = List.filled(places, List.filled(places, i128(0)))
   var supply = List.filled(places, i128(0))
   for run in runs {
-    for (here, there, sign) in [(Int(run.from), end_of(run), -1), (end_of(run), Int(run.from), 1)] {
-      weight: i128 = if here == drain { 1_000_000 } else { 1 }
+    for (here, there, sign) in [(run.from, run.to, -1), (run.to, run.from, 1)] {
+      if here == pool { continue }
+      weight = conductance(run) * if here == drain { 1_000_000 } else { 1 }
       matrix[here][here] += weight
       matrix[here][there] -= weight
       supply[here] += weight * sign * boost(run)
     }
   }
 
-  for end in [pool_outlet, pool_inlet, drain] + sealed_off(runs) { matrix[end][end] += 3 }
-  supply[drain] -= 3 * 1000
+  for end in [pool, drain] + sealed_off(runs) { matrix[end][end] += 60 }
+  supply[drain] -= 60 * 1000
   scaled = List.filled_by(places, column => {
     var replaced = copy matrix
     for row in 0..places { replaced[row][column] = supply[row] }
@@ -138,7 +133,7 @@ fn heads_with(runs: [Run]) -> Heads {
 fn sealed_off(runs: [Run]) -> List<Int> {
   var group = List.filled_by(places, place => if 1 <= place <= 3 { place } else { 0 })
   for run in runs {
-    (a, b) = (group[run.from], group[end_of(run)])
+    (a, b) = (group[run.from], group[run.to])
     group = group.map(it => if it == max(a, b) { min(a, b) } else { it })
   }
 

@@ -1,8 +1,9 @@
 import random
 import ./exact_flow { Leg, is_short_circuited, moving_legs, on_routes, open_legs }
+import ./lineup { drawn_links, lineup_with }
 import ./plant { backward, forward }
 import ./sketch {
-  Joint, Run, Runs, crossed, every_run, full_sheet, on, part_of_run, sketch, tangle,
+  Joint, Run, Runs, crossed, every_run, full_sheet, on, part_of_run, random_plant, sketch, tangle,
 }
 
 fn moving(chains: [Str], lineup: Str) -> Text {
@@ -166,4 +167,21 @@ test "a pump drives water round a full sheet of parts, unless any one valve is c
   closed = plant.find(each("V1", "V17", "V33"))
   expect closed is not none
   expect flow(plant, Set.of(plant.parts.keys().filter(id => id != closed))).is_empty()
+}
+
+test "a circuit flows just as it would with nothing else piped to its pools" (seed: Int) {
+  set_time_limit(120s)
+  var rng = random.new(seed)
+  plant = random_plant(edit rng, ["V", "P", "P", "F", "NRV"])
+  lineup = lineup_with(plant, Map())
+  together = flow(plant, lineup)
+  short_of_pools = drawn_links(plant).filter(link => not plant.is_a(link.to.part, :pool))
+  others = plant.parts.keys().filter(id => not plant.is_a(id, :pool))
+  for id in others {
+    circuit = explore(short_of_pools, plant.ports(id)).keys().map(port => port.part)
+    var alone = copy plant
+    for other in others.filter(it => not circuit.has(it)) { alone.remove(other) }
+    expect together.filter(link => circuit.has(link.from.part) or circuit.has(link.to.part))
+      == flow(alone, lineup)
+  }
 }

@@ -20,6 +20,7 @@ It's written in Stet, whose pages are experimental, and it has been tried only i
 8. **A plan keeps the pools running** if it passes, each normally filtered pool but the part is filtered after every step, and no step has one pool's water reaching another unless normal running has. A pool is filtered while water that leaves it goes forward through a filter and comes back, without passing another pool. The plan has the changeover with the fewest switches that does this, from none up to four. If there's none, it has no changeover, and the page names the pools that go unfiltered. If the search gives up, the page says that, and not that there's no way. The page doesn't say that a plan keeps the pools running when no pool but the part is normally filtered.
 9. **A seized valve is stuck in its normal position,** in every tab and at every step. A click on it switches and records nothing, and the page says that it's seized. In Practice that click is a slip. A step or a start that asks for its other position has the fault "Seized valve", which no mark excuses, and the valve stays put. A step that asks for the position it's stuck in is fine, and saved steps aren't rewritten. It can be worked on like any part, which doesn't clear the flag.
 10. **No list or plan that Isolate offers asks anyone to turn a seized valve.** One that's seized open is left off the list, which goes on to the valves beyond it, or else the page says that none can isolate the part. One that's seized shut stays on the list, shown as "seized shut", since it still needs a lock.
+11. **A pool is open water.** A pump never moves water in a circuit that it meets only at a pool.
 
 ## Using it
 
@@ -39,7 +40,7 @@ These hold for every drawing and every lineup, which is the position of all the 
 
 - They're about the answers that the page works out. That it draws and words them rightly is only tested, and the proofs don't rule out a panic or a hang.
 - They take each kind of part to be as part.stet describes it.
-- **Where water is pushed isn't proved.** A pressure model decides that, and blocked pumps, dosing without flow, dirty water and "keeps the pools running" all rest on it. It's known to be wrong when two circuits share a pool, where it can miss dosing without flow (REVIEWS.md, bug 1).
+- **Where water is pushed isn't proved.** A pressure model decides that, and blocked pumps, dosing without flow, dirty water and "keeps the pools running" all rest on it.
 - **A path never goes in at one dot of a pool and out at the other.** So a pool that empties through another pool may not count as draining (REVIEWS.md, bug 2).
 
 **Water**
@@ -93,7 +94,7 @@ A changeover that the search proposes is judged as a whole plan, and isn't shown
 
 ### Only tested
 
-- **Whether water is pushed at all, along which of the open pipes, and which way.** A simple pressure model decides that (pressure.stet), so it has the last word on dirty water, and on a pump or a doser that isn't in a dead leg. On generated plants of up to 19 parts, the flow is compared with an exact model of the same physics (exact_flow.tests), and a lone pump with an open way and no short circuit has to move water. Larger plants have only a few cases worked by hand. A very small flow counts as none, so the far end of a manifold with about 20 branches side by side, or 14 that run to a drain, is shown still, and a doser there is a fault.
+- **Whether water is pushed at all, along which of the open pipes, and which way.** A simple pressure model decides that (pressure.stet), so it has the last word on dirty water, and on a pump or a doser that isn't in a dead leg. On generated plants of up to 19 parts, the flow is compared with an exact model of the same physics (exact_flow.tests), each circuit has to flow as it would with nothing else on its pools, and a lone pump with an open way and no short circuit has to move water. Larger plants have only a few cases worked by hand. A very small flow counts as none, so the far end of a manifold with about 20 branches side by side, or 14 that run to a drain, is shown still, and a doser there is a fault.
 - Where a run of valves turns round in Practice, that it accepts every other order that passes, and that leaving out the steps that only confirm a position leaves a procedure passing. In a run of more than eight valves, its search may give up and refuse an unusual order that would have passed.
 - Which pumps and dosers outside an isolation have to be stopped, including the normally stopped ones that couldn't safely be running, and that no others are.
 - **That a plan has the best changeover, or that there's none when the page says so,** which of the parts that aren't seized a changeover switches, and the order of a plan's steps. On generated plants of up to about 30 parts, with and without seized valves, the search is compared with trying every changeover in every order (repair.tests). Nine plants of about 100 parts have answers worked by hand (changeover.tests), and a plan for each took under a second in Chromium.

@@ -96,12 +96,13 @@ fn boost(run: Run) -> i128 {
   if run.fitting == :running_pump { 1 } else { 0 }
 }
 
-fn Heads.push(self, run: Run) -> i128 {
-  @scaled[run.from] - @scaled[run.to] + boost(run) * @scale
-}
+fn Heads.push(self, run: Run) -> i128 { @scaled[run.from] - @scaled[run.to] + boost(run) * @scale }
 
-// In sixtieths of a link's. A run is three links long, and one more for each end that's in the pool.
-fn conductance(run: Run) -> i128 { [i128(20), 15, 12][[run.from, run.to].count(end => end == pool)] }
+// In sixtieths of a link's. A run is three links long, and one more for each end that's in the
+// pool.
+fn conductance(run: Run) -> i128 {
+  [i128(20), 15, 12][[run.from, run.to].count(end => end == pool)]
+}
 
 // What flows into each place equals what flows out, and Cramer's rule solves that. No flow changes
 // the pool's head, which is zero. The drain conducts a millionth as well as a link.

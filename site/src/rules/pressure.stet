@@ -47,8 +47,8 @@ fn circuit_of(plant: Plant, lineup: Lineup, open: [Link]) -> Circuit {
 
     id = link.from.part
     is_pumped = link == forward(id) and plant.is_a(id, :pump) and lineup.has(id)
-    from = circuit.position_of(link.from)
-    to = circuit.position_of(link.to)
+    from = circuit.position_of(plant, link.from)
+    to = circuit.position_of(plant, link.to)
     boost = if is_pumped { 1.0 } else { 0.0 }
     circuit.branches.push(Branch { from, to, boost, is_one_way: way_back is none })
   }
@@ -56,8 +56,10 @@ fn circuit_of(plant: Plant, lineup: Lineup, open: [Link]) -> Circuit {
   circuit
 }
 
-fn Circuit.position_of(edit self, port: Port) -> Int {
-  if @ports.find(port) is some(position) { return position }
+// A pool is open water, so each pipe has a mouth of its own there. If two shared one, the pressure
+// in one circuit would drive water round the other.
+fn Circuit.position_of(edit self, plant: Plant, port: Port) -> Int {
+  if not plant.is_a(port.part, :pool) and @ports.find(port) is some(position) { return position }
   @ports.push(port)
   @ports.size - 1
 }

@@ -270,3 +270,15 @@ test "a doser whose own pump has stopped is a fault, though its pool has another
   click_parts(tab, pump)
   expect tab.texts(css(".verdict")) == ["Fails at step 1."]
 }
+
+test "a valve whose water only goes back to a draining pool isn't another way to the drain" {
+  set_time_limit(120s)
+  tab = open_mode("Draw")
+  store_plant(tab, example_with(["V15 Drain2"]))
+  lay_pipe(tab, each("Main pool inlet", "Main pool outlet"), "V15 inlet")
+  tab.click(role(:tab, "Operate"))
+  click_parts(tab, "V15")
+  tab.click("It's meant: draining the pool")
+  click_parts(tab, "V13")
+  expect tab.texts(css(".finding strong")) == ["No faults."]
+}

@@ -1,7 +1,8 @@
 import json
 import test_tabs { BrowserTab, css, role }
 import ../rules/room { Room }
-import ./actions { add_pool, choose, click_parts, open_mode, start_recording }
+import ../rules/sketch { example_with }
+import ./actions { add_pool, choose, click_parts, open_mode, start_recording, store_plant }
 
 with test_tabs
 
@@ -135,4 +136,30 @@ test "an older room's backwash is meant for the pools that it had when it was op
   expect_the_backwash_to_drain(tab, "Splash")
   tab.reload()
   expect_the_backwash_to_drain(tab, "Splash")
+}
+
+test "a pool that empties through the spa is draining, whichever of the spa's dots is used" {
+  set_time_limit(120s)
+  mode = each("Procedures", "Operate")
+  (supply, waste, valves, outlined_pipes) = each(
+    ("T1 V15 PoolSpa", "PoolSpa V16 Drain", "V1, V15 and V16", 7),
+    ("T1 V15 PoolSpa", "Drain V16 PoolSpa", "V1, V15 and V16", 7),
+    ("T2 V15 PoolSpa", "PoolSpa V16 Drain", "V1, V2, V3, V15 and V16", 12),
+  )
+  tab = open_mode(mode)
+  store_plant(tab, example_with([supply, waste]))
+  if mode == "Procedures" { start_recording(tab, "Empty the spa") }
+  click_parts(tab, "V16")
+  tab.click("It's meant: draining the pool")
+  click_parts(tab, "V15")
+  expect tab.texts(css(".finding"))
+    == ["Unintended draining. Main pool is open to Drain through {valves}."]
+  expect tab.count(css(".danger-path")) == outlined_pipes
+  if mode == "Operate" { return }
+
+  click_parts(tab, "V15 V16")
+  expect tab.texts(css(".verdict")) == ["Fails at step 2."]
+  tab.click(css("#stage-2"))
+  tab.click("It's meant: draining the pool")
+  expect tab.texts(css(".verdict")) == ["Passes, with no faults at any step."]
 }

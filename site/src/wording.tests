@@ -1,7 +1,9 @@
+import random
 import ./diagram/scene { Scene }
 import ./rules/example { example_room }
-import ./rules/lineup { lineup_with }
-import ./rules/sketch { id, on, sketch }
+import ./rules/faults { faults, mark_needed }
+import ./rules/lineup { lineup_with, switched }
+import ./rules/sketch { controls, id, on, random_plant, sketch, with_dots_shuffled }
 
 test "however the filter's valves are set, the summary agrees with the color of what arrives" {
   plant = example_room().plant
@@ -35,4 +37,20 @@ test "the summary says which water goes where, when a backwash has the return op
   changes = Map.of(["V6", "V8", "V9"], tag => (id(plant, tag), tag != "V6"))
   expect flow_summary(plant, lineup_with(plant, changes))
     == "Water is going unfiltered to Main pool, and backward through F1 to Drain."
+}
+
+test "which of a pool's dots a pipe is on changes no mark, and no word of any warning" (seed: Int) {
+  set_time_limit(120s)
+  var rng = random.new(seed)
+  plant = random_plant(edit rng, ["V", "V", "V", "V", "P", "F", "NRV", "D"])
+  moved = with_dots_shuffled(edit rng, plant)
+  var lineup = lineup_with(plant, Map())
+  mark = mark_needed(plant, lineup)
+  for _ in 0..6 {
+    expect mark_needed(moved, lineup) == mark_needed(plant, lineup)
+    expect warnings(moved, lineup, faults(moved, lineup, mark))
+      == warnings(plant, lineup, faults(plant, lineup, mark))
+    next = rng.choice(controls(plant)) else return
+    lineup = switched(plant, lineup, next, not lineup.has(next))
+  }
 }

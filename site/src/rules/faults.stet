@@ -292,6 +292,16 @@ pub fn draining_pools(plant: Plant, lineup: Lineup) -> List<PartId> {
   plant.parts.keys().filter(id => plant.is_a(id, :pool) and is_pool_draining(plant, lineup, id))
 }
 
+// A pool is one body of water. So it's draining if it has an open path to a drain, or to either dot
+// of a pool that's draining.
+pub proof fn drains_through_pools(plant: Plant, lineup: Lineup, pool: PartId, path: [Link], end: Port) {
+  require plant.is_a(pool, :pool) and leads(path, [inlet(pool), outlet(pool)], end)
+  require every link in path { is_open(plant, lineup, link) }
+  claim if plant.is_a(end.part, :drain) or can_drain(plant, lineup, end.part) {
+    can_drain(plant, lineup, pool)
+  }
+}
+
 // The permit, given for the plant just as it is in this lineup.
 pub fn Permit.given_at(self, plant: Plant, lineup: Lineup) -> Mark {
   claim result.permit == self

@@ -1,7 +1,10 @@
 import random { Rng }
 import ./example { example_room }
 import ./plant { outlet }
-import ./sketch { controls, extended, id, tags, with_seized, with_some_seized }
+import ./shutdown { shutdown }
+import ./sketch {
+  controls, example_with, extended, id, tags, with_dots_shuffled, with_seized, with_some_seized,
+}
 
 fn cut_for(plant: Plant, tag: Str) -> Cut {
   :possible(cut) = isolate(plant, id(plant, tag)) else panic("it can be isolated")
@@ -199,4 +202,44 @@ test "it does so when some valves are seized too" (seed: Int) {
   plant = with_some_seized(edit rng, sound)
   :possible(cut) = isolate(plant, id(plant, ["P1", "D1", "F1"][rng.below(3)])) else return
   expect plan_repair(plant, "Test", cut) == best_plan(plant, cut)
+}
+
+// What Isolate offers for this part: its list and its plan, or else the parts on its uncut path.
+fn offered(plant: Plant, target: PartId, most_effort: Int) -> Text {
+  match isolate(plant, target) {
+    :impossible(path) => tags(plant, path.map(link => link.to.part))
+    :possible(cut) => {
+      list = shutdown(plant, "Test", cut).steps.map(step => step.part)
+      plan = plan_repair(plant, "Test", cut, most_effort: most_effort)
+      verdict = "{plan.keeps_running()} {plan.review.passes} {plan.gave_up} {plan.mixes}"
+      "{tags(plant, list)}; {script(plant, plan)}; {verdict}; {tags(plant, plan.unfiltered)}"
+    }
+  }
+}
+
+test "which of a pool's dots a pipe is on changes no list or plan" (seed: Int) {
+  set_time_limit(120s)
+  var rng = random.new(seed)
+  plant = random_room(edit rng)
+  moved = with_dots_shuffled(edit rng, plant)
+  target = id(plant, ["P1", "D1", "P1", "D1", "F1", "V1", "Pool1"][rng.below(7)])
+
+  // Nor does it change where a search that's short of time gives up.
+  for most_effort in [usual_effort, rng.below(8000)] {
+    expect offered(moved, target, most_effort) == offered(plant, target, most_effort)
+  }
+}
+
+test "a search gives up at the same point, whichever dots a pool's circuits are on" (seed: Int) {
+  set_time_limit(120s)
+  var rng = random.new(seed)
+  plant = example_with(["Main S2 S3 S4 P3 Main"], normally_on: "P3")
+  moved = with_dots_shuffled(edit rng, plant)
+  expect least_effort(moved, "H1") == least_effort(plant, "H1")
+}
+
+fn least_effort(plant: Plant, tag: Str) -> Int {
+  List
+    .filled_by(1 << 14, effort => effort)
+    .partition_point(effort => find_changeover(plant, cut_for(plant, tag), effort) == :gave_up)
 }

@@ -84,6 +84,21 @@ pub fn with_some_seized(edit rng: Rng, take plant: Plant) -> Plant {
   plant
 }
 
+// The same pipes in the same order, with each end that's at a pool on either dot by chance.
+pub fn with_dots_shuffled(edit rng: Rng, plant: Plant) -> Plant {
+  var shuffled = copy plant
+  for pipe in plant.pipes { shuffled.remove_pipe(pipe) }
+  for pipe in plant.pipes {
+    shuffled.join(either_dot(edit rng, plant, pipe.from), either_dot(edit rng, plant, pipe.to))
+  }
+
+  shuffled
+}
+
+fn either_dot(edit rng: Rng, plant: Plant, port: Port) -> Port {
+  if plant.is_a(port.part, :pool) { plant.ports(port.part)[rng.below(2)] } else { port }
+}
+
 fn pipe_up(edit plant: Plant, parts: [PartId]) {
   for i in 1..parts.size {
     from = parts[i - 1]

@@ -21,6 +21,7 @@ It's written in Stet, whose pages are experimental, and it has been tried only i
 9. **A seized valve is stuck in its normal position,** in every tab and at every step. A click on it switches and records nothing, and the page says that it's seized. In Practice that click is a slip. A step or a start that asks for its other position has the fault "Seized valve", which no mark excuses, and the valve stays put. A step that asks for the position it's stuck in is fine, and saved steps aren't rewritten. It can be worked on like any part, which doesn't clear the flag.
 10. **No list or plan that Isolate offers asks anyone to turn a seized valve.** One that's seized open is left off the list, which goes on to the valves beyond it, or else the page says that none can isolate the part. One that's seized shut stays on the list, shown as "seized shut", since it still needs a lock.
 11. **A pool is open water.** A pump never moves water in a circuit that it meets only at a pool.
+12. **A pool's two dots are one body of water,** so which of them a pipe is on changes no fault, list or plan. They count as one joint for a mark's dead ends. A path to a drain may go through other pools, and then each of them is draining. A saved mark keeps its pools and valves, so one that misses such a pool fails until "It's meant" is pressed again.
 
 ## Using it
 
@@ -36,12 +37,11 @@ The Plant room menu saves everything to a file, opens one, or starts a blank she
 
 ### Proved
 
-These hold for every drawing and every lineup, which is the position of all the valves, pumps and dosers. They share four limits:
+These hold for every drawing and every lineup, which is the position of all the valves, pumps and dosers. They share three limits:
 
 - They're about the answers that the page works out. That it draws and words them rightly is only tested, and the proofs don't rule out a panic or a hang.
 - They take each kind of part to be as part.stet describes it.
 - **Where water is pushed isn't proved.** A pressure model decides that, and blocked pumps, dosing without flow, dirty water and "keeps the pools running" all rest on it.
-- **A path never goes in at one dot of a pool and out at the other.** So a pool that empties through another pool may not count as draining (REVIEWS.md, bug 2).
 
 **Water**
 
@@ -52,6 +52,7 @@ These hold for every drawing and every lineup, which is the position of all the 
 **Faults and marks**
 
 - **A lineup has just these faults:** a running pump or doser with no water moving through it, an open path from a pool to a drain that the mark doesn't excuse, and dirty water as in rule 3. The warning is given such a path, or a filter that's being washed. (faults.stet, washing.stet)
+- **A pool is draining if it has an open path to a drain, or to either dot of a pool that's draining.** (faults.stet)
 - **A mark excuses only the pools that could drain when it was given,** however the drawing and the lineup have changed since. "Draining the pool" also excuses only the valves that were open then. Any other valve on an open path to a drain is a fault, unless it opens only onto a dead end. (faults.stet, detours.stet)
 - **A recorded click never makes a mark.** A new step has the mark of the one before, or none. (procedure.stet)
 - **"It's meant" clears its own step's draining fault, and gives no other step one.** It changes only marks, from its own step on, and the only mark that it gives is the one for its own step's lineup. It offers "draining the pool" only if no single backwash or rinse would do. This says nothing of dirty water: replacing a mark of rinsing can clear that warning too. (procedure.stet, faults.stet)
@@ -95,6 +96,7 @@ A changeover that the search proposes is judged as a whole plan, and isn't shown
 ### Only tested
 
 - **Whether water is pushed at all, along which of the open pipes, and which way.** A simple pressure model decides that (pressure.stet), so it has the last word on dirty water, and on a pump or a doser that isn't in a dead leg. On generated plants of up to 19 parts, the flow is compared with an exact model of the same physics (exact_flow.tests), each circuit has to flow as it would with nothing else on its pools, and a lone pump with an open way and no short circuit has to move water. Larger plants have only a few cases worked by hand. A very small flow counts as none, so the far end of a manifold with about 20 branches side by side, or 14 that run to a drain, is shown still, and a doser there is a fault.
+- That moving pipes between a pool's dots changes no mark, warning, list or plan.
 - Where a run of valves turns round in Practice, that it accepts every other order that passes, and that leaving out the steps that only confirm a position leaves a procedure passing. In a run of more than eight valves, its search may give up and refuse an unusual order that would have passed.
 - Which pumps and dosers outside an isolation have to be stopped, including the normally stopped ones that couldn't safely be running, and that no others are.
 - **That a plan has the best changeover, or that there's none when the page says so,** which of the parts that aren't seized a changeover switches, and the order of a plan's steps. On generated plants of up to about 30 parts, with and without seized valves, the search is compared with trying every changeover in every order (repair.tests). Nine plants of about 100 parts have answers worked by hand (changeover.tests), and a plan for each took under a second in Chromium.

@@ -1,7 +1,7 @@
 // What the diagram shows at one moment, on top of the drawing itself.
 import ../rules/faults { Fault }
 import ../rules/flow { flow }
-import ../rules/lineup { Lineup, breaks_a_valve, is_drawn, ports_of }
+import ../rules/lineup { Lineup, breaks_a_valve, drawn_links, is_drawn, on_one_dot, ports_of }
 import ../rules/plant { Link, PartId, Plant, Port, backward }
 import ../rules/search { explore }
 
@@ -46,7 +46,8 @@ pub fn Scene.flowing(plant: Plant, lineup: Lineup, faults: [Fault]) -> Scene {
 
   claim every link: Link {
     result.danger_path.has(link) == any fault in faults {
-      (fault is :draining(path) | :not_isolated(:uncut(path)) and path.has(link))
+      (fault is :draining(path) and is_drawn(plant, link) and path.has(on_one_dot(plant, link)))
+        or (fault is :not_isolated(:uncut(uncut)) and uncut.has(link))
         or (fault is :dirty_water(dirt) and dirt.way.has(link))
     }
   }
@@ -56,7 +57,9 @@ pub fn Scene.flowing(plant: Plant, lineup: Lineup, faults: [Fault]) -> Scene {
     match fault {
       :blocked_pump(id) | :dosing_without_flow(id) | :seized_valve(id) => scene.alarms.push(id)
       :not_isolated(:running(machines)) => scene.alarms += machines
-      :draining(path) | :not_isolated(:uncut(path)) => scene.danger_path += path
+      :draining(path) =>
+        scene.danger_path += drawn_links(plant).filter(link => path.has(on_one_dot(plant, link)))
+      :not_isolated(:uncut(path)) => scene.danger_path += path
       :dirty_water(dirt) => scene.danger_path += dirt.way
       :removed_part => {}
     }

@@ -3,7 +3,7 @@ import ./detours {
   detour, has_no_dead_end, is_on_the_way, never_comes_back, plainest_detour, reaches_drain,
 }
 import ./flow { flow, has_exit, has_supply, is_driven, is_in_a_dead_end }
-import ./lineup { Lineup, is_open, open_links, ports_of }
+import ./lineup { Lineup, is_open, is_waterway, joint_of, on_one_dot, ports_of, waterways }
 import ./plant { Link, PartId, Plant, Port, backward, forward, inlet, outlet }
 import ./search { explore, leads, misses_nothing, stays_on }
 import ./washing { Dirt, find_dirt, is_clean, is_dirty }
@@ -19,7 +19,8 @@ pub data Scope { pools: List<PartId> = [], valves: List<PartId> = [] }
 // What "It's meant" gives. `Mark {}` excuses nothing.
 pub data Mark { permit: Permit = :no_draining, scope: Scope = Scope {} }
 
-// The last three are faults of what's being done, and not of a lineup.
+// The last three are faults of what's being done, and not of a lineup. A path of draining is made
+// of waterways, so it has each pool's inlet in place of its outlet.
 pub type Fault =
   | blocked_pump(PartId)
   | dosing_without_flow(PartId)
@@ -46,9 +47,9 @@ spec fn is_meant(permit: Permit, link: Link) -> Bool {
   permit == :any_route or (link.crosses(id) and link.from != link.to and permit == purpose)
 }
 
-// An open path from a pool to a drain.
+// An open path from a pool to a drain, which may go through other pools.
 pub spec fn drains(plant: Plant, lineup: Lineup, path: [Link]) -> Bool {
-  reaches_drain(plant, path) and every link in path { is_open(plant, lineup, link) }
+  reaches_drain(plant, path) and every link in path { is_waterway(plant, lineup, link) }
 }
 
 pub spec fn can_drain(plant: Plant, lineup: Lineup, pool: PartId) -> Bool {
@@ -65,7 +66,7 @@ spec fn is_another_valve(plant: Plant, lineup: Lineup, valves: [PartId], link: L
   link.crosses(id)
     and plant.is_a(id, :valve)
     and not valves.has(id)
-    and is_on_the_way(plant, open_links(plant, lineup), link)
+    and is_on_the_way(plant, waterways(plant, lineup), link)
 }
 
 // An open path from a pool to a drain, which the mark doesn't excuse.
@@ -200,16 +201,17 @@ fn find_leak(plant: Plant, lineup: Lineup, mark: Mark, moving: [Link]) -> List<L
   claim if result is some(path) { is_leak(plant, lineup, mark, path) }
   claim if result is none { has_no_leak(plant, lineup, mark) }
 
-  open = open_links(plant, lineup)
+  open = waterways(plant, lineup)
+  running = moving.map(link => on_one_dot(plant, link))
   pools = ports_of(plant, :pool)
   other_pools = pools.filter(port => not mark.scope.pools.has(port.part))
-  if path_to_show(plant, open, other_pools, moving) is some(path) { return path }
+  if path_to_show(plant, open, other_pools, running) is some(path) { return path }
   if mark.permit == :any_route {
-    return by_another_valve(plant, lineup, mark.scope.valves, moving)
+    return by_another_valve(plant, lineup, mark.scope.valves, running)
   }
 
   meant_pools = pools.filter(port => mark.scope.pools.has(port.part))
-  path_to_show(plant, open.filter(link => not mark.permit.covers(link)), meant_pools, moving)
+  path_to_show(plant, open.filter(link => not mark.permit.covers(link)), meant_pools, running)
 }
 
 spec fn drains_along(plant: Plant, links: [Link], pools: [Port], path: [Link]) -> Bool {
@@ -237,7 +239,7 @@ fn by_another_valve(plant: Plant, lineup: Lineup, valves: [PartId], moving: [Lin
     every link: Link { not is_another_valve(plant, lineup, valves, link) }
   }
 
-  open = open_links(plant, lineup)
+  open = waterways(plant, lineup)
   found = try open.first_where(link => {
     id = link.from.part
     link.crosses(id)
@@ -276,14 +278,14 @@ fn path_to_drain(plant: Plant, links: [Link], pools: [Port]) -> List<Link>? {
 pub fn is_draining(plant: Plant, lineup: Lineup) -> Bool {
   claim result == any path: List<Link> { drains(plant, lineup, path) }
 
-  path_to_drain(plant, open_links(plant, lineup), ports_of(plant, :pool)) is not none
+  path_to_drain(plant, waterways(plant, lineup), ports_of(plant, :pool)) is not none
 }
 
 fn is_pool_draining(plant: Plant, lineup: Lineup, pool: PartId) -> Bool {
   claim result == can_drain(plant, lineup, pool)
 
   ports = ports_of(plant, :pool).filter(port => port.part == pool)
-  path_to_drain(plant, open_links(plant, lineup), ports) is not none
+  path_to_drain(plant, waterways(plant, lineup), ports) is not none
 }
 
 pub fn draining_pools(plant: Plant, lineup: Lineup) -> List<PartId> {
@@ -294,11 +296,40 @@ pub fn draining_pools(plant: Plant, lineup: Lineup) -> List<PartId> {
 
 // A pool is one body of water. So it's draining if it has an open path to a drain, or to either dot
 // of a pool that's draining.
-pub proof fn drains_through_pools(plant: Plant, lineup: Lineup, pool: PartId, path: [Link], end: Port) {
+pub proof fn drains_through_pools(
+  plant: Plant,
+  lineup: Lineup,
+  pool: PartId,
+  path: [Link],
+  end: Port,
+) {
   require plant.is_a(pool, :pool) and leads(path, [inlet(pool), outlet(pool)], end)
   require every link in path { is_open(plant, lineup, link) }
-  claim if plant.is_a(end.part, :drain) or can_drain(plant, lineup, end.part) {
-    can_drain(plant, lineup, pool)
+  claim if waterways(plant, lineup) returns ways {
+    if explore(ways, [inlet(pool)]) returns _ {
+      if plant.is_a(end.part, :drain) or can_drain(plant, lineup, end.part) {
+        can_drain(plant, lineup, pool)
+      }
+    }
+  }
+
+  if waterways(plant, lineup) returns ways {
+    if explore(ways, [inlet(pool)]) returns reached {
+      prove every link in path { ways.has(on_one_dot(plant, link)) }
+      prove every i in 0..path.size { reached.has(joint_of(plant, path[i].to)) }
+      prove reached.has(joint_of(plant, end))
+      prove every onward: List<Link> {
+        if drains(plant, lineup, onward) and onward[0].from.part == end.part {
+          reached.has(onward[onward.size - 1].to)
+        }
+      } by {
+        prove every i in 0..onward.size { reached.has(onward[i].to) }
+      }
+
+      prove every port, way in reached {
+        if plant.is_a(port.part, :drain) { drains(plant, lineup, way) and way[0].from.part == pool }
+      }
+    }
   }
 }
 
@@ -337,7 +368,7 @@ spec fn covers_all(plant: Plant, lineup: Lineup, permit: Permit) -> Bool {
 fn is_enough(plant: Plant, lineup: Lineup, permit: Permit) -> Bool {
   claim result == covers_all(plant, lineup, permit)
 
-  uncovered = open_links(plant, lineup).filter(link => not permit.covers(link))
+  uncovered = waterways(plant, lineup).filter(link => not permit.covers(link))
   path_to_drain(plant, uncovered, ports_of(plant, :pool)) is none
 }
 
@@ -409,10 +440,10 @@ pub proof fn excuses_only_what_was_meant(
   prove every path: List<Link> {
     every at in 0..path.size {
       if drains(now, lineup, path) and never_comes_back(path) {
-        is_on_the_way(now, open_links(now, lineup), path[at])
+        is_on_the_way(now, waterways(now, lineup), path[at])
       }
     }
   } by {
-    has_no_dead_end(now, open_links(now, lineup), path, at)
+    has_no_dead_end(now, waterways(now, lineup), path, at)
   }
 }

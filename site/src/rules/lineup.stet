@@ -91,6 +91,28 @@ pub fn open_links(plant: Plant, lineup: Lineup) -> List<Link> {
   drawn_links(plant).filter(link => can_pass(plant, lineup, link))
 }
 
+// A pool's two dots are one body of water, so its inlet can stand for both.
+pub fn on_one_dot(plant: Plant, link: Link) -> Link {
+  Link { from: joint_of(plant, link.from), to: joint_of(plant, link.to) }
+}
+
+pub fn joint_of(plant: Plant, port: Port) -> Port {
+  if plant.is_a(port.part, :pool) { inlet(port.part) } else { port }
+}
+
+pub spec fn is_waterway(plant: Plant, lineup: Lineup, link: Link) -> Bool {
+  any drawn: Link {
+    is_open(plant, lineup, drawn) and on_one_dot(plant, drawn) == link
+  }
+}
+
+// The open links with each pool as one joint, so that a path along them can go through a pool.
+pub fn waterways(plant: Plant, lineup: Lineup) -> List<Link> {
+  claim every link: Link { result.has(link) == is_waterway(plant, lineup, link) }
+
+  open_links(plant, lineup).map(link => on_one_dot(plant, link))
+}
+
 // Both ports of every part of this kind.
 pub fn ports_of(plant: Plant, kind: Kind) -> List<Port> {
   claim every port: Port { result.has(port) == plant.is_a(port.part, kind) }

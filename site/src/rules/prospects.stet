@@ -1,7 +1,7 @@
 // Rules changeovers out by the pipework alone, which is far quicker than working out their flow.
 // Nothing here may rule out one that could be the best, or the page would wrongly say there's none.
 import ./isolation { Cut }
-import ./lineup { Lineup, drawn_links, lineup_after, open_links, ports_of }
+import ./lineup { Lineup, drawn_links, lineup_after, open_links, ports_of, waterways }
 import ./part { Kind }
 import ./plant { PartId, Plant, Port, forward, inlet, outlet }
 import ./search { explore, turned_round }
@@ -25,7 +25,7 @@ pub fn Prospects.new(plant: Plant, cut: Cut, pools: [PartId]) -> Prospects {
   var prospects = Prospects { plant, cut, pools: pools.list() }
 
   // Any pump may be stopped, and then water can pass it either way.
-  for link in open_links(plant, Set.of(parts_of(plant, :valve))) {
+  for link in waterways(plant, Set.of(parts_of(plant, :valve))) {
     prospects.neighbors.get_or_insert((link.from, :downstream), []).push(link.to)
     prospects.neighbors.get_or_insert((link.to, :upstream), []).push(link.from)
   }
@@ -155,13 +155,17 @@ fn Prospects.pools_through(
   if to.is_empty() { none } else { (from, to) }
 }
 
-// It doesn't cross the part that it starts from. Unlike `explore` it keeps no paths, since one plan
-// may need thousands of these.
+// It doesn't cross the part that it starts from, or go on past a pool, as no pump's push does.
+// Unlike `explore` it keeps no paths, since one plan may need thousands of these.
 fn Prospects.pools_from(edit self, lineup: Lineup, start: Port, way: Way) -> List<PartId> {
   var seen = Set.of([start]), waiting: List<Port> = [start], pools = List<PartId>()
   while waiting.pop() is some(port) {
     id = port.part
-    if @plant.is_a(id, :pool) { pools.push(id) }
+    if @plant.is_a(id, :pool) {
+      pools.push(id)
+      continue
+    }
+
     is_shut = id == start.part or (@plant.is_a(id, :valve) and not lineup.has(id))
     for next in @neighbors.get((port, way)) else continue {
       if seen.has(next) or (is_shut and next.part == id) { continue }

@@ -219,8 +219,15 @@ pub fn all_paths(links: [Link], starts: [Port]) -> List<List<Link>> {
   found
 }
 
+// A path may go through a pool, whose two dots are one joint.
 pub fn paths_to_drains(plant: Plant, lineup: Lineup) -> List<List<Link>> {
-  all_paths(open_links(plant, lineup), ports_of(plant, :pool))
+  var links = open_links(plant, lineup)
+  for edit link in links {
+    if plant.is_a(link.from.part, :pool) { link.from.side = :inlet }
+    if plant.is_a(link.to.part, :pool) { link.to.side = :inlet }
+  }
+
+  all_paths(links, ports_of(plant, :pool))
     .filter(path => plant.is_a(path[path.size - 1].to.part, :drain))
 }
 

@@ -163,3 +163,43 @@ test "a pool that empties through the spa is draining, whichever of the spa's do
   tab.click("It's meant: draining the pool")
   expect tab.texts(css(".verdict")) == ["Passes, with no faults at any step."]
 }
+
+// The example's filter is being rinsed with its pump stopped, in Operate or in a recording.
+fn ready_to_rinse(mode: Str) -> BrowserTab {
+  tab = open_mode(mode)
+  if mode == "Procedures" { start_recording(tab, "Rinse") }
+  click_parts(tab, "D1 P1 V7 V10")
+  tab.click("It's meant: rinsing F1")
+  tab
+}
+
+test "there's no “It's meant” to press while it would clear a warning of dirty water" {
+  set_time_limit(120s)
+  mode = each("Procedures", "Operate")
+  tab = ready_to_rinse(mode)
+  click_parts(tab, "P1 V7")
+  expect tab.texts(css(".finding")) == [
+    "Unintended draining. Main pool is open to Drain through V14, V12, V11, V7 and V10.",
+    "Dirty water to the pool. F1 is being washed into Main pool.",
+  ]
+  expect not tab.screen().contains("It's meant")
+  if mode == "Operate" {
+    click_parts(tab, "V7")
+    expect tab.texts(css(".finding strong")) == ["No faults."]
+    return
+  }
+
+  click_parts(tab, "V10 D1")
+  expect tab.texts(css(".verdict")) == ["Fails at step 6."]
+  tab.click(css("#stage-6"))
+  expect tab.texts(css(".step-editor > button")) == []
+}
+
+test "it's still offered in a rinse that has no dirty water yet, and then it ends the rinse" {
+  set_time_limit(120s)
+  tab = ready_to_rinse(each("Procedures", "Operate"))
+  click_parts(tab, "V7")
+  tab.click("It's meant: draining the pool")
+  click_parts(tab, "P1")
+  expect tab.texts(css(".finding strong")) == ["No faults."]
+}

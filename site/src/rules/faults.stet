@@ -409,6 +409,15 @@ pub fn mark_needed(plant: Plant, lineup: Lineup) -> Mark {
   permit_needed(plant, lineup).given_at(plant, lineup)
 }
 
+// The dirty water that's shown under one mark is still dirty water under the other.
+pub spec fn keeps_the_dirt(plant: Plant, lineup: Lineup, was: Mark, now: Mark) -> Bool {
+  every fault in faults(plant, lineup, was) {
+    if fault is :dirty_water(dirt) {
+      is_dirty(plant, lineup, now.permit, flow(plant, lineup), dirt.filter, dirt.way)
+    }
+  }
+}
+
 spec fn keeps_to(plant: Plant, open_valves: Lineup, path: [Link]) -> Bool {
   every link in path {
     id = link.from.part

@@ -3,7 +3,7 @@
 import json { Json }
 import ./faults {
   Fault, Mark, Permit, Scope, can_drain, draining_pools, faults, faults_given, has_no_leak, is_safe,
-  mark_needed, permit_needed,
+  keeps_the_dirt, mark_needed, permit_needed,
 }
 import ./flow { flow }
 import ./lineup { Lineup, lineup_with, switched }
@@ -306,6 +306,14 @@ pub fn Procedure.allow_draining(edit self, plant: Plant, stage: Int) {
       has_no_leak(plant, (old self).lineup_at(plant, i + 1), @steps[i].mark())
     }
   }
+
+  // It never clears this step's warning of dirty water.
+  claim keeps_the_dirt(
+    plant,
+    (old self).lineup_at(plant, stage),
+    (old self).mark_at(stage),
+    @mark_at(stage),
+  )
 
   recorded = copy self
   meant = recorded.lineup_at(plant, stage)

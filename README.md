@@ -12,7 +12,7 @@ It's written in Stet, whose pages are experimental, and it has been tried only i
 
 1. **A mark excuses only the draining that it was given for.** "It's meant" gives a mark, which remembers the pools that could drain then. "Draining the pool" also remembers which valves were open. An open path to a drain from any other pool is unintended draining. Under "draining the pool", so is one through any other valve, unless that valve opens only onto a dead end. The warning shows that path, and "It's meant" gives a new mark. This holds in Operate too, and after any change to the drawing or the steps. A mark in an older saved room takes its own step's pools and valves as the room is opened, and keeps them.
 2. **An isolation lists normally stopped pumps and dosers too,** if one is the part, or is shut in with it, or couldn't safely be running. For that last test, the page closes the listed valves, stops the normally running machines that it lists, opens the machine's own isolating valves apart from the listed ones, and starts it. Any fault lists it. Isolations that were already saved keep their steps.
-3. **Dirty water to the pool is a fault, which no mark excuses.** A filter is being washed while water moves backward through it, or moves through it under a mark of rinsing it. It's a fault if moving water reaches a pool and the last filter on its way is being washed. It's also one if a running pump sends water to a filter that's being washed, and to a pool through no filter. A way ends at the first pool that it reaches.
+3. **Dirty water to the pool is a fault, which no mark excuses.** A filter is being washed while water moves backward through it, or moves through it under a mark of rinsing it. It's a fault if moving water reaches a pool and the last filter on its way is being washed. It's also one if a running pump sends water to a filter that's being washed, and to a pool through no filter. A way ends at the first pool that it reaches. "It's meant" isn't offered, in Operate or at a step, where its mark would clear the dirty water that's shown there.
 4. **A procedure that ends with a pool draining doesn't pass,** under any mark. Its steps keep their ticks. The verdict names the pool, unless it has a failing step to report. While it's being recorded, it's shown as unfinished.
 5. **Pipes that meet at a drain are joined,** as at a tee. For an air gap, draw two drains.
 6. **A work step passes only while its part is isolated.** It switches nothing, and is otherwise like any step. It has the fault "Not isolated", which no mark excuses, unless the valves that are closed then cut every drawn path between the part and any other pool or drain, and no pump or doser that they shut in with it is running. A normally closed valve counts, and the part itself doesn't. A passing work step lists what to lock off: the closed valves at the edge of the shut-in pipework, and the pumps and dosers within it. In Practice, "Do the work" is accepted only when a work step is next, and no step changes places across one.
@@ -55,7 +55,8 @@ These hold for every drawing and every lineup, which is the position of all the 
 - **A pool is draining if it has an open path to a drain, or to either dot of a pool that's draining.** (faults.stet)
 - **A mark excuses only the pools that could drain when it was given,** however the drawing and the lineup have changed since. "Draining the pool" also excuses only the valves that were open then. Any other valve on an open path to a drain is a fault, unless it opens only onto a dead end. (faults.stet, detours.stet)
 - **A recorded click never makes a mark.** A new step has the mark of the one before, or none. (procedure.stet)
-- **"It's meant" clears its own step's draining fault, and gives no other step one.** It changes only marks, from its own step on, and the only mark that it gives is the one for its own step's lineup. It offers "draining the pool" only if no single backwash or rinse would do. This says nothing of dirty water: replacing a mark of rinsing can clear that warning too. (procedure.stet, faults.stet)
+- **"It's meant" never clears its own step's dirty water.** What was shown is still dirty water under the new mark, in Operate too. It's held back only where the warning blames the filter that the old mark is rinsing, and the new mark would end that rinse. (faults.stet, procedure.stet)
+- **Otherwise it clears its own step's draining fault, and gives no other step one.** It changes only marks, from its own step on, and the only mark that it gives is the one for its own step's lineup. It offers "draining the pool" only if no single backwash or rinse would do. (procedure.stet, faults.stet)
 
 **Procedures**
 
@@ -126,6 +127,10 @@ A changeover that the search proposes is judged as a whole plan, and isn't shown
 - A valve that's seized open is named under "Shut in along with it", or as the reason that nothing can isolate the part. A saved isolation that closes it fails, and is out of date unless its other valves still cut every path.
 - For rule 2, a machine's own isolating valves are those on its own list, which goes past any that's seized open. One that's seized shut isn't opened, so a standby pump behind it is listed.
 - There are no flow rates, pressures or times. It's a training aid, and is only as right as its drawing.
+
+## Known limits
+
+- **The page knows of a rinse only by its mark.** Replacing that mark while there's no warning of dirty water still ends the rinse, and from then on the filter's water counts as clean. That includes the later steps that the new mark reaches, which can lose their warnings.
 
 ## The code
 

@@ -73,7 +73,7 @@ pub view Help() {
       </p>
       <p>
         <strong>"Dirty water to the pool. "</strong>
-        "A filter is being washed, and its water reaches a pool, or the pump that feeds it also sends unfiltered water to one. A filter is being washed while water goes backward through it, or forward when it's meant to be rinsing. Saying that it's meant never excuses this."
+        "A filter is being washed, and its water reaches a pool, or the pump that feeds it also sends unfiltered water to one. A filter is being washed while water goes backward through it, or forward when it's meant to be rinsing. Saying that it's meant never excuses this, so “It's meant” isn't offered where it would clear the warning. But the page knows of a rinse only by its mark. If that mark is replaced while there's no such warning, the rinse ends, and from then on the filter's water counts as clean."
       </p>
       <p>"A procedure passes if it has no fault at any step, and ends with no pool draining."</p>
       <h2>"Repairs"</h2>

@@ -40,6 +40,7 @@ test "keys step through a procedure, and open the help" {
   tab.press("?")
   expect tab.is_visible("What's checked after each click")
   expect tab.has_text(role(:dialog), "Dirty water to the pool.")
+  expect tab.has_text(role(:dialog), "the page knows of a rinse only by its mark")
   for topic in ["Work steps.", "Not isolated.", "Plans.", "Seized valve.", "turn on “Seized”"] {
     expect tab.has_text(role(:dialog), topic)
   }

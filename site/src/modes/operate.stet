@@ -5,7 +5,7 @@ import ../navigation
 import ./player
 import ../diagram/diagram { Diagram }
 import ../diagram/scene { Scene }
-import ../rules/faults { Mark, faults, mark_needed }
+import ../rules/faults { Mark, faults }
 import ../rules/plant { PartId }
 import ../rules/procedure { Procedure, departures }
 import ../rules/lineup { lineup_with, switched }
@@ -21,7 +21,7 @@ var drawing = saved.plant
 
 pub live lineup = lineup_with(saved.plant, @changes)
 live found = faults(saved.plant, @lineup, @mark)
-live needed = mark_needed(saved.plant, @lineup)
+live replacement = @mark.replacement(saved.plant, @lineup)
 live moved = departures(saved.plant, @lineup)
 
 // After an Undo, or in another room, an id can mean some other part. So a switch is kept only for
@@ -67,9 +67,9 @@ pub view Operate() {
           "Click a valve, a pump or a doser, and see where the water goes. Nothing is recorded, and nothing can break."
         </p>
       </hgroup>
-      if @found.any(fault => fault is :draining(_)) {
-        <button on.click={@mark = @needed}>
-          "It's meant: {wording.permit(saved.plant, @needed.permit)}"
+      if @found.any(fault => fault is :draining(_)) and @replacement is some(meant) {
+        <button on.click={@mark = meant}>
+          "It's meant: {wording.permit(saved.plant, meant.permit)}"
         </button>
       }
       <h3>"Changed from normal running"</h3>

@@ -1,6 +1,6 @@
 // The controls for the step that's showing.
 import icons
-import ../rules/faults { Mark, permit_needed }
+import ../rules/faults { Mark }
 import ../rules/procedure { Stage, Step }
 import ../saved
 import ../wording
@@ -28,9 +28,11 @@ fn remove(id: Int) {
 pub view StepEditor(procedure_id: Int, step: Step, stage: Stage) {
   <div class="stack step-editor">
     if stage.faults.any(fault => fault is :draining(_)) {
-      <button on.click={allow_draining()}>
-        "It's meant: {wording.permit(saved.plant, permit_needed(saved.plant, stage.lineup))}"
-      </button>
+      if step.mark().replacement(saved.plant, stage.lineup) is some(meant) {
+        <button on.click={allow_draining()}>
+          "It's meant: {wording.permit(saved.plant, meant.permit)}"
+        </button>
+      }
     } else if step.permit != :no_draining {
       <button on.click={change_step(step.id, it => it = it.with_mark(Mark {}))}>
         "Don't allow draining at this step"

@@ -418,6 +418,28 @@ pub spec fn keeps_the_dirt(plant: Plant, lineup: Lineup, was: Mark, now: Mark) -
   }
 }
 
+// The mark that "It's meant" would put in this one's place. A rinse is known only by its mark, so
+// it's none if the warning of dirty water is about a rinse that the new mark would end.
+pub fn Mark.replacement(self, plant: Plant, lineup: Lineup) -> Mark? {
+  claim if result is some(mark) { mark == mark_needed(plant, lineup) }
+
+  claim if result is some(mark) { has_no_leak(plant, lineup, mark) }
+  claim if result is some(mark) { keeps_the_dirt(plant, lineup, self, mark) }
+  claim if result is none {
+    find_dirt(plant, lineup, @permit, flow(plant, lineup)) is some(dirt)
+      and flow(plant, lineup).has(forward(dirt.filter))
+      and @permit == :rinse(dirt.filter)
+      and mark_needed(plant, lineup).permit != @permit
+  }
+
+  needed = mark_needed(plant, lineup)
+  :rinse(filter) = @permit else return needed
+  if needed.permit == @permit { return needed }
+  moving = flow(plant, lineup)
+  is_blamed_filter = find_dirt(plant, lineup, @permit, moving)?.filter == filter
+  if is_blamed_filter and moving.has(forward(filter)) { none } else { needed }
+}
+
 spec fn keeps_to(plant: Plant, open_valves: Lineup, path: [Link]) -> Bool {
   every link in path {
     id = link.from.part

@@ -285,7 +285,8 @@ pub fn unused_id(ids: [Int]) -> Int {
   id
 }
 
-// Says that the draining at this stage is meant, for as long as it goes on in the same way.
+// Says that the draining at this stage is meant, for as long as it goes on in the same way. It does
+// nothing if the stage's mark has no replacement.
 pub fn Procedure.allow_draining(edit self, plant: Plant, stage: Int) {
   require 1 <= stage <= @steps.size
   claim @steps.size == old @steps.size and identical(@start, old @start)
@@ -300,9 +301,11 @@ pub fn Procedure.allow_draining(edit self, plant: Plant, stage: Int) {
         and @steps[i].mark() == mark_needed(plant, (old self).lineup_at(plant, stage)))
   }
 
-  // It mends this step's draining, and spoils no other's.
+  // If it's on offer then it mends this step's draining, and it spoils no other's.
+  claim has_no_leak(plant, (old self).lineup_at(plant, stage), @steps[stage - 1].mark())
+    or (old self).mark_at(stage).replacement(plant, (old self).lineup_at(plant, stage)) is none
   claim every i, step in old @steps {
-    if i + 1 == stage or has_no_leak(plant, (old self).lineup_at(plant, i + 1), step.mark()) {
+    if has_no_leak(plant, (old self).lineup_at(plant, i + 1), step.mark()) {
       has_no_leak(plant, (old self).lineup_at(plant, i + 1), @steps[i].mark())
     }
   }
@@ -317,7 +320,10 @@ pub fn Procedure.allow_draining(edit self, plant: Plant, stage: Int) {
 
   recorded = copy self
   meant = recorded.lineup_at(plant, stage)
-  mark = mark_needed(plant, meant)
+  mark = recorded.mark_at(stage).replacement(plant, meant) else return
+  prove mark.permit == permit_needed(plant, meant)
+  prove (any pool in mark.scope.pools { can_drain(plant, meant, pool) })
+    or has_no_leak(plant, meant, recorded.steps[stage - 1].mark())
   for later in stage..=@steps.size {
     invariant every i, was in recorded.steps {
       if (i + 1 == stage and later > stage)
@@ -328,6 +334,7 @@ pub fn Procedure.allow_draining(edit self, plant: Plant, stage: Int) {
 
     lineup = recorded.lineup_at(plant, later)
     if permit_needed(plant, lineup) != mark.permit or not mark.carries_on(plant, meant, lineup) {
+      prove has_no_leak(plant, meant, @steps[stage - 1].mark())
       return
     }
 

@@ -228,3 +228,14 @@ test "a start has a fault for each seized valve that it has in the other positio
   expect not review.passes
   expect review.stages[0].lineup == on(plant, "V1 V2 P1 V3 V4 V5 V6 V7 V11 V12 D1 V14")
 }
+
+test "a step keeps its mark of rinsing if another would clear its dirty water" {
+  plant = example_room().plant
+  var procedure = recorded(plant, "D1 P1 V7 V10 P1 V7")
+  procedure.allow_draining(plant, 4)
+  procedure.steps[5] = procedure.steps[5].with_mark(procedure.mark_at(5))
+  before = copy procedure
+  procedure.allow_draining(plant, 6)
+  expect procedure == before
+  expect procedure.review(plant).stages[6].faults is [:draining(_), :dirty_water(_)]
+}

@@ -1,7 +1,8 @@
 import json
 import test_tabs { BrowserTab, css, open_tab, role, wait }
+import ../rules/plant { Link, Plant, inlet, outlet }
 import ../rules/room { Room }
-import ../rules/sketch { example_with, sketch }
+import ../rules/sketch { example_with, extended, id, sketch }
 import ./actions {
   click_parts, lay_pipe, open_mode, part, start_recording, store_plant, toggle_seized,
 }
@@ -281,4 +282,34 @@ test "a valve whose water only goes back to a draining pool isn't another way to
   tab.click("It's meant: draining the pool")
   click_parts(tab, "V13")
   expect tab.texts(css(".finding strong")) == ["No faults."]
+}
+
+test "with a second filter after the first, a rinse of it into the pool is dirty water" {
+  set_time_limit(120s)
+  var plant = example_with(["V7 F2 T8 V15 T7", "T9 NRV3 D1"])
+  plant.remove_pipe(Link { from: outlet(id(plant, "V7")), to: inlet(id(plant, "T8")) })
+  plant.remove_pipe(Link { from: inlet(id(plant, "T9")), to: inlet(id(plant, "D1")) })
+  tab = open_tab("/")
+  store_plant(tab, plant)
+  click_parts(tab, "V15")
+  tab.click("It's meant: rinsing F2")
+  expect tab.texts(css(".finding"))
+    == ["Dirty water to the pool. F2 is being washed into Main pool."]
+}
+
+test "the filter that's nearest the drain is the one being rinsed, whichever was drawn first" {
+  set_time_limit(120s)
+  chains = [
+    each("F1", "F2"),
+    "Pool V1 P1 F1 T1 V2 F2 T2 V3 T3 NRV1 Pool",
+    "T1 V4 T3",
+    "T2 V5 Drain",
+  ]
+  tab = open_tab("/")
+  store_plant(tab, extended(Plant(), chains, normally_on: "V1 P1 V2 V3 V4"))
+  click_parts(tab, "V3 V5")
+  tab.click("It's meant: rinsing F2")
+  expect tab.texts(css(".finding strong")) == ["No faults."]
+  click_parts(tab, "V4 V3")
+  expect tab.texts(css(".finding")) == ["Dirty water to the pool. F2 is being washed into Pool."]
 }

@@ -372,6 +372,24 @@ fn is_enough(plant: Plant, lineup: Lineup, permit: Permit) -> Bool {
   path_to_drain(plant, uncovered, ports_of(plant, :pool)) is none
 }
 
+// Water that has come along this link could be excused by the same sort of wash as the permit's.
+spec fn would_do_as_well(plant: Plant, lineup: Lineup, permit: Permit, link: Link) -> Bool {
+  id = link.from.part
+  other = if permit is :backwash(_) { Permit.backwash(id) } else { Permit.rinse(id) }
+  plant.is_a(id, :filter) and is_meant(other, link) and covers_all(plant, lineup, other)
+}
+
+// Water can go on from the permit's filter to a drain, through no other that would do as well.
+spec fn is_nearest_the_drain(plant: Plant, lineup: Lineup, permit: Permit) -> Bool {
+  any path: List<Link> {
+    drains(plant, lineup, path) and any at in 0..path.size {
+      is_meant(permit, path[at]) and every later in at + 1..path.size {
+        not would_do_as_well(plant, lineup, permit, path[later])
+      }
+    }
+  }
+}
+
 // The narrowest permit that covers whatever this lineup drains.
 pub fn permit_needed(plant: Plant, lineup: Lineup) -> Permit {
   claim covers_all(plant, lineup, result)
@@ -384,6 +402,15 @@ pub fn permit_needed(plant: Plant, lineup: Lineup) -> Permit {
       not covers_all(plant, lineup, :backwash(id)) and not covers_all(plant, lineup, :rinse(id))
     }
   }
+
+  // A backwash comes before a rinse, and then the filter that's nearest the drain.
+  claim every id: PartId {
+    if result is :rinse(_) and plant.is_a(id, :filter) {
+      not covers_all(plant, lineup, :backwash(id))
+    }
+  }
+
+  claim if result is :backwash(_) | :rinse(_) { is_nearest_the_drain(plant, lineup, result) }
 
   filters = plant.parts.keys().filter(id => plant.is_a(id, :filter))
   narrow = [Permit.no_draining]

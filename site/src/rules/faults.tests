@@ -1,4 +1,4 @@
-import random
+import random { Rng }
 import ./lineup { lineup_with, switched }
 import ./sketch { controls, crossed, id, on, paths_to_drains, random_plant, sketch, valves_on }
 
@@ -122,5 +122,39 @@ test "a mark excuses just the paths that a search of them all says it does" (see
     found = faults(plant, lineup, mark).first_where(fault => fault is :draining(_))
     expect (found is none) == leaks.is_empty()
     if found is some(:draining(path)) { expect leaks.has(path) }
+  }
+}
+
+// Four filters in a row, drawn in any order and facing either way, with some valves round them.
+fn filters_in_series(edit rng: Rng) -> Plant {
+  var chains = List.filled_by(4, i => {
+    if rng.chance(0.3) { "T{i + 1} F{i} T{i}" } else { "T{i} F{i} T{i + 1}" }
+  })
+
+  rng.shuffle(edit chains)
+  for i in 0..3 { chains.push("T{rng.below(5)} V{i} T{rng.below(5)}") }
+  chains += ["Pool T0", "T4 Drain", "Pool2 V3 T{rng.below(5)}", "T{rng.below(5)} V4 Drain2"]
+  sketch(chains.map(chain => chain[..]))
+}
+
+test "the wash that's offered is the last one that's on every path, however water goes" (
+  seed: Int,
+) {
+  set_time_limit(120s)
+  var rng = random.new(seed)
+  plant = filters_in_series(edit rng)
+  lineup = Set.of(controls(plant).filter(_ => rng.chance(0.3)))
+  paths = paths_to_drains(plant, lineup)
+  for path in paths {
+    shared = path.filter(link => paths.all(other => other.has(link)))
+    filters = shared.map(link => link.from.part).filter(part => plant.is_a(part, :filter))
+    expected = if filters.last_where(part => shared.has(backward(part))) is some(filter) {
+      Permit.backwash(filter)
+    } else {
+      filters.last_where(part => shared.has(forward(part))).map(filter => Permit.rinse(filter))
+        else Permit.any_route
+    }
+
+    expect permit_needed(plant, lineup) == expected
   }
 }

@@ -22,6 +22,7 @@ It's written in Stet, whose pages are experimental, and it has been tried only i
 10. **No list or plan that Isolate offers asks anyone to turn a seized valve.** One that's seized open is left off the list, which goes on to the valves beyond it, or else the page says that none can isolate the part. One that's seized shut stays on the list, shown as "seized shut", since it still needs a lock.
 11. **A pool is open water.** A pump never moves water in a circuit that it meets only at a pool.
 12. **A pool's two dots are one body of water,** so which of them a pipe is on changes no fault, list or plan. They count as one joint for a mark's dead ends. A path to a drain may go through other pools, and then each of them is draining. A saved mark keeps its pools and valves, so one that misses such a pool fails until "It's meant" is pressed again.
+13. **Where several filters would do, "It's meant" names the one nearest the drain** along the water's way, whichever was drawn first. A backwash comes before a rinse, and a saved mark keeps its filter.
 
 ## Using it
 
@@ -56,7 +57,7 @@ These hold for every drawing and every lineup, which is the position of all the 
 - **A mark excuses only the pools that could drain when it was given,** however the drawing and the lineup have changed since. "Draining the pool" also excuses only the valves that were open then. Any other valve on an open path to a drain is a fault, unless it opens only onto a dead end. (faults.stet, detours.stet)
 - **A recorded click never makes a mark.** A new step has the mark of the one before, or none. (procedure.stet)
 - **"It's meant" never clears its own step's dirty water.** What was shown is still dirty water under the new mark, in Operate too. It's held back only where the warning blames the filter that the old mark is rinsing, and the new mark would end that rinse. (faults.stet, procedure.stet)
-- **Otherwise it clears its own step's draining fault, and gives no other step one.** It changes only marks, from its own step on, and the only mark that it gives is the one for its own step's lineup. It offers "draining the pool" only if no single backwash or rinse would do. (procedure.stet, faults.stet)
+- **Otherwise it clears its own step's draining fault, and gives no other step one.** It changes only marks, from its own step on, and the only mark that it gives is the one for its own step's lineup. It offers "draining the pool" only if no single backwash or rinse would do, and a rinse only if no backwash would. Water can go on from the filter that it names to a drain, through no other that would do as well. (procedure.stet, faults.stet)
 
 **Procedures**
 

@@ -372,11 +372,11 @@ fn is_enough(plant: Plant, lineup: Lineup, permit: Permit) -> Bool {
   path_to_drain(plant, uncovered, ports_of(plant, :pool)) is none
 }
 
-// Water that has come along this link could be excused by the same sort of wash as the permit's.
-spec fn would_do_as_well(plant: Plant, lineup: Lineup, permit: Permit, link: Link) -> Bool {
+// The link goes this way through a filter, whose wash would cover all the draining.
+spec fn would_do(plant: Plant, lineup: Lineup, is_backward: Bool, link: Link) -> Bool {
   id = link.from.part
-  other = if permit is :backwash(_) { Permit.backwash(id) } else { Permit.rinse(id) }
-  plant.is_a(id, :filter) and is_meant(other, link) and covers_all(plant, lineup, other)
+  permit = if is_backward { Permit.backwash(id) } else { Permit.rinse(id) }
+  plant.is_a(id, :filter) and is_meant(permit, link) and covers_all(plant, lineup, permit)
 }
 
 // Water can go on from the permit's filter to a drain, through no other that would do as well.
@@ -384,7 +384,7 @@ spec fn is_nearest_the_drain(plant: Plant, lineup: Lineup, permit: Permit) -> Bo
   any path: List<Link> {
     drains(plant, lineup, path) and any at in 0..path.size {
       is_meant(permit, path[at]) and every later in at + 1..path.size {
-        not would_do_as_well(plant, lineup, permit, path[later])
+        not would_do(plant, lineup, permit is :backwash(_), path[later])
       }
     }
   }
@@ -412,17 +412,54 @@ pub fn permit_needed(plant: Plant, lineup: Lineup) -> Permit {
 
   claim if result is :backwash(_) | :rinse(_) { is_nearest_the_drain(plant, lineup, result) }
 
-  filters = plant.parts.keys().filter(id => plant.is_a(id, :filter))
-  narrow = [Permit.no_draining]
-    + filters.map(id => Permit.backwash(id))
-    + filters.map(id => Permit.rinse(id))
-  prove every id: PartId {
-    if plant.is_a(id, :filter) {
-      filters.has(id) and narrow.has(:backwash(id)) and narrow.has(:rinse(id))
+  // The filters that would do are on every path, and in the same order, so any path will serve.
+  path =
+    path_to_drain(plant, waterways(plant, lineup), ports_of(plant, :pool)) else return :no_draining
+  last_wash(plant, lineup, path, is_backward: true)
+    else last_wash(plant, lineup, path, is_backward: false)
+    else :any_route
+}
+
+// Of the filters that the path goes through this way, the wash of the last one that's enough.
+fn last_wash(plant: Plant, lineup: Lineup, path: [Link], is_backward: Bool) -> Permit? {
+  proved require drains(plant, lineup, path)
+  claim if result is some(permit) {
+    covers_all(plant, lineup, permit) and is_nearest_the_drain(plant, lineup, permit)
+  }
+
+  claim if result is some(permit) {
+    permit is :backwash(id) | :rinse(id)
+      and plant.is_a(id, :filter)
+      and permit == wash(id, is_backward)
+  }
+
+  claim every id: PartId {
+    if result is none and plant.is_a(id, :filter) {
+      not covers_all(plant, lineup, wash(id, is_backward))
     }
   }
 
-  narrow.first_where(permit => is_enough(plant, lineup, permit)) else :any_route
+  for at, link in reverse path {
+    invariant every later in at + 1..path.size {
+      not would_do(plant, lineup, is_backward, path[later])
+    }
+
+    permit = wash(link.from.part, is_backward)
+    if not plant.is_a(link.from.part, :filter) or not permit.covers(link) { continue }
+    if is_enough(plant, lineup, permit) { return permit }
+  }
+
+  prove every id: PartId {
+    if plant.is_a(id, :filter) and covers_all(plant, lineup, wash(id, is_backward)) {
+      not is_off_route(plant, lineup, wash(id, is_backward), path)
+    }
+  }
+
+  none
+}
+
+fn wash(filter: PartId, is_backward: Bool) -> Permit {
+  if is_backward { :backwash(filter) } else { :rinse(filter) }
 }
 
 // The mark that "It's meant" gives in this lineup.

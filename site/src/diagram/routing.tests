@@ -1,6 +1,7 @@
 import ../rules/example { example_room }
 import ../rules/part { Cell, Facing }
-import ../rules/plant { inlet, outlet }
+import ../rules/plant { Port, inlet, outlet }
+import ../rules/sketch { id }
 
 test "a pipe goes round a part that's in its way" {
   var plant = Plant()
@@ -35,4 +36,12 @@ test "a route runs square from port to port, wherever they are" (
   for i in 1..corners.size {
     expect corners[i - 1].x == corners[i].x or corners[i - 1].y == corners[i].y
   }
+}
+
+test "a pipe across the example goes round the closed valve that's in its way" {
+  (from, to, side, valve) = each(("T5", "T9", Side.inlet, "V9"), ("T6", "V13", :outlet, "V8"))
+  var plant = example_room().plant
+  plant.join(inlet(id(plant, from)), Port { part: id(plant, to), side })
+  route = route_pipes(plant).last() else panic("it has pipes")
+  expect not points_along(route.corners).has(middle_of(plant.parts[id(plant, valve)]))
 }

@@ -1,6 +1,6 @@
 import test_tabs { BrowserTab, css, role, wait }
 import ./actions {
-  add_part, click_cell, click_parts, open_mode, part, point_at_cell, toggle_seized,
+  add_part, click_cell, click_parts, lay_pipe, open_mode, part, point_at_cell, toggle_seized,
 }
 
 with test_tabs
@@ -112,4 +112,19 @@ test "only a valve can be flagged as seized, and a new one isn't" {
   toggle_seized(tab, "V13")
   add_part(tab, "Valve", "V15")
   expect not tab.is_checked("Seized") and marked_seized(tab) == ["V13"]
+}
+
+test "Draw names a pipe that has no way round, and the part that it crosses, until that's moved" {
+  set_time_limit(120s)
+  tab = open_mode("Draw")
+  lay_pipe(tab, "T5 inlet", "T9 inlet")
+  expect tab.count(css(".caution")) == 0
+
+  // The tee is now hard against V6's inlet.
+  for key in ["up", "up", "up", "right"] { tab.press_in(part("T3"), key) }
+  expect place_of(tab, "T3") == "translate(600 320)" and tab.count(css(".caution")) == 0
+  lay_pipe(tab, "T2 inlet", "V6 inlet")
+  expect tab.texts(css(".caution")) == ["No way round. The pipe from T2 to V6 crosses T3."]
+  tab.press_in(part("T3"), "left")
+  expect tab.count(css(".caution")) == 0
 }

@@ -163,6 +163,7 @@ test "in any drawing, a pipe touches a part between its ends only if it has no w
     }
 
     expect touched(ground, route).is_empty() == has_a_way_round(ground, start, end)
+    expect route.crossed == touched(ground, route).keys().sorted()
   }
 }
 

@@ -23,6 +23,7 @@ It's written in Stet, whose pages are experimental, and it has been tried only i
 11. **A pool is open water.** A pump never moves water in a circuit that it meets only at a pool.
 12. **A pool's two dots are one body of water,** so which of them a pipe is on changes no fault, list or plan. They count as one joint for a mark's dead ends. A path to a drain may go through other pools, and then each of them is draining. A saved mark keeps its pools and valves, so one that misses such a pool fails until "It's meant" is pressed again.
 13. **Where several filters would do, "It's meant" names the one nearest the drain** along the water's way, whichever was drawn first. A backwash comes before a rinse, and a saved mark keeps its filter.
+14. **A pipe is drawn round every part,** tees and drains included, and touches its own two only at its ends. Where the parts leave no way round, Draw warns of it, naming the pipe's ends and the part that it crosses.
 
 ## Using it
 
@@ -88,6 +89,7 @@ Practice first leaves out the steps that only confirm a position, and these rule
 **The drawing**
 
 - **No edit to the drawing gives a new part an old part's id,** which is how a step names its part. No edit changes a part's kind, and every pipe joins two parts that exist. Undo, opening a file and a save in another browser tab aren't edits, and can bring an id back. A saved room is read only if its procedures name no id that a new part could be given. (plant.stet, room.stet)
+- **Every pipe has a route, which lists each part that it touches anywhere but at its two ends.** That Draw warns of those, and that the route lists no others, is only tested. (routing.stet)
 
 ### Checked as the page runs
 
@@ -98,6 +100,7 @@ A changeover that the search proposes is judged as a whole plan, and isn't shown
 ### Only tested
 
 - **Whether water is pushed at all, along which of the open pipes, and which way.** A simple pressure model decides that (pressure.stet), so it has the last word on dirty water, and on a pump or a doser that isn't in a dead leg. On generated plants of up to 19 parts, the flow is compared with an exact model of the same physics (exact_flow.tests), each circuit has to flow as it would with nothing else on its pools, and a lone pump with an open way and no short circuit has to move water. Larger plants have only a few cases worked by hand. A very small flow counts as none, so the far end of a manifold with about 20 branches side by side, or 14 that run to a drain, is shown still, and a doser there is a fault.
+- That a pipe touches a part only if it has no way round. That's compared with a flood of the free space, on generated drawings, and every pipe that can be added to the example is tried.
 - That moving pipes between a pool's dots changes no mark, warning, list or plan.
 - Where a run of valves turns round in Practice, that it accepts every other order that passes, and that leaving out the steps that only confirm a position leaves a procedure passing. In a run of more than eight valves, its search may give up and refuse an unusual order that would have passed.
 - Which pumps and dosers outside an isolation have to be stopped, including the normally stopped ones that couldn't safely be running, and that no others are.
@@ -107,7 +110,7 @@ A changeover that the search proposes is judged as a whole plan, and isn't shown
 - That a sound room reads back as it was saved, and that very large ids cause no panic.
 - That an older room's marks take their own steps' pools and valves, and that none of its valves is seized.
 - That Operate keeps and drops its mark as a recording does, and that Operate and Isolate let go of a part whose id has come to mean another.
-- That "It's meant" reaches all the steps that it should, which of several paths a warning shows, which color the water gets, the routes of pipes, reordering steps, Undo, and all that the page draws and says, including which lineup each tab shows.
+- That "It's meant" reaches all the steps that it should, which of several paths a warning shows, which color the water gets, which way round a pipe goes, reordering steps, Undo, and all that the page draws and says, including which lineup each tab shows.
 
 ## Where the brief was silent
 
@@ -127,6 +130,7 @@ A changeover that the search proposes is judged as a whole plan, and isn't shown
 - Each click on a seized valve in Practice is a slip, even straight after another. Changing a seized valve's normal position in Draw changes where it's stuck.
 - A valve that's seized open is named under "Shut in along with it", or as the reason that nothing can isolate the part. A saved isolation that closes it fails, and is out of date unless its other valves still cut every path.
 - For rule 2, a machine's own isolating valves are those on its own list, which goes past any that's seized open. One that's seized shut isn't opened, so a standby pump behind it is listed.
+- Pipes run on a grid of half cells, and stay on the sheet. So a dot that's hard against another part has no way round, unless its pipe goes straight to that part's dot. Nor has a dot on the sheet's edge, whose pipe crosses its own part. Draw's banner names the first such pipe, and its panel lists them all.
 - There are no flow rates, pressures or times. It's a training aid, and is only as right as its drawing.
 
 ## Known limits

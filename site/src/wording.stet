@@ -17,6 +17,10 @@ pub fn ends(plant: Plant, link: Link) -> Text {
   "{tag(plant, link.from.part)} to {tag(plant, link.to.part)}"
 }
 
+pub fn crossing(plant: Plant, pipe: Link, crossed: [PartId]) -> Text {
+  "The pipe from {ends(plant, pipe)} crosses {tags(plant, crossed)}."
+}
+
 // Gives "V1", "V1 and V2" or "V1, V2 and V3".
 pub fn listed(items: [Text]) -> Text {
   if items.size < 2 { return items.join("") }

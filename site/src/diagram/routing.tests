@@ -181,3 +181,11 @@ test "no pipe that can be added to the example crosses a part, however many ther
   expect plant.pipes.size == 37 + 1480
   expect route_pipes(plant).count(route => not touched(ground, route).is_empty()) == 0
 }
+
+test "a dot that's on the sheet's edge has no way round its own part" {
+  var plant = Plant()
+  pool = plant.add(Part { kind: :pool, tag: "Pool", at: Cell { x: 2, y: 5 } })
+  tee = plant.add(Part { kind: :tee, tag: "T1", at: Cell { x: 8, y: 9 } })
+  plant.join(inlet(tee), inlet(pool))
+  expect route_pipes(plant)[0].crossed == [pool]
+}

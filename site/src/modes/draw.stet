@@ -10,6 +10,9 @@ import ../workspace { Finding, LiveField, Workspace }
 import ./drafting
 import ./drafting_sheet { DraftingSheet }
 
+// The pipes that are drawn over a part.
+live hemmed_in = drafting.routes.filter(route => not route.crossed.is_empty())
+
 pub view Draw() {
   // Nothing is still in the hand from the last visit.
   task start_afresh { drafting.cancel() }
@@ -29,6 +32,7 @@ pub view Draw() {
           "Click a part or a pipe to change it. The diagram shows normal running, and every procedure is checked against the drawing as it stands."
         </p>
       }
+      <Crossings/>
     }
   </Workspace>
 }
@@ -77,6 +81,29 @@ view Advice() {
       "An end with no pipe counts as capped."
     </Finding>
   }
+  if @hemmed_in.first() is some(route) {
+    <Finding tone={:caution} title="No way round.">
+      {wording.crossing(saved.plant, route.pipe, route.crossed)}
+      if @hemmed_in.size > 1 { " The panel lists {@hemmed_in.size - 1} more." }
+    </Finding>
+  }
+}
+
+// The banner has room for only one of these.
+view Crossings() {
+  if @hemmed_in.is_empty() { return }
+
+  <section class="crossings">
+    <h3>"Pipes with no way round"</h3>
+    <p class="muted">
+      "A trainee would see water run through the part that's crossed. Move or turn a part to make room."
+    </p>
+    <ul class="list">
+      for route in @hemmed_in {
+        <li>{wording.crossing(saved.plant, route.pipe, route.crossed)}</li>
+      }
+    </ul>
+  </section>
 }
 
 view Inspector(id: PartId, part: Part) {

@@ -125,6 +125,11 @@ test "Draw names a pipe that has no way round, and the part that it crosses, unt
   expect place_of(tab, "T3") == "translate(600 320)" and tab.count(css(".caution")) == 0
   lay_pipe(tab, "T2 inlet", "V6 inlet")
   expect tab.texts(css(".caution")) == ["No way round. The pipe from T2 to V6 crosses T3."]
+  lay_pipe(tab, "V6 inlet", "T1 inlet")
+  expect tab.texts(css(".caution"))
+    == ["No way round. The pipe from T2 to V6 crosses T3. The panel lists 1 more."]
+  expect tab.texts(css(".crossings li"))
+    == ["The pipe from T2 to V6 crosses T3.", "The pipe from V6 to T1 crosses T3."]
   tab.press_in(part("T3"), "left")
-  expect tab.count(css(".caution")) == 0
+  expect tab.count(css(".caution, .crossings")) == 0
 }

@@ -18,7 +18,7 @@ It's written in Stet, whose pages are experimental, and it has been tried only i
 6. **A work step passes only while its part is isolated.** It switches nothing, and is otherwise like any step. It has the fault "Not isolated", which no mark excuses, unless the valves that are closed then cut every drawn path between the part and any other pool or drain, and no pump or doser that they shut in with it is running. A normally closed valve counts, and the part itself doesn't. A passing work step lists what to lock off: the closed valves at the edge of the shut-in pipework, and the pumps and dosers within it. In Practice, "Do the work" is accepted only when a work step is next, and no step changes places across one.
 7. **A repair plan isolates its part, and ends in normal running.** Its steps are a changeover, then Isolate's list as if the changeover were normal running, the work, and each earlier step that changed anything undone, last first. A changeover opens normally closed valves and then starts normally stopped pumps, and never switches the part, a listed valve, a seized valve or a doser.
 8. **A plan keeps the pools running** if it passes, each normally filtered pool but the part is filtered after every step, and no step has one pool's water reaching another unless normal running has. A pool is filtered while water that leaves it goes forward through a filter and comes back, without passing another pool. The plan has the changeover with the fewest switches that does this, from none up to four. If there's none, it has no changeover, and the page names the pools that go unfiltered. If the search gives up, the page says that, and not that there's no way. The page doesn't say that a plan keeps the pools running when no pool but the part is normally filtered.
-9. **A seized valve is stuck in its normal position,** in every tab and at every step. A click on it switches and records nothing, and the page says that it's seized. In Practice that click is a slip. A step or a start that asks for its other position has the fault "Seized valve", which no mark excuses, and the valve stays put. A step that asks for the position it's stuck in is fine, and saved steps aren't rewritten. It can be worked on like any part, which doesn't clear the flag.
+9. **A seized valve is stuck in its normal position,** in every tab and at every step. A click on it switches and records nothing, and the page says that it's seized. In Practice that click is a slip. A step or a start that asks for its other position has the fault "Seized valve", which no mark excuses, and the valve stays put. A step that asks for the position it's stuck in is fine, and says "seized shut" or "seized open" in a plan, in a procedure and in print. Saved steps aren't rewritten. It can be worked on like any part, which doesn't clear the flag.
 10. **No list or plan that Isolate offers asks anyone to turn a seized valve.** One that's seized open is left off the list, which goes on to the valves beyond it, or else the page says that none can isolate the part. One that's seized shut stays on the list, shown as "seized shut", since it still needs a lock.
 11. **A pool is open water.** A pump never moves water in a circuit that it meets only at a pool.
 12. **A pool's two dots are one body of water,** so which of them a pipe is on changes no fault, list or plan. They count as one joint for a mark's dead ends. A path to a drain may go through other pools, and then each of them is draining. A saved mark keeps its pools and valves, so one that misses such a pool fails until "It's meant" is pressed again.

@@ -100,7 +100,7 @@ pub view Help() {
       </p>
       <p>
         <strong>"Isolating. "</strong>
-        "Nobody can close a valve that's seized open, so the list goes on to the valves beyond it. One that's seized shut stays on the list, since it still needs a lock. A changeover never opens one."
+        "Nobody can close a valve that's seized open, so the list goes on to the valves beyond it. One that's seized shut stays on the list, since it still needs a lock, and its step says that it's seized. A changeover never opens one."
       </p>
       <p class="muted">
         "The page shows where water goes, and not how fast or at what pressure. It knows only what's on the drawing."

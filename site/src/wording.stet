@@ -176,9 +176,16 @@ pub fn instruction(plant: Plant, id: PartId, is_on: Bool) -> Text {
   "{verb(part.kind, is_on)} {part.title()}"
 }
 
+// A step that asks for the position that its valve is stuck in says so, or someone would try the
+// handle.
 pub fn step_title(plant: Plant, step: Step) -> Text {
-  if not step.is_work { return instruction(plant, step.part, step.is_on) }
-  "Work on {plant.parts.get(step.part)?.title() else "a removed part"}"
+  if step.is_work {
+    return "Work on {plant.parts.get(step.part)?.title() else "a removed part"}"
+  }
+
+  asked = instruction(plant, step.part, step.is_on)
+  is_stuck_there = plant.is_seized(step.part) and not plant.would_force(step.part, step.is_on)
+  if is_stuck_there { "{asked} (already {stuck_position(step.is_on)})" } else { asked }
 }
 
 pub fn lock_off(plant: Plant, ids: [PartId]) -> Text {

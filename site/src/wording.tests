@@ -3,7 +3,7 @@ import ./diagram/scene { Scene }
 import ./rules/example { example_room }
 import ./rules/faults { faults, mark_needed }
 import ./rules/lineup { lineup_with, switched }
-import ./rules/sketch { controls, id, on, random_plant, sketch, with_dots_shuffled }
+import ./rules/sketch { controls, id, on, random_plant, sketch, with_dots_shuffled, with_seized }
 
 test "however the filter's valves are set, the summary agrees with the color of what arrives" {
   plant = example_room().plant
@@ -53,4 +53,17 @@ test "which of a pool's dots a pipe is on changes no mark, and no word of any wa
     next = rng.choice(controls(plant)) else return
     lineup = switched(plant, lineup, next, not lineup.has(next))
   }
+}
+
+test "only a step that asks for the position that a valve is stuck in says that it's seized" {
+  plant = with_seized(example_room().plant, "V2 V9")
+  (tag, is_on, is_work, title) = each(
+    ("V9", false, false, "Close V9 Backwash inlet (already seized shut)"),
+    ("V2", true, false, "Open V2 Duty in (already seized open)"),
+    ("V9", true, false, "Open V9 Backwash inlet"),
+    ("V2", false, false, "Close V2 Duty in"),
+    ("V8", false, false, "Close V8 Backwash waste"),
+    ("V9", false, true, "Work on V9 Backwash inlet"),
+  )
+  expect step_title(plant, Step { id: 1, part: id(plant, tag), is_on, is_work }) == title
 }

@@ -219,3 +219,25 @@ test "one of a pool's two filter circuits can be stopped and repaired while the 
     == "Stop D2, Stop P2, Close V3, Close V4, Work on P2, Open V4, Open V3, Start P2, Start D2"
   expect tab.texts(css(".plan .alert")) == ["This plan keeps the pools running.", passes]
 }
+
+test "the step for a valve that's seized shut says so in the plan, once it's saved, and in print" {
+  set_time_limit(120s)
+  tab = open_mode("Isolate")
+  toggle_seized(tab, "V9", then: "Isolate")
+  plan_for(tab, "F1")
+  expect_v9_to_be_called_seized(tab)
+  tab.click("Save the plan")
+  expect tab.texts(css(".picker")) == ["Repair F1 Sand filter"]
+  expect_v9_to_be_called_seized(tab)
+}
+
+fn expect_v9_to_be_called_seized(tab: BrowserTab) {
+  for is_printing in [true, false] {
+    tab.set_printing(is_printing)
+    expect tab.texts(css("li .instruction"))[5..8] == [
+      "Close V8 Backwash waste",
+      "Close V9 Backwash inlet (already seized shut)",
+      "Close V10 Rinse",
+    ]
+  }
+}

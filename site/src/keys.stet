@@ -69,7 +69,7 @@ pub view Help() {
       <p><strong>"Dosing without flow. "</strong>"A doser is running in still water."</p>
       <p>
         <strong>"Unintended draining. "</strong>
-        "A pool has an open path to a drain, and nobody has said that it's meant. Saying so covers only the pools that could drain then, and “draining the pool” covers only the valves that were open. Pools drain by gravity, even through a stopped pump."
+        "A pool has an open path to a drain, even by way of another pool, and nobody has said that it's meant. Saying so covers only the pools that could drain then, and “draining the pool” covers only the valves that were open. Pools drain by gravity, even through a stopped pump."
       </p>
       <p>
         <strong>"Dirty water to the pool. "</strong>

@@ -97,6 +97,9 @@ pub fn on_one_dot(plant: Plant, link: Link) -> Link {
 }
 
 pub fn joint_of(plant: Plant, port: Port) -> Port {
+  // The claims on draining rest on this, so it mustn't join anything but a pool's own two dots.
+  claim result == port or (result.part == port.part and plant.is_a(port.part, :pool))
+
   if plant.is_a(port.part, :pool) { inlet(port.part) } else { port }
 }
 

@@ -57,7 +57,7 @@ These hold for every drawing and every lineup, which is the position of all the 
 - **A pool is draining if it has an open path to a drain, or to either dot of a pool that's draining.** (faults.stet)
 - **A mark excuses only the pools that could drain when it was given,** however the drawing and the lineup have changed since. "Draining the pool" also excuses only the valves that were open then. Any other valve on an open path to a drain is a fault, unless it opens only onto a dead end. (faults.stet, detours.stet)
 - **A recorded click never makes a mark.** A new step has the mark of the one before, or none. (procedure.stet)
-- **"It's meant" never clears its own step's dirty water.** What was shown is still dirty water under the new mark, in Operate too. It's held back only where the warning blames the filter that the old mark is rinsing, and the new mark would end that rinse. (faults.stet, procedure.stet)
+- **"It's meant" never clears its own step's dirty water.** What was shown is still dirty water under the new mark. It's held back only where the warning blames the filter that the old mark is rinsing, and the new mark would end that rinse. That Operate gives the same mark, and that the button is hidden, is only tested. (faults.stet, procedure.stet)
 - **Otherwise it clears its own step's draining fault, and gives no other step one.** It changes only marks, from its own step on, and the only mark that it gives is the one for its own step's lineup. It offers "draining the pool" only if no single backwash or rinse would do, and a rinse only if no backwash would. Water can go on from the filter that it names to a drain, through no other that would do as well. (procedure.stet, faults.stet)
 
 **Procedures**
@@ -77,7 +77,7 @@ These hold for every drawing and every lineup, which is the position of all the 
 - **Every plan has a work step, has its part isolated there, and starts and ends in normal running.** (repair.stet)
 - **A plan that's said to keep the pools running passes, and keeps every normally filtered pool but the part filtered throughout.** It sends no pool's water to another that doesn't normally get it. The pools that a plan names as unfiltered are exactly those, apart from the part, that lose their filtering at some step. (repair.stet, circulation.stet)
 
-A list can still cause a fault on the way, and so can a plan that isn't said to keep the pools running. A plan shows its verdict, but a list gets one only when it's saved as a procedure.
+A list can still cause a fault on the way, and so can a plan that isn't said to keep the pools running.
 
 **Practice**
 
@@ -99,7 +99,7 @@ A changeover that the search proposes is judged as a whole plan, and isn't shown
 
 ### Only tested
 
-- **Whether water is pushed at all, along which of the open pipes, and which way.** A simple pressure model decides that (pressure.stet), so it has the last word on dirty water, and on a pump or a doser that isn't in a dead leg. On generated plants of up to 19 parts, the flow is compared with an exact model of the same physics (exact_flow.tests), each circuit has to flow as it would with nothing else on its pools, and a lone pump with an open way and no short circuit has to move water. Larger plants have only a few cases worked by hand. A very small flow counts as none, so the far end of a manifold with about 20 branches side by side, or 14 that run to a drain, is shown still, and a doser there is a fault.
+- **Whether water is pushed at all, along which of the open pipes, and which way.** A simple pressure model decides that (pressure.stet), so it has the last word on dirty water, and on a pump or a doser that isn't in a dead leg. On generated plants of up to 19 parts, the flow is compared with an exact model of the same physics (exact_flow.tests), each circuit has to flow as it would with nothing else on its pools, and a lone pump with an open way and no short circuit has to move water. Larger plants have only a few cases worked by hand.
 - That a pipe touches a part only if it has no way round. That's compared with a flood of the free space, on generated drawings, and every pipe that can be added to the example is tried.
 - That moving pipes between a pool's dots changes no mark, warning, list or plan.
 - Where a run of valves turns round in Practice, that it accepts every other order that passes, and that leaving out the steps that only confirm a position leaves a procedure passing. In a run of more than eight valves, its search may give up and refuse an unusual order that would have passed.
@@ -136,6 +136,15 @@ A changeover that the search proposes is judged as a whole plan, and isn't shown
 ## Known limits
 
 - **The page knows of a rinse only by its mark.** Replacing that mark while there's no warning of dirty water still ends the rinse, and from then on the filter's water counts as clean. That includes the later steps that the new mark reaches, which can lose their warnings.
+- **A saved isolation doesn't go out of date when it misses a pump or a doser** that's drawn later. It still passes, though a work step at its end would be "Not isolated". (REVIEWS.md, question 2)
+- **Isolate doesn't warn when following its list causes a fault.** A list is checked only once it's saved as a procedure, or planned. (Question 3)
+- **Practice doesn't ask for the steps that only confirm a position,** so a trainee isn't taught to make sure of a standby pump or a normally closed valve. (Question 4)
+- **A very small flow counts as none.** So the far end of a manifold with about 20 branches side by side, or 14 that run to a drain, is shown still, and a doser there gets a false "Dosing without flow". (Question 6)
+- **A pool that's filtered by way of a balance tank doesn't count as filtered,** since a tank can only be drawn as a pool. Its plans use no standby pump or bypass, and stop the plant without saying that a pool goes unfiltered. (Question 7)
+- **"Draining the pool" isn't offered where a backwash or a rinse would fit.** So dumping some filtered water while the plant runs can only be marked as a rinse, which makes it dirty water. (Question 8)
+- **A part that's removed drops out of a procedure's start without a fault.** Only a step that names it fails. (Question 9)
+- **Where a valve's name is written across its neighbor, a click there switches the named valve.** (Bug 5)
+- **A sheet that's packed tight is slower to draw.** With about 100 parts and most of their pipes hemmed in, finding the routes takes about half a second in Chromium, each time that the drawing or the tab changes.
 
 ## The code
 

@@ -1,5 +1,7 @@
 # Reviews
 
+These are as they were written. Bugs 1 to 4 have since been fixed, and every question has been settled. README.md gives what's left as known limits.
+
 ## 2027-01-08, at 306dd2c
 
 I read the rules, their claims and the five tabs, and drove the page from tests that aren't committed, some in Chromium. I tried second circuits and second pools, marks that change partway, saved isolations after a change to the drawing, seized valves, damaged files, full storage and 300 random steps. On 857 generated repairs, about half with seized valves, each plan was the one that trying every changeover gives. On a full sheet with a 40-step procedure, a click took 0.2 s with three ordinary circuits, and 3 to 4 s with 32 one-way valves side by side.

@@ -449,12 +449,6 @@ fn last_wash(plant: Plant, lineup: Lineup, path: [Link], is_backward: Bool) -> P
     if is_enough(plant, lineup, permit) { return permit }
   }
 
-  prove every id: PartId {
-    if plant.is_a(id, :filter) and covers_all(plant, lineup, wash(id, is_backward)) {
-      not is_off_route(plant, lineup, wash(id, is_backward), path)
-    }
-  }
-
   none
 }
 

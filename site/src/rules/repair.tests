@@ -1,6 +1,6 @@
 import random { Rng }
 import ./example { example_room }
-import ./plant { outlet }
+import ./plant { Link, outlet }
 import ./shutdown { shutdown }
 import ./sketch {
   controls, example_with, extended, id, tags, with_dots_shuffled, with_seized, with_some_seized,
@@ -230,16 +230,20 @@ test "which of a pool's dots a pipe is on changes no list or plan" (seed: Int) {
   }
 }
 
-test "a search gives up at the same point, whichever dots a pool's circuits are on" (seed: Int) {
-  set_time_limit(120s)
-  var rng = random.new(seed)
-  plant = example_with(["Main S2 S3 S4 P3 Main"], normally_on: "P3")
-  moved = with_dots_shuffled(edit rng, plant)
-  expect least_effort(moved, "H1") == least_effort(plant, "H1")
+fn gives_up(plant: Plant, most_effort: Int) -> Bool {
+  find_changeover(plant, cut_for(plant, "H1"), most_effort) == :gave_up
 }
 
-fn least_effort(plant: Plant, tag: Str) -> Int {
-  List
-    .filled_by(1 << 14, effort => effort)
-    .partition_point(effort => find_changeover(plant, cut_for(plant, tag), effort) == :gave_up)
+test "a search gives up at the same point, whichever dots a pool's circuits are on" {
+  set_time_limit(120s)
+  plant = example_with(["Main S2 S3 S4 P3 Main"], normally_on: "P3")
+  least = List.filled_by(1 << 14, effort => effort).partition_point(it => gives_up(plant, it))
+
+  // The pool has four pipes, so there are sixteen choices of dots.
+  var rng = random.new(1), tried = Set<List<Link>>()
+  while tried.size < 16 {
+    moved = with_dots_shuffled(edit rng, plant)
+    tried.add(moved.pipes)
+    expect gives_up(moved, least - 1) and not gives_up(moved, least)
+  }
 }

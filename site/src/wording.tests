@@ -3,7 +3,8 @@ import ./diagram/scene { Scene }
 import ./rules/example { example_room }
 import ./rules/faults { faults, mark_needed }
 import ./rules/lineup { lineup_with, switched }
-import ./rules/sketch { controls, id, on, random_plant, sketch, with_dots_shuffled, with_seized }
+import ./rules/random_plants { random_plant, with_dots_shuffled }
+import ./rules/sketch { controls, id, on, sketch, with_seized }
 
 test "however the filter's valves are set, the summary agrees with the color of what arrives" {
   plant = example_room().plant

@@ -1,6 +1,8 @@
 import random
 import ./flow { flow }
-import ./sketch { all_paths, controls, on, random_plant, sketch, tags }
+import ./path_models { all_paths }
+import ./random_plants { random_plant }
+import ./sketch { controls, on, sketch, tags }
 
 fn described(chains: [Str], switched_on: Str) -> Text {
   plant = sketch(chains)

@@ -1,7 +1,7 @@
 // A slow, exact model of the flow in a generated plant, which shares no code with the real one. It
 // works on whole runs and not on links, uses whole numbers with no thresholds, tries every way that
 // the one-way parts could be shut, and finds routes by listing them all.
-import ./sketch { Run }
+import ./random_plants { Run }
 
 // Places 1 to 3 are the tees. The pool is one place, since it's open water.
 const pool = 0

@@ -1,6 +1,8 @@
 import random { Rng }
 import ./lineup { lineup_with, switched }
-import ./sketch { controls, crossed, id, on, paths_to_drains, random_plant, sketch, valves_on }
+import ./path_models { paths_to_drains, valves_on }
+import ./random_plants { random_plant }
+import ./sketch { controls, crossed, id, on, sketch }
 
 // The pump feeds the filter's top by V1 or its bottom by V3. V2 goes back to the pool, and V4 and
 // V5 go from the top and the bottom to the drain.

@@ -1,10 +1,10 @@
 import random
 import ./exact_flow { Leg, is_short_circuited, moving_legs, on_routes, open_legs }
 import ./lineup { drawn_links, lineup_with }
-import ./plant { backward, forward }
-import ./sketch {
-  Joint, Run, Runs, crossed, every_run, full_sheet, on, part_of_run, random_plant, sketch, tangle,
-}
+import ./part { Cell, Kind, Part }
+import ./plant { backward, forward, inlet, outlet }
+import ./random_plants { Joint, Run, Runs, every_run, part_of_run, random_plant, tangle }
+import ./sketch { crossed, on, sketch }
 
 fn moving(chains: [Str], lineup: Str) -> Text {
   plant = sketch(chains)
@@ -157,6 +157,23 @@ test "a pump with an open way is held still by two in series, and not by one bes
     == "D1 F1 H1 P1 P2 S1 V1"
   expect moving(["Pool P1 T1 F1 H1 S1 D1 V1 Pool", "Pool P2 P3 T1"], "P1 P2 P3 V1")
     == "D1 F1 H1 P2 P3 S1 V1"
+}
+
+// A pool, a pump and 99 more parts in one circuit, which is about all that the sheet holds.
+fn full_sheet() -> Plant {
+  var plant = Plant()
+  pool = plant.add(Part { kind: :pool, tag: "Pool", at: Cell { x: 25, y: 16 } })
+  var last = pool
+  for i in 0..100 {
+    kind = if i == 0 { Kind.pump } else { [Kind.valve, :one_way, :doser][i % 3] }
+    at = Cell { x: 1 + i % 14 * 2, y: 1 + i / 14 * 2 }
+    next = plant.add(Part { kind, tag: plant.free_tag(kind), at })
+    plant.join(outlet(last), inlet(next))
+    last = next
+  }
+
+  plant.join(outlet(last), inlet(pool))
+  plant
 }
 
 test "a pump drives water round a full sheet of parts, unless any one valve is closed" {

@@ -1,8 +1,8 @@
 import random { Rng }
 import ./example { example_room }
-import ./sketch {
-  controls, id, on, paths_to_drains, random_plant, scripted, sketch, tags, valves_on, with_seized,
-}
+import ./path_models { paths_to_drains, valves_on }
+import ./random_plants { random_plant }
+import ./sketch { controls, id, on, scripted, sketch, tags, with_seized }
 
 fn loop_with_drain() -> Plant { sketch(["Pool P1 T1 V1 D1 Pool", "T1 V2 Drain"]) }
 

@@ -1,10 +1,9 @@
 import random { Rng }
 import ./example { example_room }
 import ./plant { Link, outlet }
+import ./random_plants { with_dots_shuffled, with_some_seized }
 import ./shutdown { shutdown }
-import ./sketch {
-  controls, example_with, extended, id, tags, with_dots_shuffled, with_seized, with_some_seized,
-}
+import ./sketch { controls, example_with, extended, id, tags, with_seized }
 
 fn cut_for(plant: Plant, tag: Str) -> Cut {
   :possible(cut) = isolate(plant, id(plant, tag)) else panic("it can be isolated")

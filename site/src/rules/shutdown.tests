@@ -1,6 +1,7 @@
 import random
 import ./example { example_room }
-import ./sketch { controls, id, on, random_plant, sketch, with_seized, with_some_seized }
+import ./random_plants { random_plant, with_some_seized }
+import ./sketch { controls, id, on, sketch, with_seized }
 
 fn switched_off(chains: [Str], normally_on: Str, target: Str) -> Text {
   var plant = sketch(chains)

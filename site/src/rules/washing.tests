@@ -2,7 +2,9 @@ import random
 import ./faults { Fault, faults, mark_needed }
 import ./flow { flow }
 import ./lineup { lineup_with }
-import ./sketch { all_paths, crossed, id, on, random_plant, sketch }
+import ./path_models { all_paths }
+import ./random_plants { random_plant }
+import ./sketch { crossed, id, on, sketch }
 
 // The filter that's named, what the way goes through, and the pool where it ends.
 fn dirt_in(chains: [Str], running: Str, rinsed: Str? = none) -> Text? {

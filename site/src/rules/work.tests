@@ -1,5 +1,7 @@
 import random
-import ./sketch { all_paths, controls, crossed, id, on, random_plant, sketch, tags, valves_on }
+import ./path_models { all_paths, valves_on }
+import ./random_plants { random_plant }
+import ./sketch { controls, crossed, id, on, sketch, tags }
 
 fn answer(chains: [Str], switched_on: Str, tag: Str) -> Text {
   plant = sketch(chains)

@@ -2,7 +2,7 @@ import json
 import test_tabs { BrowserTab, css, open_tab, role, wait }
 import ../rules/plant { Link, Plant, inlet, outlet }
 import ../rules/room { Room }
-import ../rules/sketch { example_with, extended, id, sketch }
+import ../rules/sketch { example_with, id, sketch }
 import ./actions {
   click_parts, lay_pipe, open_mode, part, start_recording, store_plant, toggle_seized,
 }
@@ -306,7 +306,7 @@ test "the filter that's nearest the drain is the one being rinsed, whichever was
     "T2 V5 Drain",
   ]
   tab = open_tab("/")
-  store_plant(tab, extended(Plant(), chains, normally_on: "V1 P1 V2 V3 V4"))
+  store_plant(tab, sketch(chains, normally_on: "V1 P1 V2 V3 V4"))
   click_parts(tab, "V3 V5")
   tab.click("It's meant: rinsing F2")
   expect tab.texts(css(".finding strong")) == ["No faults."]

@@ -1,7 +1,5 @@
 import test_tabs { BrowserTab, css, role }
-import ../rules/example { example_room }
-import ../rules/plant { Plant }
-import ../rules/sketch { example_with, extended }
+import ../rules/sketch { example_with, sketch }
 import ./actions {
   add_part, choose, click_parts, lay_pipe, open_mode, part, store_plant, toggle_seized,
 }
@@ -70,7 +68,7 @@ test "the filter's plan names the pool that goes unfiltered, until a second filt
     "No changeover of up to four switches keeps the pools running. Main pool goes unfiltered.",
     passes,
   ]
-  store_plant(tab, extended(example_room().plant, ["T3 V15 F2 V16 T8"]))
+  store_plant(tab, example_with(["T3 V15 F2 V16 T8"]))
   expect tab.texts(css(".outcome")) == ["This plan keeps the pools running."]
   expect steps_shown(tab).starts_with("Open V15, Open V16, Close V6,")
 }
@@ -79,7 +77,7 @@ test "only the spa is said to go unfiltered while its pump is repaired" {
   set_time_limit(120s)
   tab = open_mode("Isolate")
   spa = ["PoolSpa V15 P3 V16 F2 PoolSpa", "PoolSpa V17 T1", "T3 V18 F2"]
-  var plant = extended(example_room().plant, spa, normally_on: "V15 P3 V16")
+  var plant = example_with(spa, normally_on: "V15 P3 V16")
   plant.set_tag(plant.find("PoolSpa") else panic("it was drawn"), "Spa")
   store_plant(tab, plant)
   plan_for(tab, "P3")
@@ -95,16 +93,16 @@ test "a plan isn't said to keep the pools running unless some other pool is norm
     == "Stop D1, Stop P1, Stop P2, Close V1, Close V14, Work on Main, Open V14, Open V1, Start P1, Start D1"
   expect tab.texts(css(".plan .alert")) == [passes]
 
-  store_plant(tab, extended(example_room().plant, ["PoolSpa P3 PoolSpa"], normally_on: "P3"))
+  store_plant(tab, example_with(["PoolSpa P3 PoolSpa"], normally_on: "P3"))
   expect tab.texts(css(".plan .alert")) == [passes]
-  store_plant(tab, extended(example_room().plant, ["PoolSpa P3 F2 PoolSpa"], normally_on: "P3"))
+  store_plant(tab, example_with(["PoolSpa P3 F2 PoolSpa"], normally_on: "P3"))
   expect tab.texts(css(".plan .alert")) == ["This plan keeps the pools running.", passes]
 }
 
 test "a plan for a plant that's normally at fault fails like any procedure" {
   set_time_limit(120s)
   tab = open_mode("Isolate")
-  store_plant(tab, extended(example_room().plant, ["D2"], normally_on: "D2"))
+  store_plant(tab, example_with(["D2"], normally_on: "D2"))
   plan_for(tab, "P2")
   expect tab.texts(css(".verdict.danger")) == ["Fails at the start, and at step 6."]
   expect tab.texts(css(".plan-steps .danger")) == ["Dosing without flow"]
@@ -208,7 +206,7 @@ test "one of a pool's two filter circuits can be stopped and repaired while the 
   set_time_limit(120s)
   circuits = ["Pool V1 P1 V2 F1 D1 Pool", "Pool V3 P2 V4 F2 D2 Pool"]
   tab = open_mode("Operate")
-  store_plant(tab, extended(Plant(), circuits, normally_on: "V1 P1 V2 D1 V3 P2 V4 D2"))
+  store_plant(tab, sketch(circuits, normally_on: "V1 P1 V2 D1 V3 P2 V4 D2"))
   click_parts(tab, "D2 P2")
   expect tab.texts(css(".finding")) == ["No faults. Water is going through F1 to Pool."]
   expect tab.count(css(".water")) == 6

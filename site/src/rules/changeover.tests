@@ -1,5 +1,5 @@
 import ./isolation { isolate }
-import ./sketch { extended, id }
+import ./sketch { id, sketch }
 
 // The example's pipework, packed tight, with a prefix on each number, so that V6 becomes V1.6.
 fn circuit(n: Int) -> List<Text> {
@@ -58,7 +58,7 @@ pub fn crowded(crowd: Crowd) -> Plant {
     :fan => (circuit(1) + copies(70, "H1.1 V# T1.9"), running(1) + copies(70, "V#").join(" "))
   }
 
-  extended(Plant(), chains.map(chain => chain[..]), normally_on: normally_on)
+  sketch(chains.map(chain => chain[..]), normally_on: normally_on)
 }
 
 test "on about 100 parts, it finds the changeover or that there's none, unless too many nearly work" {

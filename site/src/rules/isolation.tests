@@ -1,8 +1,7 @@
-import ./sketch { crossed, extended, id, sketch, tags, with_seized }
+import ./sketch { crossed, id, sketch, tags, with_seized }
 
 fn answer(chains: [Str], tag: Str, seized_open: Str = "", seized_shut: Str = "") -> Text {
-  drawn = extended(sketch(chains), [], normally_on: seized_open)
-  plant = with_seized(drawn, "{seized_open} {seized_shut}")
+  plant = with_seized(sketch(chains, normally_on: seized_open), "{seized_open} {seized_shut}")
   match isolate(plant, id(plant, tag)) {
     :possible(cut) => "close {tags(plant, cut.valves)}"
     :impossible(path) =>

@@ -3,7 +3,7 @@ import ./example { example_room }
 import ./plant { Link, outlet }
 import ./random_plants { with_dots_shuffled, with_some_seized }
 import ./shutdown { shutdown }
-import ./sketch { controls, example_with, extended, id, tags, with_seized }
+import ./sketch { controls, example_with, id, ids, sketch, tags, with_seized }
 
 fn cut_for(plant: Plant, tag: Str) -> Cut {
   :possible(cut) = isolate(plant, id(plant, tag)) else panic("it can be isolated")
@@ -34,8 +34,7 @@ test "the list is worked out after the changeover, and the way back undoes only 
     ),
     ("Main pool", "", "-D1 -P1 -P2 -V1 -V14 *Main pool +V14 +V1 +P1 +D1", ""),
   )
-  switches = changeover.words().list().map(tag => id(plant, tag))
-  plan = plan_with(plant, "Test", cut_for(plant, target), switches)
+  plan = plan_with(plant, "Test", cut_for(plant, target), ids(plant, changeover))
   expect script(plant, plan) == steps and plan.review.passes
   expect tags(plant, plan.unfiltered) == unfiltered
   expect plan.keeps_running() == unfiltered.is_empty()
@@ -54,10 +53,6 @@ fn planned(plant: Plant, tag: Str) -> Text {
   "{script(plant, plan)}: {outcome}"
 }
 
-fn drawn(chains: [Str], normally_on: Str) -> Plant {
-  extended(Plant(), chains, normally_on: normally_on)
-}
-
 test "the heater is bypassed, and the standby pump takes over from the duty pump" {
   plant = example_room().plant
   expect planned(plant, "H1") == "+V13 -V11 -V12 *H1 +V12 +V11 -V13: running"
@@ -69,8 +64,8 @@ test "a way round the filter is no use, unless it has a filter of its own" {
   plant = example_room().plant
   stopped = "-D1 -P1 -P2 -V6 -V7 -V8 -V9 -V10 *F1 +V7 +V6 +P1 +D1: not Main pool"
   expect planned(plant, "F1") == stopped
-  expect planned(extended(plant, ["T3 V15 T8"]), "F1") == stopped
-  expect planned(extended(plant, ["T3 V15 F2 V16 T8"]), "F1")
+  expect planned(example_with(["T3 V15 T8"]), "F1") == stopped
+  expect planned(example_with(["T3 V15 F2 V16 T8"]), "F1")
     == "+V15 +V16 -V6 -V7 -V8 -V9 -V10 *F1 +V7 +V6 -V16 -V15: running"
 }
 
@@ -78,19 +73,20 @@ test "a changeover opens no seized valve, and can use one that's seized open" {
   plant = example_room().plant
   expect planned(with_seized(plant, "V5"), "P1")
     == "-D1 -P1 -P2 -V2 -V3 *P1 +V3 +V2 +P1 +D1: not Main pool"
-  expect planned(with_seized(extended(plant, [], normally_on: "V5"), "V5"), "P1")
+  expect planned(with_seized(example_with([], normally_on: "V5"), "V5"), "P1")
     == "+V4 +P2 -P1 -V2 -V3 *P1 +V3 +V2 +P1 -P2 -V4: running"
 }
 
 test "a spa isn't kept running on the main pool's pump, since that would mix them" {
   spa = ["PoolSpa V15 P3 V16 F2 PoolSpa", "PoolSpa V17 T1", "T3 V18 F2"]
-  plant = extended(example_room().plant, spa, normally_on: "V15 P3 V16")
+  plant = example_with(spa, normally_on: "V15 P3 V16")
   expect planned(plant, "P3") == "-P3 -V15 -V16 *P3 +V16 +V15 +P3: not PoolSpa"
 }
 
 test "pools that normally share their water may go on sharing it" {
   shared = ["Pool1 P1 F1 T1 V1 H1 V2 T2 Pool1", "T1 V3 T2 Pool2"]
-  expect planned(drawn(shared, "P1 V1 V2"), "H1") == "+V3 -V1 -V2 *H1 +V2 +V1 -V3: running"
+  expect planned(sketch(shared, normally_on: "P1 V1 V2"), "H1")
+    == "+V3 -V1 -V2 *H1 +V2 +V1 -V3: running"
 }
 
 test "the shortest changeover wins, then the one drawn first, and five switches are too many" {
@@ -101,19 +97,19 @@ test "the shortest changeover wins, then the one drawn first, and five switches 
     ("T1 V3 V4 V5 V6 V7 T2", "-P1 -V1"),
   )
   chains = ["Pool P1 F1 T1 V1 H1 V2 T2 Pool"] + bypasses.split(',').list()
-  expect planned(drawn(chains, "P1 V1 V2"), "H1").starts_with(begins)
+  expect planned(sketch(chains, normally_on: "P1 V1 V2"), "H1").starts_with(begins)
 }
 
 test "valves are opened before a pump that was drawn first" {
-  plant = drawn(["P2", "Pool V1 P1 V2 F1 Pool", "Pool V3 P2 V4 F1"], "V1 P1 V2")
+  plant = sketch(["P2", "Pool V1 P1 V2 F1 Pool", "Pool V3 P2 V4 F1"], normally_on: "V1 P1 V2")
   expect planned(plant, "P1").starts_with("+V3 +V4 +P2 -P1")
 }
 
 // Water that slips back through P2 leaves D1 in a balanced bridge, unless V6 has tipped it first.
 test "the valves are opened in another order if the drawn one would fail" {
-  var plant = drawn(
+  var plant = sketch(
     ["Pool T1 V1 P1 V2 T2 F1 T3 V3 D1 V4 T4 Pool", "T1 V5 P2 T2", "T3 V6 T4"],
-    "V1 P1 V2 V3 D1 V4",
+    normally_on: "V1 P1 V2 V3 D1 V4",
   )
   plant.join(outlet(id(plant, "V2")), outlet(id(plant, "V3")))
   expect planned(plant, "P1").starts_with("+V6 +V5 +P2 -P1")
@@ -150,7 +146,7 @@ fn random_room(edit rng: Rng) -> Plant {
     }
   }
 
-  drawn(chains.map(chain => chain[..]), normally_on)
+  sketch(chains.map(chain => chain[..]), normally_on: normally_on)
 }
 
 // Every list of this many of the parts that has no valve after a pump.

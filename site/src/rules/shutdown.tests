@@ -4,8 +4,7 @@ import ./random_plants { random_plant, with_some_seized }
 import ./sketch { controls, id, on, sketch, with_seized }
 
 fn switched_off(chains: [Str], normally_on: Str, target: Str) -> Text {
-  var plant = sketch(chains)
-  for part in on(plant, normally_on) { plant.set_normally_on(part, true) }
+  plant = sketch(chains, normally_on: normally_on)
   :possible(cut) = isolate(plant, id(plant, target)) else return "impossible"
   shutdown(plant, "Test", cut).steps.map(step => plant.parts[step.part].tag).join(" ")
 }

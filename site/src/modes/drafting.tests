@@ -1,6 +1,6 @@
 import test_tabs { css, role }
 import ../rules/example { example_room }
-import ./actions { click_cell, click_parts, open_mode, part }
+import ./actions { click_cell, open_mode, part }
 
 with test_tabs
 

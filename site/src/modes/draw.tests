@@ -1,7 +1,5 @@
 import test_tabs { BrowserTab, css, role, wait }
-import ./actions {
-  add_part, click_cell, click_parts, lay_pipe, open_mode, part, point_at_cell, toggle_seized,
-}
+import ./actions { add_part, lay_pipe, open_mode, part, point_at_cell, toggle_seized }
 
 with test_tabs
 

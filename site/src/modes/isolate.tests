@@ -3,7 +3,7 @@ import test_tabs { css, role }
 import ../rules/lineup { drawn_links, open_ends }
 import ../rules/room { Room }
 import ../rules/search { explore }
-import ../rules/sketch { id, sketch }
+import ../rules/sketch { cut_for, id, sketch }
 import ./actions { choose, click_parts, open_mode, toggle_seized }
 
 with test_tabs
@@ -80,8 +80,8 @@ test "a saved isolation says so once a new pipe gets round its valves" {
 test "whatever pipe is added, a saved isolation looks good just when its own valves still cut it" {
   set_time_limit(120s)
   drawn = sketch(["Pool V1 V2 H1 V3 V4 Pool", "V5 Drain"])
-  repaired = id(drawn, each("H1", "V2"))
-  :possible(cut) = isolate(drawn, repaired) else panic("it can be isolated")
+  tag = each("H1", "V2")
+  (repaired, cut) = (id(drawn, tag), cut_for(drawn, tag))
   ports = drawn.parts.keys().flat_map(part => drawn.ports(part))
   tab = open_mode("Procedures")
   for i, from in ports {

@@ -1,8 +1,6 @@
 import test_tabs { BrowserTab, css, role }
 import ../rules/sketch { example_with, sketch }
-import ./actions {
-  add_part, choose, click_parts, lay_pipe, open_mode, part, store_plant, toggle_seized,
-}
+import ./actions { add_part, choose, click_parts, lay_pipe, open_mode, store_plant, toggle_seized }
 import ../rules/changeover { crowded }
 
 with test_tabs

@@ -1,5 +1,4 @@
-import ./isolation { isolate }
-import ./sketch { id, sketch }
+import ./sketch { cut_for, sketch, tags_in_order }
 
 // The example's pipework, packed tight, with a prefix on each number, so that V6 becomes V1.6.
 fn circuit(n: Int) -> List<Text> {
@@ -77,10 +76,10 @@ test "on about 100 parts, it finds the changeover or that there's none, unless t
     (:one_ways, "P3", "gave up"),
   )
   plant = crowded(crowd)
-  :possible(cut) = isolate(plant, id(plant, tag)) else panic("it can be isolated")
+  cut = cut_for(plant, tag)
   expect plant.parts.size >= 100
   expect expected == match find_changeover(plant, cut, usual_effort) {
-    :found(switches) => switches.map(part => plant.parts[part].tag).join(" ")
+    :found(switches) => tags_in_order(plant, switches)
     :no_way => "no way"
     :gave_up => "gave up"
   }

@@ -1,10 +1,8 @@
 import random
 import ./example { example_room }
 import ./isolation { Cut, isolate }
-import ./lineup { lineup_with }
-import ./procedure { departures }
 import ./shutdown { shutdown }
-import ./sketch { id, on, scripted, sketch, with_seized }
+import ./sketch { id, ids, on, scripted, sketch, tags_in_order, with_seized }
 
 // The clicks that the example's backwash refuses.
 fn refused(clicks: Str) -> List<Text> {
@@ -50,16 +48,10 @@ test "every isolation of the example can be practiced to its end by following th
   }
 }
 
-fn recorded(plant: Plant, start: Lineup, clicks: [PartId]) -> Procedure {
-  var procedure = Procedure { id: 1, name: "Test", start: departures(plant, start) }
-  for part in clicks { procedure.record(plant, procedure.steps.size, part) }
-  procedure
-}
-
 test "a valve can come first if the rest then pass in some order, though not the recorded one" {
   plant = sketch(["Pool P1 T1 V1 Pool", "T1 V2 Pool", "T1 V3 Pool"])
   (v1, v2, v3) = (id(plant, "V1"), id(plant, "V2"), id(plant, "V3"))
-  var drill = Drill(plant, recorded(plant, on(plant, "P1 V1 V2"), [v1, v3, v2]))
+  var drill = Drill(plant, scripted(plant, "V1 V3 V2", start: on(plant, "P1 V1 V2")))
   expect drill.attempt(plant, v2)
   expect drill.next_step()?.part == v3
   expect not drill.attempt(plant, v1)
@@ -70,8 +62,7 @@ test "a valve can come first if the rest then pass in some order, though not the
 
 test "valves that are closed for a job aren't reopened before all of them are closed" {
   plant = example_room().plant
-  clicks = "D1 P1 V1 V2 V2 V1 P1 D1".words().list().map(tag => id(plant, tag))
-  var drill = Drill(plant, recorded(plant, lineup_with(plant, Map()), clicks))
+  var drill = Drill(plant, scripted(plant, "D1 P1 V1 V2 V2 V1 P1 D1"))
   for tag in ["D1", "P1", "V1"] { expect drill.attempt(plant, id(plant, tag)) }
   expect not drill.attempt(plant, id(plant, "V1"))
   for tag in ["V2", "V1", "V2", "P1", "D1"] { expect drill.attempt(plant, id(plant, tag)) }
@@ -79,11 +70,10 @@ test "valves that are closed for a job aren't reopened before all of them are cl
 
 test "a second pool can't be opened to the drain while the first is being emptied" {
   plant = sketch(["Pool1 T1 V1 P1 Drain", "Pool2 V2 T1", "T1 V3 T2"])
-  clicks = "V1 P1 P1 V3 V1 V2".words().list().map(tag => id(plant, tag))
-  var procedure = recorded(plant, Set(), clicks)
+  var procedure = scripted(plant, "V1 P1 P1 V3 V1 V2")
   procedure.allow_draining(plant, 1)
   var drill = Drill(plant, procedure)
-  for part in clicks[..3] { expect drill.attempt(plant, part) }
+  for part in ids(plant, "V1 P1 P1") { expect drill.attempt(plant, part) }
   expect not drill.attempt(plant, id(plant, "V2"))
 }
 
@@ -106,7 +96,7 @@ test "valves that are switched there and back go in any order, but all there bef
     clicks += round
   }
 
-  var drill = Drill(plant, recorded(plant, start, clicks))
+  var drill = Drill(plant, scripted(plant, tags_in_order(plant, clicks), start: start))
   for _ in 0..rounds {
     var left = copy valves
     while not left.is_empty() {
@@ -152,7 +142,7 @@ fn returns_home(plant: Plant, procedure: Procedure) -> List<Bool> {
 fn is_right(plant: Plant, original: Procedure, order: [PartId]) -> Bool {
   parts = original.steps.map(step => step.part)
   homing = returns_home(plant, original)
-  var again = recorded(plant, original.lineup_at(plant, 0), order)
+  var again = scripted(plant, tags_in_order(plant, order), start: original.lineup_at(plant, 0))
   for i, step in original.steps {
     again.steps[i] = again.steps[i].with_mark(step.mark())
     keeps_place = order[i] == step.part and order[..i].sorted() == parts[..i].sorted()
@@ -176,7 +166,7 @@ test "a click is accepted just when some right order begins with it" (seed: Int)
   }
 
   rng.shuffle(edit clicks)
-  var original = recorded(plant, start, clicks[..4])
+  var original = scripted(plant, tags_in_order(plant, clicks[..4]), start: start)
   for stage in 1..=4 { original.allow_draining(plant, stage) }
   if not original.review(plant).passes { return }
 
@@ -201,9 +191,8 @@ test "a click is accepted just when some right order begins with it" (seed: Int)
 test "the search for an order gives up in good time, however long the run" {
   spare = List.filled_by(20, i => "V{i + 1}")
   plant = sketch(["Pool P1 V21 Pool"] + spare.map(tag => tag[..]))
-  clicks = (spare + ["V21"]).map(tag => id(plant, tag))
-  var drill = Drill(plant, recorded(plant, on(plant, "P1 V21"), clicks))
-  expect not drill.attempt(plant, clicks[1])
+  var drill = Drill(plant, scripted(plant, "{spare.join(" ")} V21", start: on(plant, "P1 V21")))
+  expect not drill.attempt(plant, id(plant, "V2"))
 }
 
 // The clicks that are refused, where a star is "Do the work".

@@ -6,20 +6,11 @@ import ./sketch { controls, id, on, scripted, sketch, tags, with_seized }
 
 fn loop_with_drain() -> Plant { sketch(["Pool P1 T1 V1 D1 Pool", "T1 V2 Drain"]) }
 
-fn recorded(plant: Plant, clicks: Str) -> Procedure {
-  var procedure = Procedure { id: 1, name: "Test" }
-  for tag in clicks.words() {
-    procedure.record(plant, procedure.steps.size, id(plant, tag))
-  }
-
-  procedure
-}
-
 test "the same steps pass in one order, and fail partway in another" {
   plant = loop_with_drain()
-  expect recorded(plant, "V1 P1 D1").review(plant).passes
+  expect scripted(plant, "V1 P1 D1").review(plant).passes
 
-  review = recorded(plant, "D1 P1 V1").review(plant)
+  review = scripted(plant, "D1 P1 V1").review(plant)
   expect not review.passes and review.first_failure() == 1
   expect review.stages.map(stage => stage.faults.size) == [0, 1, 2, 0]
 }
@@ -34,7 +25,7 @@ test "an unsafe start fails, though the first step mends it" {
 
 test "a step that's recorded in the middle switches the part as it was then" {
   plant = loop_with_drain()
-  var procedure = recorded(plant, "V1 P1 P1")
+  var procedure = scripted(plant, "V1 P1 P1")
   procedure.record(plant, 2, id(plant, "V1"))
   expect procedure.steps.map(step => step.is_on) == [true, true, false, false]
   expect procedure.lineup_at(plant, 3) == on(plant, "P1")
@@ -42,7 +33,7 @@ test "a step that's recorded in the middle switches the part as it was then" {
 
 test "a permit carries on while the draining does, and no longer" {
   plant = loop_with_drain()
-  var procedure = recorded(plant, "V1 V2")
+  var procedure = scripted(plant, "V1 V2")
   procedure.allow_draining(plant, 2)
   for tag in ["V1", "V2", "V2"] {
     procedure.record(plant, procedure.steps.size, id(plant, tag))
@@ -53,14 +44,14 @@ test "a permit carries on while the draining does, and no longer" {
 
 test "a step for a part that's been removed fails" {
   var plant = loop_with_drain()
-  procedure = recorded(plant, "V1")
+  procedure = scripted(plant, "V1")
   plant.remove(id(plant, "V1"))
   expect procedure.review(plant).stages[1].faults == [:removed_part]
 }
 
 test "a permit that's left over on a dry step isn't passed on" {
   plant = loop_with_drain()
-  var procedure = recorded(plant, "V1")
+  var procedure = scripted(plant, "V1")
   procedure.steps[0] = procedure.steps[0].with_mark(mark_needed(plant, on(plant, "V1 V2")))
   procedure.record(plant, 1, id(plant, "V2"))
   expect procedure.review(plant).first_failure() == 2
@@ -68,12 +59,12 @@ test "a permit that's left over on a dry step isn't passed on" {
 
 test "saying that one pool is meant to drain doesn't excuse a click that drains another" {
   plant = sketch(["Pool1 V1 Drain", "Pool2 V2 Drain"])
-  var said_first = recorded(plant, "V1")
+  var said_first = scripted(plant, "V1")
   said_first.allow_draining(plant, 1)
   said_first.record(plant, 1, id(plant, "V2"))
   expect said_first.review(plant).first_failure() == 2
 
-  var said_after = recorded(plant, "V1 V2 V2 V1")
+  var said_after = scripted(plant, "V1 V2 V2 V1")
   said_after.allow_draining(plant, 1)
   expect said_after.review(plant).first_failure() == 2
   said_after.allow_draining(plant, 2)
@@ -127,7 +118,7 @@ fn failing_stages(plant: Plant, procedure: Procedure) -> List<Int> {
 
 test "a mark that's given afterward shows what's new at a later step, and spoils no later mark" {
   plant = sketch(["Pool V1 Drain", "Pool V2 S1 Drain"])
-  var procedure = recorded(plant, "V1 V2 V2 V1")
+  var procedure = scripted(plant, "V1 V2 V2 V1")
   procedure.allow_draining(plant, 1)
   expect failing_stages(plant, procedure) == [2]
   expect procedure.review(plant).stages[2].faults[0] is :draining(path)
@@ -140,7 +131,7 @@ test "a mark that's given afterward shows what's new at a later step, and spoils
 
 test "a mark ends when its own pool stops draining, though another hasn't" {
   plant = sketch(["Pool1 V1 Drain", "Pool2 V2 Drain"])
-  var procedure = recorded(plant, "V1")
+  var procedure = scripted(plant, "V1")
   procedure.allow_draining(plant, 1)
   for tag in ["V2", "V1", "V1", "V2"] {
     procedure.record(plant, procedure.steps.size, id(plant, tag))
@@ -152,7 +143,7 @@ test "a mark ends when its own pool stops draining, though another hasn't" {
 test "a procedure fails for just the pools that it leaves draining, though every step is meant" {
   plant = sketch(["Pool1 V1 Drain", "Pool2 V2 Drain"])
   (clicks, left) = each(("V1 V2", "Pool1 Pool2"), ("V1 V2 V1", "Pool2"), ("V1 V2 V1 V2", ""))
-  var procedure = recorded(plant, clicks)
+  var procedure = scripted(plant, clicks)
   for stage in [1, 2] { procedure.allow_draining(plant, stage) }
   review = procedure.review(plant)
   expect review.first_failure() is none and tags(plant, review.left_draining) == left
@@ -207,7 +198,7 @@ test "a work step carries a mark on, which excuses its draining and nothing else
 
 test "no mark excuses turning a seized valve, and asking for the position it's stuck in is fine" {
   drawn = sketch(["Pool V1 Drain", "Pool V2 S1 Drain"])
-  var procedure = recorded(drawn, "V1 V2 V2 V1")
+  var procedure = scripted(drawn, "V1 V2 V2 V1")
   for stage in [1, 2] { procedure.allow_draining(drawn, stage) }
   expect procedure.review(drawn).passes
   plant = with_seized(drawn, "V2")
@@ -231,7 +222,7 @@ test "a start has a fault for each seized valve that it has in the other positio
 
 test "a step keeps its mark of rinsing if another would clear its dirty water" {
   plant = example_room().plant
-  var procedure = recorded(plant, "D1 P1 V7 V10 P1 V7")
+  var procedure = scripted(plant, "D1 P1 V7 V10 P1 V7")
   procedure.allow_draining(plant, 4)
   procedure.steps[5] = procedure.steps[5].with_mark(procedure.mark_at(5))
   before = copy procedure

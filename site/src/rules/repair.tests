@@ -3,12 +3,7 @@ import ./example { example_room }
 import ./plant { Link, outlet }
 import ./random_plants { with_dots_shuffled, with_some_seized }
 import ./shutdown { shutdown }
-import ./sketch { controls, example_with, id, ids, sketch, tags, with_seized }
-
-fn cut_for(plant: Plant, tag: Str) -> Cut {
-  :possible(cut) = isolate(plant, id(plant, tag)) else panic("it can be isolated")
-  cut
-}
+import ./sketch { controls, cut_for, example_with, id, ids, sketch, tags, with_seized }
 
 // A plus is on, a minus is off, and a star is the work.
 fn script(plant: Plant, plan: Plan) -> Text {

@@ -1,7 +1,7 @@
 import random
 import ./example { example_room }
 import ./random_plants { random_plant, with_some_seized }
-import ./sketch { controls, id, on, sketch, with_seized }
+import ./sketch { controls, cut_for, id, sketch, with_seized }
 
 fn switched_off(chains: [Str], normally_on: Str, target: Str) -> Text {
   plant = sketch(chains, normally_on: normally_on)
@@ -42,7 +42,7 @@ test "every isolation of the example makes a procedure that passes" {
 
 test "an isolation may go on to reopen its valves, but has to close them all, and keep its part" {
   var plant = sketch(["Pool V1 H1 V2 Pool"])
-  :possible(cut) = isolate(plant, id(plant, "H1")) else panic("it can be isolated")
+  cut = cut_for(plant, "H1")
   var procedure = shutdown(plant, "Test", cut)
   procedure.record(plant, 2, id(plant, "V1"))
   expect not is_out_of_date(plant, procedure)
@@ -88,7 +88,7 @@ test "a stopped machine is listed just when it's shut in, or couldn't safely be 
 
 test "working on a normally closed valve doesn't count as making sure that it's closed" {
   plant = sketch(["Pool V1 H1 V2 Pool"])
-  :possible(cut) = isolate(plant, id(plant, "H1")) else panic("it can be isolated")
+  cut = cut_for(plant, "H1")
   var procedure = shutdown(plant, "Test", cut)
   procedure.steps[0] = Step.work(1, id(plant, "V1"))
   expect is_out_of_date(plant, procedure)
@@ -96,13 +96,13 @@ test "working on a normally closed valve doesn't count as making sure that it's 
 
 test "a standby pump couldn't safely be running behind a valve that's seized shut" {
   plant = with_seized(example_room().plant, "V5")
-  :possible(cut) = isolate(plant, id(plant, "P1")) else panic("it can be isolated")
+  cut = cut_for(plant, "P1")
   expect to_stop_first(plant, cut).map(part => plant.parts[part].tag) == ["D1", "P1", "P2"]
 }
 
 test "a saved isolation fails and is out of date once one of its valves has seized open" {
   drawn = example_room().plant
-  :possible(cut) = isolate(drawn, id(drawn, "F1")) else panic("it can be isolated")
+  cut = cut_for(drawn, "F1")
   procedure = shutdown(drawn, "Test", cut)
   (valve, still_isolates) = each(("V6", false), ("V9", true))
   plant = with_seized(drawn, valve)

@@ -1,9 +1,10 @@
 // Plants, lineups and procedures for tests, written by their parts' tags.
 import ./example { example_room }
+import ./isolation { Cut, isolate }
 import ./lineup { Lineup }
 import ./part { Cell, Kind, Part, columns, rows }
 import ./plant { Link, PartId, Plant, inlet, outlet }
-import ./procedure { Procedure }
+import ./procedure { Procedure, departures }
 
 // In a chain such as "Pool V1 P1 Pool", each part's outlet is piped to the next one's inlet. A tag
 // gives its part's kind, and the parts are drawn in the order that they're first named.
@@ -38,15 +39,26 @@ pub fn tags(plant: Plant, parts: [PartId]) -> Text {
   parts.map(part => plant.parts[part].tag).sorted().join(" ")
 }
 
-// Records these clicks from normal running. A tag with a star before it is a work step.
-pub fn scripted(plant: Plant, clicks: Str) -> Procedure {
+pub fn tags_in_order(plant: Plant, parts: [PartId]) -> Text {
+  parts.map(part => plant.parts[part].tag).join(" ")
+}
+
+// Records these clicks, from normal running unless it's given a start. A tag with a star before it
+// is a work step.
+pub fn scripted(plant: Plant, clicks: Str, start: Lineup? = none) -> Procedure {
   var procedure = Procedure { id: 1, name: "Test" }
+  if start is some(lineup) { procedure.start = departures(plant, lineup) }
   for click in clicks.words() {
     part = id(plant, click.strip_prefix("*") else click)
     procedure.record(plant, procedure.steps.size, part, is_work: click.starts_with("*"))
   }
 
   procedure
+}
+
+pub fn cut_for(plant: Plant, tag: Str) -> Cut {
+  :possible(cut) = isolate(plant, id(plant, tag)) else panic("it can be isolated")
+  cut
 }
 
 // The parts that these links go through, with a minus after any that's crossed backward.

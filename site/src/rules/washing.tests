@@ -1,5 +1,5 @@
 import random
-import ./faults { Fault, faults, mark_needed }
+import ./faults { faults, mark_needed }
 import ./flow { flow }
 import ./lineup { lineup_with }
 import ./path_models { all_paths }

@@ -1,12 +1,7 @@
-import test_tabs { BrowserTab, css, open_tab, role }
-import ./modes/actions { click_cell, click_parts, toggle_seized }
+import test_tabs { css, open_tab, role }
+import ./modes/actions { click_cell, click_parts, pick, store_text, toggle_seized }
 
 with test_tabs
-
-fn pick(tab: BrowserTab, item: Str) {
-  tab.click(role(:button, "Plant room"))
-  tab.click(item)
-}
 
 test "a room is saved to a file, cleared and opened again, and a wrong file is refused" {
   set_time_limit(120s)
@@ -62,21 +57,21 @@ test "a plant that's drawn from nothing circulates" {
 test "a room that was edited so that its ids can't be trusted is refused by the page" {
   tab = open_tab("/")
   text = json.encode(example_room())
-  tab.store(:local, "plant-room", text)
+  store_text(tab, text)
   expect tab.count(css(".unreadable")) == 0
 
   (from, to) = each(
     (`"id":1,"part":31`, `"id":1,"part":33`),
     (`"next_id":33`, `"next_id":9223372036854775807`),
   )
-  tab.store(:local, "plant-room", text.replace(from, to))
+  store_text(tab, text.replace(from, to))
   expect tab.count(css(".unreadable")) == 1
 }
 
 test "the page says so if what it saved can't be read" {
   tab = open_tab("/")
   expect tab.count(css(".unreadable")) == 0
-  tab.store(:local, "plant-room", "damaged")
+  store_text(tab, "damaged")
   expect tab.count(css(".unreadable")) == 1 and tab.count(css(".part")) == 33
 }
 
@@ -85,7 +80,7 @@ test "a room that can't be read can be saved to a file just as it is" {
   text = json.encode(example_room())
   damaged =
     each(text[..text.size - 1], text.replace(`"heater"`, `"boiler"`), text.replace(`"V2"`, `"V1"`))
-  tab.store(:local, "plant-room", damaged)
+  store_text(tab, damaged)
   tab.click("Save it to a file")
   expect tab.downloads().map(file => file.text()) == [damaged]
 }

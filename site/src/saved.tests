@@ -1,6 +1,6 @@
 import json
 import test_tabs { BrowserTab, css, role }
-import ./modes/actions { open_mode, part }
+import ./modes/actions { open_mode, part, store_text, stored }
 
 with test_tabs
 
@@ -43,7 +43,7 @@ test "Undo and Redo don't erase a second tab's save that this one hasn't heard o
   tab.press_in(part("V13"), "left")
   if button == "Redo" { tab.click("Undo") }
   theirs = json.encode(Room.empty())
-  tab.store(:local, "plant-room", theirs, is_heard: false)
+  store_text(tab, theirs, is_heard: false)
   tab.click(button)
-  expect tab.stored(:local, "plant-room") == theirs and tab.count(css(".part")) == 0
+  expect stored(tab) == theirs and tab.count(css(".part")) == 0
 }

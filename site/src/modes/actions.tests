@@ -2,6 +2,7 @@
 import json
 import test_tabs { BrowserTab, css, open_tab, role }
 import ../rules/plant { Plant }
+import ../rules/procedure { Procedure }
 import ../rules/room { Room }
 
 pub fn open_mode(label: Str) -> BrowserTab {
@@ -10,9 +11,24 @@ pub fn open_mode(label: Str) -> BrowserTab {
   tab
 }
 
+const storage_key = "plant-room"
+
 // Saves a room with this drawing, as another tab would.
-pub fn store_plant(tab: BrowserTab, plant: Plant) {
-  tab.store(:local, "plant-room", json.encode(Room { plant, procedures: [] }))
+pub fn store_plant(tab: BrowserTab, plant: Plant, procedures: [Procedure] = []) {
+  store_text(tab, json.encode(Room { plant, procedures: procedures.list() }))
+}
+
+// The same, for a room that's damaged or was saved by an older page.
+pub fn store_text(tab: BrowserTab, text: Str, is_heard: Bool = true) {
+  tab.store(:local, storage_key, text, is_heard: is_heard)
+}
+
+pub fn stored(tab: BrowserTab) -> Text? { tab.stored(:local, storage_key) }
+
+// Picks an item of the Plant room menu.
+pub fn pick(tab: BrowserTab, item: Str) {
+  tab.click(role(:button, "Plant room"))
+  tab.click(item)
 }
 
 pub fn choose(tab: BrowserTab, procedure: Str) {

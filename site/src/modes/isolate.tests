@@ -1,10 +1,8 @@
-import json
 import test_tabs { css, role }
 import ../rules/lineup { drawn_links, open_ends }
-import ../rules/room { Room }
 import ../rules/search { explore }
 import ../rules/sketch { cut_for, id, sketch }
-import ./actions { choose, click_parts, open_mode, toggle_seized }
+import ./actions { choose, click_parts, open_mode, store_plant, toggle_seized }
 
 with test_tabs
 
@@ -82,17 +80,17 @@ test "whatever pipe is added, a saved isolation looks good just when its own val
   drawn = sketch(["Pool V1 V2 H1 V3 V4 Pool", "V5 Drain"])
   tag = each("H1", "V2")
   (repaired, cut) = (id(drawn, tag), cut_for(drawn, tag))
+  list = shutdown(drawn, "Repair", cut)
   ports = drawn.parts.keys().flat_map(part => drawn.ports(part))
   tab = open_mode("Procedures")
   for i, from in ports {
     for to in ports[..i] {
-      var room = Room { plant: drawn, procedures: [shutdown(drawn, "Repair", cut)] }
-      room.plant.join(from, to) catch _ { continue }
-      if not room.procedures[0].review(room.plant).passes { continue }
-      ways =
-        drawn_links(room.plant).filter(link => not cut.valves.any(valve => link.crosses(valve)))
+      var plant = copy drawn
+      plant.join(from, to) catch _ { continue }
+      if not list.review(plant).passes { continue }
+      ways = drawn_links(plant).filter(link => not cut.valves.any(valve => link.crosses(valve)))
       is_wet = explore(ways, open_ends(drawn)).any((port, _) => port.part == repaired)
-      tab.store(:local, "plant-room", json.encode(room))
+      store_plant(tab, plant, procedures: [list])
       expect tab.count(css(".verdict.success")) == if is_wet { 0 } else { 1 }
     }
   }

@@ -1,10 +1,10 @@
 import json
 import test_tabs { BrowserTab, css, open_tab, role, wait }
-import ../rules/plant { Link, Plant, inlet, outlet }
+import ../rules/plant { Link, inlet, outlet }
 import ../rules/room { Room }
 import ../rules/sketch { example_with, id, sketch }
 import ./actions {
-  click_parts, lay_pipe, open_mode, part, start_recording, store_plant, toggle_seized,
+  click_parts, lay_pipe, open_mode, part, pick, start_recording, store_plant, toggle_seized,
 }
 
 with test_tabs
@@ -126,8 +126,7 @@ test "no switch, permit or choice carries over to a different drawing, however i
 }
 
 fn open_room_file(tab: BrowserTab) {
-  tab.click(role(:button, "Plant room"))
-  tab.click("Open a file…")
+  pick(tab, "Open a file…")
   tab.type(css("input[type=file]"), "room.json")
   tab.click("Replace")
 }

@@ -1,9 +1,7 @@
-import json
 import test_tabs { BrowserTab, css, role }
 import ../rules/example { example_room }
-import ../rules/room { Room }
 import ../rules/sketch { scripted }
-import ./actions { choose, click_parts, open_mode, part, toggle_seized }
+import ./actions { choose, click_parts, open_mode, part, store_plant, toggle_seized }
 
 with test_tabs
 
@@ -59,11 +57,7 @@ fn practice(clicks: Str) -> BrowserTab {
   tab = open_mode("Practice")
   expect tab.count(css(".score")) == 1 and not tab.is_visible("Do the work")
   plant = example_room().plant
-  tab.store(:local, "plant-room", json.encode(Room {
-    plant,
-    procedures: [scripted(plant, clicks)],
-  }))
-
+  store_plant(tab, plant, procedures: [scripted(plant, clicks)])
   tab
 }
 

@@ -2,7 +2,9 @@ import json
 import test_tabs { BrowserTab, css, role }
 import ../rules/room { Room }
 import ../rules/sketch { example_with }
-import ./actions { add_pool, choose, click_parts, open_mode, start_recording, store_plant }
+import ./actions {
+  add_pool, choose, click_parts, open_mode, start_recording, store_plant, store_text, stored,
+}
 
 with test_tabs
 
@@ -122,13 +124,13 @@ test "an older room's backwash is meant for the pools that it had when it was op
   set_time_limit(120s)
   tab = open_mode("Draw")
   add_pool(tab, "Spa", "V15")
-  var older = json.decode<Room>(tab.stored(:local, "plant-room") else "")
+  var older = json.decode<Room>(stored(tab) else "")
   for edit procedure in older.procedures {
     for edit step in procedure.steps { step.scope = none }
   }
 
   expect not json.encode(older).contains("scope")
-  tab.store(:local, "plant-room", json.encode(older))
+  store_text(tab, json.encode(older))
   tab.reload()
   tab.click(role(:tab, "Procedures"))
   expect tab.texts(css(".verdict")) == ["Passes, with no faults at any step."]

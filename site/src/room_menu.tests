@@ -1,5 +1,7 @@
 import test_tabs { css, open_tab, role }
-import ./modes/actions { click_cell, click_parts, pick, store_text, toggle_seized }
+import ./modes/actions {
+  click_cell, click_parts, open_mode, pick, record_work, start_recording, store_text, toggle_seized,
+}
 
 with test_tabs
 
@@ -36,6 +38,28 @@ test "a seized valve is still seized in a room that's opened from a file" {
   tab.drop_files(css(".drop-zone"), ["room.json"])
   tab.click("Replace")
   expect tab.texts(css(".part:has(.seized) .tag")) == ["V13"]
+}
+
+test "a file has a step's mark as its permit and scope, and no scope for a step with no mark" {
+  set_time_limit(120s)
+  tab = open_mode("Procedures")
+  start_recording(tab, "Lower the pool")
+  click_parts(tab, "D1 P1 V8")
+  tab.click("It's meant: draining the pool")
+  record_work(tab, "P2")
+  click_parts(tab, "V8 P1 D1")
+  expect tab.texts(css(".verdict")) == ["Passes, with no faults at any step."]
+  expect tab.texts(css("#stage-4 small"))
+    == ["Lock off V4, V5 and P2.", "Meant to be draining the pool"]
+
+  pick(tab, "Save to a file")
+  expect tab.downloads()[0]
+    .text()
+    .contains(
+      `{"id":4,"part":9,"is_on":false,"permit":"any_route","note":"",`
+        + `"scope":{"pools":[0],"valves":[1,4,7,14,19,20,26,28,32]},"is_work":true},`
+        + `{"id":5,"part":20,"is_on":false,"permit":"no_draining","note":"","is_work":false}`
+    )
 }
 
 test "a plant that's drawn from nothing circulates" {

@@ -93,3 +93,11 @@ pub fn toggle_seized(tab: BrowserTab, tag: Str, then: Str = "Draw") {
   tab.click("Seized")
   tab.click(role(:tab, then))
 }
+
+// Removes a part in Draw, and goes on to another tab.
+pub fn remove_part(tab: BrowserTab, tag: Str, then: Str) {
+  tab.click(role(:tab, "Draw"))
+  tab.press_in(part(tag), "enter")
+  tab.click("Remove")
+  tab.click(role(:tab, then))
+}

@@ -1,5 +1,5 @@
-import test_tabs { BrowserTab, css, role, wait }
-import ./actions { add_part, lay_pipe, open_mode, part, point_at_cell, toggle_seized }
+import test_tabs { BrowserTab, css, open_tab, role, wait }
+import ./actions { add_part, lay_pipe, open_mode, part, pick, point_at_cell, toggle_seized }
 
 with test_tabs
 
@@ -130,4 +130,18 @@ test "Draw names a pipe that has no way round, and the part that it crosses, unt
     == ["The pipe from T2 to V6 crosses T3.", "The pipe from V6 to T1 crosses T3."]
   tab.press_in(part("T3"), "left")
   expect tab.count(css(".caution, .crossings")) == 0
+}
+
+test "a pool that the keyboard puts on the sheet's edge has no way round, until it's nudged in" {
+  set_time_limit(120s)
+  tab = open_tab("/")
+  pick(tab, "Start a blank sheet…")
+  tab.click("Replace")
+  add_part(tab, "Pool", "Pool")
+  add_part(tab, "Pump", "P1")
+  lay_pipe(tab, "Pool outlet", "P1 inlet")
+  lay_pipe(tab, "P1 outlet", "Pool inlet")
+  expect tab.texts(css(".caution")) == ["No way round. The pipe from P1 to Pool crosses Pool."]
+  tab.press_in(part("Pool"), "right")
+  expect tab.count(css(".caution")) == 0
 }

@@ -2,7 +2,7 @@ import test_tabs { css, role }
 import ../rules/lineup { drawn_links, open_ends }
 import ../rules/search { explore }
 import ../rules/sketch { cut_for, id, sketch }
-import ./actions { choose, click_parts, open_mode, store_plant, toggle_seized }
+import ./actions { choose, click_parts, open_mode, remove_part, store_plant, toggle_seized }
 
 with test_tabs
 
@@ -157,4 +157,27 @@ test "the page says that none can isolate a part, and why, if the last valve is 
     "No valves can isolate S1 Strainer. There's no valve to close between it and Main pool. V1 is seized open. Don't force it.",
   ]
   expect tab.count(css(".to-close")) == 0 and not tab.is_visible("Plan the repair")
+}
+
+test "it names each valve on the path that's seized open" {
+  set_time_limit(120s)
+  tab = open_mode("Isolate")
+  for valve in ["V1", "V2"] { toggle_seized(tab, valve, then: "Isolate") }
+  click_parts(tab, "P1")
+  expect tab.texts(css(".finding")) == [
+    "No valves can isolate P1 Duty pump. There's no valve to close between it and Main pool. V2 is seized open and V1 is seized open. Don't force them.",
+  ]
+  expect not tab.is_visible("Plan the repair")
+}
+
+test "a saved isolation whose part has gone is out of date, and has its own verdict too" {
+  set_time_limit(120s)
+  tab = open_mode("Isolate")
+  click_parts(tab, "S1")
+  tab.click("Save as a procedure")
+  remove_part(tab, "S1", then: "Procedures")
+  expect tab.texts(css(".verdict")) == [
+    "Don't rely on this to isolate anything. The part is no longer on the drawing, so make a new list in Isolate.",
+    "Fails at the start, and at step 1.",
+  ]
 }

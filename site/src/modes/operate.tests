@@ -312,3 +312,22 @@ test "the filter that's nearest the drain is the one being rinsed, whichever was
   click_parts(tab, "V4 V3")
   expect tab.texts(css(".finding")) == ["Dirty water to the pool. F2 is being washed into Pool."]
 }
+
+test "with two filters, “It's meant” comes back once the dirty water stops, and names the other" {
+  set_time_limit(120s)
+  chains = ["Pool V1 P1 F1 T1 V2 F2 T2 V3 T3 NRV1 Pool", "T1 V4 T3", "T2 V5 Drain"]
+  draining = "Unintended draining. Pool is open to Drain through V1, V4, V3 and V5."
+  tab = open_tab("/")
+  store_plant(tab, sketch(chains, normally_on: "V1 P1 V2 V3 V4"))
+  click_parts(tab, "V3 V5")
+  tab.click("It's meant: rinsing F2")
+  click_parts(tab, "V3")
+  expect tab.texts(css(".finding"))
+    == [draining, "Dirty water to the pool. F2 is being washed into Pool."]
+  expect not tab.screen().contains("It's meant")
+
+  click_parts(tab, "V2")
+  expect tab.texts(css(".finding")) == [draining]
+  tab.click("It's meant: rinsing F1")
+  expect tab.texts(css(".finding")) == ["Dirty water to the pool. F1 is being washed into Pool."]
+}

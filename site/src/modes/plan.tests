@@ -1,6 +1,8 @@
 import test_tabs { BrowserTab, css, role }
 import ../rules/sketch { example_with, sketch }
-import ./actions { add_part, choose, click_parts, lay_pipe, open_mode, store_plant, toggle_seized }
+import ./actions {
+  add_part, choose, click_parts, lay_pipe, open_mode, remove_part, store_plant, toggle_seized,
+}
 import ../rules/changeover { crowded }
 
 with test_tabs
@@ -236,4 +238,23 @@ fn expect_v9_to_be_called_seized(tab: BrowserTab) {
       "Close V10 Rinse",
     ]
   }
+}
+
+test "a part with no pipes has no list to save, and a plan of one step that fails once it's gone" {
+  set_time_limit(120s)
+  tab = open_mode("Draw")
+  add_part(tab, "Heater", "H2")
+  tab.click(role(:tab, "Isolate"))
+  click_parts(tab, "H2")
+  expect tab.texts(css(".finding"))
+    == ["Nothing to close. No drawn path joins it to a pool or a drain."]
+  expect not tab.is_visible("Save as a procedure")
+
+  tab.click("Plan the repair")
+  expect tab.texts(css(".plan-steps li > *")) == ["Work on H2", "There's nothing to lock off."]
+  expect tab.texts(css(".plan .alert")) == ["This plan keeps the pools running.", passes]
+  tab.click("Save the plan")
+  remove_part(tab, "H2", then: "Procedures")
+  expect tab.texts(css(".verdict")) == ["Fails at step 1."]
+  expect tab.texts(css("#stage-1 .words > *")) == ["Work on a removed part", "Missing part"]
 }

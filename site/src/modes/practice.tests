@@ -32,6 +32,21 @@ test "a slip shows its harm, is counted once, and is taken back" {
   expect tab.texts(css(".score dd")) == ["0 of 18", "0", "0"]
 }
 
+test "a run with a slip is finished, but isn't clean" {
+  set_time_limit(120s)
+  tab = open_mode("Practice")
+  choose(tab, "Change to the standby pump")
+  click_parts(tab, "P2")
+  expect tab.texts(css(".finding, .prompt")) == [
+    "Blocked pump. P2 is running, and no water can reach it.",
+    "“Start P2 Standby pump” isn't next. The diagram shows what it would do.",
+  ]
+
+  click_parts(tab, "V5 V4 P2 P1 V2 V3")
+  expect tab.texts(css(".score dd")) == ["6 of 6", "1", "0"]
+  expect tab.texts(css(".prompt")) == ["Finished. Now try for a run with no slips or hints."]
+}
+
 test "a drill outlasts a look at the steps, and a failing procedure can't be practiced" {
   tab = open_mode("Practice")
   click_parts(tab, "D1 P1")

@@ -206,6 +206,20 @@ test "working on a pump that's still running names it" {
   expect tab.texts(css(".part:has(.alarm) .tag")) == ["P1"] and tab.count(css(".danger-path")) == 0
 }
 
+test "a pump and a doser that are shut in and running are both named, and outlined" {
+  set_time_limit(120s)
+  tab = open_mode("Procedures")
+  start_recording(tab, "Mend the filter")
+  click_parts(tab, "V14 V1")
+  record_work(tab, "F1")
+  expect tab.texts(css(".verdict")) == ["Fails at steps 1, 2 and 3."]
+  expect tab.texts(css("#stage-3 .danger"))
+    == ["Blocked pump", "Dosing without flow", "Not isolated"]
+  expect tab.texts(css(".finding"))[2] == "Not isolated. P1 and D1 are still running."
+  expect tab.texts(css(".part:has(.alarm) .tag")) == ["P1", "D1"]
+  expect tab.count(css(".danger-path")) == 0
+}
+
 test "a valve doesn't isolate itself" {
   set_time_limit(120s)
   (closed, verdict) =

@@ -4,6 +4,7 @@ import ./detours {
 }
 import ./flow { flow, has_exit, has_supply, is_driven, is_in_a_dead_end }
 import ./lineup { Lineup, is_open, is_waterway, joint_of, on_one_dot, ports_of, waterways }
+import ./machines { is_running }
 import ./plant { Link, PartId, Plant, Port, backward, forward, inlet, outlet }
 import ./search { explore, leads, misses_nothing, stays_on }
 import ./washing { Dirt, find_dirt, is_clean, is_dirty }
@@ -80,10 +81,6 @@ pub spec fn is_leak(plant: Plant, lineup: Lineup, mark: Mark, path: [Link]) -> B
 
 pub spec fn has_no_leak(plant: Plant, lineup: Lineup, mark: Mark) -> Bool {
   every path: List<Link> { not is_leak(plant, lineup, mark, path) }
-}
-
-pub spec fn is_running(plant: Plant, lineup: Lineup, id: PartId) -> Bool {
-  (plant.is_a(id, :pump) or plant.is_a(id, :doser)) and lineup.has(id)
 }
 
 // Every pump and doser that's running has water moving through it, nothing leaks, and no dirty

@@ -3,9 +3,10 @@ import ./changeover { find_changeover, usual_effort }
 import ./circulation { circulation, is_filtered, sends_water }
 import ./flow { flow }
 import ./isolation { Cut, isolate }
+import ./machines { is_machine }
 import ./plant { PartId, Plant }
 import ./procedure { Procedure, Review, Stage, Step, is_on_at, turns_a_seized_valve }
-import ./shutdown { is_machine, stays_off, to_stop_first }
+import ./shutdown { stays_off, to_stop_first }
 import ./work { a_cut_isolates, is_isolated }
 
 // `to_keep` has the normally filtered pools but the part, and `unfiltered` has those that lose

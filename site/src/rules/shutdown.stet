@@ -1,7 +1,8 @@
 // Turns an isolation into a procedure that starts from normal running.
-import ./faults { Fault, Mark, faults, is_running }
+import ./faults { Fault, Mark, faults }
 import ./isolation { Cut, cuts_every_path, is_isolated_by, is_shut_in, isolate }
 import ./lineup { Lineup, lineup_after, switched }
+import ./machines { all_machines, is_machine, is_running }
 import ./plant { PartId, Plant, Port }
 import ./procedure { Procedure, Step, is_on_at, turns_a_seized_valve }
 
@@ -17,7 +18,7 @@ pub fn to_stop_first(plant: Plant, cut: Cut, changeover: [PartId] = []) -> List<
 
   claim every i in 1..result.size { rank(plant, result[i - 1]) <= rank(plant, result[i]) }
 
-  machines = plant.parts.keys().filter(id => plant.is_a(id, :doser) or plant.is_a(id, :pump))
+  machines = all_machines(plant)
   shut_in = machines.filter(id => cut.zone.any(port => port.part == id))
   prove every port in cut.zone {
     if is_machine(plant, port.part) { machines.has(port.part) and shut_in.has(port.part) }
@@ -66,10 +67,6 @@ fn could_be_running(plant: Plant, cut: Cut, isolated: Lineup, machine: PartId) -
   faults(plant, lineup, Mark {}).is_empty()
 }
 
-pub spec fn is_machine(plant: Plant, id: PartId) -> Bool {
-  plant.is_a(id, :pump) or plant.is_a(id, :doser)
-}
-
 spec fn rank(plant: Plant, id: PartId) -> Int {
   if plant.is_a(id, :doser) { 0 } else if plant.is_a(id, :pump) { 1 } else { 2 }
 }
@@ -83,9 +80,7 @@ pub fn shutdown(plant: Plant, name: Str, cut: Cut) -> Procedure {
   }
 
   claim every port in cut.zone {
-    if plant.is_a(port.part, :pump) or plant.is_a(port.part, :doser) {
-      not is_on_at(plant, result, result.steps.size, port.part)
-    }
+    if is_machine(plant, port.part) { not is_on_at(plant, result, result.steps.size, port.part) }
   }
 
   // It opens and starts nothing, closes no other valve, and excuses no draining.

@@ -1,12 +1,11 @@
 // Whether a part is safe to work on in some lineup, by the same rules as an isolation list.
-import ./faults { is_running }
 import ./isolation {
   Cut, crosses_another_valve, is_cut, is_drawn_path, is_pool_or_drain, is_source, is_valve, isolate,
 }
 import ./lineup { Lineup, drawn_links }
+import ./machines { all_machines, is_machine, is_running }
 import ./plant { Link, PartId, Plant, Port, inlet, outlet }
 import ./search { Paths, explore, misses_nothing }
-import ./shutdown { is_machine }
 
 // Why a part isn't isolated. The path leads from the part to a pool or a drain.
 pub type Hazard = uncut(path: List<Link>) | running(machines: List<PartId>)
@@ -115,10 +114,7 @@ fn machines_in(plant: Plant, zone: Paths) -> List<PartId> {
     result.has(id) == (is_machine(plant, id) and (zone.has(inlet(id)) or zone.has(outlet(id))))
   }
 
-  plant.parts.keys().filter(
-    id => (plant.is_a(id, :pump) or plant.is_a(id, :doser))
-      and (zone.has(inlet(id)) or zone.has(outlet(id)))
-  )
+  all_machines(plant).filter(id => zone.has(inlet(id)) or zone.has(outlet(id)))
 }
 
 // Once an isolation list has been followed, the part is isolated, however the rest is set.

@@ -1,5 +1,6 @@
 // The sentences in which the page explains what the rules have found.
-import ./rules/faults { Fault, Permit, is_draining }
+import ./rules/draining { is_draining }
+import ./rules/faults { Fault, Permit }
 import ./rules/flow { flow }
 import ./rules/lineup { Lineup, open_links, ports_of }
 import ./rules/part { Kind }

@@ -1,12 +1,12 @@
 // What can be wrong with one lineup.
-import ./detours {
-  detour, has_no_dead_end, is_on_the_way, never_comes_back, plainest_detour, reaches_drain,
+import ./detours { detour, has_no_dead_end, is_on_the_way, never_comes_back, plainest_detour }
+import ./draining {
+  can_drain, draining_pools, drains, is_pool_draining, path_to_drain, path_to_show,
 }
 import ./flow { flow, has_exit, has_supply, is_driven, is_in_a_dead_end }
-import ./lineup { Lineup, is_open, is_waterway, joint_of, on_one_dot, ports_of, waterways }
+import ./lineup { Lineup, on_one_dot, ports_of, waterways }
 import ./machines { is_running }
-import ./plant { Link, PartId, Plant, Port, backward, forward, inlet, outlet }
-import ./search { explore, leads, misses_nothing, stays_on }
+import ./plant { Link, PartId, Plant, backward, forward, inlet, outlet }
 import ./washing { Dirt, find_dirt, is_clean, is_dirty }
 import ./work { Hazard }
 
@@ -46,15 +46,6 @@ spec fn is_meant(permit: Permit, link: Link) -> Bool {
   id = link.from.part
   purpose = if link.from.side == :outlet { Permit.backwash(id) } else { Permit.rinse(id) }
   permit == :any_route or (link.crosses(id) and link.from != link.to and permit == purpose)
-}
-
-// An open path from a pool to a drain, which may go through other pools.
-pub spec fn drains(plant: Plant, lineup: Lineup, path: [Link]) -> Bool {
-  reaches_drain(plant, path) and every link in path { is_waterway(plant, lineup, link) }
-}
-
-pub spec fn can_drain(plant: Plant, lineup: Lineup, pool: PartId) -> Bool {
-  any path: List<Link> { drains(plant, lineup, path) and path[0].from.part == pool }
 }
 
 spec fn is_off_route(plant: Plant, lineup: Lineup, permit: Permit, path: [Link]) -> Bool {
@@ -211,21 +202,6 @@ fn find_leak(plant: Plant, lineup: Lineup, mark: Mark, moving: [Link]) -> List<L
   path_to_show(plant, open.filter(link => not mark.permit.covers(link)), meant_pools, running)
 }
 
-spec fn drains_along(plant: Plant, links: [Link], pools: [Port], path: [Link]) -> Bool {
-  reaches_drain(plant, path) and stays_on(path, links) and pools.has(path[0].from)
-}
-
-fn path_to_show(plant: Plant, links: [Link], pools: [Port], moving: [Link]) -> List<Link>? {
-  proved require every port in pools { plant.is_a(port.part, :pool) }
-  claim if result is some(path) { drains_along(plant, links, pools, path) }
-  claim if result is none {
-    every path: List<Link> { not drains_along(plant, links, pools, path) }
-  }
-
-  shortest = try path_to_drain(plant, links, pools)
-  path_to_drain(plant, links.filter(link => moving.has(link)), pools) else shortest
-}
-
 fn by_another_valve(plant: Plant, lineup: Lineup, valves: [PartId], moving: [Link]) -> List<Link>? {
   claim if result is some(path) {
     drains(plant, lineup, path)
@@ -249,85 +225,6 @@ fn by_another_valve(plant: Plant, lineup: Lineup, valves: [PartId], moving: [Lin
   ways = [found, found.reversed()].filter(link => detour(plant, open, link) is not none)
   plainest = try plainest_detour(plant, open, ways)
   plainest_detour(plant, open.filter(link => moving.has(link)), ways) else plainest
-}
-
-fn path_to_drain(plant: Plant, links: [Link], pools: [Port]) -> List<Link>? {
-  proved require every port in pools { plant.is_a(port.part, :pool) }
-  claim if result is some(path) { drains_along(plant, links, pools, path) }
-  claim if result is none {
-    every path: List<Link> { not drains_along(plant, links, pools, path) }
-  }
-
-  paths = explore(links, pools)
-  for port, path in paths {
-    if plant.is_a(port.part, :drain) { return path }
-  }
-
-  prove every path: List<Link> {
-    if reaches_drain(plant, path) and pools.has(path[0].from) { not stays_on(path, links) }
-  } by {
-    misses_nothing(paths, links, pools, path, path[path.size - 1].to)
-  }
-
-  none
-}
-
-pub fn is_draining(plant: Plant, lineup: Lineup) -> Bool {
-  claim result == any path: List<Link> { drains(plant, lineup, path) }
-
-  path_to_drain(plant, waterways(plant, lineup), ports_of(plant, :pool)) is not none
-}
-
-fn is_pool_draining(plant: Plant, lineup: Lineup, pool: PartId) -> Bool {
-  claim result == can_drain(plant, lineup, pool)
-
-  ports = ports_of(plant, :pool).filter(port => port.part == pool)
-  path_to_drain(plant, waterways(plant, lineup), ports) is not none
-}
-
-pub fn draining_pools(plant: Plant, lineup: Lineup) -> List<PartId> {
-  claim every id: PartId { result.has(id) == can_drain(plant, lineup, id) }
-
-  plant.parts.keys().filter(id => plant.is_a(id, :pool) and is_pool_draining(plant, lineup, id))
-}
-
-// A pool is one body of water. So it's draining if it has an open path to a drain, or to either dot
-// of a pool that's draining.
-pub proof fn drains_through_pools(
-  plant: Plant,
-  lineup: Lineup,
-  pool: PartId,
-  path: [Link],
-  end: Port,
-) {
-  require plant.is_a(pool, :pool) and leads(path, [inlet(pool), outlet(pool)], end)
-  require every link in path { is_open(plant, lineup, link) }
-  claim if waterways(plant, lineup) returns ways {
-    if explore(ways, [inlet(pool)]) returns _ {
-      if plant.is_a(end.part, :drain) or can_drain(plant, lineup, end.part) {
-        can_drain(plant, lineup, pool)
-      }
-    }
-  }
-
-  if waterways(plant, lineup) returns ways {
-    if explore(ways, [inlet(pool)]) returns reached {
-      prove every link in path { ways.has(on_one_dot(plant, link)) }
-      prove every i in 0..path.size { reached.has(joint_of(plant, path[i].to)) }
-      prove reached.has(joint_of(plant, end))
-      prove every onward: List<Link> {
-        if drains(plant, lineup, onward) and onward[0].from.part == end.part {
-          reached.has(onward[onward.size - 1].to)
-        }
-      } by {
-        prove every i in 0..onward.size { reached.has(onward[i].to) }
-      }
-
-      prove every port, way in reached {
-        if plant.is_a(port.part, :drain) { drains(plant, lineup, way) and way[0].from.part == pool }
-      }
-    }
-  }
 }
 
 // The permit, given for the plant just as it is in this lineup.

@@ -1,9 +1,10 @@
 // A procedure is a list of valves, pumps and dosers to switch, and of parts to work on, and it's
 // checked after every step. Stage 0 is the plant before any, and stage n is the plant after step n.
 import json { Json }
+import ./draining { can_drain, draining_pools }
 import ./faults {
-  Fault, Mark, Permit, Scope, can_drain, draining_pools, faults, faults_given, has_no_leak, is_safe,
-  keeps_the_dirt, mark_needed, permit_needed,
+  Fault, Mark, Permit, Scope, faults, faults_given, has_no_leak, is_safe, keeps_the_dirt,
+  mark_needed, permit_needed,
 }
 import ./flow { flow }
 import ./lineup { Lineup, lineup_with, switched }

@@ -1,8 +1,9 @@
 // The sentences in which the page explains what the rules have found.
 import ./rules/draining { is_draining }
-import ./rules/faults { Fault, Permit }
+import ./rules/faults { Fault }
 import ./rules/flow { flow }
 import ./rules/lineup { Lineup, open_links, ports_of }
+import ./rules/marks { Permit }
 import ./rules/part { Kind }
 import ./rules/plant { Link, PartId, Plant, backward, forward, inlet }
 import ./rules/procedure { Procedure, Review, Step, departures }

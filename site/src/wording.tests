@@ -1,8 +1,9 @@
 import random
 import ./diagram/scene { Scene }
 import ./rules/example { example_room }
-import ./rules/faults { faults, mark_needed }
+import ./rules/faults { faults }
 import ./rules/lineup { lineup_with, switched }
+import ./rules/meant { mark_needed }
 import ./rules/random_plants { random_plant, with_dots_shuffled }
 import ./rules/sketch { controls, id, on, sketch, with_seized }
 

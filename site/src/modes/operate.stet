@@ -2,12 +2,14 @@
 import icons { Icon }
 import widgets/toasts
 import ../navigation
+import ../rules/marks { Mark }
+import ../rules/meant { replacement_for }
 import ./player
 import ../diagram/diagram { Diagram }
 import ../diagram/scene { Scene }
-import ../rules/faults { Mark, faults }
+import ../rules/faults { faults }
 import ../rules/plant { PartId }
-import ../rules/procedure { Procedure, departures }
+import ../rules/procedure { departures }
 import ../rules/lineup { lineup_with, switched }
 import ../saved
 import ../wording
@@ -21,7 +23,7 @@ var drawing = saved.plant
 
 pub live lineup = lineup_with(saved.plant, @changes)
 live found = faults(saved.plant, @lineup, @mark)
-live replacement = @mark.replacement(saved.plant, @lineup)
+live replacement = replacement_for(saved.plant, @lineup, @mark)
 live moved = departures(saved.plant, @lineup)
 
 // After an Undo, or in another room, an id can mean some other part. So a switch is kept only for

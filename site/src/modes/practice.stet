@@ -3,8 +3,9 @@ import icons { Icon }
 import ../diagram/diagram { Diagram }
 import ../diagram/scene { Scene }
 import ../rules/drill { Drill }
-import ../rules/faults { Fault, Mark, faults }
+import ../rules/faults { Fault, faults }
 import ../rules/lineup { lineup_with, switched }
+import ../rules/marks { Mark }
 import ../rules/plant { PartId }
 import ../rules/shutdown { is_out_of_date }
 import ../rules/work { find_hazard }

@@ -3,9 +3,10 @@ import icons { Icon }
 import widgets/menus
 import ../diagram/diagram { Diagram }
 import ../diagram/scene { Scene }
-import ../rules/faults { Mark, faults_given }
+import ../rules/faults { faults_given }
 import ../rules/flow { flow }
 import ../rules/lineup { lineup_with }
+import ../rules/marks { Mark }
 import ../rules/procedure { Procedure, Review, Stage }
 import ../rules/shutdown { is_out_of_date }
 import ../saved

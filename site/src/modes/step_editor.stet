@@ -1,6 +1,7 @@
 // The controls for the step that's showing.
 import icons
-import ../rules/faults { Mark }
+import ../rules/marks { Mark }
+import ../rules/meant { replacement_for }
 import ../rules/procedure { Stage, Step }
 import ../saved
 import ../wording
@@ -28,7 +29,7 @@ fn remove(id: Int) {
 pub view StepEditor(procedure_id: Int, step: Step, stage: Stage) {
   <div class="stack step-editor">
     if stage.faults.any(fault => fault is :draining(_)) {
-      if step.mark().replacement(saved.plant, stage.lineup) is some(meant) {
+      if replacement_for(saved.plant, stage.lineup, step.mark()) is some(meant) {
         <button on.click={allow_draining()}>
           "It's meant: {wording.permit(saved.plant, meant.permit)}"
         </button>

@@ -3,10 +3,11 @@
 // All that's proved of the search is which parts it may switch. It only proposes a changeover, and
 // repair.stet judges the whole plan.
 import ./circulation { Circulation, circulation }
-import ./faults { Mark, faults_given }
+import ./faults { faults_given }
 import ./flow { flow }
 import ./isolation { Cut }
 import ./lineup { Lineup, lineup_after, open_links, ports_of }
+import ./marks { Mark }
 import ./plant { Link, PartId, Plant, forward, inlet, outlet }
 import ./prospects { Prospects }
 import ./search { explore, turned_round }

@@ -1,6 +1,6 @@
 // The plant room that a first visit opens with. It has duty and standby pumps, a sand filter with
 // the usual five valves, a heater with a bypass, and chlorine dosing on the return.
-import ./faults { Permit }
+import ./marks { Permit }
 import ./part { Cell, Facing, Kind, Part }
 import ./plant { PartId, Plant, inlet, outlet }
 import ./procedure { Procedure, Step }

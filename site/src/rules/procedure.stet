@@ -2,12 +2,11 @@
 // checked after every step. Stage 0 is the plant before any, and stage n is the plant after step n.
 import json { Json }
 import ./draining { can_drain, draining_pools }
-import ./faults {
-  Fault, Mark, Permit, Scope, faults, faults_given, has_no_leak, is_safe, keeps_the_dirt,
-  mark_needed, permit_needed,
-}
+import ./faults { Fault, faults, faults_given, is_safe }
 import ./flow { flow }
 import ./lineup { Lineup, lineup_with, switched }
+import ./marks { Mark, Permit, Scope, has_no_leak }
+import ./meant { keeps_the_dirt, mark_needed, permit_needed, replacement_for }
 import ./plant { Link, PartId, Plant }
 import ./work { find_hazard, is_isolated }
 
@@ -304,7 +303,7 @@ pub fn Procedure.allow_draining(edit self, plant: Plant, stage: Int) {
 
   // If it's on offer then it mends this step's draining, and it spoils no other's.
   claim has_no_leak(plant, (old self).lineup_at(plant, stage), @steps[stage - 1].mark())
-    or (old self).mark_at(stage).replacement(plant, (old self).lineup_at(plant, stage)) is none
+    or replacement_for(plant, (old self).lineup_at(plant, stage), (old self).mark_at(stage)) is none
   claim every i, step in old @steps {
     if has_no_leak(plant, (old self).lineup_at(plant, i + 1), step.mark()) {
       has_no_leak(plant, (old self).lineup_at(plant, i + 1), @steps[i].mark())
@@ -321,7 +320,7 @@ pub fn Procedure.allow_draining(edit self, plant: Plant, stage: Int) {
 
   recorded = copy self
   meant = recorded.lineup_at(plant, stage)
-  mark = recorded.mark_at(stage).replacement(plant, meant) else return
+  mark = replacement_for(plant, meant, recorded.mark_at(stage)) else return
   prove mark.permit == permit_needed(plant, meant)
   prove (any pool in mark.scope.pools { can_drain(plant, meant, pool) })
     or has_no_leak(plant, meant, recorded.steps[stage - 1].mark())

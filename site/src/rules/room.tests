@@ -1,5 +1,5 @@
 import ./example { example_room }
-import ./faults { Scope }
+import ./marks { Scope }
 import ./part { Cell, Facing, Kind, Part }
 import ./plant { Refusal, inlet, outlet }
 import ./sketch { id }

@@ -1,8 +1,9 @@
 // Turns an isolation into a procedure that starts from normal running.
-import ./faults { Fault, Mark, faults }
+import ./faults { Fault, faults }
 import ./isolation { Cut, cuts_every_path, is_isolated_by, is_shut_in, isolate }
 import ./lineup { Lineup, lineup_after, switched }
 import ./machines { all_machines, is_machine, is_running }
+import ./marks { Mark }
 import ./plant { PartId, Plant, Port }
 import ./procedure { Procedure, Step, is_on_at, turns_a_seized_valve }
 

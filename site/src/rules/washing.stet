@@ -1,6 +1,6 @@
 // Dirty water to the pool: what a filter's wash must never send there.
-import ./faults { Permit }
 import ./lineup { Lineup, ports_of }
+import ./marks { Permit }
 import ./plant { Link, PartId, Plant, backward, forward }
 import ./search { can_join, is_chain, joins, path_between, stays_on }
 

@@ -1,5 +1,5 @@
 import random
-import ./faults { faults, mark_needed }
+import ./faults { faults }
 import ./flow { flow }
 import ./lineup { lineup_with }
 import ./path_models { all_paths }
@@ -77,22 +77,4 @@ test "there's dirty water just when a search of every way finds some" (seed: Int
   found = faults(plant, lineup, permit.given_at(plant, lineup))
   expect found.count(fault => fault is :dirty_water(_))
     == if has_dirt or is_bypassed { 1 } else { 0 }
-}
-
-test "a mark has a replacement just when the filter that's blamed would still be being washed" (
-  seed: Int,
-) {
-  set_time_limit(120s)
-  var rng = random.new(seed)
-  plant = random_plant(edit rng, ["V", "P", "P", "F"])
-  lineup = lineup_with(plant, Map())
-  (needed, moving) = (mark_needed(plant, lineup), flow(plant, lineup))
-  for filter in plant.parts.keys().filter(part => plant.is_a(part, :filter)) {
-    mark = Permit.rinse(filter).given_at(plant, lineup)
-    shown = find_dirt(plant, lineup, mark.permit, moving)
-    is_still_washed = shown is none
-      or (shown is some(dirt)
-        and (moving.has(backward(dirt.filter)) or needed.permit == :rinse(dirt.filter)))
-    expect mark.replacement(plant, lineup) == if is_still_washed { needed } else { none }
-  }
 }

@@ -2,7 +2,7 @@ import random
 import ./diagram/scene { Scene }
 import ./rules/example { example_room }
 import ./rules/faults { faults }
-import ./rules/lineup { lineup_with, switched }
+import ./rules/lineup { lineup_with, normal_running, switched }
 import ./rules/meant { mark_needed }
 import ./rules/random_plants { random_plant, with_dots_shuffled }
 import ./rules/sketch { controls, id, on, sketch, with_seized }
@@ -46,7 +46,7 @@ test "which of a pool's dots a pipe is on changes no mark, and no word of any wa
   var rng = random.new(seed)
   plant = random_plant(edit rng, ["V", "V", "V", "V", "P", "F", "NRV", "D"])
   moved = with_dots_shuffled(edit rng, plant)
-  var lineup = lineup_with(plant, Map())
+  var lineup = normal_running(plant)
   mark = mark_needed(plant, lineup)
   for _ in 0..6 {
     expect mark_needed(moved, lineup) == mark_needed(plant, lineup)

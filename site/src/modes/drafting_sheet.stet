@@ -6,14 +6,14 @@ import ../diagram/pipes { Pipes }
 import ../diagram/routing { Route, port_point, svg_points, unit }
 import ../diagram/scene { Scene }
 import ../diagram/symbols { Symbol }
-import ../rules/lineup { lineup_with }
+import ../rules/lineup { normal_running }
 import ../rules/part { Facing, Kind, Part, columns, rows }
 import ../rules/plant { PartId, Port, Side, inlet }
 import ../saved
 import ../wording
 import ./drafting { Spot }
 
-live running = Scene.flowing(saved.plant, lineup_with(saved.plant, Map()), [])
+live running = Scene.flowing(saved.plant, normal_running(saved.plant), [])
 live scene = Scene { ..@running, chosen: drafting.selected_part }
 
 // The sheet is measured on the screen, since it may have been zoomed.

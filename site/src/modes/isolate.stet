@@ -4,7 +4,7 @@ import ../diagram/diagram { Diagram }
 import ../diagram/scene { Scene }
 import ../navigation
 import ../rules/isolation { Cut, isolate }
-import ../rules/lineup { lineup_with }
+import ../rules/lineup { normal_running }
 import ../rules/part { Part }
 import ../rules/plant { PartId, inlet }
 import ../rules/shutdown { shutdown, to_stop_first }
@@ -28,13 +28,11 @@ live title = @target.map(id => saved.plant.parts[id].title()) else ""
 
 live scene = match @answer {
   some(:possible(cut)) => isolated(cut)
-  some(:impossible(path)) => Scene { ..running_normally(), danger_path: path, chosen: @target }
-  none => running_normally()
+  some(:impossible(path)) => Scene { ..normal_scene(), danger_path: path, chosen: @target }
+  none => normal_scene()
 }
 
-fn running_normally() -> Scene {
-  Scene.flowing(saved.plant, lineup_with(saved.plant, Map()), [])
-}
+fn normal_scene() -> Scene { Scene.flowing(saved.plant, normal_running(saved.plant), []) }
 
 fn isolated(cut: Cut) -> Scene {
   lineup = shutdown(saved.plant, "", cut).ending(saved.plant)

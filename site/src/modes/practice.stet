@@ -4,7 +4,7 @@ import ../diagram/diagram { Diagram }
 import ../diagram/scene { Scene }
 import ../rules/drill { Drill }
 import ../rules/faults { Fault, faults }
-import ../rules/lineup { lineup_with, switched }
+import ../rules/lineup { normal_running, switched }
 import ../rules/marks { Mark }
 import ../rules/plant { PartId }
 import ../rules/shutdown { is_out_of_date }
@@ -24,7 +24,7 @@ var under_way: Drill? = none
 var score = Score {}
 
 live drill = if @under_way is none { fresh_drill() } else { @under_way }
-live reached = @drill?.lineup(saved.plant) else lineup_with(saved.plant, Map())
+live reached = @drill?.lineup(saved.plant) else normal_running(saved.plant)
 
 live lineup = if @score.slip is some(:switch(id)) {
   switched(saved.plant, @reached, id, not @reached.has(id))

@@ -5,7 +5,7 @@ import ../diagram/diagram { Diagram }
 import ../diagram/scene { Scene }
 import ../rules/faults { faults_given }
 import ../rules/flow { flow }
-import ../rules/lineup { lineup_with }
+import ../rules/lineup { normal_running }
 import ../rules/marks { Mark }
 import ../rules/procedure { Procedure, Review, Stage }
 import ../rules/shutdown { is_out_of_date }
@@ -16,7 +16,7 @@ import ./player
 import ./recorder
 import ./steps { Steps }
 
-live shown = player.review?.stages.get(player.stage) else normal_running()
+live shown = player.review?.stages.get(player.stage) else normal_stage()
 
 live scene = Scene {
   ..Scene.flowing(saved.plant, @shown.lineup, @shown.faults),
@@ -27,8 +27,8 @@ live scene = Scene {
   },
 }
 
-fn normal_running() -> Stage {
-  lineup = lineup_with(saved.plant, Map())
+fn normal_stage() -> Stage {
+  lineup = normal_running(saved.plant)
   moving = flow(saved.plant, lineup)
   Stage { faults: faults_given(saved.plant, lineup, Mark {}, moving), lineup, moving }
 }

@@ -6,7 +6,7 @@ import ./circulation { Circulation, circulation }
 import ./faults { faults_given }
 import ./flow { flow }
 import ./isolation { Cut }
-import ./lineup { Lineup, lineup_after, open_links, ports_of }
+import ./lineup { Lineup, lineup_after, normal_running, open_links, ports_of }
 import ./marks { Mark }
 import ./plant { Link, PartId, Plant, forward, inlet, outlet }
 import ./prospects { Prospects }
@@ -46,7 +46,7 @@ pub fn find_changeover(plant: Plant, cut: Cut, most_effort: Int) -> Changeover {
     every id in found { can_be_switched(plant, cut, id) and not plant.is_seized(id) }
   }
 
-  normal = circulation(plant, flow(plant, lineup_after(plant, [], [])))
+  normal = circulation(plant, flow(plant, normal_running(plant)))
   var prospects = Prospects(plant, cut, normal.filtered.filter(pool => pool != cut.target))
   switches = plant.parts.keys().filter(id => can_be_switched(plant, cut, id)).sorted()
   choices = prospects.worth_trying(switches)

@@ -1,6 +1,6 @@
 import random
 import ./exact_flow { Leg, is_short_circuited, moving_legs, on_routes, open_legs }
-import ./lineup { drawn_links, lineup_with }
+import ./lineup { drawn_links, normal_running }
 import ./part { Cell, Kind, Part }
 import ./plant { backward, forward, inlet, outlet }
 import ./random_plants { Joint, Run, Runs, every_run, part_of_run, random_plant, tangle }
@@ -190,7 +190,7 @@ test "a circuit flows just as it would with nothing else piped to its pools" (se
   set_time_limit(120s)
   var rng = random.new(seed)
   plant = random_plant(edit rng, ["V", "P", "P", "F", "NRV"])
-  lineup = lineup_with(plant, Map())
+  lineup = normal_running(plant)
   together = flow(plant, lineup)
   short_of_pools = drawn_links(plant).filter(link => not plant.is_a(link.to.part, :pool))
   others = plant.parts.keys().filter(id => not plant.is_a(id, :pool))

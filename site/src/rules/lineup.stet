@@ -5,6 +5,13 @@ import ./plant { Link, PartId, Plant, Port, backward, forward, inlet, outlet }
 // The valves that are open, and the pumps and dosers that are running.
 pub type Lineup = Set<PartId>
 
+// Every part is in the normal position that the drawing gives it.
+pub fn normal_running(plant: Plant) -> Lineup {
+  claim every id: PartId { result.has(id) == plant.is_normally_on(id) }
+
+  lineup_with(plant, Map())
+}
+
 // Normal running, apart from these changes. None of them moves a seized valve.
 pub fn lineup_with(plant: Plant, changes: Map<PartId, Bool>) -> Lineup {
   claim every id: PartId {

@@ -1,6 +1,6 @@
 import random
 import ./faults { faults }
-import ./lineup { lineup_with, switched }
+import ./lineup { normal_running, switched }
 import ./meant { mark_needed }
 import ./path_models { paths_to_drains, valves_on }
 import ./random_plants { random_plant }
@@ -44,7 +44,7 @@ test "a backwash may be fed through other valves, but not from another pool" {
 test "a mark excuses just the paths that a search of them all says it does" (seed: Int) {
   var rng = random.new(seed)
   plant = random_plant(edit rng, ["V", "V", "V", "V", "F"])
-  marked = lineup_with(plant, Map())
+  marked = normal_running(plant)
   mark = mark_needed(plant, marked)
   meant_pools = paths_to_drains(plant, marked).map(path => path[0].from.part)
   var lineup = copy marked

@@ -1,6 +1,6 @@
 import random { Rng }
 import ./faults { manifold }
-import ./lineup { lineup_with }
+import ./lineup { normal_running }
 import ./path_models { paths_to_drains }
 import ./plant { backward }
 import ./random_plants { random_plant }
@@ -54,7 +54,7 @@ test "a mark has a replacement just when the filter that's blamed would still be
   set_time_limit(120s)
   var rng = random.new(seed)
   plant = random_plant(edit rng, ["V", "P", "P", "F"])
-  lineup = lineup_with(plant, Map())
+  lineup = normal_running(plant)
   (needed, moving) = (mark_needed(plant, lineup), flow(plant, lineup))
   for filter in plant.parts.keys().filter(part => plant.is_a(part, :filter)) {
     mark = Permit.rinse(filter).given_at(plant, lineup)

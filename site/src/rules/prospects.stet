@@ -1,7 +1,9 @@
 // Rules changeovers out by the pipework alone, which is far quicker than working out their flow.
 // Nothing here may rule out one that could be the best, or the page would wrongly say there's none.
 import ./isolation { Cut }
-import ./lineup { Lineup, drawn_links, lineup_after, open_links, ports_of, waterways }
+import ./lineup {
+  Lineup, drawn_links, lineup_after, normal_running, open_links, ports_of, waterways,
+}
 import ./part { Kind }
 import ./plant { PartId, Plant, Port, forward, inlet, outlet }
 import ./search { explore, turned_round }
@@ -59,7 +61,7 @@ pub fn Prospects.worth_trying(edit self, switches: [PartId]) -> List<PartId> {
 
 // The valves that would drain a pool if they alone were opened in normal running.
 fn waste_valves(plant: Plant) -> List<PartId> {
-  open = open_links(plant, lineup_after(plant, [], []))
+  open = open_links(plant, normal_running(plant))
   fed = explore(open, ports_of(plant, :pool))
   drained = explore(turned_round(open), ports_of(plant, :drain))
   parts_of(plant, :valve).filter(

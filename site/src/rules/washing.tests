@@ -1,7 +1,7 @@
 import random
 import ./faults { faults }
 import ./flow { flow }
-import ./lineup { lineup_with }
+import ./lineup { normal_running }
 import ./path_models { all_paths }
 import ./random_plants { random_plant }
 import ./sketch { crossed, id, on, sketch }
@@ -46,7 +46,7 @@ test "a way goes on past a drain, but ends at the first pool" {
 test "there's dirty water just when a search of every way finds some" (seed: Int) {
   var rng = random.new(seed)
   plant = random_plant(edit rng, ["V", "P", "P", "F", "F", "NRV"])
-  lineup = lineup_with(plant, Map())
+  lineup = normal_running(plant)
   filters = plant.parts.keys().filter(part => plant.is_a(part, :filter))
   rinsed = rng.choice(filters) else return
   permit = [Permit.no_draining, :any_route, :backwash(rinsed), :rinse(rinsed)][rng.below(4)]

@@ -3,6 +3,7 @@ import widgets/dialog
 import widgets/tabs
 import widgets/toasts
 import widgets/tooltips
+import ./help
 import ./keys
 import ./modes/draw { Draw }
 import ./modes/isolate { Isolate }
@@ -28,7 +29,9 @@ view Page() {
         }
       </tabs.Panel>
     </main>
-    <keys.Help/>
+    <help.Help>
+      view key_list() { <keys.KeyList/> }
+    </help.Help>
     <dialog.ConfirmDialog/>
     <toasts.ToastList/>
     <tooltips.Tooltips/>
@@ -67,7 +70,7 @@ view Header() {
         class="ghost"
         label="Help"
         icon={icons.circle_question_mark}
-        on.click={keys.show_help()}
+        on.click={help.show()}
       />
     </div>
     <UnreadableNotice/>

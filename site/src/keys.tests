@@ -39,6 +39,7 @@ test "keys step through a procedure, and open the help" {
   expect tab.texts(css("[aria-current] .count")) == ["2"]
   tab.press("?")
   expect tab.is_visible("What's checked after each click")
+  expect tab.has_text(role(:dialog), "Procedures: next step")
   expect tab.has_text(role(:dialog), "Dirty water to the pool.")
   expect tab.has_text(role(:dialog), "the page knows of a rinse only by its mark")
   for topic in ["Work steps.", "Not isolated.", "Plans.", "Seized valve.", "turn on “Seized”"] {

@@ -78,17 +78,22 @@ pub fn route_pipes(plant: Plant) -> List<Route> {
 
   var routes = List<Route>()
   for pipe in plant.pipes {
-    var corners =
-      choices(plant, pipe).min_by(way => floor.cost_of(way)) else panic("there's always a choice")
-    if not parts_crossed(plant, corners).is_empty() {
-      corners = floor.way_round(pipe, corners[0], corners[corners.size - 1])
-    }
-
+    corners = floor.route_for(plant, pipe)
     for point in points_along(corners) { floor.costs[point.index()] += cost_of_pipe }
     routes.push(Route { pipe, crossed: parts_crossed(plant, corners), corners })
   }
 
   routes
+}
+
+// There are two routers. The search could lay every pipe, but it can pick another shape, and routes
+// aren't saved, so people's drawings would change their look. So the cheapest simple route is kept
+// if it's clear, and the search is only for a pipe whose simple route touches a part.
+fn Floor.route_for(self, plant: Plant, pipe: Link) -> List<Point> {
+  simple =
+    simple_routes(plant, pipe).min_by(way => @cost_of(way)) else panic("there's always a choice")
+  if parts_crossed(plant, simple).is_empty() { return simple }
+  @way_round(pipe, simple[0], simple[simple.size - 1])
 }
 
 fn parts_crossed(plant: Plant, corners: [Point]) -> List<PartId> {
@@ -144,7 +149,7 @@ fn Floor.cost_of(self, corners: [Point]) -> Int {
 }
 
 // Every route that leaves both ports straight, and goes between them by one row or one column.
-fn choices(plant: Plant, pipe: Link) -> List<List<Point>> {
+fn simple_routes(plant: Plant, pipe: Link) -> List<List<Point>> {
   (first, last) = (plant.parts[pipe.from.part], plant.parts[pipe.to.part])
   (start, end) = (port_point(first, pipe.from.side), port_point(last, pipe.to.side))
   a = port_point(first, pipe.from.side, beyond: 1)

@@ -93,7 +93,7 @@ test "a part that's added after an Undo doesn't start with the undone part's swi
 // The ways in which one drawing takes the place of another, whose ids mean other parts.
 type Swap = undo | redo | file | second_tab
 
-test "no switch, permit or choice carries over to a different drawing, however it comes" {
+test "no switch, mark or choice carries over to a different drawing, however it comes" {
   set_time_limit(120s)
   swap = each(Swap.all)
   used = sketch(["Pool V1 Drain", "Pool S1 Drain"])

@@ -43,7 +43,7 @@ test "a backwash is a fault unless it's meant" {
   expect report("P1 V3 V4 D1", :backwash(filter)) == ["dosing D1"]
 }
 
-test "a permit to backwash doesn't cover water that goes round the filter" {
+test "a mark of backwashing doesn't cover water that goes round the filter" {
   expect report("P1 V1 V3 V4", :backwash(id(manifold(), "F1"))) == ["draining P1 V1 V4"]
   expect report("P1 V1 V3 V4", :any_route) == []
 }

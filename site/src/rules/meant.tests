@@ -6,7 +6,7 @@ import ./plant { backward }
 import ./random_plants { random_plant }
 import ./sketch { controls, id, on, sketch }
 
-test "the permit that's offered is the narrowest that will do" {
+test "the mark that's offered is the narrowest that will do" {
   plant = manifold()
   expect permit_needed(plant, on(plant, "P1 V1 V2")) == :no_draining
   expect permit_needed(plant, on(plant, "V3 V4")) == :backwash(id(plant, "F1"))

@@ -31,7 +31,7 @@ test "a step that's recorded in the middle switches the part as it was then" {
   expect procedure.lineup_at(plant, 3) == on(plant, "P1")
 }
 
-test "a permit carries on while the draining does, and no longer" {
+test "a mark carries on while the draining does, and no longer" {
   plant = loop_with_drain()
   var procedure = scripted(plant, "V1 V2")
   procedure.allow_draining(plant, 2)
@@ -49,7 +49,7 @@ test "a step for a part that's been removed fails" {
   expect procedure.review(plant).stages[1].faults == [:removed_part]
 }
 
-test "a permit that's left over on a dry step isn't passed on" {
+test "a mark that's left over on a dry step isn't passed on" {
   plant = loop_with_drain()
   var procedure = scripted(plant, "V1")
   procedure.steps[0] = procedure.steps[0].with_mark(mark_needed(plant, on(plant, "V1 V2")))

@@ -158,7 +158,8 @@ fn changeovers(plant: Plant, parts: [PartId], size: Int) -> List<List<PartId>> {
   found
 }
 
-// The model lays out the whole plan for every changeover that the ticket allows.
+// The model lays out the whole plan for every changeover of up to four switches, shortest first. A
+// switch is a normally closed valve or stopped pump that isn't the part, on its list or seized.
 fn best_plan(plant: Plant, cut: Cut) -> Plan {
   parts = controls(plant).filter(
     part => not (plant.is_normally_on(part) or plant.is_a(part, :doser))

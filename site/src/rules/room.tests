@@ -52,7 +52,7 @@ test "an isolation has to name a part that has been drawn" {
   expect read_room(json.encode(room)) is none
 }
 
-test "a permit has to name a filter" {
+test "a mark of backwashing or rinsing has to name a filter" {
   purpose = each(`"backwash":`, `"rinse":`)
   expect read_edited(purpose + "16", purpose + each("33", "32")) is none
 }

@@ -42,7 +42,7 @@ test "a way goes on past a drain, but ends at the first pool" {
   expect dirt_in(["Pool P1 Pool", "Drain F1 Pool"], "P1") is none
 }
 
-// The model lists every way that water takes, from the ticket's words.
+// The model lists every way that water takes, and follows README.md's rule on dirty water.
 test "there's dirty water just when a search of every way finds some" (seed: Int) {
   var rng = random.new(seed)
   plant = random_plant(edit rng, ["V", "P", "P", "F", "F", "NRV"])

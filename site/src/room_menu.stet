@@ -1,7 +1,6 @@
 // Saving the whole plant room to a file, and replacing it.
 import browser
 import icons { Icon }
-import json
 import uploads
 import widgets/dialog
 import widgets/menus
@@ -10,7 +9,7 @@ import ./modes/operate
 import ./modes/player
 import ./navigation
 import ./rules/example { example_room }
-import ./rules/room { Room, read_room }
+import ./rules/room { Room, read_room, write_room }
 import ./saved
 
 var is_opening = false
@@ -47,7 +46,7 @@ action open_file(file: File) {
 
 fn download() {
   room = Room { plant: saved.plant, procedures: saved.procedures }
-  Files.download(File([json.encode(room)], "plant-room.json"))
+  Files.download(File([write_room(room)], "plant-room.json"))
 }
 
 fn download_unreadable() {

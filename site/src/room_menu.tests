@@ -80,7 +80,7 @@ test "a plant that's drawn from nothing circulates" {
 
 test "a room that was edited so that its ids can't be trusted is refused by the page" {
   tab = open_tab("/")
-  text = json.encode(example_room())
+  text = write_room(example_room())
   store_text(tab, text)
   expect tab.count(css(".unreadable")) == 0
 
@@ -101,7 +101,7 @@ test "the page says so if what it saved can't be read" {
 
 test "a room that can't be read can be saved to a file just as it is" {
   tab = open_tab("/")
-  text = json.encode(example_room())
+  text = write_room(example_room())
   damaged =
     each(text[..text.size - 1], text.replace(`"heater"`, `"boiler"`), text.replace(`"V2"`, `"V1"`))
   store_text(tab, damaged)

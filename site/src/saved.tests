@@ -1,6 +1,6 @@
-import json
 import test_tabs { BrowserTab, css, role }
 import ./modes/actions { open_mode, part, store_text, stored }
+import ./rules/room { write_room }
 
 with test_tabs
 
@@ -42,8 +42,17 @@ test "Undo and Redo don't erase a second tab's save that this one hasn't heard o
   tab = open_mode("Draw")
   tab.press_in(part("V13"), "left")
   if button == "Redo" { tab.click("Undo") }
-  theirs = json.encode(Room.empty())
+  theirs = write_room(Room.empty())
   store_text(tab, theirs, is_heard: false)
   tab.click(button)
   expect stored(tab) == theirs and tab.count(css(".part")) == 0
+}
+
+test "a change is made to what a second tab has saved, though this one hasn't heard of that" {
+  set_time_limit(120s)
+  tab = open_mode("Draw")
+  store_text(tab, write_room(Room.empty()), is_heard: false)
+  tab.press_in(role(:button, "Valve"), "enter")
+  room = read_room(stored(tab) else "") else panic("it was refused")
+  expect room.plant.parts.size == 1 and room.procedures.is_empty()
 }

@@ -1,9 +1,8 @@
 // Things that a person does in several of the page tests.
-import json
 import test_tabs { BrowserTab, css, open_tab, role }
 import ../rules/plant { Plant }
 import ../rules/procedure { Procedure }
-import ../rules/room { Room }
+import ../rules/room { Room, write_room }
 
 pub fn open_mode(label: Str) -> BrowserTab {
   tab = open_tab("/")
@@ -15,7 +14,7 @@ const storage_key = "plant-room"
 
 // Saves a room with this drawing, as another tab would.
 pub fn store_plant(tab: BrowserTab, plant: Plant, procedures: [Procedure] = []) {
-  store_text(tab, json.encode(Room { plant, procedures: procedures.list() }))
+  store_text(tab, write_room(Room { plant, procedures: procedures.list() }))
 }
 
 // The same, for a room that's damaged or was saved by an older page.

@@ -1,7 +1,6 @@
-import json
 import test_tabs { BrowserTab, css, open_tab, role, wait }
 import ../rules/plant { Link, inlet, outlet }
-import ../rules/room { Room }
+import ../rules/room { Room, write_room }
 import ../rules/sketch { example_with, id, sketch }
 import ./actions {
   click_parts, lay_pipe, open_mode, part, pick, start_recording, store_plant, toggle_seized,
@@ -101,7 +100,7 @@ test "no switch, mark or choice carries over to a different drawing, however it 
   tab = open_tab("/")
   store_plant(tab, if swap == :undo { other } else { used })
   if swap != :second_tab {
-    text = json.encode(Room { plant: if swap == :undo { used } else { other }, procedures: [] })
+    text = write_room(Room { plant: if swap == :undo { used } else { other }, procedures: [] })
     tab.add_file("room.json", "application/json", text.bytes)
   }
 

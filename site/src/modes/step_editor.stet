@@ -29,13 +29,13 @@ fn remove(id: Int) {
 pub view StepEditor(procedure_id: Int, step: Step, stage: Stage) {
   <div class="stack step-editor">
     if stage.faults.any(fault => fault is :draining(_)) {
-      if replacement_for(saved.plant, stage.lineup, step.mark()) is some(meant) {
+      if replacement_for(saved.plant, stage.lineup, step.mark) is some(meant) {
         <button on.click={allow_draining()}>
           "It's meant: {wording.permit(saved.plant, meant.permit)}"
         </button>
       }
-    } else if step.permit != :no_draining {
-      <button on.click={change_step(step.id, it => it = it.with_mark(Mark {}))}>
+    } else if step.mark.permit != :no_draining {
+      <button on.click={change_step(step.id, it => it.mark = Mark {})}>
         "Don't allow draining at this step"
       </button>
     }

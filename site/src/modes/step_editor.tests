@@ -1,6 +1,6 @@
 import json
 import test_tabs { BrowserTab, css, role }
-import ../rules/room { Room }
+import ../rules/room { SavedRoom }
 import ../rules/sketch { example_with }
 import ./actions {
   add_pool, choose, click_parts, open_mode, start_recording, store_plant, store_text, stored,
@@ -124,7 +124,7 @@ test "an older room's backwash is meant for the pools that it had when it was op
   set_time_limit(120s)
   tab = open_mode("Draw")
   add_pool(tab, "Spa", "V15")
-  var older = json.decode<Room>(stored(tab) else "")
+  var older = json.decode<SavedRoom>(stored(tab) else "")
   for edit procedure in older.procedures {
     for edit step in procedure.steps { step.scope = none }
   }

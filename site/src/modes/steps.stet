@@ -56,8 +56,8 @@ pub view Steps(procedure: Procedure, review: Review) {
 view StepRow(step: Step, stage: Int, after: Stage) {
   <Row stage={stage} title={wording.step_title(saved.plant, step)} faults={after.faults}>
     <LockOff step={step} after={after}/>
-    if step.permit != :no_draining {
-      <small class="warning">"Meant to be {wording.permit(saved.plant, step.permit)}"</small>
+    if step.mark.permit != :no_draining {
+      <small class="warning">"Meant to be {wording.permit(saved.plant, step.mark.permit)}"</small>
     }
     if not step.note.is_empty() { <small class="muted">{step.note}</small> }
   </Row>

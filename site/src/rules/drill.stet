@@ -32,7 +32,7 @@ spec fn is_reordering(plant: Plant, was: Procedure, now: Procedure, done: Int, e
       done < stage < end or agree_at(plant, was, now, stage)
     })
     and every i in 0..was.steps.size {
-      now.steps[i].mark() == was.steps[i].mark()
+      now.steps[i].mark == was.steps[i].mark
         and (i >= done or now.steps[i] == was.steps[i])
         and if turns_a_valve(plant, was.steps[i]) {
           turns_a_valve(plant, now.steps[i])
@@ -101,7 +101,7 @@ pub fn Drill.attempt(edit self, plant: Plant, part: PartId) -> Bool {
   claim if result { @procedure.review(plant).passes }
   claim agree_at(plant, old @procedure, @procedure, @procedure.steps.size)
 
-  // A permit to drain is only ever used for the lineup that it was given for.
+  // A mark is only ever used for the lineup that it was given for.
   claim every stage in 0..=@procedure.steps.size {
     if @procedure.mark_at(stage).permit != :no_draining {
       agree_at(plant, old @procedure, @procedure, stage)
@@ -207,12 +207,7 @@ fn brought_forward(procedure: Procedure, from: Int, to: Int) -> Procedure {
   var order = copy procedure.steps
   moved = order.remove(from)
   order.insert(to, moved)
-  steps = List.filled_by(order.size, i => Step {
-    ..order[i],
-    permit: procedure.steps[i].permit,
-    scope: procedure.steps[i].scope,
-  })
-
+  steps = List.filled_by(order.size, i => Step { ..order[i], mark: procedure.steps[i].mark })
   prove switches(steps) == switches(order)
   Procedure { ..procedure, steps }
 }

@@ -144,7 +144,7 @@ fn is_right(plant: Plant, original: Procedure, order: [PartId]) -> Bool {
   homing = returns_home(plant, original)
   var again = scripted(plant, tags_in_order(plant, order), start: original.lineup_at(plant, 0))
   for i, step in original.steps {
-    again.steps[i] = again.steps[i].with_mark(step.mark())
+    again.steps[i].mark = step.mark
     keeps_place = order[i] == step.part and order[..i].sorted() == parts[..i].sorted()
     if step.part == id(plant, "P1") and not keeps_place { return false }
     has_to_match =

@@ -56,8 +56,7 @@ const runs: List<List<Fitted>> = [
 
 pub fn example_room() -> Room {
   plant = example_plant() catch _ { panic("the example can't be drawn") }
-  procedures = [backwash(), changeover(), hurried_backwash()].map(it => it.with_scopes(plant))
-  Room { plant, procedures }
+  Room { plant, procedures: [backwash(plant), changeover(plant), hurried_backwash(plant)] }
 }
 
 // Parts are numbered from zero as they're added, which is in the table's order.
@@ -90,22 +89,34 @@ fn example_plant() -> Plant {
   plant
 }
 
-fn on(part: Fitted, permit: Permit = :no_draining, note: Str = "") -> Step {
-  Step { id: 0, part: part.id(), is_on: true, permit, note }
+// A step as it's written below. `meant` is what its mark is for, if it has one.
+data Click { part: Fitted, is_on: Bool, meant: Permit?, note: Str }
+
+fn on(part: Fitted, meant: Permit? = none, note: Str = "") -> Click {
+  Click { part, is_on: true, meant, note }
 }
 
-fn off(part: Fitted, permit: Permit = :no_draining, note: Str = "") -> Step {
-  Step { ..on(part, permit, note), is_on: false }
+fn off(part: Fitted, meant: Permit? = none, note: Str = "") -> Click {
+  Click { part, is_on: false, meant, note }
 }
 
-fn numbered(id: Int, name: Str, steps: [Step]) -> Procedure {
-  Procedure { id, name, steps: List.filled_by(steps.size, i => Step { ..steps[i], id: i + 1 }) }
+// Each mark is given for the plant as it is after its own step.
+fn recorded(plant: Plant, id: Int, name: Str, clicks: [Click]) -> Procedure {
+  var procedure = Procedure { id, name }
+  for i, click in clicks {
+    step = Step { id: i + 1, part: click.part.id(), is_on: click.is_on, note: click.note }
+    procedure.steps.push(step)
+    permit = click.meant else continue
+    procedure.steps[i].mark = permit.given_at(plant, procedure.ending(plant))
+  }
+
+  procedure
 }
 
-fn backwash() -> Procedure {
+fn backwash(plant: Plant) -> Procedure {
   washing = Permit.backwash(Fitted.f1.id())
   rinsing = Permit.rinse(Fitted.f1.id())
-  numbered(1, "Backwash the filter", [
+  recorded(plant, 1, "Backwash the filter", [
     off(:d1, note: "Always stop dosing before the flow stops."),
     off(:p1),
     off(:v6),
@@ -127,8 +138,8 @@ fn backwash() -> Procedure {
   ])
 }
 
-fn changeover() -> Procedure {
-  numbered(2, "Change to the standby pump", [
+fn changeover(plant: Plant) -> Procedure {
+  recorded(plant, 2, "Change to the standby pump", [
     on(:v4),
     on(:v5),
     on(:p2, note: "Both pumps run for a moment, so the dosing never loses its flow."),
@@ -139,8 +150,8 @@ fn changeover() -> Procedure {
 }
 
 // This one makes each of the three mistakes, to show what a failure looks like.
-fn hurried_backwash() -> Procedure {
-  numbered(3, "Backwash in a hurry", [
+fn hurried_backwash(plant: Plant) -> Procedure {
+  recorded(plant, 3, "Backwash in a hurry", [
     off(:p1), off(:d1), off(:v7), on(:v8), off(:v6), on(:p1), on(:v9, :backwash(Fitted.f1.id())),
   ])
 }

@@ -1,11 +1,11 @@
-import json
 import ./flow { flow }
+import ./room { read_room, write_room }
 import ./sketch { crossed }
 
 test "the example's backwash filters, washes, rinses and filters again" {
   room = example_room()
   moving = [0, 2, 7, 13, 18].map(
-    stage => crossed(room.plant, flow(room.plant, backwash().lineup_at(room.plant, stage)))
+    stage => crossed(room.plant, flow(room.plant, room.procedures[0].lineup_at(room.plant, stage)))
   )
   filtering = "D1 F1 H1 NRV1 P1 S1 V1 V11 V12 V14 V2 V3 V6 V7"
   expect moving
@@ -20,5 +20,5 @@ test "only the hurried backwash fails" {
 }
 
 test "a room reads back as it was saved" {
-  expect json.decode<Room>(json.encode(example_room())) == example_room()
+  expect read_room(write_room(example_room())) == example_room()
 }

@@ -1,25 +1,22 @@
 // A procedure is a list of valves, pumps and dosers to switch, and of parts to work on, and it's
 // checked after every step. Stage 0 is the plant before any, and stage n is the plant after step n.
-import json { Json }
 import ./draining { can_drain, draining_pools }
 import ./faults { Fault, faults, faults_given, is_safe }
 import ./flow { flow }
 import ./lineup { Lineup, lineup_with, switched }
-import ./marks { Mark, Permit, Scope, has_no_leak }
+import ./marks { Mark, has_no_leak }
 import ./meant { keeps_the_dirt, mark_needed, permit_needed, replacement_for }
 import ./plant { Link, PartId, Plant }
 import ./work { find_hazard, is_isolated }
 
-// `permit` and `scope` are the step's mark: the draining that's meant to be going on once it's
-// done. An older page saved a permit without its scope. A work step switches nothing, so its
-// `is_on` has no meaning.
+// `mark` is the draining that's meant to be going on once the step is done. A work step switches
+// nothing, so its `is_on` has no meaning.
 pub data Step {
   key id: Int,
   part: PartId,
   is_on: Bool,
-  permit: Permit = :no_draining,
+  mark: Mark = Mark {},
   note: Text = "",
-  scope: Scope? = none,
   is_work: Bool = false,
 }
 
@@ -32,14 +29,6 @@ pub fn Step.has_its_part(self, plant: Plant) -> Bool {
   if @is_work { plant.parts.has(@part) } else { plant.is_operated(@part) }
 }
 
-pub fn Step.mark(self) -> Mark { Mark { permit: @permit, scope: @scope else Scope {} } }
-
-pub fn Step.with_mark(self, mark: Mark) -> Step {
-  claim result.mark() == mark
-
-  Step { ..self, permit: mark.permit, scope: if mark == Mark {} { none } else { mark.scope } }
-}
-
 // `start` has the parts that don't begin in their normal positions. `isolates` is the part that
 // it was made for, if it was saved from an isolation list.
 pub data Procedure {
@@ -49,8 +38,6 @@ pub data Procedure {
   steps: List<Step> = [],
   isolates: PartId? = none,
 }
-
-pub Procedure is Json
 
 pub data Stage { lineup: Lineup, moving: List<Link>, faults: List<Fault> }
 
@@ -86,7 +73,7 @@ pub fn Procedure.lineup_at(self, plant: Plant, stage: Int) -> Lineup {
 pub fn Procedure.ending(self, plant: Plant) -> Lineup { @lineup_at(plant, @steps.size) }
 
 pub fn Procedure.mark_at(self, stage: Int) -> Mark {
-  if stage == 0 { Mark {} } else { @steps[stage - 1].mark() }
+  if stage == 0 { Mark {} } else { @steps[stage - 1].mark }
 }
 
 // The claims have their own words for this, so that a slip in `would_force` can't hide in both.
@@ -101,7 +88,7 @@ spec fn starts_by_turning(plant: Plant, procedure: Procedure, id: PartId) -> Boo
 // `found` has the faults of this lineup, and one more if the step's part has gone, is worked on and
 // isn't isolated, or is a seized valve that it would turn.
 spec fn are_faults_after(plant: Plant, step: Step, lineup: Lineup, found: [Fault]) -> Bool {
-  own = faults(plant, lineup, step.mark())
+  own = faults(plant, lineup, step.mark)
   if not step.has_its_part(plant) { return found == own + [Fault.removed_part] }
   if turns_a_seized_valve(plant, step) { return found == own + [Fault.seized_valve(step.part)] }
   if step.is_work and find_hazard(plant, lineup, step.part) is some(hazard) {
@@ -176,7 +163,7 @@ pub fn Procedure.review(self, plant: Plant) -> Review {
       and (every id: PartId { not starts_by_turning(plant, self, id) })
       and every i, step in @steps {
         can_be_done(plant, step, @lineup_at(plant, i + 1))
-          and is_safe(plant, @lineup_at(plant, i + 1), step.mark())
+          and is_safe(plant, @lineup_at(plant, i + 1), step.mark)
       }
       and every pool: PartId { not can_drain(plant, @lineup_at(plant, @steps.size), pool) })
 
@@ -207,7 +194,7 @@ pub fn Procedure.review(self, plant: Plant) -> Review {
   // A trainee never sees a tick beside an unsafe picture, or a picture that the step wouldn't give.
   claim every i, step in @steps {
     if result.stages[i + 1].faults.is_empty() {
-      is_safe(plant, result.stages[i + 1].lineup, step.mark())
+      is_safe(plant, result.stages[i + 1].lineup, step.mark)
     }
   }
 
@@ -265,7 +252,7 @@ pub fn Procedure.record(edit self, plant: Plant, stage: Int, part: PartId, is_wo
   claim every step in old @steps { step.id != @steps[stage].id }
 
   // A click never excuses draining by itself.
-  claim @steps[stage].mark() == Mark {} or @steps[stage].mark() == (old self).mark_at(stage)
+  claim @steps[stage].mark == Mark {} or @steps[stage].mark == (old self).mark_at(stage)
 
   before = @lineup_at(plant, stage)
   id = unused_id(@steps.map(other => other.id))
@@ -273,7 +260,7 @@ pub fn Procedure.record(edit self, plant: Plant, stage: Int, part: PartId, is_wo
   after = if is_work { copy before } else { switched(plant, before, part, step.is_on) }
   mark = @mark_at(stage)
   carries_on = mark.carries_on(plant, before, after)
-  @steps.insert(stage, if carries_on { step.with_mark(mark) } else { step })
+  @steps.insert(stage, if carries_on { Step { ..step, mark } } else { step })
 }
 
 // An id for a new step or procedure. One more than the largest won't do, since a file can have any.
@@ -290,23 +277,21 @@ pub fn unused_id(ids: [Int]) -> Int {
 pub fn Procedure.allow_draining(edit self, plant: Plant, stage: Int) {
   require 1 <= stage <= @steps.size
   claim @steps.size == old @steps.size and identical(@start, old @start)
-  claim every i, step in old @steps {
-    @steps[i] == Step { ..step, permit: @steps[i].permit, scope: @steps[i].scope }
-  }
+  claim every i, step in old @steps { @steps[i] == Step { ..step, mark: @steps[i].mark } }
 
   // It changes no earlier step, and the only mark that it gives is the one for this stage.
   claim every i, step in old @steps {
     @steps[i] == step
       or (i + 1 >= stage
-        and @steps[i].mark() == mark_needed(plant, (old self).lineup_at(plant, stage)))
+        and @steps[i].mark == mark_needed(plant, (old self).lineup_at(plant, stage)))
   }
 
   // If it's on offer then it mends this step's draining, and it spoils no other's.
-  claim has_no_leak(plant, (old self).lineup_at(plant, stage), @steps[stage - 1].mark())
+  claim has_no_leak(plant, (old self).lineup_at(plant, stage), @steps[stage - 1].mark)
     or replacement_for(plant, (old self).lineup_at(plant, stage), (old self).mark_at(stage)) is none
   claim every i, step in old @steps {
-    if has_no_leak(plant, (old self).lineup_at(plant, i + 1), step.mark()) {
-      has_no_leak(plant, (old self).lineup_at(plant, i + 1), @steps[i].mark())
+    if has_no_leak(plant, (old self).lineup_at(plant, i + 1), step.mark) {
+      has_no_leak(plant, (old self).lineup_at(plant, i + 1), @steps[i].mark)
     }
   }
 
@@ -323,44 +308,26 @@ pub fn Procedure.allow_draining(edit self, plant: Plant, stage: Int) {
   mark = replacement_for(plant, meant, recorded.mark_at(stage)) else return
   prove mark.permit == permit_needed(plant, meant)
   prove (any pool in mark.scope.pools { can_drain(plant, meant, pool) })
-    or has_no_leak(plant, meant, recorded.steps[stage - 1].mark())
+    or has_no_leak(plant, meant, recorded.steps[stage - 1].mark)
   for later in stage..=@steps.size {
     invariant every i, was in recorded.steps {
       if (i + 1 == stage and later > stage)
-          or has_no_leak(plant, recorded.lineup_at(plant, i + 1), was.mark()) {
-        has_no_leak(plant, recorded.lineup_at(plant, i + 1), @steps[i].mark())
+          or has_no_leak(plant, recorded.lineup_at(plant, i + 1), was.mark) {
+        has_no_leak(plant, recorded.lineup_at(plant, i + 1), @steps[i].mark)
       }
     }
 
     lineup = recorded.lineup_at(plant, later)
     if permit_needed(plant, lineup) != mark.permit or not mark.carries_on(plant, meant, lineup) {
-      prove has_no_leak(plant, meant, @steps[stage - 1].mark())
+      prove has_no_leak(plant, meant, @steps[stage - 1].mark)
       return
     }
 
     // A step that drains more than this one still takes the mark, so its warning shows what's new.
-    step = recorded.steps[later - 1]
-    if mark.excuses_all(plant, lineup) or not step.mark().excuses_all(plant, lineup) {
-      @steps[later - 1] = step.with_mark(mark)
+    if mark.excuses_all(plant, lineup) or not recorded.mark_at(later).excuses_all(plant, lineup) {
+      @steps[later - 1].mark = mark
     }
   }
-}
-
-// Gives each permit that has no scope the pools and valves of its own step.
-pub fn Procedure.with_scopes(self, plant: Plant) -> Procedure {
-  // A mark that has its scope keeps it.
-  claim result.steps.size == @steps.size
-  claim every i, step in @steps {
-    if step.scope is not none { result.steps[i] == step }
-  }
-
-  steps = List.filled_by(@steps.size, i => {
-    step = @steps[i]
-    if step.permit == :no_draining or step.scope is not none { return step }
-    step.with_mark(step.permit.given_at(plant, @lineup_at(plant, i + 1)))
-  })
-
-  Procedure { ..self, steps }
 }
 
 // The parts that this lineup has out of their normal positions, and whether each is on.

@@ -52,7 +52,7 @@ test "a step for a part that's been removed fails" {
 test "a mark that's left over on a dry step isn't passed on" {
   plant = loop_with_drain()
   var procedure = scripted(plant, "V1")
-  procedure.steps[0] = procedure.steps[0].with_mark(mark_needed(plant, on(plant, "V1 V2")))
+  procedure.steps[0].mark = mark_needed(plant, on(plant, "V1 V2"))
   procedure.record(plant, 1, id(plant, "V2"))
   expect procedure.review(plant).first_failure() == 2
 }
@@ -97,7 +97,7 @@ test "whatever changes after a mark is given, no other pool or valve drains unno
   procedure.allow_draining(plant, 1)
   was_open = procedure.ending(plant)
   could_drain = paths_to_drains(plant, was_open).map(path => path[0].from.part)
-  is_draining_the_pool = procedure.steps[0].permit == :any_route
+  is_draining_the_pool = procedure.steps[0].mark.permit == :any_route
   for _ in 0..6 {
     meddle(edit rng, edit plant, edit procedure)
     for stage in procedure.review(plant).stages {
@@ -224,7 +224,7 @@ test "a step keeps its mark of rinsing if another would clear its dirty water" {
   plant = example_room().plant
   var procedure = scripted(plant, "D1 P1 V7 V10 P1 V7")
   procedure.allow_draining(plant, 4)
-  procedure.steps[5] = procedure.steps[5].with_mark(procedure.mark_at(5))
+  procedure.steps[5].mark = procedure.mark_at(5)
   before = copy procedure
   procedure.allow_draining(plant, 6)
   expect procedure == before

@@ -4,6 +4,7 @@ import ./circulation { circulation, is_filtered, sends_water }
 import ./flow { flow }
 import ./isolation { Cut, isolate }
 import ./machines { is_machine }
+import ./marks { Mark }
 import ./plant { PartId, Plant }
 import ./procedure { Procedure, Review, Stage, Step, is_on_at, turns_a_seized_valve }
 import ./shutdown { stays_off, to_stop_first }
@@ -32,7 +33,7 @@ spec fn is_a_repair(plant: Plant, cut: Cut, procedure: Procedure) -> Bool {
     })
     and (any step in procedure.steps { step.is_work })
     and every i, step in procedure.steps {
-      step.permit == :no_draining
+      step.mark == Mark {}
         and if step.is_work {
           step.part == cut.target and is_made(plant, cut, procedure, i + 1)
         }
@@ -172,7 +173,7 @@ fn repair(plant: Plant, name: Str, cut: Cut, changeover: [PartId]) -> Procedure 
   whole.steps.push(Step.work(parts.size + 1, cut.target))
   for i, step in reverse way_out.steps {
     invariant every at, it in whole.steps {
-      it.is_work == (at == parts.size) and it.permit == :no_draining
+      it.is_work == (at == parts.size) and it.mark == Mark {}
     }
 
     invariant whole.steps[parts.size].part == cut.target

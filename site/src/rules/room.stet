@@ -2,10 +2,9 @@
 import json { Json }
 import ./plant { PartId, Plant }
 import ./procedure { Procedure, Step, unused_id }
+import ./saved_procedure { SavedProcedure }
 
 pub data Room { plant: Plant, procedures: List<Procedure> }
-
-pub Room is Json
 
 pub fn Room.empty() -> Room { Room { plant: Plant(), procedures: [] } }
 
@@ -17,6 +16,21 @@ pub fn Room.add(edit self, procedure: Procedure) -> Int {
   @procedures.push(Procedure { ..procedure, id })
   id
 }
+
+// The form that a room has in the browser's storage, and in a file.
+pub data SavedRoom { plant: Plant, procedures: List<SavedProcedure> }
+
+pub SavedRoom is Json
+
+pub fn SavedRoom.new(room: Room) -> SavedRoom {
+  SavedRoom { plant: room.plant, procedures: room.procedures.map(it => SavedProcedure(it)) }
+}
+
+pub fn SavedRoom.opened(self) -> Room {
+  Room { plant: @plant, procedures: @procedures.map(it => it.opened(@plant)) }
+}
+
+pub fn write_room(room: Room) -> Text { json.encode(SavedRoom(room)) }
 
 // Reads a room that was saved. It's none if the page couldn't have made it.
 pub fn read_room(text: Str) -> Room? {
@@ -31,18 +45,17 @@ pub fn read_room(text: Str) -> Room? {
 
   claim if result is some(room) { room.plant.is_within_id_limit() }
 
-  var room = try json.try_decode<Room>(text)
-  room.procedures = room.procedures.map(procedure => procedure.with_scopes(room.plant))
+  room = (try json.try_decode<SavedRoom>(text)).opened()
   if room.is_sound() { room } else { none }
 }
 
 spec fn names(procedure: Procedure, id: PartId) -> Bool {
   procedure.start.has(id) or procedure.isolates == id or any step in procedure.steps {
     step.part == id
-      or step.permit == :backwash(id)
-      or step.permit == :rinse(id)
-      or step.mark().scope.pools.has(id)
-      or step.mark().scope.valves.has(id)
+      or step.mark.permit == :backwash(id)
+      or step.mark.permit == :rinse(id)
+      or step.mark.scope.pools.has(id)
+      or step.mark.scope.valves.has(id)
   }
 }
 
@@ -60,11 +73,11 @@ fn suits(plant: Plant, procedure: Procedure) -> Bool {
 }
 
 fn could_be_recorded(plant: Plant, step: Step) -> Bool {
-  scope = step.mark().scope
+  scope = step.mark.scope
   (step.has_its_part(plant) or was_removed(plant, step.part))
     and scope.pools.all(id => plant.is_a(id, :pool) or was_removed(plant, id))
     and scope.valves.all(id => plant.is_a(id, :valve) or was_removed(plant, id))
-    and match step.permit {
+    and match step.mark.permit {
       :backwash(id) | :rinse(id) => plant.is_a(id, :filter) or was_removed(plant, id)
       :no_draining | :any_route => true
     }

@@ -5,7 +5,7 @@ import ./plant { Refusal, inlet, outlet }
 import ./sketch { id }
 
 test "a saved room is refused if it's been made ambiguous" {
-  text = json.encode(example_room())
+  text = write_room(example_room())
   expect read_room(text) == example_room()
   expect read_room(text.replace(`"tag":"V2"`, `"tag":"V1"`)) is none
   expect read_room(text.replace(`"x":4,"y":11`, `"x":6,"y":11`)) is none
@@ -16,7 +16,7 @@ test "a saved room is refused if it's been made ambiguous" {
 
 // Reads the saved example, after a change by hand to the first place that has this text.
 fn read_edited(from: Str, to: Str) -> Room? {
-  text = json.encode(example_room())
+  text = write_room(example_room())
   (before, some(after)) = text.cut_text(from) else panic("the example doesn't have this text")
   read_room("{before}{to}{after}")
 }
@@ -37,19 +37,19 @@ test "a step or a start has to name a part that can be switched" {
 test "a work step can name any part that has been drawn" {
   var room = example_room()
   room.procedures[0].steps[0] = Step.work(1, 3)
-  expect read_room(json.encode(room)) == room
+  expect read_room(write_room(room)) == room
   room.plant.remove(3)
-  expect read_room(json.encode(room)) == room
+  expect read_room(write_room(room)) == room
   room.procedures[0].steps[0].part = each(33, -1)
-  expect read_room(json.encode(room)) is none
+  expect read_room(write_room(room)) is none
 }
 
 test "an isolation has to name a part that has been drawn" {
   var room = example_room()
   room.procedures[0].isolates = 32
-  expect read_room(json.encode(room)) == room
+  expect read_room(write_room(room)) == room
   room.procedures[0].isolates = each(33, -1)
-  expect read_room(json.encode(room)) is none
+  expect read_room(write_room(room)) is none
 }
 
 test "a mark of backwashing or rinsing has to name a filter" {
@@ -85,7 +85,7 @@ const older_room = `{"plant":{"parts":[`
 test "each mark in an older room takes its own step's pools and valves, and keeps them" {
   var room = read_room(older_room) else panic("it was refused")
   expect room.procedures[0].review(room.plant).passes
-  expect room.procedures[0].steps.map(step => step.scope) == [
+  expect room.procedures[0].steps.map(step => step.mark.scope) == [
     Scope { pools: [0], valves: [1] },
     Scope { pools: [0], valves: [1, 2] },
     Scope { pools: [0], valves: [2] },
@@ -94,7 +94,7 @@ test "each mark in an older room takes its own step's pools and valves, and keep
 
   room.plant.set_normally_on(2, true)
   _ = room.procedures[0].steps.remove(2)
-  expect read_room(json.encode(room)) == room
+  expect read_room(write_room(room)) == room
   expect room.procedures[0].review(room.plant).stages.map(stage => stage.faults.size)
     == [1, 1, 0, 1]
 }
@@ -111,7 +111,7 @@ test "a room whose procedures name removed parts still reads, and no new part ta
   var room = example_room()
   room.procedures[0].start[id(room.plant, "D1")] = false
   for tag in ["D1", "F1", "V14", "Main pool"] { room.plant.remove(id(room.plant, tag)) }
-  var again = read_room(json.encode(room)) else panic("it was refused")
+  var again = read_room(write_room(room)) else panic("it was refused")
   expect again == room
   expect add_valve(edit again, 6) == 33
 }
@@ -127,7 +127,7 @@ test "a room that has used its last id refuses another part, and still reads bac
   var room = read_edited(`"next_id":33`, `"next_id":9007199254740990`) else panic("it was refused")
   expect add_valve(edit room, 6) == 9007199254740990
   expect add_valve(edit room, 8) fails Refusal.out_of_ids
-  expect read_room(json.encode(room)) == room
+  expect read_room(write_room(room)) == room
 }
 
 test "steps and procedures can still be added after one that has the largest id" {
@@ -135,12 +135,12 @@ test "steps and procedures can still be added after one that has the largest id"
   room.procedures[0].id = Int.max_value()
   room.procedures[1].id = 4
   room.procedures[0].steps[0].id = Int.max_value()
-  expect read_room(json.encode(room)) == room
+  expect read_room(write_room(room)) == room
 
   plant = copy room.plant
   room.procedures[0].record(plant, 0, id(plant, "V13"))
   expect room.add(Procedure { id: 0, name: "Another" }) == 5
-  expect read_room(json.encode(room)) == room
+  expect read_room(write_room(room)) == room
 }
 
 // A position among the parts that are on the drawing, which wraps round.
@@ -185,5 +185,5 @@ test "whatever is drawn and recorded reads back" (changes: Changes) {
     make(edit room, change) catch _ { continue }
   }
 
-  expect read_room(json.encode(room)) == room
+  expect read_room(write_room(room)) == room
 }

@@ -89,7 +89,7 @@ pub fn shutdown(plant: Plant, name: Str, cut: Cut) -> Procedure {
   claim every step in result.steps {
     not step.is_on
       and not step.is_work
-      and step.permit == :no_draining
+      and step.mark == Mark {}
       and (cut.valves.has(step.part) or is_machine(plant, step.part))
   }
 

@@ -7,8 +7,7 @@ spec fn is_moved(was: Procedure, now: Procedure, from: Int, to: Int) -> Bool {
     and now.steps.size == was.steps.size
     and every i in 0..was.steps.size {
       source = if i == to { from } else if to < i <= from { i - 1 } else { i }
-      now.steps[i]
-        == Step { ..was.steps[source], permit: was.steps[i].permit, scope: was.steps[i].scope }
+      now.steps[i] == Step { ..was.steps[source], mark: was.steps[i].mark }
     }
 }
 

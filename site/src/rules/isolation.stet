@@ -5,31 +5,20 @@ import ./lineup { drawn_links, is_drawn }
 import ./plant { Link, PartId, Plant, Port, inlet, outlet }
 import ./search { Paths, explore, leads }
 
+part proofs/isolation
+
 // `zone` has the ports that are shut in with `target` once `valves` are closed.
 pub data Cut { target: PartId, valves: List<PartId>, zone: List<Port> }
 
 // If it's impossible, `path` shows why.
 pub type Isolation = possible(Cut) | impossible(path: List<Link>)
 
-// Water could come from here. A drain counts, since drains back up.
-pub fn is_source(plant: Plant, target: PartId, port: Port) -> Bool {
-  port.part != target and (plant.is_a(port.part, :pool) or plant.is_a(port.part, :drain))
-}
-
-// A valve can't isolate itself.
-pub fn crosses_another_valve(plant: Plant, target: PartId, link: Link) -> Bool {
-  link.crosses(link.from.part) and link.from.part != target and plant.is_a(link.from.part, :valve)
-}
-
-fn can_close(plant: Plant, target: PartId, link: Link) -> Bool {
-  crosses_another_valve(plant, target, link) and not plant.would_force(link.from.part, false)
-}
-
 pub spec fn is_drawn_path(plant: Plant, path: [Link], target: PartId, end: Port) -> Bool {
   leads(path, [inlet(target), outlet(target)], end) and every link in path { is_drawn(plant, link) }
 }
 
-// The claims have their own words for a source and a valve, so a slip above can't hide in both.
+// The claims have their own words for a pool, a drain and a valve, so a slip below can't hide in
+// both.
 pub spec fn is_pool_or_drain(plant: Plant, id: PartId) -> Bool {
   plant.parts.get(id)?.kind is some(:pool | :drain)
 }
@@ -45,20 +34,33 @@ pub spec fn is_cut(path: [Link], valves: [PartId]) -> Bool {
   any link in path { link.crosses(link.from.part) and valves.has(link.from.part) }
 }
 
-// Some drawn path joins the port to the part, and none of these valves cuts it.
+// A drawn path from the part to this port, which none of these valves cuts.
+pub spec fn is_uncut(
+  plant: Plant,
+  target: PartId,
+  valves: [PartId],
+  path: [Link],
+  end: Port,
+) -> Bool {
+  is_drawn_path(plant, path, target, end) and not is_cut(path, valves)
+}
+
+// The port is still joined to the part while these valves are closed.
 pub spec fn is_shut_in(plant: Plant, target: PartId, valves: [PartId], port: Port) -> Bool {
-  any path: List<Link> {
-    is_drawn_path(plant, path, target, port) and not is_cut(path, valves)
+  any path: List<Link> { is_uncut(plant, target, valves, path, port) }
+}
+
+spec fn has_no_valve_to_shut(plant: Plant, target: PartId, path: [Link]) -> Bool {
+  every link in path {
+    link.from.part == target
+      or not (link.crosses(link.from.part) and can_be_shut(plant, link.from.part))
   }
 }
 
 // Some drawn path joins the port to the part, with no other valve on the way that can be shut.
 spec fn is_next_to(plant: Plant, target: PartId, port: Port) -> Bool {
   any path: List<Link> {
-    is_drawn_path(plant, path, target, port) and every link in path {
-      link.from.part == target
-        or not (link.crosses(link.from.part) and can_be_shut(plant, link.from.part))
-    }
+    is_drawn_path(plant, path, target, port) and has_no_valve_to_shut(plant, target, path)
   }
 }
 
@@ -75,26 +77,47 @@ pub spec fn cuts_every_path(plant: Plant, target: PartId, valves: [PartId]) -> B
   }
 }
 
-// Checks a list that was made earlier against the drawing as it is now.
-pub fn is_isolated_by(plant: Plant, target: PartId, valves: [PartId]) -> Bool {
-  claim result == cuts_every_path(plant, target, valves)
+// It has just the ports that are shut in with the part, each with a path that shows it.
+pub spec fn is_zone(plant: Plant, target: PartId, valves: [PartId], zone: Paths) -> Bool {
+  (every port, path in zone { is_uncut(plant, target, valves, path, port) })
+    and every port: Port { zone.has(port) == is_shut_in(plant, target, valves, port) }
+}
+
+// The pipework that's shut in with the part while these valves are closed.
+pub fn zone_of(plant: Plant, target: PartId, valves: [PartId]) -> Paths {
+  claim is_zone(plant, target, valves, result)
+  claim is_sealed(plant, target, valves, result)
 
   uncut = drawn_links(plant)
     .filter(link => not (link.crosses(link.from.part) and valves.has(link.from.part)))
   zone = explore(uncut, [inlet(target), outlet(target)])
-  prove every path: List<Link> {
-    every end: Port {
-      if is_drawn_path(plant, path, target, end) and not is_cut(path, valves) { zone.has(end) }
-    }
-  } by {
-    stays_inside(plant, target, zone, valves, path, end)
+  proof sealed_is_a_zone(plant, target, valves, zone)
+  zone
+}
+
+// A path in the zone from the part to some other pool or drain. A drain counts, since drains back
+// up.
+pub fn path_to_water(plant: Plant, target: PartId, zone: Paths) -> List<Link>? {
+  for port, path in zone {
+    id = port.part
+    if id != target and (plant.is_a(id, :pool) or plant.is_a(id, :drain)) { return path }
   }
 
-  prove every port, path in zone {
-    is_drawn_path(plant, path, target, port) and not is_cut(path, valves)
-  }
+  none
+}
 
-  not zone.any((port, _) => is_source(plant, target, port))
+// The valves that have one side in the zone, and the other outside.
+pub fn at_the_edge(zone: Paths, valves: [PartId]) -> List<PartId> {
+  valves.filter(id => zone.has(inlet(id)) != zone.has(outlet(id)))
+}
+
+// Checks a list that was made earlier against the drawing as it is now.
+pub fn is_isolated_by(plant: Plant, target: PartId, valves: [PartId]) -> Bool {
+  claim result == cuts_every_path(plant, target, valves)
+
+  zone = zone_of(plant, target, valves)
+  proof a_dry_zone_is_cut_off(plant, target, valves, zone)
+  path_to_water(plant, target, zone) is none
 }
 
 pub fn isolate(plant: Plant, target: PartId) -> Isolation {
@@ -125,56 +148,26 @@ pub fn isolate(plant: Plant, target: PartId) -> Isolation {
       and is_drawn_path(plant, path, target, last.to)
       and last.to.part != target
       and is_pool_or_drain(plant, last.to.part)
-      and every link in path {
-        link.from.part == target
-          or not (link.crosses(link.from.part) and can_be_shut(plant, link.from.part))
-      }
+      and has_no_valve_to_shut(plant, target, path)
   }
 
-  links = drawn_links(plant)
-  unvalved = links.filter(link => not can_close(plant, target, link))
-  zone = explore(unvalved, [inlet(target), outlet(target)])
-  for port, path in zone {
-    if is_source(plant, target, port) { return :impossible(path) }
+  // A valve can't isolate itself.
+  closable = plant.parts.keys()
+    .filter(id => plant.is_a(id, :valve) and id != target and not plant.would_force(id, false))
+  prove every id: PartId {
+    closable.has(id) == (id != target and can_be_shut(plant, id))
   }
 
-  ways_out = links.filter(link => zone.has(link.from) and not zone.has(link.to))
-  valves = ways_out.map(link => link.from.part).sorted()
-  prove every path: List<Link> {
-    every end: Port {
-      if is_drawn_path(plant, path, target, end) and not is_cut(path, valves) { zone.has(end) }
-    }
-  } by {
-    stays_inside(plant, target, zone, valves, path, end)
-  }
-
+  zone = zone_of(plant, target, closable)
   prove every port, path in zone {
-    is_drawn_path(plant, path, target, port) and not is_cut(path, valves)
+    is_drawn_path(plant, path, target, port) and has_no_valve_to_shut(plant, target, path)
   }
 
+  if path_to_water(plant, target, zone) is some(path) { return :impossible(path) }
+
+  valves = at_the_edge(zone, closable).sorted()
+  proof the_edge_is_enough(plant, target, closable, zone, valves)
+  proof a_dry_zone_is_cut_off(plant, target, valves, zone)
   prove every port, _ in zone { is_next_to(plant, target, port) }
   :possible(Cut { target, valves, zone: zone.keys() })
-}
-
-// If every way out of a zone is through one of these valves, a path that avoids them stays in it.
-proof fn stays_inside(
-  plant: Plant,
-  target: PartId,
-  zone: Paths,
-  valves: [PartId],
-  path: [Link],
-  end: Port,
-) {
-  require zone.has(inlet(target)) and zone.has(outlet(target))
-  require every link: Link {
-    if is_drawn(plant, link) and zone.has(link.from) and not zone.has(link.to) {
-      link.crosses(link.from.part) and valves.has(link.from.part)
-    }
-  }
-
-  claim if is_drawn_path(plant, path, target, end) and not is_cut(path, valves) { zone.has(end) }
-
-  if is_drawn_path(plant, path, target, end) and not is_cut(path, valves) {
-    prove every i in 0..path.size { zone.has(path[i].to) }
-  }
 }

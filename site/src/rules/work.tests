@@ -1,4 +1,5 @@
 import random
+import ./lineup { drawn_links }
 import ./path_models { all_paths, valves_on }
 import ./random_plants { random_plant }
 import ./sketch { controls, crossed, id, on, sketch, tags }

@@ -25,9 +25,12 @@ pub spec fn is_pool_or_drain(plant: Plant, id: PartId) -> Bool {
 
 pub spec fn is_valve(plant: Plant, id: PartId) -> Bool { plant.parts.get(id)?.kind is some(:valve) }
 
-// It's a valve, and isn't seized open.
+pub spec fn is_seized_open(plant: Plant, id: PartId) -> Bool {
+  is_valve(plant, id) and plant.parts[id].is_seized and plant.parts[id].is_normally_on
+}
+
 pub spec fn can_be_shut(plant: Plant, id: PartId) -> Bool {
-  is_valve(plant, id) and not (plant.parts[id].is_seized and plant.parts[id].is_normally_on)
+  is_valve(plant, id) and not is_seized_open(plant, id)
 }
 
 pub spec fn is_cut(path: [Link], valves: [PartId]) -> Bool {

@@ -2,12 +2,12 @@
 import ./changeover { find_changeover, usual_effort }
 import ./circulation { circulation, is_filtered, sends_water }
 import ./flow { flow }
-import ./isolation { Cut, isolate }
+import ./isolation { Cut, is_seized_open, isolate }
 import ./machines { is_machine }
 import ./marks { Mark }
 import ./plant { PartId, Plant }
 import ./procedure { Procedure, Review, Stage, Step, is_on_at, turns_a_seized_valve }
-import ./shutdown { stays_off, to_stop_first }
+import ./shutdown { is_made, shutdown }
 import ./work { a_cut_isolates, is_isolated }
 
 // `to_keep` has the normally filtered pools but the part, and `unfiltered` has those that lose
@@ -40,23 +40,11 @@ spec fn is_a_repair(plant: Plant, cut: Cut, procedure: Procedure) -> Bool {
     }
 }
 
-// At this stage, the cut's valves are closed and the machines in its zone are stopped. A cut from
-// `isolate` has no valve that's seized open.
-spec fn is_made(plant: Plant, cut: Cut, procedure: Procedure, stage: Int) -> Bool {
-  require 0 <= stage <= procedure.steps.size
-
-  (every id in cut.valves {
-    is_on_at(plant, procedure, stage, id) == plant.would_force(id, false)
-  })
-    and every port in cut.zone {
-      if is_machine(plant, port.part) { not is_on_at(plant, procedure, stage, port.part) }
-    }
-}
-
-// It turns a seized valve only if the cut says to close it.
+// It turns no seized valve, unless the cut has one that's seized open, as none from `isolate` does.
 spec fn forces_no_more(plant: Plant, cut: Cut, procedure: Procedure) -> Bool {
-  (any id in cut.valves { plant.would_force(id, false) })
-    or every step in procedure.steps { not turns_a_seized_valve(plant, step) }
+  if every id in cut.valves { not is_seized_open(plant, id) } {
+    every step in procedure.steps { not turns_a_seized_valve(plant, step) }
+  }
 }
 
 // The first stage is normal running.
@@ -109,9 +97,10 @@ pub fn plan_repair(plant: Plant, name: Str, cut: Cut, most_effort: Int = usual_e
 }
 
 fn plan_with(plant: Plant, name: Str, cut: Cut, changeover: [PartId]) -> Plan {
+  proved require every id in changeover { not plant.is_seized(id) }
   claim is_a_repair(plant, cut, result.procedure)
   claim is_judged(plant, cut.target, result)
-  claim changeover.any(id => plant.is_seized(id)) or forces_no_more(plant, cut, result.procedure)
+  claim forces_no_more(plant, cut, result.procedure)
 
   procedure = repair(plant, name, cut, changeover)
   review = procedure.review(plant)
@@ -153,33 +142,25 @@ fn upsets(plant: Plant, target: PartId, stages: [Stage]) -> (List<PartId>, Bool)
   (unfiltered, found.any(it => it.mixes_more(normal)))
 }
 
+// The changeover is switched as it's given, so it mustn't have a seized valve.
 fn repair(plant: Plant, name: Str, cut: Cut, changeover: [PartId]) -> Procedure {
+  proved require every id in changeover { not plant.is_seized(id) }
   claim is_a_repair(plant, cut, result)
-  claim changeover.any(id => plant.is_seized(id)) or forces_no_more(plant, cut, result)
+  claim forces_no_more(plant, cut, result)
 
-  parts = changeover + to_stop_first(plant, cut, changeover: changeover) + cut.valves
-  steps =
-    List.filled_by(parts.size, i => Step { id: i + 1, part: parts[i], is_on: i < changeover.size })
+  way_out = shutdown(plant, name, cut, changeover: changeover)
+  work_at = way_out.steps.size
 
-  way_out = Procedure { id: 0, name, steps }
-  prove every i in changeover.size..parts.size {
-    is_on_at(plant, way_out, parts.size, parts[i]) == plant.would_force(parts[i], false)
-  } by {
-    stays_off(plant, way_out, i, parts.size)
-  }
-
-  prove is_made(plant, cut, way_out, parts.size)
-  var whole = copy way_out
-  whole.steps.push(Step.work(parts.size + 1, cut.target))
+  // Unlike a saved list, a plan never goes out of date, since its work step would fail instead.
+  var whole = Procedure { ..way_out, isolates: none }
+  whole.steps.push(Step.work(work_at + 1, cut.target))
   for i, step in reverse way_out.steps {
-    invariant every at, it in whole.steps {
-      it.is_work == (at == parts.size) and it.mark == Mark {}
-    }
+    invariant every at, it in whole.steps { it.is_work == (at == work_at) and it.mark == Mark {} }
 
-    invariant whole.steps[parts.size].part == cut.target
-    invariant changeover.any(id => plant.is_seized(id)) or forces_no_more(plant, cut, whole)
+    invariant whole.steps[work_at].part == cut.target
+    invariant forces_no_more(plant, cut, whole)
     invariant every id: PartId {
-      is_on_at(plant, whole, parts.size + 1, id) == is_on_at(plant, way_out, parts.size, id)
+      is_on_at(plant, whole, work_at + 1, id) == is_on_at(plant, way_out, work_at, id)
     }
 
     // The steps from i on have been undone.
@@ -212,7 +193,7 @@ pub proof fn isolates_and_restores(plant: Plant, target: PartId, cut: Cut, name:
   }
 
   if plan_repair(plant, name, cut, most_effort: effort) returns plan {
-    prove every id in cut.valves { not plant.would_force(id, false) }
+    prove every id in cut.valves { not is_seized_open(plant, id) }
     prove every i, step in plan.procedure.steps {
       if step.is_work {
         lineup = plan.review.stages[i + 1].lineup

@@ -1,6 +1,6 @@
 // Turns an isolation into a procedure that starts from normal running.
 import ./faults { Fault, faults }
-import ./isolation { Cut, cuts_every_path, is_isolated_by, is_shut_in, isolate }
+import ./isolation { Cut, cuts_every_path, is_isolated_by, is_seized_open, is_shut_in, isolate }
 import ./lineup { Lineup, lineup_after, switched }
 import ./machines { all_machines, is_machine, is_running }
 import ./marks { Mark }
@@ -72,39 +72,58 @@ spec fn rank(plant: Plant, id: PartId) -> Int {
   if plant.is_a(id, :doser) { 0 } else if plant.is_a(id, :pump) { 1 } else { 2 }
 }
 
-// A part that's normally off gets a step too, since someone has to make sure of it.
-pub fn shutdown(plant: Plant, name: Str, cut: Cut) -> Procedure {
-  // It ends with every listed valve closed, and no pump or doser running in the zone. A cut from
-  // `isolate` has no valve that's seized open.
-  claim every id in cut.valves {
-    is_on_at(plant, result, result.steps.size, id) == plant.would_force(id, false)
-  }
+// At this stage, the cut's valves are closed and the machines in its zone are stopped. No step can
+// close a valve that's seized open, but a cut from `isolate` has none.
+pub spec fn is_made(plant: Plant, cut: Cut, procedure: Procedure, stage: Int) -> Bool {
+  require 0 <= stage <= procedure.steps.size
 
+  (every id in cut.valves {
+    if not is_seized_open(plant, id) { not is_on_at(plant, procedure, stage, id) }
+  })
+    and every port in cut.zone {
+      if is_machine(plant, port.part) { not is_on_at(plant, procedure, stage, port.part) }
+    }
+}
+
+// Switches the changeover on, stops the machines and closes the cut's valves. A part that's
+// normally off gets a step too, since someone has to make sure of it.
+pub fn shutdown(plant: Plant, name: Str, cut: Cut, changeover: [PartId] = []) -> Procedure {
+  claim is_made(plant, cut, result, result.steps.size)
   claim every port in cut.zone {
-    if is_machine(plant, port.part) { not is_on_at(plant, result, result.steps.size, port.part) }
+    if is_machine(plant, port.part) {
+      any step in result.steps { step.switches(port.part) and not step.is_on }
+    }
   }
 
-  // It opens and starts nothing, closes no other valve, and excuses no draining.
+  // It opens and starts only the changeover, closes no other valve, and excuses no draining.
   claim result.start.is_empty() and result.isolates == cut.target
   claim every step in result.steps {
-    not step.is_on
-      and not step.is_work
+    not step.is_work
       and step.mark == Mark {}
-      and (cut.valves.has(step.part) or is_machine(plant, step.part))
+      and if step.is_on {
+        changeover.has(step.part)
+      } else {
+        cut.valves.has(step.part) or is_machine(plant, step.part)
+      }
   }
 
-  // Dosing stops first, then the pumps, and only then is a valve closed.
+  // After the changeover, dosing stops first, then the pumps, and only then is a valve closed.
   claim if every id in cut.valves { plant.is_a(id, :valve) } {
-    every i in 1..result.steps.size {
+    every i in changeover.size + 1..result.steps.size {
       rank(plant, result.steps[i - 1].part) <= rank(plant, result.steps[i].part)
     }
   }
 
-  parts = to_stop_first(plant, cut) + cut.valves
-  steps = List.filled_by(parts.size, i => Step { id: i + 1, part: parts[i], is_on: false })
+  parts = changeover + to_stop_first(plant, cut, changeover: changeover) + cut.valves
+  steps =
+    List.filled_by(parts.size, i => Step { id: i + 1, part: parts[i], is_on: i < changeover.size })
   procedure = Procedure { id: 0, name, steps, isolates: cut.target }
-  prove every i, id in parts {
-    is_on_at(plant, procedure, parts.size, id) == plant.would_force(id, false)
+  prove every i in changeover.size..parts.size {
+    procedure.steps[i].switches(parts[i]) and not procedure.steps[i].is_on
+  }
+
+  prove every i in changeover.size..parts.size {
+    if not is_seized_open(plant, parts[i]) { not is_on_at(plant, procedure, parts.size, parts[i]) }
   } by {
     stays_off(plant, procedure, i, parts.size)
   }
@@ -112,14 +131,15 @@ pub fn shutdown(plant: Plant, name: Str, cut: Cut) -> Procedure {
   procedure
 }
 
-pub proof fn stays_off(plant: Plant, procedure: Procedure, position: Int, stage: Int) {
+// A part that's switched off stays off, while the later steps only switch parts off.
+proof fn stays_off(plant: Plant, procedure: Procedure, position: Int, stage: Int) {
   require 0 <= position < stage <= procedure.steps.size
+  require not is_seized_open(plant, procedure.steps[position].part)
   require every i in position..stage {
     not procedure.steps[i].is_on and not procedure.steps[i].is_work
   }
 
-  claim is_on_at(plant, procedure, stage, procedure.steps[position].part)
-    == plant.would_force(procedure.steps[position].part, false)
+  claim not is_on_at(plant, procedure, stage, procedure.steps[position].part)
 
   if position < stage - 1 { stays_off(plant, procedure, position, stage - 1) }
 }

@@ -1,7 +1,7 @@
 // Whether a part is safe to work on in some lineup, by the same rules as an isolation list.
 import ./isolation {
-  Cut, a_dry_zone_is_cut_off, at_the_edge, cuts_every_path, is_cut, is_pool_or_drain, is_shut_in,
-  is_uncut, is_valve, isolate, path_to_water, zone_of,
+  Cut, a_dry_zone_is_cut_off, at_the_edge, cuts_every_path, is_pool_or_drain, is_shut_in, is_uncut,
+  is_valve, isolate, path_to_water, zone_of,
 }
 import ./lineup { Lineup }
 import ./machines { all_machines, is_machine, is_running }

@@ -9,6 +9,8 @@ import ./meant { keeps_the_dirt, mark_needed, permit_needed, replacement_for }
 import ./plant { Link, PartId, Plant }
 import ./work { find_hazard, is_isolated }
 
+part proofs/procedure
+
 // `mark` is the draining that's meant to be going on once the step is done. A work step switches
 // nothing, so its `is_on` has no meaning.
 pub data Step {
@@ -73,6 +75,11 @@ pub fn Procedure.lineup_at(self, plant: Plant, stage: Int) -> Lineup {
 pub fn Procedure.ending(self, plant: Plant) -> Lineup { @lineup_at(plant, @steps.size) }
 
 pub fn Procedure.mark_at(self, stage: Int) -> Mark {
+  claim if stage == 0 { result == Mark {} }
+  claim every i, step in @steps {
+    if stage == i + 1 { result == step.mark }
+  }
+
   if stage == 0 { Mark {} } else { @steps[stage - 1].mark }
 }
 
@@ -85,17 +92,16 @@ spec fn starts_by_turning(plant: Plant, procedure: Procedure, id: PartId) -> Boo
   plant.is_seized(id) and procedure.start.get(id) == some(not plant.is_normally_on(id))
 }
 
-// `found` has the faults of this lineup, and one more if the step's part has gone, is worked on and
-// isn't isolated, or is a seized valve that it would turn.
-spec fn are_faults_after(plant: Plant, step: Step, lineup: Lineup, found: [Fault]) -> Bool {
-  own = faults(plant, lineup, step.mark)
-  if not step.has_its_part(plant) { return found == own + [Fault.removed_part] }
-  if turns_a_seized_valve(plant, step) { return found == own + [Fault.seized_valve(step.part)] }
+// A step has a fault besides its lineup's if its part has gone, is a seized valve that it would
+// turn, or is worked on and isn't isolated.
+spec fn fault_of_doing(plant: Plant, step: Step, lineup: Lineup) -> Fault? {
+  if not step.has_its_part(plant) { return :removed_part }
+  if turns_a_seized_valve(plant, step) { return :seized_valve(step.part) }
   if step.is_work and find_hazard(plant, lineup, step.part) is some(hazard) {
-    return found == own + [Fault.not_isolated(hazard)]
+    return :not_isolated(hazard)
   }
 
-  found == own
+  none
 }
 
 spec fn can_be_done(plant: Plant, step: Step, lineup: Lineup) -> Bool {
@@ -107,6 +113,9 @@ spec fn can_be_done(plant: Plant, step: Step, lineup: Lineup) -> Bool {
 }
 
 fn Step.own_fault(self, plant: Plant, lineup: Lineup) -> Fault? {
+  claim result == fault_of_doing(plant, self, lineup)
+  claim (result is none) == can_be_done(plant, self, lineup)
+
   if not @has_its_part(plant) { return :removed_part }
   if @is_work { return :not_isolated(try find_hazard(plant, lineup, @part)) }
   if plant.would_force(@part, @is_on) { :seized_valve(@part) } else { none }
@@ -125,23 +134,42 @@ fn Procedure.start_faults(self, plant: Plant) -> List<Fault> {
     .map(id => Fault.seized_valve(id))
 }
 
+// The plant is safe at this stage under its own mark, and what's asked for there can be done.
+spec fn passes_at(plant: Plant, procedure: Procedure, stage: Int) -> Bool {
+  require 0 <= stage <= procedure.steps.size
+
+  lineup = procedure.lineup_at(plant, stage)
+  is_safe(plant, lineup, procedure.mark_at(stage))
+    and if stage == 0 {
+      every id: PartId { not starts_by_turning(plant, procedure, id) }
+    } else {
+      can_be_done(plant, procedure.steps[stage - 1], lineup)
+    }
+}
+
+// The picture is the plant as the steps so far have left it, and the warnings are for that picture.
+spec fn shows(plant: Plant, procedure: Procedure, stage: Int, shown: Stage) -> Bool {
+  require 0 <= stage <= procedure.steps.size
+
+  of_the_lineup = faults(plant, shown.lineup, procedure.mark_at(stage))
+  (every id: PartId {
+    shown.lineup.has(id) == is_on_at(plant, procedure, stage, id)
+  })
+    and shown.moving == flow(plant, shown.lineup)
+    and if stage == 0 {
+      shown.faults == of_the_lineup + procedure.start_faults(plant)
+    } else if fault_of_doing(plant, procedure.steps[stage - 1], shown.lineup) is some(fault) {
+      shown.faults == of_the_lineup + [fault]
+    } else {
+      shown.faults == of_the_lineup
+    }
+}
+
 fn Procedure.stage(self, plant: Plant, stage: Int) -> Stage {
   require 0 <= stage <= @steps.size
-  claim result.faults.is_empty()
-    == (is_safe(plant, @lineup_at(plant, stage), @mark_at(stage))
-      and if stage == 0 {
-        every id: PartId { not starts_by_turning(plant, self, id) }
-      } else {
-        can_be_done(plant, @steps[stage - 1], @lineup_at(plant, stage))
-      })
-
+  claim result.faults.is_empty() == passes_at(plant, self, stage)
+  claim shows(plant, self, stage, result)
   claim identical(result.lineup, @lineup_at(plant, stage))
-  claim result.moving == flow(plant, result.lineup)
-  claim if stage == 0 {
-    result.faults == faults(plant, result.lineup, Mark {}) + @start_faults(plant)
-  } else {
-    are_faults_after(plant, @steps[stage - 1], result.lineup, result.faults)
-  }
 
   lineup = @lineup_at(plant, stage)
   moving = flow(plant, lineup)
@@ -153,75 +181,17 @@ fn Procedure.stage(self, plant: Plant, stage: Int) -> Stage {
 }
 
 pub fn Procedure.review(self, plant: Plant) -> Review {
-  claim result.stages.size == @steps.size + 1
-
-  // It passes just when the plant is safe at the start and after every step, each part that's
-  // worked on is isolated then, no seized valve is turned, and it ends with no pool open to a
-  // drain.
+  // The brief's rule is that a procedure passes only if every intermediate step does. It passes
+  // just when they all do, and its start too, and it ends with no pool open to a drain.
   claim result.passes
-    == (is_safe(plant, @lineup_at(plant, 0), Mark {})
-      and (every id: PartId { not starts_by_turning(plant, self, id) })
-      and every i, step in @steps {
-        can_be_done(plant, step, @lineup_at(plant, i + 1))
-          and is_safe(plant, @lineup_at(plant, i + 1), step.mark)
-      }
+    == ((every stage in 0..=@steps.size { passes_at(plant, self, stage) })
       and every pool: PartId { not can_drain(plant, @lineup_at(plant, @steps.size), pool) })
 
+  // The rest are about what the page is given to show, which agrees with that verdict.
+  claim result.stages.size == @steps.size + 1
+  claim every i, stage in result.stages { shows(plant, self, i, stage) }
   claim every pool: PartId {
     result.left_draining.has(pool) == can_drain(plant, @lineup_at(plant, @steps.size), pool)
-  }
-
-  // Each stage's picture is the plant as the steps so far have left it.
-  claim every i, stage in result.stages {
-    every id: PartId { stage.lineup.has(id) == is_on_at(plant, self, i, id) }
-  }
-
-  claim every stage in result.stages {
-    every id: PartId {
-      if plant.is_seized(id) { stage.lineup.has(id) == plant.is_normally_on(id) }
-    }
-  }
-
-  claim every stage in result.stages { stage.moving == flow(plant, stage.lineup) }
-
-  // Its warnings are the faults of that same picture, under that step's own mark.
-  claim result.stages[0].faults
-    == faults(plant, result.stages[0].lineup, Mark {}) + @start_faults(plant)
-  claim every i, step in @steps {
-    are_faults_after(plant, step, result.stages[i + 1].lineup, result.stages[i + 1].faults)
-  }
-
-  // A trainee never sees a tick beside an unsafe picture, or a picture that the step wouldn't give.
-  claim every i, step in @steps {
-    if result.stages[i + 1].faults.is_empty() {
-      is_safe(plant, result.stages[i + 1].lineup, step.mark)
-    }
-  }
-
-  // Nor does a fitter see one beside work on a part that isn't isolated, whatever its mark.
-  claim every i, step in @steps {
-    if step.is_work and result.stages[i + 1].faults.is_empty() {
-      is_isolated(plant, result.stages[i + 1].lineup, step.part)
-    }
-  }
-
-  // Nobody who follows one that passes has to force a handle: each part goes where it's asked to.
-  claim if result.passes {
-    (every id, is_on in @start { result.stages[0].lineup.has(id) == is_on })
-      and every i, step in @steps {
-        step.is_work or result.stages[i + 1].lineup.has(step.part) == step.is_on
-      }
-  }
-
-  claim every i, step in @steps {
-    every id: PartId {
-      result.stages[i + 1].lineup.has(id)
-        == if step.switches(id) and not plant.is_seized(id) {
-          step.is_on
-        } else {
-          result.stages[i].lineup.has(id)
-        }
-    }
   }
 
   claim result.passes

@@ -235,4 +235,8 @@ pub proof fn keeps_its_word(plant: Plant, cut: Cut, name: Str, effort: Int) {
         }
     }
   }
+
+  if plan_repair(plant, name, cut, most_effort: effort) returns plan {
+    prove every stage in plan.review.stages { stage.moving == flow(plant, stage.lineup) }
+  }
 }

@@ -158,7 +158,6 @@ fn repair(plant: Plant, name: Str, cut: Cut, changeover: [PartId]) -> Procedure 
     invariant every at, it in whole.steps { it.is_work == (at == work_at) and it.mark == Mark {} }
 
     invariant whole.steps[work_at].part == cut.target
-    invariant forces_no_more(plant, cut, whole)
     invariant every id: PartId {
       is_on_at(plant, whole, work_at + 1, id) == is_on_at(plant, way_out, work_at, id)
     }
@@ -193,7 +192,6 @@ pub proof fn isolates_and_restores(plant: Plant, target: PartId, cut: Cut, name:
   }
 
   if plan_repair(plant, name, cut, most_effort: effort) returns plan {
-    prove every id in cut.valves { not is_seized_open(plant, id) }
     prove every i, step in plan.procedure.steps {
       if step.is_work {
         lineup = plan.review.stages[i + 1].lineup

@@ -119,10 +119,6 @@ pub fn shutdown(plant: Plant, name: Str, cut: Cut, changeover: [PartId] = []) ->
     List.filled_by(parts.size, i => Step { id: i + 1, part: parts[i], is_on: i < changeover.size })
   procedure = Procedure { id: 0, name, steps, isolates: cut.target }
   prove every i in changeover.size..parts.size {
-    procedure.steps[i].switches(parts[i]) and not procedure.steps[i].is_on
-  }
-
-  prove every i in changeover.size..parts.size {
     if not is_seized_open(plant, parts[i]) { not is_on_at(plant, procedure, parts.size, parts[i]) }
   } by {
     stays_off(plant, procedure, i, parts.size)

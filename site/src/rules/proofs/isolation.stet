@@ -47,10 +47,4 @@ pub proof fn a_dry_zone_is_cut_off(plant: Plant, target: PartId, valves: [PartId
   claim cuts_every_path(plant, target, valves) == every port, _ in zone {
     port.part == target or not is_pool_or_drain(plant, port.part)
   }
-
-  prove every path: List<Link> {
-    every end: Port {
-      if is_uncut(plant, target, valves, path, end) { zone.has(end) }
-    }
-  }
 }

@@ -5,6 +5,35 @@ import ./actions {
 
 with test_tabs
 
+// README.md gives these clicks and words, so change them together.
+test "a newcomer records a backwash, from a first visit" {
+  set_time_limit(120s)
+  tab = open_mode("Procedures")
+  start_recording(tab, "My backwash")
+  expect tab.texts(css(".verdict")) == ["There are no steps yet."]
+  click_parts(tab, "D1 P1 V6 V7 V8")
+  expect tab.texts(css(".finding")) == ["No faults. No water is moving."]
+  click_parts(tab, "V9")
+  expect tab.texts(css(".finding, .verdict")) == [
+    "Unintended draining. Main pool is open to Drain through V1, V2, V3, V9 and V8.",
+    "Fails at step 6.",
+  ]
+
+  tab.click("It's meant: backwashing F1")
+  expect tab.texts(css(".verdict")) == ["Unfinished. So far it ends with Main pool still draining."]
+  click_parts(tab, "P1")
+  expect tab.texts(css(".finding")) == ["No faults. Water is going backward through F1 to Drain."]
+  click_parts(tab, "P1 V9 V8 V10 V6")
+  tab.click("It's meant: rinsing F1")
+  click_parts(tab, "P1")
+  expect tab.texts(css(".finding")) == ["No faults. Water is going through F1 to Drain."]
+
+  click_parts(tab, "P1 V10 V7 P1 D1")
+  tab.click("Finish")
+  expect tab.texts(css(".verdict, .ending"))
+    == ["Passes, with no faults at any step.", "Ends in normal running."]
+}
+
 test "each click is recorded and checked at once, and is there after a reload" {
   set_time_limit(120s)
   tab = open_mode("Procedures")

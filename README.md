@@ -16,7 +16,7 @@ The page has no server of its own, and saves everything in the browser. Stet's p
 
 A backwash cleans a filter by running water backward through it to the drain. A first visit opens on an example plant room, in which the pump P1 sends the pool's water through the sand filter F1, and the doser D1 adds chlorine. Every part is in the position that the drawing gives it, which the page calls *normal running*.
 
-1. Go to the **Procedures** tab and press **+**. Type a name, and press **Start recording**. The page says "There are no steps yet."
+1. Go to the **Procedures** tab, and press the **+** beside the procedure's name. Type a name, and press **Start recording**. The page says "There are no steps yet."
 2. Click **D1** and then **P1** to stop them. Click **V6** and **V7** to close the filter's inlet and outlet, and **V8** to open its waste. Each click is a step, and is checked at once. The page says "No faults. No water is moving."
 3. Click **V9**, which opens the way backward through the filter. The page says "Unintended draining. Main pool is open to Drain through V1, V2, V3, V9 and V8." The verdict above the steps is "Fails at step 6."
 4. A backwash is supposed to drain, so press **It's meant: backwashing F1**. That gives the step a *mark*, which excuses this draining and no other. The verdict is now "Unfinished. So far it ends with Main pool still draining."
